@@ -1,0 +1,57 @@
+// An applicant, and the keys that stand for one in the two trees.
+
+import ./storage/key { TreeKey }
+
+pub type ApplicationNumber = Int where it >= 0
+
+// A score with decimals is stored in its smallest unit, so that 72.45 is 7245.
+pub type Score = Int where min_score <= it <= max_score
+
+const min_score = -0x8000_0000
+const max_score = 0x7fff_ffff
+
+pub data Applicant { number: ApplicationNumber, score: Score }
+
+const score_span: i128 = 1 << 32
+const number_span: i128 = 1 << 64
+
+// These keys sort as a listing does: highest score first, and then lowest number.
+pub fn Applicant.listing_key(self) -> TreeKey { i128(max_score - @score) * number_span + @number }
+
+pub fn Applicant.from_listing_key(key: TreeKey) -> Applicant {
+  Applicant { number: Int(key % number_span), score: max_score - Int(key / number_span) }
+}
+
+// These keys sort by number. The score is in the low 32 bits, which is a key's payload.
+pub fn Applicant.number_key(self) -> TreeKey { i128(@number) * score_span + (@score - min_score) }
+
+pub fn Applicant.from_number_key(key: TreeKey) -> Applicant {
+  Applicant { number: Int(key / score_span), score: Int(key % score_span) + min_score }
+}
+
+// The last listing key that anyone with this score could have.
+pub fn last_listing_key(score: Score) -> TreeKey {
+  Applicant { number: Int.max_value(), score }.listing_key()
+}
+
+// The last number key that this applicant could have.
+pub fn last_number_key(number: ApplicationNumber) -> TreeKey {
+  Applicant { number, score: max_score }.number_key()
+}
+
+pub proof fn keys_sort_as_a_listing_does(a: Applicant, b: Applicant) {
+  claim (a.listing_key() < b.listing_key())
+    == (a.score > b.score or (a.score == b.score and a.number < b.number))
+}
+
+pub proof fn keys_read_back(applicant: Applicant) {
+  claim Applicant.from_listing_key(applicant.listing_key()) == applicant
+  claim Applicant.from_number_key(applicant.number_key()) == applicant
+}
+
+pub proof fn last_keys_end_their_runs(applicant: Applicant, other: Applicant) {
+  claim (applicant.listing_key() <= last_listing_key(other.score))
+    == (applicant.score >= other.score)
+  claim (applicant.number_key() <= last_number_key(other.number))
+    == (applicant.number <= other.number)
+}
