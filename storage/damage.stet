@@ -1,0 +1,13 @@
+// What the drive holds isn't what was written to it.
+
+import ./page { PageId }
+
+pub type Damage = bad_checksum(PageId)
+
+Damage is Shown {
+  fn text(self) -> Text {
+    match self {
+      :bad_checksum(page) => "page {page} doesn't match its checksum"
+    }
+  }
+}
