@@ -1,0 +1,151 @@
+// The steps that a logged action is made of. The same code applies one when it's first made and
+// when it's replayed, so the two can't differ.
+//
+// In the log, an edit is a tag byte and then its fields. A key takes 12 bytes, and other numbers
+// are varints, so a count's difference usually takes four to six bytes in all.
+
+import cursor
+import leb128
+import ./damage { Damage }
+import ./key { TreeKey, key_size, load_key, store_key }
+import ./page { Child, Level, PageId, Slot }
+import ./pager { Pager }
+
+// Names one entry of a page, or the gap before it.
+pub data Spot { page: PageId, slot: Slot }
+
+pub type Edit =
+  | allocate(Level)
+  | release(PageId)
+  | reset(PageId, Level)
+  | insert_key(Spot, TreeKey)
+  | insert_child(Spot, Child)
+  | set_key(Spot, TreeKey)
+  | remove(Spot)
+  | recount(Spot, Int)      // Adds a difference to a child's count.
+  | move(Spot, Slot, Spot)  // Moves this many entries from the first spot to the second.
+
+pub fn Edit.apply(self, edit pager: Pager) {
+  match self {
+    :allocate(level) => pager.allocate(level)
+    :release(page) => pager.release(page)
+    :reset(page, level) => pager.page_to_edit(page).reset(level)
+    :insert_key(at, key) => pager.page_to_edit(at.page).insert_key(at.slot, key)
+    :insert_child(at, child) => pager.page_to_edit(at.page).insert_child(at.slot, child)
+    :set_key(at, key) => pager.page_to_edit(at.page).set_key(at.slot, key)
+    :remove(at) => pager.page_to_edit(at.page).remove(at.slot, 1)
+    :recount(at, difference) => pager.page_to_edit(at.page).add_to_count(at.slot, difference)
+    :move(from, count, to) => {
+      // The entries are copied, since fetching the second page may evict the first.
+      edit source = pager.page_to_edit(from.page)
+      entries = copy source.entries(from.slot, count)
+      source.remove(from.slot, count)
+      pager.page_to_edit(to.page).paste(to.slot, entries)
+    }
+  }
+}
+
+pub fn Edit.encode(self, edit out: List<u8>) {
+  match self {
+    :allocate(level) => out.extend([0, u8(level)])
+    :release(page) => {
+      out.push(1)
+      leb128.put(edit out, page)
+    }
+    :reset(page, level) => {
+      out.push(2)
+      leb128.put(edit out, page)
+      out.push(u8(level))
+    }
+    :insert_key(at, key) => {
+      out.push(3)
+      put_spot(edit out, at)
+      put_key(edit out, key)
+    }
+    :insert_child(at, child) => {
+      out.push(4)
+      put_spot(edit out, at)
+      put_key(edit out, child.key)
+      leb128.put(edit out, child.page)
+      leb128.put(edit out, u64(child.count))
+    }
+    :set_key(at, key) => {
+      out.push(5)
+      put_spot(edit out, at)
+      put_key(edit out, key)
+    }
+    :remove(at) => {
+      out.push(6)
+      put_spot(edit out, at)
+    }
+    :recount(at, difference) => {
+      out.push(7)
+      put_spot(edit out, at)
+      leb128.put_zigzag(edit out, difference)
+    }
+    :move(from, count, to) => {
+      out.push(8)
+      put_spot(edit out, from)
+      leb128.put(edit out, u64(count))
+      put_spot(edit out, to)
+    }
+  }
+}
+
+// Calls visit with each edit in an action, in order.
+pub fn for_each_edit<E>(action: [u8], visit: fn(Edit) fails E) {
+  var input = cursor.new(action)
+  while not input.is_at_end() {
+    decreases input.remaining()
+
+    visit(read_edit(edit input) catch cursor.Error(_) { fail Damage.malformed_record })
+  }
+}
+
+fn read_edit(edit input: cursor.Cursor) -> Edit {
+  match input.u8() {
+    0 => :allocate(read_level(edit input))
+    1 => :release(read_page(edit input))
+    2 => :reset(read_page(edit input), read_level(edit input))
+    3 => :insert_key(read_spot(edit input), read_key(edit input))
+    4 => :insert_child(read_spot(edit input), read_child(edit input))
+    5 => :set_key(read_spot(edit input), read_key(edit input))
+    6 => :remove(read_spot(edit input))
+    7 => :recount(read_spot(edit input), input.zigzag_varint())
+    8 => :move(read_spot(edit input), read_slot(edit input), read_spot(edit input))
+    else => fail Damage.malformed_record
+  }
+}
+
+fn put_spot(edit out: List<u8>, at: Spot) {
+  leb128.put(edit out, at.page)
+  leb128.put(edit out, u64(at.slot))
+}
+
+fn put_key(edit out: List<u8>, key: TreeKey) {
+  var bytes = [u8(0); key_size]
+  store_key(edit bytes, 0, key)
+  out.extend(bytes)
+}
+
+fn read_spot(edit input: cursor.Cursor) -> Spot {
+  Spot { page: read_page(edit input), slot: read_slot(edit input) }
+}
+
+fn read_child(edit input: cursor.Cursor) -> Child {
+  Child { key: read_key(edit input), page: read_page(edit input), count: input.varint_size() }
+}
+
+fn read_key(edit input: cursor.Cursor) -> TreeKey { load_key(input.bytes(key_size), 0) }
+
+fn read_page(edit input: cursor.Cursor) -> PageId {
+  u32.of(input.varint()) else fail Damage.malformed_record
+}
+
+fn read_slot(edit input: cursor.Cursor) -> Slot {
+  Slot.of(input.varint_size()) else fail Damage.malformed_record
+}
+
+fn read_level(edit input: cursor.Cursor) -> Level {
+  Level.of(input.u8()) else fail Damage.malformed_record
+}
