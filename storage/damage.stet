@@ -2,12 +2,13 @@
 
 import ./page { PageId }
 
-pub type Damage = bad_checksum(PageId) | malformed_record
+pub type Damage = bad_checksum(PageId) | broken_log(Size) | malformed_record
 
 Damage is Shown {
   fn text(self) -> Text {
     match self {
       :bad_checksum(page) => "page {page} doesn't match its checksum"
+      :broken_log(offset) => "the log's record at byte {offset} is damaged, and isn't its last"
       :malformed_record => "a record in the log can't be understood"
     }
   }
