@@ -2,7 +2,7 @@
 
 import ./page { PageId }
 
-pub type Damage = bad_checksum(PageId) | broken_log(Size) | malformed_record
+pub type Damage = bad_checksum(PageId) | broken_log(Size) | malformed_record | no_checkpoint
 
 Damage is Shown {
   fn text(self) -> Text {
@@ -10,6 +10,7 @@ Damage is Shown {
       :bad_checksum(page) => "page {page} doesn't match its checksum"
       :broken_log(offset) => "the log's record at byte {offset} is damaged, and isn't its last"
       :malformed_record => "a record in the log can't be understood"
+      :no_checkpoint => "the drive isn't blank, but has no valid checkpoint"
     }
   }
 }

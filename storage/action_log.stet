@@ -1,0 +1,86 @@
+// The log of actions since the last checkpoint.
+//
+// The drive's two logs take turns. A checkpoint starts the empty one, and the other is emptied only
+// once that's durable, so there's always a checkpoint to recover from.
+
+import ../drive { Area, Drive }
+import ./checkpoint { Checkpoint }
+import ./damage { Damage }
+import ./page { PageSize }
+import ./pager { PageTable }
+import ./records { Records, append_record, read_records, record_header_size }
+
+pub type ActionLog { generation: Size, checkpoint_end: Size, end: Size }
+
+// The state to start from, and the actions to replay on it. Torn bytes have been removed.
+pub data Recovered { log: ActionLog, table: PageTable, actions: List<List<u8>>, torn_size: Size }
+
+// Finds the latest checkpoint. On a blank drive, it writes a first one with this page size.
+pub fn ActionLog.recover(page_size: PageSize) -> Recovered {
+  // An earlier session may have stopped between a write and its sync. Nothing can be built on such
+  // a write while a power cut could still undo it.
+  Drive.sync()
+
+  var logs = [Area.even_log, :odd_log].filter_map(area => parse_log(read_records(area)))
+  newest = logs.find_max_by(found => found.log.generation) else return format_drive(page_size)
+  found = logs.remove(newest)
+  Drive.truncate(area_of(found.log.generation), found.log.end)
+  Drive.truncate(area_of(found.log.generation + 1), 0)
+  Drive.sync()
+  found
+}
+
+// This is how many bytes a recovery would have to replay.
+pub fn ActionLog.size(self) -> Int { @end - @checkpoint_end }
+
+pub fn ActionLog.append(edit self, action: [u8]) {
+  @end = append_record(area_of(@generation), @end, action)
+}
+
+// Saves a checkpoint, whose pages have been written, and drops the actions that led to it.
+pub fn ActionLog.restart(edit self, take table: PageTable) {
+  // The pages are durable before the checkpoint that names them.
+  claim before Drive.write(_, _, _) { Drive.sync returned _ }
+
+  // The log that's emptied is the old one, and only once the new one is durable.
+  claim before Drive.truncate(emptied, _) {
+    last append_record(started, _, _) returned _ and started != emptied
+  }
+
+  Drive.sync()
+  old_area = area_of(@generation)
+  self = begin_log(Checkpoint { generation: @generation + 1, table })
+
+  // If the old log stayed, then damage to the new checkpoint would silently bring it back.
+  Drive.truncate(old_area, 0)
+  Drive.sync()
+}
+
+fn begin_log(checkpoint: Checkpoint) -> ActionLog {
+  end = append_record(area_of(checkpoint.generation), 0, checkpoint.encode())
+  ActionLog { generation: checkpoint.generation, checkpoint_end: end, end }
+}
+
+fn parse_log(take records: Records) -> Recovered? {
+  Records { bodies, end, torn_size } = take records
+  var actions = take bodies
+  if actions.is_empty() { return none }
+  first = actions.remove(0)
+  Checkpoint { generation, table } = Checkpoint.decode(first)
+  log = ActionLog { generation, checkpoint_end: record_header_size + first.size, end }
+  Recovered { log, table, actions, torn_size }
+}
+
+// A drive counts as blank if it holds no more than a torn try at its first checkpoint.
+fn format_drive(page_size: PageSize) -> Recovered {
+  first = Checkpoint { generation: 0, table: PageTable { page_size } }
+  is_blank = Drive.size(:pages) == 0
+    and Drive.size(:odd_log) == 0
+    and Drive.size(:even_log) <= record_header_size + first.encode().size
+  if not is_blank { fail Damage.no_checkpoint }
+  Recovered { log: begin_log(first), table: first.table, actions: [], torn_size: 0 }
+}
+
+fn area_of(generation: Size) -> Area {
+  if generation % 2 == 0 { :even_log } else { :odd_log }
+}

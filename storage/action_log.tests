@@ -1,0 +1,75 @@
+import ../simulated_disk { SimulatedDisk }
+import ./pager { Place }
+
+const first_table = PageTable { page_size: 128 }
+const second_table = PageTable { page_size: 128, places: [Place { side: 0, checksum: 7 }] }
+
+fn recover(edit disk: SimulatedDisk) -> (PageTable, List<List<u8>>) {
+  found = with Drive = edit disk { ActionLog.recover(128) }
+  (found.table, found.actions)
+}
+
+// Counts in `done` the steps that returned.
+fn run_steps(edit disk: SimulatedDisk, edit done: Int) {
+  with Drive = edit disk {
+    var log = ActionLog.recover(128).log
+    log.append([1])
+    done += 1
+    log.restart(second_table)
+    done += 1
+    log.append([2])
+    done += 1
+  }
+}
+
+test "wherever the power fails, a step happened whole or not at all" {
+  states: List<(PageTable, List<List<u8>>)> = [
+    (first_table, []),
+    (first_table, [[1]]),
+    (second_table, []),
+    (second_table, [[2]]),
+  ]
+  operations = each(0..=20)
+  for seed in 0..30 {
+    var disk = SimulatedDisk.new(), done = 0
+    disk.stop_after(operations)
+    run_steps(edit disk, edit done) catch _ {}
+    disk.cut_power(seed)
+    expect states[done..].first_items(2).has(recover(edit disk))
+    if operations == 20 { expect done == 3 }
+  }
+}
+
+test "what one recovery saw, a later power cut can't take back" {
+  operations = each(0..=20)
+  for seed in 0..10 {
+    var disk = SimulatedDisk.new(), done = 0
+    disk.stop_after(operations)
+    run_steps(edit disk, edit done) catch _ {}
+    disk.resume()
+    seen = recover(edit disk)
+    disk.cut_power(seed)
+    expect recover(edit disk) == seen
+  }
+}
+
+test "a torn tail is removed, and the log carries on from there" with Drive = SimulatedDisk.new() {
+  before = ActionLog.recover(128)
+  Drive.write(:even_log, before.log.end, [u8(9); 40])
+  var found = ActionLog.recover(128)
+  expect found.torn_size == 40
+  found.log.append([5])
+  again = ActionLog.recover(128)
+  expect again.actions == [[5]] and again.torn_size == 0
+}
+
+test "a drive whose only checkpoint is damaged isn't taken for a blank one" {
+  var disk = SimulatedDisk.new()
+  with Drive = edit disk {
+    var log = ActionLog.recover(128).log
+    log.restart(second_table)
+  }
+
+  disk.damage(:odd_log, 20, 1)
+  expect recover(edit disk) fails Damage.no_checkpoint
+}

@@ -1,0 +1,53 @@
+// The first record of a log, which says where every page was when that log began.
+//
+//   "RANK1", generation (8 bytes), page size (4), number of pages (8)
+//   for each page: side (1), checksum (4)
+//   for each free page, to the end: its number (4)
+
+import cursor
+import ./damage { Damage }
+import ./page { PageId, PageSize }
+import ./pager { PageTable, Place, Side }
+
+const format_tag = "RANK1"
+
+// The generation counts the checkpoints before this one.
+pub data Checkpoint { generation: Size, table: PageTable }
+
+pub fn Checkpoint.encode(self) -> List<u8> {
+  var out = copy format_tag.bytes
+  out.put_le64(u64(@generation))
+  out.put_le32(u32(@table.page_size))
+  out.put_le64(u64(@table.places.size))
+  for place in @table.places {
+    out.push(u8(place.side))
+    out.put_le32(place.checksum)
+  }
+
+  for page in @table.free { out.put_le32(page) }
+  out
+}
+
+pub fn Checkpoint.decode(body: [u8]) -> Checkpoint fails Damage {
+  var input = cursor.new(body.strip_prefix(format_tag) else fail :malformed_record)
+  read_checkpoint(edit input) catch _ { fail :malformed_record }
+}
+
+fn read_checkpoint(edit input: cursor.Cursor) -> Checkpoint {
+  generation = Size.of(input.le64()) else fail Damage.malformed_record
+  page_size = PageSize.of(input.le32()) else fail Damage.malformed_record
+  page_count = Size.of(input.le64()) else fail Damage.malformed_record
+  var places = List<Place>(), free = List<PageId>()
+  for _ in 0..page_count {
+    side = Side.of(input.u8()) else fail Damage.malformed_record
+    places.push(Place { side, checksum: input.le32() })
+  }
+
+  while not input.is_at_end() {
+    decreases input.remaining()
+
+    free.push(input.le32())
+  }
+
+  Checkpoint { generation, table: PageTable { page_size, places, free } }
+}

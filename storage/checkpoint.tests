@@ -1,0 +1,13 @@
+test "a checkpoint reads back as it was written" (checkpoint: Checkpoint) {
+  expect Checkpoint.decode(checkpoint.encode()) == checkpoint
+}
+
+test "a checkpoint that's cut short, or in another format, is refused" {
+  table = PageTable { page_size: 4096, places: [Place { side: 1, checksum: 7 }] }
+  body = Checkpoint { generation: 3, table }.encode()
+  for size in 0..body.size {
+    expect Checkpoint.decode(body[..size]) fails :malformed_record
+  }
+
+  expect Checkpoint.decode(body.replace("RANK1", "RANK2")) fails :malformed_record
+}
