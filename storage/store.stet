@@ -1,0 +1,92 @@
+// Pages that change by actions. An action is any number of edits, saved as one record in the log,
+// so a recovery replays all of it or none.
+
+import ../drive { Drive, DriveFailed }
+import ./action_log { ActionLog }
+import ./damage { Damage }
+import ./edits { Edit, for_each_edit }
+import ./page { Page, PageId, PageSize }
+import ./pager { CacheSize, Pager }
+
+pub data Options {
+  // This only matters on a blank drive, since a drive keeps the size that it began with.
+  page_size: PageSize = 4096,
+
+  // How many pages may be in memory.
+  cache_pages: CacheSize = 1024,
+
+  // Once the log has this many bytes of actions, the next change starts with a checkpoint.
+  log_limit: Size = 4 << 20,
+}
+
+// What was found in the log when the drive was opened.
+pub data Recovery { actions_replayed: Size, torn_bytes_dropped: Size }
+
+// What's in memory may no longer match the drive, because a change failed partway, the power was
+// cut, or the drive was opened again.
+pub data MustReopen {}
+
+MustReopen is Shown {
+  fn text(self) -> Text { "the rankings have to be opened again" }
+}
+
+pub type Store {
+  pub readonly pager: Pager,
+  pub readonly recovery: Recovery,
+  log: ActionLog,
+  log_limit: Size,
+  session: Int,
+  action: List<u8> = [],        // This has the edits of the action that's under way.
+  is_unfinished: Bool = false,  // This stays true if an action or a checkpoint fails.
+}
+
+// Recovers the state after the last whole action. It's safe for the power to fail meanwhile, since
+// replaying only writes to spare pages.
+pub fn Store.open(options: Options) -> Store {
+  session = Drive.start_session()
+  found = ActionLog.recover(options.page_size)
+  var pager = Pager.new(found.table, options.cache_pages)
+  for action in found.actions { for_each_edit(action, logged => logged.apply(edit pager)) }
+  recovery = Recovery { actions_replayed: found.actions.size, torn_bytes_dropped: found.torn_size }
+  Store { pager, recovery, log: found.log, log_limit: options.log_limit, session }
+}
+
+// Call this before reading pages, outside an action.
+pub fn Store.check_usable(self) {
+  if @is_unfinished or not Drive.is_in_session(@session) { fail MustReopen {} }
+}
+
+// Only read the result. Changes go through `perform`.
+pub inline fn Store.page(edit self, id: PageId) -> edit Page fails Damage | DriveFailed {
+  @pager.page(id)
+}
+
+// Runs `work`, and saves all the edits that it performs as one action.
+pub fn Store.act<E>(edit self, work: fn(edit Store) fails E) {
+  @check_usable()
+
+  // This comes first, so that a failed checkpoint can't make a saved action look like a failure.
+  if @log.size() > 0 and @log.size() >= @log_limit { @checkpoint() }
+
+  @is_unfinished = true
+  work(edit self)
+  action = @action.take()
+  if not action.is_empty() { @log.append(action) }
+  @is_unfinished = false
+}
+
+pub fn Store.perform(edit self, change: Edit) {
+  require @is_unfinished
+
+  change.encode(edit @action)
+  change.apply(edit @pager)
+}
+
+// Saves the pages as they are, which leaves nothing to replay.
+pub fn Store.checkpoint(edit self) {
+  @check_usable()
+  @is_unfinished = true
+  @log.restart(@pager.flush())
+  @pager.mark_saved()
+  @is_unfinished = false
+}
