@@ -1,0 +1,149 @@
+// A counted B+ tree of keys. Each branch records how many keys are beneath each of its children, so
+// one path from the root turns a key into its position, or a position into its key.
+//
+// The root keeps its page number for good. A branch's first key is the one that its parent has for
+// it, so entries can move between neighbors unchanged.
+
+import ./edits { Spot }
+import ./key { TreeKey, separator, stem }
+import ./page { Child, Level, PageId, Slot, max_level }
+import ./store { Store }
+
+pub data Tree { root: PageId }
+
+// The way from the root to a key, by level. In the leaf, the slot is just after that key, or after
+// where it would be.
+type Path { spots: [Spot; max_level + 1], top: Level }
+
+pub fn Tree.size(self, edit store: Store) -> Size { store.page(@root).total() }
+
+// Returns how many of the tree's keys are no higher than this one.
+pub fn Tree.count_through(self, edit store: Store, key: TreeKey) -> Size {
+  var id = @root, count = 0
+  loop {
+    edit page = store.page(id)
+    if page.is_leaf() { return count + page.slots_through(key) }
+    slot = page.slots_through(key) - 1
+    count += page.count_before(slot)
+    id = page.child(slot)
+  }
+}
+
+// In a tree whose stems are all different, finds a key, given the last key that has its stem.
+pub fn Tree.find_by_stem(self, edit store: Store, last: TreeKey) -> TreeKey? {
+  after = @find(edit store, last).spots[0]
+  if after.slot == 0 { return none }
+  found = store.page(after.page).key(after.slot - 1)
+  if stem(found) == stem(last) { found } else { none }
+}
+
+// Positions count from 0.
+pub fn Tree.key_at(self, edit store: Store, position: Size) -> TreeKey {
+  at = @locate(edit store, position)
+  store.page(at.page).key(at.slot)
+}
+
+// Returns the keys from one position up to, but not including, another.
+pub fn Tree.keys(self, edit store: Store, start: Size, end: Size) -> List<TreeKey> {
+  var keys = List<TreeKey>()
+  while start + keys.size < end {
+    at = @locate(edit store, start + keys.size)
+    edit leaf = store.page(at.page)
+    wanted = end - start - keys.size
+    for slot in at.slot..min(leaf.size(), at.slot + wanted) { keys.push(leaf.key(slot)) }
+  }
+
+  keys
+}
+
+// The key mustn't be in the tree already.
+pub fn Tree.insert(self, edit store: Store, key: TreeKey) {
+  path = @find_with_room(edit store, key)
+  store.perform(:insert_key(path.spots[0], key))
+  for level in 1..=path.top { store.perform(:recount(path.spots[level], 1)) }
+}
+
+fn Tree.find(self, edit store: Store, key: TreeKey) -> Path {
+  top = store.page(@root).level()
+  var path = Path { spots: [Spot { page: 0, slot: 0 }; max_level + 1], top }, id = @root
+  for level in reverse 1..=top {
+    edit branch = store.page(id)
+    slot = branch.slots_through(key) - 1
+    path.spots[level] = Spot { page: id, slot }
+    id = branch.child(slot)
+  }
+
+  path.spots[0] = Spot { page: id, slot: store.page(id).slots_through(key) }
+  path
+}
+
+fn Tree.locate(self, edit store: Store, position: Size) -> Spot {
+  var id = @root, to_skip = position
+  loop {
+    edit page = store.page(id)
+    if page.is_leaf() {
+      if to_skip >= page.size() { panic("the position is past the tree's end") }
+      return Spot { page: id, slot: to_skip }
+    }
+
+    var slot = 0
+    while slot + 1 < page.size() and to_skip >= page.count(slot) {
+      to_skip -= page.count(slot)
+      slot += 1
+    }
+
+    id = page.child(slot)
+  }
+}
+
+// Splits pages until the key's leaf has room. Each split leaves a whole tree with the right counts,
+// so of a run of full pages, the highest goes first.
+fn Tree.find_with_room(self, edit store: Store, key: TreeKey) -> Path {
+  loop {
+    path = @find(edit store, key)
+    var level = 0
+    while level <= path.top and store.page(path.spots[level].page).is_full() { level += 1 }
+    if level == 0 { return path }
+    if level > path.top { @deepen(edit store) } else { split_child(edit store, path.spots[level]) }
+  }
+}
+
+// Moves all that the root has to a new page, which becomes its only child.
+fn Tree.deepen(self, edit store: Store) {
+  edit root = store.page(@root)
+  (level, size, count) = (root.level(), root.size(), root.total())
+  child = allocate(edit store, level)
+  store.perform(:move(start_of(@root), size, start_of(child)))
+  store.perform(:reset(@root, level + 1))
+  store.perform(:insert_child(start_of(@root), Child { key: 0, page: child, count }))
+}
+
+fn split_child(edit store: Store, parent: Spot) {
+  left = store.page(parent.page).child(parent.slot)
+  edit page = store.page(left)
+  (level, size) = (page.level(), page.size())
+  right = allocate(edit store, level)
+  store.perform(:move(Spot { page: left, slot: size / 2 }, size - size / 2, start_of(right)))
+
+  count = store.page(right).total()
+  key = key_between(edit store, left, right)
+  store.perform(:recount(parent, -count))
+  store.perform(:insert_child(next_to(parent), Child { key, page: right, count }))
+}
+
+// Returns the key that a parent should have for the second of two neighbors.
+fn key_between(edit store: Store, left: PageId, right: PageId) -> TreeKey {
+  first = store.page(right).key(0)
+  edit page = store.page(left)
+  if page.is_leaf() { separator(page.key(page.size() - 1), first) } else { first }
+}
+
+fn allocate(edit store: Store, level: Level) -> PageId {
+  id = store.pager.next_page()
+  store.perform(:allocate(level))
+  id
+}
+
+fn start_of(page: PageId) -> Spot { Spot { page, slot: 0 } }
+
+fn next_to(at: Spot) -> Spot { Spot { page: at.page, slot: at.slot + 1 } }
