@@ -2,7 +2,15 @@
 
 import ./page { PageId }
 
-pub type Damage = bad_checksum(PageId) | broken_log(Size) | malformed_record | no_checkpoint
+pub type Damage =
+  | bad_checksum(PageId)
+  | broken_log(Size)
+  | malformed_record
+  | no_checkpoint
+  // Only an audit finds the rest.
+  | wrong_count(PageId)
+  | out_of_order(PageId)
+  | misplaced_page(PageId)
 
 Damage is Shown {
   fn text(self) -> Text {
@@ -11,6 +19,9 @@ Damage is Shown {
       :broken_log(offset) => "the log's record at byte {offset} is damaged, and isn't its last"
       :malformed_record => "a record in the log can't be understood"
       :no_checkpoint => "the drive isn't blank, but has no valid checkpoint"
+      :wrong_count(page) => "a count in page {page} differs from the entries beneath it"
+      :out_of_order(page) => "a key in page {page} is out of order"
+      :misplaced_page(page) => "page {page} isn't where it belongs in the trees"
     }
   }
 }

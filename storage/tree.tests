@@ -1,6 +1,7 @@
 import random
 import ../drive { Drive }
 import ../simulated_disk { SimulatedDisk }
+import ./audit { audit }
 import ./store { Options }
 
 with Drive = SimulatedDisk.new()
@@ -15,6 +16,7 @@ fn empty_store() -> Store {
 }
 
 fn expect_same(edit store: Store, sorted: [TreeKey]) {
+  expect audit(edit store, [tree]) == [sorted.list()]
   expect tree.size(edit store) == sorted.size
   expect tree.keys(edit store, 0, sorted.size) == sorted
   for position, key in sorted {

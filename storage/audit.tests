@@ -1,0 +1,47 @@
+import ../drive { Drive }
+import ../simulated_disk { SimulatedDisk }
+import ./edits { Edit, Spot }
+import ./page { Child }
+import ./store { Options }
+
+const sample = Tree { root: 0 }
+
+// Audits a root whose leaves are page 1, with the keys 1 to 5, and page 2, with 6 to 11.
+fn audit_after(mistakes: [Edit]) -> List<List<TreeKey>> {
+  with Drive = SimulatedDisk.new() {
+    var store = Store.open(Options { page_size: 128 })
+    store.act((edit pages) => {
+      pages.perform(:allocate(0))
+      for key in 1..=11 { sample.insert(edit pages, key) }
+      for mistake in mistakes { pages.perform(mistake) }
+    })
+
+    audit(edit store, [sample])
+  }
+}
+
+fn at(page: PageId, slot: Int) -> Spot { Spot { page, slot } }
+
+test "a sound tree passes" {
+  expect audit_after([]) == [[1, 2, 3, 4, 5, 6, 7, 8, 9, 10, 11]]
+}
+
+test "a wrong count is found, even if the total is right" {
+  expect audit_after([:recount(at(0, 0), 1), :recount(at(0, 1), -1)]) fails Damage.wrong_count(0)
+  expect audit_after([:remove(at(2, 0))]) fails Damage.wrong_count(0)
+}
+
+test "a key that's repeated or in the wrong leaf is found" {
+  expect audit_after([:set_key(at(1, 1), 1)]) fails Damage.out_of_order(1)
+  expect audit_after([:set_key(at(1, 4), 6)]) fails Damage.out_of_order(1)
+  expect audit_after([:set_key(at(2, 0), 5)]) fails Damage.out_of_order(2)
+  expect audit_after([:set_key(at(0, 0), 1)]) fails Damage.out_of_order(0)
+}
+
+test "a page that's lost, free, used twice or at the wrong level is found" {
+  again = Child { key: 20, page: 1, count: 5 }
+  expect audit_after([:allocate(0)]) fails Damage.misplaced_page(3)
+  expect audit_after([:release(2)]) fails Damage.misplaced_page(2)
+  expect audit_after([:insert_child(at(0, 2), again)]) fails Damage.misplaced_page(1)
+  expect audit_after([:reset(1, 1)]) fails Damage.misplaced_page(1)
+}
