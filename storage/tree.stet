@@ -63,6 +63,39 @@ pub fn Tree.insert(self, edit store: Store, key: TreeKey) {
   for level in 1..=path.top { store.perform(:recount(path.spots[level], 1)) }
 }
 
+// The key has to be in the tree.
+pub fn Tree.remove(self, edit store: Store, key: TreeKey) {
+  path = @find(edit store, key)
+  store.perform(:remove(spot_of(edit store, path, key)))
+  for level in 1..=path.top { store.perform(:recount(path.spots[level], -1)) }
+  @refill(edit store, path)
+}
+
+// Removes a key that's in the tree, and inserts one that isn't. Where their paths run together the
+// two differences cancel, so those counts are neither changed nor logged.
+pub fn Tree.replace(self, edit store: Store, old_key: TreeKey, new_key: TreeKey) {
+  var from = @find(edit store, old_key), to = @find(edit store, new_key)
+  if from.spots[0].page != to.spots[0].page and store.page(to.spots[0].page).is_full() {
+    to = @find_with_room(edit store, new_key)
+    from = @find(edit store, old_key)
+  }
+
+  source = spot_of(edit store, from, old_key)
+  var target = to.spots[0]
+  if target.page == source.page and target.slot > source.slot { target.slot -= 1 }
+  if target == source { return store.perform(:set_key(source, new_key)) }
+
+  store.perform(:remove(source))
+  store.perform(:insert_key(target, new_key))
+  for level in 1..=from.top {
+    if from.spots[level] == to.spots[level] { break }
+    store.perform(:recount(from.spots[level], -1))
+    store.perform(:recount(to.spots[level], 1))
+  }
+
+  @refill(edit store, from)
+}
+
 fn Tree.find(self, edit store: Store, key: TreeKey) -> Path {
   top = store.page(@root).level()
   var path = Path { spots: [Spot { page: 0, slot: 0 }; max_level + 1], top }, id = @root
@@ -75,6 +108,15 @@ fn Tree.find(self, edit store: Store, key: TreeKey) -> Path {
 
   path.spots[0] = Spot { page: id, slot: store.page(id).slots_through(key) }
   path
+}
+
+fn spot_of(edit store: Store, path: Path, key: TreeKey) -> Spot {
+  after = path.spots[0]
+  if after.slot == 0 or store.page(after.page).key(after.slot - 1) != key {
+    panic("the key isn't in the tree")
+  }
+
+  Spot { page: after.page, slot: after.slot - 1 }
 }
 
 fn Tree.locate(self, edit store: Store, position: Size) -> Spot {
@@ -129,6 +171,58 @@ fn split_child(edit store: Store, parent: Spot) {
   key = key_between(edit store, left, right)
   store.perform(:recount(parent, -count))
   store.perform(:insert_child(next_to(parent), Child { key, page: right, count }))
+}
+
+// Mends the pages on a path that a removal has left sparse, from the leaf up.
+fn Tree.refill(self, edit store: Store, path: Path) {
+  for level in 0..path.top {
+    if not store.page(path.spots[level].page).is_sparse() { return }
+    parent = path.spots[level + 1]
+    join_children(edit store, Spot { page: parent.page, slot: max(parent.slot - 1, 0) })
+  }
+
+  if path.top > 0 and store.page(@root).size() == 1 { @flatten(edit store) }
+}
+
+// Replaces the root's contents with those of its only child.
+fn Tree.flatten(self, edit store: Store) {
+  child = store.page(@root).child(0)
+  edit page = store.page(child)
+  (level, size) = (page.level(), page.size())
+  store.perform(:reset(@root, level))
+  store.perform(:move(start_of(child), size, start_of(@root)))
+  store.perform(:release(child))
+}
+
+// Merges a child with the next, or shares their entries evenly if one page would be nearly full and
+// so might soon split again.
+fn join_children(edit store: Store, parent: Spot) {
+  edit branch = store.page(parent.page)
+  (left, right) = (branch.child(parent.slot), branch.child(parent.slot + 1))
+  right_count = branch.count(parent.slot + 1)
+  left_size = store.page(left).size()
+  right_size = store.page(right).size()
+  left_end = Spot { page: left, slot: left_size }
+  if 4 * (left_size + right_size) <= 3 * store.page(right).capacity() {
+    store.perform(:move(start_of(right), right_size, left_end))
+    store.perform(:recount(parent, right_count))
+    store.perform(:remove(next_to(parent)))
+    store.perform(:release(right))
+    return
+  }
+
+  half = (left_size + right_size) / 2
+  if left_size < half {
+    store.perform(:move(start_of(right), half - left_size, left_end))
+  } else {
+    store.perform(:move(Spot { page: left, slot: half }, left_size - half, start_of(right)))
+  }
+
+  difference = store.page(right).total() - right_count
+  key = key_between(edit store, left, right)
+  store.perform(:recount(parent, -difference))
+  store.perform(:recount(next_to(parent), difference))
+  store.perform(:set_key(next_to(parent), key))
 }
 
 // Returns the key that a parent should have for the second of two neighbors.

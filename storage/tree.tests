@@ -63,3 +63,59 @@ test "a deep tree finds every key, by position and by stem" {
     expect tree.find_by_stem(edit store, (key + (1 << 32)) | 0xffff_ffff) is none
   }
 }
+
+test "a tree that's emptied gives back all its pages, and then reuses them" {
+  var store = empty_store(), left = spaced_keys(200)
+  keys = in_order(left, each(Order.all))
+  store.act((edit pages) => {
+    for key in keys { tree.insert(edit pages, key) }
+  })
+
+  page_count = store.pager.page_count()
+  for key in keys {
+    store.act((edit pages) => tree.remove(edit pages, key))
+    left.retain(other => other != key)
+    expect audit(edit store, [tree]) == [left]
+  }
+
+  expect store.pager.free.size == page_count - 1
+  store.act((edit pages) => {
+    for key in keys { tree.insert(edit pages, key) }
+  })
+
+  expect store.pager.page_count() == page_count
+}
+
+// The new keys crowd into a range that moves, so pages split in one place while they merge in
+// another.
+test "replacing keys agrees with a sorted list" (seed: Int) {
+  var store = empty_store(), rng = random.new(seed), model = spaced_keys(120)
+  store.act((edit pages) => {
+    for key in model { tree.insert(edit pages, key) }
+  })
+
+  for step in 0..300 {
+    new_key = i128(step / 100 * 80 + rng.below(40)) * (1 << 32) + rng.below(100)
+    if model.has(new_key) { continue }
+    old_key = model.remove(rng.below(model.size))
+    model.insert(model.count(key => key < new_key), new_key)
+    store.act((edit pages) => tree.replace(edit pages, old_key, new_key))
+    if step % 10 == 0 { expect audit(edit store, [tree]) == [model] }
+  }
+
+  expect_same(edit store, model)
+}
+
+test "a key is found by its stem after its payload changes" {
+  var store = empty_store()
+  keys = in_order(spaced_keys(100), :shuffled)
+  payload = each(0, 0xffff_ffff)
+  store.act((edit pages) => {
+    for key in keys { tree.insert(edit pages, key) }
+  })
+
+  for key in keys {
+    store.act((edit pages) => tree.replace(edit pages, key, key - 7 + payload))
+    expect tree.find_by_stem(edit store, key | 0xffff_ffff) == key - 7 + payload
+  }
+}
