@@ -16,26 +16,30 @@ const score_span: i128 = 1 << 32
 const number_span: i128 = 1 << 64
 
 // These keys sort as a listing does: highest score first, and then lowest number.
-pub fn Applicant.listing_key(self) -> TreeKey { i128(max_score - @score) * number_span + @number }
+internal fn Applicant.listing_key(self) -> TreeKey {
+  i128(max_score - @score) * number_span + @number
+}
 
-pub fn Applicant.from_listing_key(key: TreeKey) -> Applicant {
+internal fn Applicant.from_listing_key(key: TreeKey) -> Applicant {
   Applicant { number: Int(key % number_span), score: max_score - Int(key / number_span) }
 }
 
 // These keys sort by number. The score is in the low 32 bits, which is a key's payload.
-pub fn Applicant.number_key(self) -> TreeKey { i128(@number) * score_span + (@score - min_score) }
+internal fn Applicant.number_key(self) -> TreeKey {
+  i128(@number) * score_span + (@score - min_score)
+}
 
-pub fn Applicant.from_number_key(key: TreeKey) -> Applicant {
+internal fn Applicant.from_number_key(key: TreeKey) -> Applicant {
   Applicant { number: Int(key / score_span), score: Int(key % score_span) + min_score }
 }
 
 // The last listing key that anyone with this score could have.
-pub fn last_listing_key(score: Score) -> TreeKey {
+internal fn last_listing_key(score: Score) -> TreeKey {
   Applicant { number: Int.max_value(), score }.listing_key()
 }
 
 // The last number key that this applicant could have.
-pub fn last_number_key(number: ApplicationNumber) -> TreeKey {
+internal fn last_number_key(number: ApplicationNumber) -> TreeKey {
   Applicant { number, score: max_score }.number_key()
 }
 

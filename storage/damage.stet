@@ -11,6 +11,7 @@ pub type Damage =
   | wrong_count(PageId)
   | out_of_order(PageId)
   | misplaced_page(PageId)
+  | trees_disagree
 
 Damage is Shown {
   fn text(self) -> Text {
@@ -22,6 +23,7 @@ Damage is Shown {
       :wrong_count(page) => "a count in page {page} differs from the entries beneath it"
       :out_of_order(page) => "a key in page {page} is out of order"
       :misplaced_page(page) => "page {page} isn't where it belongs in the trees"
+      :trees_disagree => "an applicant isn't in both trees exactly once, with one score"
     }
   }
 }
