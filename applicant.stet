@@ -7,8 +7,8 @@ pub type ApplicationNumber = Int where it >= 0
 // A score with decimals is stored in its smallest unit, so that 72.45 is 7245.
 pub type Score = Int where min_score <= it <= max_score
 
-const min_score = -0x8000_0000
-const max_score = 0x7fff_ffff
+pub const min_score = -0x8000_0000
+pub const max_score = 0x7fff_ffff
 
 pub data Applicant { number: ApplicationNumber, score: Score }
 

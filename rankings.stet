@@ -5,7 +5,7 @@
 
 pub module
 
-import ./applicant { last_number_key }
+import ./applicant { last_listing_key, last_number_key }
 import ./drive { Drive, DriveFailed }
 import ./storage/audit { audit }
 import ./storage/damage
@@ -24,6 +24,18 @@ pub type CacheSize = pager.CacheSize
 pub type Recovery = store.Recovery
 pub type Damage = damage.Damage
 pub type MustReopen = store.MustReopen
+
+pub const min_score = applicant.min_score
+pub const max_score = applicant.max_score
+
+// A line of the listing, which has the highest score first and breaks ties by the lowest number.
+pub type Position = Int where it >= 1
+
+// A rank is one more than the number of higher scores, so ranks run 1, 2, 2, 4.
+pub data Ranked { rank: Int, number: ApplicationNumber, score: Score }
+
+// `admitted` is how many have this score or a higher one.
+pub data Cutoff { score: Score, admitted: Size }
 
 const by_score = Tree { root: 0 }
 const by_number = Tree { root: 1 }
@@ -71,6 +83,61 @@ pub fn Rankings.score_of(edit self, number: ApplicationNumber) -> Score?
   Applicant.from_number_key(key).score
 }
 
+pub fn Rankings.rank_of(edit self, number: ApplicationNumber) -> Int?
+    fails DriveFailed | Damage | MustReopen uses Drive {
+  @rank_of_score(try @score_of(number))
+}
+
+// Returns the rank that this score has, or would have if someone scored it.
+pub fn Rankings.rank_of_score(edit self, score: Score) -> Int
+    fails DriveFailed | Damage | MustReopen uses Drive {
+  @pages.check_usable()
+  @count_above(score) + 1
+}
+
+// Returns whoever is on this line of the listing. In a tie, their rank may be an earlier number.
+pub fn Rankings.applicant_at(edit self, position: Position) -> Ranked?
+    fails DriveFailed | Damage | MustReopen uses Drive {
+  if position > @size() { return none }
+  Applicant { number, score } = @listed_at(position)
+  Ranked { rank: @count_above(score) + 1, number, score }
+}
+
+// Returns the score that wins the last of this many places. All who tie with it are admitted, even
+// if they overfill the places. It's none if there are no places or no applicants.
+pub fn Rankings.cutoff(edit self, places: Size) -> Cutoff? fails DriveFailed | Damage | MustReopen
+    uses Drive {
+  last_place = try Position.of(min(places, @size()))
+  score = @listed_at(last_place).score
+  Cutoff { score, admitted: @count_at_least(score) }
+}
+
+// Both ends are included. If `low` is above `high`, nobody is between them.
+pub fn Rankings.count_between(edit self, low: Score, high: Score) -> Size
+    fails DriveFailed | Damage | MustReopen uses Drive {
+  @pages.check_usable()
+  if low > high { 0 } else { @count_at_least(low) - @count_above(high) }
+}
+
+// Returns `count` lines of the listing, or as many as there are, starting with line `first`.
+pub fn Rankings.listing(edit self, first: Position, count: Size) -> List<Ranked>
+    fails DriveFailed | Damage | MustReopen uses Drive {
+  var lines = List<Ranked>()
+  size = @size()
+  if first > size { return lines }
+  for key in by_score.keys(edit @pages, first - 1, min(size, first - 1 + count)) {
+    Applicant { number, score } = Applicant.from_listing_key(key)
+    rank = match lines.last() {
+      none => @count_above(score) + 1  // The first line may be partway through a tie.
+      some(previous) => if previous.score == score { previous.rank } else { first + lines.size }
+    }
+
+    lines.push(Ranked { rank, number, score })
+  }
+
+  lines
+}
+
 pub fn Rankings.add(edit self, number: ApplicationNumber, score: Score)
     fails Refusal | DriveFailed | Damage | MustReopen uses Drive {
   if @score_of(number) is not none { fail Refusal.already_listed(number) }
@@ -109,6 +176,18 @@ pub fn Rankings.verify(edit self) fails DriveFailed | Damage | MustReopen uses D
   if has_repeat or applicants.map(Applicant.listing_key).sorted() != keys[0] {
     fail Damage.trees_disagree
   }
+}
+
+fn Rankings.listed_at(edit self, position: Position) -> Applicant {
+  Applicant.from_listing_key(by_score.key_at(edit @pages, position - 1))
+}
+
+fn Rankings.count_at_least(edit self, score: Score) -> Size {
+  by_score.count_through(edit @pages, last_listing_key(score))
+}
+
+fn Rankings.count_above(edit self, score: Score) -> Size {
+  if score == max_score { 0 } else { @count_at_least(score + 1) }
 }
 
 // A score of none means that the applicant isn't listed.

@@ -46,3 +46,46 @@ test "verify finds an applicant with two scores" {
 
   expect office.verify() fails Damage.trees_disagree
 }
+
+fn five_applicants() -> Rankings {
+  var office = Rankings.open()
+  for (number, score) in [(104, 280), (101, 250), (105, 310), (102, 280), (103, 199)] {
+    office.add(number, score)
+  }
+
+  office
+}
+
+test "equal scores share a rank, and are listed by number" {
+  var office = five_applicants()
+  expect office.listing(1, 10).map(line => (line.rank, line.number))
+    == [(1, 105), (2, 102), (2, 104), (4, 101), (5, 103)]
+  expect office.listing(3, 2).map(line => (line.rank, line.number)) == [(2, 104), (4, 101)]
+  expect office.rank_of(102) == 2 and office.rank_of(104) == 2 and office.rank_of(106) is none
+  expect office.applicant_at(3) == Ranked { rank: 2, number: 104, score: 280 }
+  expect office.rank_of_score(279) == 4
+}
+
+test "a cutoff admits a whole tie" {
+  var office = five_applicants()
+  expect office.cutoff(1) == Cutoff { score: 310, admitted: 1 }
+  expect office.cutoff(2) == Cutoff { score: 280, admitted: 3 }
+  expect office.cutoff(9) == Cutoff { score: 199, admitted: 5 }
+  expect office.cutoff(0) is none
+}
+
+test "a count includes both ends" {
+  var office = five_applicants()
+  expect office.count_between(250, 280) == 3 and office.count_between(251, 279) == 0
+  expect office.count_between(min_score, max_score) == 5 and office.count_between(310, 199) == 0
+}
+
+test "nobody is past the end" {
+  var office = Rankings.open()
+  expect office.applicant_at(1) is none and office.cutoff(5) is none
+  expect office.listing(1, 5).is_empty() and office.rank_of_score(0) == 1
+  office.add(1, 1)
+  expect office.applicant_at(Int.max_value()) is none
+  expect office.listing(Int.max_value(), 1 << 56).is_empty()
+    and office.listing(1, 1 << 56).size == 1
+}

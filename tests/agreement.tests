@@ -1,0 +1,85 @@
+import random
+import rankings { ApplicationNumber, Options, Rankings, Refusal, Score }
+import ../drive { Drive }
+import ../simulated_disk { SimulatedDisk }
+import ./model { Model, expect_agreement }
+
+with Drive = SimulatedDisk.new()
+
+// A leaf holds 10 keys and a branch 5 children, so that small tests make deep trees.
+const tiny = Options { page_size: 128, cache_pages: 4, log_limit: 1500 }
+
+type Step =
+  | add(ApplicationNumber, Score)
+  | correct(ApplicationNumber, Score)
+  | withdraw(ApplicationNumber)
+  | reopen
+
+fn take_step(edit office: Rankings, edit model: Model, step: Step) {
+  match step {
+    :add(number, score) => if model.scores.has(number) {
+      expect office.add(number, score) fails Refusal.already_listed(number)
+    } else {
+      office.add(number, score)
+      model.scores[number] = score
+    }
+    :correct(number, score) => if model.scores.has(number) {
+      expect office.correct(number, score) == model.scores.put(number, score)
+    } else {
+      expect office.correct(number, score) fails Refusal.not_listed(number)
+    }
+    :withdraw(number) => if model.scores.has(number) {
+      expect office.withdraw(number) == model.scores.swap_remove(number)
+    } else {
+      expect office.withdraw(number) fails Refusal.not_listed(number)
+    }
+    :reopen => office = Rankings.open(tiny)
+  }
+}
+
+test "any numbers and scores agree with the model" (steps: List<Step>, probe: Score) {
+  var office = Rankings.open(tiny), model = Model {}
+  for step in steps {
+    take_step(edit office, edit model, step)
+    expect office.rank_of_score(probe) == model.rank_of_score(probe)
+  }
+
+  expect_agreement(edit office, model)
+}
+
+test "the extreme numbers and scores agree with the model" {
+  var office = Rankings.open(tiny), model = Model {}
+  numbers = [0, 1, 0xffff_ffff, 1 << 32, Int.max_value() - 1, Int.max_value()]
+  scores = [rankings.min_score, rankings.min_score + 1, -1, 0, rankings.max_score]
+  for number in numbers { take_step(edit office, edit model, :add(number, 5)) }
+  for score in scores {
+    for number in numbers {
+      take_step(edit office, edit model, :correct(number, score))
+      expect_agreement(edit office, model)
+    }
+  }
+}
+
+// With one score everyone ties, with five a tie spans several leaves, and with 400 few tie.
+test "a season that grows and shrinks agrees with the model" (seed: Int) {
+  var office = Rankings.open(tiny), model = Model {}, rng = random.new(seed)
+  score_count = [1, 5, 400][rng.below(3)]
+  for share_of_adds in [0.9, 0.5, 0.0] {
+    for _ in 0..400 {
+      (number, score) = (rng.below(200), rng.below(score_count))
+      step: Step = if rng.chance(0.01) {
+        :reopen
+      } else if rng.chance(0.4) {
+        :correct(number, score)
+      } else if rng.chance(share_of_adds) {
+        :add(number, score)
+      } else {
+        :withdraw(number)
+      }
+
+      take_step(edit office, edit model, step)
+    }
+
+    expect_agreement(edit office, model)
+  }
+}

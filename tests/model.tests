@@ -1,0 +1,44 @@
+// A plain version of the rankings, written from the spec. It keeps a Map and counts afresh for each
+// answer, and uses nothing of the package's but its types.
+
+import rankings { Cutoff, Ranked, Rankings }
+
+pub data Model { scores: Map<Int, Int> = Map() }
+
+pub fn Model.rank_of_score(self, score: Int) -> Int {
+  1 + @scores.count((_, other) => other > score)
+}
+
+pub fn Model.count_between(self, low: Int, high: Int) -> Int {
+  @scores.count((_, score) => low <= score <= high)
+}
+
+pub fn Model.listing(self) -> List<Ranked> {
+  lines = @scores.map((number, score) => Ranked { rank: @rank_of_score(score), number, score })
+  lines.sorted_by(line => (line.rank, line.number))
+}
+
+// Admits everyone who was beaten by fewer applicants than there are places.
+pub fn Model.cutoff(self, places: Int) -> Cutoff? {
+  admitted = @scores.values().filter(score => @rank_of_score(score) <= places)
+  Cutoff { score: try admitted.min(), admitted: admitted.size }
+}
+
+// Asks every kind of question, about every applicant.
+pub fn expect_agreement(edit office: Rankings, model: Model) {
+  office.verify()
+  lines = model.listing()
+  expect office.size() == lines.size and office.listing(1, lines.size + 1) == lines
+  expect office.applicant_at(lines.size + 1) is none
+  for index, line in lines {
+    other = lines[index * 7 % lines.size].score
+    expect office.score_of(line.number) == line.score and office.rank_of(line.number) == line.rank
+    expect office.applicant_at(index + 1) == line
+    expect office.listing(index + 1, 12) == lines[index..].first_items(12)
+    expect office.count_between(line.score, other) == model.count_between(line.score, other)
+  }
+
+  for places in [0, 1, lines.size / 3, lines.size, lines.size + 1] {
+    expect office.cutoff(places) == model.cutoff(places)
+  }
+}
