@@ -40,6 +40,11 @@ pub data Cutoff { score: Score, admitted: Size }
 const by_score = Tree { root: 0 }
 const by_number = Tree { root: 1 }
 
+pub type Change =
+  | add(ApplicationNumber, Score)
+  | correct(ApplicationNumber, Score)
+  | withdraw(ApplicationNumber)
+
 // A change that's refused has no effect, and the rankings can still be used.
 pub type Refusal = already_listed(ApplicationNumber) | not_listed(ApplicationNumber)
 
@@ -140,24 +145,38 @@ pub fn Rankings.listing(edit self, first: Position, count: Size) -> List<Ranked>
 
 pub fn Rankings.add(edit self, number: ApplicationNumber, score: Score)
     fails Refusal | DriveFailed | Damage | MustReopen uses Drive {
-  if @score_of(number) is not none { fail Refusal.already_listed(number) }
-  @pages.act((edit pages) => update_trees(edit pages, number, none, score))
+  @make(:add(number, score))
 }
 
 // Returns the old score.
 pub fn Rankings.correct(edit self, number: ApplicationNumber, score: Score) -> ignorable Score
     fails Refusal | DriveFailed | Damage | MustReopen uses Drive {
-  old_score = @score_of(number) else fail Refusal.not_listed(number)
-  @pages.act((edit pages) => update_trees(edit pages, number, old_score, score))
-  old_score
+  @make(:correct(number, score)) else panic("only a listed applicant can be changed")
 }
 
 // Returns the score that they had.
 pub fn Rankings.withdraw(edit self, number: ApplicationNumber) -> ignorable Score
     fails Refusal | DriveFailed | Damage | MustReopen uses Drive {
-  old_score = @score_of(number) else fail Refusal.not_listed(number)
-  @pages.act((edit pages) => update_trees(edit pages, number, old_score, none))
-  old_score
+  @make(:withdraw(number)) else panic("only a listed applicant can be changed")
+}
+
+// Makes the changes in order, as one logged action with one sync. If any is refused, none is made.
+pub fn Rankings.apply(edit self, changes: [Change])
+    fails Refusal | DriveFailed | Damage | MustReopen uses Drive {
+  var updates = Map<ApplicationNumber, Update>()
+  for change in changes {
+    number = change.number()
+    edit update = updates.get_or_insert_by(number, () => {
+      score = @score_of(number)
+      Update { number, before: score, after: score }
+    })
+
+    update.after = change.score_after(update.after)
+  }
+
+  @pages.act((edit pages) => {
+    for _, update in updates { update.perform(edit pages) }
+  })
 }
 
 // Saves the changed pages, so that the next `open` has nothing to replay. This also happens by
@@ -190,11 +209,36 @@ fn Rankings.count_above(edit self, score: Score) -> Size {
   if score == max_score { 0 } else { @count_at_least(score + 1) }
 }
 
-// A score of none means that the applicant isn't listed.
-fn update_trees(edit pages: Store, number: ApplicationNumber, before: Score?, after: Score?) {
-  if before == after { return }
-  from = before.map(score => Applicant { number, score })
-  to = after.map(score => Applicant { number, score })
+// Returns the applicant's old score, if they had one.
+fn Rankings.make(edit self, change: Change) -> ignorable Score? {
+  number = change.number()
+  before = @score_of(number)
+  update = Update { number, before, after: change.score_after(before) }
+  @pages.act((edit pages) => update.perform(edit pages))
+  before
+}
+
+fn Change.number(self) -> ApplicationNumber {
+  match self {
+    :add(number, _) | :correct(number, _) | :withdraw(number) => number
+  }
+}
+
+fn Change.score_after(self, before: Score?) -> Score? fails Refusal {
+  match self {
+    :add(number, score) => if before is none { score } else { fail :already_listed(number) }
+    :correct(number, score) => if before is none { fail :not_listed(number) } else { score }
+    :withdraw(number) => if before is none { fail :not_listed(number) } else { none }
+  }
+}
+
+// What an action does to one applicant. A score of none means that they aren't listed.
+data Update { number: ApplicationNumber, before: Score?, after: Score? }
+
+fn Update.perform(self, edit pages: Store) {
+  if @before == @after { return }
+  from = @before.map(score => Applicant { number: @number, score })
+  to = @after.map(score => Applicant { number: @number, score })
   update_key(edit pages, by_score, from.map(Applicant.listing_key), to.map(Applicant.listing_key))
   update_key(edit pages, by_number, from.map(Applicant.number_key), to.map(Applicant.number_key))
 }

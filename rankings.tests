@@ -89,3 +89,32 @@ test "nobody is past the end" {
   expect office.listing(Int.max_value(), 1 << 56).is_empty()
     and office.listing(1, 1 << 56).size == 1
 }
+
+test "a batch is made in order, with one sync" {
+  var office = five_applicants()
+  syncs = Drive.usage.syncs
+  office.apply([
+    :add(106, 100),
+    :correct(106, 400),
+    :withdraw(105),
+    :withdraw(101),
+    :add(101, 290),
+    :add(107, 1),
+    :withdraw(107),
+  ])
+
+  expect Drive.usage.syncs == syncs + 1
+  office = Rankings.open()
+  office.verify()
+  expect office.listing(1, 9).map(line => (line.number, line.score))
+    == [(106, 400), (101, 290), (102, 280), (104, 280), (103, 199)]
+}
+
+test "a batch with one refused change makes none" {
+  var office = five_applicants()
+  before = office.listing(1, 9)
+  writes = Drive.usage.writes
+  expect office.apply([:correct(101, 1), :add(9, 1), :add(9, 2)]) fails Refusal.already_listed(9)
+  expect office.apply([:withdraw(101), :correct(101, 1)]) fails Refusal.not_listed(101)
+  expect office.listing(1, 9) == before and Drive.usage.writes == writes
+}

@@ -1,5 +1,5 @@
 import random
-import rankings { ApplicationNumber, Options, Rankings, Refusal, Score }
+import rankings { ApplicationNumber, Change, Options, Rankings, Refusal, Score }
 import ../drive { Drive }
 import ../simulated_disk { SimulatedDisk }
 import ./model { Model, expect_agreement }
@@ -78,6 +78,20 @@ test "a season that grows and shrinks agrees with the model" (seed: Int) {
       }
 
       take_step(edit office, edit model, step)
+    }
+
+    expect_agreement(edit office, model)
+  }
+}
+
+test "batches agree with the model" (batches: List<List<Change>>) {
+  var office = Rankings.open(tiny), model = Model {}
+  for batch in batches {
+    if model.after(batch) is some(changed) {
+      office.apply(batch)
+      model = changed
+    } else {
+      expect office.apply(batch) fails Refusal(_)
     }
 
     expect_agreement(edit office, model)

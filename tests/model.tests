@@ -1,9 +1,23 @@
 // A plain version of the rankings, written from the spec. It keeps a Map and counts afresh for each
 // answer, and uses nothing of the package's but its types.
 
-import rankings { Cutoff, Ranked, Rankings }
+import rankings { Change, Cutoff, Ranked, Rankings }
 
 pub data Model { scores: Map<Int, Int> = Map() }
+
+// Returns the model after the changes, or none if one of them should be refused.
+pub fn Model.after(self, changes: [Change]) -> Model? {
+  var scores = @scores
+  for change in changes {
+    match change {
+      :add(number, score) => if scores.put(number, score) is not none { return none }
+      :correct(number, score) => if scores.put(number, score) is none { return none }
+      :withdraw(number) => if scores.swap_remove(number) is none { return none }
+    }
+  }
+
+  Model { scores }
+}
 
 pub fn Model.rank_of_score(self, score: Int) -> Int {
   1 + @scores.count((_, other) => other > score)
