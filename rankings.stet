@@ -8,6 +8,7 @@ pub module
 import ./applicant { last_listing_key, last_number_key }
 import ./drive { Drive, DriveFailed }
 import ./storage/audit { audit }
+import ./storage/bulk { fill_tree }
 import ./storage/damage
 import ./storage/key { TreeKey }
 import ./storage/page
@@ -46,13 +47,14 @@ pub type Change =
   | withdraw(ApplicationNumber)
 
 // A change that's refused has no effect, and the rankings can still be used.
-pub type Refusal = already_listed(ApplicationNumber) | not_listed(ApplicationNumber)
+pub type Refusal = already_listed(ApplicationNumber) | not_listed(ApplicationNumber) | not_empty
 
 Refusal is Shown {
   fn text(self) -> Text {
     match self {
       :already_listed(number) => "application {number} is already listed"
       :not_listed(number) => "application {number} isn't listed"
+      :not_empty => "only empty rankings can be loaded"
     }
   }
 }
@@ -143,6 +145,22 @@ pub fn Rankings.listing(edit self, first: Position, count: Size) -> List<Ranked>
   lines
 }
 
+// Fills empty rankings from a list in any order, with all of it or none. It's much faster than
+// adding the applicants.
+pub fn Rankings.load(edit self, applicants: [Applicant])
+    fails Refusal | DriveFailed | Damage | MustReopen uses Drive {
+  if @size() > 0 { fail :not_empty }
+  var sorted = copy applicants
+  sorted.sort_by_int(entry => entry.number)
+  if repeated_number(sorted) is some(number) { fail :already_listed(number) }
+
+  @pages.act_unlogged((edit pages) => {
+    fill_tree(edit pages, by_number, sorted.map(Applicant.number_key))
+    sorted.sort_by_int(entry => -entry.score)  // The sort is stable, so ties stay in number order.
+    fill_tree(edit pages, by_score, sorted.map(Applicant.listing_key))
+  })
+}
+
 pub fn Rankings.add(edit self, number: ApplicationNumber, score: Score)
     fails Refusal | DriveFailed | Damage | MustReopen uses Drive {
   @make(:add(number, score))
@@ -191,10 +209,19 @@ pub fn Rankings.verify(edit self) fails DriveFailed | Damage | MustReopen uses D
   @pages.check_usable()
   keys = audit(edit @pages, [by_score, by_number])
   applicants = keys[1].map(Applicant.from_number_key)
-  has_repeat = any i in 1..applicants.size { applicants[i - 1].number == applicants[i].number }
+  has_repeat = repeated_number(applicants) is not none
   if has_repeat or applicants.map(Applicant.listing_key).sorted() != keys[0] {
     fail Damage.trees_disagree
   }
+}
+
+// The applicants have to be sorted by number.
+fn repeated_number(applicants: [Applicant]) -> ApplicationNumber? {
+  for index in 1..applicants.size {
+    if applicants[index - 1].number == applicants[index].number { return applicants[index].number }
+  }
+
+  none
 }
 
 fn Rankings.listed_at(edit self, position: Position) -> Applicant {

@@ -118,3 +118,16 @@ test "a batch with one refused change makes none" {
   expect office.apply([:withdraw(101), :correct(101, 1)]) fails Refusal.not_listed(101)
   expect office.listing(1, 9) == before and Drive.usage.writes == writes
 }
+
+test "a load is refused if a number repeats, or anyone is listed already" {
+  var office = Rankings.open()
+  (first, second) = (Applicant { number: 7, score: 200 }, Applicant { number: 3, score: 210 })
+  expect office.load([
+    first,
+    second,
+    Applicant { number: 7, score: 1 },
+  ]) fails Refusal.already_listed(7)
+  office.load([first])
+  expect office.load([second]) fails Refusal.not_empty
+  expect office.listing(1, 9) == [Ranked { rank: 1, number: 7, score: 200 }]
+}

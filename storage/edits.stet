@@ -27,7 +27,7 @@ pub type Edit =
 
 pub fn Edit.apply(self, edit pager: Pager) {
   match self {
-    :allocate(level) => pager.allocate(level)
+    :allocate(level) => _ = pager.allocate(level)
     :release(page) => pager.release(page)
     :reset(page, level) => pager.page_to_edit(page).reset(level)
     :insert_key(at, key) => pager.page_to_edit(at.page).insert_key(at.slot, key)

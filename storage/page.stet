@@ -28,6 +28,10 @@ pub data Child { key: TreeKey, page: PageId, count: Size }
 
 pub type Page { bytes: List<u8> } where 128 <= bytes.size <= 65_536
 
+pub fn capacity_of(page_size: PageSize, level: Level) -> Slot {
+  (page_size - header_size) / if level == 0 { key_size } else { branch_entry_size }
+}
+
 // Makes an empty leaf.
 pub fn Page.new(size: PageSize) -> Page { Page { bytes: List.filled(size, u8(0)) } }
 
@@ -39,7 +43,7 @@ pub fn Page.is_leaf(self) -> Bool { @bytes.load_le16(0) == 0 }
 
 pub fn Page.size(self) -> Slot { Int(@bytes.load_le16(2)) }
 
-pub fn Page.capacity(self) -> Slot { (@bytes.size - header_size) / @entry_size() }
+pub fn Page.capacity(self) -> Slot { capacity_of(@bytes.size, @level()) }
 
 pub fn Page.is_full(self) -> Bool { @offset(@size()) + @entry_size() > @bytes.size }
 

@@ -56,7 +56,7 @@ pub fn Pager.next_page(self) -> PageId {
   @free.last() else { u32(@states.size) }
 }
 
-pub fn Pager.allocate(edit self, level: Level) {
+pub fn Pager.allocate(edit self, level: Level) -> ignorable PageId {
   id = @next_page()
   index = @states.get(id)?.frame else { @vacate_frame() }
   if @free.pop() is none {
@@ -67,6 +67,7 @@ pub fn Pager.allocate(edit self, level: Level) {
   edit frame = @frames[index]
   frame.page.reset(level)
   (frame.holds, frame.is_dirty, frame.was_used) = (id, true, true)
+  id
 }
 
 // The page can be reused at once, since that won't touch the checkpoint's copy of it.

@@ -84,8 +84,15 @@ pub fn Store.perform(edit self, change: Edit) {
 
 // Saves the pages as they are, which leaves nothing to replay.
 pub fn Store.checkpoint(edit self) {
+  @act_unlogged((edit _) => {})
+}
+
+// Lets `work` change pages directly, and saves them by a checkpoint. That's all or nothing too, and
+// is cheaper than logging if the work fills whole pages.
+pub fn Store.act_unlogged<E>(edit self, work: fn(edit Pager) fails E) {
   @check_usable()
   @is_unfinished = true
+  work(edit @pager)
   @log.restart(@pager.flush())
   @pager.mark_saved()
   @is_unfinished = false

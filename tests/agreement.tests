@@ -1,5 +1,5 @@
 import random
-import rankings { ApplicationNumber, Change, Options, Rankings, Refusal, Score }
+import rankings { Applicant, ApplicationNumber, Change, Options, Rankings, Refusal, Score }
 import ../drive { Drive }
 import ../simulated_disk { SimulatedDisk }
 import ./model { Model, expect_agreement }
@@ -95,5 +95,21 @@ test "batches agree with the model" (batches: List<List<Change>>) {
     }
 
     expect_agreement(edit office, model)
+  }
+}
+
+// A load puts up to 8 keys in a leaf and 4 children in a branch, so it adds a level at 9, 33
+// and 129.
+test "a load of any size agrees with the model, and so does a second once all have withdrawn" {
+  var office = Rankings.open(tiny)
+  size = each(0, 1, 8, 9, 17, 32, 33, 41, 128, 129)
+  applicants = List.filled_by(size, n => Applicant { number: n * 37 % 131, score: n * n % 23 })
+  model = Model { scores: Map.of(applicants, entry => (Int(entry.number), Int(entry.score))) }
+  for _ in 0..2 {
+    office.load(applicants)
+    office = Rankings.open(tiny)
+    expect_agreement(edit office, model)
+    office.apply(applicants.map(entry => Change.withdraw(entry.number)))
+    expect_agreement(edit office, Model {})
   }
 }
