@@ -181,19 +181,21 @@ pub fn Rankings.withdraw(edit self, number: ApplicationNumber) -> ignorable Scor
 // Makes the changes in order, as one logged action with one sync. If any is refused, none is made.
 pub fn Rankings.apply(edit self, changes: [Change])
     fails Refusal | DriveFailed | Damage | MustReopen uses Drive {
-  var updates = Map<ApplicationNumber, Update>()
-  for change in changes {
-    number = change.number()
-    edit update = updates.get_or_insert_by(number, () => {
-      score = @score_of(number)
-      Update { number, before: score, after: score }
-    })
-
-    update.after = change.score_after(update.after)
-  }
+  // Each tree is edited in its own order, so that a large batch passes through each page once. The
+  // sort is stable, so one applicant's changes stay in order.
+  var sorted = copy changes, updates = List<Update>()
+  sorted.sort_by_int(change => change.number())
+  for run in sorted.chunks_by(change => change.number()) { updates.push(@plan(run)) }
+  updates.retain(update => update.before != update.after)
 
   @pages.act((edit pages) => {
-    for _, update in updates { update.perform(edit pages) }
+    for update in updates {
+      update_key(edit pages, by_number, update.keys(Applicant.number_key))
+    }
+
+    for (key, is_new) in listing_changes(updates) {
+      if is_new { by_score.insert(edit pages, key) } else { by_score.remove(edit pages, key) }
+    }
   })
 }
 
@@ -238,11 +240,24 @@ fn Rankings.count_above(edit self, score: Score) -> Size {
 
 // Returns the applicant's old score, if they had one.
 fn Rankings.make(edit self, change: Change) -> ignorable Score? {
-  number = change.number()
+  update = @plan([change])
+  if update.before != update.after {
+    @pages.act((edit pages) => {
+      update_key(edit pages, by_score, update.keys(Applicant.listing_key))
+      update_key(edit pages, by_number, update.keys(Applicant.number_key))
+    })
+  }
+
+  update.before
+}
+
+// Works out the net effect of some changes to one applicant, without making them.
+fn Rankings.plan(edit self, changes: [Change]) -> Update {
+  number = changes[0].number()
   before = @score_of(number)
-  update = Update { number, before, after: change.score_after(before) }
-  @pages.act((edit pages) => update.perform(edit pages))
-  before
+  var after = before
+  for change in changes { after = change.score_after(after) }
+  Update { number, before, after }
 }
 
 fn Change.number(self) -> ApplicationNumber {
@@ -262,16 +277,27 @@ fn Change.score_after(self, before: Score?) -> Score? fails Refusal {
 // What an action does to one applicant. A score of none means that they aren't listed.
 data Update { number: ApplicationNumber, before: Score?, after: Score? }
 
-fn Update.perform(self, edit pages: Store) {
-  if @before == @after { return }
-  from = @before.map(score => Applicant { number: @number, score })
-  to = @after.map(score => Applicant { number: @number, score })
-  update_key(edit pages, by_score, from.map(Applicant.listing_key), to.map(Applicant.listing_key))
-  update_key(edit pages, by_number, from.map(Applicant.number_key), to.map(Applicant.number_key))
+// Returns the applicant's old and new keys in one of the trees.
+fn Update.keys(self, key_of: fn(Applicant) -> TreeKey) -> (TreeKey?, TreeKey?) {
+  old_key = @before.map(score => key_of(Applicant { number: @number, score }))
+  new_key = @after.map(score => key_of(Applicant { number: @number, score }))
+  (old_key, new_key)
 }
 
-fn update_key(edit pages: Store, target: Tree, before: TreeKey?, after: TreeKey?) {
-  match (before, after) {
+// Returns the listing keys that come and go, in order, each with whether it's a new one.
+fn listing_changes(updates: [Update]) -> List<(TreeKey, Bool)> {
+  var changes = List<(TreeKey, Bool)>()
+  for update in updates {
+    (old_key, new_key) = update.keys(Applicant.listing_key)
+    if old_key is some(key) { changes.push((key, false)) }
+    if new_key is some(key) { changes.push((key, true)) }
+  }
+
+  changes.sorted()
+}
+
+fn update_key(edit pages: Store, target: Tree, keys: (TreeKey?, TreeKey?)) {
+  match keys {
     (some(old_key), some(new_key)) => target.replace(edit pages, old_key, new_key)
     (some(old_key), none) => target.remove(edit pages, old_key)
     (none, some(new_key)) => target.insert(edit pages, new_key)

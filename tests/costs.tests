@@ -1,4 +1,4 @@
-import rankings { Applicant, Options, Rankings }
+import rankings { Applicant, Change, Options, Rankings }
 import ../drive { Drive }
 import ../simulated_disk { SimulatedDisk }
 
@@ -65,4 +65,13 @@ test "a correction that splits or merges pages is still one record" {
   office = Rankings.open()
   expect office.recovery().actions_replayed == 200
   office.verify()
+}
+
+// The two trees have 170 pages. Making the changes in the order given would take thousands of
+// reads.
+test "a large batch reads each page about once" {
+  var office = loaded(16, 1)
+  before = Drive.usage.reads
+  office.apply(List.filled_by(512, n => Change.correct(n * 101 % 512, 10_005 - n * 10)))
+  expect Drive.usage.reads - before < 2 * 170
 }
