@@ -7,6 +7,7 @@ pub module
 
 import ./applicant { last_listing_key, last_number_key }
 import ./drive { Drive, DriveFailed }
+import ./storage/action_log { ActionLog }
 import ./storage/audit { audit }
 import ./storage/bulk { fill_tree }
 import ./storage/damage
@@ -169,6 +170,11 @@ pub fn Rankings.add(edit self, number: ApplicationNumber, score: Score)
 // Returns the old score.
 pub fn Rankings.correct(edit self, number: ApplicationNumber, score: Score) -> ignorable Score
     fails Refusal | DriveFailed | Damage | MustReopen uses Drive {
+  // A correction is one logged action, and a refused one writes none and edits no page.
+  claim ActionLog.append.calls.size <= 1
+  claim if succeeds and result != score { ActionLog.append returned _ }
+  claim if fails Refusal { ActionLog.append never called and Store.perform never called }
+
   @make(:correct(number, score)) else panic("only a listed applicant can be changed")
 }
 
@@ -187,6 +193,7 @@ pub fn Rankings.apply(edit self, changes: [Change])
   sorted.sort_by_int(change => change.number())
   for run in sorted.chunks_by(change => change.number()) { updates.push(@plan(run)) }
   updates.retain(update => update.before != update.after)
+  if updates.is_empty() { return @pages.check_usable() }
 
   @pages.act((edit pages) => {
     for update in updates {

@@ -22,6 +22,7 @@ test "a change that's refused, or to the same score, writes nothing" {
   expect office.correct(102, 300) fails Refusal.not_listed(102)
   expect office.withdraw(100) fails Refusal.not_listed(100)
   expect office.correct(101, 250) == 250
+  office.apply([:correct(101, 1), :correct(101, 250)])
   expect Drive.usage.writes == writes and office.score_of(101) == 250
 }
 

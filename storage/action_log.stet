@@ -34,6 +34,8 @@ pub fn ActionLog.recover(page_size: PageSize) -> Recovered {
 pub fn ActionLog.size(self) -> Int { @end - @checkpoint_end }
 
 pub fn ActionLog.append(edit self, action: [u8]) {
+  claim if succeeds { append_record(_, _, action) returned _ }
+
   @end = append_record(area_of(@generation), @end, action)
 }
 

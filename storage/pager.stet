@@ -128,6 +128,17 @@ fn Pager.vacate_frame(edit self) -> u32 {
 
 // If the write fails, the page stays dirty and in the cache.
 fn Pager.write_back(edit self, index: Size) {
+  require @frames[index].page.contents().size == @page_size
+
+  // The write fills one place, and no page's saved copy is in that place.
+  claim before Drive.write(area, offset, bytes) {
+    area == :pages and bytes.size == old @page_size and offset % bytes.size == 0
+  }
+
+  claim before Drive.write(_, offset, bytes) {
+    every id, state in old @states { offset / bytes.size != 2 * id + state.saved_side }
+  }
+
   edit frame = @frames[index]
   if frame.is_dirty and frame.holds is some(id) {
     spare = 1 - @states[id].saved_side

@@ -70,8 +70,7 @@ pub fn Store.act<E>(edit self, work: fn(edit Store) fails E) {
 
   @is_unfinished = true
   work(edit self)
-  action = @action.take()
-  if not action.is_empty() { @log.append(action) }
+  @log.append(@action.take())
   @is_unfinished = false
 }
 
