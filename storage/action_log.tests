@@ -1,8 +1,17 @@
+import ../drive { DriveFailed }
 import ../simulated_disk { SimulatedDisk }
 import ./pager { Place }
 
 const first_table = PageTable { page_size: 128 }
 const second_table = PageTable { page_size: 128, places: [Place { side: 0, checksum: 7 }] }
+
+// What the drive should hold after each number of steps.
+const states: List<(PageTable, List<List<u8>>)> = [
+  (first_table, []),
+  (first_table, [[1]]),
+  (second_table, []),
+  (second_table, [[2]]),
+]
 
 fn recover(edit disk: SimulatedDisk) -> (PageTable, List<List<u8>>) {
   found = with Drive = edit disk { ActionLog.recover(128) }
@@ -23,12 +32,6 @@ fn run_steps(edit disk: SimulatedDisk, edit done: Int) {
 }
 
 test "wherever the power fails, a step happened whole or not at all" {
-  states: List<(PageTable, List<List<u8>>)> = [
-    (first_table, []),
-    (first_table, [[1]]),
-    (second_table, []),
-    (second_table, [[2]]),
-  ]
   operations = each(0..=20)
   for seed in 0..30 {
     var disk = SimulatedDisk.new(), done = 0
@@ -53,11 +56,27 @@ test "what one recovery saw, a later power cut can't take back" {
   }
 }
 
+test "a recovery that's cut short does no harm, even if it found unsynced writes" {
+  (operations, recovery_operations) = (each(0..=20), each(0..=8))
+  for seed in 0..20 {
+    var disk = SimulatedDisk.new(), done = 0
+    disk.stop_after(operations)
+    run_steps(edit disk, edit done) catch _ {}
+    disk.resume()
+    disk.stop_after(recovery_operations)
+    _ = recover(edit disk) catch DriveFailed(_) {}
+    disk.cut_power(seed)
+    expect states[done..].first_items(2).has(recover(edit disk))
+  }
+}
+
 test "a torn tail is removed, and the log carries on from there" with Drive = SimulatedDisk.new() {
   before = ActionLog.recover(128)
   Drive.write(:even_log, before.log.end, [u8(9); 40])
   var found = ActionLog.recover(128)
   expect found.torn_size == 40
+  Drive.cut_power(each(0..10))
+  expect Drive.size(:even_log) == before.log.end
   found.log.append([5])
   again = ActionLog.recover(128)
   expect again.actions == [[5]] and again.torn_size == 0
@@ -70,6 +89,7 @@ test "a drive whose only checkpoint is damaged isn't taken for a blank one" {
     log.restart(second_table)
   }
 
+  disk.cut_power(each(0..10))
   disk.damage(:odd_log, 20, 1)
   expect recover(edit disk) fails Damage.no_checkpoint
 }

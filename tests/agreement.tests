@@ -113,3 +113,15 @@ test "a load of any size agrees with the model, and so does a second once all ha
     expect_agreement(edit office, Model {})
   }
 }
+
+test "loaded applicants are still found once their scores have been lowered or raised" {
+  var office = Rankings.open(tiny), model = Model {}
+  office.load(List.filled_by(50, number => Applicant { number, score: 200 }))
+  score = each(100, 300)
+  for number in 0..50 {
+    office.correct(number, score)
+    model.scores[number] = score
+  }
+
+  expect_agreement(edit office, model)
+}

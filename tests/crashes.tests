@@ -163,6 +163,15 @@ test "rankings from before a power cut answer nothing" {
   }
 }
 
+test "a load that fails partway leaves rankings that answer nothing" {
+  var disk = SimulatedDisk.new()
+  var office = with Drive = edit disk { Rankings.open(tiny) }
+  disk.stop_after(each(0..15))
+  with Drive = edit disk { expect office.load(applicants) fails DriveFailed {} }
+  disk.resume()
+  with Drive = edit disk { expect office.size() fails MustReopen {} }
+}
+
 test "a question that the drive fails can be asked again" {
   var disk = SimulatedDisk.new(), progress = Progress {}
   load_and_correct(edit disk, edit progress)
