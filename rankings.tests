@@ -132,3 +132,19 @@ test "a load is refused if a number repeats, or anyone is listed already" {
   expect office.load([second]) fails Refusal.not_empty
   expect office.listing(1, 9) == [Ranked { rank: 1, number: 7, score: 200 }]
 }
+
+test "pages of any size split and merge" {
+  page_size = each(131, 1000, 65_536)
+  count = page_size / 5  // This is enough for a few leaves.
+  var office = Rankings.open(Options { page_size, cache_pages: 2 })
+  office.apply(List.filled_by(count, n => Change.add(n, n)))
+  office.apply(List.filled_by(count - 3, n => Change.withdraw(n)))
+  office = Rankings.open()
+  office.verify()
+  expect office.listing(1, 9).map(line => line.number) == [count - 1, count - 2, count - 3]
+}
+
+test "a failure says what went wrong" {
+  expect "{Refusal.not_listed(7)}" == "application 7 isn't listed"
+  expect "{Damage.bad_checksum(3)}" == "page 3 doesn't match its checksum"
+}
