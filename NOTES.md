@@ -13,3 +13,14 @@
 5. A rank, a cutoff or a count reads at most two paths from a root.
 6. A correction is one record in the log, and an upper page whose count changes costs it a few bytes.
 7. A damaged page is reported, and never turned into a wrong answer.
+
+## Other rules
+- Damage to the log's last record looks just like a write that a power cut tore, so that record is dropped, even if it had been reported as saved. `recovery()` gives the bytes that were dropped. After `checkpoint()`, no change depends on such a record.
+- Other damage to the log makes `open` fail. A damaged page fails the calls that read it. Nothing is repaired.
+- Only the latest `open` of a drive may use it. Earlier rankings fail with `MustReopen`, as do any after a power cut or a change that failed partway. A question that fails can simply be asked again.
+- A question may write to the drive, when it evicts a changed page from the cache.
+- A correction to the same score succeeds, and logs nothing.
+- If several changes in a batch would be refused, the refusal names the lowest application number.
+- With more places than applicants, the cutoff is the lowest score. With no places or no applicants, there's none.
+- A count whose low end is above its high end is 0.
+- Freed pages are reused, but the drive's page area never shrinks.
