@@ -1,5 +1,6 @@
 // A drive in memory, which counts its work, stops when it's told to, and loses or tears what wasn't
-// synced when its power is cut.
+// synced when its power is cut. It has one copy of each area, and until a sync it also keeps the
+// sectors that have been overwritten or cut off.
 
 pub module
 
@@ -11,12 +12,22 @@ const sector_size = 512
 
 pub data Usage { reads: Int = 0, writes: Int = 0, bytes_written: Int = 0, syncs: Int = 0 }
 
-type Unsynced = written(Area, Size, Size) | truncated(Area, Size)
+// A truncation drops the bytes from `start` to `end`.
+type Unsynced { effect: Effect, area: Area, start: Size, end: Size }
+type Effect = written | truncated
 type Fate = kept | lost | torn
 
+// An area's bytes, and what it takes to put them back as they were at the last sync.
+type Image {
+  bytes: List<u8> = [],
+  synced_size: Size = 0,
+  is_backed_up: List<Bool> = [],  // This is by sector.
+  backed_up: List<Size> = [],
+  backups: List<u8> = [],  // This has a sector's bytes for each of `backed_up`.
+}
+
 pub type SimulatedDisk {
-  visible: [List<u8>; 3] = [[], [], []],  // This is what reads see, for each area.
-  durable: [List<u8>; 3] = [[], [], []],  // This is how each area was at the last sync.
+  images: [Image; 3] = [Image {}, Image {}, Image {}],
   unsynced: List<Unsynced> = [],
   session: Int = 0,
   operations_left: Size? = none,
@@ -42,44 +53,52 @@ pub fn SimulatedDisk.cut_power(edit self, seed: Int) {
 
   // If each sector always had a fate of its own, a long write would hardly ever survive whole.
   shared_fate = if rng.chance(0.5) { some(choose_fate(edit rng)) } else { none }
-  for change in @unsynced.take() {
-    match change {
-      :written(area, start, end) => {
-        var at = start
-        while at < end {
-          sector_end = min(end, (at + 1).round_up(sector_size))
+  changes = @unsynced.take()
+  latest = changes.map(change => copy @stored(change.area, change.start, change.end))
+  for edit image in @images { image.roll_back() }
+  for index, change in changes {
+    edit contents = @images[Int(change.area)].bytes
+    match change.effect {
+      :written => {
+        var at = change.start
+        while at < change.end {
+          sector_end = min(change.end, (at + 1).round_up(sector_size))
+          bytes = latest[index][min(at - change.start, latest[index].size)..]
           match shared_fate else { choose_fate(edit rng) } {
-            :kept => @persist(area, at, sector_end)
+            :kept => redo(edit contents, at, sector_end, bytes)
             :lost => {}
             :torn => {
               tear = at + rng.below(sector_end - at)
-              @persist(area, at, tear)
-              write_into(edit @durable[Int(area)], tear, rng.bytes(sector_end - tear))
+              redo(edit contents, at, tear, bytes)
+              write_into(edit contents, tear, rng.bytes(sector_end - tear))
             }
           }
 
           at = sector_end
         }
       }
-      :truncated(area, size) => if (shared_fate else { choose_fate(edit rng) }) == :kept {
-        @durable[Int(area)].truncate(size)
+      :truncated => if (shared_fate else { choose_fate(edit rng) }) == :kept {
+        contents.truncate(change.start)
       }
     }
   }
 
-  @visible = @durable
+  for edit image in @images { image.mark_synced() }
   @session += 1
   @resume()
 }
 
-pub fn SimulatedDisk.contents(self, area: Area) -> [u8] { @visible[Int(area)] }
+pub fn SimulatedDisk.contents(self, area: Area) -> [u8] { @images[Int(area)].bytes }
 
 // Flips the bits of one stored byte that are set in the mask, as a decaying disk might.
 pub fn SimulatedDisk.damage(edit self, area: Area, offset: Size, mask: u8) {
   require offset < @contents(area).size
 
-  @visible[Int(area)][offset] ^= mask
-  if edit @durable[Int(area)].get(offset) is some(byte) { byte ^= mask }
+  edit image = @images[Int(area)]
+  image.bytes[offset] ^= mask
+  if image.backed_up.find(offset / sector_size) is some(index) {
+    image.backups[index * sector_size + offset % sector_size] ^= mask
+  }
 }
 
 pub SimulatedDisk is Drive {
@@ -99,16 +118,15 @@ pub SimulatedDisk is Drive {
   fn read(edit self, area: Area, offset: Size, edit buffer: [u8]) fails DriveFailed {
     @finish_operation()
     @usage.reads += 1
-    contents = @contents(area)
-    stored = contents[min(offset, contents.size)..].first_items(buffer.size)
+    stored = @stored(area, offset, offset + buffer.size)
     buffer[..stored.size].copy_from(stored)
-    buffer[stored.size..].fill(0)
+    if stored.size < buffer.size { buffer[stored.size..].fill(0) }
   }
 
   fn write(edit self, area: Area, offset: Size, bytes: [u8]) fails DriveFailed {
     if @is_stopped { fail DriveFailed {} }
-    write_into(edit @visible[Int(area)], offset, bytes)
-    @unsynced.push(:written(area, offset, offset + bytes.size))
+    @prepare(:written, area, offset, offset + bytes.size)
+    write_into(edit @images[Int(area)].bytes, offset, bytes)
     @usage.writes += 1
     @usage.bytes_written += bytes.size
     @finish_operation()
@@ -116,21 +134,15 @@ pub SimulatedDisk is Drive {
 
   fn truncate(edit self, area: Area, size: Size) fails DriveFailed {
     if @is_stopped { fail DriveFailed {} }
-    @visible[Int(area)].truncate(size)
-    @unsynced.push(:truncated(area, size))
+    @prepare(:truncated, area, size, max(size, @contents(area).size))
+    @images[Int(area)].bytes.truncate(size)
     @finish_operation()
   }
 
   fn sync(edit self) fails DriveFailed {
     @finish_operation()
     @usage.syncs += 1
-    for index in 0..@unsynced.size {
-      match @unsynced[index] {
-        :written(area, start, end) => @persist(area, start, end)
-        :truncated(area, size) => @durable[Int(area)].truncate(size)
-      }
-    }
-
+    for edit image in @images { image.mark_synced() }
     @unsynced.clear()
   }
 }
@@ -143,16 +155,53 @@ fn SimulatedDisk.finish_operation(edit self) fails DriveFailed {
   if @is_stopped { fail DriveFailed {} }
 }
 
-// Makes a range durable. A part that has since been truncated still lengthens the area.
-fn SimulatedDisk.persist(edit self, area: Area, start: Size, end: Size) {
-  if start < end { @durable[Int(area)].grow_to(end, 0) }
-  visible = @visible[Int(area)]
-  if start < visible.size {
-    write_into(edit @durable[Int(area)], start, visible[start..min(end, visible.size)])
+// Returns as much of a range as the area has.
+fn SimulatedDisk.stored(self, area: Area, start: Size, end: Int) -> [u8] {
+  contents = @contents(area)
+  contents[min(start, contents.size)..min(end, contents.size)]
+}
+
+// Keeps what it would take to undo a change that's about to be made.
+fn SimulatedDisk.prepare(edit self, effect: Effect, area: Area, start: Size, end: Size) {
+  @unsynced.push(Unsynced { effect, area, start, end })
+  edit image = @images[Int(area)]
+  if start < image.synced_size { image.back_up(start, min(end, image.synced_size)) }
+}
+
+fn Image.back_up(edit self, start: Size, end: Size) {
+  @is_backed_up.grow_to(end.ceil_div(sector_size), false)
+  for sector in start / sector_size..end.ceil_div(sector_size) {
+    if @is_backed_up[sector] { continue }
+    @is_backed_up[sector] = true
+    @backed_up.push(sector)
+    @backups.extend(@bytes[sector * sector_size..].first_items(sector_size))
+    @backups.grow_to(@backed_up.size * sector_size, 0)
   }
 }
 
+fn Image.roll_back(edit self) {
+  for index, sector in @backed_up {
+    write_into(edit @bytes, sector * sector_size, @backups.chunk(index, sector_size))
+  }
+
+  @bytes.truncate(@synced_size)
+}
+
+fn Image.mark_synced(edit self) {
+  @synced_size = @bytes.size
+  for sector in @backed_up { @is_backed_up[sector] = false }
+  @backed_up.clear()
+  @backups.clear()
+}
+
+// Writes a range again. A part that was later truncated has no bytes, but still lengthens the area.
+fn redo(edit contents: List<u8>, start: Size, end: Size, bytes: [u8]) {
+  if start < end { contents.grow_to(end, 0) }
+  write_into(edit contents, start, bytes.first_items(end - start))
+}
+
 fn write_into(edit contents: List<u8>, offset: Size, bytes: [u8]) {
+  if offset == contents.size { return contents.extend(bytes) }
   if bytes.is_empty() { return }
   contents.grow_to(offset + bytes.size, 0)
   contents[offset..offset + bytes.size].copy_from(bytes)
