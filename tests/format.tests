@@ -1,4 +1,4 @@
-import rankings { Rankings }
+import rankings { Options, Rankings }
 import ../drive { Drive }
 import ../simulated_disk { SimulatedDisk }
 import ./model { Model, expect_agreement }
@@ -17,5 +17,36 @@ test "a drive in the first format still opens" with Drive = SimulatedDisk.new() 
   for number in 20..31 { model.scores[number] = 200 + number / 2 }
   for number in 32..45 { model.scores[number] = -5 }
   expect office.recovery().actions_replayed == 34
+  expect_agreement(edit office, model)
+}
+
+// The first version saved this one too, with pages of 300 bytes. Its log splits and merges pages,
+// and has a batch.
+const larger_pages: [u8] = embed "format_1/pages_300.bin"
+const larger_log: [u8] = embed "format_1/odd_log_300.bin"
+
+test "a drive in the first format can still be changed" with Drive = SimulatedDisk.new() {
+  Drive.write(:pages, 0, larger_pages)
+  Drive.write(:odd_log, 0, larger_log)
+  options = Options { cache_pages: each(1, 1024) }
+  var office = Rankings.open(options), model = Model {}
+  numbers = List.filled_by(150, n => 2027_0000_0000 + n * 77_777_777)
+  for n, number in numbers {
+    model.scores[number] = if n < 60 { 300 } else { 170 + n % 9 }
+  }
+
+  for n in 0..20 { model.scores[Int.max_value() - n] = -5 }
+  expect office.recovery().actions_replayed == 81
+  expect_agreement(edit office, model)
+
+  for n, number in numbers[40..] {
+    office.correct(number, n % 4)
+    office.add(number + 1, 175)
+    model.scores[number] = n % 4
+    model.scores[number + 1] = 175
+  }
+
+  Drive.cut_power(0)
+  office = Rankings.open(options)
   expect_agreement(edit office, model)
 }
