@@ -4,13 +4,13 @@
 // once that's durable, so there's always a checkpoint to recover from.
 
 import ../drive { Area, Drive }
-import ./checkpoint { Checkpoint }
+import ./checkpoint { Checkpoint, Format, latest_format }
 import ./damage { Damage }
 import ./page { PageSize }
 import ./pager { PageTable }
 import ./records { Records, append_record, read_records, record_header_size }
 
-pub type ActionLog { generation: Size, checkpoint_end: Size, end: Size }
+pub type ActionLog { generation: Size, checkpoint_end: Size, end: Size, format: Format }
 
 // The state to start from, and the actions to replay on it. Torn bytes have been removed.
 pub data Recovered { log: ActionLog, table: PageTable, actions: List<List<u8>>, torn_size: Size }
@@ -32,6 +32,9 @@ pub fn ActionLog.recover(page_size: PageSize) -> Recovered {
 
 // This is how many bytes a recovery would have to replay.
 pub fn ActionLog.size(self) -> Int { @end - @checkpoint_end }
+
+// An earlier version would open such a log, and so mustn't find this version's actions in it.
+pub fn ActionLog.is_outdated(self) -> Bool { @format < latest_format }
 
 pub fn ActionLog.append(edit self, action: [u8]) {
   claim if succeeds { append_record(_, _, action) returned _ }
@@ -60,7 +63,12 @@ pub fn ActionLog.restart(edit self, take table: PageTable) {
 
 fn begin_log(checkpoint: Checkpoint) -> ActionLog {
   end = append_record(area_of(checkpoint.generation), 0, checkpoint.encode())
-  ActionLog { generation: checkpoint.generation, checkpoint_end: end, end }
+  ActionLog {
+    generation: checkpoint.generation,
+    checkpoint_end: end,
+    end,
+    format: checkpoint.format,
+  }
 }
 
 fn parse_log(take records: Records) -> Recovered? {
@@ -68,8 +76,8 @@ fn parse_log(take records: Records) -> Recovered? {
   var actions = take bodies
   if actions.is_empty() { return none }
   first = actions.remove(0)
-  Checkpoint { generation, table } = Checkpoint.decode(first)
-  log = ActionLog { generation, checkpoint_end: record_header_size + first.size, end }
+  Checkpoint { generation, table, format } = Checkpoint.decode(first)
+  log = ActionLog { generation, checkpoint_end: record_header_size + first.size, end, format }
   Recovered { log, table, actions, torn_size }
 }
 

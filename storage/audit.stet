@@ -1,8 +1,10 @@
 // Checks trees by reading every page. It counts the keys itself, and trusts no stored count.
 
+import ./branch
 import ./damage { Damage }
 import ./key { TreeKey }
-import ./page { Level, PageId }
+import ./leaf
+import ./page { Level, PageId, level_of, size_of }
 import ./store { Store }
 import ./tree { Tree }
 
@@ -13,7 +15,7 @@ pub fn audit(edit store: Store, trees: [Tree]) -> List<List<TreeKey>> {
   var walk = Walk { is_seen: List.filled(store.pager.page_count(), false) }
   for id in store.pager.free { walk.mark(id) }
   keys = trees.map(tree => {
-    level = store.page(tree.root).level()
+    level = level_of(store.page(tree.root))
     walk.visit(edit store, tree.root, level, 0, 1 << 96)
     walk.keys.take()
   })
@@ -32,21 +34,28 @@ fn Walk.visit(edit self, edit store: Store, id: PageId, level: Level, low: i128,
   decreases level
 
   @mark(id)
-
-  // It's copied, since reading its children may evict it.
-  page = copy store.page(id)
-  if page.level() != level or (level > 0 and page.size() < 2) { fail Damage.misplaced_page(id) }
-  if level > 0 and page.key(0) != low { fail Damage.out_of_order(id) }
-  for slot in 0..page.size() {
-    key = page.key(slot)
-    next = if slot + 1 < page.size() { i128(page.key(slot + 1)) } else { high }
-    if not low <= key < next { fail Damage.out_of_order(id) }
-    if level == 0 {
+  edit page = store.page(id)
+  size = size_of(page)
+  if level_of(page) != level or (level > 0 and size < 2) { fail Damage.misplaced_page(id) }
+  if level == 0 {
+    var floor = low
+    for key in leaf.keys(page, 0, size) {
+      if not floor <= key < high { fail Damage.out_of_order(id) }
       @keys.push(key)
-    } else {
-      before = @keys.size
-      @visit(edit store, page.child(slot), level - 1, key, next)
-      if page.count(slot) != @keys.size - before { fail Damage.wrong_count(id) }
+      floor = key + 1
     }
+
+    return
+  }
+
+  // They're copied, since reading them may evict their parent.
+  children = branch.children(page, 0, size)
+  if children[0].key != low { fail Damage.out_of_order(id) }
+  for slot, child in children {
+    next = if slot + 1 < size { i128(children[slot + 1].key) } else { high }
+    if child.key >= next { fail Damage.out_of_order(id) }
+    before = @keys.size
+    @visit(edit store, child.page, level - 1, child.key, next)
+    if child.count != @keys.size - before { fail Damage.wrong_count(id) }
   }
 }

@@ -1,7 +1,7 @@
 import ../drive { Drive }
 import ../simulated_disk { SimulatedDisk }
 import ./edits { Edit, Spot }
-import ./page { Child }
+import ./branch { Child }
 import ./store { Options }
 
 const sample = Tree { root: 0 }

@@ -1,7 +1,9 @@
 // Builds a tree from sorted keys, from the leaves up, filling each page once.
 
+import ./branch { Child }
 import ./key { TreeKey, separator }
-import ./page { Child, Level, Page, capacity_of }
+import ./leaf
+import ./page { Level }
 import ./pager { Pager }
 import ./tree { Tree }
 
@@ -36,16 +38,16 @@ pub fn fill_tree(edit pager: Pager, empty: Tree, keys: [TreeKey]) {
 // Shares entries evenly among pages, and returns where each page's run starts and ends. An eighth
 // of each page is left free, or else the first corrections would all cause splits.
 fn runs_for(pager: Pager, level: Level, entries: Size) -> List<(Int, Int)> {
-  pages = entries.ceil_div(capacity_of(pager.page_size, level) * 7 / 8)
+  size = pager.page_size
+  capacity = if level == 0 { leaf.sure_capacity(size) } else { branch.capacity(size) }
+  pages = entries.ceil_div(capacity * 7 / 8)
   starts = List.filled_by(pages, index => index * (entries / pages) + min(index, entries % pages))
   List.filled_by(pages, index => (starts[index], starts.get(index + 1) else entries))
 }
 
-fn fill_leaf(edit leaf: Page, keys: [TreeKey]) {
-  for slot, key in keys { leaf.insert_key(slot, key) }
-}
+fn fill_leaf(edit page: [u8], keys: [TreeKey]) { leaf.paste(edit page, 0, keys) }
 
-fn fill_branch(edit branch: Page, level: Level, children: [Child]) {
-  branch.reset(level)
-  for slot, child in children { branch.insert_child(slot, child) }
+fn fill_branch(edit page: [u8], level: Level, children: [Child]) {
+  branch.reset(edit page, level)
+  branch.paste(edit page, 0, children)
 }

@@ -1,6 +1,6 @@
 // The first record of a log, which says where every page was when that log began.
 //
-//   "RANK1", generation (8 bytes), page size (4), number of pages (8)
+//   "RANK", format (1 digit), generation (8 bytes), page size (4), number of pages (8)
 //   for each page: side (1), checksum (4)
 //   for each free page, to the end: its number (4)
 
@@ -9,13 +9,19 @@ import ./damage { Damage }
 import ./page { PageId, PageSize }
 import ./pager { PageTable, Place, Side }
 
-const format_tag = "RANK1"
+const format_tag = "RANK"
+
+// The second format added layouts of pages. It can still hold pages in the first one's layout.
+pub type Format = Int where 1 <= it <= latest_format
+
+pub const latest_format = 2
 
 // The generation counts the checkpoints before this one.
-pub data Checkpoint { generation: Size, table: PageTable }
+pub data Checkpoint { generation: Size, table: PageTable, format: Format = latest_format }
 
 pub fn Checkpoint.encode(self) -> List<u8> {
   var out = copy format_tag.bytes
+  out.push(u8('0') + u8(@format))
   out.put_le64(u64(@generation))
   out.put_le32(u32(@table.page_size))
   out.put_le64(u64(@table.places.size))
@@ -34,6 +40,7 @@ pub fn Checkpoint.decode(body: [u8]) -> Checkpoint fails Damage {
 }
 
 fn read_checkpoint(edit input: cursor.Cursor) -> Checkpoint {
+  format = Format.of(Int(input.u8()) - Int('0')) else fail Damage.malformed_record
   generation = Size.of(input.le64()) else fail Damage.malformed_record
   page_size = PageSize.of(input.le32()) else fail Damage.malformed_record
   page_count = Size.of(input.le64()) else fail Damage.malformed_record
@@ -49,5 +56,5 @@ fn read_checkpoint(edit input: cursor.Cursor) -> Checkpoint {
     free.push(input.le32())
   }
 
-  Checkpoint { generation, table: PageTable { page_size, places, free } }
+  Checkpoint { generation, table: PageTable { page_size, places, free }, format }
 }

@@ -9,5 +9,5 @@ test "a checkpoint that's cut short, or in another format, is refused" {
     expect Checkpoint.decode(body[..size]) fails :malformed_record
   }
 
-  expect Checkpoint.decode(body.replace("RANK1", "RANK2")) fails :malformed_record
+  expect Checkpoint.decode(body.replace("RANK2", "RANK3")) fails :malformed_record
 }

@@ -6,9 +6,11 @@
 
 import cursor
 import leb128
+import ./branch { Child }
 import ./damage { Damage }
 import ./key { TreeKey, key_size, load_key, store_key }
-import ./page { Child, Level, PageId, Slot }
+import ./leaf
+import ./page { Level, PageId, Slot, is_leaf }
 import ./pager { Pager }
 
 // Names one entry of a page, or the gap before it.
@@ -29,19 +31,42 @@ pub fn Edit.apply(self, edit pager: Pager) {
   match self {
     :allocate(level) => _ = pager.allocate(level)
     :release(page) => pager.release(page)
-    :reset(page, level) => pager.page_to_edit(page).reset(level)
-    :insert_key(at, key) => pager.page_to_edit(at.page).insert_key(at.slot, key)
-    :insert_child(at, child) => pager.page_to_edit(at.page).insert_child(at.slot, child)
-    :set_key(at, key) => pager.page_to_edit(at.page).set_key(at.slot, key)
-    :remove(at) => pager.page_to_edit(at.page).remove(at.slot, 1)
-    :recount(at, difference) => pager.page_to_edit(at.page).add_to_count(at.slot, difference)
-    :move(from, count, to) => {
-      // The entries are copied, since fetching the second page may evict the first.
-      edit source = pager.page_to_edit(from.page)
-      entries = copy source.entries(from.slot, count)
-      source.remove(from.slot, count)
-      pager.page_to_edit(to.page).paste(to.slot, entries)
+    :reset(page, level) => pager.reset(page, level)
+    :insert_key(at, key) => leaf.insert(edit pager.page_to_edit(at.page), at.slot, key)
+    :insert_child(at, child) => branch.paste(edit pager.page_to_edit(at.page), at.slot, [child])
+    :set_key(at, key) => {
+      edit page = pager.page_to_edit(at.page)
+      if is_leaf(page) {
+        leaf.set_key(edit page, at.slot, key)
+      } else {
+        branch.set_key(edit page, at.slot, key)
+      }
     }
+    :remove(at) => {
+      edit page = pager.page_to_edit(at.page)
+      if is_leaf(page) {
+        leaf.remove(edit page, at.slot, 1)
+      } else {
+        branch.remove(edit page, at.slot, 1)
+      }
+    }
+    :recount(at, difference) =>
+      branch.add_to_count(edit pager.page_to_edit(at.page), at.slot, difference)
+    :move(from, count, to) => move_entries(edit pager, from, count, to)
+  }
+}
+
+// The entries are copied, since fetching the second page may evict the first.
+fn move_entries(edit pager: Pager, from: Spot, count: Slot, to: Spot) {
+  edit source = pager.page_to_edit(from.page)
+  if is_leaf(source) {
+    keys = leaf.keys(source, from.slot, count)
+    leaf.remove(edit source, from.slot, count)
+    leaf.paste(edit pager.page_to_edit(to.page), to.slot, keys)
+  } else {
+    children = branch.children(source, from.slot, count)
+    branch.remove(edit source, from.slot, count)
+    branch.paste(edit pager.page_to_edit(to.page), to.slot, children)
   }
 }
 

@@ -1,5 +1,6 @@
 import ../drive { Drive }
 import ../simulated_disk { SimulatedDisk }
+import ./page { size_of }
 import ./pager { PageTable }
 
 fn encoded(edits: [Edit]) -> List<u8> {
@@ -49,6 +50,6 @@ test "entries move between pages, even with room for only one in the cache"
   ]
 
   for each_edit in edits { each_edit.apply(edit pager) }
-  expect pager.page(0).size() == 1 and pager.page(0).key(0) == 10
-  expect pager.page(1).size() == 1 and pager.page(1).key(0) == 30
+  expect size_of(pager.page(0)) == 1 and leaf.key_at(pager.page(0), 0) == 10
+  expect size_of(pager.page(1)) == 1 and leaf.key_at(pager.page(1), 0) == 30
 }

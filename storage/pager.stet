@@ -7,8 +7,10 @@
 
 import crc
 import ../drive { Drive, DriveFailed }
+import ./branch
 import ./damage { Damage }
-import ./page { Level, Page, PageId, PageSize }
+import ./leaf
+import ./page { Level, PageId, PageSize, is_leaf }
 
 pub type CacheSize = Int where it >= 1
 pub type Side = Int where 0 <= it <= 1
@@ -20,7 +22,7 @@ pub data Place { side: Side, checksum: u32 }
 pub data PageTable { page_size: PageSize, places: List<Place> = [], free: List<PageId> = [] }
 
 type PageState { saved_side: Side, latest: Place, frame: u32? = none }
-type Frame { page: Page, holds: PageId? = none, is_dirty: Bool = false, was_used: Bool = false }
+type Frame { page: List<u8>, holds: PageId? = none, is_dirty: Bool = false, was_used: Bool = false }
 
 pub type Pager {
   pub readonly page_size: PageSize,
@@ -40,15 +42,15 @@ pub fn Pager.new(table: PageTable, cache_size: CacheSize) -> Pager {
 pub fn Pager.page_count(self) -> Size { @states.size }
 
 // Only read the result. A change that's made through it would never be written.
-pub fn Pager.page(edit self, id: PageId) -> edit Page fails Damage | DriveFailed {
+pub fn Pager.page(edit self, id: PageId) -> edit [u8] fails Damage | DriveFailed {
   index = @fetch(id)
-  @frames[index].page
+  @frames[index].page[..]
 }
 
-pub fn Pager.page_to_edit(edit self, id: PageId) -> edit Page fails Damage | DriveFailed {
+pub fn Pager.page_to_edit(edit self, id: PageId) -> edit [u8] fails Damage | DriveFailed {
   index = @fetch(id)
   @frames[index].is_dirty = true
-  @frames[index].page
+  @frames[index].page[..]
 }
 
 // Returns the page that `allocate` will make next.
@@ -65,9 +67,15 @@ pub fn Pager.allocate(edit self, level: Level) -> ignorable PageId {
 
   @states[id].frame = index
   edit frame = @frames[index]
-  frame.page.reset(level)
   (frame.holds, frame.is_dirty, frame.was_used) = (id, true, true)
+  @reset(id, level)
   id
+}
+
+// Empties a page, and gives it a level.
+pub fn Pager.reset(edit self, id: PageId, level: Level) {
+  edit page = @page_to_edit(id)
+  if level == 0 { leaf.reset(edit page) } else { branch.reset(edit page, level) }
 }
 
 // The page can be reused at once, since that won't touch the checkpoint's copy of it.
@@ -98,8 +106,9 @@ fn Pager.load(edit self, id: PageId) -> u32 {
   place = @states[id].latest
   offset = offset_of(id, place.side, @page_size)
   edit frame = @frames[index]
-  Drive.read(:pages, offset, edit frame.page.contents())
-  if crc.crc32c(0, frame.page.contents()) != place.checksum { fail Damage.bad_checksum(id) }
+  Drive.read(:pages, offset, edit frame.page)
+  if crc.crc32c(0, frame.page) != place.checksum { fail Damage.bad_checksum(id) }
+  if not is_leaf(frame.page) { branch.upgrade(edit frame.page) }
   frame.holds = id
   @states[id].frame = index
   index
@@ -108,7 +117,7 @@ fn Pager.load(edit self, id: PageId) -> u32 {
 // Returns a frame that holds no page. Once the cache is full, this evicts by the clock algorithm.
 fn Pager.vacate_frame(edit self) -> u32 {
   if @frames.size < @cache_size {
-    @frames.push(Frame { page: Page.new(@page_size) })
+    @frames.push(Frame { page: List.filled(@page_size, u8(0)) })
     return u32(@frames.size - 1)
   }
 
@@ -128,7 +137,7 @@ fn Pager.vacate_frame(edit self) -> u32 {
 
 // If the write fails, the page stays dirty and in the cache.
 fn Pager.write_back(edit self, index: Size) {
-  require @frames[index].page.contents().size == @page_size
+  require @frames[index].page.size == @page_size
 
   // The write fills one place, and no page's saved copy is in that place.
   claim before Drive.write(area, offset, bytes) {
@@ -142,8 +151,8 @@ fn Pager.write_back(edit self, index: Size) {
   edit frame = @frames[index]
   if frame.is_dirty and frame.holds is some(id) {
     spare = 1 - @states[id].saved_side
-    Drive.write(:pages, offset_of(id, spare, @page_size), frame.page.contents())
-    @states[id].latest = Place { side: spare, checksum: crc.crc32c(0, frame.page.contents()) }
+    Drive.write(:pages, offset_of(id, spare, @page_size), frame.page)
+    @states[id].latest = Place { side: spare, checksum: crc.crc32c(0, frame.page) }
     frame.is_dirty = false
   }
 }

@@ -4,11 +4,13 @@ import ./key { TreeKey }
 fn Pager.add_page(edit self, key: TreeKey) -> PageId {
   id = @next_page()
   @allocate(0)
-  @page_to_edit(id).insert_key(0, key)
+  leaf.insert(edit @page_to_edit(id), 0, key)
   id
 }
 
-fn Pager.first_keys(edit self, ids: [PageId]) -> List<TreeKey> { ids.map(id => @page(id).key(0)) }
+fn Pager.first_keys(edit self, ids: [PageId]) -> List<TreeKey> {
+  ids.map(id => leaf.key_at(@page(id), 0))
+}
 
 const no_pages = PageTable { page_size: 128 }
 
@@ -28,7 +30,7 @@ test "pages read back, and a power cut leaves those of the last checkpoint" (
       match step {
         :add(key) => expect model.put(pager.add_page(key), key) is none
         :change(pick, key) => if model.keys().get(pick % 4) is some(id) {
-          pager.page_to_edit(id).set_key(0, key)
+          leaf.set_key(edit pager.page_to_edit(id), 0, key)
           model[id] = key
         }
         :release(pick) => if model.keys().get(pick % 4) is some(id) {

@@ -5,7 +5,7 @@ import ../drive { Drive, DriveFailed }
 import ./action_log { ActionLog }
 import ./damage { Damage }
 import ./edits { Edit, for_each_edit }
-import ./page { Page, PageId, PageSize }
+import ./page { PageId, PageSize }
 import ./pager { CacheSize, Pager }
 
 pub data Options {
@@ -57,7 +57,7 @@ pub fn Store.check_usable(self) {
 }
 
 // Only read the result. Changes go through `perform`.
-pub inline fn Store.page(edit self, id: PageId) -> edit Page fails Damage | DriveFailed {
+pub inline fn Store.page(edit self, id: PageId) -> edit [u8] fails Damage | DriveFailed {
   @pager.page(id)
 }
 
@@ -66,7 +66,7 @@ pub fn Store.act<E>(edit self, work: fn(edit Store) fails E) {
   @check_usable()
 
   // This comes first, so that a failed checkpoint can't make a saved action look like a failure.
-  if @log.size() > 0 and @log.size() >= @log_limit { @checkpoint() }
+  if @log.size() >= max(@log_limit, 1) or @log.is_outdated() { @checkpoint() }
 
   @is_unfinished = true
   work(edit self)

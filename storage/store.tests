@@ -1,6 +1,6 @@
 import ../simulated_disk { SimulatedDisk }
 import ./edits { Spot }
-import ./page { Child }
+import ./branch { Child }
 
 const tiny = Options { page_size: 128, cache_pages: 1, log_limit: 20 }
 
@@ -20,7 +20,11 @@ fn Store.bump_both(edit self) {
 }
 
 fn Store.counts(edit self) -> (Int, Int) {
-  if @pager.page_count() == 0 { (0, 0) } else { (@page(0).count(0), @page(1).count(0)) }
+  if @pager.page_count() == 0 {
+    (0, 0)
+  } else {
+    (branch.count_at(@page(0), 0), branch.count_at(@page(1), 0))
+  }
 }
 
 test "wherever the power fails, each difference is applied exactly once" {

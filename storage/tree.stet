@@ -4,9 +4,11 @@
 // The root keeps its page number for good. A branch's first key is the one that its parent has for
 // it, so entries can move between neighbors unchanged.
 
+import ./branch { Child }
 import ./edits { Spot }
 import ./key { TreeKey, separator, stem }
-import ./page { Child, Level, PageId, Slot, max_level }
+import ./leaf
+import ./page { Level, PageId, Slot, is_leaf, level_of, max_level, size_of }
 import ./store { Store }
 
 pub data Tree { root: PageId }
@@ -15,17 +17,17 @@ pub data Tree { root: PageId }
 // where it would be.
 type Path { spots: [Spot; max_level + 1], top: Level }
 
-pub fn Tree.size(self, edit store: Store) -> Size { store.page(@root).total() }
+pub fn Tree.size(self, edit store: Store) -> Size { total_of(store.page(@root)) }
 
 // Returns how many of the tree's keys are no higher than this one.
 pub fn Tree.count_through(self, edit store: Store, key: TreeKey) -> Size {
   var id = @root, count = 0
   loop {
     edit page = store.page(id)
-    if page.is_leaf() { return count + page.slots_through(key) }
-    slot = page.slots_through(key) - 1
-    count += page.count_before(slot)
-    id = page.child(slot)
+    if is_leaf(page) { return count + leaf.slots_through(page, key) }
+    slot = branch.slot_of_key(page, key)
+    count += branch.count_before(page, slot)
+    id = branch.child_at(page, slot)
   }
 }
 
@@ -33,14 +35,14 @@ pub fn Tree.count_through(self, edit store: Store, key: TreeKey) -> Size {
 pub fn Tree.find_by_stem(self, edit store: Store, last: TreeKey) -> TreeKey? {
   after = @find(edit store, last).spots[0]
   if after.slot == 0 { return none }
-  found = store.page(after.page).key(after.slot - 1)
+  found = leaf.key_at(store.page(after.page), after.slot - 1)
   if stem(found) == stem(last) { found } else { none }
 }
 
 // Positions count from 0.
 pub fn Tree.key_at(self, edit store: Store, position: Size) -> TreeKey {
   at = @locate(edit store, position)
-  store.page(at.page).key(at.slot)
+  leaf.key_at(store.page(at.page), at.slot)
 }
 
 // Returns the keys from one position up to, but not including, another.
@@ -48,9 +50,8 @@ pub fn Tree.keys(self, edit store: Store, start: Size, end: Size) -> List<TreeKe
   var keys = List<TreeKey>()
   while start + keys.size < end {
     at = @locate(edit store, start + keys.size)
-    edit leaf = store.page(at.page)
-    wanted = end - start - keys.size
-    for slot in at.slot..min(leaf.size(), at.slot + wanted) { keys.push(leaf.key(slot)) }
+    edit page = store.page(at.page)
+    keys.extend(leaf.keys(page, at.slot, min(size_of(page) - at.slot, end - start - keys.size)))
   }
 
   keys
@@ -75,7 +76,7 @@ pub fn Tree.remove(self, edit store: Store, key: TreeKey) {
 // two differences cancel, so those counts are neither changed nor logged.
 pub fn Tree.replace(self, edit store: Store, old_key: TreeKey, new_key: TreeKey) {
   var from = @find(edit store, old_key), to = @find(edit store, new_key)
-  if from.spots[0].page != to.spots[0].page and store.page(to.spots[0].page).is_full() {
+  if from.spots[0].page != to.spots[0].page and leaf.is_full(store.page(to.spots[0].page)) {
     to = @find_with_room(edit store, new_key)
     from = @find(edit store, old_key)
   }
@@ -97,22 +98,22 @@ pub fn Tree.replace(self, edit store: Store, old_key: TreeKey, new_key: TreeKey)
 }
 
 fn Tree.find(self, edit store: Store, key: TreeKey) -> Path {
-  top = store.page(@root).level()
+  top = level_of(store.page(@root))
   var path = Path { spots: [Spot { page: 0, slot: 0 }; max_level + 1], top }, id = @root
   for level in reverse 1..=top {
-    edit branch = store.page(id)
-    slot = branch.slots_through(key) - 1
+    edit page = store.page(id)
+    slot = branch.slot_of_key(page, key)
     path.spots[level] = Spot { page: id, slot }
-    id = branch.child(slot)
+    id = branch.child_at(page, slot)
   }
 
-  path.spots[0] = Spot { page: id, slot: store.page(id).slots_through(key) }
+  path.spots[0] = Spot { page: id, slot: leaf.slots_through(store.page(id), key) }
   path
 }
 
 fn spot_of(edit store: Store, path: Path, key: TreeKey) -> Spot {
   after = path.spots[0]
-  if after.slot == 0 or store.page(after.page).key(after.slot - 1) != key {
+  if after.slot == 0 or leaf.key_at(store.page(after.page), after.slot - 1) != key {
     panic("the key isn't in the tree")
   }
 
@@ -123,18 +124,14 @@ fn Tree.locate(self, edit store: Store, position: Size) -> Spot {
   var id = @root, to_skip = position
   loop {
     edit page = store.page(id)
-    if page.is_leaf() {
-      if to_skip >= page.size() { panic("the position is past the tree's end") }
+    if is_leaf(page) {
+      if to_skip >= size_of(page) { panic("the position is past the tree's end") }
       return Spot { page: id, slot: to_skip }
     }
 
-    var slot = 0
-    while slot + 1 < page.size() and to_skip >= page.count(slot) {
-      to_skip -= page.count(slot)
-      slot += 1
-    }
-
-    id = page.child(slot)
+    slot = branch.slot_of_position(page, to_skip)
+    to_skip -= branch.count_before(page, slot)
+    id = branch.child_at(page, slot)
   }
 }
 
@@ -144,7 +141,7 @@ fn Tree.find_with_room(self, edit store: Store, key: TreeKey) -> Path {
   loop {
     path = @find(edit store, key)
     var level = 0
-    while level <= path.top and store.page(path.spots[level].page).is_full() { level += 1 }
+    while level <= path.top and is_full(store.page(path.spots[level].page)) { level += 1 }
     if level == 0 { return path }
     if level > path.top { @deepen(edit store) } else { split_child(edit store, path.spots[level]) }
   }
@@ -153,7 +150,7 @@ fn Tree.find_with_room(self, edit store: Store, key: TreeKey) -> Path {
 // Moves all that the root has to a new page, which becomes its only child.
 fn Tree.deepen(self, edit store: Store) {
   edit root = store.page(@root)
-  (level, size, count) = (root.level(), root.size(), root.total())
+  (level, size, count) = (level_of(root), size_of(root), total_of(root))
   child = allocate(edit store, level)
   store.perform(:move(start_of(@root), size, start_of(child)))
   store.perform(:reset(@root, level + 1))
@@ -161,13 +158,13 @@ fn Tree.deepen(self, edit store: Store) {
 }
 
 fn split_child(edit store: Store, parent: Spot) {
-  left = store.page(parent.page).child(parent.slot)
+  left = branch.child_at(store.page(parent.page), parent.slot)
   edit page = store.page(left)
-  (level, size) = (page.level(), page.size())
+  (level, size) = (level_of(page), size_of(page))
   right = allocate(edit store, level)
   store.perform(:move(Spot { page: left, slot: size / 2 }, size - size / 2, start_of(right)))
 
-  count = store.page(right).total()
+  count = total_of(store.page(right))
   key = key_between(edit store, left, right)
   store.perform(:recount(parent, -count))
   store.perform(:insert_child(next_to(parent), Child { key, page: right, count }))
@@ -176,19 +173,19 @@ fn split_child(edit store: Store, parent: Spot) {
 // Mends the pages on a path that a removal has left sparse, from the leaf up.
 fn Tree.refill(self, edit store: Store, path: Path) {
   for level in 0..path.top {
-    if not store.page(path.spots[level].page).is_sparse() { return }
+    if not is_sparse(store.page(path.spots[level].page)) { return }
     parent = path.spots[level + 1]
     join_children(edit store, Spot { page: parent.page, slot: max(parent.slot - 1, 0) })
   }
 
-  if path.top > 0 and store.page(@root).size() == 1 { @flatten(edit store) }
+  if path.top > 0 and size_of(store.page(@root)) == 1 { @flatten(edit store) }
 }
 
 // Replaces the root's contents with those of its only child.
 fn Tree.flatten(self, edit store: Store) {
-  child = store.page(@root).child(0)
+  child = branch.child_at(store.page(@root), 0)
   edit page = store.page(child)
-  (level, size) = (page.level(), page.size())
+  (level, size) = (level_of(page), size_of(page))
   store.perform(:reset(@root, level))
   store.perform(:move(start_of(child), size, start_of(@root)))
   store.perform(:release(child))
@@ -197,13 +194,13 @@ fn Tree.flatten(self, edit store: Store) {
 // Merges a child with the next, or shares their entries evenly if one page would be nearly full and
 // so might soon split again.
 fn join_children(edit store: Store, parent: Spot) {
-  edit branch = store.page(parent.page)
-  (left, right) = (branch.child(parent.slot), branch.child(parent.slot + 1))
-  right_count = branch.count(parent.slot + 1)
-  left_size = store.page(left).size()
-  right_size = store.page(right).size()
+  edit page = store.page(parent.page)
+  (left, right) = (branch.child_at(page, parent.slot), branch.child_at(page, parent.slot + 1))
+  right_count = branch.count_at(page, parent.slot + 1)
+  left_size = size_of(store.page(left))
+  right_size = size_of(store.page(right))
   left_end = Spot { page: left, slot: left_size }
-  if 4 * (left_size + right_size) <= 3 * store.page(right).capacity() {
+  if 4 * (left_size + right_size) <= 3 * capacity_of(store.page(right)) {
     store.perform(:move(start_of(right), right_size, left_end))
     store.perform(:recount(parent, right_count))
     store.perform(:remove(next_to(parent)))
@@ -218,7 +215,7 @@ fn join_children(edit store: Store, parent: Spot) {
     store.perform(:move(Spot { page: left, slot: half }, left_size - half, start_of(right)))
   }
 
-  difference = store.page(right).total() - right_count
+  difference = total_of(store.page(right)) - right_count
   key = key_between(edit store, left, right)
   store.perform(:recount(parent, -difference))
   store.perform(:recount(next_to(parent), difference))
@@ -227,10 +224,26 @@ fn join_children(edit store: Store, parent: Spot) {
 
 // Returns the key that a parent should have for the second of two neighbors.
 fn key_between(edit store: Store, left: PageId, right: PageId) -> TreeKey {
-  first = store.page(right).key(0)
-  edit page = store.page(left)
-  if page.is_leaf() { separator(page.key(page.size() - 1), first) } else { first }
+  edit page = store.page(right)
+  if not is_leaf(page) { return branch.key_at(page, 0) }
+  first = leaf.key_at(page, 0)
+  edit earlier = store.page(left)
+  separator(leaf.key_at(earlier, size_of(earlier) - 1), first)
 }
+
+fn total_of(page: [u8]) -> Size {
+  if is_leaf(page) { size_of(page) } else { branch.total(page) }
+}
+
+// A page has room for this many entries, whatever they are.
+fn capacity_of(page: [u8]) -> Slot {
+  if is_leaf(page) { leaf.sure_capacity(page.size) } else { branch.capacity(page.size) }
+}
+
+fn is_full(page: [u8]) -> Bool { size_of(page) == capacity_of(page) }
+
+// A page that's under a quarter full should merge with a neighbor, or take some of its entries.
+fn is_sparse(page: [u8]) -> Bool { 4 * size_of(page) < capacity_of(page) }
 
 fn allocate(edit store: Store, level: Level) -> PageId {
   id = store.pager.next_page()

@@ -55,7 +55,7 @@ test "a deep tree finds every key, by position and by stem" {
     store.act((edit pages) => tree.insert(edit pages, key))
   }
 
-  expect store.page(tree.root).level() >= 3
+  expect level_of(store.page(tree.root)) >= 3
   expect_same(edit store, keys)
   expect tree.keys(edit store, 33, 77) == keys[33..77]
   for key in keys {
@@ -118,4 +118,11 @@ test "a key is found by its stem after its payload changes" {
     store.act((edit pages) => tree.replace(edit pages, key, key - 7 + payload))
     expect tree.find_by_stem(edit store, key | 0xffff_ffff) == key - 7 + payload
   }
+}
+
+test "a leaf is sparse when it's under a quarter full" {
+  var page = [u8(0); 128]
+  size = each(0..=10)
+  leaf.paste(edit page, 0, spaced_keys(size))
+  expect total_of(page) == size and is_sparse(page) == (size < 3)
 }

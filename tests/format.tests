@@ -46,6 +46,8 @@ test "a drive in the first format can still be changed" with Drive = SimulatedDi
     model.scores[number + 1] = 175
   }
 
+  // The first version would misread what has been written since, so it has to refuse the drive.
+  expect Drive.contents(:odd_log).is_empty() and Drive.contents(:even_log).contains("RANK2")
   Drive.cut_power(0)
   office = Rankings.open(options)
   expect_agreement(edit office, model)

@@ -1,0 +1,143 @@
+// A page that leads to other pages, and counts the keys beneath them.
+//
+//   after the header  for each child, its key (12 bytes) and its page (4)
+//   at the page's end  for each child, the number of keys beneath it and all earlier children (8)
+//
+// With running totals, a question reads one count where it would have to add up a page of them. A
+// change adds to all the later ones, which vector instructions do quickly.
+
+import ./key { TreeKey, key_size, load_key, store_key }
+import ./page {
+  Level, PageId, Slot, count_passing, header_size, layout_offset, level_of, plain_layout, set_size,
+  size_of,
+}
+
+const totals_layout = 1
+const entry_size = key_size + 4
+const total_size = 8
+
+// No key beneath the child is less than `key`.
+pub data Child { key: TreeKey, page: PageId, count: Size }
+
+pub fn capacity(page_size: Size) -> Slot { (page_size - header_size) / (entry_size + total_size) }
+
+// Empties the page.
+pub fn reset(edit page: [u8], level: Level) {
+  page.fill(0)
+  page[0] = u8(level)
+  page[layout_offset] = totals_layout
+}
+
+// Rearranges a branch from the first format, which had each child's own count after its page.
+pub fn upgrade(edit page: [u8]) {
+  if page[layout_offset] != plain_layout { return }
+  found = List.filled_by(size_of(page), slot => {
+    at = header_size + slot * (entry_size + total_size)
+    count = Int(page.load_le64(at + entry_size))
+    Child { key: load_key(page, at), page: page.load_le32(at + key_size), count }
+  })
+
+  reset(edit page, level_of(page))
+  paste(edit page, 0, found)
+}
+
+pub fn is_full(page: [u8]) -> Bool { size_of(page) == capacity(page.size) }
+
+pub fn key_at(page: [u8], slot: Slot) -> TreeKey { load_key(page, entry_offset(slot)) }
+
+pub fn child_at(page: [u8], slot: Slot) -> PageId { page.load_le32(entry_offset(slot) + key_size) }
+
+pub fn count_at(page: [u8], slot: Slot) -> Size {
+  count_through(page, slot) - count_before(page, slot)
+}
+
+// Returns how many keys are beneath the children before this slot.
+pub fn count_before(page: [u8], slot: Slot) -> Size {
+  if slot == 0 { 0 } else { count_through(page, slot - 1) }
+}
+
+pub fn total(page: [u8]) -> Size { count_before(page, size_of(page)) }
+
+// Returns the slot of the child that this key belongs beneath.
+pub fn slot_of_key(page: [u8], key: TreeKey) -> Slot {
+  count_passing(size_of(page), slot => key_at(page, slot) <= key) - 1
+}
+
+// Returns the slot of the child that has the key at this position, counting from 0.
+pub fn slot_of_position(page: [u8], position: Size) -> Slot {
+  count_passing(size_of(page) - 1, slot => count_through(page, slot) <= position)
+}
+
+pub fn children(page: [u8], first: Slot, count: Slot) -> List<Child> {
+  require first + count <= size_of(page)
+
+  List.filled_by(count, index => {
+    slot = first + index
+    Child { key: key_at(page, slot), page: child_at(page, slot), count: count_at(page, slot) }
+  })
+}
+
+pub fn set_key(edit page: [u8], slot: Slot, key: TreeKey) {
+  require slot < size_of(page)
+
+  store_key(edit page, entry_offset(slot), key)
+}
+
+pub fn add_to_count(edit page: [u8], slot: Slot, difference: Int) {
+  require level_of(page) > 0, slot < size_of(page), count_at(page, slot) + difference >= 0
+
+  add_to_totals(edit page, slot, difference)
+}
+
+pub fn paste(edit page: [u8], first: Slot, pasted: [Child]) {
+  require level_of(page) > 0, first <= size_of(page)
+  require size_of(page) + pasted.size <= capacity(page.size)
+
+  shift(edit page, first, first + pasted.size)
+  var running = count_before(page, first)
+  for index, child in pasted {
+    running += child.count
+    set_key(edit page, first + index, child.key)
+    page.store_le32(entry_offset(first + index) + key_size, child.page)
+    page.store_le64(total_offset(page, first + index), u64(running))
+  }
+
+  add_to_totals(edit page, first + pasted.size, running - count_before(page, first))
+}
+
+pub fn remove(edit page: [u8], first: Slot, count: Slot) {
+  require first + count <= size_of(page)
+
+  removed = count_before(page, first + count) - count_before(page, first)
+  shift(edit page, first + count, first)
+  add_to_totals(edit page, first, -removed)
+}
+
+// Moves the entries from one slot on, so that they start at another.
+fn shift(edit page: [u8], from: Slot, to: Slot) {
+  count = size_of(page) - from
+  page.copy_items(entry_offset(from), entry_offset(to), count * entry_size)
+  page.copy_items(total_offset(page, from), total_offset(page, to), count * total_size)
+  set_size(edit page, to + count)
+}
+
+// Totals only rise from slot to slot, so if the first and last stay in range, they all do. The sum
+// wraps because that's how a negative difference is added to an unsigned number.
+simd fn add_to_totals(edit page: [u8], first: Slot, difference: Int) {
+  require first == size_of(page) or count_through(page, first) + difference >= 0
+  require first == size_of(page) or Size.of(total(page) + difference) is not none
+
+  edit totals = page[total_offset(page, first)..total_offset(page, size_of(page))]
+  for index in 0..totals.size / total_size {
+    at = index * total_size
+    totals.store_le64(at, totals.load_le64(at) +% u64.wrap(difference))
+  }
+}
+
+fn count_through(page: [u8], slot: Slot) -> Size { Int(page.load_le64(total_offset(page, slot))) }
+
+fn entry_offset(slot: Slot) -> Size { header_size + slot * entry_size }
+
+fn total_offset(page: [u8], slot: Slot) -> Size {
+  page.size - (capacity(page.size) - slot) * total_size
+}
