@@ -4,7 +4,9 @@
 // Entries are in key order, and numbers are little-endian. A leaf's level is 0.
 
 // The smallest page holds five children, which is enough for a split to leave two on each side.
-pub type PageSize = Int where 128 <= it <= 65_536
+pub const min_page_size = 128
+
+pub type PageSize = Int where min_page_size <= it <= 65_536
 pub type PageId = u32
 pub type Slot = Int where 0 <= it < 65_536
 

@@ -76,7 +76,8 @@ pub fn Tree.remove(self, edit store: Store, key: TreeKey) {
 // two differences cancel, so those counts are neither changed nor logged.
 pub fn Tree.replace(self, edit store: Store, old_key: TreeKey, new_key: TreeKey) {
   var from = @find(edit store, old_key), to = @find(edit store, new_key)
-  if from.spots[0].page != to.spots[0].page and leaf.is_full(store.page(to.spots[0].page)) {
+  leaving = Int(from.spots[0].page == to.spots[0].page)
+  if not leaf.has_room(store.page(to.spots[0].page), new_key, leaving) {
     to = @find_with_room(edit store, new_key)
     from = @find(edit store, old_key)
   }
@@ -140,9 +141,9 @@ fn Tree.locate(self, edit store: Store, position: Size) -> Spot {
 fn Tree.find_with_room(self, edit store: Store, key: TreeKey) -> Path {
   loop {
     path = @find(edit store, key)
-    var level = 0
-    while level <= path.top and is_full(store.page(path.spots[level].page)) { level += 1 }
-    if level == 0 { return path }
+    if leaf.has_room(store.page(path.spots[0].page), key) { return path }
+    var level = 1
+    while level <= path.top and branch.is_full(store.page(path.spots[level].page)) { level += 1 }
     if level > path.top { @deepen(edit store) } else { split_child(edit store, path.spots[level]) }
   }
 }
@@ -200,7 +201,8 @@ fn join_children(edit store: Store, parent: Spot) {
   left_size = size_of(store.page(left))
   right_size = size_of(store.page(right))
   left_end = Spot { page: left, slot: left_size }
-  if 4 * (left_size + right_size) <= 3 * capacity_of(store.page(right)) {
+  capacity = capacity_of(store.page(right))
+  if 4 * (left_size + right_size) <= 3 * capacity {
     store.perform(:move(start_of(right), right_size, left_end))
     store.perform(:recount(parent, right_count))
     store.perform(:remove(next_to(parent)))
@@ -208,11 +210,13 @@ fn join_children(edit store: Store, parent: Spot) {
     return
   }
 
+  // Half of a packed leaf's keys may be more than its neighbor has room for.
   half = (left_size + right_size) / 2
   if left_size < half {
-    store.perform(:move(start_of(right), half - left_size, left_end))
+    store.perform(:move(start_of(right), min(half, capacity) - left_size, left_end))
   } else {
-    store.perform(:move(Spot { page: left, slot: half }, left_size - half, start_of(right)))
+    count = min(left_size - half, capacity - right_size)
+    store.perform(:move(Spot { page: left, slot: left_size - count }, count, start_of(right)))
   }
 
   difference = total_of(store.page(right)) - right_count
@@ -239,8 +243,6 @@ fn total_of(page: [u8]) -> Size {
 fn capacity_of(page: [u8]) -> Slot {
   if is_leaf(page) { leaf.sure_capacity(page.size) } else { branch.capacity(page.size) }
 }
-
-fn is_full(page: [u8]) -> Bool { size_of(page) == capacity_of(page) }
 
 // A page that's under a quarter full should merge with a neighbor, or take some of its entries.
 fn is_sparse(page: [u8]) -> Bool { 4 * size_of(page) < capacity_of(page) }

@@ -9,8 +9,8 @@ with Drive = SimulatedDisk.new()
 const tree = Tree { root: 0 }
 
 // A leaf holds 10 keys and a branch 5 children, so a few hundred keys make four levels.
-fn empty_store() -> Store {
-  var store = Store.open(Options { page_size: 128, cache_pages: 3, log_limit: 2000 })
+fn empty_store(page_size: Int = 128) -> Store {
+  var store = Store.open(Options { page_size, cache_pages: 3, log_limit: 2000 })
   store.act((edit pages) => pages.perform(:allocate(0)))
   store
 }
@@ -125,4 +125,39 @@ test "a leaf is sparse when it's under a quarter full" {
   size = each(0..=10)
   leaf.paste(edit page, 0, spaced_keys(size))
   expect total_of(page) == size and is_sparse(page) == (size < 3)
+}
+
+// A leaf of 136 bytes holds 114 consecutive keys, or 11 that are far apart.
+test "a distant key splits a tightly packed leaf until it fits" {
+  var store = empty_store(136)
+  close = List.filled_by(100, n => TreeKey((i128(1) << 70) + n))
+  distant: TreeKey = each((i128(1) << 64) - 1, (i128(1) << 96) - 1)
+  is_replacing = each(false, true)
+  store.act((edit pages) => {
+    for key in close { tree.insert(edit pages, key) }
+    expect pages.pager.page_count() == 1
+    if is_replacing {
+      tree.replace(edit pages, close[99], distant)
+    } else {
+      tree.insert(edit pages, distant)
+    }
+  })
+
+  expect_same(edit store, (close[..100 - Int(is_replacing)].list() + [distant]).sorted())
+}
+
+test "a sparse leaf takes only what it has room for from a tightly packed neighbor" {
+  var store = empty_store(136)
+  close = List.filled_by(200, n => TreeKey((i128(1) << 95) + n))
+  distant = List.filled_by(60, n => TreeKey(i128(n) * (((i128(1) << 96) - 1) / 59)))
+  store.act((edit pages) => {
+    for key in distant + in_order(close, :shuffled) { tree.insert(edit pages, key) }
+    for key in close[..20].list()
+        + close[180..].list()
+        + in_order(distant[1..59], each(Order.all)) {
+      tree.remove(edit pages, key)
+    }
+  })
+
+  expect_same(edit store, [distant[0]].list() + close[20..180].list() + [distant[59]])
 }
