@@ -39,8 +39,8 @@ pub data Ranked { rank: Int, number: ApplicationNumber, score: Score }
 // `admitted` is how many have this score or a higher one.
 pub data Cutoff { score: Score, admitted: Size }
 
-const by_score = Tree { root: 0 }
-const by_number = Tree { root: 1 }
+const by_score = Tree { block: 0 }
+const by_number = Tree { block: 1 }
 
 pub type Change =
   | add(ApplicationNumber, Score)
@@ -70,7 +70,7 @@ pub fn Rankings.open(options: Options = Options {}) -> Rankings
   var pages = Store.open(options)
   if pages.pager.page_count() == 0 {
     pages.act((edit blank) => {
-      for _ in [by_score, by_number] { blank.perform(:allocate(0)) }
+      for each_tree in [by_score, by_number] { each_tree.create(edit blank) }
     })
   }
 

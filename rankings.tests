@@ -31,7 +31,7 @@ test "a drive keeps the page size that it began with" {
   for number in 0..50 { office.add(number, number % 7) }
   office.checkpoint()
   office = Rankings.open(Options { page_size: 65_536 })
-  expect office.size() == 50 and office.pages.pager.page_size == 128
+  expect office.size() == 50 and office.pages.pager.geometry.page_size == 128
   office.verify()
 }
 

@@ -6,6 +6,7 @@
 import ../drive { Area, Drive }
 import ./checkpoint { Checkpoint, Format, latest_format }
 import ./damage { Damage }
+import ./geometry { Geometry }
 import ./page { PageSize }
 import ./pager { PageTable }
 import ./records { Records, append_record, read_records, record_header_size }
@@ -83,7 +84,8 @@ fn parse_log(take records: Records) -> Recovered? {
 
 // A drive counts as blank if it holds no more than a torn try at its first checkpoint.
 fn format_drive(page_size: PageSize) -> Recovered {
-  first = Checkpoint { generation: 0, table: PageTable { page_size } }
+  geometry = Geometry.for_blank_drive(page_size)
+  first = Checkpoint { generation: 0, table: PageTable { geometry } }
   is_blank = Drive.size(:pages) == 0
     and Drive.size(:odd_log) == 0
     and Drive.size(:even_log) <= record_header_size + first.encode().size

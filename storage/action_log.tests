@@ -2,8 +2,12 @@ import ../drive { DriveFailed }
 import ../simulated_disk { SimulatedDisk }
 import ./pager { Place }
 
-const first_table = PageTable { page_size: 128 }
-const second_table = PageTable { page_size: 128, places: [Place { side: 0, checksum: 7 }] }
+const first_table = PageTable { geometry: Geometry { page_size: 128 } }
+
+const second_table = PageTable {
+  geometry: Geometry { page_size: 128 },
+  places: [Place { side: 0, checksum: 7 }],
+}
 
 // What the drive should hold after each number of steps.
 const states: List<(PageTable, List<List<u8>>)> = [

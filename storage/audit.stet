@@ -5,6 +5,7 @@ import ./damage { Damage }
 import ./key { TreeKey }
 import ./leaf
 import ./page { Level, PageId, level_of, size_of }
+import ./pager { Pager }
 import ./store { Store }
 import ./tree { Tree }
 
@@ -13,10 +14,10 @@ type Walk { is_seen: List<Bool>, keys: List<TreeKey> = [] }
 // Returns each tree's keys in order. Every page has to be free or else in exactly one tree.
 pub fn audit(edit store: Store, trees: [Tree]) -> List<List<TreeKey>> {
   var walk = Walk { is_seen: List.filled(store.pager.page_count(), false) }
-  for id in store.pager.free { walk.mark(id) }
+  for id in store.pager.free_pages() { walk.mark(store.pager, id) }
   keys = trees.map(tree => {
-    level = level_of(store.page(tree.root))
-    walk.visit(edit store, tree.root, level, 0, 1 << 96)
+    level = level_of(store.page(tree.root(store.pager)))
+    walk.visit(edit store, tree.root(store.pager), level, 0, 1 << 96)
     walk.keys.take()
   })
 
@@ -24,16 +25,16 @@ pub fn audit(edit store: Store, trees: [Tree]) -> List<List<TreeKey>> {
   keys
 }
 
-fn Walk.mark(edit self, id: PageId) {
+fn Walk.mark(edit self, pager: Pager, id: PageId) {
   if id >= @is_seen.size or @is_seen[id] { fail Damage.misplaced_page(id) }
-  @is_seen[id] = true
+  @is_seen[id..].first_items(pager.cells_of(id)).fill(true)
 }
 
 // Collects the keys beneath a page, which have to be at least `low` and less than `high`.
 fn Walk.visit(edit self, edit store: Store, id: PageId, level: Level, low: i128, high: i128) {
   decreases level
 
-  @mark(id)
+  @mark(store.pager, id)
   edit page = store.page(id)
   size = size_of(page)
   if level_of(page) != level or (level > 0 and size < 2) { fail Damage.misplaced_page(id) }

@@ -4,7 +4,7 @@ import ./edits { Edit, Spot }
 import ./branch { Child }
 import ./store { Options }
 
-const sample = Tree { root: 0 }
+const sample = Tree { block: 0 }
 
 // Audits a root whose leaves are page 1, with the keys 1 to 5, and page 2, with 6 to 11.
 fn audit_after(mistakes: [Edit]) -> List<List<TreeKey>> {

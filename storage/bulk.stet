@@ -3,14 +3,16 @@
 import ./branch { Child }
 import ./key { TreeKey, separator }
 import ./leaf
-import ./page { Level }
+import ./page { Level, PageId }
 import ./pager { Pager }
 import ./tree { Tree }
 
 // The tree has to be empty, and the keys have to be in rising order.
 pub fn fill_tree(edit pager: Pager, empty: Tree, keys: [TreeKey]) {
-  leaf_runs = leaf_runs_for(pager.page_size, keys)
-  if leaf_runs.size <= 1 { return leaf.fill(edit pager.page_to_edit(empty.root), keys) }
+  leaf_runs = leaf_runs_for(pager.geometry.cell_size(), keys)
+  if leaf_runs.size <= 1 {
+    return leaf.fill(edit pager.page_to_edit(empty.root(pager)), keys)
+  }
 
   var children = leaf_runs.map(((start, end)) => {
     id = pager.allocate(0)
@@ -19,20 +21,20 @@ pub fn fill_tree(edit pager: Pager, empty: Tree, keys: [TreeKey]) {
     Child { key, page: id, count: end - start }
   })
 
-  var level = 1, runs = branch_runs_for(pager.page_size, children.size)
+  var level = 1, runs = branch_runs_for(pager.geometry.block_size(), children.size)
   while runs.size > 1 {
     children = runs.map(((start, end)) => {
       id = pager.allocate(level)
       run = children[start..end]
-      fill_branch(edit pager.page_to_edit(id), level, run)
+      fill_branch(edit pager, id, level, run)
       Child { key: run[0].key, page: id, count: run.sum(child => Int(child.count)) }
     })
 
     level += 1
-    runs = branch_runs_for(pager.page_size, children.size)
+    runs = branch_runs_for(pager.geometry.block_size(), children.size)
   }
 
-  fill_branch(edit pager.page_to_edit(empty.root), level, children)
+  fill_branch(edit pager, empty.root(pager), level, children)
 }
 
 // An eighth of each page is left free, or else the first corrections would all cause splits.
@@ -59,7 +61,7 @@ fn branch_runs_for(page_size: Size, entries: Size) -> List<(Int, Int)> {
   List.filled_by(pages, index => (starts[index], starts.get(index + 1) else entries))
 }
 
-fn fill_branch(edit page: [u8], level: Level, children: [Child]) {
-  branch.reset(edit page, level)
-  branch.paste(edit page, 0, children)
+fn fill_branch(edit pager: Pager, id: PageId, level: Level, children: [Child]) {
+  pager.reset(id, level)
+  branch.paste(edit pager.page_to_edit(id), 0, children)
 }

@@ -1,17 +1,20 @@
 // The first record of a log, which says where every page was when that log began.
 //
-//   "RANK", format (1 digit), generation (8 bytes), page size (4), number of pages (8)
-//   for each page: side (1), checksum (4)
+//   "RANK", format (1 digit), generation (8 bytes), page size (3), halvings (1)
+//   number of cells (8)
+//   for each cell: side, plus 2 for a small page (1), checksum (4)
 //   for each free page, to the end: its number (4)
 
 import cursor
 import ./damage { Damage }
+import ./geometry { Geometry, Halvings }
 import ./page { PageId, PageSize }
-import ./pager { PageTable, Place, Side }
+import ./pager { PageTable, Place }
 
 const format_tag = "RANK"
 
-// The second format added layouts of pages. It can still hold pages in the first one's layout.
+// The second format added small pages and new layouts. It can still hold pages in the first one's
+// layout.
 pub type Format = Int where 1 <= it <= latest_format
 
 pub const latest_format = 2
@@ -23,10 +26,10 @@ pub fn Checkpoint.encode(self) -> List<u8> {
   var out = copy format_tag.bytes
   out.push(u8('0') + u8(@format))
   out.put_le64(u64(@generation))
-  out.put_le32(u32(@table.page_size))
+  out.put_le32(u32(@table.geometry.halvings << 24 | @table.geometry.page_size))
   out.put_le64(u64(@table.places.size))
   for place in @table.places {
-    out.push(u8(place.side))
+    out.push(place.side + 2 * u8(Int(place.is_small)))
     out.put_le32(place.checksum)
   }
 
@@ -42,12 +45,16 @@ pub fn Checkpoint.decode(body: [u8]) -> Checkpoint fails Damage {
 fn read_checkpoint(edit input: cursor.Cursor) -> Checkpoint {
   format = Format.of(Int(input.u8()) - Int('0')) else fail Damage.malformed_record
   generation = Size.of(input.le64()) else fail Damage.malformed_record
-  page_size = PageSize.of(input.le32()) else fail Damage.malformed_record
+  sizes = input.le32()
+  page_size = PageSize.of(sizes & 0xff_ffff) else fail Damage.malformed_record
+  halvings = Halvings.of(sizes >> 24) else fail Damage.malformed_record
+  geometry = Geometry { page_size, halvings }
   page_count = Size.of(input.le64()) else fail Damage.malformed_record
   var places = List<Place>(), free = List<PageId>()
   for _ in 0..page_count {
-    side = Side.of(input.u8()) else fail Damage.malformed_record
-    places.push(Place { side, checksum: input.le32() })
+    flags = input.u8()
+    if flags > 3 { fail Damage.malformed_record }
+    places.push(Place { side: flags % 2, checksum: input.le32(), is_small: flags >= 2 })
   }
 
   while not input.is_at_end() {
@@ -56,5 +63,5 @@ fn read_checkpoint(edit input: cursor.Cursor) -> Checkpoint {
     free.push(input.le32())
   }
 
-  Checkpoint { generation, table: PageTable { page_size, places, free }, format }
+  Checkpoint { generation, table: PageTable { geometry, places, free }, format }
 }

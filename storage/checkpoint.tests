@@ -3,7 +3,11 @@ test "a checkpoint reads back as it was written" (checkpoint: Checkpoint) {
 }
 
 test "a checkpoint that's cut short, or in another format, is refused" {
-  table = PageTable { page_size: 4096, places: [Place { side: 1, checksum: 7 }] }
+  table = PageTable {
+    geometry: Geometry { page_size: 4096 },
+    places: [Place { side: 1, checksum: 7 }],
+  }
+
   body = Checkpoint { generation: 3, table }.encode()
   for size in 0..body.size {
     expect Checkpoint.decode(body[..size]) fails :malformed_record

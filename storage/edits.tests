@@ -1,5 +1,6 @@
 import ../drive { Drive }
 import ../simulated_disk { SimulatedDisk }
+import ./geometry { Geometry }
 import ./page { size_of }
 import ./pager { PageTable }
 
@@ -38,7 +39,7 @@ test "a count's difference takes a few bytes" {
 
 test "entries move between pages, even with room for only one in the cache"
     with Drive = SimulatedDisk.new() {
-  var pager = Pager.new(PageTable { page_size: 128 }, 1)
+  var pager = Pager.new(PageTable { geometry: Geometry { page_size: 128 } }, 1)
   edits: List<Edit> = [
     :allocate(0),
     :allocate(0),

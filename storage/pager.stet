@@ -9,154 +9,254 @@ import crc
 import ../drive { Drive, DriveFailed }
 import ./branch
 import ./damage { Damage }
+import ./geometry { Geometry, Side }
 import ./leaf
-import ./page { Level, PageId, PageSize, is_leaf }
+import ./page { Level, PageId, is_leaf }
 
 pub type CacheSize = Int where it >= 1
-pub type Side = Int where 0 <= it <= 1
 
 // The checksum is kept outside its page, so that it also catches an old version of that page.
-pub data Place { side: Side, checksum: u32 }
+pub data Place { side: Side, checksum: u32, is_small: Bool = false }
 
-// What a checkpoint has to record to find the pages again.
-pub data PageTable { page_size: PageSize, places: List<Place> = [], free: List<PageId> = [] }
+// What a checkpoint has to record to find the pages again. There's a place for each cell.
+pub data PageTable { geometry: Geometry, places: List<Place> = [], free: List<PageId> = [] }
 
-type PageState { saved_side: Side, latest: Place, frame: u32? = none }
-type Frame { page: List<u8>, holds: PageId? = none, is_dirty: Bool = false, was_used: Bool = false }
+// A page that has been read ahead isn't checked until it's used.
+type Status = absent | unchecked | clean | dirty
 
+type PageState {
+  checksum: u32,
+  side: Side,
+  saved_side: Side,
+  is_small: Bool,
+  status: Status = :absent,
+  cell: u32 = 0,  // This is where the page is in the cache, unless it's absent.
+}
+
+// Most leaves that miss a full cache aren't wanted again soon. So they take turns in one frame,
+// which stays in the processor's own cache, and only the last of this many rounds are left there.
+const rounds_per_frame = 32
+
+// The cache is made of frames, each the size of a block and divided into cells in the same way.
 pub type Pager {
-  pub readonly page_size: PageSize,
-  pub readonly free: List<PageId>,
+  pub readonly geometry: Geometry,
   states: List<PageState>,
+  free: [List<PageId>; 2],  // This has the large pages and then the small ones.
   cache_size: CacheSize,
-  frames: List<Frame> = [],
+  memory: List<u8> = [],
+  holders: List<PageId?> = [],  // This is by cell.
+  was_used: List<Bool> = [],    // This is by frame, and only counts a use of a large page.
   clock_hand: Size = 0,
+  leaf_frame: Size = 0,
+  turns_left: Size = 0,
 }
 
 pub fn Pager.new(table: PageTable, cache_size: CacheSize) -> Pager {
-  states = table.places.map(place => PageState { saved_side: place.side, latest: place })
-  Pager { page_size: table.page_size, free: table.free, states, cache_size }
+  states = table.places.map(place => {
+    Place { side, checksum, is_small } = place
+    PageState { checksum, side, saved_side: side, is_small }
+  })
+
+  var free: [List<PageId>; 2] = [[], []]
+  for id in table.free { free[Int(states[id].is_small)].push(id) }
+  Pager { geometry: table.geometry, states, free, cache_size }
 }
 
-// This includes the free pages.
+// Returns how many page numbers there are. This includes the free pages.
 pub fn Pager.page_count(self) -> Size { @states.size }
 
+pub fn Pager.free_pages(self) -> List<PageId> { @free[0] + @free[1] }
+
+// Returns how many cells a page takes, and so how many numbers.
+pub fn Pager.cells_of(self, id: PageId) -> Size {
+  if @states[id].is_small { 1 } else { @geometry.cells_per_block() }
+}
+
 // Only read the result. A change that's made through it would never be written.
-pub fn Pager.page(edit self, id: PageId) -> edit [u8] fails Damage | DriveFailed {
-  index = @fetch(id)
-  @frames[index].page[..]
+pub inline fn Pager.page(edit self, id: PageId) -> edit [u8] fails Damage | DriveFailed {
+  start = @fetch(id)
+  @page_at(start)
 }
 
-pub fn Pager.page_to_edit(edit self, id: PageId) -> edit [u8] fails Damage | DriveFailed {
-  index = @fetch(id)
-  @frames[index].is_dirty = true
-  @frames[index].page[..]
+pub inline fn Pager.page_to_edit(edit self, id: PageId) -> edit [u8] fails Damage | DriveFailed {
+  start = @fetch(id)
+  @states[id].status = :dirty
+  @page_at(start)
 }
 
-// Returns the page that `allocate` will make next.
-pub fn Pager.next_page(self) -> PageId {
-  @free.last() else { u32(@states.size) }
+// Reading further ahead could evict a leaf before it's used.
+pub fn Pager.read_ahead_limit(self) -> Size { @geometry.cells_per_block() / 2 }
+
+// Reads a small page that will soon be wanted. Reads that come together wait for memory together.
+pub fn Pager.read_ahead(edit self, id: PageId) {
+  if @states[id].is_small and @states[id].status == :absent { @read_page(id) }
+}
+
+// Returns the page that `allocate` will make next for this level.
+pub fn Pager.next_page(self, level: Level) -> PageId {
+  @free[Int(@is_small(level))].last() else { u32(@states.size) }
 }
 
 pub fn Pager.allocate(edit self, level: Level) -> ignorable PageId {
-  id = @next_page()
-  index = @states.get(id)?.frame else { @vacate_frame() }
-  if @free.pop() is none {
-    @states.push(PageState { saved_side: 1, latest: Place { side: 1, checksum: 0 } })
-  }
-
-  @states[id].frame = index
-  edit frame = @frames[index]
-  (frame.holds, frame.is_dirty, frame.was_used) = (id, true, true)
+  (id, is_small) = (@next_page(level), @is_small(level))
+  if @free[Int(is_small)].pop() is none { @add_block(is_small) }
+  if @states[id].status == :absent { @install(id, @vacate(is_small)) }
+  @states[id].status = :dirty
   @reset(id, level)
   id
 }
 
 // Empties a page, and gives it a level.
 pub fn Pager.reset(edit self, id: PageId, level: Level) {
-  edit page = @page_to_edit(id)
+  require level == 0 or not @states[id].is_small
+
+  start = @fetch(id)
+  @states[id].status = :dirty
+  edit page = @memory[start..start + @size_of(id)]
   if level == 0 { leaf.reset(edit page) } else { branch.reset(edit page, level) }
 }
 
 // The page can be reused at once, since that won't touch the checkpoint's copy of it.
 pub fn Pager.release(edit self, id: PageId) {
-  if @states[id].frame is some(index) { @frames[index].is_dirty = false }
-  @free.push(id)
+  if @states[id].status == :dirty { @states[id].status = :clean }
+  @free[Int(@states[id].is_small)].push(id)
 }
 
 // Writes every changed page, without syncing, and returns where all the pages are.
 pub fn Pager.flush(edit self) -> PageTable {
-  for index in 0..@frames.size { @write_back(index) }
-  PageTable { page_size: @page_size, places: @states.map(state => state.latest), free: @free }
+  for cell in 0..@holders.size {
+    if @holders[cell] is some(id) and @states[id].status == :dirty { @write_back(id) }
+  }
+
+  places = @states.map(state => Place {
+    side: state.side,
+    checksum: state.checksum,
+    is_small: state.is_small,
+  })
+
+  PageTable { geometry: @geometry, places, free: @free_pages() }
 }
 
 // Call this once the table from `flush` is durable. The copies that it replaced become the spares.
 pub fn Pager.mark_saved(edit self) {
-  for edit state in @states { state.saved_side = state.latest.side }
+  for edit state in @states { state.saved_side = state.side }
 }
 
-inline fn Pager.fetch(edit self, id: PageId) -> u32 {
-  index = @states[id].frame else { @load(id) }
-  @frames[index].was_used = true
-  index
+fn Pager.is_small(self, level: Level) -> Bool { level == 0 and @geometry.halvings > 0 }
+
+fn Pager.size_of(self, id: PageId) -> Size { @cells_of(id) * @geometry.cell_size() }
+
+fn Pager.start_of(self, cell: u32) -> Size { Int(cell) * @geometry.cell_size() }
+
+// A root is always large, but while it's a leaf it uses one cell, as other leaves do.
+inline fn Pager.page_at(self, start: Size) -> edit [u8] {
+  size = if is_leaf(@memory[start..]) { @geometry.cell_size() } else { @geometry.block_size() }
+  @memory[start..start + size]
 }
 
-fn Pager.load(edit self, id: PageId) -> u32 {
-  index = @vacate_frame()
-  place = @states[id].latest
-  offset = offset_of(id, place.side, @page_size)
-  edit frame = @frames[index]
-  Drive.read(:pages, offset, edit frame.page)
-  if crc.crc32c(0, frame.page) != place.checksum { fail Damage.bad_checksum(id) }
-  if not is_leaf(frame.page) { branch.upgrade(edit frame.page) }
-  frame.holds = id
-  @states[id].frame = index
-  index
+// The block's first page is about to be used, and any others are free.
+fn Pager.add_block(edit self, is_small: Bool) {
+  first = @states.size
+  state = PageState { checksum: 0, side: 1, saved_side: 1, is_small }
+  @states.grow_by(@geometry.cells_per_block(), state)
+  if is_small {
+    for id in reverse first + 1..@states.size { @free[1].push(u32(id)) }
+  }
+}
+
+// Returns where the page starts in memory.
+inline fn Pager.fetch(edit self, id: PageId) -> Size {
+  if @states[id].status is :absent | :unchecked { @load(id) }
+  state = @states[id]
+  @was_used[state.cell >> @geometry.halvings] = not state.is_small
+  @start_of(state.cell)
+}
+
+fn Pager.load(edit self, id: PageId) {
+  if @states[id].status == :absent { @read_page(id) }
+  start = @start_of(@states[id].cell)
+  edit page = @memory[start..start + @size_of(id)]
+  if crc.crc32c(0, page) != @states[id].checksum {
+    @evict(@states[id].cell)
+    fail Damage.bad_checksum(id)
+  }
+
+  if not is_leaf(page) { branch.upgrade(edit page) }
+  @states[id].status = :clean
+}
+
+fn Pager.read_page(edit self, id: PageId) {
+  cell = @vacate(@states[id].is_small)
+  (start, size) = (@start_of(cell), @size_of(id))
+  Drive.read(:pages, @geometry.offset_of(id, @states[id].side), edit @memory[start..start + size])
+  @install(id, cell)
+}
+
+fn Pager.install(edit self, id: PageId, cell: u32) {
+  @holders[cell] = id
+  (@states[id].status, @states[id].cell) = (:unchecked, cell)
+}
+
+// Returns a cell with room for a page of this size.
+inline fn Pager.vacate(edit self, is_small: Bool) -> u32 {
+  cells = @geometry.cells_per_block()
+  if not is_small { return u32(@vacate_frame() * cells) }
+  if @turns_left == 0 {
+    is_full = @was_used.size == @cache_size
+    @leaf_frame = @vacate_frame()
+    @turns_left = if is_full { rounds_per_frame * cells } else { cells }
+  }
+
+  @turns_left -= 1
+  cell = u32(@leaf_frame * cells + (@turns_left & (cells - 1)))
+  @evict(cell)
+  cell
 }
 
 // Returns a frame that holds no page. Once the cache is full, this evicts by the clock algorithm.
-fn Pager.vacate_frame(edit self) -> u32 {
-  if @frames.size < @cache_size {
-    @frames.push(Frame { page: List.filled(@page_size, u8(0)) })
-    return u32(@frames.size - 1)
+fn Pager.vacate_frame(edit self) -> Size {
+  cells = @geometry.cells_per_block()
+  if @was_used.size < @cache_size {
+    @memory.grow_by(@geometry.block_size(), 0)
+    @holders.grow_by(cells, none)
+    @was_used.push(false)
+    return @was_used.size - 1
   }
 
-  while @frames[@clock_hand].was_used {
-    decreases @frames.count(frame => frame.was_used)
+  while @was_used[@clock_hand] {
+    decreases @was_used.count(is_marked => is_marked)
 
-    @frames[@clock_hand].was_used = false
-    @clock_hand = (@clock_hand + 1) % @frames.size
+    @was_used[@clock_hand] = false
+    @clock_hand = (@clock_hand + 1) % @was_used.size
   }
 
-  index = @clock_hand
-  @write_back(index)
-  if @frames[index].holds.take() is some(id) { @states[id].frame = none }
-  @clock_hand = (index + 1) % @frames.size
-  u32(index)
+  frame = @clock_hand
+  for cell in frame * cells..(frame + 1) * cells { @evict(u32(cell)) }
+  if frame == @leaf_frame { @turns_left = 0 }
+  @clock_hand = (frame + 1) % @was_used.size
+  frame
+}
+
+inline fn Pager.evict(edit self, cell: u32) {
+  id = @holders[cell] else return
+  if @states[id].status == :dirty { @write_back(id) }
+  @states[id].status = :absent
+  @holders[cell] = none
 }
 
 // If the write fails, the page stays dirty and in the cache.
-fn Pager.write_back(edit self, index: Size) {
-  require @frames[index].page.size == @page_size
-
-  // The write fills one place, and no page's saved copy is in that place.
-  claim before Drive.write(area, offset, bytes) {
-    area == :pages and bytes.size == old @page_size and offset % bytes.size == 0
+fn Pager.write_back(edit self, id: PageId) {
+  // The write fills the page's spare place.
+  tested claim before Drive.write(area, offset, bytes) {
+    area == :pages
+      and bytes.size == (old self).size_of(id)
+      and offset == (old @geometry).offset_of(id, 1 - (old @states)[id].saved_side)
   }
 
-  claim before Drive.write(_, offset, bytes) {
-    every id, state in old @states { offset / bytes.size != 2 * id + state.saved_side }
-  }
-
-  edit frame = @frames[index]
-  if frame.is_dirty and frame.holds is some(id) {
-    spare = 1 - @states[id].saved_side
-    Drive.write(:pages, offset_of(id, spare, @page_size), frame.page)
-    @states[id].latest = Place { side: spare, checksum: crc.crc32c(0, frame.page) }
-    frame.is_dirty = false
-  }
-}
-
-fn offset_of(id: PageId, side: Side, page_size: PageSize) -> Size {
-  (2 * Int(id) + side) * page_size
+  (start, spare) = (@start_of(@states[id].cell), 1 - @states[id].saved_side)
+  page = @memory[start..start + @size_of(id)]
+  checksum = crc.crc32c(0, page)
+  Drive.write(:pages, @geometry.offset_of(id, spare), page)
+  edit state = @states[id]
+  (state.side, state.checksum, state.status) = (spare, checksum, :clean)
 }

@@ -1,9 +1,11 @@
 import ../simulated_disk { SimulatedDisk }
 import ./key { TreeKey }
 
-fn Pager.add_page(edit self, key: TreeKey) -> PageId {
-  id = @next_page()
-  @allocate(0)
+// Either way the page is a leaf, but a level above 0 makes it large, as a root is.
+fn Pager.add_page(edit self, key: TreeKey, level: Level = 0) -> PageId {
+  id = @next_page(level)
+  @allocate(level)
+  @reset(id, 0)
   leaf.insert(edit @page_to_edit(id), 0, key)
   id
 }
@@ -12,7 +14,7 @@ fn Pager.first_keys(edit self, ids: [PageId]) -> List<TreeKey> {
   ids.map(id => leaf.key_at(@page(id), 0))
 }
 
-const no_pages = PageTable { page_size: 128 }
+const no_pages = PageTable { geometry: Geometry { page_size: 128 } }
 
 type Step = add(u8) | change(u8, u8) | release(u8) | checkpoint
 type SmallCache = Int where 1 <= it <= 4
@@ -22,13 +24,14 @@ test "pages read back, and a power cut leaves those of the last checkpoint" (
   cache_size: SmallCache,
   seed: Int,
 ) {
+  geometry = Geometry.for_blank_drive(each(128, 512, 1024))
   var disk = SimulatedDisk.new(), model = Map<PageId, TreeKey>()
-  var saved_table = no_pages, saved_model = Map<PageId, TreeKey>()
+  var saved_table = PageTable { geometry }, saved_model = Map<PageId, TreeKey>()
   with Drive = edit disk {
-    var pager = Pager.new(no_pages, cache_size)
+    var pager = Pager.new(saved_table, cache_size)
     for step in steps {
       match step {
-        :add(key) => expect model.put(pager.add_page(key), key) is none
+        :add(key) => expect model.put(pager.add_page(key, Int(key % 4 == 1)), key) is none
         :change(pick, key) => if model.keys().get(pick % 4) is some(id) {
           leaf.set_key(edit pager.page_to_edit(id), 0, key)
           model[id] = key
@@ -45,8 +48,9 @@ test "pages read back, and a power cut leaves those of the last checkpoint" (
       }
 
       expect pager.first_keys(model.keys()) == model.values()
-      expect pager.frames.size <= cache_size
-      expect pager.page_count() == model.size + pager.free.size
+      expect pager.memory.size <= cache_size * geometry.page_size
+      expect pager.page_count()
+        == (model.keys() + pager.free_pages()).sum(id => Int(pager.cells_of(id)))
     }
   }
 
@@ -86,4 +90,30 @@ test "a damaged page is refused each time" {
     for _ in 0..2 { expect pager.first_keys(ids) fails Damage.bad_checksum(0) }
     expect pager.first_keys(ids[1..]) == [6]
   }
+}
+
+// Returns a pager with an empty cache of 32 cells, whose drive has this many small leaves.
+fn small_leaves(count: Size) -> Pager {
+  var writer = Pager.new(PageTable { geometry: Geometry.for_blank_drive(4096) }, 4)
+  for key in 0..count { _ = writer.add_page(key) }
+  Pager.new(writer.flush(), 4)
+}
+
+test "a page that's read ahead is checked when it's used" with Drive = SimulatedDisk.new() {
+  var pager = small_leaves(2)
+  Drive.damage(:pages, 511, 1)
+  pager.read_ahead(0)
+  pager.read_ahead(1)
+  expect pager.first_keys([1]) == [1] and Drive.usage.reads == 2
+  for _ in 0..2 { expect pager.first_keys([0]) fails Damage.bad_checksum(0) }
+}
+
+test "leaves that keep missing a full cache settle in it" with Drive = SimulatedDisk.new() {
+  var pager = small_leaves(64)
+  _ = pager.first_keys(List.filled_by(32, id => u32(id)))
+  busy = List.filled_by(24, id => u32(32 + id))
+  for _ in 0..50 { _ = pager.first_keys(busy) }
+  reads = Drive.usage.reads
+  _ = pager.first_keys(busy)
+  expect Drive.usage.reads == reads
 }

@@ -4,18 +4,20 @@ import ./branch { Child }
 
 const tiny = Options { page_size: 128, cache_pages: 1, log_limit: 20 }
 
+fn Store.second_page(self) -> PageId { u32(@pager.geometry.cells_per_block()) }
+
 // Two branches have one count each. A difference that was replayed twice, or without its partner,
 // would leave them unequal.
 fn Store.bump_both(edit self) {
   @act((edit store) => {
     if store.pager.page_count() == 0 {
-      for page in [u32(0), 1] {
+      for page in [u32(0), store.second_page()] {
         store.perform(:allocate(1))
         store.perform(:insert_child(Spot { page, slot: 0 }, Child { key: 0, page, count: 0 }))
       }
     }
 
-    for page in [u32(0), 1] { store.perform(:recount(Spot { page, slot: 0 }, 1)) }
+    for page in [u32(0), store.second_page()] { store.perform(:recount(Spot { page, slot: 0 }, 1)) }
   })
 }
 
@@ -23,7 +25,7 @@ fn Store.counts(edit self) -> (Int, Int) {
   if @pager.page_count() == 0 {
     (0, 0)
   } else {
-    (branch.count_at(@page(0), 0), branch.count_at(@page(1), 0))
+    (branch.count_at(@page(0), 0), branch.count_at(@page(@second_page()), 0))
   }
 }
 

@@ -9,19 +9,30 @@ import ./edits { Spot }
 import ./key { TreeKey, separator, stem }
 import ./leaf
 import ./page { Level, PageId, Slot, is_leaf, level_of, max_level, size_of }
+import ./pager { Pager }
 import ./store { Store }
 
-pub data Tree { root: PageId }
+// A store's first blocks are its trees' roots.
+pub data Tree { block: u8 }
+
+pub fn Tree.root(self, pager: Pager) -> PageId { u32(@block) << pager.geometry.halvings }
+
+// Makes the tree's root, which starts as a leaf but needs a branch's room.
+pub fn Tree.create(self, edit store: Store) {
+  require store.pager.next_page(1) == @root(store.pager)
+
+  store.perform(:reset(allocate(edit store, 1), 0))
+}
 
 // The way from the root to a key, by level. In the leaf, the slot is just after that key, or after
 // where it would be.
 type Path { spots: [Spot; max_level + 1], top: Level }
 
-pub fn Tree.size(self, edit store: Store) -> Size { total_of(store.page(@root)) }
+pub fn Tree.size(self, edit store: Store) -> Size { total_of(store.page(@root(store.pager))) }
 
 // Returns how many of the tree's keys are no higher than this one.
 pub fn Tree.count_through(self, edit store: Store, key: TreeKey) -> Size {
-  var id = @root, count = 0
+  var id = @root(store.pager), count = 0
   loop {
     edit page = store.page(id)
     if is_leaf(page) { return count + leaf.slots_through(page, key) }
@@ -99,8 +110,9 @@ pub fn Tree.replace(self, edit store: Store, old_key: TreeKey, new_key: TreeKey)
 }
 
 fn Tree.find(self, edit store: Store, key: TreeKey) -> Path {
-  top = level_of(store.page(@root))
-  var path = Path { spots: [Spot { page: 0, slot: 0 }; max_level + 1], top }, id = @root
+  top = level_of(store.page(@root(store.pager)))
+  var path = Path { spots: [Spot { page: 0, slot: 0 }; max_level + 1], top }
+  var id = @root(store.pager)
   for level in reverse 1..=top {
     edit page = store.page(id)
     slot = branch.slot_of_key(page, key)
@@ -122,7 +134,7 @@ fn spot_of(edit store: Store, path: Path, key: TreeKey) -> Spot {
 }
 
 fn Tree.locate(self, edit store: Store, position: Size) -> Spot {
-  var id = @root, to_skip = position
+  var id = @root(store.pager), to_skip = position
   loop {
     edit page = store.page(id)
     if is_leaf(page) {
@@ -150,12 +162,12 @@ fn Tree.find_with_room(self, edit store: Store, key: TreeKey) -> Path {
 
 // Moves all that the root has to a new page, which becomes its only child.
 fn Tree.deepen(self, edit store: Store) {
-  edit root = store.page(@root)
+  edit root = store.page(@root(store.pager))
   (level, size, count) = (level_of(root), size_of(root), total_of(root))
   child = allocate(edit store, level)
-  store.perform(:move(start_of(@root), size, start_of(child)))
-  store.perform(:reset(@root, level + 1))
-  store.perform(:insert_child(start_of(@root), Child { key: 0, page: child, count }))
+  store.perform(:move(start_of(@root(store.pager)), size, start_of(child)))
+  store.perform(:reset(@root(store.pager), level + 1))
+  store.perform(:insert_child(start_of(@root(store.pager)), Child { key: 0, page: child, count }))
 }
 
 fn split_child(edit store: Store, parent: Spot) {
@@ -179,16 +191,16 @@ fn Tree.refill(self, edit store: Store, path: Path) {
     join_children(edit store, Spot { page: parent.page, slot: max(parent.slot - 1, 0) })
   }
 
-  if path.top > 0 and size_of(store.page(@root)) == 1 { @flatten(edit store) }
+  if path.top > 0 and size_of(store.page(@root(store.pager))) == 1 { @flatten(edit store) }
 }
 
 // Replaces the root's contents with those of its only child.
 fn Tree.flatten(self, edit store: Store) {
-  child = branch.child_at(store.page(@root), 0)
+  child = branch.child_at(store.page(@root(store.pager)), 0)
   edit page = store.page(child)
   (level, size) = (level_of(page), size_of(page))
-  store.perform(:reset(@root, level))
-  store.perform(:move(start_of(child), size, start_of(@root)))
+  store.perform(:reset(@root(store.pager), level))
+  store.perform(:move(start_of(child), size, start_of(@root(store.pager))))
   store.perform(:release(child))
 }
 
@@ -248,7 +260,7 @@ fn capacity_of(page: [u8]) -> Slot {
 fn is_sparse(page: [u8]) -> Bool { 4 * size_of(page) < capacity_of(page) }
 
 fn allocate(edit store: Store, level: Level) -> PageId {
-  id = store.pager.next_page()
+  id = store.pager.next_page(level)
   store.perform(:allocate(level))
   id
 }

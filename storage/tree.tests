@@ -6,7 +6,7 @@ import ./store { Options }
 
 with Drive = SimulatedDisk.new()
 
-const tree = Tree { root: 0 }
+const tree = Tree { block: 0 }
 
 // A leaf holds 10 keys and a branch 5 children, so a few hundred keys make four levels.
 fn empty_store(page_size: Int = 128) -> Store {
@@ -55,7 +55,7 @@ test "a deep tree finds every key, by position and by stem" {
     store.act((edit pages) => tree.insert(edit pages, key))
   }
 
-  expect level_of(store.page(tree.root)) >= 3
+  expect level_of(store.page(tree.root(store.pager))) >= 3
   expect_same(edit store, keys)
   expect tree.keys(edit store, 33, 77) == keys[33..77]
   for key in keys {
@@ -78,7 +78,7 @@ test "a tree that's emptied gives back all its pages, and then reuses them" {
     expect audit(edit store, [tree]) == [left]
   }
 
-  expect store.pager.free.size == page_count - 1
+  expect store.pager.free_pages().size == page_count - 1
   store.act((edit pages) => {
     for key in keys { tree.insert(edit pages, key) }
   })

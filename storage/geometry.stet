@@ -1,0 +1,34 @@
+// Where pages go on the drive.
+//
+// The drive is divided into blocks of the page size. A block holds one large page, which is a
+// branch or a root, or several small ones, which are leaves. Large branches keep the paths short,
+// and small leaves leave little to copy and check when a question misses the cache.
+//
+// Each small page's worth of a block is a cell. A page's number is that of its first cell.
+
+import ./page { PageId, PageSize }
+
+pub type Side = u8 where it <= 1
+
+// A block is halved this many times to make its cells. In the first format, it never was.
+pub type Halvings = Int where 0 <= it <= 3
+
+const min_cell_size = 256
+
+pub data Geometry { page_size: PageSize, halvings: Halvings = 0 }
+
+pub fn Geometry.for_blank_drive(page_size: PageSize) -> Geometry {
+  Geometry { page_size, halvings: [1, 2, 3].count(times => page_size >> times >= min_cell_size) }
+}
+
+pub fn Geometry.cells_per_block(self) -> Size { 1 << @halvings }
+
+pub fn Geometry.cell_size(self) -> Size { @page_size >> @halvings }
+
+pub fn Geometry.block_size(self) -> Size { @cell_size() << @halvings }
+
+// Each block has two places, side by side.
+pub fn Geometry.offset_of(self, id: PageId, side: Side) -> Size {
+  block = Int(id) >> @halvings
+  (Int(id) + ((block + side) << @halvings)) * @cell_size()
+}
