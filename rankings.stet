@@ -7,6 +7,7 @@ pub module
 
 import ./applicant { last_listing_key, last_number_key }
 import ./drive { Drive, DriveFailed }
+import ./known_counts { KnownCounts }
 import ./storage/action_log { ActionLog }
 import ./storage/audit { audit }
 import ./storage/bulk { fill_tree }
@@ -62,7 +63,7 @@ Refusal is Shown {
 
 // Use it only with the drive that it was opened on. It needs no closing, since a change is durable
 // once its call returns. Even a question edits it, by filling its cache.
-pub unique type Rankings { pages: Store }
+pub unique type Rankings { pages: Store, known: KnownCounts = KnownCounts.new() }
 
 // Recovers the rankings that the drive holds, or starts empty ones on a blank drive.
 pub fn Rankings.open(options: Options = Options {}) -> Rankings
@@ -155,6 +156,7 @@ pub fn Rankings.load(edit self, applicants: [Applicant])
   sorted.sort_by_int(entry => entry.number)
   if repeated_number(sorted) is some(number) { fail :already_listed(number) }
 
+  @known.forget_all()
   @pages.act_unlogged((edit pages) => {
     fill_tree(edit pages, by_number, sorted.map(Applicant.number_key))
     sorted.sort_by_int(entry => -entry.score)  // The sort is stable, so ties stay in number order.
@@ -195,6 +197,7 @@ pub fn Rankings.apply(edit self, changes: [Change])
   updates.retain(update => update.before != update.after)
   if updates.is_empty() { return @pages.check_usable() }
 
+  @known.forget_all()
   @pages.act((edit pages) => {
     for update in updates {
       update_key(edit pages, by_number, update.keys(Applicant.number_key))
@@ -238,7 +241,10 @@ fn Rankings.listed_at(edit self, position: Position) -> Applicant {
 }
 
 fn Rankings.count_at_least(edit self, score: Score) -> Size {
-  by_score.count_through(edit @pages, last_listing_key(score))
+  if @known.at_least(score) is some(count) { return count }
+  count = by_score.count_through(edit @pages, last_listing_key(score))
+  @known.remember(score, count)
+  count
 }
 
 fn Rankings.count_above(edit self, score: Score) -> Size {
@@ -253,6 +259,8 @@ fn Rankings.make(edit self, change: Change) -> ignorable Score? {
       update_key(edit pages, by_score, update.keys(Applicant.listing_key))
       update_key(edit pages, by_number, update.keys(Applicant.number_key))
     })
+
+    @known.update(update.before, update.after)
   }
 
   update.before

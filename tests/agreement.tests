@@ -78,6 +78,7 @@ test "a season that grows and shrinks agrees with the model" (seed: Int) {
       }
 
       take_step(edit office, edit model, step)
+      expect office.rank_of_score(score) == model.rank_of_score(score)
     }
 
     expect_agreement(edit office, model)

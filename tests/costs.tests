@@ -14,8 +14,10 @@ fn loaded(cache_pages: Int, tie_size: Int) -> Rankings {
   office
 }
 
-// With one page of cache, and a leaf in it, each page that a question visits is a read.
+// With one page of cache, and a leaf in it, each page that a question visits is a read. Opening
+// the drive again forgets the counts from earlier questions.
 fn reads_for<R, E>(edit office: Rankings, ask: fn(edit Rankings) -> R fails E) -> Int {
+  office = Rankings.open(Options { cache_pages: 1 })
   _ = office.score_of(0)
   before = Drive.usage.reads
   _ = ask(edit office)
@@ -33,6 +35,14 @@ test "a question reads one path or two, however long the ties are" {
     expect reads_for(edit office, (edit asked) => asked.count_between(n, 10_000 - n))
       == 2 * path_size
   }
+}
+
+test "a count isn't read twice, even after a correction" {
+  var office = loaded(1, 100)
+  expect office.rank_of_score(9_990) == 101
+  office.correct(0, 5)
+  before = Drive.usage.reads
+  expect office.rank_of_score(9_990) == 100 and Drive.usage.reads == before
 }
 
 // Each record has a header of 16 bytes, and 15 more change the score that's kept by number.
