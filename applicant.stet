@@ -24,6 +24,9 @@ internal fn Applicant.from_listing_key(key: TreeKey) -> Applicant {
   Applicant { number: Int(key % number_span), score: max_score - Int(key / number_span) }
 }
 
+// A listing key's top 32 bits stand for its score.
+internal fn score_of_top(top: u32) -> Score { max_score - Int(top) }
+
 // These keys sort by number. The score is in the low 32 bits, which is a key's payload.
 internal fn Applicant.number_key(self) -> TreeKey {
   i128(@number) * score_span + (@score - min_score)

@@ -5,7 +5,7 @@
 
 pub module
 
-import ./applicant { last_listing_key, last_number_key }
+import ./applicant { last_listing_key, last_number_key, score_of_top }
 import ./drive { Drive, DriveFailed }
 import ./known_counts { KnownCounts }
 import ./storage/action_log { ActionLog }
@@ -16,7 +16,7 @@ import ./storage/key { TreeKey }
 import ./storage/page
 import ./storage/pager
 import ./storage/store { Store }
-import ./storage/tree { Tree }
+import ./storage/tree { Tree, overwrite }
 
 pub type Applicant = applicant.Applicant
 pub type ApplicationNumber = applicant.ApplicationNumber
@@ -88,8 +88,8 @@ pub fn Rankings.size(edit self) -> Size fails DriveFailed | Damage | MustReopen 
 pub fn Rankings.score_of(edit self, number: ApplicationNumber) -> Score?
     fails DriveFailed | Damage | MustReopen uses Drive {
   @pages.check_usable()
-  key = try by_number.find_by_stem(edit @pages, last_number_key(number))
-  Applicant.from_number_key(key).score
+  found = try by_number.find_by_stem(edit @pages, last_number_key(number))
+  Applicant.from_number_key(found.key).score
 }
 
 pub fn Rankings.rank_of(edit self, number: ApplicationNumber) -> Int?
@@ -108,7 +108,8 @@ pub fn Rankings.rank_of_score(edit self, score: Score) -> Int
 pub fn Rankings.applicant_at(edit self, position: Position) -> Ranked?
     fails DriveFailed | Damage | MustReopen uses Drive {
   if position > @size() { return none }
-  Applicant { number, score } = @listed_at(position)
+  Applicant { number, score } =
+    Applicant.from_listing_key(by_score.key_at(edit @pages, position - 1))
   Ranked { rank: @count_above(score) + 1, number, score }
 }
 
@@ -117,7 +118,7 @@ pub fn Rankings.applicant_at(edit self, position: Position) -> Ranked?
 pub fn Rankings.cutoff(edit self, places: Size) -> Cutoff? fails DriveFailed | Damage | MustReopen
     uses Drive {
   last_place = try Position.of(min(places, @size()))
-  score = @listed_at(last_place).score
+  score = score_of_top(by_score.top_at(edit @pages, last_place - 1))
   Cutoff { score, admitted: @count_at_least(score) }
 }
 
@@ -132,16 +133,22 @@ pub fn Rankings.count_between(edit self, low: Score, high: Score) -> Size
 pub fn Rankings.listing(edit self, first: Position, count: Size) -> List<Ranked>
     fails DriveFailed | Damage | MustReopen uses Drive {
   var lines = List<Ranked>()
-  size = @size()
-  if first > size { return lines }
-  for key in by_score.keys(edit @pages, first - 1, min(size, first - 1 + count)) {
-    Applicant { number, score } = Applicant.from_listing_key(key)
-    rank = match lines.last() {
-      none => @count_above(score) + 1  // The first line may be partway through a tie.
-      some(previous) => if previous.score == score { previous.rank } else { first + lines.size }
-    }
+  wanted = min(count, @size() - first + 1)
+  if wanted <= 0 { return lines }
 
+  lines.reserve_exact(wanted)
+  var rank = first, tied_score = max_score + 1
+  by_score.for_each_key(edit @pages, first - 1, first - 1 + wanted, key => {
+    Applicant { number, score } = Applicant.from_listing_key(key)
+    if score != tied_score { (rank, tied_score) = (first + lines.size, score) }
     lines.push(Ranked { rank, number, score })
+  })
+
+  // The first line may be partway through a tie.
+  first_rank = @count_above(lines[0].score) + 1
+  for edit line in lines {
+    if line.rank != first { break }
+    line.rank = first_rank
   }
 
   lines
@@ -236,10 +243,6 @@ fn repeated_number(applicants: [Applicant]) -> ApplicationNumber? {
   none
 }
 
-fn Rankings.listed_at(edit self, position: Position) -> Applicant {
-  Applicant.from_listing_key(by_score.key_at(edit @pages, position - 1))
-}
-
 fn Rankings.count_at_least(edit self, score: Score) -> Size {
   if @known.at_least(score) is some(count) { return count }
   count = by_score.count_through(edit @pages, last_listing_key(score))
@@ -253,17 +256,23 @@ fn Rankings.count_above(edit self, score: Score) -> Size {
 
 // Returns the applicant's old score, if they had one.
 fn Rankings.make(edit self, change: Change) -> ignorable Score? {
-  update = @plan([change])
-  if update.before != update.after {
-    @pages.act((edit pages) => {
-      update_key(edit pages, by_score, update.keys(Applicant.listing_key))
-      update_key(edit pages, by_number, update.keys(Applicant.number_key))
-    })
+  @pages.check_usable()
+  number = change.number()
+  found = by_number.find_by_stem(edit @pages, last_number_key(number))
+  before = found.map(entry => Applicant.from_number_key(entry.key).score)
+  update = Update { number, before, after: change.score_after(before) }
+  if update.before == update.after { return before }
 
-    @known.update(update.before, update.after)
-  }
+  // The leaf that was just read is edited first, while it's sure to be in the cache.
+  @pages.act((edit pages) => {
+    keys = update.keys(Applicant.number_key)
+    is_done = (found, keys.1) is (some(entry), some(key)) and overwrite(edit pages, entry.at, key)
+    if not is_done { update_key(edit pages, by_number, keys) }
+    update_key(edit pages, by_score, update.keys(Applicant.listing_key))
+  })
 
-  update.before
+  @known.update(before, update.after)
+  before
 }
 
 // Works out the net effect of some changes to one applicant, without making them.

@@ -6,15 +6,20 @@
 // With running totals, a question reads one count where it would have to add up a page of them. A
 // change adds to all the later ones, which vector instructions do quickly.
 
-import ./key { TreeKey, key_size, load_key, store_key }
+import ./key { Ruler, TreeKey, key_size, load_key, store_key }
 import ./page {
-  Level, PageId, Slot, count_passing, header_size, layout_offset, level_of, plain_layout, set_size,
-  size_of,
+  Level, PageId, Slot, header_size, last_passing, layout_offset, level_of, plain_layout,
+  prefetch_all, set_size, size_of,
 }
 
 const totals_layout = 1
 const entry_size = key_size + 4
 const total_size = 8
+
+// The lowest branches are too many to stay in the processor's cache, so each step of a binary
+// search would wait for memory. A search there first tries this many slots, around where even
+// spacing would put its target.
+const window = 8
 
 // No key beneath the child is less than `key`.
 pub data Child { key: TreeKey, page: PageId, count: Size }
@@ -59,13 +64,44 @@ pub fn count_before(page: [u8], slot: Slot) -> Size {
 pub fn total(page: [u8]) -> Size { count_before(page, size_of(page)) }
 
 // Returns the slot of the child that this key belongs beneath.
-pub fn slot_of_key(page: [u8], key: TreeKey) -> Slot {
-  count_passing(size_of(page), slot => key_at(page, slot) <= key) - 1
+pub inline fn slot_of_key(page: [u8], key: TreeKey, ruler: Ruler) -> Slot {
+  size = size_of(page)
+  if level_of(page) == 1 and size > window {
+    // The first key may be far below any real one.
+    (second, last) = (key_at(page, 1), key_at(page, size - 1))
+    first = window_at(
+      1.0 + F64(size - 2) * ruler.distance(second, key) / ruler.distance(second, last),
+      size,
+    )
+    if key_at(page, first) <= key
+        and (first + window == size or key < key_at(page, first + window)) {
+      return first + last_passing(window, index => key_at(page, first + index) <= key)
+    }
+
+    prefetch_all(page[..entry_offset(size)])
+  }
+
+  last_passing(size, slot => key_at(page, slot) <= key)
 }
 
 // Returns the slot of the child that has the key at this position, counting from 0.
-pub fn slot_of_position(page: [u8], position: Size) -> Slot {
-  count_passing(size_of(page) - 1, slot => count_through(page, slot) <= position)
+pub inline fn slot_of_position(page: [u8], position: Size) -> Slot {
+  size = size_of(page)
+  if level_of(page) == 1 and size > window {
+    first = window_at(F64(size) * F64(position) / F64(total(page)), size)
+    prefetch_all(page[entry_offset(first)..entry_offset(first + window)])
+    if count_before(page, first) <= position < count_before(page, first + window) {
+      return first
+        + last_passing(window, index => count_through(page, first + index - 1) <= position)
+    }
+  }
+
+  last_passing(size, slot => count_through(page, slot - 1) <= position)
+}
+
+// Returns the first slot of the window around a guess.
+inline fn window_at(guess: F64, size: Slot) -> Slot {
+  (guess - F64(window - 1) / 2.0).to_int_clamped(0, size - window)
 }
 
 pub fn children(page: [u8], first: Slot, count: Slot) -> List<Child> {

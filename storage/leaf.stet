@@ -4,7 +4,7 @@
 import ./key { TreeKey, key_size, load_key, store_key }
 import ./packing { Code, Packing, Width, packing_size }
 import ./page {
-  Slot, count_passing, header_size, is_leaf, layout_offset, min_page_size, plain_layout, set_size,
+  Slot, header_size, is_leaf, last_passing, layout_offset, min_page_size, plain_layout, set_size,
   size_of,
 }
 
@@ -46,11 +46,13 @@ pub fn keys(page: [u8], first: Slot, count: Slot) -> List<TreeKey> {
 
 // Returns how many of the leaf's keys are no higher than this one.
 pub inline fn slots_through(page: [u8], key: TreeKey) -> Slot {
-  packing = packing_of(page)
-    else return count_passing(size_of(page), slot => load_key(page, plain_offset(slot)) <= key)
+  packing = packing_of(page) else return last_passing(
+    size_of(page) + 1,
+    count => load_key(page, plain_offset(count - 1)) <= key,
+  )
 
   last = packing.last_code_through(key)
-  count_passing(size_of(page), slot => code_at(page, packing.width, slot) <= last)
+  last_passing(size_of(page) + 1, count => code_at(page, packing.width, count - 1) <= last)
 }
 
 // Says whether the key can be inserted, once this many others have been removed.

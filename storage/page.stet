@@ -29,9 +29,10 @@ pub fn size_of(page: [u8]) -> Slot { Int(page.load_le16(2)) }
 
 pub fn set_size(edit page: [u8], size: Slot) { page.store_le16(2, u16(size)) }
 
-// Returns how many of `size` entries pass a test, given that those come first.
-pub inline fn count_passing(size: Slot, passes: fn(Slot) -> Bool) -> Slot {
-  if size == 0 { return 0 }
+// Returns the last of `size` entries that passes a test, given that those come first. Entry 0 is
+// taken to pass.
+pub inline fn last_passing(size: Int, passes: fn(Slot) -> Bool) -> Slot {
+  require 1 <= size <= 65_536
 
   // Each pass halves the range whichever way the comparison goes, so it needs no branch.
   var first = 0, left = size
@@ -39,9 +40,17 @@ pub inline fn count_passing(size: Slot, passes: fn(Slot) -> Bool) -> Slot {
     invariant first >= 0 and first + left <= size
 
     half = left / 2
-    first += half * Int(passes(first + half))
+    first += half & -Int(passes(first + half))
     left -= half
   }
 
-  first + Int(passes(first))
+  first
+}
+
+const cache_line_size = 64
+
+// Has the processor fetch all of these bytes at once, where a search would wait for each in turn.
+pub inline fn prefetch_all(bytes: [u8]) {
+  for at in 0..bytes.size by cache_line_size { bytes.prefetch(at) }
+  bytes.prefetch(bytes.size - 1)
 }

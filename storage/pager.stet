@@ -11,7 +11,7 @@ import ./branch
 import ./damage { Damage }
 import ./geometry { Geometry, Side }
 import ./leaf
-import ./page { Level, PageId, is_leaf }
+import ./page { Level, PageId, is_leaf, prefetch_all }
 
 pub type CacheSize = Int where it >= 1
 
@@ -21,17 +21,15 @@ pub data Place { side: Side, checksum: u32, is_small: Bool = false }
 // What a checkpoint has to record to find the pages again. There's a place for each cell.
 pub data PageTable { geometry: Geometry, places: List<Place> = [], free: List<PageId> = [] }
 
-// A page that has been read ahead isn't checked until it's used.
-type Status = absent | unchecked | clean | dirty
+// Where a page's latest version is. One that has been read ahead isn't checked until it's used.
+type Status = on_side_0 | on_side_1 | unchecked | clean | dirty
 
-type PageState {
-  checksum: u32,
-  side: Side,
-  saved_side: Side,
-  is_small: Bool,
-  status: Status = :absent,
-  cell: u32 = 0,  // This is where the page is in the cache, unless it's absent.
-}
+fn Status.is_cached(self) -> Bool { self is not :on_side_0 | :on_side_1 }
+
+fn Status.on_side(side: Side) -> Status { Status.all[side] }
+
+// `cell` is where the page is in the cache, if it's there.
+type PageState { checksum: u32, side: Side, saved_side: Side, cell: u32 = 0 }
 
 // Most leaves that miss a full cache aren't wanted again soon. So they take turns in one frame,
 // which stays in the processor's own cache, and only the last of this many rounds are left there.
@@ -41,6 +39,11 @@ const rounds_per_frame = 32
 pub type Pager {
   pub readonly geometry: Geometry,
   states: List<PageState>,
+
+  // These two are all it takes to start a read. Kept apart, they stay in the processor's cache.
+  statuses: List<Status>,
+  has_small_pages: List<Bool>,  // This is by block.
+
   free: [List<PageId>; 2],  // This has the large pages and then the small ones.
   cache_size: CacheSize,
   memory: List<u8> = [],
@@ -52,14 +55,18 @@ pub type Pager {
 }
 
 pub fn Pager.new(table: PageTable, cache_size: CacheSize) -> Pager {
-  states = table.places.map(place => {
-    Place { side, checksum, is_small } = place
-    PageState { checksum, side, saved_side: side, is_small }
+  places = table.places
+  states = places.map(place => PageState {
+    checksum: place.checksum,
+    side: place.side,
+    saved_side: place.side,
   })
 
+  statuses = places.map(place => Status.on_side(place.side))
+  has_small_pages = places.chunks(table.geometry.cells_per_block()).map(block => block[0].is_small)
   var free: [List<PageId>; 2] = [[], []]
-  for id in table.free { free[Int(states[id].is_small)].push(id) }
-  Pager { geometry: table.geometry, states, free, cache_size }
+  for id in table.free { free[Int(places[id].is_small)].push(id) }
+  Pager { geometry: table.geometry, states, statuses, has_small_pages, free, cache_size }
 }
 
 // Returns how many page numbers there are. This includes the free pages.
@@ -69,7 +76,7 @@ pub fn Pager.free_pages(self) -> List<PageId> { @free[0] + @free[1] }
 
 // Returns how many cells a page takes, and so how many numbers.
 pub fn Pager.cells_of(self, id: PageId) -> Size {
-  if @states[id].is_small { 1 } else { @geometry.cells_per_block() }
+  if @is_small(id) { 1 } else { @geometry.cells_per_block() }
 }
 
 // Only read the result. A change that's made through it would never be written.
@@ -80,58 +87,60 @@ pub inline fn Pager.page(edit self, id: PageId) -> edit [u8] fails Damage | Driv
 
 pub inline fn Pager.page_to_edit(edit self, id: PageId) -> edit [u8] fails Damage | DriveFailed {
   start = @fetch(id)
-  @states[id].status = :dirty
+  @statuses[id] = :dirty
   @page_at(start)
 }
 
+pub const max_read_ahead = 8
+
 // Reading further ahead could evict a leaf before it's used.
-pub fn Pager.read_ahead_limit(self) -> Size { @geometry.cells_per_block() / 2 }
+pub fn Pager.read_ahead_limit(self) -> Size { @geometry.cells_per_block() }
 
 // Reads a small page that will soon be wanted. Reads that come together wait for memory together.
 pub fn Pager.read_ahead(edit self, id: PageId) {
-  if @states[id].is_small and @states[id].status == :absent { @read_page(id) }
+  if not @is_small(id) { return }
+  if not @statuses[id].is_cached() { return @read_page(id) }
+  prefetch_all(@memory.chunk(@states[id].cell, @geometry.cell_size()))
 }
 
 // Returns the page that `allocate` will make next for this level.
 pub fn Pager.next_page(self, level: Level) -> PageId {
-  @free[Int(@is_small(level))].last() else { u32(@states.size) }
+  @free[Int(@is_small_at(level))].last() else { u32(@states.size) }
 }
 
 pub fn Pager.allocate(edit self, level: Level) -> ignorable PageId {
-  (id, is_small) = (@next_page(level), @is_small(level))
+  (id, is_small) = (@next_page(level), @is_small_at(level))
   if @free[Int(is_small)].pop() is none { @add_block(is_small) }
-  if @states[id].status == :absent { @install(id, @vacate(is_small)) }
-  @states[id].status = :dirty
+  if not @statuses[id].is_cached() { @install(id, @vacate(is_small)) }
+  @statuses[id] = :dirty
   @reset(id, level)
   id
 }
 
 // Empties a page, and gives it a level.
 pub fn Pager.reset(edit self, id: PageId, level: Level) {
-  require level == 0 or not @states[id].is_small
+  require level == 0 or not @is_small(id)
 
   start = @fetch(id)
-  @states[id].status = :dirty
+  @statuses[id] = :dirty
   edit page = @memory[start..start + @size_of(id)]
   if level == 0 { leaf.reset(edit page) } else { branch.reset(edit page, level) }
 }
 
 // The page can be reused at once, since that won't touch the checkpoint's copy of it.
 pub fn Pager.release(edit self, id: PageId) {
-  if @states[id].status == :dirty { @states[id].status = :clean }
-  @free[Int(@states[id].is_small)].push(id)
+  if @statuses[id] == :dirty { @statuses[id] = :clean }
+  @free[Int(@is_small(id))].push(id)
 }
 
 // Writes every changed page, without syncing, and returns where all the pages are.
 pub fn Pager.flush(edit self) -> PageTable {
   for cell in 0..@holders.size {
-    if @holders[cell] is some(id) and @states[id].status == :dirty { @write_back(id) }
+    if @holders[cell] is some(id) and @statuses[id] == :dirty { @write_back(id) }
   }
 
-  places = @states.map(state => Place {
-    side: state.side,
-    checksum: state.checksum,
-    is_small: state.is_small,
+  places = List.filled_by(@states.size, id => {
+    Place { side: @states[id].side, checksum: @states[id].checksum, is_small: @is_small(u32(id)) }
   })
 
   PageTable { geometry: @geometry, places, free: @free_pages() }
@@ -142,7 +151,9 @@ pub fn Pager.mark_saved(edit self) {
   for edit state in @states { state.saved_side = state.side }
 }
 
-fn Pager.is_small(self, level: Level) -> Bool { level == 0 and @geometry.halvings > 0 }
+fn Pager.is_small(self, id: PageId) -> Bool { @has_small_pages[id >> @geometry.halvings] }
+
+fn Pager.is_small_at(self, level: Level) -> Bool { level == 0 and @geometry.halvings > 0 }
 
 fn Pager.size_of(self, id: PageId) -> Size { @cells_of(id) * @geometry.cell_size() }
 
@@ -157,8 +168,10 @@ inline fn Pager.page_at(self, start: Size) -> edit [u8] {
 // The block's first page is about to be used, and any others are free.
 fn Pager.add_block(edit self, is_small: Bool) {
   first = @states.size
-  state = PageState { checksum: 0, side: 1, saved_side: 1, is_small }
+  state = PageState { checksum: 0, side: 1, saved_side: 1 }
   @states.grow_by(@geometry.cells_per_block(), state)
+  @statuses.grow_to(@states.size, :on_side_1)
+  @has_small_pages.push(is_small)
   if is_small {
     for id in reverse first + 1..@states.size { @free[1].push(u32(id)) }
   }
@@ -166,14 +179,14 @@ fn Pager.add_block(edit self, is_small: Bool) {
 
 // Returns where the page starts in memory.
 inline fn Pager.fetch(edit self, id: PageId) -> Size {
-  if @states[id].status is :absent | :unchecked { @load(id) }
-  state = @states[id]
-  @was_used[state.cell >> @geometry.halvings] = not state.is_small
-  @start_of(state.cell)
+  if @statuses[id] is not :clean | :dirty { @load(id) }
+  cell = @states[id].cell
+  @was_used[cell >> @geometry.halvings] = not @is_small(id)
+  @start_of(cell)
 }
 
 fn Pager.load(edit self, id: PageId) {
-  if @states[id].status == :absent { @read_page(id) }
+  if not @statuses[id].is_cached() { @read_page(id) }
   start = @start_of(@states[id].cell)
   edit page = @memory[start..start + @size_of(id)]
   if crc.crc32c(0, page) != @states[id].checksum {
@@ -182,19 +195,21 @@ fn Pager.load(edit self, id: PageId) {
   }
 
   if not is_leaf(page) { branch.upgrade(edit page) }
-  @states[id].status = :clean
+  @statuses[id] = :clean
 }
 
 fn Pager.read_page(edit self, id: PageId) {
-  cell = @vacate(@states[id].is_small)
+  @states.prefetch(id)
+  side = u8(Int(@statuses[id] == :on_side_1))
+  cell = @vacate(@is_small(id))
   (start, size) = (@start_of(cell), @size_of(id))
-  Drive.read(:pages, @geometry.offset_of(id, @states[id].side), edit @memory[start..start + size])
+  Drive.read(:pages, @geometry.offset_of(id, side), edit @memory[start..start + size])
   @install(id, cell)
 }
 
 fn Pager.install(edit self, id: PageId, cell: u32) {
   @holders[cell] = id
-  (@states[id].status, @states[id].cell) = (:unchecked, cell)
+  (@statuses[id], @states[id].cell) = (:unchecked, cell)
 }
 
 // Returns a cell with room for a page of this size.
@@ -239,8 +254,8 @@ fn Pager.vacate_frame(edit self) -> Size {
 
 inline fn Pager.evict(edit self, cell: u32) {
   id = @holders[cell] else return
-  if @states[id].status == :dirty { @write_back(id) }
-  @states[id].status = :absent
+  if @statuses[id] == :dirty { @write_back(id) }
+  @statuses[id] = Status.on_side(@states[id].side)
   @holders[cell] = none
 }
 
@@ -257,6 +272,5 @@ fn Pager.write_back(edit self, id: PageId) {
   page = @memory[start..start + @size_of(id)]
   checksum = crc.crc32c(0, page)
   Drive.write(:pages, @geometry.offset_of(id, spare), page)
-  edit state = @states[id]
-  (state.side, state.checksum, state.status) = (spare, checksum, :clean)
+  (@states[id].side, @states[id].checksum, @statuses[id]) = (spare, checksum, :clean)
 }

@@ -5,6 +5,7 @@ import ../drive { Drive, DriveFailed }
 import ./action_log { ActionLog }
 import ./damage { Damage }
 import ./edits { Edit, for_each_edit }
+import ./key { Ruler }
 import ./page { PageId, PageSize }
 import ./pager { CacheSize, Pager }
 
@@ -33,6 +34,7 @@ MustReopen is Shown {
 pub type Store {
   pub readonly pager: Pager,
   pub readonly recovery: Recovery,
+  pub rulers: [Ruler; 2] = [Ruler {}; 2],  // Each tree has one.
   log: ActionLog,
   log_limit: Size,
   session: Int,
@@ -60,6 +62,8 @@ pub fn Store.check_usable(self) {
 pub inline fn Store.page(edit self, id: PageId) -> edit [u8] fails Damage | DriveFailed {
   @pager.page(id)
 }
+
+pub fn Store.read_ahead(edit self, id: PageId) { @pager.read_ahead(id) }
 
 // Runs `work`, and saves all the edits that it performs as one action.
 pub fn Store.act<E>(edit self, work: fn(edit Store) fails E) {

@@ -6,10 +6,10 @@
 
 import ./branch { Child }
 import ./edits { Spot }
-import ./key { TreeKey, separator, stem }
+import ./key { TreeKey, max_key, separator, stem, top }
 import ./leaf
 import ./page { Level, PageId, Slot, is_leaf, level_of, max_level, size_of }
-import ./pager { Pager }
+import ./pager { Pager, max_read_ahead }
 import ./store { Store }
 
 // A store's first blocks are its trees' roots.
@@ -32,40 +32,89 @@ pub fn Tree.size(self, edit store: Store) -> Size { total_of(store.page(@root(st
 
 // Returns how many of the tree's keys are no higher than this one.
 pub fn Tree.count_through(self, edit store: Store, key: TreeKey) -> Size {
-  var id = @root(store.pager), count = 0
-  loop {
-    edit page = store.page(id)
-    if is_leaf(page) { return count + leaf.slots_through(page, key) }
-    slot = branch.slot_of_key(page, key)
-    count += branch.count_before(page, slot)
-    id = branch.child_at(page, slot)
-  }
+  var count = 0
+  id = @descend(edit store, key, (page, at) => count += branch.count_before(page, at.slot))
+  store.read_ahead(id)
+  count + leaf.slots_through(store.page(id), key)
 }
 
+// A key, and where it is until the tree's next insertion or removal.
+pub data Found { key: TreeKey, at: Spot }
+
 // In a tree whose stems are all different, finds a key, given the last key that has its stem.
-pub fn Tree.find_by_stem(self, edit store: Store, last: TreeKey) -> TreeKey? {
-  after = @find(edit store, last).spots[0]
-  if after.slot == 0 { return none }
-  found = leaf.key_at(store.page(after.page), after.slot - 1)
-  if stem(found) == stem(last) { found } else { none }
+pub inline fn Tree.find_by_stem(self, edit store: Store, last: TreeKey) -> Found? {
+  id = @descend(edit store, last, (_, _) => {})
+  store.read_ahead(id)
+  find_in_leaf(store.page(id), id, last)
+}
+
+inline fn find_in_leaf(page: [u8], id: PageId, last: TreeKey) -> Found? {
+  slot = try Slot.of(leaf.slots_through(page, last) - 1)
+  key = leaf.key_at(page, slot)
+  if stem(key) == stem(last) { Found { key, at: Spot { page: id, slot } } } else { none }
 }
 
 // Positions count from 0.
 pub fn Tree.key_at(self, edit store: Store, position: Size) -> TreeKey {
-  at = @locate(edit store, position)
-  leaf.key_at(store.page(at.page), at.slot)
+  key_in(edit store, @locate(edit store, position, (_, _) => {}))
 }
 
-// Returns the keys from one position up to, but not including, another.
-pub fn Tree.keys(self, edit store: Store, start: Size, end: Size) -> List<TreeKey> {
-  var keys = List<TreeKey>()
-  while start + keys.size < end {
-    at = @locate(edit store, start + keys.size)
-    edit page = store.page(at.page)
-    keys.extend(leaf.keys(page, at.slot, min(size_of(page) - at.slot, end - start - keys.size)))
+// Returns the top of the key at a position. If all of a leaf's keys must share it, that isn't read.
+pub fn Tree.top_at(self, edit store: Store, position: Size) -> u32 {
+  var low: TreeKey = 0, high = max_key
+  at = @locate(edit store, position, (page, parent) => {
+    low = branch.key_at(page, parent.slot)
+    high = last_beneath(page, parent.slot, high)
+  })
+
+  top(if top(low) == top(high) { low } else { key_in(edit store, at) })
+}
+
+// Calls visit with the keys from one position up to, but not including, another.
+pub inline fn Tree.for_each_key(
+  self,
+  edit store: Store,
+  start: Size,
+  end: Size,
+  visit: fn(TreeKey),
+) {
+  var position = start
+  while position < end {
+    (leaves, count, first_slot) = @read_leaves(edit store, position, end)
+    var slot = first_slot
+    for id in leaves[..count] {
+      edit page = store.page(id)
+      taken = min(size_of(page) - slot, end - position)
+      leaf.for_each_key(page, slot, taken, visit)
+      (position, slot) = (position + taken, 0)
+    }
+  }
+}
+
+// Reads the first few leaves of a range of positions. Returns them, how many they are, and the slot
+// where the range starts.
+fn Tree.read_leaves(
+  self,
+  edit store: Store,
+  start: Size,
+  end: Size,
+) -> ([PageId; max_read_ahead], Size, Slot) {
+  var parent: Spot? = none
+  at = @locate(edit store, start, (_, passed) => parent = passed)
+  var leaves = [at.page; max_read_ahead], count: Size = 1
+  if parent is some(Spot { page: id, slot }) {
+    limit = store.pager.read_ahead_limit()
+    edit page = store.page(id)
+    range_end = branch.count_before(page, slot) + at.slot + end - start
+    while count < min(limit, size_of(page) - slot)
+        and branch.count_before(page, slot + count) < range_end {
+      leaves[count] = branch.child_at(page, slot + count)
+      count += 1
+    }
   }
 
-  keys
+  for id in leaves[..count] { store.read_ahead(id) }
+  (leaves, count, at.slot)
 }
 
 // The key mustn't be in the tree already.
@@ -86,7 +135,11 @@ pub fn Tree.remove(self, edit store: Store, key: TreeKey) {
 // Removes a key that's in the tree, and inserts one that isn't. Where their paths run together the
 // two differences cancel, so those counts are neither changed nor logged.
 pub fn Tree.replace(self, edit store: Store, old_key: TreeKey, new_key: TreeKey) {
-  var from = @find(edit store, old_key), to = @find(edit store, new_key)
+  var from = @find_leaf(edit store, old_key), to = @find_leaf(edit store, new_key)
+  store.read_ahead(from.spots[0].page)
+  store.read_ahead(to.spots[0].page)
+  from.enter_leaf(edit store, old_key)
+  to.enter_leaf(edit store, new_key)
   leaving = Int(from.spots[0].page == to.spots[0].page)
   if not leaf.has_room(store.page(to.spots[0].page), new_key, leaving) {
     to = @find_with_room(edit store, new_key)
@@ -109,18 +162,52 @@ pub fn Tree.replace(self, edit store: Store, old_key: TreeKey, new_key: TreeKey)
   @refill(edit store, from)
 }
 
-fn Tree.find(self, edit store: Store, key: TreeKey) -> Path {
-  top = level_of(store.page(@root(store.pager)))
-  var path = Path { spots: [Spot { page: 0, slot: 0 }; max_level + 1], top }
-  var id = @root(store.pager)
-  for level in reverse 1..=top {
-    edit page = store.page(id)
-    slot = branch.slot_of_key(page, key)
-    path.spots[level] = Spot { page: id, slot }
-    id = branch.child_at(page, slot)
-  }
+// Gives a key another payload where it is, and returns false if its leaf has no room for that.
+pub inline fn overwrite(edit store: Store, at: Spot, key: TreeKey) -> Bool {
+  has_room = leaf.has_room(store.page(at.page), key, 1)
+  if has_room { store.perform(:set_key(at, key)) }
+  has_room
+}
 
-  path.spots[0] = Spot { page: id, slot: leaf.slots_through(store.page(id), key) }
+// Returns the leaf that a key belongs in, and calls visit with each branch on the way.
+inline fn Tree.descend(self, edit store: Store, key: TreeKey, visit: fn([u8], Spot)) -> PageId {
+  store.rulers[@block].show(key)
+  ruler = store.rulers[@block]
+  var id = @root(store.pager)
+  loop {
+    edit page = store.page(id)
+    if is_leaf(page) { return id }
+    slot = branch.slot_of_key(page, key, ruler)
+    visit(page, Spot { page: id, slot })
+    id = branch.child_at(page, slot)
+    if level_of(page) == 1 { return id }
+  }
+}
+
+// Returns the last key that could be beneath a child, given the last that could be in its parent.
+inline fn last_beneath(page: [u8], slot: Slot, parents_last: TreeKey) -> TreeKey {
+  if slot + 1 < size_of(page) { branch.key_at(page, slot + 1) - 1 } else { parents_last }
+}
+
+// This doesn't read the leaf, so its slot isn't set.
+inline fn Tree.find_leaf(self, edit store: Store, key: TreeKey) -> Path {
+  var path = Path { spots: [Spot { page: 0, slot: 0 }; max_level + 1], top: 0 }
+  id = @descend(edit store, key, (page, at) => {
+    path.spots[level_of(page)] = at
+    path.top += 1
+  })
+
+  path.spots[0].page = id
+  path
+}
+
+inline fn Path.enter_leaf(edit self, edit store: Store, key: TreeKey) {
+  @spots[0].slot = leaf.slots_through(store.page(@spots[0].page), key)
+}
+
+fn Tree.find(self, edit store: Store, key: TreeKey) -> Path {
+  var path = @find_leaf(edit store, key)
+  path.enter_leaf(edit store, key)
   path
 }
 
@@ -133,19 +220,26 @@ fn spot_of(edit store: Store, path: Path, key: TreeKey) -> Spot {
   Spot { page: after.page, slot: after.slot - 1 }
 }
 
-fn Tree.locate(self, edit store: Store, position: Size) -> Spot {
+// Returns where the key at a position is, and calls visit with each branch on the way.
+inline fn Tree.locate(self, edit store: Store, position: Size, visit: fn([u8], Spot)) -> Spot {
   var id = @root(store.pager), to_skip = position
   loop {
     edit page = store.page(id)
-    if is_leaf(page) {
-      if to_skip >= size_of(page) { panic("the position is past the tree's end") }
-      return Spot { page: id, slot: to_skip }
-    }
-
+    if to_skip >= total_of(page) { panic("the position is past the tree's end") }
+    if is_leaf(page) { break }
     slot = branch.slot_of_position(page, to_skip)
+    visit(page, Spot { page: id, slot })
     to_skip -= branch.count_before(page, slot)
     id = branch.child_at(page, slot)
+    if level_of(page) == 1 { break }
   }
+
+  Spot { page: id, slot: to_skip }
+}
+
+fn key_in(edit store: Store, at: Spot) -> TreeKey {
+  store.read_ahead(at.page)
+  leaf.key_at(store.page(at.page), at.slot)
 }
 
 // Splits pages until the key's leaf has room. Each split leaves a whole tree with the right counts,

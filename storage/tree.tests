@@ -15,12 +15,19 @@ fn empty_store(page_size: Int = 128) -> Store {
   store
 }
 
+fn Tree.keys(self, edit store: Store, start: Size, end: Size) -> List<TreeKey> {
+  var keys = List<TreeKey>()
+  @for_each_key(edit store, start, end, key => keys.push(key))
+  keys
+}
+
 fn expect_same(edit store: Store, sorted: [TreeKey]) {
   expect audit(edit store, [tree]) == [sorted.list()]
   expect tree.size(edit store) == sorted.size
   expect tree.keys(edit store, 0, sorted.size) == sorted
   for position, key in sorted {
     expect tree.key_at(edit store, position) == key
+    expect tree.top_at(edit store, position) == top(key)
     expect tree.count_through(edit store, key) == position + 1
     if key > 0 { expect tree.count_through(edit store, key - 1) == position }
   }
@@ -59,7 +66,7 @@ test "a deep tree finds every key, by position and by stem" {
   expect_same(edit store, keys)
   expect tree.keys(edit store, 33, 77) == keys[33..77]
   for key in keys {
-    expect tree.find_by_stem(edit store, key | 0xffff_ffff) == key
+    expect tree.find_by_stem(edit store, key | 0xffff_ffff)?.key == key
     expect tree.find_by_stem(edit store, (key + (1 << 32)) | 0xffff_ffff) is none
   }
 }
@@ -116,7 +123,7 @@ test "a key is found by its stem after its payload changes" {
 
   for key in keys {
     store.act((edit pages) => tree.replace(edit pages, key, key - 7 + payload))
-    expect tree.find_by_stem(edit store, key | 0xffff_ffff) == key - 7 + payload
+    expect tree.find_by_stem(edit store, key | 0xffff_ffff)?.key == key - 7 + payload
   }
 }
 
