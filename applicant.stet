@@ -36,6 +36,19 @@ internal fn Applicant.from_number_key(key: TreeKey) -> Applicant {
   Applicant { number: Int(key / score_span), score: Int(key % score_span) + min_score }
 }
 
+// These pairs have the same parts as the keys, and sort as they do.
+internal fn Applicant.listing_pair(self) -> (u64, u64) { (u64(max_score - @score), u64(@number)) }
+
+internal fn Applicant.from_listing_pair(pair: (u64, u64)) -> Applicant {
+  Applicant { number: Int(pair.1), score: max_score - Int(pair.0) }
+}
+
+internal fn Applicant.number_pair(self) -> (u64, u64) { (u64(@number), u64(@score - min_score)) }
+
+internal fn Applicant.from_number_pair(pair: (u64, u64)) -> Applicant {
+  Applicant { number: Int(pair.0), score: Int(pair.1) + min_score }
+}
+
 // The last listing key that anyone with this score could have.
 internal fn last_listing_key(score: Score) -> TreeKey {
   Applicant { number: Int.max_value(), score }.listing_key()

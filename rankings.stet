@@ -8,6 +8,7 @@ pub module
 import ./applicant { last_listing_key, last_number_key, score_of_top }
 import ./drive { Drive, DriveFailed }
 import ./known_counts { KnownCounts }
+import ./sorted_pairs { SortedPairs }
 import ./storage/action_log { ActionLog }
 import ./storage/audit { audit }
 import ./storage/bulk { fill_tree }
@@ -159,15 +160,29 @@ pub fn Rankings.listing(edit self, first: Position, count: Size) -> List<Ranked>
 pub fn Rankings.load(edit self, applicants: [Applicant])
     fails Refusal | DriveFailed | Damage | MustReopen uses Drive {
   if @size() > 0 { fail :not_empty }
-  var sorted = copy applicants
-  sorted.sort_by_int(entry => entry.number)
-  if repeated_number(sorted) is some(number) { fail :already_listed(number) }
+  size = applicants.size
+  var sorted = SortedPairs.of(size, index => applicants[index].number_pair())
+  for index in 1..size {
+    number = sorted.at(index).0
+    if number == sorted.at(index - 1).0 { fail :already_listed(Int(number)) }
+  }
 
   @known.forget_all()
   @pages.act_unlogged((edit pages) => {
-    fill_tree(edit pages, by_number, sorted.map(Applicant.number_key))
-    sorted.sort_by_int(entry => -entry.score)  // The sort is stable, so ties stay in number order.
-    fill_tree(edit pages, by_score, sorted.map(Applicant.listing_key))
+    fill_tree(
+      edit pages,
+      by_number,
+      size,
+      index => Applicant.from_number_pair(sorted.at(index)).number_key(),
+    )
+    sorted = :wide([])  // This frees its memory for the next sort.
+    sorted = SortedPairs.of(size, index => applicants[index].listing_pair())
+    fill_tree(
+      edit pages,
+      by_score,
+      size,
+      index => Applicant.from_listing_pair(sorted.at(index)).listing_key(),
+    )
   })
 }
 

@@ -7,23 +7,41 @@ import ./page { Level, PageId }
 import ./pager { Pager }
 import ./tree { Tree }
 
-// The tree has to be empty, and the keys have to be in rising order.
-pub fn fill_tree(edit pager: Pager, empty: Tree, keys: [TreeKey]) {
-  leaf_runs = leaf_runs_for(pager.geometry.cell_size(), keys)
-  if leaf_runs.size <= 1 {
-    return leaf.fill(edit pager.page_to_edit(empty.root(pager)), keys)
+// The tree has to be empty, and `key_at` has to give keys in rising order.
+pub inline fn fill_tree(edit pager: Pager, empty: Tree, size: Size, key_at: fn(Size) -> TreeKey) {
+  leaf_size = pager.geometry.cell_size()
+  var leaves = List<Child>(), tried = List<TreeKey>(), start = 0
+
+  // How many keys fit depends on how well they pack, so each leaf first tries as many as would have
+  // suited the last.
+  var load = load_of(leaf.sure_capacity(leaf_size))
+  while start < size {
+    tried.clear()
+    for index in start..min(start + load, size) { tried.push(key_at(index)) }
+    packing = leaf.packing_for(leaf_size, tried)
+    load = load_of(leaf.capacity(leaf_size, packing))
+    keys = tried.first_items(load)
+    if keys.size == size {
+      return leaf.fill(edit pager.page_to_edit(empty.root(pager)), keys, packing)
+    }
+
+    id = pager.allocate(0)
+    leaf.fill(edit pager.page_to_edit(id), keys, packing)
+    key = if start == 0 { 0 } else { separator(key_at(start - 1), keys[0]) }
+    leaves.push(Child { key, page: id, count: keys.size })
+    start += keys.size
   }
 
-  var children = leaf_runs.map(((start, end)) => {
-    id = pager.allocate(0)
-    leaf.fill(edit pager.page_to_edit(id), keys[start..end])
-    key = if start == 0 { 0 } else { separator(keys[start - 1], keys[start]) }
-    Child { key, page: id, count: end - start }
-  })
+  if size > 0 { add_branches(edit pager, empty, leaves) }
+}
 
-  var level = 1, runs = branch_runs_for(pager.geometry.block_size(), children.size)
-  while runs.size > 1 {
-    children = runs.map(((start, end)) => {
+fn add_branches(edit pager: Pager, empty: Tree, take leaves: List<Child>) {
+  block_size = pager.geometry.block_size()
+  var children = leaves, level = 1
+
+  // The root may be filled right up, since that saves a level.
+  while children.size > branch.capacity(block_size) {
+    children = branch_runs_for(block_size, children.size).map(((start, end)) => {
       id = pager.allocate(level)
       run = children[start..end]
       fill_branch(edit pager, id, level, run)
@@ -31,7 +49,6 @@ pub fn fill_tree(edit pager: Pager, empty: Tree, keys: [TreeKey]) {
     })
 
     level += 1
-    runs = branch_runs_for(pager.geometry.block_size(), children.size)
   }
 
   fill_branch(edit pager, empty.root(pager), level, children)
@@ -39,20 +56,6 @@ pub fn fill_tree(edit pager: Pager, empty: Tree, keys: [TreeKey]) {
 
 // An eighth of each page is left free, or else the first corrections would all cause splits.
 fn load_of(capacity: Size) -> Size { capacity * 7 / 8 }
-
-// Returns where each leaf's keys start and end. How many fit depends on how well they pack, so each
-// leaf first tries as many as would have suited the last.
-fn leaf_runs_for(page_size: Size, keys: [TreeKey]) -> List<(Int, Int)> {
-  var runs = List<(Int, Int)>(), start = 0, load = load_of(leaf.sure_capacity(page_size))
-  while start < keys.size {
-    tried = keys[start..].first_items(load)
-    load = load_of(leaf.capacity_for(page_size, tried))
-    runs.push((start, start + min(tried.size, load)))
-    start += min(tried.size, load)
-  }
-
-  runs
-}
 
 // Shares entries evenly among branches, and returns where each one's run starts and ends.
 fn branch_runs_for(page_size: Size, entries: Size) -> List<(Int, Int)> {

@@ -13,10 +13,10 @@ const codes_start = header_size + packing_size
 // A leaf has room for this many keys, whatever they are.
 pub fn sure_capacity(page_size: Size) -> Slot { (page_size - header_size) / key_size }
 
-// Returns how many keys a leaf could hold if they packed as these do.
-pub fn capacity_for(page_size: Size, sorted: [TreeKey]) -> Slot {
-  packing = packing_for(page_size, sorted) else return sure_capacity(page_size)
-  (page_size - codes_start) / packing.width
+// A packing of none means that the leaf is plain.
+pub fn capacity(page_size: Size, packing: Packing?) -> Slot {
+  width = packing?.width else return sure_capacity(page_size)
+  (page_size - codes_start) / width
 }
 
 // Empties the page.
@@ -63,7 +63,8 @@ pub fn has_room(page: [u8], key: TreeKey, removed: Slot = 0) -> Bool {
     return code_offset(packing.width, size) <= page.size
   }
 
-  size <= capacity_for(page.size, keys_with(page, slots_through(page, key), [key]))
+  all = keys_with(page, slots_through(page, key), [key])
+  size <= capacity(page.size, packing_for(page.size, all))
 }
 
 // The leaf has to have room for the new key without the old one.
@@ -95,18 +96,19 @@ pub fn insert(edit page: [u8], slot: Slot, key: TreeKey) {
 pub fn paste(edit page: [u8], first: Slot, pasted: [TreeKey]) {
   require is_leaf(page), first <= size_of(page)
 
-  fill(edit page, keys_with(page, first, pasted))
+  all = keys_with(page, first, pasted)
+  fill(edit page, all, packing_for(page.size, all))
 }
 
-// Replaces all of the leaf's keys.
-pub fn fill(edit page: [u8], sorted: [TreeKey]) {
+// Replaces all of the leaf's keys. The packing has to cover them.
+pub fn fill(edit page: [u8], sorted: [TreeKey], chosen: Packing?) {
   set_size(edit page, sorted.size)
-  if packing_for(page.size, sorted) is some(packing) {
+  if chosen is some(packing) {
     page[layout_offset] = u8(packing.width)
 
     // Each store spills over the bytes before its code, so those are written after it.
     for slot, key in reverse sorted {
-      code = packing.code_of(key) else panic("a leaf's keys are in order")
+      code = packing.code_of(key) else panic("the packing covers the keys")
       page.store_le64(word_offset(packing.width, slot), u64(code) << spare_bits(packing.width))
     }
 
@@ -124,7 +126,7 @@ pub fn remove(edit page: [u8], first: Slot, count: Slot) {
 }
 
 // The smallest pages are for making deep trees out of a few keys, so they're never packed.
-fn packing_for(page_size: Size, sorted: [TreeKey]) -> Packing? {
+pub fn packing_for(page_size: Size, sorted: [TreeKey]) -> Packing? {
   if page_size == min_page_size { none } else { Packing.for_keys(sorted) }
 }
 

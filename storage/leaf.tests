@@ -74,5 +74,5 @@ test "a packed leaf agrees with a sorted list" (seed: Int) {
 test "scattered twelve-digit numbers take five bytes each, in either tree" {
   by_number = List.filled_by(80, n => TreeKey((i128(2027_0000_0000 + n * 450_000) << 32) + n * 5))
   by_score = List.filled_by(80, n => TreeKey((i128(220) << 64) + 2027_0000_0000 + n * 90_000_000))
-  expect capacity_for(512, by_number) == 98 and capacity_for(512, by_score) == 98
+  expect capacity(512, packing_for(512, each(by_number, by_score))) == 98
 }

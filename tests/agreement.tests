@@ -99,12 +99,12 @@ test "batches agree with the model" (batches: List<List<Change>>) {
   }
 }
 
-// A load puts up to 8 keys in a leaf and 4 children in a branch, so it adds a level at 9, 33
-// and 129.
+// A load puts up to 8 keys in a leaf, 4 children in a branch and 5 in the root, so it adds a level
+// at 9, 41 and 161.
 test "a load of any size agrees with the model, and so does a second once all have withdrawn" {
   var office = Rankings.open(tiny)
-  size = each(0, 1, 8, 9, 17, 32, 33, 41, 128, 129)
-  applicants = List.filled_by(size, n => Applicant { number: n * 37 % 131, score: n * n % 23 })
+  size = each(0, 1, 8, 9, 17, 32, 33, 40, 41, 128, 129, 160, 161)
+  applicants = List.filled_by(size, n => Applicant { number: n * 37 % 163, score: n * n % 23 })
   model = Model { scores: Map.of(applicants, entry => (Int(entry.number), Int(entry.score))) }
   for _ in 0..2 {
     office.load(applicants)
