@@ -5,6 +5,8 @@
 
 pub module
 
+part batch
+
 import ./applicant { last_listing_key, last_number_key, score_of_top }
 import ./drive { Drive, DriveFailed }
 import ./known_counts { KnownCounts }
@@ -13,11 +15,12 @@ import ./storage/action_log { ActionLog }
 import ./storage/audit { audit }
 import ./storage/bulk { fill_tree }
 import ./storage/damage
+import ./storage/edits { Spot }
 import ./storage/key { TreeKey }
-import ./storage/page
+import ./storage/page { PageId }
 import ./storage/pager
 import ./storage/store { Store }
-import ./storage/tree { Tree, overwrite }
+import ./storage/tree { Found, Tree, overwrite, with_leaves_read }
 
 pub type Applicant = applicant.Applicant
 pub type ApplicationNumber = applicant.ApplicationNumber
@@ -89,8 +92,7 @@ pub fn Rankings.size(edit self) -> Size fails DriveFailed | Damage | MustReopen 
 pub fn Rankings.score_of(edit self, number: ApplicationNumber) -> Score?
     fails DriveFailed | Damage | MustReopen uses Drive {
   @pages.check_usable()
-  found = try by_number.find_by_stem(edit @pages, last_number_key(number))
-  Applicant.from_number_key(found.key).score
+  score_in(by_number.find_by_stem(edit @pages, last_number_key(number)))
 }
 
 pub fn Rankings.rank_of(edit self, number: ApplicationNumber) -> Int?
@@ -211,24 +213,16 @@ pub fn Rankings.withdraw(edit self, number: ApplicationNumber) -> ignorable Scor
 // Makes the changes in order, as one logged action with one sync. If any is refused, none is made.
 pub fn Rankings.apply(edit self, changes: [Change])
     fails Refusal | DriveFailed | Damage | MustReopen uses Drive {
-  // Each tree is edited in its own order, so that a large batch passes through each page once. The
-  // sort is stable, so one applicant's changes stay in order.
-  var sorted = copy changes, updates = List<Update>()
-  sorted.sort_by_int(change => change.number())
-  for run in sorted.chunks_by(change => change.number()) { updates.push(@plan(run)) }
-  updates.retain(update => update.before != update.after)
-  if updates.is_empty() { return @pages.check_usable() }
+  @pages.check_usable()
+  plan = Plan.new(edit @pages, changes)
+  if plan.size() == 0 { return }
+
+  @pages.act((edit pages) => {
+    plan.edit_numbers(edit pages)
+    plan.edit_listing(edit pages)
+  })
 
   @known.forget_all()
-  @pages.act((edit pages) => {
-    for update in updates {
-      update_key(edit pages, by_number, update.keys(Applicant.number_key))
-    }
-
-    for (key, is_new) in listing_changes(updates) {
-      if is_new { by_score.insert(edit pages, key) } else { by_score.remove(edit pages, key) }
-    }
-  })
 }
 
 // Saves the changed pages, so that the next `open` has nothing to replay. This also happens by
@@ -274,7 +268,7 @@ fn Rankings.make(edit self, change: Change) -> ignorable Score? {
   @pages.check_usable()
   number = change.number()
   found = by_number.find_by_stem(edit @pages, last_number_key(number))
-  before = found.map(entry => Applicant.from_number_key(entry.key).score)
+  before = score_in(found)
   update = Update { number, before, after: change.score_after(before) }
   if update.before == update.after { return before }
 
@@ -290,14 +284,7 @@ fn Rankings.make(edit self, change: Change) -> ignorable Score? {
   before
 }
 
-// Works out the net effect of some changes to one applicant, without making them.
-fn Rankings.plan(edit self, changes: [Change]) -> Update {
-  number = changes[0].number()
-  before = @score_of(number)
-  var after = before
-  for change in changes { after = change.score_after(after) }
-  Update { number, before, after }
-}
+inline fn score_in(found: Found?) -> Score? { Applicant.from_number_key(try found?.key).score }
 
 fn Change.number(self) -> ApplicationNumber {
   match self {
@@ -321,18 +308,6 @@ fn Update.keys(self, key_of: fn(Applicant) -> TreeKey) -> (TreeKey?, TreeKey?) {
   old_key = @before.map(score => key_of(Applicant { number: @number, score }))
   new_key = @after.map(score => key_of(Applicant { number: @number, score }))
   (old_key, new_key)
-}
-
-// Returns the listing keys that come and go, in order, each with whether it's a new one.
-fn listing_changes(updates: [Update]) -> List<(TreeKey, Bool)> {
-  var changes = List<(TreeKey, Bool)>()
-  for update in updates {
-    (old_key, new_key) = update.keys(Applicant.listing_key)
-    if old_key is some(key) { changes.push((key, false)) }
-    if new_key is some(key) { changes.push((key, true)) }
-  }
-
-  changes.sorted()
 }
 
 fn update_key(edit pages: Store, target: Tree, keys: (TreeKey?, TreeKey?)) {

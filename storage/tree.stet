@@ -4,6 +4,8 @@
 // The root keeps its page number for good. A branch's first key is the one that its parent has for
 // it, so entries can move between neighbors unchanged.
 
+part sweeps
+
 import ./branch { Child }
 import ./edits { Spot }
 import ./key { TreeKey, max_key, separator, stem, top }
@@ -25,8 +27,8 @@ pub fn Tree.create(self, edit store: Store) {
 }
 
 // The way from the root to a key, by level. In the leaf, the slot is just after that key, or after
-// where it would be.
-type Path { spots: [Spot; max_level + 1], top: Level }
+// where it would be. `last` is the last key that belongs in that leaf.
+type Path { spots: [Spot; max_level + 1], top: Level = 0, last: TreeKey = max_key }
 
 pub fn Tree.size(self, edit store: Store) -> Size { total_of(store.page(@root(store.pager))) }
 
@@ -121,14 +123,15 @@ fn Tree.read_leaves(
 pub fn Tree.insert(self, edit store: Store, key: TreeKey) {
   path = @find_with_room(edit store, key)
   store.perform(:insert_key(path.spots[0], key))
-  for level in 1..=path.top { store.perform(:recount(path.spots[level], 1)) }
+  path.recount(edit store, 1)
 }
 
 // The key has to be in the tree.
 pub fn Tree.remove(self, edit store: Store, key: TreeKey) {
   path = @find(edit store, key)
-  store.perform(:remove(spot_of(edit store, path, key)))
-  for level in 1..=path.top { store.perform(:recount(path.spots[level], -1)) }
+  at = spot_of(store.page(path.spots[0].page), path.spots[0], key)
+  store.perform(:remove(at))
+  path.recount(edit store, -1)
   @refill(edit store, path)
 }
 
@@ -146,7 +149,7 @@ pub fn Tree.replace(self, edit store: Store, old_key: TreeKey, new_key: TreeKey)
     from = @find(edit store, old_key)
   }
 
-  source = spot_of(edit store, from, old_key)
+  source = spot_of(store.page(from.spots[0].page), from.spots[0], old_key)
   var target = to.spots[0]
   if target.page == source.page and target.slot > source.slot { target.slot -= 1 }
   if target == source { return store.perform(:set_key(source, new_key)) }
@@ -191,10 +194,11 @@ inline fn last_beneath(page: [u8], slot: Slot, parents_last: TreeKey) -> TreeKey
 
 // This doesn't read the leaf, so its slot isn't set.
 inline fn Tree.find_leaf(self, edit store: Store, key: TreeKey) -> Path {
-  var path = Path { spots: [Spot { page: 0, slot: 0 }; max_level + 1], top: 0 }
+  var path = Path { spots: [Spot { page: 0, slot: 0 }; max_level + 1] }
   id = @descend(edit store, key, (page, at) => {
     path.spots[level_of(page)] = at
     path.top += 1
+    path.last = last_beneath(page, at.slot, path.last)
   })
 
   path.spots[0].page = id
@@ -211,9 +215,13 @@ fn Tree.find(self, edit store: Store, key: TreeKey) -> Path {
   path
 }
 
-fn spot_of(edit store: Store, path: Path, key: TreeKey) -> Spot {
-  after = path.spots[0]
-  if after.slot == 0 or leaf.key_at(store.page(after.page), after.slot - 1) != key {
+fn Path.recount(self, edit store: Store, difference: Int) {
+  for level in 1..=@top { store.perform(:recount(@spots[level], difference)) }
+}
+
+// Returns where a key is, given the gap after it.
+inline fn spot_of(page: [u8], after: Spot, key: TreeKey) -> Spot {
+  if after.slot == 0 or leaf.key_at(page, after.slot - 1) != key {
     panic("the key isn't in the tree")
   }
 

@@ -1,0 +1,90 @@
+// Plans a batch of changes, and makes it. Each tree is edited in its own order, so that a large
+// batch passes through each page once.
+
+part of rankings
+
+// A new score for an applicant who stays listed, and where their key is in the tree by number.
+type Correction { number: ApplicationNumber, before: i32, after: i32, page: PageId, slot: u16 }
+
+// A batch's net effect. The others are additions and withdrawals.
+type Plan { corrections: List<Correction> = [], others: List<Update> = [] }
+
+// Fails with the refusal for the lowest number, if there is one.
+fn Plan.new(edit pages: Store, changes: [Change]) -> Plan {
+  // The index breaks ties, so one applicant's changes stay in order.
+  order = SortedPairs.of(changes.size, index => (u64(changes[index].number()), u64(index)))
+  var plan = Plan {}, after: Score? = none, is_first = true
+  plan.corrections.reserve_exact(changes.size)
+  by_number.find_each_by_stem(
+    edit pages,
+    changes.size,
+    turn => last_number_key(Int(order.at(turn).0)),
+    (turn, found) => {
+      changes.prefetch(Int(order.at(min(turn + 16, changes.size - 1)).1))
+      (number, index) = order.at(turn)
+      after = changes[Int(index)].score_after(if is_first { score_in(found) } else { after })
+      is_first = turn + 1 == changes.size or order.at(turn + 1).0 != number
+      if is_first { plan.add(Int(number), found, after) }
+    },
+  )
+
+  plan
+}
+
+inline fn Plan.add(edit self, number: ApplicationNumber, found: Found?, after: Score?) {
+  before = score_in(found)
+  if before == after { return }
+  if (found, before, after) is (some(Found { at, .. }), some(from), some(to)) {
+    @corrections.push(Correction {
+      number,
+      before: i32(from),
+      after: i32(to),
+      page: at.page,
+      slot: u16(at.slot),
+    })
+  } else {
+    @others.push(Update { number, before, after })
+  }
+}
+
+fn Plan.size(self) -> Size { @corrections.size + @others.size }
+
+inline fn Plan.update_at(self, index: Size) -> Update {
+  Correction { number, before, after, .. } =
+    @corrections.get(index) else return @others[index - @corrections.size]
+  Update { number, before: Int(before), after: Int(after) }
+}
+
+fn Plan.edit_numbers(self, edit pages: Store) {
+  // Whatever moves keys comes last, so that each correction's is still where it was found.
+  var crowded = List<Update>()
+  with_leaves_read(
+    edit pages,
+    @corrections.size,
+    index => @corrections[index].page,
+    (edit held, index) => {
+      Correction { number, after, page: id, slot, .. } = @corrections[index]
+      key = Applicant { number, score: after }.number_key()
+      if not overwrite(edit held, Spot { page: id, slot }, key) { crowded.push(@update_at(index)) }
+    },
+  )
+
+  for update in (crowded + @others).sorted_by(each_update => each_update.number) {
+    update_key(edit pages, by_number, update.keys(Applicant.number_key))
+  }
+}
+
+fn Plan.edit_listing(self, edit pages: Store) {
+  // An update has an old key and a new one, which the pair's lowest bit tells apart.
+  moves = SortedPairs.of(2 * @size(), index => {
+    Update { number, before, after } = @update_at(index / 2)
+    pair =
+      Applicant { number, score: try if index % 2 == 0 { before } else { after } }.listing_pair()
+    (pair.0, 2 * pair.1 + u64(index % 2))
+  })
+
+  by_score.change_each(edit pages, moves.size(), index => {
+    (first, second) = moves.at(index)
+    (Applicant.from_listing_pair((first, second / 2)).listing_key(), second % 2 == 1)
+  })
+}
