@@ -8,6 +8,7 @@ pub module
 part batch
 
 import ./applicant { last_listing_key, last_number_key, score_of_top }
+import ./cross_check { CrossCheck }
 import ./drive { Drive, DriveFailed }
 import ./known_counts { KnownCounts }
 import ./sorted_pairs { SortedPairs }
@@ -232,24 +233,14 @@ pub fn Rankings.checkpoint(edit self) fails DriveFailed | MustReopen uses Drive 
 }
 
 // Reads every page, and fails unless each stored count equals the entries beneath it, and each
-// applicant is in both trees exactly once, with one score. It holds all the keys in memory.
+// applicant is in both trees exactly once, with one score. It holds every applicant in memory.
 pub fn Rankings.verify(edit self) fails DriveFailed | Damage | MustReopen uses Drive {
-  @pages.check_usable()
-  keys = audit(edit @pages, [by_score, by_number])
-  applicants = keys[1].map(Applicant.from_number_key)
-  has_repeat = repeated_number(applicants) is not none
-  if has_repeat or applicants.map(Applicant.listing_key).sorted() != keys[0] {
-    fail Damage.trees_disagree
-  }
-}
+  var check = CrossCheck.new(@size())
+  audit(edit @pages, [by_number, by_score], (source, keys) => {
+    if source == by_number { check.add_number_keys(keys) } else { check.match_listing_keys(keys) }
+  })
 
-// The applicants have to be sorted by number.
-fn repeated_number(applicants: [Applicant]) -> ApplicationNumber? {
-  for index in 1..applicants.size {
-    if applicants[index - 1].number == applicants[index].number { return applicants[index].number }
-  }
-
-  none
+  if not check.agrees() { fail Damage.trees_disagree }
 }
 
 fn Rankings.count_at_least(edit self, score: Score) -> Size {

@@ -48,6 +48,20 @@ test "verify finds an applicant with two scores" {
   expect office.verify() fails Damage.trees_disagree
 }
 
+test "verify finds an applicant who is missing from one tree, or has another score there" {
+  var office = Rankings.open()
+  office.add(101, 250)
+  listed = Applicant { number: 101, score: 250 }
+  other = Applicant { number: 101, score: 300 }
+  office.pages.act((edit pages) => match each(0..3) {
+    0 => by_score.remove(edit pages, listed.listing_key())
+    1 => by_number.remove(edit pages, listed.number_key())
+    else => by_score.replace(edit pages, listed.listing_key(), other.listing_key())
+  })
+
+  expect office.verify() fails Damage.trees_disagree
+}
+
 fn five_applicants() -> Rankings {
   var office = Rankings.open()
   for (number, score) in [(104, 280), (101, 250), (105, 310), (102, 280), (103, 199)] {

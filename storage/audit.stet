@@ -9,20 +9,21 @@ import ./pager { Pager }
 import ./store { Store }
 import ./tree { Tree }
 
-type Walk { is_seen: List<Bool>, keys: List<TreeKey> = [] }
+// `keys` has the latest leaf's keys, and `count` is how many there have been in all.
+type Walk { is_seen: List<Bool>, keys: List<TreeKey> = [], count: Size = 0 }
 
-// Returns each tree's keys in order. Every page has to be free or else in exactly one tree.
-pub fn audit(edit store: Store, trees: [Tree]) -> List<List<TreeKey>> {
+// Calls visit with each leaf's keys, in order. Every page has to be free or else in exactly one
+// tree.
+pub fn audit<E>(edit store: Store, trees: [Tree], visit: fn(Tree, [TreeKey]) fails E) {
   var walk = Walk { is_seen: List.filled(store.pager.page_count(), false) }
   for id in store.pager.free_pages() { walk.mark(store.pager, id) }
-  keys = trees.map(tree => {
-    level = level_of(store.page(tree.root(store.pager)))
-    walk.visit(edit store, tree.root(store.pager), level, 0, 1 << 96)
-    walk.keys.take()
-  })
+  for tree in trees {
+    root = tree.root(store.pager)
+    level = level_of(store.page(root))
+    walk.enter(edit store, root, level, 0, 1 << 96, keys => visit(tree, keys))
+  }
 
   if walk.is_seen.find(false) is some(id) { fail Damage.misplaced_page(u32(id)) }
-  keys
 }
 
 fn Walk.mark(edit self, pager: Pager, id: PageId) {
@@ -31,7 +32,15 @@ fn Walk.mark(edit self, pager: Pager, id: PageId) {
 }
 
 // Collects the keys beneath a page, which have to be at least `low` and less than `high`.
-fn Walk.visit(edit self, edit store: Store, id: PageId, level: Level, low: i128, high: i128) {
+fn Walk.enter<E>(
+  edit self,
+  edit store: Store,
+  id: PageId,
+  level: Level,
+  low: i128,
+  high: i128,
+  visit: fn([TreeKey]) fails E,
+) {
   decreases level
 
   @mark(store.pager, id)
@@ -40,23 +49,30 @@ fn Walk.visit(edit self, edit store: Store, id: PageId, level: Level, low: i128,
   if level_of(page) != level or (level > 0 and size < 2) { fail Damage.misplaced_page(id) }
   if level == 0 {
     var floor = low
-    for key in leaf.keys(page, 0, size) {
+    @keys.clear()
+    leaf.for_each_key(page, 0, size, key => {
       if not floor <= key < high { fail Damage.out_of_order(id) }
       @keys.push(key)
       floor = key + 1
-    }
+    })
 
-    return
+    @count += size
+    return visit(@keys)
   }
 
   // They're copied, since reading them may evict their parent.
   children = branch.children(page, 0, size)
   if children[0].key != low { fail Damage.out_of_order(id) }
+  group = store.pager.read_ahead_limit()
   for slot, child in children {
     next = if slot + 1 < size { i128(children[slot + 1].key) } else { high }
     if child.key >= next { fail Damage.out_of_order(id) }
-    before = @keys.size
-    @visit(edit store, child.page, level - 1, child.key, next)
-    if child.count != @keys.size - before { fail Damage.wrong_count(id) }
+    if slot % group == 0 {
+      for ahead in children[slot..].first_items(group) { store.read_ahead(ahead.page) }
+    }
+
+    before = @count
+    @enter(edit store, child.page, level - 1, child.key, next, visit)
+    if child.count != @count - before { fail Damage.wrong_count(id) }
   }
 }

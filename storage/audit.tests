@@ -7,7 +7,7 @@ import ./store { Options }
 const sample = Tree { block: 0 }
 
 // Audits a root whose leaves are page 1, with the keys 1 to 5, and page 2, with 6 to 11.
-fn audit_after(mistakes: [Edit]) -> List<List<TreeKey>> {
+fn audit_after(mistakes: [Edit]) -> List<TreeKey> {
   with Drive = SimulatedDisk.new() {
     var store = Store.open(Options { page_size: 128 })
     store.act((edit pages) => {
@@ -16,14 +16,16 @@ fn audit_after(mistakes: [Edit]) -> List<List<TreeKey>> {
       for mistake in mistakes { pages.perform(mistake) }
     })
 
-    audit(edit store, [sample])
+    var found = List<TreeKey>()
+    audit(edit store, [sample], (_, keys) => found.extend(keys))
+    found
   }
 }
 
 fn at(page: PageId, slot: Int) -> Spot { Spot { page, slot } }
 
 test "a sound tree passes" {
-  expect audit_after([]) == [[1, 2, 3, 4, 5, 6, 7, 8, 9, 10, 11]]
+  expect audit_after([]) == [1, 2, 3, 4, 5, 6, 7, 8, 9, 10, 11]
 }
 
 test "a wrong count is found, even if the total is right" {

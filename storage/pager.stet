@@ -97,8 +97,9 @@ pub const max_read_ahead = 8
 pub fn Pager.read_ahead_limit(self) -> Size { @geometry.cells_per_block() }
 
 // Reads a small page that will soon be wanted. Reads that come together wait for memory together.
+// It's only a hint, so the page needn't exist yet.
 pub fn Pager.read_ahead(edit self, id: PageId) {
-  if not @is_small(id) { return }
+  if id >= @page_count() or not @is_small(id) { return }
   if not @statuses[id].is_cached() { return @read_page(id) }
   prefetch_all(@memory.chunk(@states[id].cell, @geometry.cell_size()))
 }

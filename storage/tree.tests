@@ -21,8 +21,14 @@ fn Tree.keys(self, edit store: Store, start: Size, end: Size) -> List<TreeKey> {
   keys
 }
 
+fn audited_keys(edit store: Store) -> List<TreeKey> {
+  var found = List<TreeKey>()
+  audit(edit store, [tree], (_, keys) => found.extend(keys))
+  found
+}
+
 fn expect_same(edit store: Store, sorted: [TreeKey]) {
-  expect audit(edit store, [tree]) == [sorted.list()]
+  expect audited_keys(edit store) == sorted
   expect tree.size(edit store) == sorted.size
   expect tree.keys(edit store, 0, sorted.size) == sorted
   for position, key in sorted {
@@ -82,7 +88,7 @@ test "a tree that's emptied gives back all its pages, and then reuses them" {
   for key in keys {
     store.act((edit pages) => tree.remove(edit pages, key))
     left.retain(other => other != key)
-    expect audit(edit store, [tree]) == [left]
+    expect audited_keys(edit store) == left
   }
 
   expect store.pager.free_pages().size == page_count - 1
@@ -107,7 +113,7 @@ test "replacing keys agrees with a sorted list" (seed: Int) {
     old_key = model.remove(rng.below(model.size))
     model.insert(model.count(key => key < new_key), new_key)
     store.act((edit pages) => tree.replace(edit pages, old_key, new_key))
-    if step % 10 == 0 { expect audit(edit store, [tree]) == [model] }
+    if step % 10 == 0 { expect audited_keys(edit store) == model }
   }
 
   expect_same(edit store, model)
