@@ -6,15 +6,20 @@
 import ../drive { Area, Drive }
 import ./checkpoint { Checkpoint, Format, latest_format }
 import ./damage { Damage }
+import ./draft { Draft, record_header_size }
 import ./geometry { Geometry }
 import ./page { PageSize }
 import ./pager { PageTable }
-import ./records { Records, append_record, read_records, record_header_size }
+import ./records { Records, append_record, read_records }
 
 pub type ActionLog { generation: Size, checkpoint_end: Size, end: Size, format: Format }
 
 // The state to start from, and the actions to replay on it. Torn bytes have been removed.
-pub data Recovered { log: ActionLog, table: PageTable, actions: List<List<u8>>, torn_size: Size }
+pub data Recovered { log: ActionLog, table: PageTable, records: Records }
+
+pub inline fn Recovered.for_each_action<E>(self, visit: fn([u8]) fails E) {
+  @records.for_each_body(@log.checkpoint_end, visit)
+}
 
 // Finds the latest checkpoint. On a blank drive, it writes a first one with this page size.
 pub fn ActionLog.recover(page_size: PageSize) -> Recovered {
@@ -37,10 +42,10 @@ pub fn ActionLog.size(self) -> Int { @end - @checkpoint_end }
 // An earlier version would open such a log, and so mustn't find this version's actions in it.
 pub fn ActionLog.is_outdated(self) -> Bool { @format < latest_format }
 
-pub fn ActionLog.append(edit self, action: [u8]) {
-  claim if succeeds { append_record(_, _, action) returned _ }
+pub fn ActionLog.append(edit self, edit action: Draft) {
+  claim if succeeds { append_record returned _ }
 
-  @end = append_record(area_of(@generation), @end, action)
+  @end = append_record(area_of(@generation), @end, edit action)
 }
 
 // Saves a checkpoint, whose pages have been written, and drops the actions that led to it.
@@ -63,7 +68,8 @@ pub fn ActionLog.restart(edit self, take table: PageTable) {
 }
 
 fn begin_log(checkpoint: Checkpoint) -> ActionLog {
-  end = append_record(area_of(checkpoint.generation), 0, checkpoint.encode())
+  var draft = Draft.of(checkpoint.encode())
+  end = append_record(area_of(checkpoint.generation), 0, edit draft)
   ActionLog {
     generation: checkpoint.generation,
     checkpoint_end: end,
@@ -73,13 +79,11 @@ fn begin_log(checkpoint: Checkpoint) -> ActionLog {
 }
 
 fn parse_log(take records: Records) -> Recovered? {
-  Records { bodies, end, torn_size } = take records
-  var actions = take bodies
-  if actions.is_empty() { return none }
-  first = actions.remove(0)
+  first = try records.body_at(0)
+  end = records.whole.size
   Checkpoint { generation, table, format } = Checkpoint.decode(first)
   log = ActionLog { generation, checkpoint_end: record_header_size + first.size, end, format }
-  Recovered { log, table, actions, torn_size }
+  Recovered { log, table, records }
 }
 
 // A drive counts as blank if it holds no more than a torn try at its first checkpoint.
@@ -90,7 +94,7 @@ fn format_drive(page_size: PageSize) -> Recovered {
     and Drive.size(:odd_log) == 0
     and Drive.size(:even_log) <= record_header_size + first.encode().size
   if not is_blank { fail Damage.no_checkpoint }
-  Recovered { log: begin_log(first), table: first.table, actions: [], torn_size: 0 }
+  Recovered { log: begin_log(first), table: first.table, records: Records {} }
 }
 
 fn area_of(generation: Size) -> Area {

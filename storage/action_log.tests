@@ -17,20 +17,31 @@ const states: List<(PageTable, List<List<u8>>)> = [
   (second_table, [[2]]),
 ]
 
+fn Recovered.actions(self) -> List<List<u8>> {
+  var actions = List<List<u8>>()
+  @for_each_action(action => actions.push(action))
+  actions
+}
+
+fn ActionLog.append_bytes(edit self, action: [u8]) {
+  var draft = Draft.of(action)
+  @append(edit draft)
+}
+
 fn recover(edit disk: SimulatedDisk) -> (PageTable, List<List<u8>>) {
   found = with Drive = edit disk { ActionLog.recover(128) }
-  (found.table, found.actions)
+  (found.table, found.actions())
 }
 
 // Counts in `done` the steps that returned.
 fn run_steps(edit disk: SimulatedDisk, edit done: Int) {
   with Drive = edit disk {
     var log = ActionLog.recover(128).log
-    log.append([1])
+    log.append_bytes([1])
     done += 1
     log.restart(second_table)
     done += 1
-    log.append([2])
+    log.append_bytes([2])
     done += 1
   }
 }
@@ -78,12 +89,12 @@ test "a torn tail is removed, and the log carries on from there" with Drive = Si
   before = ActionLog.recover(128)
   Drive.write(:even_log, before.log.end, [u8(9); 40])
   var found = ActionLog.recover(128)
-  expect found.torn_size == 40
+  expect found.records.torn_size == 40
   Drive.cut_power(each(0..10))
   expect Drive.size(:even_log) == before.log.end
-  found.log.append([5])
+  found.log.append_bytes([5])
   again = ActionLog.recover(128)
-  expect again.actions == [[5]] and again.torn_size == 0
+  expect again.actions() == [[5]] and again.records.torn_size == 0
 }
 
 test "a drive whose only checkpoint is damaged isn't taken for a blank one" {

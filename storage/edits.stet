@@ -8,7 +8,8 @@ import cursor
 import leb128
 import ./branch { Child }
 import ./damage { Damage }
-import ./key { TreeKey, key_size, load_key, store_key }
+import ./draft { Draft }
+import ./key { TreeKey, key_size, load_key }
 import ./leaf
 import ./page { Level, PageId, Slot, is_leaf }
 import ./pager { Pager }
@@ -56,6 +57,14 @@ pub fn Edit.apply(self, edit pager: Pager) {
   }
 }
 
+// Returns the page of an edit that's usually to a leaf.
+pub fn Edit.likely_leaf(self) -> PageId? {
+  match self {
+    :insert_key(at, _) | :set_key(at, _) | :remove(at) => at.page
+    else => none
+  }
+}
+
 // The entries are copied, since fetching the second page may evict the first.
 fn move_entries(edit pager: Pager, from: Spot, count: Slot, to: Spot) {
   edit source = pager.page_to_edit(from.page)
@@ -70,48 +79,51 @@ fn move_entries(edit pager: Pager, from: Spot, count: Slot, to: Spot) {
   }
 }
 
-pub fn Edit.encode(self, edit out: List<u8>) {
+pub fn Edit.encode(self, edit out: Draft) {
   match self {
-    :allocate(level) => out.extend([0, u8(level)])
+    :allocate(level) => {
+      out.put_byte(0)
+      out.put_byte(u8(level))
+    }
     :release(page) => {
-      out.push(1)
-      leb128.put(edit out, page)
+      out.put_byte(1)
+      out.put_varint(page)
     }
     :reset(page, level) => {
-      out.push(2)
-      leb128.put(edit out, page)
-      out.push(u8(level))
+      out.put_byte(2)
+      out.put_varint(page)
+      out.put_byte(u8(level))
     }
     :insert_key(at, key) => {
-      out.push(3)
+      out.put_byte(3)
       put_spot(edit out, at)
-      put_key(edit out, key)
+      out.put_key(key)
     }
     :insert_child(at, child) => {
-      out.push(4)
+      out.put_byte(4)
       put_spot(edit out, at)
-      put_key(edit out, child.key)
-      leb128.put(edit out, child.page)
-      leb128.put(edit out, u64(child.count))
+      out.put_key(child.key)
+      out.put_varint(child.page)
+      out.put_varint(u64(child.count))
     }
     :set_key(at, key) => {
-      out.push(5)
+      out.put_byte(5)
       put_spot(edit out, at)
-      put_key(edit out, key)
+      out.put_key(key)
     }
     :remove(at) => {
-      out.push(6)
+      out.put_byte(6)
       put_spot(edit out, at)
     }
     :recount(at, difference) => {
-      out.push(7)
+      out.put_byte(7)
       put_spot(edit out, at)
-      leb128.put_zigzag(edit out, difference)
+      out.put_varint(leb128.zigzag(difference))
     }
     :move(from, count, to) => {
-      out.push(8)
+      out.put_byte(8)
       put_spot(edit out, from)
-      leb128.put(edit out, u64(count))
+      out.put_varint(u64(count))
       put_spot(edit out, to)
     }
   }
@@ -142,15 +154,9 @@ fn read_edit(edit input: cursor.Cursor) -> Edit {
   }
 }
 
-fn put_spot(edit out: List<u8>, at: Spot) {
-  leb128.put(edit out, at.page)
-  leb128.put(edit out, u64(at.slot))
-}
-
-fn put_key(edit out: List<u8>, key: TreeKey) {
-  var bytes = [u8(0); key_size]
-  store_key(edit bytes, 0, key)
-  out.extend(bytes)
+inline fn put_spot(edit out: Draft, at: Spot) {
+  out.put_varint(at.page)
+  out.put_varint(u64(at.slot))
 }
 
 fn read_spot(edit input: cursor.Cursor) -> Spot {

@@ -5,9 +5,9 @@ import ./page { size_of }
 import ./pager { PageTable }
 
 fn encoded(edits: [Edit]) -> List<u8> {
-  var out = List<u8>()
+  var out = Draft.of([])
   for each_edit in edits { each_edit.encode(edit out) }
-  out
+  copy out.body()
 }
 
 fn decoded(action: [u8]) -> List<Edit> {

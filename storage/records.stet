@@ -8,21 +8,36 @@
 import crc
 import ../drive { Area, Drive }
 import ./damage { Damage }
+import ./draft { Draft, record_header_size }
 
-pub const record_header_size = 16
+// A log's whole records, and how many torn bytes followed them.
+pub data Records { whole: List<u8> = [], torn_size: Size = 0 }
 
-// A log's whole records, where they end, and how many torn bytes follow them.
-pub data Records { bodies: List<List<u8>>, end: Size, torn_size: Size }
+// Returns the body of the record that starts at this offset, or none past the last.
+pub fn Records.body_at(self, offset: Size) -> [u8]? {
+  if offset >= @whole.size { return none }
+  start = offset + record_header_size
+  @whole[start..start + Int(@whole.load_le64(offset))]
+}
+
+pub inline fn Records.for_each_body<E>(self, start: Size, visit: fn([u8]) fails E) {
+  var offset = start
+  while @body_at(offset) is some(body) {
+    visit(body)
+    offset += record_header_size + body.size
+  }
+}
 
 // Saves a record at the end of a log, and returns the new end.
-pub fn append_record(area: Area, end: Size, body: [u8]) -> Size {
+pub fn append_record(area: Area, end: Size, edit draft: Draft) -> Size {
   claim Drive.write.calls.size <= 1
   claim if succeeds { Drive.write returned _ }
   claim if succeeds {
     after Drive.write(_, _, _) returned _ { Drive.sync returned _ }
   }
 
-  record = encode_record(end, body)
+  edit record = draft.record()
+  fill_header(edit record, end)
   Drive.write(area, end, record)
   Drive.sync()
   end + record.size
@@ -34,33 +49,28 @@ pub fn read_records(area: Area) -> Records {
   parse_records(log)
 }
 
-fn encode_record(offset: Size, body: [u8]) -> List<u8> {
-  var record = List<u8>()
-  record.reserve(record_header_size + body.size)
-  record.put_le64(u64(body.size))
-  record.put_le32(crc.crc32c(0, body))
-  record.put_le32(header_checksum(offset, record))
-  record.extend(body)
-  record
+fn fill_header(edit record: [u8], offset: Size) {
+  record.store_le64(0, u64(record.size - record_header_size))
+  record.store_le32(8, crc.crc32c(0, record[record_header_size..]))
+  record.store_le32(12, header_checksum(offset, record[..12]))
 }
 
-fn parse_records(log: [u8]) -> Records {
-  var bodies = List<List<u8>>(), end = 0
-  while body_at(log, end) is some(body) {
-    bodies.push(copy body)
-    end += record_header_size + body.size
-  }
+fn parse_records(take log: List<u8>) -> Records {
+  var end = 0
+  while checked_body_at(log, end) is some(body) { end += record_header_size + body.size }
 
   // Each record is synced before the next is written, so a power cut can only tear the last. If a
   // whole one comes later, then this one was saved and has decayed since.
   for offset in end + 1..log.size {
-    if body_at(log, offset) is not none { fail Damage.broken_log(end) }
+    if checked_body_at(log, offset) is not none { fail Damage.broken_log(end) }
   }
 
-  Records { bodies, end, torn_size: log.size - end }
+  torn_size = log.size - end
+  log.truncate(end)
+  Records { whole: log, torn_size }
 }
 
-fn body_at(log: [u8], offset: Size) -> [u8]? {
+fn checked_body_at(log: [u8], offset: Size) -> [u8]? {
   header = try log.slice(offset, offset + record_header_size)
   rest = log[offset + record_header_size..]
   size = header.load_le64(0)

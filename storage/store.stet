@@ -2,8 +2,9 @@
 // so a recovery replays all of it or none.
 
 import ../drive { Drive, DriveFailed }
-import ./action_log { ActionLog }
+import ./action_log { ActionLog, Recovered }
 import ./damage { Damage }
+import ./draft { Draft }
 import ./edits { Edit, for_each_edit }
 import ./key { Ruler }
 import ./page { PageId, PageSize }
@@ -38,8 +39,8 @@ pub type Store {
   log: ActionLog,
   log_limit: Size,
   session: Int,
-  action: List<u8> = [],        // This has the edits of the action that's under way.
-  is_unfinished: Bool = false,  // This stays true if an action or a checkpoint fails.
+  action: Draft = Draft.of([]),  // This has the edits of the action that's under way.
+  is_unfinished: Bool = false,   // This stays true if an action or a checkpoint fails.
 }
 
 // Recovers the state after the last whole action. It's safe for the power to fail meanwhile, since
@@ -48,9 +49,36 @@ pub fn Store.open(options: Options) -> Store {
   session = Drive.start_session()
   found = ActionLog.recover(options.page_size)
   var pager = Pager.new(found.table, options.cache_pages)
-  for action in found.actions { for_each_edit(action, logged => logged.apply(edit pager)) }
-  recovery = Recovery { actions_replayed: found.actions.size, torn_bytes_dropped: found.torn_size }
+  actions_replayed = replay(found, edit pager)
+  recovery = Recovery { actions_replayed, torn_bytes_dropped: found.records.torn_size }
   Store { pager, recovery, log: found.log, log_limit: options.log_limit, session }
+}
+
+// Returns how many actions there were. Edits wait in a queue, so that their leaves are read
+// together.
+fn replay(found: Recovered, edit pager: Pager) -> Size {
+  var actions = 0, queue = List<Edit>(), leaves = List<PageId>()
+  found.for_each_action(action => {
+    actions += 1
+    for_each_edit(action, logged => {
+      if logged.likely_leaf() is some(id) and leaves.last() != id {
+        if leaves.size == pager.read_ahead_limit() { drain(edit queue, edit leaves, edit pager) }
+        leaves.push(id)
+      }
+
+      queue.push(logged)
+    })
+  })
+
+  drain(edit queue, edit leaves, edit pager)
+  actions
+}
+
+fn drain(edit queue: List<Edit>, edit leaves: List<PageId>, edit pager: Pager) {
+  for id in leaves { pager.read_ahead(id) }
+  for logged in queue { logged.apply(edit pager) }
+  queue.clear()
+  leaves.clear()
 }
 
 // Call this before reading pages, outside an action.
@@ -74,7 +102,8 @@ pub fn Store.act<E>(edit self, work: fn(edit Store) fails E) {
 
   @is_unfinished = true
   work(edit self)
-  @log.append(@action.take())
+  @log.append(edit @action)
+  @action.clear()
   @is_unfinished = false
 }
 
