@@ -1,6 +1,6 @@
 // An applicant, and the keys that stand for one in the two trees.
 
-import ./storage/key { TreeKey }
+import ./storage/key { TreeKey, bottom, payload, stem, top }
 
 pub type ApplicationNumber = Int where it >= 0
 
@@ -21,11 +21,11 @@ internal fn Applicant.listing_key(self) -> TreeKey {
 }
 
 internal fn Applicant.from_listing_key(key: TreeKey) -> Applicant {
-  Applicant { number: Int(key % number_span), score: max_score - Int(key / number_span) }
+  Applicant { number: Int(bottom(key)), score: score_of_top(top(key)) }
 }
 
 // A listing key's top 32 bits stand for its score.
-internal fn score_of_top(top: u32) -> Score { max_score - Int(top) }
+internal fn score_of_top(bits: u32) -> Score { max_score - Int(bits) }
 
 // These keys sort by number. The score is in the low 32 bits, which is a key's payload.
 internal fn Applicant.number_key(self) -> TreeKey {
@@ -33,7 +33,7 @@ internal fn Applicant.number_key(self) -> TreeKey {
 }
 
 internal fn Applicant.from_number_key(key: TreeKey) -> Applicant {
-  Applicant { number: Int(key / score_span), score: Int(key % score_span) + min_score }
+  Applicant { number: Int(stem(key)), score: Int(payload(key)) + min_score }
 }
 
 // These pairs have the same parts as the keys, and sort as they do.

@@ -28,7 +28,7 @@ pub type Edit =
   | recount(Spot, Int)      // Adds a difference to a child's count.
   | move(Spot, Slot, Spot)  // Moves this many entries from the first spot to the second.
 
-pub fn Edit.apply(self, edit pager: Pager) {
+pub inline fn Edit.apply(self, edit pager: Pager) {
   match self {
     :allocate(level) => _ = pager.allocate(level)
     :release(page) => pager.release(page)
@@ -79,7 +79,7 @@ fn move_entries(edit pager: Pager, from: Spot, count: Slot, to: Spot) {
   }
 }
 
-pub fn Edit.encode(self, edit out: Draft) {
+pub inline fn Edit.encode(self, edit out: Draft) {
   match self {
     :allocate(level) => {
       out.put_byte(0)

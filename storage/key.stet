@@ -10,6 +10,8 @@ const payload_span: i128 = 1 << 32
 
 pub fn stem(key: TreeKey) -> u64 { u64(key >> 32) }
 
+pub fn payload(key: TreeKey) -> u32 { u32.wrap(key) }
+
 // A key can also be cut into its top 32 bits and its bottom 64.
 pub fn top(key: TreeKey) -> u32 { u32(key >> 64) }
 

@@ -3,7 +3,7 @@
 // A key is two numbers side by side, which meet at bit 32 in one tree and at bit 64 in the other.
 // Among neighbors each of them varies little, so a code has just its distance from a base.
 
-import ./key { TreeKey, bottom, stem, top }
+import ./key { TreeKey, bottom, payload, stem, top }
 
 // A code's size in bytes.
 pub type Width = Int where 1 <= it <= 8
@@ -113,7 +113,7 @@ inline fn high_part(key: TreeKey, is_cut_at_64: Bool) -> u64 {
 }
 
 inline fn low_part(key: TreeKey, is_cut_at_64: Bool) -> u64 {
-  if is_cut_at_64 { bottom(key) } else { u64(u32.wrap(key)) }
+  if is_cut_at_64 { bottom(key) } else { u64(payload(key)) }
 }
 
 inline fn code_bits(width: Width) -> Bits { min(8 * width, max_code_bits) }

@@ -107,7 +107,7 @@ pub fn Store.act<E>(edit self, work: fn(edit Store) fails E) {
   @is_unfinished = false
 }
 
-pub fn Store.perform(edit self, change: Edit) {
+pub inline fn Store.perform(edit self, change: Edit) {
   require @is_unfinished
 
   change.encode(edit @action)
