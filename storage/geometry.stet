@@ -27,8 +27,7 @@ pub fn Geometry.cell_size(self) -> Size { @page_size >> @halvings }
 
 pub fn Geometry.block_size(self) -> Size { @cell_size() << @halvings }
 
-// Each block has two places, side by side.
-pub fn Geometry.offset_of(self, id: PageId, side: Side) -> Size {
-  block = Int(id) >> @halvings
-  (Int(id) + ((block + side) << @halvings)) * @cell_size()
+// A page's two places are side by side.
+pub fn Geometry.offset_of(self, id: PageId, side: Side, cells: Size) -> Size {
+  (2 * Int(id) + side * cells) * @cell_size()
 }

@@ -4,17 +4,20 @@ test "a block has up to eight cells, of at least 256 bytes" {
     == [128, 511, 256, 500, 256, 512, 8192]
 }
 
-test "the places of a drive's cells cover it exactly, and a block's are in a row" (
+test "the places of large and small pages cover the drive exactly" (
   geometry: Geometry,
+  blocks_are_small: List<Bool>,
 ) {
-  (cells, size) = (geometry.cells_per_block(), geometry.cell_size())
-  var offset = 0
-  for block in 0..3 {
-    for side in [u8(0), 1] {
-      for id in block * cells..(block + 1) * cells {
-        expect geometry.offset_of(u32(id), side) == offset
-        offset += size
+  var id = 0, offset = 0
+  for is_small in blocks_are_small {
+    cells = if is_small { 1 } else { geometry.cells_per_block() }
+    for _ in 0..geometry.cells_per_block() / cells {
+      for side in [u8(0), 1] {
+        expect geometry.offset_of(u32(id), side, cells) == offset
+        offset += cells * geometry.cell_size()
       }
+
+      id += cells
     }
   }
 }

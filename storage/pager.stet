@@ -204,7 +204,11 @@ fn Pager.read_page(edit self, id: PageId) {
   side = u8(Int(@statuses[id] == :on_side_1))
   cell = @vacate(@is_small(id))
   (start, size) = (@start_of(cell), @size_of(id))
-  Drive.read(:pages, @geometry.offset_of(id, side), edit @memory[start..start + size])
+  Drive.read(
+    :pages,
+    @geometry.offset_of(id, side, @cells_of(id)),
+    edit @memory[start..start + size],
+  )
   @install(id, cell)
 }
 
@@ -266,12 +270,13 @@ fn Pager.write_back(edit self, id: PageId) {
   tested claim before Drive.write(area, offset, bytes) {
     area == :pages
       and bytes.size == (old self).size_of(id)
-      and offset == (old @geometry).offset_of(id, 1 - (old @states)[id].saved_side)
+      and offset
+        == (old @geometry).offset_of(id, 1 - (old @states)[id].saved_side, (old self).cells_of(id))
   }
 
   (start, spare) = (@start_of(@states[id].cell), 1 - @states[id].saved_side)
   page = @memory[start..start + @size_of(id)]
   checksum = crc.crc32c(0, page)
-  Drive.write(:pages, @geometry.offset_of(id, spare), page)
+  Drive.write(:pages, @geometry.offset_of(id, spare, @cells_of(id)), page)
   (@states[id].side, @states[id].checksum, @statuses[id]) = (spare, checksum, :clean)
 }
