@@ -9,6 +9,9 @@ type Correction { number: ApplicationNumber, before: i32, after: i32, page: Page
 // A batch's net effect. The others are additions and withdrawals.
 type Plan { corrections: List<Correction> = [], others: List<Update> = [] }
 
+// About this much of the log goes to each update in a large batch.
+const usual_update_size = 44
+
 // Fails with the refusal for the lowest number, if there is one.
 fn Plan.new(edit pages: Store, changes: [Change]) -> Plan {
   // The index breaks ties, so one applicant's changes stay in order.
@@ -74,15 +77,17 @@ fn Plan.edit_numbers(self, edit pages: Store) {
   }
 }
 
-fn Plan.edit_listing(self, edit pages: Store) {
-  // An update has an old key and a new one, which the pair's lowest bit tells apart.
-  moves = SortedPairs.of(2 * @size(), index => {
+// Returns the listing pairs that go and come. A bit below the number marks the new ones.
+fn Plan.into_moves(take self) -> SortedPairs {
+  SortedPairs.of(2 * @size(), index => {
     Update { number, before, after } = @update_at(index / 2)
     pair =
       Applicant { number, score: try if index % 2 == 0 { before } else { after } }.listing_pair()
     (pair.0, 2 * pair.1 + u64(index % 2))
   })
+}
 
+fn edit_listing(edit pages: Store, moves: SortedPairs) {
   by_score.change_each(edit pages, moves.size(), index => {
     (first, second) = moves.at(index)
     (Applicant.from_listing_pair((first, second / 2)).listing_key(), second % 2 == 1)

@@ -215,12 +215,14 @@ pub fn Rankings.withdraw(edit self, number: ApplicationNumber) -> ignorable Scor
 pub fn Rankings.apply(edit self, changes: [Change])
     fails Refusal | DriveFailed | Damage | MustReopen uses Drive {
   @pages.check_usable()
-  plan = Plan.new(edit @pages, changes)
+  var plan = Plan.new(edit @pages, changes)
   if plan.size() == 0 { return }
 
   @pages.act((edit pages) => {
+    pages.reserve_action(plan.size() * usual_update_size)
     plan.edit_numbers(edit pages)
-    plan.edit_listing(edit pages)
+    moves = replace(edit plan, Plan {}).into_moves()
+    edit_listing(edit pages, moves)
   })
 
   @known.forget_all()

@@ -10,6 +10,9 @@ import ./drive { Area, Drive, DriveFailed }
 // A power cut decides the fate of each sector of a write separately.
 const sector_size = 512
 
+// Backups are kept on shelves of this many sectors, so that they needn't move as they grow.
+const shelf_size = 64
+
 pub data Usage { reads: Int = 0, writes: Int = 0, bytes_written: Int = 0, syncs: Int = 0 }
 
 // A truncation drops the bytes from `start` to `end`.
@@ -23,7 +26,7 @@ type Image {
   synced_size: Size = 0,
   is_backed_up: List<Bool> = [],  // This is by sector.
   backed_up: List<Size> = [],
-  backups: List<u8> = [],  // This has a sector's bytes for each of `backed_up`.
+  shelves: List<List<u8>> = [],  // These have a sector's bytes for each of `backed_up`.
 }
 
 pub type SimulatedDisk {
@@ -97,7 +100,7 @@ pub fn SimulatedDisk.damage(edit self, area: Area, offset: Size, mask: u8) {
   edit image = @images[Int(area)]
   image.bytes[offset] ^= mask
   if image.backed_up.find(offset / sector_size) is some(index) {
-    image.backups[index * sector_size + offset % sector_size] ^= mask
+    backup_on(edit image.shelves, index)[offset % sector_size] ^= mask
   }
 }
 
@@ -173,25 +176,36 @@ fn Image.back_up(edit self, start: Size, end: Size) {
   for sector in start / sector_size..end.ceil_div(sector_size) {
     if @is_backed_up[sector] { continue }
     @is_backed_up[sector] = true
+    index = @backed_up.size
     @backed_up.push(sector)
-    @backups.extend(@bytes[sector * sector_size..].first_items(sector_size))
-    @backups.grow_to(@backed_up.size * sector_size, 0)
+    if index == @shelves.size * shelf_size {
+      @shelves.push(List.filled(shelf_size * sector_size, u8(0)))
+    }
+
+    bytes = @bytes[sector * sector_size..].first_items(sector_size)
+    backup_on(edit @shelves, index)[..bytes.size].copy_from(bytes)
   }
 }
 
+fn backup_on(shelves: [List<u8>], index: Size) -> edit [u8] {
+  shelves[index / shelf_size].chunk(index % shelf_size, sector_size)
+}
+
+// The last sector's backup may run past what was synced, and that part is cut off again.
 fn Image.roll_back(edit self) {
   for index, sector in @backed_up {
-    write_into(edit @bytes, sector * sector_size, @backups.chunk(index, sector_size))
+    write_into(edit @bytes, sector * sector_size, backup_on(@shelves, index))
   }
 
   @bytes.truncate(@synced_size)
 }
 
 fn Image.mark_synced(edit self) {
+  if @bytes.size < @synced_size / 2 { @bytes.shrink_to_fit() }
   @synced_size = @bytes.size
   for sector in @backed_up { @is_backed_up[sector] = false }
   @backed_up.clear()
-  @backups.clear()
+  @shelves.truncate(1)
 }
 
 // Writes a range again. A part that was later truncated has no bytes, but still lengthens the area.

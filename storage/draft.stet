@@ -23,6 +23,8 @@ pub fn Draft.record(self) -> edit [u8] { @bytes[..@size] }
 
 pub fn Draft.body(self) -> [u8] { @bytes[record_header_size..@size] }
 
+pub fn Draft.reserve(edit self, more: Size) { @bytes.reserve_exact(more) }
+
 pub fn Draft.clear(edit self) {
   if @bytes.size > kept_size { self = Draft.of([]) } else { @size = record_header_size }
 }

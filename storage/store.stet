@@ -107,6 +107,9 @@ pub fn Store.act<E>(edit self, work: fn(edit Store) fails E) {
   @is_unfinished = false
 }
 
+// This saves a large action from being moved as it grows.
+pub fn Store.reserve_action(edit self, bytes: Size) { @action.reserve(bytes) }
+
 pub inline fn Store.perform(edit self, change: Edit) {
   require @is_unfinished
 
