@@ -43,7 +43,9 @@ pub fn ActionLog.size(self) -> Int { @end - @checkpoint_end }
 pub fn ActionLog.is_outdated(self) -> Bool { @format < latest_format }
 
 pub fn ActionLog.append(edit self, edit action: Draft) {
-  claim if succeeds { append_record returned _ }
+  claim if succeeds {
+    append_record(area_of(old @generation), old @end, _) returned _
+  }
 
   @end = append_record(area_of(@generation), @end, edit action)
 }

@@ -31,3 +31,22 @@ pub fn Geometry.block_size(self) -> Size { @cell_size() << @halvings }
 pub fn Geometry.offset_of(self, id: PageId, side: Side, cells: Size) -> Size {
   (2 * Int(id) + side * cells) * @cell_size()
 }
+
+pub proof fn a_pages_places_are_apart(geometry: Geometry, id: PageId, cells: u8) {
+  claim geometry.offset_of(id, 0, cells) + cells * geometry.cell_size()
+    <= geometry.offset_of(id, 1, cells)
+}
+
+pub proof fn later_pages_have_later_places(
+  geometry: Geometry,
+  id: PageId,
+  side: Side,
+  cells: u8,
+  later: PageId,
+  later_side: Side,
+  later_cells: u8,
+) {
+  require Int(id) + cells <= later
+  claim geometry.offset_of(id, side, cells) + cells * geometry.cell_size()
+    <= geometry.offset_of(later, later_side, later_cells)
+}

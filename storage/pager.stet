@@ -267,7 +267,7 @@ inline fn Pager.evict(edit self, cell: u32) {
 // If the write fails, the page stays dirty and in the cache.
 fn Pager.write_back(edit self, id: PageId) {
   // The write fills the page's spare place.
-  tested claim before Drive.write(area, offset, bytes) {
+  claim before Drive.write(area, offset, bytes) {
     area == :pages
       and bytes.size == (old self).size_of(id)
       and offset
