@@ -149,7 +149,7 @@ test "a load is refused if a number repeats, or anyone is listed already" {
 
 test "pages of any size split and merge" {
   page_size = each(131, 1000, 65_536)
-  count = page_size / 5  // This is enough for a few leaves.
+  count = max(1000, page_size / 5)  // This is enough for a few leaves.
   var office = Rankings.open(Options { page_size, cache_pages: 2 })
   office.apply(List.filled_by(count, n => Change.add(n, n)))
   office.apply(List.filled_by(count - 3, n => Change.withdraw(n)))

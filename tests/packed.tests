@@ -2,7 +2,7 @@
 // These compare the model with rankings whose leaves are packed, small and read ahead.
 
 import random
-import rankings { Applicant, Change, Options, Rankings, max_score, min_score }
+import rankings { Applicant, Change, Damage, Options, Rankings, max_score, min_score }
 import ../drive { Drive, DriveFailed }
 import ../simulated_disk { SimulatedDisk }
 import ./model { Model, expect_agreement }
@@ -143,4 +143,33 @@ test "a change that's cut short is whole or undone, and no earlier one is lost" 
       saved.scores = found
     }
   }
+}
+
+test "a damaged byte in a small leaf never gives a wrong answer" {
+  set_time_limit(120s)
+  var sound = SimulatedDisk.new(), model = Model {}, reports = 0
+  for n in 0..300 { model.scores[n * n * 7_777_777] = n % 9 }
+  with Drive = edit sound {
+    var office = Rankings.open(Options { page_size: 1024 })
+    office.load(applicants_of(model))
+  }
+
+  lines = model.listing()
+  for offset in 0..sound.contents(:pages).size by 61 {
+    var disk = copy sound
+    disk.damage(:pages, offset, 1 << (offset % 8))
+    with Drive = edit disk {
+      {
+        var office = Rankings.open()
+        listed = office.listing(1, 1000)
+        expect listed == lines
+        ranks = lines.map(line => office.rank_of(line.number))
+        expect ranks == lines.map(line => some(line.rank))
+      } catch Damage(_) {
+        reports += 1
+      }
+    }
+  }
+
+  expect reports > 80
 }
