@@ -23,4 +23,7 @@
 - If several changes in a batch would be refused, the refusal names the lowest application number.
 - With more places than applicants, the cutoff is the lowest score. With no places or no applicants, there's none.
 - A count whose low end is above its high end is 0.
+- A drive from the first version opens as it is, and keeps one leaf to a page, so it gains less speed than a new one. Its first change starts with a checkpoint. After any checkpoint, the first version refuses it.
+- A leaf is read, written and checked by itself, and is an eighth of a page. It's a larger share where that would be under 256 bytes. The page numbers in a `Damage` count in those units.
+- `cache_pages` doesn't cover the table of where pages are, which takes about 13 bytes for each leaf.
 - Freed pages are reused, but the drive's page area never shrinks.

@@ -34,7 +34,7 @@ That prints `1 103 310`, `2 101 280` and `2 102 280`. For a longer tour, run `st
 
 ## Calls
 
-| Call | What it does | Paths read |
+| Call | What it does | Paths read, at most |
 |-|-|-|
 | `score_of(number)` | The applicant's score | 1 |
 | `rank_of(number)` | One more than the number of higher scores, so ranks run 1, 2, 2, 4 | 2 |
@@ -63,32 +63,50 @@ A call can fail with `Refusal`, which changes nothing, `DriveFailed`, `Damage` o
 ## How it works
 
 - **Two trees** (storage/tree.stet). One is in listing order, and each branch records how many entries are beneath each child. The other finds a score by application number.
-- **One record for a correction** (storage/edits.stet). It holds the removal, the insertion, any splits or merges, and a difference of four to six bytes or so for each count that changes. Above where the two paths meet, the differences cancel and aren't logged. The demo's correction takes 63 bytes.
-- **Two places for each page** (storage/pager.stet). A changed page goes to its spare place, so the last checkpoint stays intact, and recovery applies each difference to it exactly once. This doubles the disk space, to about 56 bytes an applicant after a load.
+- **Small, packed leaves** (storage/geometry.stet, storage/packing.stet). A branch fills a page, but eight leaves share one, so a cache miss copies and checks 512 bytes. A leaf stores its keys as distances from a base, in about five bytes each for twelve-digit numbers, and never more than twelve.
+- **One record for a correction** (storage/edits.stet). It holds the removal, the insertion, any splits or merges, and a difference of four to six bytes or so for each count that changes. Above where the two paths meet, the differences cancel and aren't logged. The demo's correction takes 62 bytes.
+- **Two places for each page** (storage/pager.stet). A changed page goes to its spare place, so the last checkpoint stays intact, and recovery applies each difference to it exactly once. This doubles the disk space, to about 27 bytes an applicant in the season below.
+- **Remembered counts** (known_counts.stet). Once the tree has said how many reached a score, each single change keeps that answer up to date, for up to 1,024 scores. That usually saves a question's second path.
 
-bench/main.stet measures two million applicants, with the default cache of 4 MiB. The times include the simulated disk's copying, and vary by machine.
+A drive from the first version still opens. NOTES.md says what then happens to it.
 
-| | Time | Disk reads |
+## Speed
+
+bench/season.stet runs an admissions season of two million applicants, with the default options. The times include the simulated disk and the making of each question, and vary by machine. Most of what's left is waiting for memory.
+
+| | First version | Now |
 |-|-|-|
-| `load` | 0.5 s | 2 |
-| `rank_of`, `applicant_at`, `cutoff` | 2 to 3 µs | 1.1 |
-| `count_between` | under 1 µs | 0 |
-| `correct`, with its share of evictions and checkpoints | 12 µs | 2.8 |
-| `apply`, correcting everyone | 4 s | 20,000 |
-| `open`, replaying 24,000 corrections | 0.1 s | 67,000 |
+| `load` | 0.19 s | 0.06 s |
+| 440,000 single changes and two million questions | 6.0 s | 2.0 s |
+| Twenty batches of 5,000 | 0.40 s | 0.18 s |
+| A batch of 400,000 | 0.52 s | 0.12 s |
+| Five power cuts and recoveries | 0.72 s | 0.13 s |
+| `verify`, and listing everyone | 0.19 s | 0.06 s |
+| **The season** | **8.1 s** | **2.5 s** |
+| Peak memory, including the simulated disk | 447 MB | 142 MB |
+| `wide`: numbers of up to 19 digits, and few ties | 8.4 s | 3.9 s |
+| `tied`: consecutive numbers, and two scores | 5.4 s | 1.6 s |
+| `tiny`: 2,000 applicants | 1.9 ms | 1.4 ms |
+
+bench/main.stet times each kind of call by itself. package.counts is a profile that saves about 5%. After rewriting busy code, take it again:
+
+```sh
+stet build bench/season.stet -o tmp/season --profile --for-package -- sh -c 'for s in usual wide tied; do tmp/season $s; done'
+```
 
 ## What's proved
 
-- The keys of the listing's tree sort by falling score and then rising number, and both trees' keys give back the applicant that they were made from.
-- A correction appends at most one action to the log. If it returns an old score that differs from the new one, that action was written and then synced. If it's refused, it appends none and performs no edit. What the action holds is only tested.
-- When the cache writes a page back, it's never to a place that it has marked as a checkpoint's. Keeping those marks right is only tested.
+- The keys of the listing's tree sort by falling score and then rising number, and both trees' keys give back the applicant that they were made from. Packing them into leaves is only tested.
+- A correction appends at most one action to the log. If it returns an old score that differs from the new one, a record was written at the log's end and then synced. If it's refused, it appends none and performs no edit. What the record holds is only tested.
+- When the cache writes a page back, it's to the one of that page's two places that it hasn't marked as a checkpoint's. Those two don't overlap, and nor do the places of pages in separate cells. Keeping the marks right, and giving pages separate cells, are only tested.
 - A checkpoint syncs the drive before it writes its record, and empties the old log only after that record has been written and synced.
 
 ## What's only tested
 
-- Ranks, cutoffs, counts and listings, against a plain model, on trees several levels deep (tests/agreement.tests). test/full_size.sh checks ranks among two million applicants.
+- Ranks, cutoffs, counts and listings, against a plain model, on trees several levels deep (tests/agreement.tests) and with packed leaves (tests/packed.tests). test/full_size.sh checks ranks among two million applicants, and test/season.sh checks that whole seasons get the first version's answers.
 - That after a power cut every count is right, no saved change is lost, and an applicant being corrected appears once, with the old score or the new. The power is cut at every disk operation of one run, and at random in longer ones and their recoveries (tests/crashes.tests).
 - That a damaged byte is reported and gives no wrong answer. NOTES.md has the one exception.
 - The pages that a question reads, and the bytes that a correction logs (tests/costs.tests).
+- That the first version's drives open (tests/format.tests), and that the simulated disk acts as a plain one does (tests/plain_disk.tests).
 
 Checksums, indexes and sums are checked at run time. The checksums are for accidents, so a drive that someone has forged can cause a panic or a wrong answer.
