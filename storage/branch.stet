@@ -8,8 +8,8 @@
 
 import ./key { Ruler, TreeKey, key_size, load_key, store_key }
 import ./page {
-  Level, PageId, Slot, header_size, last_passing, layout_offset, level_of, plain_layout,
-  prefetch_all, set_size, size_of,
+  Level, PageId, Slot, header_size, is_page_sized, last_passing, layout_offset, level_of,
+  plain_layout, prefetch_all, set_size, size_of,
 }
 
 const totals_layout = 1
@@ -52,16 +52,37 @@ pub fn key_at(page: [u8], slot: Slot) -> TreeKey { load_key(page, entry_offset(s
 
 pub fn child_at(page: [u8], slot: Slot) -> PageId { page.load_le32(entry_offset(slot) + key_size) }
 
+// A branch that this module wrote passes these two tests for each of its slots. Other bytes may
+// not, so a page from the drive has to match its checksum before it's read.
+pub inline fn has_count_before(page: [u8], slot: Int) -> Bool {
+  if not is_page_sized(page) or not 0 <= slot <= capacity(page.size) { return false }
+  slot == 0 or Size.of(page.load_le64(total_offset(page, slot - 1))) is not none
+}
+
+inline fn has_count_at(page: [u8], slot: Slot) -> Bool {
+  has_count_before(page, slot)
+    and has_count_before(page, slot + 1)
+    and count_before(page, slot) <= count_through(page, slot)
+}
+
 pub fn count_at(page: [u8], slot: Slot) -> Size {
+  require has_count_at(page, slot)
+
   count_through(page, slot) - count_before(page, slot)
 }
 
 // Returns how many keys are beneath the children before this slot.
 pub fn count_before(page: [u8], slot: Slot) -> Size {
+  require has_count_before(page, slot)
+
   if slot == 0 { 0 } else { count_through(page, slot - 1) }
 }
 
-pub fn total(page: [u8]) -> Size { count_before(page, size_of(page)) }
+pub fn total(page: [u8]) -> Size {
+  require is_page_sized(page), has_count_before(page, size_of(page))
+
+  count_before(page, size_of(page))
+}
 
 // Returns the slot of the child that this key belongs beneath.
 pub inline fn slot_of_key(page: [u8], key: TreeKey, ruler: Ruler) -> Slot {
@@ -105,7 +126,8 @@ inline fn window_at(guess: F64, size: Slot) -> Slot {
 }
 
 pub fn children(page: [u8], first: Slot, count: Slot) -> List<Child> {
-  require first + count <= size_of(page)
+  require is_page_sized(page), first + count <= size_of(page)
+  require every slot in first..first + count { has_count_at(page, slot) }
 
   List.filled_by(count, index => {
     slot = first + index
@@ -114,19 +136,20 @@ pub fn children(page: [u8], first: Slot, count: Slot) -> List<Child> {
 }
 
 pub fn set_key(edit page: [u8], slot: Slot, key: TreeKey) {
-  require slot < size_of(page)
+  require is_page_sized(page), slot < size_of(page)
 
   store_key(edit page, entry_offset(slot), key)
 }
 
 pub fn add_to_count(edit page: [u8], slot: Slot, difference: Int) {
-  require level_of(page) > 0, slot < size_of(page), count_at(page, slot) + difference >= 0
+  require is_page_sized(page), level_of(page) > 0, slot < size_of(page)
+  require has_count_at(page, slot), count_at(page, slot) + difference >= 0
 
   add_to_totals(edit page, slot, difference)
 }
 
 pub fn paste(edit page: [u8], first: Slot, pasted: [Child]) {
-  require level_of(page) > 0, first <= size_of(page)
+  require is_page_sized(page), level_of(page) > 0, first <= size_of(page)
   require size_of(page) + pasted.size <= capacity(page.size)
 
   shift(edit page, first, first + pasted.size)
@@ -142,7 +165,7 @@ pub fn paste(edit page: [u8], first: Slot, pasted: [Child]) {
 }
 
 pub fn remove(edit page: [u8], first: Slot, count: Slot) {
-  require first + count <= size_of(page)
+  require is_page_sized(page), first + count <= size_of(page)
 
   removed = count_before(page, first + count) - count_before(page, first)
   shift(edit page, first + count, first)
@@ -160,6 +183,7 @@ fn shift(edit page: [u8], from: Slot, to: Slot) {
 // Totals only rise from slot to slot, so if the first and last stay in range, they all do. The sum
 // wraps because that's how a negative difference is added to an unsigned number.
 simd fn add_to_totals(edit page: [u8], first: Slot, difference: Int) {
+  require is_page_sized(page), has_count_before(page, size_of(page))
   require first == size_of(page) or count_through(page, first) + difference >= 0
   require first == size_of(page) or Size.of(total(page) + difference) is not none
 

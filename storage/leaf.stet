@@ -4,8 +4,8 @@
 import ./key { TreeKey, key_size, load_key, store_key }
 import ./packing { Code, Packing, Width, packing_size }
 import ./page {
-  Slot, header_size, is_leaf, last_passing, layout_offset, min_page_size, plain_layout, set_size,
-  size_of,
+  Slot, header_size, is_leaf, is_page_sized, last_passing, layout_offset, min_page_size,
+  plain_layout, set_size, size_of,
 }
 
 const codes_start = header_size + packing_size
@@ -28,7 +28,7 @@ pub inline fn key_at(page: [u8], slot: Slot) -> TreeKey {
 }
 
 pub inline fn for_each_key<E>(page: [u8], first: Slot, count: Slot, visit: fn(TreeKey) fails E) {
-  require first + count <= size_of(page)
+  require is_page_sized(page), first + count <= size_of(page)
 
   if packing_of(page) is some(packing) {
     for slot in first..first + count { visit(packing.key_of(code_at(page, packing.width, slot))) }
@@ -69,7 +69,7 @@ pub fn has_room(page: [u8], key: TreeKey, removed: Slot = 0) -> Bool {
 
 // The leaf has to have room for the new key without the old one.
 pub fn set_key(edit page: [u8], slot: Slot, key: TreeKey) {
-  require slot < size_of(page)
+  require is_page_sized(page), slot < size_of(page)
 
   packing = packing_of(page) else return store_key(edit page, plain_offset(slot), key)
   if packing.code_of(key) is some(code) { return set_code(edit page, packing.width, slot, code) }
@@ -79,7 +79,7 @@ pub fn set_key(edit page: [u8], slot: Slot, key: TreeKey) {
 
 // The leaf has to have room.
 pub fn insert(edit page: [u8], slot: Slot, key: TreeKey) {
-  require is_leaf(page), slot <= size_of(page)
+  require is_page_sized(page), is_leaf(page), slot <= size_of(page)
 
   if offset(page, size_of(page) + 1) > page.size { return paste(edit page, slot, [key]) }
   if packing_of(page) is some(packing) {
@@ -94,7 +94,7 @@ pub fn insert(edit page: [u8], slot: Slot, key: TreeKey) {
 
 // Inserts a run of keys, and packs the leaf afresh.
 pub fn paste(edit page: [u8], first: Slot, pasted: [TreeKey]) {
-  require is_leaf(page), first <= size_of(page)
+  require is_page_sized(page), is_leaf(page), first <= size_of(page)
 
   all = keys_with(page, first, pasted)
   fill(edit page, all, packing_for(page.size, all))
@@ -120,7 +120,7 @@ pub fn fill(edit page: [u8], sorted: [TreeKey], chosen: Packing?) {
 }
 
 pub fn remove(edit page: [u8], first: Slot, count: Slot) {
-  require first + count <= size_of(page)
+  require is_page_sized(page), first + count <= size_of(page)
 
   shift(edit page, first + count, first)
 }

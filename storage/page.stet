@@ -21,11 +21,17 @@ pub const layout_offset = 1
 // This is the only layout that the first format had.
 pub const plain_layout = 0
 
+pub fn is_page_sized(bytes: [u8]) -> Bool { PageSize.of(bytes.size) is not none }
+
 pub fn level_of(page: [u8]) -> Level { Int(page[0]) }
 
 pub fn is_leaf(page: [u8]) -> Bool { page[0] == 0 }
 
-pub fn size_of(page: [u8]) -> Slot { Int(page.load_le16(2)) }
+pub fn size_of(page: [u8]) -> Slot {
+  require page.size >= header_size
+
+  Int(page.load_le16(2))
+}
 
 pub fn set_size(edit page: [u8], size: Slot) { page.store_le16(2, u16(size)) }
 

@@ -10,7 +10,7 @@ import ./branch { Child }
 import ./edits { Spot }
 import ./key { TreeKey, max_key, separator, stem, top }
 import ./leaf
-import ./page { Level, PageId, Slot, is_leaf, level_of, max_level, size_of }
+import ./page { Level, PageId, Slot, is_leaf, is_page_sized, level_of, max_level, size_of }
 import ./pager { Pager, max_read_ahead }
 import ./store { Store }
 
@@ -350,6 +350,8 @@ fn key_between(edit store: Store, left: PageId, right: PageId) -> TreeKey {
 }
 
 fn total_of(page: [u8]) -> Size {
+  require is_page_sized(page), is_leaf(page) or branch.has_count_before(page, size_of(page))
+
   if is_leaf(page) { size_of(page) } else { branch.total(page) }
 }
 
@@ -359,7 +361,11 @@ fn capacity_of(page: [u8]) -> Slot {
 }
 
 // A page that's under a quarter full should merge with a neighbor, or take some of its entries.
-fn is_sparse(page: [u8]) -> Bool { 4 * size_of(page) < capacity_of(page) }
+fn is_sparse(page: [u8]) -> Bool {
+  require is_page_sized(page)
+
+  4 * size_of(page) < capacity_of(page)
+}
 
 fn allocate(edit store: Store, level: Level) -> PageId {
   id = store.pager.next_page(level)
