@@ -8,7 +8,7 @@
 
 import ./key { Ruler, TreeKey, key_size, load_key, store_key }
 import ./page {
-  Level, PageId, Slot, header_size, is_page_sized, last_passing, layout_offset, level_of,
+  Level, PageId, Slot, header_size, is_leaf, is_page_sized, last_passing, layout_offset, level_of,
   plain_layout, prefetch_all, set_size, size_of,
 }
 
@@ -142,14 +142,14 @@ pub fn set_key(edit page: [u8], slot: Slot, key: TreeKey) {
 }
 
 pub fn add_to_count(edit page: [u8], slot: Slot, difference: Int) {
-  require is_page_sized(page), level_of(page) > 0, slot < size_of(page)
+  require is_page_sized(page), not is_leaf(page), slot < size_of(page)
   require has_count_at(page, slot), count_at(page, slot) + difference >= 0
 
   add_to_totals(edit page, slot, difference)
 }
 
 pub fn paste(edit page: [u8], first: Slot, pasted: [Child]) {
-  require is_page_sized(page), level_of(page) > 0, first <= size_of(page)
+  require is_page_sized(page), not is_leaf(page), first <= size_of(page)
   require size_of(page) + pasted.size <= capacity(page.size)
 
   shift(edit page, first, first + pasted.size)

@@ -23,7 +23,11 @@ pub const plain_layout = 0
 
 pub fn is_page_sized(bytes: [u8]) -> Bool { PageSize.of(bytes.size) is not none }
 
-pub fn level_of(page: [u8]) -> Level { Int(page[0]) }
+pub fn level_of(page: [u8]) -> Level {
+  require page.size >= header_size, page[0] <= max_level
+
+  Int(page[0])
+}
 
 pub fn is_leaf(page: [u8]) -> Bool { page[0] == 0 }
 
