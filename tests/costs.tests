@@ -1,5 +1,5 @@
 import rankings { Applicant, Change, Options, Rankings }
-import ../drive { Drive }
+import ../drive { Area, Drive, DriveFailed }
 import ../simulated_disk { SimulatedDisk }
 
 with Drive = SimulatedDisk.new()
@@ -88,4 +88,113 @@ test "a large batch reads each page about once" {
   before = Drive.usage.reads
   office.apply(List.filled_by(512, n => Change.correct(n * 101 % 512, 10_005 - n * 10)))
   expect Drive.usage.reads - before < 2 * 170
+}
+
+// The rest use the default page size, whose leaves are small, packed and read ahead. This many
+// twelve-digit numbers take more leaves than a root has room for, so a path has two branches.
+const crowd = 24_000
+
+fn number_on_line(line: Int) -> Int { 2027_0000_0000 + line * 30_000_001 }
+
+fn score_on_line(line: Int, tie_size: Int) -> Int { 1_000_000 - (line - 1) / tie_size * 10 }
+
+fn crowded(tie_size: Int) -> Rankings {
+  var office = Rankings.open()
+  office.load(List.filled_by(crowd, n => Applicant {
+    number: number_on_line(n + 1),
+    score: score_on_line(n + 1, tie_size),
+  }))
+
+  office
+}
+
+type ReadMeter { sizes: List<Int> = [] }
+
+ReadMeter is Drive {
+  forward start_session, is_in_session, size, write, truncate, sync
+
+  fn read(edit self, area: Area, offset: Size, edit buffer: [u8]) fails DriveFailed {
+    @sizes.push(buffer.size)
+    Drive.read(area, offset, edit buffer)
+  }
+}
+
+type Question = size | score_of | rank_of_score | rank_of | applicant_at | cutoff | count_between
+
+// Returns the size of each read that a question makes, with nothing cached or remembered.
+fn cold_reads(options: Options, question: Question, line: Int, tie_size: Int) -> List<Int> {
+  var office = Rankings.open(options), meter = ReadMeter {}
+  (number, score) = (number_on_line(line), score_on_line(line, tie_size))
+  with Drive = edit meter {
+    match question {
+      :size => _ = office.size()
+      :score_of => _ = office.score_of(number)
+      :rank_of_score => _ = office.rank_of_score(score)
+      :rank_of => _ = office.rank_of(number)
+      :applicant_at => _ = office.applicant_at(line)
+      :cutoff => _ = office.cutoff(line)
+      :count_between => _ = office.count_between(0, score)
+    }
+  }
+
+  meter.sizes
+}
+
+const branches: List<Int> = [4096, 4096]
+const path: List<Int> = [4096, 4096, 512]
+
+test "with small leaves, a question reads one path or two, and nothing ahead of them" {
+  tie_size = each(1, 1000, crowd)
+  _ = crowded(tie_size)
+  for line in [1, 77, 1000, 1001, 12_500, crowd - 1, crowd] {
+    // A cutoff skips its leaf if the branches show that one tie covers it.
+    is_inside_tie =
+      tie_size > 1 and line is 77 | 12_500 or tie_size == crowd and 1000 <= line <= 1001
+    for question in Question.all {
+      expect cold_reads(Options { cache_pages: 1 }, question, line, tie_size) == match question {
+        :size => [4096]
+        :score_of | :rank_of_score => path
+        :cutoff if is_inside_tie => branches + path
+        else => path + path
+      }
+    }
+  }
+}
+
+test "with the default cache, a page that's on both paths is read once" {
+  _ = crowded(1)
+  expect cold_reads(Options {}, :rank_of, 5, 1) == path + path
+  expect cold_reads(Options {}, :applicant_at, 5, 1) == path
+  expect cold_reads(Options {}, :cutoff, 5, 1) == path
+  expect cold_reads(Options {}, :count_between, 5, 1) == path + path[1..]
+}
+
+// The sizes are as above, but in the listing's tree only the root has a page number under 128.
+test "with small leaves, a correction is one write and one sync, and a count costs a few bytes" {
+  (line, bytes) = each(
+    (1, 16 + 15 + 16),                      // It keeps its line.
+    (3, 16 + 15 + 20),                      // It stays in its leaf.
+    (120, 16 + 15 + 20 + 2 * 5),            // It goes to the next leaf.
+    (crowd, 16 + 15 + 20 + 2 * 5 + 2 * 4),  // The paths part at the root.
+  )
+
+  var office = crowded(1)
+  before = Drive.usage
+  office.correct(number_on_line(1), score_on_line(line, 1) - 5)
+  expect Drive.usage.writes == before.writes + 1 and Drive.usage.syncs == before.syncs + 1
+  expect Drive.usage.bytes_written - before.bytes_written == bytes
+}
+
+test "a correction that splits, repacks or merges small leaves is still one record" {
+  var office = crowded(1)
+  before = Drive.usage
+  for line in 1..=500 { office.correct(number_on_line(line), -line * 1_000_000) }
+  expect Drive.usage.writes == before.writes + 500 and Drive.usage.syncs == before.syncs + 500
+
+  // On average, a record is under a sixth of a leaf.
+  expect Drive.usage.bytes_written - before.bytes_written < 500 * 80
+
+  office = Rankings.open()
+  expect office.recovery().actions_replayed == 500
+  office.verify()
 }
