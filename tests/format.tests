@@ -1,6 +1,7 @@
-import rankings { Options, Rankings }
-import ../drive { Drive }
+import rankings { Change, Options, Rankings }
+import ../drive { Drive, DriveFailed }
 import ../simulated_disk { SimulatedDisk }
+import ./every_cut { Step, expect_every_cut_is_survived }
 import ./model { Model, expect_agreement }
 
 // This drive was saved by the first version, with pages of 128 bytes. It was loaded with applicants
@@ -9,15 +10,20 @@ import ./model { Model, expect_agreement }
 const pages: [u8] = embed "format_1/pages.bin"
 const odd_log: [u8] = embed "format_1/odd_log.bin"
 
-test "a drive in the first format still opens" with Drive = SimulatedDisk.new() {
-  Drive.write(:pages, 0, pages)
-  Drive.write(:odd_log, 0, odd_log)
-  var office = Rankings.open(), model = Model {}
+fn saved_model() -> Model {
+  var model = Model {}
   for number in 0..20 { model.scores[number] = 300 }
   for number in 20..31 { model.scores[number] = 200 + number / 2 }
   for number in 32..45 { model.scores[number] = -5 }
+  model
+}
+
+test "a drive in the first format still opens" with Drive = SimulatedDisk.new() {
+  Drive.write(:pages, 0, pages)
+  Drive.write(:odd_log, 0, odd_log)
+  var office = Rankings.open()
   expect office.recovery().actions_replayed == 34
-  expect_agreement(edit office, model)
+  expect_agreement(edit office, saved_model())
 }
 
 // The first version saved this one too, with pages of 300 bytes. Its log splits and merges pages,
@@ -25,17 +31,23 @@ test "a drive in the first format still opens" with Drive = SimulatedDisk.new() 
 const larger_pages: [u8] = embed "format_1/pages_300.bin"
 const larger_log: [u8] = embed "format_1/odd_log_300.bin"
 
-test "a drive in the first format can still be changed" with Drive = SimulatedDisk.new() {
-  Drive.write(:pages, 0, larger_pages)
-  Drive.write(:odd_log, 0, larger_log)
-  options = Options { cache_pages: each(1, 1024) }
-  var office = Rankings.open(options), model = Model {}
-  numbers = List.filled_by(150, n => 2027_0000_0000 + n * 77_777_777)
+const numbers = List.filled_by(150, n => 2027_0000_0000 + n * 77_777_777)
+
+fn larger_model() -> Model {
+  var model = Model {}
   for n, number in numbers {
     model.scores[number] = if n < 60 { 300 } else { 170 + n % 9 }
   }
 
   for n in 0..20 { model.scores[Int.max_value() - n] = -5 }
+  model
+}
+
+test "a drive in the first format can still be changed" with Drive = SimulatedDisk.new() {
+  Drive.write(:pages, 0, larger_pages)
+  Drive.write(:odd_log, 0, larger_log)
+  options = Options { cache_pages: each(1, 1024) }
+  var office = Rankings.open(options), model = larger_model()
   expect office.recovery().actions_replayed == 81
   expect_agreement(edit office, model)
 
@@ -51,4 +63,57 @@ test "a drive in the first format can still be changed" with Drive = SimulatedDi
   Drive.cut_power(0)
   office = Rankings.open(options)
   expect_agreement(edit office, model)
+}
+
+fn disk_with(saved_pages: [u8], log: [u8]) -> SimulatedDisk {
+  var disk = SimulatedDisk.new()
+  with Drive = edit disk {
+    Drive.write(:pages, 0, saved_pages)
+    Drive.write(:odd_log, 0, log)
+    Drive.sync()
+  }
+
+  disk
+}
+
+// The first change replays the old log, writes branches in the new layout, and saves a checkpoint
+// in the new format before its own record.
+test "the drive can stop at any operation of the first change to a drive in the first format" {
+  set_time_limit(120s)
+  (disk, model) = if each(false, true) {
+    (disk_with(larger_pages, larger_log), larger_model())
+  } else {
+    (disk_with(pages, odd_log), saved_model())
+  }
+
+  listed = model.scores.keys()
+  single: List<Change> = [:correct(listed[25], 301)]
+  batch: List<Change> = [:add(99, 175), :withdraw(listed[3]), :correct(listed[25], -6)]
+  (changes, seed) = each<(List<Change>, Int?)>((single, some(0)), (batch, some(1)), (single, none))
+  steps: List<Step> = [:change(changes), :change([:correct(listed[0], 0)])]
+  options = Options { cache_pages: each(8, 1024) }
+  expect expect_every_cut_is_survived(disk, model, options, steps, seed) > 30
+}
+
+// The first version would misread this version's actions, and only refuses a drive that has a
+// checkpoint in the new format.
+test "wherever that change stops, nothing has been added to the old log" {
+  var operations = 0, is_finished = false
+  while not is_finished {
+    var disk = disk_with(larger_pages, larger_log)
+    disk.stop_after(operations)
+    with Drive = edit disk {
+      {
+        var office = Rankings.open()
+        office.correct(numbers[70], 301)
+        is_finished = true
+      } catch DriveFailed(_) {}
+    }
+
+    disk.cut_power(operations)
+    old_log = disk.contents(:odd_log)
+    expect old_log == larger_log
+      or old_log.is_empty() and disk.contents(:even_log).contains("RANK2")
+    operations += 1
+  }
 }
