@@ -28,6 +28,8 @@ pub fn capacity(page_size: Size) -> Slot { (page_size - header_size) / (entry_si
 
 // Empties the page.
 pub fn reset(edit page: [u8], level: Level) {
+  require is_page_sized(page)
+
   page.fill(0)
   page[0] = u8(level)
   page[layout_offset] = totals_layout
@@ -35,6 +37,8 @@ pub fn reset(edit page: [u8], level: Level) {
 
 // Rearranges a branch from the first format, which had each child's own count after its page.
 pub fn upgrade(edit page: [u8]) {
+  require is_page_sized(page)
+
   if page[layout_offset] != plain_layout { return }
   found = List.filled_by(size_of(page), slot => {
     at = header_size + slot * (entry_size + total_size)
@@ -46,34 +50,50 @@ pub fn upgrade(edit page: [u8]) {
   paste(edit page, 0, found)
 }
 
-pub fn is_full(page: [u8]) -> Bool { size_of(page) == capacity(page.size) }
+pub fn is_full(page: [u8]) -> Bool {
+  require is_page_sized(page)
 
-pub fn key_at(page: [u8], slot: Slot) -> TreeKey { load_key(page, entry_offset(slot)) }
+  size_of(page) == capacity(page.size)
+}
 
-pub fn child_at(page: [u8], slot: Slot) -> PageId { page.load_le32(entry_offset(slot) + key_size) }
+pub fn key_at(page: [u8], slot: Slot) -> TreeKey {
+  require is_page_sized(page)
+
+  load_key(page, entry_offset(slot))
+}
+
+pub fn child_at(page: [u8], slot: Slot) -> PageId {
+  require is_page_sized(page)
+
+  page.load_le32(entry_offset(slot) + key_size)
+}
 
 // A branch that this module wrote passes these two tests for each of its slots. Other bytes may
 // not, so a page from the drive has to match its checksum before it's read.
 pub inline fn has_count_before(page: [u8], slot: Int) -> Bool {
-  if not is_page_sized(page) or not 0 <= slot <= capacity(page.size) { return false }
+  require is_page_sized(page)
+
+  if not 0 <= slot <= capacity(page.size) { return false }
   slot == 0 or Size.of(page.load_le64(total_offset(page, slot - 1))) is not none
 }
 
 inline fn has_count_at(page: [u8], slot: Slot) -> Bool {
+  require is_page_sized(page)
+
   has_count_before(page, slot)
     and has_count_before(page, slot + 1)
     and count_before(page, slot) <= count_through(page, slot)
 }
 
 pub fn count_at(page: [u8], slot: Slot) -> Size {
-  require has_count_at(page, slot)
+  require is_page_sized(page), has_count_at(page, slot)
 
   count_through(page, slot) - count_before(page, slot)
 }
 
 // Returns how many keys are beneath the children before this slot.
 pub fn count_before(page: [u8], slot: Slot) -> Size {
-  require has_count_before(page, slot)
+  require is_page_sized(page), has_count_before(page, slot)
 
   if slot == 0 { 0 } else { count_through(page, slot - 1) }
 }
@@ -86,6 +106,8 @@ pub fn total(page: [u8]) -> Size {
 
 // Returns the slot of the child that this key belongs beneath.
 pub inline fn slot_of_key(page: [u8], key: TreeKey, ruler: Ruler) -> Slot {
+  require is_page_sized(page)
+
   size = size_of(page)
   if level_of(page) == 1 and size > window {
     // The first key may be far below any real one.
@@ -107,6 +129,8 @@ pub inline fn slot_of_key(page: [u8], key: TreeKey, ruler: Ruler) -> Slot {
 
 // Returns the slot of the child that has the key at this position, counting from 0.
 pub inline fn slot_of_position(page: [u8], position: Size) -> Slot {
+  require is_page_sized(page)
+
   size = size_of(page)
   if level_of(page) == 1 and size > window {
     first = window_at(F64(size) * F64(position) / F64(total(page)), size)
@@ -174,6 +198,8 @@ pub fn remove(edit page: [u8], first: Slot, count: Slot) {
 
 // Moves the entries from one slot on, so that they start at another.
 fn shift(edit page: [u8], from: Slot, to: Slot) {
+  require is_page_sized(page)
+
   count = size_of(page) - from
   page.copy_items(entry_offset(from), entry_offset(to), count * entry_size)
   page.copy_items(total_offset(page, from), total_offset(page, to), count * total_size)
@@ -194,10 +220,16 @@ simd fn add_to_totals(edit page: [u8], first: Slot, difference: Int) {
   }
 }
 
-fn count_through(page: [u8], slot: Slot) -> Size { Int(page.load_le64(total_offset(page, slot))) }
+fn count_through(page: [u8], slot: Slot) -> Size {
+  require is_page_sized(page)
+
+  Int(page.load_le64(total_offset(page, slot)))
+}
 
 fn entry_offset(slot: Slot) -> Size { header_size + slot * entry_size }
 
 fn total_offset(page: [u8], slot: Slot) -> Size {
+  require is_page_sized(page)
+
   page.size - (capacity(page.size) - slot) * total_size
 }

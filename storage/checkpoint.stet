@@ -8,7 +8,7 @@
 import cursor
 import ./damage { Damage }
 import ./geometry { Geometry, Halvings }
-import ./page { PageId, PageSize }
+import ./page { PageId, PageSize, min_page_size }
 import ./pager { PageTable, Place }
 
 const format_tag = "RANK"
@@ -48,6 +48,7 @@ fn read_checkpoint(edit input: cursor.Cursor) -> Checkpoint {
   sizes = input.le32()
   page_size = PageSize.of(sizes & 0xff_ffff) else fail Damage.malformed_record
   halvings = Halvings.of(sizes >> 24) else fail Damage.malformed_record
+  if page_size >> halvings < min_page_size { fail Damage.malformed_record }
   geometry = Geometry { page_size, halvings }
   page_count = Size.of(input.le64()) else fail Damage.malformed_record
   var places = List<Place>(), free = List<PageId>()

@@ -15,3 +15,10 @@ test "a checkpoint that's cut short, or in another format, is refused" {
 
   expect Checkpoint.decode(body.replace("RANK2", "RANK3")) fails :malformed_record
 }
+
+test "a checkpoint whose cells are too small to be pages is refused" {
+  table = PageTable { geometry: Geometry { page_size: 255 } }
+  var body = Checkpoint { generation: 0, table }.encode()
+  body[16] = 1  // This is the number of halvings.
+  expect Checkpoint.decode(body) fails :malformed_record
+}

@@ -6,7 +6,7 @@
 //
 // Each small page's worth of a block is a cell. A page's number is that of its first cell.
 
-import ./page { PageId, PageSize }
+import ./page { PageId, PageSize, min_page_size }
 
 pub type Side = u8 where it <= 1
 
@@ -16,6 +16,7 @@ pub type Halvings = Int where 0 <= it <= 3
 const min_cell_size = 256
 
 pub data Geometry { page_size: PageSize, halvings: Halvings = 0 }
+  where page_size >> halvings >= min_page_size
 
 pub fn Geometry.for_blank_drive(page_size: PageSize) -> Geometry {
   Geometry { page_size, halvings: [1, 2, 3].count(times => page_size >> times >= min_cell_size) }
@@ -23,9 +24,18 @@ pub fn Geometry.for_blank_drive(page_size: PageSize) -> Geometry {
 
 pub fn Geometry.cells_per_block(self) -> Size { 1 << @halvings }
 
-pub fn Geometry.cell_size(self) -> Size { @page_size >> @halvings }
+// The pager lends a cell or a block, so these two show that what it lends is the size of a page.
+pub fn Geometry.cell_size(self) -> PageSize {
+  claim never panics
 
-pub fn Geometry.block_size(self) -> Size { @cell_size() << @halvings }
+  @page_size >> @halvings
+}
+
+pub fn Geometry.block_size(self) -> PageSize {
+  claim never panics
+
+  @cell_size() << @halvings
+}
 
 // A page's two places are side by side.
 pub fn Geometry.offset_of(self, id: PageId, side: Side, cells: Size) -> Size {

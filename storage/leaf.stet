@@ -20,9 +20,15 @@ pub fn capacity(page_size: Size, packing: Packing?) -> Slot {
 }
 
 // Empties the page.
-pub fn reset(edit page: [u8]) { page.fill(0) }
+pub fn reset(edit page: [u8]) {
+  require is_page_sized(page)
+
+  page.fill(0)
+}
 
 pub inline fn key_at(page: [u8], slot: Slot) -> TreeKey {
+  require is_page_sized(page)
+
   packing = packing_of(page) else return load_key(page, plain_offset(slot))
   packing.key_of(code_at(page, packing.width, slot))
 }
@@ -38,6 +44,8 @@ pub inline fn for_each_key<E>(page: [u8], first: Slot, count: Slot, visit: fn(Tr
 }
 
 pub fn keys(page: [u8], first: Slot, count: Slot) -> List<TreeKey> {
+  require is_page_sized(page)
+
   var found = List<TreeKey>()
   found.reserve(count + 1)
   for_each_key(page, first, count, key => found.push(key))
@@ -46,6 +54,8 @@ pub fn keys(page: [u8], first: Slot, count: Slot) -> List<TreeKey> {
 
 // Returns how many of the leaf's keys are no higher than this one.
 pub inline fn slots_through(page: [u8], key: TreeKey) -> Slot {
+  require is_page_sized(page)
+
   packing = packing_of(page) else return last_passing(
     size_of(page) + 1,
     count => load_key(page, plain_offset(count - 1)) <= key,
@@ -57,6 +67,8 @@ pub inline fn slots_through(page: [u8], key: TreeKey) -> Slot {
 
 // Says whether the key can be inserted, once this many others have been removed.
 pub fn has_room(page: [u8], key: TreeKey, removed: Slot = 0) -> Bool {
+  require is_page_sized(page)
+
   size = size_of(page) + 1 - removed
   if size <= sure_capacity(page.size) { return true }
   if packing_of(page) is some(packing) and packing.code_of(key) is not none {
@@ -102,6 +114,8 @@ pub fn paste(edit page: [u8], first: Slot, pasted: [TreeKey]) {
 
 // Replaces all of the leaf's keys. The packing has to cover them.
 pub fn fill(edit page: [u8], sorted: [TreeKey], chosen: Packing?) {
+  require is_page_sized(page)
+
   set_size(edit page, sorted.size)
   if chosen is some(packing) {
     page[layout_offset] = u8(packing.width)
@@ -131,11 +145,15 @@ pub fn packing_for(page_size: Size, sorted: [TreeKey]) -> Packing? {
 }
 
 inline fn packing_of(page: [u8]) -> Packing? {
+  require is_page_sized(page)
+
   if page[layout_offset] == plain_layout { return none }
   Packing.load(Int(page[layout_offset]), page[header_size..codes_start])
 }
 
 fn keys_with(page: [u8], first: Slot, added: [TreeKey]) -> List<TreeKey> {
+  require is_page_sized(page)
+
   var all = keys(page, 0, size_of(page))
   all.replace_range(first, first, added)
   all
@@ -143,6 +161,8 @@ fn keys_with(page: [u8], first: Slot, added: [TreeKey]) -> List<TreeKey> {
 
 // Moves the entries from one slot on, so that they start at another.
 inline fn shift(edit page: [u8], from: Slot, to: Slot) {
+  require is_page_sized(page)
+
   size = size_of(page)
   start = offset(page, from)
   page.copy_items(start, offset(page, to), offset(page, size) - start)
@@ -150,6 +170,8 @@ inline fn shift(edit page: [u8], from: Slot, to: Slot) {
 }
 
 inline fn offset(page: [u8], slot: Slot) -> Size {
+  require is_page_sized(page)
+
   layout = Int(page[layout_offset])
   if layout == plain_layout { plain_offset(slot) } else { code_offset(layout, slot) }
 }
@@ -164,10 +186,14 @@ fn word_offset(width: Width, slot: Slot) -> Size { code_offset(width, slot) + wi
 inline fn spare_bits(width: Width) -> Int { 64 - 8 * width }
 
 inline fn code_at(page: [u8], width: Width, slot: Slot) -> Code {
+  require is_page_sized(page)
+
   Int(page.load_le64(word_offset(width, slot)) >> spare_bits(width))
 }
 
 inline fn set_code(edit page: [u8], width: Width, slot: Slot, code: Code) {
+  require is_page_sized(page)
+
   at = word_offset(width, slot)
   earlier = page.load_le64(at) & ((u64(1) << spare_bits(width)) - 1)
   page.store_le64(at, u64(code) << spare_bits(width) | earlier)

@@ -21,23 +21,32 @@ pub const layout_offset = 1
 // This is the only layout that the first format had.
 pub const plain_layout = 0
 
+// A slice's type can't limit its size, so every function that takes a page requires this.
 pub fn is_page_sized(bytes: [u8]) -> Bool { PageSize.of(bytes.size) is not none }
 
 pub fn level_of(page: [u8]) -> Level {
-  require page.size >= header_size, page[0] <= max_level
+  require is_page_sized(page), page[0] <= max_level
 
   Int(page[0])
 }
 
-pub fn is_leaf(page: [u8]) -> Bool { page[0] == 0 }
+pub fn is_leaf(page: [u8]) -> Bool {
+  require is_page_sized(page)
+
+  page[0] == 0
+}
 
 pub fn size_of(page: [u8]) -> Slot {
-  require page.size >= header_size
+  require is_page_sized(page)
 
   Int(page.load_le16(2))
 }
 
-pub fn set_size(edit page: [u8], size: Slot) { page.store_le16(2, u16(size)) }
+pub fn set_size(edit page: [u8], size: Slot) {
+  require is_page_sized(page)
+
+  page.store_le16(2, u16(size))
+}
 
 // Returns the last of `size` entries that passes a test, given that those come first. Entry 0 is
 // taken to pass.

@@ -162,7 +162,8 @@ fn Pager.start_of(self, cell: u32) -> Size { Int(cell) * @geometry.cell_size() }
 
 // A root is always large, but while it's a leaf it uses one cell, as other leaves do.
 inline fn Pager.page_at(self, start: Size) -> edit [u8] {
-  size = if is_leaf(@memory[start..]) { @geometry.cell_size() } else { @geometry.block_size() }
+  cell_size = @geometry.cell_size()
+  size = if is_leaf(@memory[start..start + cell_size]) { cell_size } else { @geometry.block_size() }
   @memory[start..start + size]
 }
 

@@ -51,6 +51,8 @@ pub inline fn Tree.find_by_stem(self, edit store: Store, last: TreeKey) -> Found
 }
 
 inline fn find_in_leaf(page: [u8], id: PageId, last: TreeKey) -> Found? {
+  require is_page_sized(page)
+
   slot = try Slot.of(leaf.slots_through(page, last) - 1)
   key = leaf.key_at(page, slot)
   if stem(key) == stem(last) { Found { key, at: Spot { page: id, slot } } } else { none }
@@ -189,6 +191,8 @@ inline fn Tree.descend(self, edit store: Store, key: TreeKey, visit: fn([u8], Sp
 
 // Returns the last key that could be beneath a child, given the last that could be in its parent.
 inline fn last_beneath(page: [u8], slot: Slot, parents_last: TreeKey) -> TreeKey {
+  require is_page_sized(page)
+
   if slot + 1 < size_of(page) { branch.key_at(page, slot + 1) - 1 } else { parents_last }
 }
 
@@ -221,6 +225,8 @@ fn Path.recount(self, edit store: Store, difference: Int) {
 
 // Returns where a key is, given the gap after it.
 inline fn spot_of(page: [u8], after: Spot, key: TreeKey) -> Spot {
+  require is_page_sized(page)
+
   if after.slot == 0 or leaf.key_at(page, after.slot - 1) != key {
     panic("the key isn't in the tree")
   }
@@ -357,6 +363,8 @@ fn total_of(page: [u8]) -> Size {
 
 // A page has room for this many entries, whatever they are.
 fn capacity_of(page: [u8]) -> Slot {
+  require is_page_sized(page)
+
   if is_leaf(page) { leaf.sure_capacity(page.size) } else { branch.capacity(page.size) }
 }
 
