@@ -9,7 +9,7 @@ import crc
 import ../drive { Drive, DriveFailed }
 import ./branch
 import ./damage { Damage }
-import ./geometry { Geometry, Side }
+import ./geometry { Cells, Geometry, Side, places_are_apart }
 import ./leaf
 import ./page { Level, PageId, is_leaf, prefetch_all }
 
@@ -20,6 +20,21 @@ pub data Place { side: Side, checksum: u32, is_small: Bool = false }
 
 // What a checkpoint has to record to find the pages again. There's a place for each cell.
 pub data PageTable { geometry: Geometry, places: List<Place> = [], free: List<PageId> = [] }
+
+fn PageTable.has_page(self, id: PageId) -> Bool {
+  id < @places.size
+    and (@places[id].is_small or id >> @geometry.halvings << @geometry.halvings == id)
+}
+
+// Says whether the table has whole blocks, each with one size of page, and only pages are free.
+fn PageTable.is_sound(self) -> Bool {
+  halvings = @geometry.halvings
+  @places.size >> halvings << halvings == @places.size
+    and every id, place in @places {
+      place.is_small == @places[id >> halvings << halvings].is_small
+    }
+    and @free.all(id => @has_page(id))
+}
 
 // Where a page's latest version is. One that has been read ahead isn't checked until it's used.
 type Status = on_side_0 | on_side_1 | unchecked | clean | dirty
@@ -53,9 +68,28 @@ pub type Pager {
   leaf_frame: Size = 0,
   turns_left: Size = 0,
 }
+  claim @states.size == @has_small_pages.size << @geometry.halvings
+  // Only a page's own number is ever cached or handed out, and never a later cell's.
+  claim every holder in @holders {
+    if holder is some(id) { is_page_in(@geometry, @has_small_pages, id) }
+  }
+  claim every id in @free[0] {
+    is_page_in(@geometry, @has_small_pages, id) and not @has_small_pages[id >> @geometry.halvings]
+  }
+  claim every id in @free[1] {
+    is_page_in(@geometry, @has_small_pages, id) and @has_small_pages[id >> @geometry.halvings]
+  }
+
+// A block of small pages has one in each cell. Any other has one page, which starts with the block.
+spec fn is_page_in(geometry: Geometry, has_small_pages: [Bool], id: PageId) -> Bool {
+  block = Int(id) >> geometry.halvings
+  block < has_small_pages.size and (has_small_pages[block] or block << geometry.halvings == id)
+}
 
 pub fn Pager.new(table: PageTable, cache_size: CacheSize) -> Pager {
-  places = table.places
+  require table.is_sound()
+
+  (places, halvings) = (table.places, table.geometry.halvings)
   states = places.map(place => PageState {
     checksum: place.checksum,
     side: place.side,
@@ -63,7 +97,8 @@ pub fn Pager.new(table: PageTable, cache_size: CacheSize) -> Pager {
   })
 
   statuses = places.map(place => Status.on_side(place.side))
-  has_small_pages = places.chunks(table.geometry.cells_per_block()).map(block => block[0].is_small)
+  has_small_pages =
+    List.filled_by(places.size >> halvings, block => places[block << halvings].is_small)
   var free: [List<PageId>; 2] = [[], []]
   for id in table.free { free[Int(places[id].is_small)].push(id) }
   Pager { geometry: table.geometry, states, statuses, has_small_pages, free, cache_size }
@@ -75,7 +110,7 @@ pub fn Pager.page_count(self) -> Size { @states.size }
 pub fn Pager.free_pages(self) -> List<PageId> { @free[0] + @free[1] }
 
 // Returns how many cells a page takes, and so how many numbers.
-pub fn Pager.cells_of(self, id: PageId) -> Size {
+pub fn Pager.cells_of(self, id: PageId) -> Cells {
   if @is_small(id) { 1 } else { @geometry.cells_per_block() }
 }
 
@@ -130,6 +165,8 @@ pub fn Pager.reset(edit self, id: PageId, level: Level) {
 
 // The page can be reused at once, since that won't touch the checkpoint's copy of it.
 pub fn Pager.release(edit self, id: PageId) {
+  require @is_page(id)
+
   if @statuses[id] == :dirty { @statuses[id] = :clean }
   @free[Int(@is_small(id))].push(id)
 }
@@ -150,6 +187,11 @@ pub fn Pager.flush(edit self) -> PageTable {
 // Call this once the table from `flush` is durable. The copies that it replaced become the spares.
 pub fn Pager.mark_saved(edit self) {
   for edit state in @states { state.saved_side = state.side }
+}
+
+fn Pager.is_page(self, id: PageId) -> Bool {
+  halvings = @geometry.halvings
+  id < @states.size and (@is_small(id) or id >> halvings << halvings == id)
 }
 
 fn Pager.is_small(self, id: PageId) -> Bool { @has_small_pages[id >> @geometry.halvings] }
@@ -201,6 +243,8 @@ fn Pager.load(edit self, id: PageId) {
 }
 
 fn Pager.read_page(edit self, id: PageId) {
+  require @is_page(id)
+
   @states.prefetch(id)
   side = u8(Int(@statuses[id] == :on_side_1))
   cell = @vacate(@is_small(id))
@@ -214,6 +258,8 @@ fn Pager.read_page(edit self, id: PageId) {
 }
 
 fn Pager.install(edit self, id: PageId, cell: u32) {
+  proved require @is_page(id)
+
   @holders[cell] = id
   (@statuses[id], @states[id].cell) = (:unchecked, cell)
 }
@@ -267,6 +313,8 @@ inline fn Pager.evict(edit self, cell: u32) {
 
 // If the write fails, the page stays dirty and in the cache.
 fn Pager.write_back(edit self, id: PageId) {
+  proved require @is_page(id)
+
   // The write fills the page's spare place.
   claim before Drive.write(area, offset, bytes) {
     area == :pages
@@ -275,9 +323,52 @@ fn Pager.write_back(edit self, id: PageId) {
         == (old @geometry).offset_of(id, 1 - (old @states)[id].saved_side, (old self).cells_of(id))
   }
 
+  // No byte of it lands on any page's saved copy.
+  claim before Drive.write(_, offset, bytes) {
+    every other: PageId {
+      if (old self).is_page(other) {
+        (old @geometry).misses(
+          offset,
+          bytes.size,
+          other,
+          (old @states)[other].saved_side,
+          (old self).cells_of(other),
+        )
+      }
+    }
+  }
+
   (start, spare) = (@start_of(@states[id].cell), 1 - @states[id].saved_side)
   page = @memory[start..start + @size_of(id)]
   checksum = crc.crc32c(0, page)
+  prove every other: PageId {
+    if @is_page(other) {
+      @geometry.misses(
+        @geometry.offset_of(id, spare, @cells_of(id)),
+        page.size,
+        other,
+        @states[other].saved_side,
+        @cells_of(other),
+      )
+    }
+  } by {
+    prove other == id
+        or Int(id) + @cells_of(id) <= other
+        or Int(other) + @cells_of(other) <= id by {
+      cases @geometry.halvings
+    }
+
+    places_are_apart(
+      @geometry,
+      id,
+      spare,
+      @cells_of(id),
+      other,
+      @states[other].saved_side,
+      @cells_of(other),
+    )
+  }
+
   Drive.write(:pages, @geometry.offset_of(id, spare, @cells_of(id)), page)
   (@states[id].side, @states[id].checksum, @statuses[id]) = (spare, checksum, :clean)
 }
