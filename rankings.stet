@@ -66,6 +66,9 @@ Refusal is Shown {
   }
 }
 
+// Only a checkpoint moves the pager's marks of where the saved copies are.
+claim never uses pager.Pager.mark_saved except [Store.save_pages]
+
 // Use it only with the drive that it was opened on. It needs no closing, since a change is durable
 // once its call returns. Even a question edits it, by filling its cache.
 pub unique type Rankings { pages: Store, known: KnownCounts = KnownCounts.new() }

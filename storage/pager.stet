@@ -36,6 +36,16 @@ fn PageTable.is_sound(self) -> Bool {
     and @free.all(id => @has_page(id))
 }
 
+// Says whether a range of the drive has no byte of any page, where this table has it.
+spec fn PageTable.is_missed_by(self, start: Int, size: Int) -> Bool {
+  every id: PageId {
+    if @has_page(id) {
+      cells = if @places[id].is_small { 1 } else { @geometry.cells_per_block() }
+      @geometry.misses(start, size, id, @places[id].side, cells)
+    }
+  }
+}
+
 // Where a page's latest version is. One that has been read ahead isn't checked until it's used.
 type Status = on_side_0 | on_side_1 | unchecked | clean | dirty
 
@@ -67,8 +77,29 @@ pub type Pager {
   clock_hand: Size = 0,
   leaf_frame: Size = 0,
   turns_left: Size = 0,
+
+  // This is the table that the pager began with, or the last that it was told is durable.
+  pub readonly saved: ProofOnly<PageTable>,
 }
-  claim @states.size == @has_small_pages.size << @geometry.halvings
+  claim @statuses.size == @states.size == @has_small_pages.size << @geometry.halvings
+  claim @holders.size == @was_used.size << @geometry.halvings
+  // The three that are left out only call other methods.
+  claim every method except [mark_saved, page, page_to_edit, page_at] { @saved == old @saved }
+  // The marks say what that table does, of where each page is and of how large it is.
+  claim @saved.geometry == @geometry and @saved.places.size <= @states.size
+  claim every id, place in @saved.places {
+    id < @states.size
+      and @states[id].saved_side == place.side
+      and @has_small_pages.get(id >> @geometry.halvings) == place.is_small
+  }
+  // A page is either read from where it was last written, or is in the cache for `flush` to find.
+  claim every id, status in @statuses {
+    id < @states.size and match status {
+      :on_side_0 => @states[id].side == 0
+      :on_side_1 => @states[id].side == 1
+      else => @holders.get(@states[id].cell) is some(some(holder)) and holder == id
+    }
+  }
   // Only a page's own number is ever cached or handed out, and never a later cell's.
   claim every holder in @holders {
     if holder is some(id) { is_page_in(@geometry, @has_small_pages, id) }
@@ -88,6 +119,7 @@ spec fn is_page_in(geometry: Geometry, has_small_pages: [Bool], id: PageId) -> B
 
 pub fn Pager.new(table: PageTable, cache_size: CacheSize) -> Pager {
   require table.is_sound()
+  claim result.saved == table
 
   (places, halvings) = (table.places, table.geometry.halvings)
   states = places.map(place => PageState {
@@ -101,7 +133,15 @@ pub fn Pager.new(table: PageTable, cache_size: CacheSize) -> Pager {
     List.filled_by(places.size >> halvings, block => places[block << halvings].is_small)
   var free: [List<PageId>; 2] = [[], []]
   for id in table.free { free[Int(places[id].is_small)].push(id) }
-  Pager { geometry: table.geometry, states, statuses, has_small_pages, free, cache_size }
+  Pager {
+    geometry: table.geometry,
+    states,
+    statuses,
+    has_small_pages,
+    free,
+    cache_size,
+    saved: proof_only(table),
+  }
 }
 
 // Returns how many page numbers there are. This includes the free pages.
@@ -121,8 +161,7 @@ pub inline fn Pager.page(edit self, id: PageId) -> edit [u8] fails Damage | Driv
 }
 
 pub inline fn Pager.page_to_edit(edit self, id: PageId) -> edit [u8] fails Damage | DriveFailed {
-  start = @fetch(id)
-  @statuses[id] = :dirty
+  start = @fetch_to_edit(id)
   @page_at(start)
 }
 
@@ -157,8 +196,7 @@ pub fn Pager.allocate(edit self, level: Level) -> ignorable PageId {
 pub fn Pager.reset(edit self, id: PageId, level: Level) {
   require level == 0 or not @is_small(id)
 
-  start = @fetch(id)
-  @statuses[id] = :dirty
+  start = @fetch_to_edit(id)
   edit page = @memory[start..start + @size_of(id)]
   if level == 0 { leaf.reset(edit page) } else { branch.reset(edit page, level) }
 }
@@ -173,7 +211,11 @@ pub fn Pager.release(edit self, id: PageId) {
 
 // Writes every changed page, without syncing, and returns where all the pages are.
 pub fn Pager.flush(edit self) -> PageTable {
+  claim if succeeds { @is_described_by(result) }
+
   for cell in 0..@holders.size {
+    invariant every id, status in @statuses { status != :dirty or @states[id].cell >= cell }
+
     if @holders[cell] is some(id) and @statuses[id] == :dirty { @write_back(id) }
   }
 
@@ -185,8 +227,24 @@ pub fn Pager.flush(edit self) -> PageTable {
 }
 
 // Call this once the table from `flush` is durable. The copies that it replaced become the spares.
-pub fn Pager.mark_saved(edit self) {
+pub fn Pager.mark_saved(edit self, table: ProofOnly<PageTable>) {
+  proved require @is_described_by(table)
+  claim @saved == table
+
   for edit state in @states { state.saved_side = state.side }
+  @saved = table
+}
+
+// Says whether every page's latest version has been written, at the place that the table gives.
+pub spec fn Pager.is_described_by(self, table: PageTable) -> Bool {
+  table.geometry == @geometry
+    and table.places.size == @states.size
+    and every id, place in table.places {
+      @statuses[id] != :dirty
+        and place.side == @states[id].side
+        and place.checksum == @states[id].checksum
+        and place.is_small == @has_small_pages[id >> @geometry.halvings]
+    }
 }
 
 fn Pager.is_page(self, id: PageId) -> Bool {
@@ -223,10 +281,18 @@ fn Pager.add_block(edit self, is_small: Bool) {
 
 // Returns where the page starts in memory.
 inline fn Pager.fetch(edit self, id: PageId) -> Size {
+  claim if succeeds { @statuses[id] is :clean | :dirty }
+
   if @statuses[id] is not :clean | :dirty { @load(id) }
   cell = @states[id].cell
   @was_used[cell >> @geometry.halvings] = not @is_small(id)
   @start_of(cell)
+}
+
+inline fn Pager.fetch_to_edit(edit self, id: PageId) -> Size {
+  start = @fetch(id)
+  @statuses[id] = :dirty
+  start
 }
 
 fn Pager.load(edit self, id: PageId) {
@@ -258,7 +324,7 @@ fn Pager.read_page(edit self, id: PageId) {
 }
 
 fn Pager.install(edit self, id: PageId, cell: u32) {
-  proved require @is_page(id)
+  proved require @is_page(id), @holders.get(cell) is not some(some(_))
 
   @holders[cell] = id
   (@statuses[id], @states[id].cell) = (:unchecked, cell)
@@ -266,6 +332,8 @@ fn Pager.install(edit self, id: PageId, cell: u32) {
 
 // Returns a cell with room for a page of this size.
 inline fn Pager.vacate(edit self, is_small: Bool) -> u32 {
+  claim if succeeds { @holders.get(result) is not some(some(_)) }
+
   cells = @geometry.cells_per_block()
   if not is_small { return u32(@vacate_frame() * cells) }
   if @turns_left == 0 {
@@ -282,6 +350,10 @@ inline fn Pager.vacate(edit self, is_small: Bool) -> u32 {
 
 // Returns a frame that holds no page. Once the cache is full, this evicts by the clock algorithm.
 fn Pager.vacate_frame(edit self) -> Size {
+  claim if succeeds {
+    @holders.get(result * @geometry.cells_per_block()) is not some(some(_))
+  }
+
   cells = @geometry.cells_per_block()
   if @was_used.size < @cache_size {
     @memory.grow_by(@geometry.block_size(), 0)
@@ -313,7 +385,7 @@ inline fn Pager.evict(edit self, cell: u32) {
 
 // If the write fails, the page stays dirty and in the cache.
 fn Pager.write_back(edit self, id: PageId) {
-  proved require @is_page(id)
+  proved require @is_page(id), @statuses[id] == :dirty
 
   // The write fills the page's spare place.
   claim before Drive.write(area, offset, bytes) {
@@ -323,7 +395,8 @@ fn Pager.write_back(edit self, id: PageId) {
         == (old @geometry).offset_of(id, 1 - (old @states)[id].saved_side, (old self).cells_of(id))
   }
 
-  // No byte of it lands on any page's saved copy.
+  // No byte of it lands on any page's saved copy, by the marks or by the checkpoint's own table.
+  claim before Drive.write(_, offset, bytes) { (old @saved).is_missed_by(offset, bytes.size) }
   claim before Drive.write(_, offset, bytes) {
     every other: PageId {
       if (old self).is_page(other) {

@@ -43,7 +43,7 @@ test "pages read back, and a power cut leaves those of the last checkpoint" (
         :checkpoint => {
           (saved_table, saved_model) = (pager.flush(), model)
           Drive.sync()
-          pager.mark_saved()
+          pager.mark_saved(proof_only(saved_table))
         }
       }
 

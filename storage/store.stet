@@ -46,6 +46,10 @@ pub type Store {
 // Recovers the state after the last whole action. It's safe for the power to fail meanwhile, since
 // replaying only writes to spare pages.
 pub fn Store.open(options: Options) -> Store {
+  claim if succeeds {
+    last ActionLog.recover returned recovered and recovered.table == result.pager.saved
+  }
+
   session = Drive.start_session()
   found = ActionLog.recover(options.page_size)
   var pager = Pager.new(found.table, options.cache_pages)
@@ -128,7 +132,20 @@ pub fn Store.act_unlogged<E>(edit self, work: fn(edit Pager) fails E) {
   @check_usable()
   @is_unfinished = true
   work(edit @pager)
-  @log.restart(@pager.flush())
-  @pager.mark_saved()
+  @save_pages()
   @is_unfinished = false
+}
+
+fn Store.save_pages(edit self) {
+  // The pager only lets go of the old copies once the table that replaces them is durable.
+  claim before Pager.mark_saved(_, table) {
+    last ActionLog.restart(_, logged) returned _ and logged == table
+  }
+
+  claim if succeeds { ActionLog.restart(_, @pager.saved) returned _ }
+
+  table = @pager.flush()
+  spec durable = table
+  @log.restart(table)
+  @pager.mark_saved(proof_only(durable))
 }
