@@ -10,7 +10,7 @@ import ./draft { Draft, record_header_size }
 import ./geometry { Geometry }
 import ./page { PageSize }
 import ./pager { PageTable }
-import ./records { Records, append_record, read_records }
+import ./records { Records, append_record, is_record_of, read_records }
 
 pub type ActionLog { generation: Size, checkpoint_end: Size, end: Size, format: Format }
 
@@ -43,8 +43,21 @@ pub fn ActionLog.size(self) -> Int { @end - @checkpoint_end }
 pub fn ActionLog.is_outdated(self) -> Bool { @format < latest_format }
 
 pub fn ActionLog.append(edit self, edit action: Draft) {
+  // The very action that it was given is written at the log's end, and then synced.
+  claim before Drive.write(area, offset, bytes) {
+    area == area_of(old @generation)
+      and offset == old @end
+      and is_record_of(bytes, old @end, (old action).body())
+  }
+
   claim if succeeds {
     append_record(area_of(old @generation), old @end, _) returned _
+  }
+
+  // The next record goes just after it.
+  claim if succeeds {
+    self == ActionLog { ..old self, end: @end }
+      and @end == old @end + record_header_size + (old action).body().size
   }
 
   @end = append_record(area_of(@generation), @end, edit action)

@@ -11,6 +11,7 @@ const kept_size = 4096
 
 // The bytes past `size` are scratch, so a field can be stored as a whole word.
 pub type Draft { bytes: List<u8>, size: Size = record_header_size }
+  claim record_header_size <= @size <= @bytes.size
 
 pub fn Draft.of(body: [u8]) -> Draft {
   var draft = Draft { bytes: List.filled(record_header_size, u8(0)) }

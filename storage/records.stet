@@ -28,8 +28,23 @@ pub inline fn Records.for_each_body<E>(self, start: Size, visit: fn([u8]) fails 
   }
 }
 
+// Says whether these bytes are exactly the record that has this body, at this offset of a log.
+pub spec fn is_record_of(record: [u8], offset: Size, body: [u8]) -> Bool {
+  record.size == record_header_size + body.size
+    and record[record_header_size..] == body
+    and record.load_le64(0) == body.size
+    and record.load_le32(8) == crc.crc32c(0, record[record_header_size..])
+    and record.load_le32(12) == header_checksum(offset, record[..12])
+}
+
 // Saves a record at the end of a log, and returns the new end.
 pub fn append_record(area: Area, end: Size, edit draft: Draft) -> Size {
+  claim before Drive.write(written_area, offset, bytes) {
+    written_area == area and offset == end and is_record_of(bytes, end, (old draft).body())
+  }
+
+  claim if succeeds { result == end + record_header_size + (old draft).body().size }
+  claim draft.body() == (old draft).body()
   claim Drive.write.calls.size <= 1
   claim if succeeds { Drive.write returned _ }
   claim if succeeds {
@@ -50,6 +65,9 @@ pub fn read_records(area: Area) -> Records {
 }
 
 fn fill_header(edit record: [u8], offset: Size) {
+  require record.size >= record_header_size
+  claim is_record_of(record, offset, (old record)[record_header_size..])
+
   record.store_le64(0, u64(record.size - record_header_size))
   record.store_le32(8, crc.crc32c(0, record[record_header_size..]))
   record.store_le32(12, header_checksum(offset, record[..12]))
@@ -82,4 +100,18 @@ fn checked_body_at(log: [u8], offset: Size) -> [u8]? {
 
 fn header_checksum(offset: Size, fields: [u8]) -> u32 {
   crc.crc32c(crc.crc32c(0, u64(offset).le_bytes()), fields)
+}
+
+// Wherever a log has a whole record, recovery accepts it and finds the body that was written.
+pub proof fn a_record_reads_back(log: [u8], offset: Size, body: [u8]) {
+  require offset + record_header_size + body.size <= log.size
+  require is_record_of(log[offset..offset + record_header_size + body.size], offset, body)
+  claim checked_body_at(log, offset) is some(found) and found == body
+}
+
+// Replay finds the same body in a record that recovery has accepted.
+pub proof fn a_checked_record_is_replayed(records: Records, offset: Size) {
+  claim if checked_body_at(records.whole, offset) is some(body) {
+    records.body_at(offset) is some(found) and found == body
+  }
 }
