@@ -9,7 +9,7 @@ import leb128
 import ./branch { Child }
 import ./damage { Damage }
 import ./draft { Draft }
-import ./key { TreeKey, key_size, load_key }
+import ./key { TreeKey, key_bytes, key_bytes_are_loaded, key_size, load_key }
 import ./leaf
 import ./page { Level, PageId, Slot, is_leaf }
 import ./pager { Pager }
@@ -79,7 +79,35 @@ fn move_entries(edit pager: Pager, from: Spot, count: Slot, to: Spot) {
   }
 }
 
+// These are the bytes that stand for an edit in the log. The writer claims to add them. Each reader
+// claims that if its own come next, it returns the same value and moves past them.
+pub spec fn Edit.bytes(self) -> List<u8> {
+  claim result.size >= 1
+
+  match self {
+    :allocate(level) => [0] + [u8(level)]
+    :release(page) => [1] + leb128.encoding(page)
+    :reset(page, level) => [2] + leb128.encoding(page) + [u8(level)]
+    :insert_key(at, key) => [3] + spot_bytes(at) + key_bytes(key)
+    :insert_child(at, child) => [4] + spot_bytes(at) + child_bytes(child)
+    :set_key(at, key) => [5] + spot_bytes(at) + key_bytes(key)
+    :remove(at) => [6] + spot_bytes(at)
+    :recount(at, difference) => [7] + spot_bytes(at) + leb128.encoding(leb128.zigzag(difference))
+    :move(from, count, to) => [8] + spot_bytes(from) + leb128.encoding(count) + spot_bytes(to)
+  }
+}
+
+pub spec fn action_bytes(edits: [Edit]) -> List<u8> { edits.flat_map(Edit.bytes) }
+
+spec fn spot_bytes(at: Spot) -> List<u8> { leb128.encoding(at.page) + leb128.encoding(at.slot) }
+
+spec fn child_bytes(child: Child) -> List<u8> {
+  key_bytes(child.key) + leb128.encoding(child.page) + leb128.encoding(child.count)
+}
+
 pub inline fn Edit.encode(self, edit out: Draft) {
+  claim out.body() == (old out).body() + @bytes()
+
   match self {
     :allocate(level) => {
       out.put_byte(0)
@@ -131,15 +159,44 @@ pub inline fn Edit.encode(self, edit out: Draft) {
 
 // Calls visit with each edit in an action, in order.
 pub fn for_each_edit<E>(action: [u8], visit: fn(Edit) fails E) {
+  // It reads exactly the edits that were written.
+  claim every edits: List<Edit> {
+    if action == action_bytes(edits) {
+      read_edit never failed
+        and if succeeds {
+          read_edit.calls.map(call => call.result) == edits.map(written => some(written))
+        }
+    }
+  }
+
   var input = cursor.new(action)
+  spec var count = 0
   while not input.is_at_end() {
+    invariant count == read_edit.calls.size
+    invariant every edits: List<Edit> {
+      if action == action_bytes(edits) {
+        count <= edits.size
+          and input.rest == action_bytes(edits[count..])
+          and read_edit never failed
+          and read_edit.calls.map(call => call.result)
+            == edits[..count].map(written => some(written))
+      }
+    }
+
     decreases input.remaining()
 
     visit(read_edit(edit input) catch cursor.Error(_) { fail Damage.malformed_record })
+    spec count += 1
   }
 }
 
 fn read_edit(edit input: cursor.Cursor) -> Edit {
+  claim every written: Edit {
+    if (old input.rest).starts_with(written.bytes()) {
+      succeeds and result == written and old input.rest == written.bytes() + input.rest
+    }
+  }
+
   match input.u8() {
     0 => :allocate(read_level(edit input))
     1 => :release(read_page(edit input))
@@ -155,28 +212,75 @@ fn read_edit(edit input: cursor.Cursor) -> Edit {
 }
 
 inline fn put_spot(edit out: Draft, at: Spot) {
+  claim out.body() == (old out).body() + spot_bytes(at)
+
   out.put_varint(at.page)
   out.put_varint(u64(at.slot))
 }
 
 fn read_spot(edit input: cursor.Cursor) -> Spot {
+  claim every at: Spot {
+    if (old input.rest).starts_with(spot_bytes(at)) {
+      succeeds and result == at and old input.rest == spot_bytes(at) + input.rest
+    }
+  }
+
   Spot { page: read_page(edit input), slot: read_slot(edit input) }
 }
 
 fn read_child(edit input: cursor.Cursor) -> Child {
+  claim every child: Child {
+    if (old input.rest).starts_with(child_bytes(child)) {
+      succeeds and result == child and old input.rest == child_bytes(child) + input.rest
+    }
+  }
+
   Child { key: read_key(edit input), page: read_page(edit input), count: input.varint_size() }
 }
 
-fn read_key(edit input: cursor.Cursor) -> TreeKey { load_key(input.bytes(key_size), 0) }
+fn read_key(edit input: cursor.Cursor) -> TreeKey {
+  claim every key: TreeKey {
+    if (old input.rest).starts_with(key_bytes(key)) {
+      succeeds and result == key and old input.rest == key_bytes(key) + input.rest
+    }
+  }
+
+  bytes = input.bytes(key_size)
+  prove every key: TreeKey {
+    if bytes == key_bytes(key) { load_key(bytes, 0) == key }
+  } by {
+    key_bytes_are_loaded(bytes, key)
+  }
+
+  load_key(bytes, 0)
+}
 
 fn read_page(edit input: cursor.Cursor) -> PageId {
+  claim every id: PageId {
+    if (old input.rest).starts_with(leb128.encoding(id)) {
+      succeeds and result == id and old input.rest == leb128.encoding(id) + input.rest
+    }
+  }
+
   u32.of(input.varint()) else fail Damage.malformed_record
 }
 
 fn read_slot(edit input: cursor.Cursor) -> Slot {
+  claim every slot: Slot {
+    if (old input.rest).starts_with(leb128.encoding(slot)) {
+      succeeds and result == slot and old input.rest == leb128.encoding(slot) + input.rest
+    }
+  }
+
   Slot.of(input.varint_size()) else fail Damage.malformed_record
 }
 
 fn read_level(edit input: cursor.Cursor) -> Level {
+  claim every level: Level {
+    if (old input.rest).starts_with([u8(level)]) {
+      succeeds and result == level and old input.rest == [u8(level)] + input.rest
+    }
+  }
+
   Level.of(input.u8()) else fail Damage.malformed_record
 }

@@ -31,6 +31,18 @@ pub fn store_key(edit bytes: [u8], at: Size, key: TreeKey) {
   bytes.store_le32(at + 8, top(key))
 }
 
+// These are the bytes that `store_key` writes.
+pub spec fn key_bytes(key: TreeKey) -> List<u8> {
+  claim result.size == key_size
+
+  range_list(0, key_size).map(index => u8.wrap(key >> (8 * index)))
+}
+
+pub proof fn key_bytes_are_loaded(bytes: [u8], key: TreeKey) {
+  require bytes.size == key_size
+  claim (load_key(bytes, 0) == key) == (bytes == key_bytes(key))
+}
+
 // Returns the key that divides two neighboring leaves, given the keys on each side of the gap. It
 // has no payload unless it needs one. So in a tree whose stems are all different, a key is in the
 // same leaf whatever its payload, and one path finds it by its stem alone.
