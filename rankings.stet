@@ -66,6 +66,11 @@ Refusal is Shown {
   }
 }
 
+// A page only changes by an edit that's being logged or replayed, or in a load.
+claim never uses edits.Edit.apply except [Store.perform, store.replay]
+claim never uses pager.Pager.fetch_to_edit except [edits.Edit.apply, bulk.fill_tree]
+claim never uses pager.Pager.release except [edits.Edit.apply]
+
 // Only a checkpoint moves the pager's marks of where the saved copies are.
 claim never uses pager.Pager.mark_saved except [Store.save_pages]
 
@@ -205,6 +210,9 @@ pub fn Rankings.correct(edit self, number: ApplicationNumber, score: Score) -> i
   claim if succeeds and result != score { ActionLog.append returned _ }
   claim if fails Refusal { ActionLog.append never called and Store.perform never called }
 
+  // No edit is left out of that action by coming after it.
+  claim before Store.perform(_, _) { ActionLog.append never called }
+
   @make(:correct(number, score)) else panic("only a listed applicant can be changed")
 }
 
@@ -261,6 +269,8 @@ fn Rankings.count_above(edit self, score: Score) -> Size {
 
 // Returns the applicant's old score, if they had one.
 fn Rankings.make(edit self, change: Change) -> ignorable Score? {
+  claim ActionLog.append.calls.size <= 1
+
   @pages.check_usable()
   number = change.number()
   found = by_number.find_by_stem(edit @pages, last_number_key(number))

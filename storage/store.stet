@@ -5,9 +5,10 @@ import ../drive { Drive, DriveFailed }
 import ./action_log { ActionLog, Recovered }
 import ./damage { Damage }
 import ./draft { Draft }
-import ./edits { Edit, for_each_edit }
+import ./edits { Edit, action_bytes, for_each_edit }
 import ./key { Ruler }
 import ./page { PageId, PageSize }
+import ./records { is_record_of }
 import ./pager { CacheSize, Pager }
 
 pub data Options {
@@ -41,7 +42,11 @@ pub type Store {
   session: Int,
   action: Draft = Draft.of([]),  // This has the edits of the action that's under way.
   is_unfinished: Bool = false,   // This stays true if an action or a checkpoint fails.
+  performed: ProofOnly<List<Edit>> = proof_only([]),
 }
+  // The action has every edit that has been performed since the last one was saved, and no other.
+  claim @action.body() == action_bytes(@performed)
+  claim @is_unfinished or @performed == []
 
 // Recovers the state after the last whole action. It's safe for the power to fail meanwhile, since
 // replaying only writes to spare pages.
@@ -99,6 +104,9 @@ pub fn Store.read_ahead(edit self, id: PageId) { @pager.read_ahead(id) }
 
 // Runs `work`, and saves all the edits that it performs as one action.
 pub fn Store.act<E>(edit self, work: fn(edit Store) fails E) {
+  claim Store.commit.calls.size <= 1
+  claim if succeeds { Store.commit returned _ and @performed == [] }
+
   @check_usable()
 
   // This comes first, so that a failed checkpoint can't make a saved action look like a failure.
@@ -106,9 +114,24 @@ pub fn Store.act<E>(edit self, work: fn(edit Store) fails E) {
 
   @is_unfinished = true
   work(edit self)
+  @commit()
+}
+
+fn Store.commit(edit self) {
+  claim before Drive.write(_, offset, bytes) {
+    is_record_of(bytes, offset, action_bytes(old @performed))
+  }
+
+  claim if succeeds {
+    ActionLog.append returned _ and @performed == [] and not @is_unfinished
+  }
+
+  claim ActionLog.append.calls.size <= 1
+  claim if fails { @is_unfinished == old @is_unfinished }
+
   @log.append(edit @action)
   @action.clear()
-  @is_unfinished = false
+  (@performed, @is_unfinished) = (proof_only([]), false)
 }
 
 // This saves a large action from being moved as it grows.
@@ -116,8 +139,12 @@ pub fn Store.reserve_action(edit self, bytes: Size) { @action.reserve(bytes) }
 
 pub inline fn Store.perform(edit self, change: Edit) {
   require @is_unfinished
+  claim @performed == old @performed + [change]
+  claim if succeeds { Edit.apply(change, _) returned _ }
+  claim Edit.apply.calls.size <= 1
 
   change.encode(edit @action)
+  @performed = proof_only(@performed + [change])
   change.apply(edit @pager)
 }
 
