@@ -5,6 +5,12 @@ pub type TreeKey = i128 where 0 <= it < 1 << 96
 pub const max_key: TreeKey = (1 << 96) - 1
 pub const key_size = 12
 
+pub spec fn is_rising(keys: [TreeKey]) -> Bool {
+  every later in 0..keys.size {
+    every earlier in 0..later { keys[earlier] <= keys[later] }
+  }
+}
+
 // A key's low 32 bits are its payload, and the rest is its stem.
 const payload_span: i128 = 1 << 32
 

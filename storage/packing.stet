@@ -3,7 +3,9 @@
 // A key is two numbers side by side, which meet at bit 32 in one tree and at bit 64 in the other.
 // Among neighbors each of them varies little, so a code has just its distance from a base.
 
-import ./key { TreeKey, bottom, payload, stem, top }
+part proofs/packing
+
+import ./key { TreeKey, bottom, is_rising, payload, stem, top }
 
 // A code's size in bytes.
 pub type Width = Int where 1 <= it <= 8
@@ -21,14 +23,22 @@ pub type Packing {
   low_bits: Bits,
   high_base: u64,
   low_base: u64,
-}
+} where low_bits <= 8 * width
 
 // Returns the narrowest packing for these keys, which have to be in rising order, or none if they
 // are too far apart.
 pub fn Packing.for_keys(keys: [TreeKey]) -> Packing? {
+  claim if is_rising(keys) and result is some(packing) {
+    every key in keys { packing.code_of(key) is not none }
+  }
+
   (first, last) = (try keys.first(), try keys.last())
   var payloads = Range {}, halves = Range {}
-  for key in keys {
+  for index, key in keys {
+    invariant every seen in keys[..index] {
+      payloads.has(low_part(seen, false)) and halves.has(low_part(seen, true))
+    }
+
     payloads.include(low_part(key, false))
     halves.include(low_part(key, true))
   }
@@ -44,6 +54,14 @@ pub fn Packing.for_keys(keys: [TreeKey]) -> Packing? {
 
 // The bits that are left over in a code widen both ranges, so that most new keys will fit too.
 fn Packing.for_ranges(is_cut_at_64: Bool, high: Range, low: Range) -> Packing? {
+  claim if result is some(packing) {
+    every key: TreeKey {
+      if high.has(high_part(key, is_cut_at_64)) and low.has(low_part(key, is_cut_at_64)) {
+        packing.code_of(key) is not none
+      }
+    }
+  }
+
   needed = try Bits.of(high.bits() + low.bits())
   width = max(1, needed.ceil_div(8))
   low_bits = low.bits() + (code_bits(width) - needed + 1) / 2
@@ -53,6 +71,9 @@ fn Packing.for_ranges(is_cut_at_64: Bool, high: Range, low: Range) -> Packing? {
 
 pub inline fn Packing.load(width: Width, bytes: [u8]) -> Packing {
   require bytes.size == packing_size
+  claim every stored: Packing {
+    if stored.width == width and stored.is_stored_in(bytes) { result == stored }
+  }
 
   Packing {
     width,
@@ -63,8 +84,17 @@ pub inline fn Packing.load(width: Width, bytes: [u8]) -> Packing {
   }
 }
 
+pub spec fn Packing.is_stored_in(self, bytes: [u8]) -> Bool {
+  bytes.size == packing_size
+    and (bytes[0] != 0) == @is_cut_at_64
+    and bytes[1] == @low_bits
+    and bytes.load_le64(2) == @high_base
+    and bytes.load_le64(10) == @low_base
+}
+
 pub fn Packing.store(self, edit bytes: [u8]) {
   require bytes.size == packing_size
+  claim @is_stored_in(bytes)
 
   (bytes[0], bytes[1]) = (u8(Int(@is_cut_at_64)), u8(@low_bits))
   bytes.store_le64(2, @high_base)
@@ -73,6 +103,9 @@ pub fn Packing.store(self, edit bytes: [u8]) {
 
 // Returns none if the key is outside the packing's ranges.
 pub inline fn Packing.code_of(self, key: TreeKey) -> Code? {
+  claim never panics
+  claim if result is some(code) { code < 1 << (8 * @width) }
+
   high = try high_part(key, @is_cut_at_64).checked_sub(@high_base)
   low = try low_part(key, @is_cut_at_64).checked_sub(@low_base)
   if high > @max_high() or low > ones(@low_bits) { return none }
@@ -101,6 +134,8 @@ type Range { least: u64 = u64.max_value(), most: u64 = 0 }
 inline fn Range.include(edit self, part: u64) {
   (@least, @most) = (min(@least, part), max(@most, part))
 }
+
+spec fn Range.has(self, part: u64) -> Bool { @least <= part <= @most }
 
 fn Range.bits(self) -> Int { (@most - @least).bit_width() }
 
