@@ -32,6 +32,7 @@ pub fn load_key(bytes: [u8], at: Size) -> TreeKey {
 pub fn store_key(edit bytes: [u8], at: Size, key: TreeKey) {
   require at + key_size <= bytes.size
   claim load_key(bytes, at) == key
+  claim bytes[..at] == (old bytes)[..at] and bytes[at + key_size..] == (old bytes)[at + key_size..]
 
   bytes.store_le64(at, bottom(key))
   bytes.store_le32(at + 8, top(key))

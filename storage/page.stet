@@ -5,8 +5,9 @@
 
 // The smallest page holds five children, which is enough for a split to leave two on each side.
 pub const min_page_size = 128
+pub const max_page_size = 65_536
 
-pub type PageSize = Int where min_page_size <= it <= 65_536
+pub type PageSize = Int where min_page_size <= it <= max_page_size
 pub type PageId = u32
 pub type Slot = Int where 0 <= it < 65_536
 
@@ -56,7 +57,11 @@ pub inline fn last_passing(size: Int, passes: fn(Slot) -> Bool) -> Slot {
   // Each pass halves the range whichever way the comparison goes, so it needs no branch.
   var first = 0, left = size
   while left > 1 {
-    invariant first >= 0 and first + left <= size
+    invariant first >= 0 and left >= 1 and first + left <= size
+    invariant first == 0 or passes(first)
+    invariant first + left == size
+      or (if passes(first + left) returns is_passing { not is_passing })
+      or (first + left > 1 and (if passes(first + left - 1) returns is_passing { not is_passing }))
 
     half = left / 2
     first += half & -Int(passes(first + half))
