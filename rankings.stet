@@ -74,6 +74,9 @@ claim never uses pager.Pager.release except [edits.Edit.apply]
 // Only a checkpoint moves the pager's marks of where the saved copies are.
 claim never uses pager.Pager.mark_saved except [Store.save_pages]
 
+// A count is only remembered where the tree was asked for it.
+claim never uses KnownCounts.remember except [Rankings.count_at_least]
+
 // Use it only with the drive that it was opened on. It needs no closing, since a change is durable
 // once its call returns. Even a question edits it, by filling its cache.
 pub unique type Rankings { pages: Store, known: KnownCounts = KnownCounts.new() }
@@ -170,6 +173,8 @@ pub fn Rankings.listing(edit self, first: Position, count: Size) -> List<Ranked>
 // adding the applicants.
 pub fn Rankings.load(edit self, applicants: [Applicant])
     fails Refusal | DriveFailed | Damage | MustReopen uses Drive {
+  claim before Store.save_pages(_) { KnownCounts.forget_all called }
+
   if @size() > 0 { fail :not_empty }
   size = applicants.size
   var sorted = SortedPairs.of(size, index => applicants[index].number_pair())
@@ -225,6 +230,11 @@ pub fn Rankings.withdraw(edit self, number: ApplicationNumber) -> ignorable Scor
 // Makes the changes in order, as one logged action with one sync. If any is refused, none is made.
 pub fn Rankings.apply(edit self, changes: [Change])
     fails Refusal | DriveFailed | Damage | MustReopen uses Drive {
+  // A batch is one logged action too, and no count is remembered from before it.
+  claim ActionLog.append.calls.size <= 1
+  claim if fails Refusal { ActionLog.append never called and Store.perform never called }
+  claim after ActionLog.append(_, _) returned _ { KnownCounts.forget_all called }
+
   @pages.check_usable()
   var plan = Plan.new(edit @pages, changes)
   if plan.size() == 0 { return }
@@ -257,6 +267,14 @@ pub fn Rankings.verify(edit self) fails DriveFailed | Damage | MustReopen uses D
 }
 
 fn Rankings.count_at_least(edit self, score: Score) -> Size {
+  // Only the tree's own answer for this score is remembered.
+  claim before KnownCounts.remember(_, least, remembered) {
+    last Tree.count_through(asked, _, probe) returned answer
+      and asked == by_score
+      and probe == last_listing_key(least)
+      and answer == remembered
+  }
+
   if @known.at_least(score) is some(count) { return count }
   count = by_score.count_through(edit @pages, last_listing_key(score))
   @known.remember(score, count)
@@ -270,6 +288,15 @@ fn Rankings.count_above(edit self, score: Score) -> Size {
 // Returns the applicant's old score, if they had one.
 fn Rankings.make(edit self, change: Change) -> ignorable Score? {
   claim ActionLog.append.calls.size <= 1
+
+  // The remembered counts are told of a saved change once, with its old score and its new.
+  claim (ActionLog.append returned _) == (KnownCounts.update called)
+  claim KnownCounts.update.calls.size <= 1
+  claim if succeeds {
+    every KnownCounts.update(_, from, to) returned _ {
+      from == result and to == change.score_after(result)
+    }
+  }
 
   @pages.check_usable()
   number = change.number()

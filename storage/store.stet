@@ -106,6 +106,8 @@ pub fn Store.read_ahead(edit self, id: PageId) { @pager.read_ahead(id) }
 pub fn Store.act<E>(edit self, work: fn(edit Store) fails E) {
   claim Store.commit.calls.size <= 1
   claim if succeeds { Store.commit returned _ and @performed == [] }
+  claim succeeds == (ActionLog.append returned _)
+  claim ActionLog.append.calls.size <= 1
 
   @check_usable()
 
@@ -127,7 +129,9 @@ fn Store.commit(edit self) {
   }
 
   claim ActionLog.append.calls.size <= 1
-  claim if fails { @is_unfinished == old @is_unfinished }
+  claim if fails {
+    @is_unfinished == old @is_unfinished and not ActionLog.append returned _
+  }
 
   @log.append(edit @action)
   @action.clear()
