@@ -6,10 +6,12 @@
 // With running totals, a question reads one count where it would have to add up a page of them. A
 // change adds to all the later ones, which vector instructions do quickly.
 
+part proofs/branch
+
 import ./key { Ruler, TreeKey, key_size, load_key, store_key }
 import ./page {
   Level, PageId, Slot, header_size, is_leaf, is_page_sized, last_passing, layout_offset, level_of,
-  plain_layout, prefetch_all, set_size, size_of,
+  max_page_size, min_page_size, plain_layout, prefetch_all, set_size, size_of,
 }
 
 const totals_layout = 1
@@ -24,11 +26,53 @@ const window = 8
 // No key beneath the child is less than `key`.
 pub data Child { key: TreeKey, page: PageId, count: Size }
 
+// Says whether the page is a branch with exactly these children, in this order.
+pub spec fn holds(page: [u8], listed: [Child]) -> Bool {
+  is_sound(page) and size_of(page) == listed.size and every slot, child in listed {
+    has_entry(page, slot, child.key, child.page)
+      and stored_before(page, slot + 1) == stored_before(page, slot) + child.count
+  }
+}
+
+pub spec fn sum_of_counts(listed: [Child]) -> Int { listed.sum(child => Int(child.count)) }
+
+spec fn is_sound(page: [u8]) -> Bool {
+  min_page_size <= page.size <= max_page_size
+    and page[0] != 0
+    and size_of(page) <= capacity(page.size)
+}
+
+spec fn has_entry(page: [u8], slot: Int, key: TreeKey, id: PageId) -> Bool {
+  opaque
+
+  at = header_size + slot * entry_size
+  slot >= 0
+    and at + entry_size <= page.size <= max_page_size
+    and load_key(page, at) == key
+    and page.load_le32(at + key_size) == id
+}
+
+// This is the running total that the page has for the children before a slot.
+spec fn stored_before(page: [u8], slot: Int) -> Int {
+  if page.size < min_page_size or page.size > max_page_size or not 0 < slot <= capacity(page.size) {
+    return 0
+  }
+
+  Int(page.load_le64(page.size - (capacity(page.size) - slot + 1) * total_size))
+}
+
+spec fn has_rising_keys(listed: [Child]) -> Bool {
+  every later in 0..listed.size {
+    every earlier in 0..later { listed[earlier].key <= listed[later].key }
+  }
+}
+
 pub fn capacity(page_size: Size) -> Slot { (page_size - header_size) / (entry_size + total_size) }
 
 // Empties the page.
 pub fn reset(edit page: [u8], level: Level) {
   require is_page_sized(page)
+  claim page[0] == level and (level == 0 or holds(page, []))
 
   page.fill(0)
   page[0] = u8(level)
@@ -94,7 +138,11 @@ pub fn count_at(page: [u8], slot: Slot) -> Size {
 // Returns how many keys are beneath the children before this slot.
 pub fn count_before(page: [u8], slot: Slot) -> Size {
   require is_page_sized(page), has_count_before(page, slot)
+  claim every listed: List<Child> {
+    if holds(page, listed) and slot <= listed.size { result == sum_of_counts(listed[..slot]) }
+  }
 
+  proof totals_are_sums(page)
   if slot == 0 { 0 } else { count_through(page, slot - 1) }
 }
 
@@ -107,6 +155,12 @@ pub fn total(page: [u8]) -> Size {
 // Returns the slot of the child that this key belongs beneath.
 pub inline fn slot_of_key(page: [u8], key: TreeKey, ruler: Ruler) -> Slot {
   require is_page_sized(page)
+  claim every listed: List<Child> {
+    if holds(page, listed) and has_rising_keys(listed) {
+      result < listed.size
+        and every slot in 1..listed.size { (slot <= result) == (listed[slot].key <= key) }
+    }
+  }
 
   size = size_of(page)
   if level_of(page) == 1 and size > window {
@@ -130,7 +184,14 @@ pub inline fn slot_of_key(page: [u8], key: TreeKey, ruler: Ruler) -> Slot {
 // Returns the slot of the child that has the key at this position, counting from 0.
 pub inline fn slot_of_position(page: [u8], position: Size) -> Slot {
   require is_page_sized(page)
+  claim every listed: List<Child> {
+    if holds(page, listed) and position < sum_of_counts(listed) {
+      result < listed.size
+        and sum_of_counts(listed[..result]) <= position < sum_of_counts(listed[..result + 1])
+    }
+  }
 
+  proof totals_are_sums(page)
   size = size_of(page)
   if level_of(page) == 1 and size > window {
     first = window_at(F64(size) * F64(position) / F64(total(page)), size)
@@ -152,6 +213,9 @@ inline fn window_at(guess: F64, size: Slot) -> Slot {
 pub fn children(page: [u8], first: Slot, count: Slot) -> List<Child> {
   require is_page_sized(page), first + count <= size_of(page)
   require every slot in first..first + count { has_count_at(page, slot) }
+  claim every listed: List<Child> {
+    if holds(page, listed) { result == listed[first..first + count] }
+  }
 
   List.filled_by(count, index => {
     slot = first + index
