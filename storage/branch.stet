@@ -28,10 +28,14 @@ pub data Child { key: TreeKey, page: PageId, count: Size }
 
 // Says whether the page is a branch with exactly these children, in this order.
 pub spec fn holds(page: [u8], listed: [Child]) -> Bool {
-  is_sound(page) and size_of(page) == listed.size and every slot, child in listed {
-    has_entry(page, slot, child.key, child.page)
-      and stored_before(page, slot + 1) == stored_before(page, slot) + child.count
-  }
+  is_sound(page)
+    and size_of(page) == listed.size
+    and every slot, child in listed { has_child_at(page, slot, child) }
+}
+
+spec fn has_child_at(page: [u8], slot: Int, child: Child) -> Bool {
+  has_entry(page, slot, child.key, child.page)
+    and stored_before(page, slot + 1) == stored_before(page, slot) + child.count
 }
 
 pub spec fn sum_of_counts(listed: [Child]) -> Int { listed.sum(child => Int(child.count)) }
@@ -225,6 +229,13 @@ pub fn children(page: [u8], first: Slot, count: Slot) -> List<Child> {
 
 pub fn set_key(edit page: [u8], slot: Slot, key: TreeKey) {
   require is_page_sized(page), slot < size_of(page)
+  claim every listed: List<Child> {
+    if holds(old page, listed) {
+      holds(page, listed.with_item_at(slot, Child { ..listed[slot], key }))
+    }
+  }
+
+  claim page[0] == (old page)[0]
 
   store_key(edit page, entry_offset(slot), key)
 }
@@ -232,37 +243,112 @@ pub fn set_key(edit page: [u8], slot: Slot, key: TreeKey) {
 pub fn add_to_count(edit page: [u8], slot: Slot, difference: Int) {
   require is_page_sized(page), not is_leaf(page), slot < size_of(page)
   require has_count_at(page, slot), count_at(page, slot) + difference >= 0
+  claim every listed: List<Child> {
+    if holds(old page, listed) {
+      Size.of(listed[slot].count + difference) is some(count)
+        and holds(page, listed.with_item_at(slot, Child { ..listed[slot], count }))
+    }
+  }
 
+  claim page[0] == (old page)[0]
+
+  proof totals_rise(page)
   add_to_totals(edit page, slot, difference)
 }
 
 pub fn paste(edit page: [u8], first: Slot, pasted: [Child]) {
   require is_page_sized(page), not is_leaf(page), first <= size_of(page)
   require size_of(page) + pasted.size <= capacity(page.size)
+  claim every listed: List<Child> {
+    if holds(old page, listed) { holds(page, listed[..first] + pasted + listed[first..]) }
+  }
 
+  claim page[0] == (old page)[0]
+
+  proof totals_rise(page)
   shift(edit page, first, first + pasted.size)
   var running = count_before(page, first)
+  spec shifted = page[..]
   for index, child in pasted {
+    invariant has_same_header(page, shifted) and running == stored_before(page, first + index)
+    invariant every slot in 0..size_of(page) {
+      first <= slot < first + index
+        or (has_same_entry(page, slot, shifted, slot)
+          and stored_before(page, slot + 1) == stored_before(shifted, slot + 1))
+    }
+
+    invariant every slot in first..first + index { has_child_at(page, slot, pasted[slot - first]) }
+
     running += child.count
-    set_key(edit page, first + index, child.key)
-    page.store_le32(entry_offset(first + index) + key_size, child.page)
-    page.store_le64(total_offset(page, first + index), u64(running))
+    set_entry(edit page, first + index, child, running)
   }
 
   add_to_totals(edit page, first + pasted.size, running - count_before(page, first))
+  prove every listed: List<Child> {
+    if holds(old page, listed) { holds(page, listed[..first] + pasted + listed[first..]) }
+  } by {
+    prove every slot in 0..first { has_child_at(page, slot, listed[slot]) }
+    prove every slot in first..first + pasted.size {
+      has_child_at(page, slot, pasted[slot - first])
+    }
+
+    prove every slot in first + pasted.size..size_of(page) {
+      has_child_at(page, slot, listed[slot - pasted.size])
+    } by {
+      spec was = slot - pasted.size
+      spec added = running - stored_before(old page, first)
+      prove has_child_at(old page, was, listed[was])
+      prove has_entry(page, slot, listed[was].key, listed[was].page)
+      prove stored_before(page, slot + 1) == stored_before(old page, was + 1) + added
+      prove stored_before(page, slot) == stored_before(old page, was) + added
+    }
+  }
 }
 
 pub fn remove(edit page: [u8], first: Slot, count: Slot) {
   require is_page_sized(page), first + count <= size_of(page)
+  claim every listed: List<Child> {
+    if holds(old page, listed) { holds(page, listed[..first] + listed[first + count..]) }
+  }
 
+  claim page[0] == (old page)[0]
+
+  proof totals_rise(page)
   removed = count_before(page, first + count) - count_before(page, first)
   shift(edit page, first + count, first)
   add_to_totals(edit page, first, -removed)
 }
 
+inline fn set_entry(edit page: [u8], slot: Slot, child: Child, running: Int) {
+  proved require is_sound(page), slot < size_of(page)
+  require is_page_sized(page)
+  claim has_same_header(page, old page)
+  claim has_entry(page, slot, child.key, child.page) and stored_before(page, slot + 1) == running
+  claim every other in 0..size_of(page) {
+    other == slot
+      or (has_same_entry(page, other, old page, other)
+        and stored_before(page, other + 1) == stored_before(old page, other + 1))
+  }
+
+  store_key(edit page, entry_offset(slot), child.key)
+  page.store_le32(entry_offset(slot) + key_size, child.page)
+  page.store_le64(total_offset(page, slot), u64(running))
+}
+
 // Moves the entries from one slot on, so that they start at another.
 fn shift(edit page: [u8], from: Slot, to: Slot) {
   require is_page_sized(page)
+  claim page[0] == (old page)[0] and size_of(page) == size_of(old page) + to - from
+  claim if is_sound(old page) and is_sound(page) {
+    every slot in 0..min(from, to) {
+      has_same_entry(page, slot, old page, slot)
+        and stored_before(page, slot + 1) == stored_before(old page, slot + 1)
+    }
+      and every slot in to..size_of(page) {
+        has_same_entry(page, slot, old page, slot + from - to)
+          and stored_before(page, slot + 1) == stored_before(old page, slot + 1 + from - to)
+      }
+  }
 
   count = size_of(page) - from
   page.copy_items(entry_offset(from), entry_offset(to), count * entry_size)
@@ -276,9 +362,25 @@ simd fn add_to_totals(edit page: [u8], first: Slot, difference: Int) {
   require is_page_sized(page), has_count_before(page, size_of(page))
   require first == size_of(page) or count_through(page, first) + difference >= 0
   require first == size_of(page) or Size.of(total(page) + difference) is not none
+  claim has_same_header(page, old page)
+  claim every slot in 0..size_of(page) { has_same_entry(page, slot, old page, slot) }
+  claim every slot in 0..=first { stored_before(page, slot) == stored_before(old page, slot) }
+  claim every slot in first + 1..=size_of(page) {
+    was = stored_before(old page, slot)
+    if stored_before(old page, first + 1) <= was <= stored_before(old page, size_of(page)) {
+      stored_before(page, slot) == was + difference <= 1 << 56
+    }
+  }
 
   edit totals = page[total_offset(page, first)..total_offset(page, size_of(page))]
+  spec earlier = totals[..]
   for index in 0..totals.size / total_size {
+    invariant totals[index * total_size..] == earlier[index * total_size..]
+    invariant every done in 0..index {
+      totals.load_le64(done * total_size)
+        == earlier.load_le64(done * total_size) +% u64.wrap(difference)
+    }
+
     at = index * total_size
     totals.store_le64(at, totals.load_le64(at) +% u64.wrap(difference))
   }
