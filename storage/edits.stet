@@ -9,8 +9,10 @@ import leb128
 import ./branch { Child }
 import ./damage { Damage }
 import ./draft { Draft }
+import ./forest { Forest }
 import ./key { TreeKey, key_bytes, key_bytes_are_loaded, key_size, load_key }
 import ./leaf
+import ./model { Model }
 import ./page { Level, PageId, Slot, is_leaf }
 import ./pager { Pager }
 
@@ -28,33 +30,73 @@ pub type Edit =
   | recount(Spot, Int)      // Adds a difference to a child's count.
   | move(Spot, Slot, Spot)  // Moves this many entries from the first spot to the second.
 
-pub inline fn Edit.apply(self, edit pager: Pager) {
+pub inline fn Edit.apply(self, edit pager: Pager, edit model: Model) {
+  claim if succeeds { model.follows(old model, self, @fresh_page(old pager)) }
+
+  expected: ProofOnly<Forest> = proof_only(model.forest.after_edit(self, @fresh_page(pager)))
   match self {
-    :allocate(level) => _ = pager.allocate(level)
-    :release(page) => pager.release(page)
-    :reset(page, level) => pager.reset(page, level)
-    :insert_key(at, key) => leaf.insert(edit pager.page_to_edit(at.page), at.slot, key)
-    :insert_child(at, child) => branch.paste(edit pager.page_to_edit(at.page), at.slot, [child])
-    :set_key(at, key) => {
-      edit page = pager.page_to_edit(at.page)
+    :allocate(level) => {
+      model.see_fresh(pager.allocate(level))
+      model.trust(expected)
+    }
+    :release(page) => {
+      pager.release(page)
+      model.trust(expected)
+    }
+    :reset(page, level) => {
+      pager.reset(page, level)
+      model.trust(expected)
+    }
+    :insert_key(at, key) => edit_page(edit pager, edit model, at.page, expected, (edit page) => {
+      leaf.insert(edit page, at.slot, key)
+    })
+    :insert_child(at, child) => edit_page(
+      edit pager,
+      edit model,
+      at.page,
+      expected,
+      (edit page) => { branch.paste(edit page, at.slot, [child]) },
+    )
+    :set_key(at, key) => edit_page(edit pager, edit model, at.page, expected, (edit page) => {
       if is_leaf(page) {
         leaf.set_key(edit page, at.slot, key)
       } else {
         branch.set_key(edit page, at.slot, key)
       }
-    }
-    :remove(at) => {
-      edit page = pager.page_to_edit(at.page)
+    })
+    :remove(at) => edit_page(edit pager, edit model, at.page, expected, (edit page) => {
       if is_leaf(page) {
         leaf.remove(edit page, at.slot, 1)
       } else {
         branch.remove(edit page, at.slot, 1)
       }
-    }
-    :recount(at, difference) =>
-      branch.add_to_count(edit pager.page_to_edit(at.page), at.slot, difference)
-    :move(from, count, to) => move_entries(edit pager, from, count, to)
+    })
+    :recount(at, difference) => edit_page(
+      edit pager,
+      edit model,
+      at.page,
+      expected,
+      (edit page) => { branch.add_to_count(edit page, at.slot, difference) },
+    )
+    :move(from, count, to) => move_entries(edit pager, edit model, from, count, to)
   }
+}
+
+pub spec fn Edit.fresh_page(self, pager: Pager) -> PageId {
+  if self is :allocate(level) { pager.upcoming_page(level) } else { 0 }
+}
+
+inline fn edit_page(
+  edit pager: Pager,
+  edit model: Model,
+  id: PageId,
+  expected: ProofOnly<Forest>,
+  change: fn(edit [u8]),
+) {
+  edit page = pager.page_to_edit(id)
+  model.see(id, page)
+  change(edit page)
+  model.confirm(id, page, expected)
 }
 
 // Returns the page of an edit that's usually to a leaf.
@@ -66,16 +108,26 @@ pub fn Edit.likely_leaf(self) -> PageId? {
 }
 
 // The entries are copied, since fetching the second page may evict the first.
-fn move_entries(edit pager: Pager, from: Spot, count: Slot, to: Spot) {
+fn move_entries(edit pager: Pager, edit model: Model, from: Spot, count: Slot, to: Spot) {
+  claim if succeeds { model.follows(old model, :move(from, count, to), 0) }
+
+  expected: ProofOnly<Forest> = proof_only(model.forest.after_edit(:move(from, count, to), 0))
   edit source = pager.page_to_edit(from.page)
+  model.see(from.page, source)
   if is_leaf(source) {
     keys = leaf.keys(source, from.slot, count)
     leaf.remove(edit source, from.slot, count)
-    leaf.paste(edit pager.page_to_edit(to.page), to.slot, keys)
+    model.confirm(from.page, source, expected)
+    edit_page(edit pager, edit model, to.page, expected, (edit page) => {
+      leaf.paste(edit page, to.slot, keys)
+    })
   } else {
     children = branch.children(source, from.slot, count)
     branch.remove(edit source, from.slot, count)
-    branch.paste(edit pager.page_to_edit(to.page), to.slot, children)
+    model.confirm(from.page, source, expected)
+    edit_page(edit pager, edit model, to.page, expected, (edit page) => {
+      branch.paste(edit page, to.slot, children)
+    })
   }
 }
 

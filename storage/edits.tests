@@ -50,7 +50,8 @@ test "entries move between pages, even with room for only one in the cache"
     :remove(Spot { page: 1, slot: 0 }),
   ]
 
-  for each_edit in edits { each_edit.apply(edit pager) }
+  var model = Model.new()
+  for each_edit in edits { each_edit.apply(edit pager, edit model) }
   expect size_of(pager.page(0)) == 1 and leaf.key_at(pager.page(0), 0) == 10
   expect size_of(pager.page(1)) == 1 and leaf.key_at(pager.page(1), 0) == 30
 }

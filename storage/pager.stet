@@ -180,10 +180,21 @@ pub fn Pager.read_ahead(edit self, id: PageId) {
 
 // Returns the page that `allocate` will make next for this level.
 pub fn Pager.next_page(self, level: Level) -> PageId {
+  claim result == @upcoming_page(level)
+
   @free[Int(@is_small_at(level))].last() else { u32(@states.size) }
 }
 
+// This is the same for claims, and doesn't panic when the numbers run out.
+pub spec fn Pager.upcoming_page(self, level: Level) -> PageId {
+  opaque
+
+  @free[Int(level == 0 and @geometry.halvings > 0)].last() else u32.wrap(@states.size)
+}
+
 pub fn Pager.allocate(edit self, level: Level) -> ignorable PageId {
+  claim if succeeds { result == (old self).upcoming_page(level) }
+
   (id, is_small) = (@next_page(level), @is_small_at(level))
   if @free[Int(is_small)].pop() is none { @add_block(is_small) }
   if not @statuses[id].is_cached() { @install(id, @vacate(is_small)) }

@@ -7,6 +7,7 @@ import ./damage { Damage }
 import ./draft { Draft }
 import ./edits { Edit, action_bytes, for_each_edit }
 import ./key { Ruler }
+import ./model { Model }
 import ./page { PageId, PageSize }
 import ./records { is_record_of }
 import ./pager { CacheSize, Pager }
@@ -42,6 +43,7 @@ pub type Store {
   session: Int,
   action: Draft = Draft.of([]),  // This has the edits of the action that's under way.
   is_unfinished: Bool = false,   // This stays true if an action or a checkpoint fails.
+  pub readonly model: Model,
   performed: ProofOnly<List<Edit>> = proof_only([]),
 }
   // The action has every edit that has been performed since the last one was saved, and no other.
@@ -57,21 +59,24 @@ pub fn Store.open(options: Options) -> Store {
 
   session = Drive.start_session()
   found = ActionLog.recover(options.page_size)
-  var pager = Pager.new(found.table, options.cache_pages)
-  actions_replayed = replay(found, edit pager)
+  var pager = Pager.new(found.table, options.cache_pages), model = Model.new()
+  actions_replayed = replay(found, edit pager, edit model)
   recovery = Recovery { actions_replayed, torn_bytes_dropped: found.records.torn_size }
-  Store { pager, recovery, log: found.log, log_limit: options.log_limit, session }
+  Store { pager, recovery, log: found.log, log_limit: options.log_limit, session, model }
 }
 
 // Returns how many actions there were. Edits wait in a queue, so that their leaves are read
 // together.
-fn replay(found: Recovered, edit pager: Pager) -> Size {
+fn replay(found: Recovered, edit pager: Pager, edit model: Model) -> Size {
   var actions = 0, queue = List<Edit>(), leaves = List<PageId>()
   found.for_each_action(action => {
     actions += 1
     for_each_edit(action, logged => {
       if logged.likely_leaf() is some(id) and leaves.last() != id {
-        if leaves.size == pager.read_ahead_limit() { drain(edit queue, edit leaves, edit pager) }
+        if leaves.size == pager.read_ahead_limit() {
+          drain(edit queue, edit leaves, edit pager, edit model)
+        }
+
         leaves.push(id)
       }
 
@@ -79,13 +84,13 @@ fn replay(found: Recovered, edit pager: Pager) -> Size {
     })
   })
 
-  drain(edit queue, edit leaves, edit pager)
+  drain(edit queue, edit leaves, edit pager, edit model)
   actions
 }
 
-fn drain(edit queue: List<Edit>, edit leaves: List<PageId>, edit pager: Pager) {
+fn drain(edit queue: List<Edit>, edit leaves: List<PageId>, edit pager: Pager, edit model: Model) {
   for id in leaves { pager.read_ahead(id) }
-  for logged in queue { logged.apply(edit pager) }
+  for logged in queue { logged.apply(edit pager, edit model) }
   queue.clear()
   leaves.clear()
 }
@@ -97,7 +102,9 @@ pub fn Store.check_usable(self) {
 
 // Only read the result. Changes go through `perform`.
 pub inline fn Store.page(edit self, id: PageId) -> edit [u8] fails Damage | DriveFailed {
-  @pager.page(id)
+  edit page = @pager.page(id)
+  @model.see(id, page)
+  page
 }
 
 pub fn Store.read_ahead(edit self, id: PageId) { @pager.read_ahead(id) }
@@ -144,12 +151,16 @@ pub fn Store.reserve_action(edit self, bytes: Size) { @action.reserve(bytes) }
 pub inline fn Store.perform(edit self, change: Edit) {
   require @is_unfinished
   claim @performed == old @performed + [change]
-  claim if succeeds { Edit.apply(change, _) returned _ }
+  claim if succeeds { Edit.apply(change, _, _) returned _ }
+  claim if succeeds {
+    @model.follows(old @model, change, change.fresh_page(old @pager))
+  }
+
   claim Edit.apply.calls.size <= 1
 
   change.encode(edit @action)
   @performed = proof_only(@performed + [change])
-  change.apply(edit @pager)
+  change.apply(edit @pager, edit @model)
 }
 
 // Saves the pages as they are, which leaves nothing to replay.
