@@ -112,6 +112,9 @@ pub fn key_at(page: [u8], slot: Slot) -> TreeKey {
 
 pub fn child_at(page: [u8], slot: Slot) -> PageId {
   require is_page_sized(page)
+  claim every listed: List<Child> {
+    if holds(page, listed) and slot < listed.size { result == listed[slot].page }
+  }
 
   page.load_le32(entry_offset(slot) + key_size)
 }
@@ -134,7 +137,10 @@ inline fn has_count_at(page: [u8], slot: Slot) -> Bool {
 }
 
 pub fn count_at(page: [u8], slot: Slot) -> Size {
-  require is_page_sized(page), has_count_at(page, slot)
+  require is_page_sized(page), slot < size_of(page), has_count_at(page, slot)
+  claim every listed: List<Child> {
+    if holds(page, listed) { result == listed[slot].count }
+  }
 
   count_through(page, slot) - count_before(page, slot)
 }

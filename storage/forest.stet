@@ -6,7 +6,7 @@ import ./branch { Child, sum_of_counts }
 import ./edits { Edit, Spot }
 import ./key { TreeKey }
 import ./leaf
-import ./page { Level, PageId, Slot }
+import ./page { Level, PageId, Slot, max_page_size, min_page_size, size_of }
 
 // One page. `root` says which tree it's in, and is none if the page isn't in use.
 pub spec data Node {
@@ -28,6 +28,10 @@ pub spec fn Node.size(self) -> Int {
 }
 
 pub spec fn Node.total(self) -> Int {
+  opaque
+
+  claim result >= 0 and (@size() > 0 or result == 0)
+
   if @level == 0 { @keys.size } else { sum_of_counts(@children) }
 }
 
@@ -126,10 +130,47 @@ pub spec fn Forest.is_sound(self) -> Bool {
   @is_layered() and every id: PageId { @is_linked(id, 0) }
 }
 
-// The same for one page, whose entry may be short of its total.
+// Says whether this is a sound forest with the same trees and keys as an earlier one, except that
+// one tree has lost a copy of `removed` and gained one of `added`.
+pub spec fn Forest.is_update_of(
+  self,
+  earlier: Forest,
+  root: PageId?,
+  removed: TreeKey?,
+  added: TreeKey?,
+) -> Bool {
+  opaque
+
+  @is_sound()
+    and @has_keys_of(earlier, root, removed, added)
+    and every id: PageId { @has_root(id) == earlier.has_root(id) }
+}
+
+pub spec fn Forest.has_keys_of(
+  self,
+  earlier: Forest,
+  root: PageId?,
+  removed: TreeKey?,
+  added: TreeKey?,
+) -> Bool {
+  every tree: PageId {
+    every key: TreeKey {
+      @copies(tree, key)
+        == earlier.copies(tree, key)
+          + if root == tree { Int(added == key) - Int(removed == key) } else { 0 }
+    }
+  }
+}
+
+pub spec fn Forest.is_regrouping_of(self, earlier: Forest) -> Bool {
+  @is_update_of(earlier, none, none, none)
+}
+
+// This is the rule for one page, whose entry may be short of its total while a change is under way.
 pub spec fn Forest.is_linked(self, id: PageId, shortfall: Int) -> Bool {
-  if not @has(id) or @has_root(id) { return @links_to(id) == 0 and @count_for(id) == 0 }
-  @links_to(id) == 1 and @count_for(id) + shortfall == @node(id).total()
+  root = @node(id).root else id
+  if root == id { return @links_to(id) == 0 and @count_for(id) == 0 }
+  @has_root(root) and @links_to(id) == 1 and @count_for(id) + shortfall == @node(id).total()
 }
 
 // Says whether only leaves have keys, and each branch's children are just below it in its tree.
@@ -200,8 +241,18 @@ pub spec fn Forest.has_run(self, at: Spot, count: Int) -> Bool {
   @has(at.page) and at.slot + count <= @node(at.page).size()
 }
 
+// Says whether a count would stay in range, if it's there at all.
+pub spec fn Forest.can_count(self, at: Spot, difference: Int) -> Bool {
+  opaque
+
+  child = @node(at.page).children.get(at.slot) else return true
+  not @allows(:recount(at, difference), 0) or Size.of(child.count + difference) is not none
+}
+
 // Nothing is known of any page after an edit that makes no sense.
 pub spec fn Forest.after_edit(self, change: Edit, fresh: PageId) -> Forest {
+  opaque
+
   if not @allows(change, fresh) { return Forest.empty() }
   match change {
     :allocate(level) => @with_node(fresh, Node { root: fresh, level })

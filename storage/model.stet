@@ -56,7 +56,14 @@ pub spec fn Model.follows(self, earlier: Model, change: Edit, fresh: PageId) -> 
   }
 
   identical(@forest, earlier.forest.after_edit(change, fresh))
-    and if change is :recount(at, difference) and earlier.forest.allows(change, fresh) {
-      Size.of(earlier.forest.node(at.page).children[at.slot].count + difference) is not none
-    }
+    and if change is :recount(at, difference) { earlier.forest.can_count(at, difference) }
+}
+
+// Once the pager has been unfaithful, it stays so.
+pub spec fn Model.comes_after(self, earlier: Model) -> Bool {
+  earlier.is_faithful or not @is_faithful
+}
+
+pub spec fn Model.has_only_read_since(self, earlier: Model) -> Bool {
+  @comes_after(earlier) and identical(@forest, earlier.forest)
 }

@@ -9,7 +9,9 @@ pub const max_page_size = 65_536
 
 pub type PageSize = Int where min_page_size <= it <= max_page_size
 pub type PageId = u32
-pub type Slot = Int where 0 <= it < 65_536
+pub type Slot = Int where 0 <= it <= max_slot
+
+pub const max_slot = 65_535
 
 // Every branch has at least two children and there are at most 2^32 pages, which limits the height.
 pub const max_level = 32

@@ -4,13 +4,16 @@
 // The root keeps its page number for good. A branch's first key is the one that its parent has for
 // it, so entries can move between neighbors unchanged.
 
-part sweeps
+part sweeps, proofs/tree
 
 import ./branch { Child }
-import ./edits { Spot }
+import ./edits { Edit, Spot }
+import ./forest { Forest, Node, a_child_is_linked }
 import ./key { TreeKey, max_key, separator, stem, top }
 import ./leaf
-import ./page { Level, PageId, Slot, is_leaf, is_page_sized, level_of, max_level, size_of }
+import ./page {
+  Level, PageId, Slot, is_leaf, is_page_sized, level_of, max_level, max_slot, size_of,
+}
 import ./pager { Pager, max_read_ahead }
 import ./store { Store }
 
@@ -270,6 +273,13 @@ fn Tree.find_with_room(self, edit store: Store, key: TreeKey) -> Path {
 
 // Moves all that the root has to a new page, which becomes its only child.
 fn Tree.deepen(self, edit store: Store) {
+  spec before = (old store.model).forest
+  spec applies = before.is_sound() and before.has_root(@root(old store.pager))
+  claim if succeeds { store.model.comes_after(old store.model) }
+  claim if succeeds and applies and store.model.is_faithful {
+    store.model.forest.is_regrouping_of(before)
+  }
+
   edit root = store.page(@root(store.pager))
   (level, size, count) = (level_of(root), size_of(root), total_of(root))
   child = allocate(edit store, level)
@@ -279,6 +289,14 @@ fn Tree.deepen(self, edit store: Store) {
 }
 
 fn split_child(edit store: Store, parent: Spot) {
+  spec before = (old store.model).forest
+  spec applies = before.is_sound() and parent.slot < before.node(parent.page).children.size
+  claim if succeeds { store.model.comes_after(old store.model) }
+  claim if succeeds and applies and store.model.is_faithful {
+    store.model.forest.is_regrouping_of(before)
+  }
+
+  proof a_child_is_linked(before, parent.page, parent.slot)
   left = branch.child_at(store.page(parent.page), parent.slot)
   edit page = store.page(left)
   (level, size) = (level_of(page), size_of(page))
@@ -289,6 +307,9 @@ fn split_child(edit store: Store, parent: Spot) {
   key = key_between(edit store, left, right)
   store.perform(:recount(parent, -count))
   store.perform(:insert_child(next_to(parent), Child { key, page: right, count }))
+  proof if applies and store.model.is_faithful {
+    a_split_regroups(before, parent, size / 2, Child { key, page: right, count })
+  }
 }
 
 // Mends the pages on a path that a removal has left sparse, from the leaf up.
@@ -304,17 +325,38 @@ fn Tree.refill(self, edit store: Store, path: Path) {
 
 // Replaces the root's contents with those of its only child.
 fn Tree.flatten(self, edit store: Store) {
+  spec before = (old store.model).forest
+  spec applies = before.is_sound()
+    and before.has_root(@root(old store.pager))
+    and before.node(@root(old store.pager)).children.size == 1
+  claim if succeeds { store.model.comes_after(old store.model) }
+  claim if succeeds and applies and store.model.is_faithful {
+    store.model.forest.is_regrouping_of(before)
+  }
+
+  proof a_child_is_linked(before, @root(store.pager), 0)
   child = branch.child_at(store.page(@root(store.pager)), 0)
   edit page = store.page(child)
   (level, size) = (level_of(page), size_of(page))
   store.perform(:reset(@root(store.pager), level))
   store.perform(:move(start_of(child), size, start_of(@root(store.pager))))
   store.perform(:release(child))
+  proof if applies and store.model.is_faithful { flattening_regroups(before, @root(store.pager)) }
 }
 
 // Merges a child with the next, or shares their entries evenly if one page would be nearly full and
 // so might soon split again.
 fn join_children(edit store: Store, parent: Spot) {
+  spec before = (old store.model).forest
+  spec applies =
+    before.is_sound() and before.has(parent.page) and before.node(parent.page).level > 0
+  claim if succeeds { store.model.comes_after(old store.model) }
+  claim if succeeds and applies and store.model.is_faithful {
+    is_regrouped_below(store.model.forest, before, parent.page)
+  }
+
+  proof a_child_is_linked(before, parent.page, parent.slot)
+  proof a_child_is_linked(before, parent.page, parent.slot + 1)
   edit page = store.page(parent.page)
   (left, right) = (branch.child_at(page, parent.slot), branch.child_at(page, parent.slot + 1))
   right_count = branch.count_at(page, parent.slot + 1)
@@ -327,27 +369,34 @@ fn join_children(edit store: Store, parent: Spot) {
     store.perform(:recount(parent, right_count))
     store.perform(:remove(next_to(parent)))
     store.perform(:release(right))
+    proof if applies and store.model.is_faithful { a_merge_regroups(before, parent) }
     return
   }
 
   // Half of a packed leaf's keys may be more than its neighbor has room for.
   half = (left_size + right_size) / 2
-  if left_size < half {
-    store.perform(:move(start_of(right), min(half, capacity) - left_size, left_end))
+  (from, count, to) = if left_size < half {
+    (start_of(right), min(half, capacity) - left_size, left_end)
   } else {
-    count = min(left_size - half, capacity - right_size)
-    store.perform(:move(Spot { page: left, slot: left_size - count }, count, start_of(right)))
+    spare = min(left_size - half, capacity - right_size)
+    (Spot { page: left, slot: left_size - spare }, spare, start_of(right))
   }
 
+  store.perform(:move(from, count, to))
   difference = total_of(store.page(right)) - right_count
   key = key_between(edit store, left, right)
   store.perform(:recount(parent, -difference))
   store.perform(:recount(next_to(parent), difference))
   store.perform(:set_key(next_to(parent), key))
+  proof if applies and store.model.is_faithful {
+    sharing_regroups(before, parent, from, count, to, difference, key)
+  }
 }
 
 // Returns the key that a parent should have for the second of two neighbors.
 fn key_between(edit store: Store, left: PageId, right: PageId) -> TreeKey {
+  claim store.model.has_only_read_since(old store.model)
+
   edit page = store.page(right)
   if not is_leaf(page) { return branch.key_at(page, 0) }
   first = leaf.key_at(page, 0)
@@ -357,6 +406,9 @@ fn key_between(edit store: Store, left: PageId, right: PageId) -> TreeKey {
 
 fn total_of(page: [u8]) -> Size {
   require is_page_sized(page), is_leaf(page) or branch.has_count_before(page, size_of(page))
+  claim every node: Node {
+    if node.is_held_by(page) { result == node.total() }
+  }
 
   if is_leaf(page) { size_of(page) } else { branch.total(page) }
 }
@@ -376,6 +428,10 @@ fn is_sparse(page: [u8]) -> Bool {
 }
 
 fn allocate(edit store: Store, level: Level) -> PageId {
+  claim if succeeds {
+    store.model.follows(old store.model, :allocate(level), result)
+  }
+
   id = store.pager.next_page(level)
   store.perform(:allocate(level))
   id
