@@ -165,6 +165,7 @@ pub fn total(page: [u8]) -> Size {
 // Returns the slot of the child that this key belongs beneath.
 pub inline fn slot_of_key(page: [u8], key: TreeKey, ruler: Ruler) -> Slot {
   require is_page_sized(page)
+  claim result < size_of(page)
   claim every listed: List<Child> {
     if holds(page, listed) and has_rising_keys(listed) {
       result < listed.size

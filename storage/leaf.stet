@@ -110,6 +110,7 @@ pub fn keys(page: [u8], first: Slot, count: Slot) -> List<TreeKey> {
 // Returns how many of the leaf's keys are no higher than this one.
 pub inline fn slots_through(page: [u8], key: TreeKey) -> Slot {
   require is_page_sized(page)
+  claim result <= size_of(page)
   claim every listed: List<TreeKey> {
     if holds(page, listed) {
       if is_rising(listed) {

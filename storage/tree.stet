@@ -9,7 +9,7 @@ part sweeps, proofs/tree
 import ./branch { Child }
 import ./edits { Edit, Spot }
 import ./forest { Forest, Node, a_child_is_linked }
-import ./key { TreeKey, max_key, separator, stem, top }
+import ./key { Ruler, TreeKey, max_key, separator, stem, top }
 import ./leaf
 import ./page {
   Level, PageId, Slot, is_leaf, is_page_sized, level_of, max_level, max_slot, size_of,
@@ -32,6 +32,11 @@ pub fn Tree.create(self, edit store: Store) {
 // The way from the root to a key, by level. In the leaf, the slot is just after that key, or after
 // where it would be. `last` is the last key that belongs in that leaf.
 type Path { spots: [Spot; max_level + 1], top: Level = 0, last: TreeKey = max_key }
+
+// Says whether each of the path's entries leads to its next page, from the root down to a leaf.
+spec fn Path.is_in(self, forest: Forest, root: PageId) -> Bool {
+  @runs_down(forest, root) and forest.has_run(@spots[0], 0)
+}
 
 pub fn Tree.size(self, edit store: Store) -> Size { total_of(store.page(@root(store.pager))) }
 
@@ -126,6 +131,14 @@ fn Tree.read_leaves(
 
 // The key mustn't be in the tree already.
 pub fn Tree.insert(self, edit store: Store, key: TreeKey) {
+  spec before = (old store.model).forest
+  spec root = @root(old store.pager)
+  spec applies = before.is_sound() and before.has_root(root)
+  claim if succeeds { store.model.comes_after(old store.model) }
+  claim if succeeds and applies and store.model.is_faithful {
+    store.model.forest.is_update_of(before, root, none, key)
+  }
+
   path = @find_with_room(edit store, key)
   store.perform(:insert_key(path.spots[0], key))
   path.recount(edit store, 1)
@@ -133,6 +146,14 @@ pub fn Tree.insert(self, edit store: Store, key: TreeKey) {
 
 // The key has to be in the tree.
 pub fn Tree.remove(self, edit store: Store, key: TreeKey) {
+  spec before = (old store.model).forest
+  spec root = @root(old store.pager)
+  spec applies = before.is_sound() and before.has_root(root)
+  claim if succeeds { store.model.comes_after(old store.model) }
+  claim if succeeds and applies and store.model.is_faithful {
+    store.model.forest.is_update_of(before, root, key, none)
+  }
+
   path = @find(edit store, key)
   at = spot_of(store.page(path.spots[0].page), path.spots[0], key)
   store.perform(:remove(at))
@@ -143,6 +164,14 @@ pub fn Tree.remove(self, edit store: Store, key: TreeKey) {
 // Removes a key that's in the tree, and inserts one that isn't. Where their paths run together the
 // two differences cancel, so those counts are neither changed nor logged.
 pub fn Tree.replace(self, edit store: Store, old_key: TreeKey, new_key: TreeKey) {
+  spec before = (old store.model).forest
+  spec root = @root(old store.pager)
+  spec applies = before.is_sound() and before.has_root(root)
+  claim if succeeds { store.model.comes_after(old store.model) }
+  claim if succeeds and applies and store.model.is_faithful {
+    store.model.forest.is_update_of(before, root, old_key, new_key)
+  }
+
   var from = @find_leaf(edit store, old_key), to = @find_leaf(edit store, new_key)
   store.read_ahead(from.spots[0].page)
   store.read_ahead(to.spots[0].page)
@@ -154,6 +183,29 @@ pub fn Tree.replace(self, edit store: Store, old_key: TreeKey, new_key: TreeKey)
     from = @find(edit store, old_key)
   }
 
+  @move_key(edit store, from, old_key, to, new_key)
+}
+
+// The second path's leaf has to have room.
+inline fn Tree.move_key(
+  self,
+  edit store: Store,
+  from: Path,
+  old_key: TreeKey,
+  to: Path,
+  new_key: TreeKey,
+) {
+  spec before = (old store.model).forest
+  spec root = @root(old store.pager)
+  spec applies = before.is_sound()
+    and before.has_root(root)
+    and from.is_in(before, root)
+    and to.is_in(before, root)
+  claim if succeeds { store.model.comes_after(old store.model) }
+  claim if succeeds and applies and store.model.is_faithful {
+    store.model.forest.is_update_of(before, root, old_key, new_key)
+  }
+
   source = spot_of(store.page(from.spots[0].page), from.spots[0], old_key)
   var target = to.spots[0]
   if target.page == source.page and target.slot > source.slot { target.slot -= 1 }
@@ -161,17 +213,69 @@ pub fn Tree.replace(self, edit store: Store, old_key: TreeKey, new_key: TreeKey)
 
   store.perform(:remove(source))
   store.perform(:insert_key(target, new_key))
-  for level in 1..=from.top {
-    if from.spots[level] == to.spots[level] { break }
-    store.perform(:recount(from.spots[level], -1))
-    store.perform(:recount(to.spots[level], 1))
+  proof if applies and store.model.is_faithful {
+    a_moved_key_leaves_two_counts(before, from, to, source, target, new_key)
+  }
+
+  move_count(edit store, from, to)
+  prove if applies and store.model.is_faithful {
+    store.model.forest.is_update_of(before, root, old_key, new_key)
+      and from.has_pages_in(store.model.forest, root, 0)
   }
 
   @refill(edit store, from)
 }
 
+// Allows for a key that has gone from one path's leaf to the other's.
+inline fn move_count(edit store: Store, from: Path, to: Path) {
+  spec before = (old store.model).forest
+  spec root = from.spots[from.top].page
+  spec applies = from.runs_down(before, root)
+    and to.runs_down(before, root)
+    and is_short_at(before, from.spots[0].page, -1, to.spots[0].page, 1)
+  claim if succeeds { store.model.comes_after(old store.model) }
+  claim if succeeds and applies and store.model.is_faithful {
+    store.model.forest.is_sound() and is_recount_of(store.model.forest, before)
+  }
+
+  prove if applies { before.node(root).level == from.top == to.top }
+  for level in 0..from.top {
+    invariant store.model.comes_after(old store.model)
+    invariant if applies and store.model.is_faithful {
+      is_recount_of(store.model.forest, before)
+        and is_short_at(store.model.forest, from.spots[level].page, -1, to.spots[level].page, 1)
+    }
+
+    prove if applies {
+      from.top == to.top
+        and leads_to(before, from.spots[level + 1], from.spots[level].page)
+        and leads_to(before, to.spots[level + 1], to.spots[level].page)
+    }
+
+    if from.spots[level + 1] == to.spots[level + 1] { break }
+    pass_up(edit store, from.spots[level + 1], -1)
+    pass_up(edit store, to.spots[level + 1], 1)
+  }
+}
+
 // Gives a key another payload where it is, and returns false if its leaf has no room for that.
 pub inline fn overwrite(edit store: Store, at: Spot, key: TreeKey) -> Bool {
+  spec before = (old store.model).forest
+  spec applies = before.is_sound() and at.slot < before.node(at.page).keys.size
+  claim if succeeds { store.model.comes_after(old store.model) }
+  claim if succeeds and applies and store.model.is_faithful {
+    if result {
+      store.model.forest.is_update_of(
+        before,
+        before.node(at.page).root,
+        before.node(at.page).keys[at.slot],
+        key,
+      )
+    } else {
+      identical(store.model.forest, before)
+    }
+  }
+
   has_room = leaf.has_room(store.page(at.page), key, 1)
   if has_room { store.perform(:set_key(at, key)) }
   has_room
@@ -179,17 +283,33 @@ pub inline fn overwrite(edit store: Store, at: Spot, key: TreeKey) -> Bool {
 
 // Returns the leaf that a key belongs in, and calls visit with each branch on the way.
 inline fn Tree.descend(self, edit store: Store, key: TreeKey, visit: fn([u8], Spot)) -> PageId {
-  store.rulers[@block].show(key)
-  ruler = store.rulers[@block]
+  spec before = (old store.model).forest
+  spec root = @root(old store.pager)
+  spec applies = before.is_sound() and before.has_root(root)
+  claim if succeeds { store.model.has_only_read_since(old store.model) }
+  claim if succeeds and applies and store.model.is_faithful {
+    before.node(result).root == root and before.node(result).level == 0
+  }
+
+  ruler = @ruler_for(edit store, key)
   var id = @root(store.pager)
   loop {
+    invariant store.model.has_only_read_since(old store.model)
+    invariant if applies and store.model.is_faithful { before.node(id).root == root }
+
     edit page = store.page(id)
     if is_leaf(page) { return id }
     slot = branch.slot_of_key(page, key, ruler)
     visit(page, Spot { page: id, slot })
+    proof a_child_is_linked(before, id, slot)
     id = branch.child_at(page, slot)
     if level_of(page) == 1 { return id }
   }
+}
+
+inline fn Tree.ruler_for(self, edit store: Store, key: TreeKey) -> Ruler {
+  store.rulers[@block].show(key)
+  store.rulers[@block]
 }
 
 // Returns the last key that could be beneath a child, given the last that could be in its parent.
@@ -201,12 +321,28 @@ inline fn last_beneath(page: [u8], slot: Slot, parents_last: TreeKey) -> TreeKey
 
 // This doesn't read the leaf, so its slot isn't set.
 inline fn Tree.find_leaf(self, edit store: Store, key: TreeKey) -> Path {
-  var path = Path { spots: [Spot { page: 0, slot: 0 }; max_level + 1] }
-  id = @descend(edit store, key, (page, at) => {
-    path.spots[level_of(page)] = at
+  spec before = (old store.model).forest
+  spec root = @root(old store.pager)
+  spec applies = before.is_sound() and before.has_root(root)
+  claim if succeeds { store.model.has_only_read_since(old store.model) }
+  claim if succeeds and applies and store.model.is_faithful { result.is_in(before, root) }
+
+  ruler = @ruler_for(edit store, key)
+  var path = Path { spots: [Spot { page: 0, slot: 0 }; max_level + 1] }, id = @root(store.pager)
+  loop {
+    invariant store.model.has_only_read_since(old store.model) and path.spots[0].slot == 0
+    invariant if applies and store.model.is_faithful { path.has_reached(id, before, root) }
+
+    edit page = store.page(id)
+    if is_leaf(page) { break }
+    slot = branch.slot_of_key(page, key, ruler)
+    path.spots[level_of(page)] = Spot { page: id, slot }
     path.top += 1
-    path.last = last_beneath(page, at.slot, path.last)
-  })
+    path.last = last_beneath(page, slot, path.last)
+    proof a_child_is_linked(before, id, slot)
+    id = branch.child_at(page, slot)
+    if level_of(page) == 1 { break }
+  }
 
   path.spots[0].page = id
   path
@@ -217,18 +353,59 @@ inline fn Path.enter_leaf(edit self, edit store: Store, key: TreeKey) {
 }
 
 fn Tree.find(self, edit store: Store, key: TreeKey) -> Path {
+  spec before = (old store.model).forest
+  spec root = @root(old store.pager)
+  spec applies = before.is_sound() and before.has_root(root)
+  claim if succeeds { store.model.has_only_read_since(old store.model) }
+  claim if succeeds and applies and store.model.is_faithful { result.is_in(before, root) }
+
   var path = @find_leaf(edit store, key)
   path.enter_leaf(edit store, key)
   path
 }
 
 fn Path.recount(self, edit store: Store, difference: Int) {
-  for level in 1..=@top { store.perform(:recount(@spots[level], difference)) }
+  spec before = (old store.model).forest
+  spec root = @spots[@top].page
+  spec applies =
+    @runs_down(before, root) and is_short_at(before, @spots[0].page, difference, root, 0)
+  claim if succeeds { store.model.comes_after(old store.model) }
+  claim if succeeds and applies and store.model.is_faithful {
+    store.model.forest.is_sound() and is_recount_of(store.model.forest, before)
+  }
+
+  for level in 0..@top {
+    invariant store.model.comes_after(old store.model)
+    invariant if applies and store.model.is_faithful {
+      is_recount_of(store.model.forest, before)
+        and is_short_at(store.model.forest, @spots[level].page, difference, root, 0)
+    }
+
+    pass_up(edit store, @spots[level + 1], difference)
+  }
+}
+
+// Adds to a child's count, which leaves the parent's own count short by as much.
+inline fn pass_up(edit store: Store, at: Spot, difference: Int) {
+  spec before = (old store.model).forest
+  claim if succeeds { store.model.comes_after(old store.model) }
+  claim if succeeds and store.model.is_faithful {
+    is_passed_up(store.model.forest, before, at, difference)
+  }
+
+  store.perform(:recount(at, difference))
+  proof if store.model.is_faithful { a_recount_passes_up(before, at, difference) }
 }
 
 // Returns where a key is, given the gap after it.
 inline fn spot_of(page: [u8], after: Spot, key: TreeKey) -> Spot {
   require is_page_sized(page)
+  claim result.page == after.page and result.slot == after.slot - 1
+  claim every node: Node {
+    if node.is_held_by(page) and node.level == 0 and after.slot <= node.size() {
+      node.keys[result.slot] == key
+    }
+  }
 
   if after.slot == 0 or leaf.key_at(page, after.slot - 1) != key {
     panic("the key isn't in the tree")
@@ -262,11 +439,28 @@ fn key_in(edit store: Store, at: Spot) -> TreeKey {
 // Splits pages until the key's leaf has room. Each split leaves a whole tree with the right counts,
 // so of a run of full pages, the highest goes first.
 fn Tree.find_with_room(self, edit store: Store, key: TreeKey) -> Path {
+  spec before = (old store.model).forest
+  spec root = @root(old store.pager)
+  spec applies = before.is_sound() and before.has_root(root)
+  claim if succeeds { store.model.comes_after(old store.model) }
+  claim if succeeds and applies and store.model.is_faithful {
+    store.model.forest.is_regrouping_of(before) and result.is_in(store.model.forest, root)
+  }
+
   loop {
+    invariant store.model.comes_after(old store.model)
+    invariant if applies and store.model.is_faithful { store.model.forest.is_regrouping_of(before) }
+
     path = @find(edit store, key)
     if leaf.has_room(store.page(path.spots[0].page), key) { return path }
     var level = 1
-    while level <= path.top and branch.is_full(store.page(path.spots[level].page)) { level += 1 }
+    spec found = store.model
+    while level <= path.top and branch.is_full(store.page(path.spots[level].page)) {
+      invariant level >= 1 and store.model.has_only_read_since(found)
+
+      level += 1
+    }
+
     if level > path.top { @deepen(edit store) } else { split_child(edit store, path.spots[level]) }
   }
 }
@@ -314,7 +508,21 @@ fn split_child(edit store: Store, parent: Spot) {
 
 // Mends the pages on a path that a removal has left sparse, from the leaf up.
 fn Tree.refill(self, edit store: Store, path: Path) {
+  spec before = (old store.model).forest
+  spec root = @root(old store.pager)
+  spec applies = before.is_sound() and before.has_root(root) and path.has_pages_in(before, root, 0)
+  claim if succeeds { store.model.comes_after(old store.model) }
+  claim if succeeds and applies and store.model.is_faithful {
+    store.model.forest.is_regrouping_of(before)
+  }
+
   for level in 0..path.top {
+    invariant store.model.comes_after(old store.model)
+    invariant if applies and store.model.is_faithful {
+      store.model.forest.is_regrouping_of(before)
+        and path.has_pages_in(store.model.forest, root, level)
+    }
+
     if not is_sparse(store.page(path.spots[level].page)) { return }
     parent = path.spots[level + 1]
     join_children(edit store, Spot { page: parent.page, slot: max(parent.slot - 1, 0) })

@@ -143,3 +143,129 @@ spec fn is_regrouped_below(forest: Forest, before: Forest, parent: PageId) -> Bo
     }
   }
 }
+
+spec fn Path.has_pages_in(self, forest: Forest, root: PageId, lowest: Int) -> Bool {
+  @spots[@top].page == root and every level in max(lowest, 0)..=@top {
+    forest.node(@spots[level].page).root == root and forest.node(@spots[level].page).level == level
+  }
+}
+
+spec fn Path.runs_down(self, forest: Forest, root: PageId) -> Bool {
+  @has_pages_in(forest, root, 0)
+    and every level in 1..=@top { leads_to(forest, @spots[level], @spots[level - 1].page) }
+}
+
+spec fn Path.has_reached(self, id: PageId, forest: Forest, root: PageId) -> Bool {
+  (reached, top) = (forest.node(id).level, forest.node(root).level)
+  forest.node(id).root == root
+    and reached + @top == top
+    and root == (if @top == 0 { id } else { @spots[top].page })
+    and every level in reached + 1..=top {
+      forest.node(@spots[level].page).root == root
+        and forest.node(@spots[level].page).level == level
+        and leads_to(
+          forest,
+          @spots[level],
+          if level == reached + 1 { id } else { @spots[level - 1].page },
+        )
+    }
+}
+
+spec fn leads_to(forest: Forest, at: Spot, id: PageId) -> Bool {
+  opaque
+
+  forest.node(at.page).children.get(at.slot)?.page == id
+}
+
+// Says whether the forest is sound, except that two pages' counts are short by these amounts.
+spec fn is_short_at(
+  forest: Forest,
+  one: PageId,
+  amount: Int,
+  other: PageId,
+  other_amount: Int,
+) -> Bool {
+  opaque
+
+  forest.is_layered() and every id: PageId {
+    forest.is_linked(
+      id,
+      (if id == one { amount } else { 0 }) + (if id == other { other_amount } else { 0 }),
+    )
+  }
+}
+
+// Says whether nothing but counts has changed.
+spec fn is_recount_of(forest: Forest, before: Forest) -> Bool {
+  forest.has_keys_of(before, none, none, none)
+    and every id: PageId {
+      forest.node(id).root == before.node(id).root
+        and forest.node(id).level == before.node(id).level
+    }
+    and every at: Spot {
+      every id: PageId {
+        if leads_to(before, at, id) { leads_to(forest, at, id) }
+      }
+    }
+}
+
+spec fn is_passed_up(forest: Forest, before: Forest, at: Spot, difference: Int) -> Bool {
+  every child: PageId {
+    every other: PageId {
+      every amount: Int {
+        if leads_to(before, at, child) {
+          (if is_short_at(before, child, difference, other, amount) {
+            is_recount_of(forest, before)
+              and is_short_at(forest, at.page, difference, other, amount)
+          })
+            and if is_short_at(before, other, amount, child, difference) {
+              is_recount_of(forest, before)
+                and is_short_at(forest, other, amount, at.page, difference)
+            }
+        }
+      }
+    }
+  }
+}
+
+proof fn a_recount_passes_up(before: Forest, at: Spot, difference: Int) {
+  require Int.min_value() <= difference <= Int.max_value(), before.can_count(at, difference)
+
+  spec forest = before.after_edit(:recount(at, difference), 0)
+  claim is_passed_up(forest, before, at, difference)
+
+  a_child_is_linked(before, at.page, at.slot)
+  if before.is_layered() and at.slot < before.node(at.page).children.size {
+    prove before.allows(:recount(at, difference), 0) and forest.is_layered()
+    prove is_recount_of(forest, before)
+  }
+}
+
+proof fn a_moved_key_leaves_two_counts(
+  before: Forest,
+  from: Path,
+  to: Path,
+  source: Spot,
+  target: Spot,
+  key: TreeKey,
+) {
+  spec root = from.spots[from.top].page
+
+  require before.is_sound(), from.runs_down(before, root), to.runs_down(before, root)
+  require source.page == from.spots[0].page, source.slot < before.node(source.page).keys.size
+  require target.page == to.spots[0].page, before.has_run(target, Int(target.page == source.page))
+
+  spec removed = before.after_edit(:remove(source), 0)
+  spec moved = removed.after_edit(:insert_key(target, key), 0)
+  claim from.runs_down(moved, root) and to.runs_down(moved, root)
+  claim is_short_at(moved, source.page, -1, target.page, 1)
+  claim moved.has_keys_of(before, root, before.node(source.page).keys[source.slot], key)
+  claim every id: PageId { moved.node(id).root == before.node(id).root }
+
+  prove before.node(source.page).level == 0 and before.node(target.page).level == 0
+  prove before.allows(:remove(source), 0)
+  prove removed.is_layered() and removed.allows(:insert_key(target, key), 0)
+  prove every id: PageId {
+    before.node(id).level == 0 or moved.node(id) == before.node(id)
+  }
+}
