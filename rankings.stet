@@ -5,7 +5,7 @@
 
 pub module
 
-part batch
+part batch, proofs/rankings
 
 import ./applicant { last_listing_key, last_number_key, score_of_top }
 import ./cross_check { CrossCheck }
@@ -17,7 +17,8 @@ import ./storage/audit { audit }
 import ./storage/bulk { fill_tree }
 import ./storage/damage
 import ./storage/edits { Spot }
-import ./storage/key { TreeKey }
+import ./storage/forest { Forest, a_key_in_a_leaf_is_counted }
+import ./storage/key { TreeKey, stem }
 import ./storage/page { PageId }
 import ./storage/pager
 import ./storage/store { Store }
@@ -80,6 +81,34 @@ claim never uses KnownCounts.remember except [Rankings.count_at_least]
 // Use it only with the drive that it was opened on. It needs no closing, since a change is durable
 // once its call returns. Even a question edits it, by filling its cache.
 pub unique type Rankings { pages: Store, known: KnownCounts = KnownCounts.new() }
+
+// Says whether the pages make two whole trees, in which every count is right.
+spec fn has_sound_trees(pages: Store) -> Bool {
+  forest = pages.model.forest
+  forest.is_sound()
+    and forest.has_root(by_score.root(pages.pager))
+    and forest.has_root(by_number.root(pages.pager))
+}
+
+// Says whether each tree has this applicant exactly once, with this score. If that's none, it says
+// that neither has them at all.
+spec fn is_listed_as(pages: Store, number: ApplicationNumber, listed: Score?) -> Bool {
+  every score: Score {
+    (entry, copies) = (Applicant { number, score }, Int(listed == score))
+    pages.model.forest.copies(by_score.root(pages.pager), entry.listing_key()) == copies
+      and pages.model.forest.copies(by_number.root(pages.pager), entry.number_key()) == copies
+  }
+}
+
+spec fn has_same_others(pages: Store, earlier: Store, number: ApplicationNumber) -> Bool {
+  every other: ApplicationNumber {
+    every listed: Score? {
+      if other != number and is_listed_as(earlier, other, listed) {
+        is_listed_as(pages, other, listed)
+      }
+    }
+  }
+}
 
 // Recovers the rankings that the drive holds, or starts empty ones on a blank drive.
 pub fn Rankings.open(options: Options = Options {}) -> Rankings
@@ -204,6 +233,12 @@ pub fn Rankings.load(edit self, applicants: [Applicant])
 
 pub fn Rankings.add(edit self, number: ApplicationNumber, score: Score)
     fails Refusal | DriveFailed | Damage | MustReopen uses Drive {
+  claim if succeeds and has_sound_trees(old @pages) and @pages.model.is_faithful {
+    has_sound_trees(@pages)
+      and has_same_others(@pages, old @pages, number)
+      and if is_listed_as(old @pages, number, none) { is_listed_as(@pages, number, score) }
+  }
+
   @make(:add(number, score))
 }
 
@@ -218,12 +253,34 @@ pub fn Rankings.correct(edit self, number: ApplicationNumber, score: Score) -> i
   // No edit is left out of that action by coming after it.
   claim before Store.perform(_, _) { ActionLog.append never called }
 
+  // Every count stays right, and nobody else changes. An applicant who appeared once still does,
+  // with the new score.
+  claim if succeeds and has_sound_trees(old @pages) and @pages.model.is_faithful {
+    has_sound_trees(@pages)
+      and has_same_others(@pages, old @pages, number)
+      and every listed: Score? {
+        if is_listed_as(old @pages, number, listed) {
+          listed == result and is_listed_as(@pages, number, score)
+        }
+      }
+  }
+
   @make(:correct(number, score)) else panic("only a listed applicant can be changed")
 }
 
 // Returns the score that they had.
 pub fn Rankings.withdraw(edit self, number: ApplicationNumber) -> ignorable Score
     fails Refusal | DriveFailed | Damage | MustReopen uses Drive {
+  claim if succeeds and has_sound_trees(old @pages) and @pages.model.is_faithful {
+    has_sound_trees(@pages)
+      and has_same_others(@pages, old @pages, number)
+      and every listed: Score? {
+        if is_listed_as(old @pages, number, listed) {
+          listed == result and is_listed_as(@pages, number, none)
+        }
+      }
+  }
+
   @make(:withdraw(number)) else panic("only a listed applicant can be changed")
 }
 
@@ -298,12 +355,30 @@ fn Rankings.make(edit self, change: Change) -> ignorable Score? {
     }
   }
 
+  spec applies = has_sound_trees(old @pages)
+  claim if succeeds and applies and @pages.model.is_faithful {
+    has_sound_trees(@pages)
+      and Update {
+        number: change.number(),
+        before: result,
+        after: change.score_after(result),
+      }.relists(old @pages, @pages)
+  }
+
   @pages.check_usable()
   number = change.number()
   found = by_number.find_by_stem(edit @pages, last_number_key(number))
   before = score_in(found)
   update = Update { number, before, after: change.score_after(before) }
-  if update.before == update.after { return before }
+  proof if found is some(entry) and applies and @pages.model.is_faithful {
+    a_key_in_a_leaf_is_counted(@pages.model.forest, entry.at)
+    a_found_key_is_the_applicants(entry.key, number)
+  }
+
+  if update.before == update.after {
+    proof swapped_keys_relist(update, old @pages, @pages)
+    return before
+  }
 
   // The leaf that was just read is edited first, while it's sure to be in the cache.
   @pages.act((edit pages) => {
@@ -313,6 +388,8 @@ fn Rankings.make(edit self, change: Change) -> ignorable Score? {
     update_key(edit pages, by_score, update.keys(Applicant.listing_key))
   })
 
+  proof swapped_keys_relist(update, old @pages, @pages)
+  prove if applies and @pages.model.is_faithful { update.swaps_keys(old @pages, @pages) }
   @known.update(before, update.after)
   before
 }
@@ -344,6 +421,13 @@ fn Update.keys(self, key_of: fn(Applicant) -> TreeKey) -> (TreeKey?, TreeKey?) {
 }
 
 fn update_key(edit pages: Store, target: Tree, keys: (TreeKey?, TreeKey?)) {
+  spec before = (old pages.model).forest
+  spec root = target.root(old pages.pager)
+  claim if succeeds { pages.model.comes_after(old pages.model) }
+  claim if succeeds and before.is_sound() and before.has_root(root) and pages.model.is_faithful {
+    pages.model.forest.is_update_of(before, root, keys.0, keys.1)
+  }
+
   match keys {
     (some(old_key), some(new_key)) => target.replace(edit pages, old_key, new_key)
     (some(old_key), none) => target.remove(edit pages, old_key)

@@ -89,7 +89,11 @@ pub spec fn Node.recounted(self, slot: Slot, difference: Int) -> Node {
 
 pub spec type Forest { nodes: SpecMap<PageId, Node> }
 
-pub spec fn Forest.empty() -> Forest { Forest { nodes: SpecMap<PageId, Node>() } }
+pub spec fn Forest.empty() -> Forest {
+  claim result.is_sound()
+
+  Forest { nodes: SpecMap<PageId, Node>() }
+}
 
 pub spec fn Forest.node(self, id: PageId) -> Node {
   opaque

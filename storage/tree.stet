@@ -25,8 +25,20 @@ pub fn Tree.root(self, pager: Pager) -> PageId { u32(@block) << pager.geometry.h
 // Makes the tree's root, which starts as a leaf but needs a branch's room.
 pub fn Tree.create(self, edit store: Store) {
   require store.pager.next_page(1) == @root(store.pager)
+  spec before = (old store.model).forest
+  claim if succeeds and before.is_sound() and store.model.is_faithful {
+    store.model.forest.is_sound()
+      and store.model.forest.has_root(@root(old store.pager))
+      and store.model.forest.has_keys_of(before, none, none, none)
+  }
 
-  store.perform(:reset(allocate(edit store, 1), 0))
+  root = allocate(edit store, 1)
+  prove root == @root(old store.pager)
+  prove if before.is_sound() and store.model.is_faithful {
+    store.model.forest.is_sound() and store.model.forest.has_root(root)
+  }
+
+  store.perform(:reset(root, 0))
 }
 
 // The way from the root to a key, by level. In the leaf, the slot is just after that key, or after
@@ -51,8 +63,20 @@ pub fn Tree.count_through(self, edit store: Store, key: TreeKey) -> Size {
 // A key, and where it is until the tree's next insertion or removal.
 pub data Found { key: TreeKey, at: Spot }
 
+pub spec fn Found.is_in(self, forest: Forest, root: PageId) -> Bool {
+  forest.node(@at.page).root == root and forest.node(@at.page).keys.get(@at.slot) == @key
+}
+
 // In a tree whose stems are all different, finds a key, given the last key that has its stem.
 pub inline fn Tree.find_by_stem(self, edit store: Store, last: TreeKey) -> Found? {
+  spec before = (old store.model).forest
+  spec root = @root(old store.pager)
+  spec applies = before.is_sound() and before.has_root(root)
+  claim if succeeds { store.model.has_only_read_since(old store.model) }
+  claim if succeeds and applies and store.model.is_faithful {
+    if result is some(found) { found.is_in(before, root) and stem(found.key) == stem(last) }
+  }
+
   id = @descend(edit store, last, (_, _) => {})
   store.read_ahead(id)
   find_in_leaf(store.page(id), id, last)
@@ -60,6 +84,11 @@ pub inline fn Tree.find_by_stem(self, edit store: Store, last: TreeKey) -> Found
 
 inline fn find_in_leaf(page: [u8], id: PageId, last: TreeKey) -> Found? {
   require is_page_sized(page)
+  claim if result is some(found) {
+    found.at.page == id and stem(found.key) == stem(last) and every node: Node {
+      if node.is_held_by(page) and node.level == 0 { node.keys.get(found.at.slot) == found.key }
+    }
+  }
 
   slot = try Slot.of(leaf.slots_through(page, last) - 1)
   key = leaf.key_at(page, slot)
@@ -636,6 +665,7 @@ fn is_sparse(page: [u8]) -> Bool {
 }
 
 fn allocate(edit store: Store, level: Level) -> PageId {
+  claim if succeeds { result == (old store.pager).upcoming_page(level) }
   claim if succeeds {
     store.model.follows(old store.model, :allocate(level), result)
   }

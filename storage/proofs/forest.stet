@@ -270,3 +270,10 @@ proof fn a_header_describes_its_node(node: Node, page: [u8]) {
       and size_of(page) == node.size()
   }
 }
+
+pub proof fn a_key_in_a_leaf_is_counted(forest: Forest, at: Spot) {
+  spec node = forest.node(at.page)
+  claim if node.root is some(root) and node.keys.get(at.slot) is some(key) {
+    forest.copies(root, key) >= 1
+  }
+}

@@ -1,0 +1,47 @@
+// Why swapping an applicant's keys in both trees changes their score, and nobody else's.
+
+part of rankings
+
+spec fn Update.relists(self, earlier: Store, pages: Store) -> Bool {
+  has_same_others(pages, earlier, @number)
+    and (if is_listed_as(earlier, @number, @before) { is_listed_as(pages, @number, @after) })
+    and every listed: Score? {
+      if @before is not none and is_listed_as(earlier, @number, listed) { listed == @before }
+    }
+}
+
+spec fn Update.swaps_keys(self, earlier: Store, pages: Store) -> Bool {
+  (was, now) = (earlier.model.forest, pages.model.forest)
+  (listing, numbers) = (by_score.root(earlier.pager), by_number.root(earlier.pager))
+  pages.pager.geometry == earlier.pager.geometry
+    and (if number_key_of(@number, @before) is some(key) { was.copies(numbers, key) >= 1 })
+    and every key: TreeKey {
+      now.copies(listing, key)
+        == was.copies(listing, key)
+          + Int(listing_key_of(@number, @after) == key)
+          - Int(listing_key_of(@number, @before) == key)
+    }
+    and every key: TreeKey {
+      now.copies(numbers, key)
+        == was.copies(numbers, key)
+          + Int(number_key_of(@number, @after) == key)
+          - Int(number_key_of(@number, @before) == key)
+    }
+}
+
+spec fn listing_key_of(number: ApplicationNumber, listed: Score?) -> TreeKey? {
+  Applicant { number, score: try listed }.listing_key()
+}
+
+spec fn number_key_of(number: ApplicationNumber, listed: Score?) -> TreeKey? {
+  Applicant { number, score: try listed }.number_key()
+}
+
+proof fn swapped_keys_relist(update: Update, earlier: Store, pages: Store) {
+  claim if update.swaps_keys(earlier, pages) { update.relists(earlier, pages) }
+}
+
+proof fn a_found_key_is_the_applicants(key: TreeKey, number: ApplicationNumber) {
+  require stem(key) == stem(last_number_key(number))
+  claim number_key_of(number, Applicant.from_number_key(key).score) == key
+}
