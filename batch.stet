@@ -9,27 +9,44 @@ type Correction { number: ApplicationNumber, before: i32, after: i32, page: Page
 // A batch's net effect. The others are additions and withdrawals.
 type Plan { corrections: List<Correction> = [], others: List<Update> = [] }
 
+spec fn Plan.points_into(self, forest: Forest) -> Bool {
+  every correction in @corrections { correction.slot < forest.node(correction.page).keys.size }
+}
+
 // About this much of the log goes to each update in a large batch.
 const usual_update_size = 44
 
 // Fails with the refusal for the lowest number, if there is one.
 fn Plan.new(edit pages: Store, changes: [Change]) -> Plan {
+  claim if succeeds { pages.model.has_only_read_since(old pages.model) }
+  claim if succeeds and has_sound_trees(old pages) and pages.model.is_faithful {
+    result.points_into(pages.model.forest)
+  }
+
   // The index breaks ties, so one applicant's changes stay in order.
   order = SortedPairs.of(changes.size, index => (u64(changes[index].number()), u64(index)))
   var plan = Plan {}, after: Score? = none, is_first = true
   plan.corrections.reserve_exact(changes.size)
-  by_number.find_each_by_stem(
-    edit pages,
-    changes.size,
-    turn => last_number_key(Int(order.at(turn).0)),
-    (turn, found) => {
-      changes.prefetch(Int(order.at(min(turn + 16, changes.size - 1)).1))
-      (number, index) = order.at(turn)
-      after = changes[Int(index)].score_after(if is_first { score_in(found) } else { after })
-      is_first = turn + 1 == changes.size or order.at(turn + 1).0 != number
-      if is_first { plan.add(Int(number), found, after) }
-    },
-  )
+  var sweep = Sweep.new()
+  for turn in 0..changes.size {
+    invariant pages.model.has_only_read_since(old pages.model)
+    invariant if has_sound_trees(old pages) and pages.model.is_faithful {
+      plan.points_into(pages.model.forest) and sweep.is_in(pages.model.forest)
+    }
+
+    found = by_number.find_next_by_stem(
+      edit pages,
+      edit sweep,
+      turn,
+      changes.size,
+      later => last_number_key(Int(order.at(later).0)),
+    )
+    changes.prefetch(Int(order.at(min(turn + 16, changes.size - 1)).1))
+    (number, index) = order.at(turn)
+    after = changes[Int(index)].score_after(if is_first { score_in(found) } else { after })
+    is_first = turn + 1 == changes.size or order.at(turn + 1).0 != number
+    if is_first { plan.add(Int(number), found, after) }
+  }
 
   plan
 }
@@ -59,20 +76,37 @@ inline fn Plan.update_at(self, index: Size) -> Update {
 }
 
 fn Plan.edit_numbers(self, edit pages: Store) {
+  spec applies = has_sound_trees(old pages) and @points_into((old pages.model).forest)
+  claim if succeeds { pages.model.comes_after(old pages.model) }
+  claim if succeeds and applies and pages.model.is_faithful { has_sound_trees(pages) }
+
   // Whatever moves keys comes last, so that each correction's is still where it was found.
-  var crowded = List<Update>()
-  with_leaves_read(
-    edit pages,
-    @corrections.size,
-    index => @corrections[index].page,
-    (edit held, index) => {
+  var crowded = List<Update>(), start: Size = 0
+  while start < @corrections.size {
+    invariant pages.model.comes_after(old pages.model)
+    invariant if applies and pages.model.is_faithful {
+      has_sound_trees(pages) and @points_into(pages.model.forest)
+    }
+
+    end = read_next_leaves(edit pages, start, @corrections.size, index => @corrections[index].page)
+    for index in start..end {
+      invariant pages.model.comes_after(old pages.model)
+      invariant if applies and pages.model.is_faithful {
+        has_sound_trees(pages) and @points_into(pages.model.forest)
+      }
+
       Correction { number, after, page: id, slot, .. } = @corrections[index]
       key = Applicant { number, score: after }.number_key()
-      if not overwrite(edit held, Spot { page: id, slot }, key) { crowded.push(@update_at(index)) }
-    },
-  )
+      if not overwrite(edit pages, Spot { page: id, slot }, key) { crowded.push(@update_at(index)) }
+    }
+
+    start = end
+  }
 
   for update in (crowded + @others).sorted_by(each_update => each_update.number) {
+    invariant pages.model.comes_after(old pages.model)
+    invariant if applies and pages.model.is_faithful { has_sound_trees(pages) }
+
     update_key(edit pages, by_number, update.keys(Applicant.number_key))
   }
 }

@@ -22,7 +22,7 @@ import ./storage/key { TreeKey, stem }
 import ./storage/page { PageId }
 import ./storage/pager
 import ./storage/store { Store }
-import ./storage/tree { Found, Tree, overwrite, with_leaves_read }
+import ./storage/tree { Found, Sweep, Tree, overwrite, read_next_leaves }
 
 pub type Applicant = applicant.Applicant
 pub type ApplicationNumber = applicant.ApplicationNumber
@@ -291,6 +291,11 @@ pub fn Rankings.apply(edit self, changes: [Change])
   claim ActionLog.append.calls.size <= 1
   claim if fails Refusal { ActionLog.append never called and Store.perform never called }
   claim after ActionLog.append(_, _) returned _ { KnownCounts.forget_all called }
+
+  // Every count stays right.
+  claim if succeeds and has_sound_trees(old @pages) and @pages.model.is_faithful {
+    has_sound_trees(@pages)
+  }
 
   @pages.check_usable()
   var plan = Plan.new(edit @pages, changes)

@@ -103,6 +103,8 @@ pub spec fn Forest.node(self, id: PageId) -> Node {
 
 pub spec fn Forest.has(self, id: PageId) -> Bool { @node(id).root is not none }
 
+pub spec fn Forest.has_leaf(self, id: PageId) -> Bool { @has(id) and @node(id).level == 0 }
+
 pub spec fn Forest.has_root(self, id: PageId) -> Bool { @node(id).root == id }
 
 // How many times a key is in the leaves of one tree.
@@ -164,6 +166,14 @@ pub spec fn Forest.has_keys_of(
           + if root == tree { Int(added == key) - Int(removed == key) } else { 0 }
     }
   }
+}
+
+pub spec fn Forest.has_sound_trees_of(self, earlier: Forest) -> Bool {
+  @is_sound() and every id: PageId { @has_root(id) == earlier.has_root(id) }
+}
+
+pub spec fn Forest.has_leaf_sizes_of(self, earlier: Forest) -> Bool {
+  every id: PageId { @node(id).keys.size == earlier.node(id).keys.size }
 }
 
 pub spec fn Forest.is_regrouping_of(self, earlier: Forest) -> Bool {

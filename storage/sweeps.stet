@@ -5,47 +5,63 @@ part of tree
 // A leaf, and the last key that belongs in it.
 type Stop { page: PageId, last: TreeKey }
 
-// Does what find_by_stem does for each of some keys, which have to be in rising order.
-pub inline fn Tree.find_each_by_stem<E>(
-  self,
-  edit store: Store,
-  count: Size,
-  last_at: fn(Size) -> TreeKey,
-  visit: fn(Size, Found?) fails E,
-) {
-  var index: Size = 0, stops = List<Stop>()
-  while index < count {
-    @read_stops(edit store, edit stops, index, count, last_at)
-    for stop in stops {
-      edit page = store.page(stop.page)
-      while index < count and last_at(index) <= stop.last {
-        visit(index, find_in_leaf(page, stop.page, last_at(index)))
-        index += 1
-      }
-    }
-  }
+// The leaves that have been read for a run of lookups, and how many of them it has gone past.
+pub type Sweep { stops: List<Stop> = [], passed: Size = 0 }
+
+pub fn Sweep.new() -> Sweep { Sweep {} }
+
+pub spec fn Sweep.is_in(self, forest: Forest) -> Bool {
+  every stop in @stops { forest.has_leaf(stop.page) }
 }
 
-// Calls visit with each index, having read ahead the leaf that it will want.
-pub inline fn with_leaves_read<E>(
+// Does what find_by_stem does for the next of some keys, which have to be in rising order.
+pub inline fn Tree.find_next_by_stem(
+  self,
   edit store: Store,
+  edit sweep: Sweep,
+  index: Size,
+  count: Size,
+  last_at: fn(Size) -> TreeKey,
+) -> Found? {
+  spec before = (old store.model).forest
+  spec root = @root(old store.pager)
+  spec applies = before.is_sound() and before.has_root(root) and (old sweep).is_in(before)
+  claim if succeeds { store.model.has_only_read_since(old store.model) }
+  claim if succeeds and applies and store.model.is_faithful {
+    sweep.is_in(before)
+      and if result is some(found) {
+        before.node(found.at.page).keys.get(found.at.slot) == found.key
+      }
+  }
+
+  last = last_at(index)
+  if sweep.stops.get(sweep.passed) is some(stop) and last > stop.last { sweep.passed += 1 }
+  if sweep.passed == sweep.stops.size {
+    @read_stops(edit store, edit sweep.stops, index, count, last_at)
+    sweep.passed = 0
+  }
+
+  id = sweep.stops[sweep.passed].page
+  find_in_leaf(store.page(id), id, last)
+}
+
+// Reads ahead the next few leaves that the indexes from `start` on will want. Returns the first
+// index whose leaf it hasn't read.
+pub inline fn read_next_leaves(
+  edit store: Store,
+  start: Size,
   count: Size,
   leaf_at: fn(Size) -> PageId,
-  visit: fn(edit Store, Size) fails E,
-) {
-  var start: Size = 0
-  while start < count {
-    var end = start
-    for _ in 0..store.pager.read_ahead_limit() {
-      id = leaf_at(end)
-      store.read_ahead(id)
-      while end < count and leaf_at(end) == id { end += 1 }
-      if end == count { break }
-    }
-
-    for index in start..end { visit(edit store, index) }
-    start = end
+) -> Size {
+  var end = start
+  for _ in 0..store.pager.read_ahead_limit() {
+    id = leaf_at(end)
+    store.read_ahead(id)
+    while end < count and leaf_at(end) == id { end += 1 }
+    if end == count { break }
   }
+
+  end
 }
 
 // Inserts the keys that are marked as new, and removes the others. They have to be in rising order.
@@ -56,8 +72,21 @@ pub inline fn Tree.change_each(
   count: Size,
   change_at: fn(Size) -> (TreeKey, Bool),
 ) {
+  spec before = (old store.model).forest
+  spec root = @root(old store.pager)
+  spec applies = before.is_sound() and before.has_root(root)
+  claim if succeeds { store.model.comes_after(old store.model) }
+  claim if succeeds and applies and store.model.is_faithful {
+    store.model.forest.has_sound_trees_of(before)
+  }
+
   var index: Size = 0, stops = List<Stop>()
   while index < count {
+    invariant store.model.comes_after(old store.model)
+    invariant if applies and store.model.is_faithful {
+      store.model.forest.has_sound_trees_of(before)
+    }
+
     first = change_at(index).0
     if stops.is_empty() or first > stops[stops.size - 1].last {
       @read_stops(edit store, edit stops, index, count, later => change_at(later).0)
@@ -66,7 +95,13 @@ pub inline fn Tree.change_each(
     // The leaf is found afresh, since a split or a merge may have moved its keys.
     path = @find_leaf(edit store, first)
     var difference = 0, has_room = true
+    spec found = store.model
     while has_room and index < count {
+      invariant store.model.comes_after(found)
+      invariant if applies and store.model.is_faithful {
+        is_leaf_edit_of(store.model.forest, found.forest, path.spots[0].page, difference)
+      }
+
       (key, is_new) = change_at(index)
       if key > path.last { break }
       has_room = change_in_leaf(edit store, path.spots[0].page, key, is_new)
@@ -75,7 +110,16 @@ pub inline fn Tree.change_each(
       }
     }
 
+    proof if applies and store.model.is_faithful {
+      a_leaf_edit_leaves_one_count(store.model.forest, found.forest, path, difference)
+    }
+
     if difference != 0 { path.recount(edit store, difference) }
+    prove if applies and store.model.is_faithful {
+      store.model.forest.has_sound_trees_of(before)
+        and path.has_pages_in(store.model.forest, root, 0)
+    }
+
     if has_room {
       @refill(edit store, path)
     } else {
@@ -87,6 +131,18 @@ pub inline fn Tree.change_each(
 
 // Returns false, and changes nothing, if the key is new and the leaf has no room for it.
 inline fn change_in_leaf(edit store: Store, id: PageId, key: TreeKey, is_new: Bool) -> Bool {
+  spec before = (old store.model).forest
+  spec applies = before.is_layered() and before.has_leaf(id)
+  claim if succeeds { store.model.comes_after(old store.model) }
+  claim if succeeds and applies and store.model.is_faithful {
+    is_leaf_edit_of(
+      store.model.forest,
+      before,
+      id,
+      if not result { 0 } else if is_new { 1 } else { -1 },
+    )
+  }
+
   edit page = store.page(id)
   after = Spot { page: id, slot: leaf.slots_through(page, key) }
   if not is_new {
@@ -109,9 +165,22 @@ inline fn Tree.read_stops(
   count: Size,
   key_at: fn(Size) -> TreeKey,
 ) {
+  spec before = (old store.model).forest
+  spec root = @root(old store.pager)
+  spec applies = before.is_sound() and before.has_root(root)
+  claim if succeeds { store.model.has_only_read_since(old store.model) }
+  claim if succeeds and applies and store.model.is_faithful {
+    every stop in stops { before.has_leaf(stop.page) }
+  }
+
   stops.clear()
   var index = start
   while index < count and stops.size < store.pager.read_ahead_limit() {
+    invariant store.model.has_only_read_since(old store.model)
+    invariant if applies and store.model.is_faithful {
+      every stop in stops { before.has_leaf(stop.page) }
+    }
+
     var last = max_key
     page = @descend(
       edit store,

@@ -305,6 +305,10 @@ pub inline fn overwrite(edit store: Store, at: Spot, key: TreeKey) -> Bool {
     }
   }
 
+  claim if succeeds and applies and store.model.is_faithful {
+    store.model.forest.has_leaf_sizes_of(before)
+  }
+
   has_room = leaf.has_room(store.page(at.page), key, 1)
   if has_room { store.perform(:set_key(at, key)) }
   has_room

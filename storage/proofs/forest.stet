@@ -221,7 +221,7 @@ spec fn Node.is_resizing_of(self, earlier: Node, more_entries: Int, more_keys: I
     and @total() == earlier.total() + more_keys
 }
 
-spec fn Forest.is_resizing_of(
+pub spec fn Forest.is_resizing_of(
   self,
   earlier: Forest,
   page: PageId,
@@ -247,7 +247,7 @@ spec fn Forest.is_emptied_to(self, empty: Node, page: PageId, earlier: Forest) -
     }
 }
 
-spec fn Forest.has_links_of(
+pub spec fn Forest.has_links_of(
   self,
   earlier: Forest,
   page: PageId,

@@ -269,3 +269,20 @@ proof fn a_moved_key_leaves_two_counts(
     before.node(id).level == 0 or moved.node(id) == before.node(id)
   }
 }
+
+// Says whether one leaf has gained this many keys, and nothing else has changed.
+spec fn is_leaf_edit_of(forest: Forest, before: Forest, id: PageId, gained: Int) -> Bool {
+  forest.is_layered()
+    and forest.is_resizing_of(before, id, gained, gained)
+    and forest.has_links_of(before, 0, 0, 0)
+}
+
+proof fn a_leaf_edit_leaves_one_count(forest: Forest, before: Forest, path: Path, gained: Int) {
+  spec root = path.spots[path.top].page
+
+  require before.is_sound(), path.runs_down(before, root)
+  require is_leaf_edit_of(forest, before, path.spots[0].page, gained)
+
+  claim path.runs_down(forest, root) and is_short_at(forest, path.spots[0].page, gained, root, 0)
+  claim gained != 0 or forest.is_sound()
+}
