@@ -1,5 +1,7 @@
+import random
 import ../simulated_disk { SimulatedDisk }
 import ./key { TreeKey }
+import ./page { header_size, level_of, size_of }
 
 // Either way the page is a leaf, but a level above 0 makes it large, as a root is.
 fn Pager.add_page(edit self, key: TreeKey, level: Level = 0) -> PageId {
@@ -59,6 +61,55 @@ test "pages read back, and a power cut leaves those of the last checkpoint" (
     var pager = Pager.new(saved_table, cache_size)
     expect pager.first_keys(saved_model.keys()) == saved_model.values()
   }
+}
+
+// The proofs about whole trees assume this of the pager (model.stet).
+test "a page is lent just as it was left, and a new or reset one is empty" (
+  cache_size: SmallCache,
+  seed: Int,
+) with Drive = SimulatedDisk.new() {
+  geometry = Geometry.for_blank_drive(each(128, 1001, 4096))
+  var pager = Pager.new(PageTable { geometry }, cache_size), rng = random.new(seed)
+  var left = Map<PageId, List<u8>>()
+  for _ in 0..200 {
+    id = rng.choice(left.keys()) else 0
+    match if left.is_empty() { 0 } else { rng.below(8) } {
+      0 | 1 => {
+        level = rng.below(2)
+        fresh = pager.allocate(level)
+        expect left.put(fresh, pager.empty_page(fresh, level)) is none
+      }
+      2 => {
+        level = if pager.is_small(id) { 0 } else { rng.below(3) }
+        pager.reset(id, level)
+        left[id] = pager.empty_page(id, level)
+      }
+      3 => {
+        edit bytes = pager.page_to_edit(id)
+        expect bytes == left[id]
+        bytes[header_size + rng.below(bytes.size - header_size)..].fill(u8(rng.below(256)))
+        left[id] = copy bytes
+      }
+      4 => {
+        pager.release(id)
+        left.swap_remove(id)
+      }
+      5 => pager.read_ahead(u32(rng.below(pager.page_count() + 1)))
+      6 if rng.chance(0.2) => {
+        table = pager.flush()
+        pager.mark_saved(proof_only(table))
+      }
+      else => expect pager.page(id) == left[id]
+    }
+  }
+
+  for id, bytes in left { expect pager.page(id) == bytes }
+}
+
+fn Pager.empty_page(edit self, id: PageId, level: Level) -> List<u8> {
+  bytes = copy @page(id)
+  expect level_of(bytes) == level and size_of(bytes) == 0
+  bytes
 }
 
 test "a cached page isn't read again" {
