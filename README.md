@@ -96,17 +96,43 @@ stet build bench/season.stet -o tmp/season --profile --for-package -- sh -c 'for
 
 ## What's proved
 
-- The keys of the listing's tree sort by falling score and then rising number, and both trees' keys give back the applicant that they were made from. Packing them into leaves is only tested.
-- A correction appends at most one action to the log. If it returns an old score that differs from the new one, a record was written at the log's end and then synced. If it's refused, it appends none and performs no edit. What the record holds is only tested.
-- When the cache writes a page back, it's to the one of that page's two places that it hasn't marked as a checkpoint's. Those two don't overlap, and nor do the places of pages in separate cells. Keeping the marks right, and giving pages separate cells, are only tested.
+The proofs are about calls that don't panic. `stet prove --list-claims` lists them.
+
+**Changes** (rankings.stet, storage/tree.stet)
+- If every stored count equals the entries beneath it, then it still does after an `add`, a `correct`, a `withdraw` or an `apply` that succeeds, whatever pages that splits or merges.
+- An applicant who is in each tree once is still there exactly once after `correct` succeeds, with the new score, and the call returns the old one. `withdraw` leaves them in neither tree, and `add` puts someone who was in neither into each once. None of the three changes anybody else. What a batch does to each applicant is only tested.
+- Both of those start from whole trees, and assume that the pager lends each page just as it was left, empties one when it's told to, and never allocates one that's in use (storage/model.stet). That's only tested, and so is that `open` and `load` give whole trees.
+- A correction or a batch appends at most one action to the log. If it's refused, it appends none and performs no edit. If a correction returns an old score that differs from the new one, its record was written and then synced, after all of its edits.
+
+**The log** (storage/store.stet, storage/action_log.stet, storage/edits.stet)
+- An action's record is written at the log's end, and holds exactly the edits that were performed, in order.
+- A whole record passes recovery's check, and its edits read back as they were written. Dropping a torn record, and replaying the rest on the right checkpoint, are only tested.
 - A checkpoint syncs the drive before it writes its record, and empties the old log only after that record has been written and synced.
+
+**The cache** (storage/pager.stet)
+- When it writes a page back, no byte lands on any page's saved copy.
+- Its marks of where those copies are agree with the table that recovery found, or that the last checkpoint to finish has saved. That table leaves no changed page unwritten. That it reads back from its record is only tested.
+
+**Pages** (applicant.stet, storage/packing.stet, storage/leaf.stet, storage/branch.stet)
+- The keys of the listing's tree sort by falling score and then rising number, and both trees' keys give back the applicant that they were made from.
+- A packed key reads back, and codes sort as their keys do.
+- An edit to a leaf or a branch does just what it would to a plain list of its entries.
+- In a page whose keys are in order, a search finds the right key or child, whatever a branch guesses first. So does a branch's search by position. That the trees keep their keys in order is only tested.
+
+**Remembered counts** (known_counts.stet)
+- Only the tree's own answer for a score is remembered, and a count that's right stays right when it's told of a change.
+- They're told of each single change that's saved exactly once, with its old score and its new. A batch or a load that's saved forgets them all.
 
 ## What's only tested
 
-- Ranks, cutoffs, counts and listings, against a plain model, on trees several levels deep (tests/agreement.tests) and with packed leaves (tests/packed.tests). test/full_size.sh checks ranks among two million applicants, and test/season.sh checks that whole seasons get the first version's answers.
-- That after a power cut every count is right, no saved change is lost, and an applicant being corrected appears once, with the old score or the new. The power is cut at every disk operation of one run, and at random in longer ones and their recoveries (tests/crashes.tests).
+- Ranks, cutoffs, counts, listings and refusals, against a plain model, on trees several levels deep (tests/agreement.tests) and with packed leaves (tests/packed.tests). test/full_size.sh checks ranks among two million applicants, and test/season.sh checks that whole seasons get the first version's answers.
+- That after a power cut every count is right, no saved change is lost, and an applicant being corrected appears once, with the old score or the new. The power is cut at every disk operation of a run with the smallest pages, and at random in longer ones and their recoveries (tests/crashes.tests). It's also cut at every operation of a run with the default options, and with a small cache (tests/every_cut.tests).
+- What the proofs assume of the pager (storage/pager.tests).
 - That a damaged byte is reported and gives no wrong answer. NOTES.md has the one exception.
-- The pages that a question reads, and the bytes that a correction logs (tests/costs.tests).
-- That the first version's drives open (tests/format.tests), and that the simulated disk acts as a plain one does (tests/plain_disk.tests).
+- The pages that a question reads, and the bytes that a correction logs, with the smallest pages and the default ones (tests/costs.tests).
+- That the first version's drives open, and survive a stop at any operation of their first change (tests/format.tests).
+- That the simulated disk acts as a plain one does (tests/plain_disk.tests).
 
-Checksums, indexes and sums are checked at run time. The checksums are for accidents, so a drive that someone has forged can cause a panic or a wrong answer.
+## What's checked at run time
+
+Checksums, indexes and sums are checked as the program runs, and every function that reads or edits a page's bytes requires that there are 128 to 65,536 of them. The checksums are for accidents, so a drive that someone has forged can cause a panic or a wrong answer.
