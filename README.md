@@ -101,7 +101,7 @@ The proofs are about calls that don't panic. `stet prove --list-claims` lists th
 **Changes** (rankings.stet, storage/tree.stet)
 - If every stored count equals the entries beneath it, then it still does after an `add`, a `correct`, a `withdraw` or an `apply` that succeeds, whatever pages that splits or merges.
 - An applicant who is in each tree once is still there exactly once after `correct` succeeds, with the new score, and the call returns the old one. `withdraw` leaves them in neither tree, and `add` puts someone who was in neither into each once. None of the three changes anybody else. What a batch does to each applicant is only tested.
-- Both of those start from whole trees, and assume that the pager lends each page just as it was left, empties one when it's told to, and never allocates one that's in use (storage/model.stet). That's only tested, and so is that `open` and `load` give whole trees.
+- Both of those start from whole trees, and assume that the pager lends each page just as the last edit left it, empties one when it's told to, and never allocates one that's in use (storage/model.stet). That's only tested, and so is that `open` and `load` give whole trees.
 - A correction or a batch appends at most one action to the log. If it's refused, it appends none and performs no edit. If a correction returns an old score that differs from the new one, its record was written and then synced, after all of its edits.
 
 **The log** (storage/store.stet, storage/action_log.stet, storage/edits.stet)

@@ -29,7 +29,6 @@ fn Plan.new(edit pages: Store, changes: [Change]) -> Plan {
   plan.corrections.reserve_exact(changes.size)
   var sweep = Sweep.new()
   for turn in 0..changes.size {
-    invariant pages.model.has_only_read_since(old pages.model)
     invariant if has_sound_trees(old pages) and pages.model.is_faithful {
       plan.points_into(pages.model.forest) and sweep.is_in(pages.model.forest)
     }
@@ -84,13 +83,9 @@ fn Plan.edit_numbers(self, edit pages: Store) {
   var crowded = List<Update>(), start: Size = 0
   while start < @corrections.size {
     invariant pages.model.comes_after(old pages.model)
-    invariant if applies and pages.model.is_faithful {
-      has_sound_trees(pages) and @points_into(pages.model.forest)
-    }
 
     end = read_next_leaves(edit pages, start, @corrections.size, index => @corrections[index].page)
     for index in start..end {
-      invariant pages.model.comes_after(old pages.model)
       invariant if applies and pages.model.is_faithful {
         has_sound_trees(pages) and @points_into(pages.model.forest)
       }
@@ -104,9 +99,6 @@ fn Plan.edit_numbers(self, edit pages: Store) {
   }
 
   for update in (crowded + @others).sorted_by(each_update => each_update.number) {
-    invariant pages.model.comes_after(old pages.model)
-    invariant if applies and pages.model.is_faithful { has_sound_trees(pages) }
-
     update_key(edit pages, by_number, update.keys(Applicant.number_key))
   }
 }

@@ -295,9 +295,6 @@ pub fn paste(edit page: [u8], first: Slot, pasted: [Child]) {
     if holds(old page, listed) { holds(page, listed[..first] + pasted + listed[first..]) }
   } by {
     prove every slot in 0..first { has_child_at(page, slot, listed[slot]) }
-    prove every slot in first..first + pasted.size {
-      has_child_at(page, slot, pasted[slot - first])
-    }
 
     prove every slot in first + pasted.size..size_of(page) {
       has_child_at(page, slot, listed[slot - pasted.size])
@@ -307,7 +304,6 @@ pub fn paste(edit page: [u8], first: Slot, pasted: [Child]) {
       prove has_child_at(old page, was, listed[was])
       prove has_entry(page, slot, listed[was].key, listed[was].page)
       prove stored_before(page, slot + 1) == stored_before(old page, was + 1) + added
-      prove stored_before(page, slot) == stored_before(old page, was) + added
     }
   }
 }

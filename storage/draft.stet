@@ -90,11 +90,6 @@ inline fn varint_word(number: u32) -> (u64, Size) {
     u8.wrap(marked >> (8 * i)) == (n >> (7 * i)) % 128 + if i + 1 < size { 128 } else { 0 }
   } by bits
 
-  prove leb128.encoding(n) == marked.le_bytes()[..size] by {
-    cases size
-    unfold leb128.encoding(n) 5
-  }
-
   (marked, size)
 }
 

@@ -221,7 +221,6 @@ pub fn fill(edit page: [u8], sorted: [TreeKey], chosen: Packing?) {
     spec header = page[..header_size]
     for slot, key in sorted {
       invariant page[..header_size] == header and plain_offset(slot) <= page.size
-      invariant every done in 0..slot { load_key(page, plain_offset(done)) == sorted[done] }
 
       store_key(edit page, plain_offset(slot), key)
     }
@@ -283,11 +282,7 @@ inline fn shift(edit page: [u8], from: Slot, to: Slot) {
       same_bytes_are_the_same_entry(page, slot, old page, slot)
     }
 
-    prove every slot in to..size_of(page) {
-      has_same_entry(page, slot, old page, slot + from - to)
-    } by {
-      same_bytes_are_the_same_entry(page, slot, old page, slot + from - to)
-    }
+    prove every slot in to..size_of(page) { has_same_entry(page, slot, old page, slot + from - to) }
   }
 }
 
@@ -343,9 +338,4 @@ inline fn set_plain_key(edit page: [u8], slot: Slot, key: TreeKey) {
   }
 
   store_key(edit page, plain_offset(slot), key)
-  proof if is_sound(old page)
-      and (old page)[layout_offset] == plain_layout
-      and slot < size_of(old page) {
-    other_entries_stay(page, old page, slot)
-  }
 }

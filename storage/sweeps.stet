@@ -82,7 +82,6 @@ pub inline fn Tree.change_each(
 
   var index: Size = 0, stops = List<Stop>()
   while index < count {
-    invariant store.model.comes_after(old store.model)
     invariant if applies and store.model.is_faithful {
       store.model.forest.has_sound_trees_of(before)
     }
@@ -176,11 +175,6 @@ inline fn Tree.read_stops(
   stops.clear()
   var index = start
   while index < count and stops.size < store.pager.read_ahead_limit() {
-    invariant store.model.has_only_read_since(old store.model)
-    invariant if applies and store.model.is_faithful {
-      every stop in stops { before.has_leaf(stop.page) }
-    }
-
     var last = max_key
     page = @descend(
       edit store,

@@ -186,7 +186,18 @@ pub fn Tree.remove(self, edit store: Store, key: TreeKey) {
   path = @find(edit store, key)
   at = spot_of(store.page(path.spots[0].page), path.spots[0], key)
   store.perform(:remove(at))
+  proof if applies and store.model.is_faithful {
+    a_leaf_edit_leaves_one_count(store.model.forest, before, path, -1)
+  }
+
   path.recount(edit store, -1)
+
+  // The tree is already right here, and refilling only regroups it.
+  prove if applies and store.model.is_faithful {
+    store.model.forest.is_update_of(before, root, key, none)
+      and path.has_pages_in(store.model.forest, root, 0)
+  }
+
   @refill(edit store, path)
 }
 
@@ -267,9 +278,7 @@ inline fn move_count(edit store: Store, from: Path, to: Path) {
     store.model.forest.is_sound() and is_recount_of(store.model.forest, before)
   }
 
-  prove if applies { before.node(root).level == from.top == to.top }
   for level in 0..from.top {
-    invariant store.model.comes_after(old store.model)
     invariant if applies and store.model.is_faithful {
       is_recount_of(store.model.forest, before)
         and is_short_at(store.model.forest, from.spots[level].page, -1, to.spots[level].page, 1)
@@ -408,7 +417,6 @@ fn Path.recount(self, edit store: Store, difference: Int) {
   }
 
   for level in 0..@top {
-    invariant store.model.comes_after(old store.model)
     invariant if applies and store.model.is_faithful {
       is_recount_of(store.model.forest, before)
         and is_short_at(store.model.forest, @spots[level].page, difference, root, 0)
@@ -481,7 +489,6 @@ fn Tree.find_with_room(self, edit store: Store, key: TreeKey) -> Path {
   }
 
   loop {
-    invariant store.model.comes_after(old store.model)
     invariant if applies and store.model.is_faithful { store.model.forest.is_regrouping_of(before) }
 
     path = @find(edit store, key)

@@ -19,22 +19,7 @@ proof fn totals_are_sums(page: [u8]) {
     if holds(page, listed) {
       every slot in 0..=listed.size { stored_before(page, slot) == sum_of_counts(listed[..slot]) }
     }
-  } by {
-    if holds(page, listed) {
-      prove every slot in 0..=listed.size {
-        stored_before(page, slot) == sum_of_counts(listed[..slot])
-      } by {
-        a_total_is_a_sum(page, listed, slot)
-      }
-    }
   }
-}
-
-proof fn a_total_is_a_sum(page: [u8], listed: [Child], slot: Int) {
-  require holds(page, listed), 0 <= slot <= listed.size
-  claim stored_before(page, slot) == sum_of_counts(listed[..slot])
-
-  if slot > 0 { a_total_is_a_sum(page, listed, slot - 1) }
 }
 
 proof fn totals_rise(page: [u8]) {

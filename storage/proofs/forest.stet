@@ -45,11 +45,7 @@ proof fn one_link_among_pages(entries: [MapEntry<PageId, Node>], index: Int, id:
 
   others = entries.without(index)
   if others.sum(entry => entry.value.links_to(id)) == 0 {
-    prove every entry in others { entry.value.count_for(id) == 0 } by {
-      no_link_has_no_count(entry.value, id)
-    }
-
-    prove others.sum(entry => entry.value.count_for(id)) == 0
+    prove every entry in others { entry.value.count_for(id) == 0 }
   }
 }
 

@@ -28,7 +28,7 @@ proof fn same_bytes_are_the_same_word(
     page[start_of(width, slot) + index] == other[start_of(width, other_slot) + index]
   }
 
-  claim word_at(page, width, slot) == word_at(other, width, other_slot) by { cases width }
+  claim word_at(page, width, slot) == word_at(other, width, other_slot)
 }
 
 proof fn same_bytes_are_the_same_entry(page: [u8], slot: Int, other: [u8], other_slot: Int) {
@@ -63,7 +63,6 @@ proof fn other_entries_stay(page: [u8], other: [u8], changed: Int) {
     == other[start_of(other[layout_offset], changed + 1)..]
   claim has_same_header(page, other) and has_same_other_entries(page, other, changed)
 
-  prove is_sound(page) and has_same_header(page, other) and size_of(page) == size_of(other)
   prove every slot in 0..size_of(page) {
     if slot != changed { has_same_entry(page, slot, other, slot) }
   } by {

@@ -18,7 +18,6 @@ pub proof fn codes_sort_as_keys_do(packing: Packing, a: TreeKey, b: TreeKey) {
   }
 
   if packing.code_of(a) is not none and packing.code_of(b) is not none {
-    parts_sort(a, b, packing.is_cut_at_64)
     fields_sort(
       packing.high_of(a),
       packing.low_of(a),
