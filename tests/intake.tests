@@ -1,0 +1,66 @@
+// Small intakes in which a distant number or score has come and gone. A root that's a leaf is then
+// packed more widely than its keys need, and fills up early.
+
+import rankings { Applicant, Change, Cutoff, Ranked, Rankings }
+import ../drive { Drive }
+import ../simulated_disk { SimulatedDisk }
+
+with Drive = SimulatedDisk.new()
+
+fn begin_intake() -> Rankings {
+  var office = Rankings.open()
+  office.load(List.filled_by(30, n => Applicant { number: n + 1, score: 101 + n }))
+  office.add(1000, 200)
+  office.withdraw(1000)
+  office
+}
+
+fn whole_intake() -> Rankings {
+  var office = begin_intake()
+  for number in 31..=164 { office.add(number, 100 + number) }
+  office
+}
+
+fn expect_whole_intake(edit office: Rankings) {
+  expect office.size() == 164 and office.rank_of(164) == 1 and office.rank_of(1) == 164
+  expect office.cutoff(10) == Cutoff { score: 255, admitted: 10 }
+  office.verify()
+}
+
+fn expect_last_ten(edit office: Rankings) {
+  expect office.listing(1, 164)
+    == List.filled_by(10, n => Ranked { rank: n + 1, number: 164 - n, score: 264 - n })
+  office.verify()
+}
+
+test "an intake verifies, and does again after a power cut" {
+  var office = whole_intake()
+  expect_whole_intake(edit office)
+  Drive.cut_power(0)
+  office = Rankings.open()
+  expect_whole_intake(edit office)
+}
+
+test "most of an intake can withdraw, one at a time" {
+  var office = whole_intake()
+  for number in 1..=154 { expect office.withdraw(number) == 100 + number }
+  expect_last_ten(edit office)
+}
+
+test "an intake can come in one batch, and most of it withdraw in another" {
+  var office = begin_intake()
+  office.apply(List.filled_by(134, n => Change.add(31 + n, 131 + n)))
+  expect_whole_intake(edit office)
+  office.apply(List.filled_by(154, n => Change.withdraw(n + 1)))
+  expect_last_ten(edit office)
+}
+
+test "a tied intake verifies, after a mistyped score was put right" {
+  var office = Rankings.open()
+  office.load(List.filled_by(30, n => Applicant { number: n + 1, score: 200 }))
+  office.correct(1, 10_000_000)
+  office.correct(1, 200)
+  for number in 31..=123 { office.add(number, 200) }
+  expect office.cutoff(10) == Cutoff { score: 200, admitted: 123 }
+  office.verify()
+}
