@@ -77,7 +77,9 @@ inline fn Plan.update_at(self, index: Size) -> Update {
 fn Plan.edit_numbers(self, edit pages: Store) {
   spec applies = has_sound_trees(old pages) and @points_into((old pages.model).forest)
   claim if succeeds { pages.model.comes_after(old pages.model) }
-  claim if succeeds and applies and pages.model.is_faithful { has_sound_trees(pages) }
+  claim if succeeds and applies and pages.model.is_faithful {
+    has_sound_trees(pages) and stays_forked(pages, old pages)
+  }
 
   // Whatever moves keys comes last, so that each correction's is still where it was found.
   var crowded = List<Update>(), start: Size = 0
@@ -87,7 +89,9 @@ fn Plan.edit_numbers(self, edit pages: Store) {
     end = read_next_leaves(edit pages, start, @corrections.size, index => @corrections[index].page)
     for index in start..end {
       invariant if applies and pages.model.is_faithful {
-        has_sound_trees(pages) and @points_into(pages.model.forest)
+        has_sound_trees(pages)
+          and stays_forked(pages, old pages)
+          and @points_into(pages.model.forest)
       }
 
       Correction { number, after, page: id, slot, .. } = @corrections[index]

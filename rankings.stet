@@ -90,6 +90,11 @@ spec fn has_sound_trees(pages: Store) -> Bool {
     and forest.has_root(by_number.root(pages.pager))
 }
 
+// If every branch had at least two children, says whether every branch still does.
+spec fn stays_forked(pages: Store, earlier: Store) -> Bool {
+  pages.model.forest.is_forked() or not earlier.model.forest.is_forked()
+}
+
 // Says whether each tree has this applicant exactly once, with this score. If that's none, it says
 // that neither has them at all.
 spec fn is_listed_as(pages: Store, number: ApplicationNumber, listed: Score?) -> Bool {
@@ -235,6 +240,7 @@ pub fn Rankings.add(edit self, number: ApplicationNumber, score: Score)
     fails Refusal | DriveFailed | Damage | MustReopen uses Drive {
   claim if succeeds and has_sound_trees(old @pages) and @pages.model.is_faithful {
     has_sound_trees(@pages)
+      and stays_forked(@pages, old @pages)
       and has_same_others(@pages, old @pages, number)
       and if is_listed_as(old @pages, number, none) { is_listed_as(@pages, number, score) }
   }
@@ -257,6 +263,7 @@ pub fn Rankings.correct(edit self, number: ApplicationNumber, score: Score) -> i
   // with the new score.
   claim if succeeds and has_sound_trees(old @pages) and @pages.model.is_faithful {
     has_sound_trees(@pages)
+      and stays_forked(@pages, old @pages)
       and has_same_others(@pages, old @pages, number)
       and every listed: Score? {
         if is_listed_as(old @pages, number, listed) {
@@ -273,6 +280,7 @@ pub fn Rankings.withdraw(edit self, number: ApplicationNumber) -> ignorable Scor
     fails Refusal | DriveFailed | Damage | MustReopen uses Drive {
   claim if succeeds and has_sound_trees(old @pages) and @pages.model.is_faithful {
     has_sound_trees(@pages)
+      and stays_forked(@pages, old @pages)
       and has_same_others(@pages, old @pages, number)
       and every listed: Score? {
         if is_listed_as(old @pages, number, listed) {
@@ -292,9 +300,9 @@ pub fn Rankings.apply(edit self, changes: [Change])
   claim if fails Refusal { ActionLog.append never called and Store.perform never called }
   claim after ActionLog.append(_, _) returned _ { KnownCounts.forget_all called }
 
-  // Every count stays right.
+  // Every count stays right, and no branch is left with an only child.
   claim if succeeds and has_sound_trees(old @pages) and @pages.model.is_faithful {
-    has_sound_trees(@pages)
+    has_sound_trees(@pages) and stays_forked(@pages, old @pages)
   }
 
   @pages.check_usable()
@@ -363,6 +371,7 @@ fn Rankings.make(edit self, change: Change) -> ignorable Score? {
   spec applies = has_sound_trees(old @pages)
   claim if succeeds and applies and @pages.model.is_faithful {
     has_sound_trees(@pages)
+      and stays_forked(@pages, old @pages)
       and Update {
         number: change.number(),
         before: result,
@@ -430,7 +439,7 @@ fn update_key(edit pages: Store, target: Tree, keys: (TreeKey?, TreeKey?)) {
   spec root = target.root(old pages.pager)
   claim if succeeds { pages.model.comes_after(old pages.model) }
   claim if succeeds and before.is_sound() and before.has_root(root) and pages.model.is_faithful {
-    pages.model.forest.is_update_of(before, root, keys.0, keys.1)
+    pages.model.forest.is_update_of(before, root, keys.0, keys.1) and stays_forked(pages, old pages)
   }
 
   match keys {

@@ -136,6 +136,18 @@ pub spec fn Forest.is_sound(self) -> Bool {
   @is_layered() and every id: PageId { @is_linked(id, 0) }
 }
 
+// Says whether every branch has at least two children, so that each child has a neighbor to join.
+pub spec fn Forest.is_forked(self) -> Bool { @is_forked_except(none) }
+
+// While a change is under way, one branch may have an only child.
+pub spec fn Forest.is_forked_except(self, lone: PageId?) -> Bool {
+  opaque
+
+  every id: PageId {
+    @node(id).level == 0 or @node(id).size() >= if lone == id { 1 } else { 2 }
+  }
+}
+
 // Says whether this is a sound forest with the same trees and keys as an earlier one, except that
 // one tree has lost a copy of `removed` and gained one of `added`.
 pub spec fn Forest.is_update_of(

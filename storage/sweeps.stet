@@ -80,10 +80,18 @@ pub inline fn Tree.change_each(
     store.model.forest.has_sound_trees_of(before)
   }
 
+  claim if succeeds and applies and store.model.is_faithful and before.is_forked() {
+    store.model.forest.is_forked()
+  }
+
   var index: Size = 0, stops = List<Stop>()
   while index < count {
     invariant if applies and store.model.is_faithful {
       store.model.forest.has_sound_trees_of(before)
+    }
+
+    invariant if applies and store.model.is_faithful and before.is_forked() {
+      store.model.forest.is_forked()
     }
 
     first = change_at(index).0

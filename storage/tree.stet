@@ -168,8 +168,17 @@ pub fn Tree.insert(self, edit store: Store, key: TreeKey) {
     store.model.forest.is_update_of(before, root, none, key)
   }
 
+  claim if succeeds and applies and store.model.is_faithful and before.is_forked() {
+    store.model.forest.is_forked()
+  }
+
   path = @find_with_room(edit store, key)
+  spec roomy = store.model.forest
   store.perform(:insert_key(path.spots[0], key))
+  proof if applies and store.model.is_faithful {
+    a_leaf_edit_leaves_one_count(store.model.forest, roomy, path, 1)
+  }
+
   path.recount(edit store, 1)
 }
 
@@ -181,6 +190,10 @@ pub fn Tree.remove(self, edit store: Store, key: TreeKey) {
   claim if succeeds { store.model.comes_after(old store.model) }
   claim if succeeds and applies and store.model.is_faithful {
     store.model.forest.is_update_of(before, root, key, none)
+  }
+
+  claim if succeeds and applies and store.model.is_faithful and before.is_forked() {
+    store.model.forest.is_forked()
   }
 
   path = @find(edit store, key)
@@ -210,6 +223,10 @@ pub fn Tree.replace(self, edit store: Store, old_key: TreeKey, new_key: TreeKey)
   claim if succeeds { store.model.comes_after(old store.model) }
   claim if succeeds and applies and store.model.is_faithful {
     store.model.forest.is_update_of(before, root, old_key, new_key)
+  }
+
+  claim if succeeds and applies and store.model.is_faithful and before.is_forked() {
+    store.model.forest.is_forked()
   }
 
   var from = @find_leaf(edit store, old_key), to = @find_leaf(edit store, new_key)
@@ -244,6 +261,10 @@ inline fn Tree.move_key(
   claim if succeeds { store.model.comes_after(old store.model) }
   claim if succeeds and applies and store.model.is_faithful {
     store.model.forest.is_update_of(before, root, old_key, new_key)
+  }
+
+  claim if succeeds and applies and store.model.is_faithful and before.is_forked() {
+    store.model.forest.is_forked()
   }
 
   source = spot_of(store.page(from.spots[0].page), from.spots[0], old_key)
@@ -292,6 +313,11 @@ inline fn move_count(edit store: Store, from: Path, to: Path) {
 
     if from.spots[level + 1] == to.spots[level + 1] { break }
     pass_up(edit store, from.spots[level + 1], -1)
+    prove if applies and store.model.is_faithful {
+      is_recount_of(store.model.forest, before)
+        and is_short_at(store.model.forest, from.spots[level + 1].page, -1, to.spots[level].page, 1)
+    }
+
     pass_up(edit store, to.spots[level + 1], 1)
   }
 }
@@ -316,6 +342,10 @@ pub inline fn overwrite(edit store: Store, at: Spot, key: TreeKey) -> Bool {
 
   claim if succeeds and applies and store.model.is_faithful {
     store.model.forest.has_leaf_sizes_of(before)
+  }
+
+  claim if succeeds and applies and store.model.is_faithful and before.is_forked() {
+    store.model.forest.is_forked()
   }
 
   has_room = leaf.has_room(store.page(at.page), key, 1)
@@ -488,8 +518,15 @@ fn Tree.find_with_room(self, edit store: Store, key: TreeKey) -> Path {
     store.model.forest.is_regrouping_of(before) and result.is_in(store.model.forest, root)
   }
 
+  claim if succeeds and applies and store.model.is_faithful and before.is_forked() {
+    store.model.forest.is_forked()
+  }
+
   loop {
     invariant if applies and store.model.is_faithful { store.model.forest.is_regrouping_of(before) }
+    invariant if applies and store.model.is_faithful and before.is_forked() {
+      store.model.forest.is_forked()
+    }
 
     path = @find(edit store, key)
     if leaf.has_room(store.page(path.spots[0].page), key) { return path }
@@ -497,6 +534,9 @@ fn Tree.find_with_room(self, edit store: Store, key: TreeKey) -> Path {
     spec found = store.model
     while level <= path.top and branch.is_full(store.page(path.spots[level].page)) {
       invariant level >= 1 and store.model.has_only_read_since(found)
+      invariant if applies and store.model.is_faithful {
+        level <= path.top + 1 and can_split(found.forest.node(path.spots[level - 1].page))
+      }
 
       level += 1
     }
@@ -514,6 +554,16 @@ fn Tree.deepen(self, edit store: Store) {
     store.model.forest.is_regrouping_of(before)
   }
 
+  spec id = @root(old store.pager)
+  claim if succeeds and applies and store.model.is_faithful and before.is_forked() {
+    store.model.forest.is_forked_except(id)
+  }
+
+  claim if succeeds and applies and store.model.is_faithful {
+    store.model.forest.node(id).children is [only]
+      and can_split(store.model.forest.node(only.page)) == can_split(before.node(id))
+  }
+
   edit root = store.page(@root(store.pager))
   (level, size, count) = (level_of(root), size_of(root), total_of(root))
   child = allocate(edit store, level)
@@ -528,6 +578,13 @@ fn split_child(edit store: Store, parent: Spot) {
   claim if succeeds { store.model.comes_after(old store.model) }
   claim if succeeds and applies and store.model.is_faithful {
     store.model.forest.is_regrouping_of(before)
+  }
+
+  claim if succeeds and applies and store.model.is_faithful {
+    if before.is_forked_except(parent.page)
+        and can_split(before.node(before.node(parent.page).children[parent.slot].page)) {
+      store.model.forest.is_forked()
+    }
   }
 
   proof a_child_is_linked(before, parent.page, parent.slot)
@@ -556,8 +613,16 @@ fn Tree.refill(self, edit store: Store, path: Path) {
     store.model.forest.is_regrouping_of(before)
   }
 
+  spec was_forked = applies and before.is_forked() and path.runs_down(before, root)
+  claim if succeeds and was_forked and store.model.is_faithful { store.model.forest.is_forked() }
+
   for level in 0..path.top {
     invariant store.model.comes_after(old store.model)
+    invariant if was_forked and store.model.is_faithful {
+      store.model.forest.is_forked_except(path.spots[level].page)
+        and path.leads_down_to(store.model.forest, level)
+    }
+
     invariant if applies and store.model.is_faithful {
       store.model.forest.is_regrouping_of(before)
         and path.has_pages_in(store.model.forest, root, level)
@@ -582,6 +647,10 @@ fn Tree.flatten(self, edit store: Store) {
     store.model.forest.is_regrouping_of(before)
   }
 
+  claim if succeeds and applies and store.model.is_faithful {
+    if before.is_forked_except(@root(old store.pager)) { store.model.forest.is_forked() }
+  }
+
   proof a_child_is_linked(before, @root(store.pager), 0)
   child = branch.child_at(store.page(@root(store.pager)), 0)
   edit page = store.page(child)
@@ -601,6 +670,7 @@ fn join_children(edit store: Store, parent: Spot) {
   claim if succeeds { store.model.comes_after(old store.model) }
   claim if succeeds and applies and store.model.is_faithful {
     is_regrouped_below(store.model.forest, before, parent.page)
+      and is_joined_at(store.model.forest, before, parent)
   }
 
   proof a_child_is_linked(before, parent.page, parent.slot)

@@ -9,7 +9,8 @@ proof fn a_split_regroups(before: Forest, parent: Spot, kept: Slot, right: Child
 
   spec left = before.node(parent.page).children[parent.slot].page
 
-  require not before.has(right.page), kept <= before.node(left).size() <= max_slot
+  require not before.has(right.page), before.node(left).size() <= max_slot
+  require kept == before.node(left).size() / 2
 
   spec begun = before.after_edit(:allocate(before.node(left).level), right.page)
   spec moving = Edit.move(
@@ -23,7 +24,11 @@ proof fn a_split_regroups(before: Forest, parent: Spot, kept: Slot, right: Child
   require moved.can_count(parent, -right.count)
 
   spec recounted = moved.after_edit(:recount(parent, -right.count), 0)
-  claim recounted.after_edit(:insert_child(next_to(parent), right), 0).is_regrouping_of(before)
+  spec split = recounted.after_edit(:insert_child(next_to(parent), right), 0)
+  claim split.is_regrouping_of(before)
+  claim if before.is_forked_except(parent.page) and can_split(before.node(left)) {
+    split.is_forked()
+  }
 
   a_child_is_linked(before, parent.page, parent.slot)
   prove before.is_linked(left, 0) and before.is_linked(right.page, 0)
@@ -32,6 +37,9 @@ proof fn a_split_regroups(before: Forest, parent: Spot, kept: Slot, right: Child
   prove moved.is_linked(left, -right.count)
   prove recounted.is_layered() and recounted.allows(:insert_child(next_to(parent), right), 0)
 }
+
+// Says whether a split would leave each half of a branch with two children.
+spec fn can_split(node: Node) -> Bool { node.level == 0 or node.size() >= 4 }
 
 proof fn flattening_regroups(before: Forest, root: PageId) {
   require before.is_sound(), before.has_root(root), before.node(root).children.size == 1
@@ -43,7 +51,9 @@ proof fn flattening_regroups(before: Forest, root: PageId) {
   spec emptied = before.after_edit(:reset(root, before.node(child).level), 0)
   spec moving = Edit.move(start_of(child), before.node(child).size(), start_of(root))
   spec moved = emptied.after_edit(moving, 0)
-  claim moved.after_edit(:release(child), 0).is_regrouping_of(before)
+  spec flattened = moved.after_edit(:release(child), 0)
+  claim flattened.is_regrouping_of(before)
+  claim if before.is_forked_except(root) { flattened.is_forked() }
 
   a_child_is_linked(before, root, 0)
   prove before.links_to(child) == 1 and before.links_to(root) == 0
@@ -72,7 +82,9 @@ proof fn a_merge_regroups(before: Forest, parent: Spot) {
 
   spec recounted = moved.after_edit(:recount(parent, right.count), 0)
   spec unlinked = recounted.after_edit(:remove(next_to(parent)), 0)
-  claim is_regrouped_below(unlinked.after_edit(:release(right.page), 0), before, parent.page)
+  spec merged = unlinked.after_edit(:release(right.page), 0)
+  claim is_regrouped_below(merged, before, parent.page)
+  claim is_joined_at(merged, before, parent)
 
   a_child_is_linked(before, parent.page, parent.slot)
   a_child_is_linked(before, parent.page, parent.slot + 1)
@@ -117,11 +129,12 @@ proof fn sharing_regroups(
   require moved.can_count(parent, -difference), half_counted.can_count(next_to(parent), difference)
 
   spec counted = half_counted.after_edit(:recount(next_to(parent), difference), 0)
-  claim is_regrouped_below(
-    counted.after_edit(:set_key(next_to(parent), key), 0),
-    before,
-    parent.page,
-  )
+  spec evened = counted.after_edit(:set_key(next_to(parent), key), 0)
+  claim is_regrouped_below(evened, before, parent.page)
+  claim if before.node(left).level == 0
+      or min(before.node(from.page).size() - count, before.node(to.page).size() + count) >= 2 {
+    is_joined_at(evened, before, parent)
+  }
 
   a_child_is_linked(before, parent.page, parent.slot)
   a_child_is_linked(before, parent.page, parent.slot + 1)
@@ -144,6 +157,20 @@ spec fn is_regrouped_below(forest: Forest, before: Forest, parent: PageId) -> Bo
   }
 }
 
+// Says whether a join has left the pages above `parent` alone. If just one of the two neighbors
+// could have had an only child, then just their parent can now.
+spec fn is_joined_at(forest: Forest, before: Forest, parent: Spot) -> Bool {
+  every id: PageId {
+    if before.node(id).level > before.node(parent.page).level { forest.node(id) == before.node(id) }
+  }
+    and every slot in parent.slot..=parent.slot + 1 {
+      if before.node(parent.page).children.get(slot) is some(child)
+          and before.is_forked_except(child.page) {
+        forest.is_forked_except(parent.page)
+      }
+    }
+}
+
 spec fn Path.has_pages_in(self, forest: Forest, root: PageId, lowest: Int) -> Bool {
   @spots[@top].page == root and every level in max(lowest, 0)..=@top {
     forest.node(@spots[level].page).root == root and forest.node(@spots[level].page).level == level
@@ -151,8 +178,11 @@ spec fn Path.has_pages_in(self, forest: Forest, root: PageId, lowest: Int) -> Bo
 }
 
 spec fn Path.runs_down(self, forest: Forest, root: PageId) -> Bool {
-  @has_pages_in(forest, root, 0)
-    and every level in 1..=@top { leads_to(forest, @spots[level], @spots[level - 1].page) }
+  @has_pages_in(forest, root, 0) and @leads_down_to(forest, 0)
+}
+
+spec fn Path.leads_down_to(self, forest: Forest, lowest: Level) -> Bool {
+  every level in lowest + 1..=@top { leads_to(forest, @spots[level], @spots[level - 1].page) }
 }
 
 spec fn Path.has_reached(self, id: PageId, forest: Forest, root: PageId) -> Bool {
@@ -198,6 +228,7 @@ spec fn is_short_at(
 // Says whether nothing but counts has changed.
 spec fn is_recount_of(forest: Forest, before: Forest) -> Bool {
   forest.has_keys_of(before, none, none, none)
+    and (if before.is_forked() { forest.is_forked() })
     and every id: PageId {
       forest.node(id).root == before.node(id).root
         and forest.node(id).level == before.node(id).level
@@ -285,4 +316,5 @@ proof fn a_leaf_edit_leaves_one_count(forest: Forest, before: Forest, path: Path
 
   claim path.runs_down(forest, root) and is_short_at(forest, path.spots[0].page, gained, root, 0)
   claim gained != 0 or forest.is_sound()
+  claim if before.is_forked() { forest.is_forked() }
 }
