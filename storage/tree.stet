@@ -541,7 +541,13 @@ fn Tree.find_with_room(self, edit store: Store, key: TreeKey) -> Path {
       level += 1
     }
 
-    if level > path.top { @deepen(edit store) } else { split_child(edit store, path.spots[level]) }
+    if level > path.top {
+      // The move packs a leaf afresh, which may make room, but the root still needs two children.
+      @deepen(edit store)
+      split_child(edit store, start_of(@root(store.pager)))
+    } else {
+      split_child(edit store, path.spots[level])
+    }
   }
 }
 
