@@ -2,7 +2,7 @@
 // packed more widely than its keys need, and fills up early.
 
 import rankings { Applicant, Change, Cutoff, Ranked, Rankings }
-import ../drive { Drive }
+import ../drive { Area, Drive }
 import ../simulated_disk { SimulatedDisk }
 
 with Drive = SimulatedDisk.new()
@@ -63,4 +63,39 @@ test "a tied intake verifies, after a mistyped score was put right" {
   for number in 31..=123 { office.add(number, 200) }
   expect office.cutoff(10) == Cutoff { score: 200, admitted: 123 }
   office.verify()
+}
+
+// An earlier version saved these drives, and left a root with an only child on each. `logged` has
+// the whole intake, `saved` has that and a checkpoint, and `tied` has the tied intake. Don't make
+// them again, since they stand for drives that are already in use.
+type OldDrive = logged | saved | tied
+
+const old_areas = embed "only_child/"
+
+fn OldDrive.restore(self) {
+  for (name, bytes) in old_areas {
+    for area in Area.all {
+      if name == "{@name}_{area.name}.bin" { Drive.write(area, 0, bytes) }
+    }
+  }
+}
+
+test "an intake that was left with an only child verifies, and most of it can withdraw" {
+  each(OldDrive.logged, OldDrive.saved).restore()
+  var office = Rankings.open()
+  expect_whole_intake(edit office)
+  Drive.cut_power(0)
+  office = Rankings.open()
+  expect_whole_intake(edit office)
+  for number in 1..=154 { expect office.withdraw(number) == 100 + number }
+  expect_last_ten(edit office)
+}
+
+test "a drive that was left with an only child can be emptied by a batch, and loaded again" {
+  each(OldDrive.all).restore()
+  var office = Rankings.open()
+  expect office.size() is 123 | 164
+  office.apply(office.listing(1, 164).map(line => Change.withdraw(line.number)))
+  office.load(List.filled_by(10, n => Applicant { number: 155 + n, score: 255 + n }))
+  expect_last_ten(edit office)
 }
