@@ -174,3 +174,35 @@ test "a sparse leaf takes only what it has room for from a tightly packed neighb
 
   expect_same(edit store, [distant[0]].list() + close[20..180].list() + [distant[59]])
 }
+
+type Change = removal | replacement | sweep
+
+// Deepening with no split leaves the root as an earlier version could.
+test "a root's only leaf takes each kind of change, with any size of page" {
+  var store = Store.open(Options { page_size: each(136, 300, 1027, 4096, 65_536), cache_pages: 3 })
+  var left = spaced_keys(leaf.sure_capacity(store.pager.geometry.cell_size()))
+  store.act((edit pages) => {
+    tree.create(edit pages)
+    for key in left { tree.insert(edit pages, key) }
+    tree.deepen(edit pages)
+  })
+
+  change = each(Change.all)
+  while left.pop() is some(key) {
+    store.act((edit pages) => match change {
+      :removal => tree.remove(edit pages, key)
+      :replacement => {
+        tree.replace(edit pages, key, 0)
+        tree.remove(edit pages, 0)
+      }
+      :sweep => {
+        gone = left.split_off(left.size / 3) + [key]
+        tree.change_each(edit pages, gone.size, index => (gone[index], false))
+      }
+    })
+
+    expect audited_keys(edit store) == left
+  }
+
+  expect is_leaf(store.page(tree.root(store.pager)))
+}

@@ -53,7 +53,7 @@ pub fn Clerk.bring_to(edit self, edit office: Rankings, size: Size) {
 }
 
 // The rankings have to be empty.
-pub fn Clerk.load(edit self, edit office: Rankings, size: Size) {
+fn Clerk.load(edit self, edit office: Rankings, size: Size) {
   for _ in 0..size { @model.scores[@next_number()] = @rng.below(@score_count) }
   office.load(@model.scores.map((number, score) => Applicant { number, score }))
   office.verify()
@@ -88,7 +88,7 @@ fn Clerk.next_number(edit self) -> Int {
   @last_number
 }
 
-fn any_options(edit rng: random.Rng) -> Options {
+pub fn any_options(edit rng: random.Rng) -> Options {
   Options {
     page_size: [128, rng.between(129, 300), rng.between(300, 4096), 4096][rng.below(4)],
     cache_pages: [1, 2, 5, 1024][rng.below(4)],

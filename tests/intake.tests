@@ -1,9 +1,12 @@
 // Small intakes in which a distant number or score has come and gone. A root that's a leaf is then
 // packed more widely than its keys need, and fills up early.
 
+import random
 import rankings { Applicant, Change, Cutoff, Ranked, Rankings }
 import ../drive { Area, Drive }
 import ../simulated_disk { SimulatedDisk }
+import ./healthy { Clerk, any_options }
+import ./model { Model }
 
 with Drive = SimulatedDisk.new()
 
@@ -98,4 +101,25 @@ test "a drive that was left with an only child can be emptied by a batch, and lo
   office.apply(office.listing(1, 164).map(line => Change.withdraw(line.number)))
   office.load(List.filled_by(10, n => Applicant { number: 155 + n, score: 255 + n }))
   expect_last_ten(edit office)
+}
+
+fn OldDrive.model(self) -> Model {
+  if self == :tied {
+    return Model { scores: Map.of_pairs(List.filled_by(123, n => (n + 1, 200))) }
+  }
+
+  Model { scores: Map.of_pairs(List.filled_by(164, n => (n + 1, 101 + n))) }
+}
+
+test "a drive that was left with an only child takes any changes" (drive: OldDrive, seed: Int) {
+  set_time_limit(120s)
+  drive.restore()
+  var rng = random.new(seed)
+  var clerk = Clerk.new(rng.below(1 << 32), drive.model())
+  for size in [rng.below(300), rng.below(20), rng.below(200)] {
+    var office = Rankings.open(any_options(edit rng))
+    office.verify()
+    clerk.bring_to(edit office, size)
+    Drive.cut_power(seed)
+  }
 }
