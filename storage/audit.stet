@@ -9,8 +9,9 @@ import ./pager { Pager }
 import ./store { Store }
 import ./tree { Tree }
 
-// `keys` has the latest leaf's keys, and `count` is how many there have been in all.
-type Walk { is_seen: List<Bool>, keys: List<TreeKey> = [], count: Size = 0 }
+// `root` is that of the latest tree, `keys` has the latest leaf's keys, and `count` is how many
+// there have been in all.
+type Walk { is_seen: List<Bool>, root: PageId = 0, keys: List<TreeKey> = [], count: Size = 0 }
 
 // Calls visit with each leaf's keys, in order. Every page has to be free or else in exactly one
 // tree.
@@ -19,6 +20,7 @@ pub fn audit<E>(edit store: Store, trees: [Tree], visit: fn(Tree, [TreeKey]) fai
   for id in store.pager.free_pages() { walk.mark(store.pager, id) }
   for tree in trees {
     root = tree.root(store.pager)
+    walk.root = root
     level = level_of(store.page(root))
     walk.enter(edit store, root, level, 0, 1 << 96, keys => visit(tree, keys))
   }
@@ -46,7 +48,7 @@ fn Walk.enter<E>(
   @mark(store.pager, id)
   edit page = store.page(id)
   size = size_of(page)
-  if level_of(page) != level or (level > 0 and size < 2) { fail Damage.misplaced_page(id) }
+  if level_of(page) != level { fail Damage.misplaced_page(id) }
   if level == 0 {
     var floor = low
     @keys.clear()
@@ -59,6 +61,10 @@ fn Walk.enter<E>(
     @count += size
     return visit(@keys)
   }
+
+  // An earlier version could leave a root with all of its keys in one leaf, which isn't damage.
+  has_only_leaf = id == @root and level == 1 and size == 1 and branch.total(page) > 0
+  if size < 2 and not has_only_leaf { fail Damage.misplaced_page(id) }
 
   // They're copied, since reading them may evict their parent.
   children = branch.children(page, 0, size)

@@ -47,3 +47,36 @@ test "a page that's lost, free, used twice or at the wrong level is found" {
   expect audit_after([:insert_child(at(0, 2), again)]) fails Damage.misplaced_page(1)
   expect audit_after([:reset(1, 1)]) fails Damage.misplaced_page(1)
 }
+
+const only_leaf: List<Edit> = [:remove(at(0, 1)), :release(2)]
+
+test "a root may have an only child, if that's a leaf with keys" {
+  expect audit_after(only_leaf) == [1, 2, 3, 4, 5]
+
+  emptied = only_leaf + [:reset(1, 0), :recount(at(0, 0), -5)]
+  expect audit_after(emptied) fails Damage.misplaced_page(0)
+}
+
+test "a root that has lost a child is found" {
+  expect audit_after([:remove(at(0, 1))]) fails Damage.misplaced_page(2)
+  expect audit_after(only_leaf + [:remove(at(0, 0)), :release(1)]) fails Damage.misplaced_page(0)
+}
+
+test "any other branch with an only child is found" {
+  deepened: List<Edit> = [
+    :allocate(1),
+    :move(at(0, 0), 2, at(3, 0)),
+    :reset(0, 2),
+    :insert_child(at(0, 0), Child { key: 0, page: 3, count: 11 }),
+  ]
+
+  split: List<Edit> = [
+    :allocate(1),
+    :move(at(3, 1), 1, at(4, 0)),
+    :recount(at(0, 0), -6),
+    :insert_child(at(0, 1), Child { key: 6, page: 4, count: 6 }),
+  ]
+
+  expect audit_after(deepened) fails Damage.misplaced_page(0)
+  expect audit_after(deepened + split) fails Damage.misplaced_page(3)
+}

@@ -13,7 +13,8 @@ pub type Slot = Int where 0 <= it <= max_slot
 
 pub const max_slot = 65_535
 
-// Every branch has at least two children and there are at most 2^32 pages, which limits the height.
+// Every branch below a root has at least two children and there are at most 2^32 pages, which
+// limits the height.
 pub const max_level = 32
 
 pub type Level = Int where 0 <= it <= max_level

@@ -3,6 +3,9 @@
 //
 // The root keeps its page number for good. A branch's first key is the one that its parent has for
 // it, so entries can move between neighbors unchanged.
+//
+// Every branch has at least two children, except that an earlier version may have left a root with
+// just one leaf. Such a root stays until that leaf splits or gets sparse.
 
 part sweeps, proofs/tree
 
@@ -636,6 +639,9 @@ fn Tree.refill(self, edit store: Store, path: Path) {
 
     if not is_sparse(store.page(path.spots[level].page)) { return }
     parent = path.spots[level + 1]
+
+    // A root's only leaf has no neighbor to join.
+    if size_of(store.page(parent.page)) == 1 { break }
     join_children(edit store, Spot { page: parent.page, slot: max(parent.slot - 1, 0) })
   }
 
