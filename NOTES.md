@@ -1,9 +1,7 @@
 # Notes
 
 ## Open questions about the spec
-- **Which rank follows a tie?** Taken to be 1, 2, 2, 4: a rank is one more than the number of higher scores.
-- **Who is "the applicant at" a rank that a tie shares or skips?** Taken to be whoever is on that line of the listing. The answer carries their real rank, so asking for 3 above gives the second applicant of rank 2.
-- **What if a tie straddles the cutoff?** Taken to admit the whole tie. The answer says how many that is, which can be more than the places.
+None.
 
 ## Rules that must always hold
 1. My rank is one more than the number of applicants who scored higher, so equal scores share a rank. Listings break ties by application number, lowest first.
@@ -13,8 +11,13 @@
 5. A rank, a cutoff or a count reads at most two paths from a root.
 6. A correction is one record in the log, and an upper page whose count changes costs it a few bytes.
 7. A damaged page is reported, and never turned into a wrong answer.
+8. If nothing has damaged my drive, verifying never says that it's damaged, whatever changes came before.
+9. On such a drive, a valid change never crashes my program. Alone or in a batch, it succeeds with any options.
 
 ## Other rules
+- A tie skips the ranks after it, so ranks run 1, 2, 2, 4.
+- The applicant at a rank is whoever is on that line of the listing. The answer carries their real rank, so asking for 3 above gives the second applicant of rank 2.
+- A cutoff admits a whole tie. The answer says how many that is, which can be more than the places.
 - Damage to the log's last record looks just like a write that a power cut tore, so that record is dropped, even if it had been reported as saved. `recovery()` gives the bytes that were dropped. After `checkpoint()`, no change depends on such a record.
 - Other damage to the log makes `open` fail. A damaged page fails the calls that read it. Nothing is repaired.
 - Only the latest `open` of a drive may use it. Earlier rankings fail with `MustReopen`, as do any after a power cut or a change that failed partway. A question that fails can simply be asked again.
@@ -24,6 +27,7 @@
 - With more places than applicants, the cutoff is the lowest score. With no places or no applicants, there's none.
 - A count whose low end is above its high end is 0.
 - A drive from the first version opens as it is, and keeps one leaf to a page, so it gains less speed than a new one. Its first change starts with a checkpoint. After any checkpoint, the first version refuses it.
+- A drive on which an earlier version left a root with just one leaf isn't damaged. It opens, verifies and takes changes like any other. Any other branch with an only child is damage, and so is such a root if its leaf is empty.
 - A leaf is read, written and checked by itself, and is an eighth of a page. It's a larger share where that would be under 256 bytes. The page numbers in a `Damage` count in those units.
 - `cache_pages` doesn't cover the table of where pages are, which takes about 13 bytes for each leaf.
 - Freed pages are reused, but the drive's page area never shrinks.

@@ -68,7 +68,7 @@ A call can fail with `Refusal`, which changes nothing, `DriveFailed`, `Damage` o
 - **Two places for each page** (storage/pager.stet). A changed page goes to its spare place, so the last checkpoint stays intact, and recovery applies each difference to it exactly once. This doubles the disk space, to about 27 bytes an applicant in the season below.
 - **Remembered counts** (known_counts.stet). Once the tree has said how many reached a score, each single change keeps that answer up to date, for up to 1,024 scores. That usually saves a question's second path.
 
-A drive from the first version still opens. NOTES.md says what then happens to it.
+A drive from any earlier version still opens. NOTES.md says what then happens to it.
 
 ## Speed
 
@@ -101,7 +101,8 @@ The proofs are about calls that don't panic. `stet prove --list-claims` lists th
 **Changes** (rankings.stet, storage/tree.stet)
 - If every stored count equals the entries beneath it, then it still does after an `add`, a `correct`, a `withdraw` or an `apply` that succeeds, whatever pages that splits or merges.
 - An applicant who is in each tree once is still there exactly once after `correct` succeeds, with the new score, and the call returns the old one. `withdraw` leaves them in neither tree, and `add` puts someone who was in neither into each once. None of the three changes anybody else. What a batch does to each applicant is only tested.
-- Both of those start from whole trees, and assume that the pager lends each page just as the last edit left it, empties one when it's told to, and never allocates one that's in use (storage/model.stet). That's only tested, and so is that `open` and `load` give whole trees.
+- If every branch has at least two children, then it still does after an `add`, a `correct`, a `withdraw` or an `apply` that succeeds. That `open` and `load` give such branches is only tested.
+- All of those start from whole trees, and assume that the pager lends each page just as the last edit left it, empties one when it's told to, and never allocates one that's in use (storage/model.stet). That's only tested, and so is that `open` and `load` give whole trees.
 - A correction or a batch appends at most one action to the log. If it's refused, it appends none and performs no edit. If a correction returns an old score that differs from the new one, its record was written and then synced, after all of its edits.
 
 **The log** (storage/store.stet, storage/action_log.stet, storage/edits.stet)
@@ -126,6 +127,7 @@ The proofs are about calls that don't panic. `stet prove --list-claims` lists th
 ## What's only tested
 
 - Ranks, cutoffs, counts, listings and refusals, against a plain model, on trees several levels deep (tests/agreement.tests) and with packed leaves (tests/packed.tests). test/full_size.sh checks ranks among two million applicants, and test/season.sh checks that whole seasons get the first version's answers.
+- That valid changes never panic, and that `verify` passes after each one, as rankings fill and empty with any options (tests/healthy.tests). The same goes for drives on which an earlier version left a root with just one leaf (tests/intake.tests).
 - That after a power cut every count is right, no saved change is lost, and an applicant being corrected appears once, with the old score or the new. The power is cut at every disk operation of a run with the smallest pages, and at random in longer ones and their recoveries (tests/crashes.tests). It's also cut at every operation of a run with the default options, and with a small cache (tests/every_cut.tests).
 - What the proofs assume of the pager (storage/pager.tests).
 - That a damaged byte is reported and gives no wrong answer. NOTES.md has the one exception.
