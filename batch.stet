@@ -84,8 +84,6 @@ fn Plan.edit_numbers(self, edit pages: Store) {
   // Whatever moves keys comes last, so that each correction's is still where it was found.
   var crowded = List<Update>(), start: Size = 0
   while start < @corrections.size {
-    invariant pages.model.comes_after(old pages.model)
-
     end = read_next_leaves(edit pages, start, @corrections.size, index => @corrections[index].page)
     for index in start..end {
       invariant if applies and pages.model.is_faithful {

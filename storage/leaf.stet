@@ -214,8 +214,6 @@ pub fn fill(edit page: [u8], sorted: [TreeKey], chosen: Packing?) {
     } by {
       same_bytes_are_the_same_word(page, slot, coded, slot, packing.width)
     }
-
-    prove packing_of(page) == packing
   } else {
     page[layout_offset] = plain_layout
     spec header = page[..header_size]

@@ -437,11 +437,7 @@ fn Pager.write_back(edit self, id: PageId) {
     }
   } by {
     // Two pages never share a cell.
-    prove other == id
-        or Int(id) + @cells_of(id) <= other
-        or Int(other) + @cells_of(other) <= id by {
-      cases @geometry.halvings
-    }
+    prove other == id or Int(id) + @cells_of(id) <= other or Int(other) + @cells_of(other) <= id
 
     places_are_apart(
       @geometry,

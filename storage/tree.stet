@@ -626,7 +626,6 @@ fn Tree.refill(self, edit store: Store, path: Path) {
   claim if succeeds and was_forked and store.model.is_faithful { store.model.forest.is_forked() }
 
   for level in 0..path.top {
-    invariant store.model.comes_after(old store.model)
     invariant if was_forked and store.model.is_faithful {
       store.model.forest.is_forked_except(path.spots[level].page)
         and path.leads_down_to(store.model.forest, level)
