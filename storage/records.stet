@@ -77,25 +77,46 @@ fn parse_records(take log: List<u8>) -> Records {
   var end = 0
   while checked_body_at(log, end) is some(body) { end += record_header_size + body.size }
 
-  // Each record is synced before the next is written, so a power cut can only tear the last. If a
-  // whole one comes later, then this one was saved and has decayed since.
-  for offset in end + 1..log.size {
-    if checked_body_at(log, offset) is not none { fail Damage.broken_log(end) }
-  }
+  // Each record is synced before the next is written, so a power cut can only tear the last. If
+  // another comes later, then this one was saved and has decayed since.
+  if has_record_after(log, end) { fail Damage.broken_log(end) }
 
   torn_size = log.size - end
   log.truncate(end)
   Records { whole: log, torn_size }
 }
 
+// Says whether the log shows that a broken record wasn't its last. Later ones may be broken too.
+fn has_record_after(log: [u8], broken: Size) -> Bool {
+  if record_end(log, broken) is some(end) { return end < log.size }
+
+  // A long torn record has many offsets, so a header that passes by chance mustn't be enough.
+  for offset in broken + 1..log.size {
+    end = record_end(log, offset) else continue
+    if end == log.size or checked_body_at(log, offset) is not none { return true }
+  }
+
+  false
+}
+
+fn record_end(log: [u8], offset: Size) -> Int? {
+  body = try unchecked_body_at(log, offset)
+  offset + record_header_size + body.size
+}
+
 fn checked_body_at(log: [u8], offset: Size) -> [u8]? {
+  body = try unchecked_body_at(log, offset)
+  if log.load_le32(offset + 8) == crc.crc32c(0, body) { body } else { none }
+}
+
+// Returns the bytes that a header gives as its body, if the header is intact and they're all there.
+fn unchecked_body_at(log: [u8], offset: Size) -> [u8]? {
   header = try log.slice(offset, offset + record_header_size)
   rest = log[offset + record_header_size..]
   size = header.load_le64(0)
   if size > u64(rest.size) { return none }
   if header.load_le32(12) != header_checksum(offset, header[..12]) { return none }
-  body = rest[..Int(size)]
-  if header.load_le32(8) == crc.crc32c(0, body) { body } else { none }
+  rest[..Int(size)]
 }
 
 fn header_checksum(offset: Size, fields: [u8]) -> u32 {
