@@ -33,3 +33,24 @@ test "a damaged correction isn't dropped along with a torn one after it" {
   Drive.cut_power(0)  // This seed tears the write.
   expect Rankings.open() fails Damage.broken_log(start)
 }
+
+test "verify finds damage to a page that's also in the cache" {
+  var office = loaded()
+  Drive.damage(:pages, 9, 1)
+  expect office.verify() fails Damage.bad_checksum(0)
+}
+
+test "verify finds damage to the log, even to its last record" {
+  var office = loaded()
+  last_start = log_end()
+  office.correct(1, 400)
+  start = each(0, last_start)
+  Drive.damage(:odd_log, start + 20, 1)
+  expect office.verify() fails Damage.broken_log(start)
+
+  // The open rankings still have the correction, and a checkpoint replaces the log.
+  office.checkpoint()
+  office = Rankings.open()
+  office.verify()
+  expect office.score_of(1) == 400
+}
