@@ -1,8 +1,11 @@
 // A drive decays while the office is using it.
 
-import rankings { Applicant, Damage, Rankings }
-import ../drive { Drive, DriveFailed }
+import random
+import rankings { Applicant, Damage, Ranked, Rankings }
+import ../drive { Area, Drive, DriveFailed }
 import ../simulated_disk { SimulatedDisk }
+import ./healthy { Clerk, any_options }
+import ./model { Model }
 
 with Drive = SimulatedDisk.new()
 
@@ -53,4 +56,40 @@ test "verify finds damage to the log, even to its last record" {
   office = Rankings.open()
   office.verify()
   expect office.score_of(1) == 400
+}
+
+// Damages bytes all over the drive, and mends each one that verify reports.
+fn decay_unnoticed(edit disk: SimulatedDisk, edit office: Rankings, edit rng: random.Rng) {
+  for area in Area.all {
+    size = disk.contents(area).size
+    for _ in 0..min(size, 20) {
+      offset = rng.below(size)
+      disk.damage(area, offset, 1)
+      with Drive = edit disk { office.verify() } catch Damage(_) { disk.damage(area, offset, 1) }
+    }
+  }
+}
+
+fn listing_after_a_cut(take disk: SimulatedDisk, seed: Int) -> List<Ranked> {
+  disk.cut_power(seed)
+  with Drive = edit disk {
+    var office = Rankings.open()
+    office.verify()
+    office.listing(1, office.size())
+  }
+}
+
+test "damage that verify passes does no harm, before a checkpoint or after one" (seed: Int) {
+  set_time_limit(120s)
+  var disk = SimulatedDisk.new(), rng = random.new(seed), clerk = Clerk.new(seed, Model {})
+  var office = with Drive = edit disk { Rankings.open(any_options(edit rng)) }
+  for _ in 0..2 {
+    size = rng.below(100)
+    with Drive = edit disk { clerk.bring_to(edit office, size) }
+    lines = with Drive = edit disk { office.listing(1, size) }
+    decay_unnoticed(edit disk, edit office, edit rng)
+    expect listing_after_a_cut(disk, seed) == lines
+    with Drive = edit disk { office.checkpoint() }
+    expect listing_after_a_cut(disk, seed) == lines
+  }
 }
