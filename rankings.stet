@@ -325,9 +325,11 @@ pub fn Rankings.checkpoint(edit self) fails DriveFailed | MustReopen uses Drive 
   @pages.checkpoint()
 }
 
-// Reads every page, and fails unless each stored count equals the entries beneath it, and each
-// applicant is in both trees exactly once, with one score. It holds every applicant in memory.
+// Reads the log and every page from the drive, and fails unless they're undamaged, each stored
+// count equals the entries beneath it, and each applicant is in both trees exactly once, with one
+// score. It holds every applicant in memory.
 pub fn Rankings.verify(edit self) fails DriveFailed | Damage | MustReopen uses Drive {
+  @pages.check_drive()
   var check = CrossCheck.new(@size())
   audit(edit @pages, [by_number, by_score], (source, keys) => {
     if source == by_number { check.add_number_keys(keys) } else { check.match_listing_keys(keys) }

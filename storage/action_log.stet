@@ -36,6 +36,14 @@ pub fn ActionLog.recover(page_size: PageSize) -> Recovered {
   found
 }
 
+// Reads the log again, and returns its checkpoint's table. Every record has been synced, so even
+// the last has to be whole.
+pub fn ActionLog.reread(self) -> PageTable {
+  found = parse_log(read_records(area_of(@generation))) else fail Damage.broken_log(0)
+  if found.log != self { fail Damage.broken_log(found.log.end) }
+  found.table
+}
+
 // This is how many bytes a recovery would have to replay.
 pub fn ActionLog.size(self) -> Int { @end - @checkpoint_end }
 

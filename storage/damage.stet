@@ -17,7 +17,7 @@ Damage is Shown {
   fn text(self) -> Text {
     match self {
       :bad_checksum(page) => "page {page} doesn't match its checksum"
-      :broken_log(offset) => "the log's record at byte {offset} is damaged, and isn't its last"
+      :broken_log(offset) => "the log's record at byte {offset} is damaged"
       :malformed_record => "a record in the log can't be understood"
       :no_checkpoint => "the drive isn't blank, but has no valid checkpoint"
       :wrong_count(page) => "a count in page {page} differs from the entries beneath it"

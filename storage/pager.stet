@@ -36,6 +36,24 @@ fn PageTable.is_sound(self) -> Bool {
     and @free.all(id => @has_page(id))
 }
 
+// Fails unless the drive still has each of the table's pages that's in use.
+pub fn PageTable.check_drive(self) {
+  free = Set.of(@free)
+  var buffer = List.filled(@geometry.block_size(), u8(0))
+  for index, place in @places {
+    id = u32(index)
+    if @has_page(id) and not free.has(id) { place.check(@geometry, id, edit buffer) }
+  }
+}
+
+// The buffer has to have room for a block.
+fn Place.check(self, geometry: Geometry, id: PageId, edit buffer: [u8]) {
+  cells = if @is_small { 1 } else { geometry.cells_per_block() }
+  edit page = buffer[..cells * geometry.cell_size()]
+  Drive.read(:pages, geometry.offset_of(id, @side, cells), edit page)
+  if crc.crc32c(0, page) != @checksum { fail Damage.bad_checksum(id) }
+}
+
 // Says whether a range of the drive has no byte of any page, where this table has it.
 spec fn PageTable.is_missed_by(self, start: Int, size: Int) -> Bool {
   every id: PageId {
@@ -230,11 +248,19 @@ pub fn Pager.flush(edit self) -> PageTable {
     if @holders[cell] is some(id) and @statuses[id] == :dirty { @write_back(id) }
   }
 
-  places = List.filled_by(@states.size, id => {
-    Place { side: @states[id].side, checksum: @states[id].checksum, is_small: @is_small(u32(id)) }
-  })
-
+  places = List.filled_by(@states.size, id => @place_of(u32(id)))
   PageTable { geometry: @geometry, places, free: @free_pages() }
+}
+
+// Fails if the drive's copy of a cached page is damaged, unless that copy will never be read again.
+pub fn Pager.check_behind_cache(self) {
+  free = Set.of(@free_pages())
+  var buffer = List.filled(@geometry.block_size(), u8(0))
+  for holder in @holders {
+    if holder is some(id) and @statuses[id] != :dirty and not free.has(id) {
+      @place_of(id).check(@geometry, id, edit buffer)
+    }
+  }
 }
 
 // Call this once the table from `flush` is durable. The copies that it replaced become the spares.
@@ -256,6 +282,11 @@ pub spec fn Pager.is_described_by(self, table: PageTable) -> Bool {
         and place.checksum == @states[id].checksum
         and place.is_small == @has_small_pages[id >> @geometry.halvings]
     }
+}
+
+// Returns where the page was last written.
+fn Pager.place_of(self, id: PageId) -> Place {
+  Place { side: @states[id].side, checksum: @states[id].checksum, is_small: @is_small(id) }
 }
 
 fn Pager.is_page(self, id: PageId) -> Bool {

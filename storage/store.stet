@@ -100,6 +100,14 @@ pub fn Store.check_usable(self) {
   if @is_unfinished or not Drive.is_in_session(@session) { fail MustReopen {} }
 }
 
+// Finds the damage that reading each page wouldn't: to the log, to the checkpoint's pages that a
+// recovery would start from, and to the copies that the cache hides.
+pub fn Store.check_drive(self) {
+  @check_usable()
+  @log.reread().check_drive()
+  @pager.check_behind_cache()
+}
+
 // Only read the result. Changes go through `perform`.
 pub inline fn Store.page(edit self, id: PageId) -> edit [u8] fails Damage | DriveFailed {
   edit page = @pager.page(id)
