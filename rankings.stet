@@ -72,6 +72,16 @@ claim never uses edits.Edit.apply except [Store.perform, store.replay]
 claim never uses pager.Pager.fetch_to_edit except [edits.Edit.apply, bulk.fill_tree]
 claim never uses pager.Pager.release except [edits.Edit.apply]
 
+// The drive only changes by a write-back, a logged action, a recovery or a checkpoint.
+claim never uses Drive.write except [
+  pager.Pager.write_back,
+  ActionLog.append,
+  ActionLog.recover,
+  ActionLog.restart,
+]
+
+claim never uses Drive.truncate except [ActionLog.recover, ActionLog.restart]
+
 // Only a checkpoint moves the pager's marks of where the saved copies are.
 claim never uses pager.Pager.mark_saved except [Store.save_pages]
 

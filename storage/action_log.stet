@@ -76,7 +76,17 @@ pub fn ActionLog.restart(edit self, take table: PageTable) {
   // The pages are durable before the checkpoint that names them.
   claim before Drive.write(_, _, _) { Drive.sync returned _ }
 
+  // The checkpoint starts the other log, which is where later actions go.
+  claim before Drive.write(area, offset, _) {
+    area != :pages and area != area_of(old @generation) and offset == 0
+  }
+
+  claim if succeeds {
+    @generation == old @generation + 1 and append_record(area_of(@generation), 0, _) returned _
+  }
+
   // The log that's emptied is the old one, and only once the new one is durable.
+  claim before Drive.truncate(emptied, size) { emptied == area_of(old @generation) and size == 0 }
   claim before Drive.truncate(emptied, _) {
     last append_record(started, _, _) returned _ and started != emptied
   }
