@@ -23,6 +23,8 @@ import ./storage/page { PageId }
 import ./storage/pager
 import ./storage/store { Store }
 import ./storage/tree { Found, Sweep, Tree, overwrite, read_next_leaves }
+import ./storage/branch
+import ./storage/leaf
 
 pub type Applicant = applicant.Applicant
 pub type ApplicationNumber = applicant.ApplicationNumber
@@ -67,10 +69,19 @@ Refusal is Shown {
   }
 }
 
-// A page only changes by an edit that's being logged or replayed, or in a load.
+// The pager is only asked to change a page by an edit that's logged or replayed, or in a load.
 claim never uses edits.Edit.apply except [Store.perform, store.replay]
 claim never uses pager.Pager.fetch_to_edit except [edits.Edit.apply, bulk.fill_tree]
 claim never uses pager.Pager.release except [edits.Edit.apply]
+
+// The pager can only lend a page as editable, so these keep a reader from editing one. They don't
+// see a store straight into its bytes.
+claim never uses page.set_size except [edits.Edit.apply, bulk.fill_tree, branch.upgrade]
+claim never uses leaf.reset except [pager.Pager.reset]
+claim never uses leaf.set_key except [edits.Edit.apply]
+claim never uses branch.reset except [pager.Pager.reset, branch.upgrade]
+claim never uses branch.set_key except [edits.Edit.apply]
+claim never uses branch.add_to_count except [edits.Edit.apply]
 
 // The drive only changes by a write-back, a logged action, a recovery or a checkpoint.
 claim never uses Drive.write except [
@@ -218,6 +229,7 @@ pub fn Rankings.listing(edit self, first: Position, count: Size) -> List<Ranked>
 pub fn Rankings.load(edit self, applicants: [Applicant])
     fails Refusal | DriveFailed | Damage | MustReopen uses Drive {
   claim before Store.save_pages(_) { KnownCounts.forget_all called }
+  claim if succeeds { ActionLog.restart returned _ }
 
   if @size() > 0 { fail :not_empty }
   size = applicants.size
@@ -248,6 +260,10 @@ pub fn Rankings.load(edit self, applicants: [Applicant])
 
 pub fn Rankings.add(edit self, number: ApplicationNumber, score: Score)
     fails Refusal | DriveFailed | Damage | MustReopen uses Drive {
+  claim ActionLog.append.calls.size <= 1
+  claim if succeeds { ActionLog.append returned _ }
+  claim if fails Refusal { ActionLog.append never called and Store.perform never called }
+  claim before Store.perform(_, _) { ActionLog.append never called }
   claim if succeeds and has_sound_trees(old @pages) and @pages.model.is_faithful {
     has_sound_trees(@pages)
       and stays_forked(@pages, old @pages)
@@ -288,6 +304,10 @@ pub fn Rankings.correct(edit self, number: ApplicationNumber, score: Score) -> i
 // Returns the score that they had.
 pub fn Rankings.withdraw(edit self, number: ApplicationNumber) -> ignorable Score
     fails Refusal | DriveFailed | Damage | MustReopen uses Drive {
+  claim ActionLog.append.calls.size <= 1
+  claim if succeeds { ActionLog.append returned _ }
+  claim if fails Refusal { ActionLog.append never called and Store.perform never called }
+  claim before Store.perform(_, _) { ActionLog.append never called }
   claim if succeeds and has_sound_trees(old @pages) and @pages.model.is_faithful {
     has_sound_trees(@pages)
       and stays_forked(@pages, old @pages)
