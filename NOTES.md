@@ -1,7 +1,9 @@
 # Notes
 
 ## Open questions about the spec
-None.
+- **May damage at the log's end lose saved changes without failing `open`?** Taken as yes, where it looks just like a torn write (see the rules below). One flipped bit can drop a whole batch. Marking each change as saved would catch a flipped bit, but takes a second write and sync for every change.
+- **Should rankings that are used with the wrong drive be refused?** Today that's up to the caller. Two simulated disks number their sessions alike, so one's rankings can overwrite a saved correction on the other, which then still verifies. To refuse that, each drive would need an identity.
+- **May a torn truncation spoil the bytes that it leaves?** Taken as no: it just removes too few. On a `Drive` of your own that spoils them, a power cut in a checkpoint could make `open` report damage in the old log, which is no longer needed. The alternative is to ignore damage in one log when the other is whole.
 
 ## Rules that must always hold
 1. My rank is one more than the number of applicants who scored higher, so equal scores share a rank. Listings break ties by application number, lowest first.
@@ -19,7 +21,9 @@ None.
 - The applicant at a rank is whoever is on that line of the listing. The answer carries their real rank, so asking for 3 above gives the second applicant of rank 2.
 - A cutoff admits a whole tie. The answer says how many that is, which can be more than the places.
 - Damage to the log's last record looks just like a write that a power cut tore, so that record is dropped, even if it had been reported as saved. `recovery()` gives the bytes that were dropped. After `checkpoint()`, no change depends on such a record.
+- Earlier records are dropped with it only if the damage also hides that there were several: the first broken record's header is damaged, no later record is whole, and the last is cut short or has a damaged header.
 - Other damage to the log makes `open` fail. A damaged page fails the calls that read it. Nothing is repaired.
+- `verify()` checks what the drive holds, even for a page that's cached. It reports damage to any record of the log, including the last. If only the log is damaged, a `checkpoint()` of the rankings that are still open saves everything.
 - Only the latest `open` of a drive may use it. Earlier rankings fail with `MustReopen`, as do any after a power cut or a change that failed partway. A question that fails can simply be asked again.
 - A question may write to the drive, when it evicts a changed page from the cache.
 - A correction to the same score succeeds, and logs nothing.

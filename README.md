@@ -52,9 +52,9 @@ That prints `1 103 310`, `2 101 280` and `2 102 280`. For a longer tour, run `st
 | `add(number, score)`, `correct(number, score)`, `withdraw(number)` | Each is one logged action |
 | `apply(changes)` | Makes many of those as one logged action, all or nothing |
 | `checkpoint()` | Leaves nothing to replay. It also happens by itself, at the log's limit |
-| `verify()` | Reads every page, and checks every count and every applicant |
+| `verify()` | Reads the log and every page from the drive, and checks every count and every applicant |
 
-A number is any Int from 0 up. A score is a whole number that fits in 32 signed bits, so store 72.45 as 7245. A position is from 1 up. Passing anything else panics, so test outside input with `ApplicationNumber.of`, `Score.of` and `Position.of`.
+A number is any Int from 0 up. A score is a whole number that fits in 32 signed bits, so store 72.45 as 7245. A position is from 1 up, and a number of places or lines is from 0 to 2^56. Passing anything else panics, so test outside input with `ApplicationNumber.of`, `Score.of`, `Position.of` and `Size.of`.
 
 A call can fail with `Refusal`, which changes nothing, `DriveFailed`, `Damage` or `MustReopen`. If the drive fails during a change, open the rankings again to see whether it was saved. Use a `Rankings` only with the drive that it was opened on.
 
@@ -103,12 +103,13 @@ The proofs are about calls that don't panic. `stet prove --list-claims` lists th
 - An applicant who is in each tree once is still there exactly once after `correct` succeeds, with the new score, and the call returns the old one. `withdraw` leaves them in neither tree, and `add` puts someone who was in neither into each once. None of the three changes anybody else. What a batch does to each applicant is only tested.
 - If every branch has at least two children, then it still does after an `add`, a `correct`, a `withdraw` or an `apply` that succeeds. That `open` and `load` give such branches is only tested.
 - All of those start from whole trees, and assume that the pager lends each page just as the last edit left it, empties one when it's told to, and never allocates one that's in use (storage/model.stet). That's only tested, and so is that `open` and `load` give whole trees.
-- A correction or a batch appends at most one action to the log. If it's refused, it appends none and performs no edit. If a correction returns an old score that differs from the new one, its record was written and then synced, after all of its edits.
+- A single change or a batch appends at most one action to the log. If it's refused, it appends none and performs no edit. If an addition or a withdrawal succeeds, or a correction returns an old score that differs from the new one, its record was written and then synced, after all of its edits. A load that succeeds has saved a checkpoint. That a valid change isn't refused is only tested.
+- Only an edit, a load or the upgrade of a first-version branch calls the functions that change a page's entries. That no other code stores straight into a page's bytes is only tested.
 
 **The log** (storage/store.stet, storage/action_log.stet, storage/edits.stet)
 - An action's record is written at the log's end, and holds exactly the edits that were performed, in order.
 - A whole record passes recovery's check, and its edits read back as they were written. Dropping a torn record, and replaying the rest on the right checkpoint, are only tested.
-- A checkpoint syncs the drive before it writes its record, and empties the old log only after that record has been written and synced.
+- A checkpoint syncs the drive before it writes its record, which goes at the start of the log that isn't in use. It empties only the old log, and only after that record has been written and synced. What recovery truncates is only tested.
 
 **The cache** (storage/pager.stet)
 - When it writes a page back, no byte lands on any page's saved copy.
@@ -130,7 +131,8 @@ The proofs are about calls that don't panic. `stet prove --list-claims` lists th
 - That valid changes never panic, and that `verify` passes after each one, as rankings fill and empty with any options (tests/healthy.tests). The same goes for drives on which an earlier version left a root with just one leaf (tests/intake.tests).
 - That after a power cut every count is right, no saved change is lost, and an applicant being corrected appears once, with the old score or the new. The power is cut at every disk operation of a run with the smallest pages, and at random in longer ones and their recoveries (tests/crashes.tests). It's also cut at every operation of a run with the default options, and with a small cache (tests/every_cut.tests).
 - What the proofs assume of the pager (storage/pager.tests).
-- That a damaged byte is reported and gives no wrong answer. NOTES.md has the one exception.
+- That a damaged byte is reported and gives no wrong answer. NOTES.md has the exception, which is at the log's end.
+- That damage to several records isn't taken for a torn write while a header shows otherwise (storage/records.tests), and that any damage which `verify` passes is harmless (tests/decay.tests).
 - The pages that a question reads, and the bytes that a correction logs, with the smallest pages and the default ones (tests/costs.tests).
 - That the first version's drives open, and survive a stop at any operation of their first change (tests/format.tests).
 - That the simulated disk acts as a plain one does (tests/plain_disk.tests).
