@@ -14,17 +14,17 @@ import ./known_counts { KnownCounts }
 import ./sorted_pairs { SortedPairs }
 import ./storage/action_log { ActionLog }
 import ./storage/audit { audit }
+import ./storage/branch
 import ./storage/bulk { fill_tree }
 import ./storage/damage
 import ./storage/edits { Spot }
 import ./storage/forest { Forest, a_key_in_a_leaf_is_counted }
 import ./storage/key { TreeKey, stem }
+import ./storage/leaf
 import ./storage/page { PageId }
 import ./storage/pager
 import ./storage/store { Store }
 import ./storage/tree { Found, Sweep, Tree, overwrite, read_next_leaves }
-import ./storage/branch
-import ./storage/leaf
 
 pub type Applicant = applicant.Applicant
 pub type ApplicationNumber = applicant.ApplicationNumber
