@@ -16,7 +16,8 @@ DriveFailed is Shown {
 
 // Writes and truncations are only sure to survive a power cut once a later sync has returned. Until
 // then, each may be kept, lost or torn, in any order. But a torn write mustn't harm any bytes
-// outside its own range.
+// outside its own range. A torn truncation may remove too few bytes, but mustn't spoil those that
+// it leaves.
 pub port Drive {
   // Starts a session, which lasts until the next one starts or the power is cut.
   start_session() -> Int fails DriveFailed

@@ -97,6 +97,19 @@ test "a torn tail is removed, and the log carries on from there" with Drive = Si
   expect again.actions() == [[5]] and again.records.torn_size == 0
 }
 
+test "a checkpoint survives a torn truncation, however much of the old log that leaves"
+    with Drive = SimulatedDisk.new() {
+  var log = ActionLog.recover(128).log
+  for action in 1..=3 { log.append_bytes([u8(action)]) }
+  old_log = copy Drive.contents(:even_log)
+  log.restart(second_table)
+  for left in 0..=old_log.size {
+    Drive.write(:even_log, 0, old_log[..left])
+    found = ActionLog.recover(128)
+    expect found.table == second_table and found.actions() == [] and Drive.size(:even_log) == 0
+  }
+}
+
 test "a drive whose only checkpoint is damaged isn't taken for a blank one" {
   var disk = SimulatedDisk.new()
   with Drive = edit disk {
