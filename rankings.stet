@@ -240,7 +240,7 @@ pub fn Rankings.load(edit self, applicants: [Applicant])
   }
 
   @known.forget_all()
-  @pages.act_unlogged((edit pages) => {
+  @pages.act_unlogged((edit pages, edit _) => {
     fill_tree(
       edit pages,
       by_number,

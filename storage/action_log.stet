@@ -4,18 +4,18 @@
 // once that's durable, so there's always a checkpoint to recover from.
 
 import ../drive { Area, Drive }
-import ./checkpoint { Checkpoint, Format, latest_format }
+import ./checkpoint { Checkpoint, Format, usual_format }
 import ./damage { Damage }
 import ./draft { Draft, record_header_size }
 import ./geometry { Geometry }
-import ./page { PageSize }
+import ./page { Anchors, PageSize }
 import ./pager { PageTable }
 import ./records { Records, append_record, is_record_of, read_records }
 
 pub type ActionLog { generation: Size, checkpoint_end: Size, end: Size, format: Format }
 
 // The state to start from, and the actions to replay on it. Torn bytes have been removed.
-pub data Recovered { log: ActionLog, table: PageTable, records: Records }
+pub data Recovered { log: ActionLog, table: PageTable, anchors: Anchors?, records: Records }
 
 pub inline fn Recovered.for_each_action<E>(self, visit: fn([u8]) fails E) {
   @records.for_each_body(@log.checkpoint_end, visit)
@@ -48,7 +48,7 @@ pub fn ActionLog.reread(self) -> PageTable {
 pub fn ActionLog.size(self) -> Int { @end - @checkpoint_end }
 
 // An earlier version would open such a log, and so mustn't find this version's actions in it.
-pub fn ActionLog.is_outdated(self) -> Bool { @format < latest_format }
+pub fn ActionLog.is_outdated(self) -> Bool { @format < usual_format }
 
 pub fn ActionLog.append(edit self, edit action: Draft) {
   // The very action that it was given is written at the log's end, and then synced.
@@ -72,7 +72,7 @@ pub fn ActionLog.append(edit self, edit action: Draft) {
 }
 
 // Saves a checkpoint, whose pages have been written, and drops the actions that led to it.
-pub fn ActionLog.restart(edit self, take table: PageTable) {
+pub fn ActionLog.restart(edit self, take table: PageTable, anchors: Anchors?) {
   // The pages are durable before the checkpoint that names them.
   claim before Drive.write(_, _, _) { Drive.sync returned _ }
 
@@ -93,7 +93,7 @@ pub fn ActionLog.restart(edit self, take table: PageTable) {
 
   Drive.sync()
   old_area = area_of(@generation)
-  self = begin_log(Checkpoint { generation: @generation + 1, table })
+  self = begin_log(Checkpoint.new(@generation + 1, table, anchors))
 
   // If the old log stayed, then damage to the new checkpoint would silently bring it back.
   Drive.truncate(old_area, 0)
@@ -114,9 +114,9 @@ fn begin_log(checkpoint: Checkpoint) -> ActionLog {
 fn parse_log(take records: Records) -> Recovered? {
   first = try records.body_at(0)
   end = records.whole.size
-  Checkpoint { generation, table, format } = Checkpoint.decode(first)
+  Checkpoint { generation, table, format, anchors } = Checkpoint.decode(first)
   log = ActionLog { generation, checkpoint_end: record_header_size + first.size, end, format }
-  Recovered { log, table, records }
+  Recovered { log, table, anchors, records }
 }
 
 // A drive counts as blank if it holds no more than a torn try at its first checkpoint.
@@ -127,7 +127,7 @@ fn format_drive(page_size: PageSize) -> Recovered {
     and Drive.size(:odd_log) == 0
     and Drive.size(:even_log) <= record_header_size + first.encode().size
   if not is_blank { fail Damage.no_checkpoint }
-  Recovered { log: begin_log(first), table: first.table, records: Records {} }
+  Recovered { log: begin_log(first), table: first.table, anchors: none, records: Records {} }
 }
 
 fn area_of(generation: Size) -> Area {

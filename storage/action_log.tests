@@ -39,7 +39,7 @@ fn run_steps(edit disk: SimulatedDisk, edit done: Int) {
     var log = ActionLog.recover(128).log
     log.append_bytes([1])
     done += 1
-    log.restart(second_table)
+    log.restart(second_table, none)
     done += 1
     log.append_bytes([2])
     done += 1
@@ -102,7 +102,7 @@ test "a checkpoint survives a torn truncation, however much of the old log that 
   var log = ActionLog.recover(128).log
   for action in 1..=3 { log.append_bytes([u8(action)]) }
   old_log = copy Drive.contents(:even_log)
-  log.restart(second_table)
+  log.restart(second_table, none)
   for left in 0..=old_log.size {
     Drive.write(:even_log, 0, old_log[..left])
     found = ActionLog.recover(128)
@@ -114,7 +114,7 @@ test "a drive whose only checkpoint is damaged isn't taken for a blank one" {
   var disk = SimulatedDisk.new()
   with Drive = edit disk {
     var log = ActionLog.recover(128).log
-    log.restart(second_table)
+    log.restart(second_table, none)
   }
 
   disk.cut_power(each(0..10))

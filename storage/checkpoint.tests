@@ -8,12 +8,16 @@ test "a checkpoint that's cut short, or in another format, is refused" {
     places: [Place { side: 1, checksum: 7 }],
   }
 
-  body = Checkpoint { generation: 3, table }.encode()
+  (anchors, tag, other) =
+    each<(Anchors?, Text, Text)>((none, "RANK2", "RANK3"), (some((16, 24)), "RANK3", "RANK2"))
+  body = Checkpoint.new(3, table, anchors).encode()
+  expect body.starts_with(tag)
   for size in 0..body.size {
     expect Checkpoint.decode(body[..size]) fails :malformed_record
   }
 
-  expect Checkpoint.decode(body.replace("RANK2", "RANK3")) fails :malformed_record
+  expect Checkpoint.decode(body.replace(tag, other)) fails :malformed_record
+  expect Checkpoint.decode(body.replace(tag, "RANK4")) fails :malformed_record
 }
 
 test "a checkpoint whose cells are too small to be pages is refused" {

@@ -13,7 +13,7 @@ import ./forest { Forest }
 import ./key { TreeKey, key_bytes, key_bytes_are_loaded, key_size, load_key }
 import ./leaf
 import ./model { Model }
-import ./page { Level, PageId, Slot, is_leaf }
+import ./page { Anchors, Level, PageId, Slot, is_leaf }
 import ./pager { Pager }
 
 // Names one entry of a page, or the gap before it.
@@ -29,6 +29,7 @@ pub type Edit =
   | remove(Spot)
   | recount(Spot, Int)      // Adds a difference to a child's count.
   | move(Spot, Slot, Spot)  // Moves this many entries from the first spot to the second.
+  | anchor(Anchors)         // Earlier versions refuse a log that has one of these.
 
 pub inline fn Edit.apply(self, edit pager: Pager, edit model: Model) {
   claim if succeeds { model.follows(old model, self, @fresh_page(old pager)) }
@@ -79,6 +80,7 @@ pub inline fn Edit.apply(self, edit pager: Pager, edit model: Model) {
       (edit page) => { branch.add_to_count(edit page, at.slot, difference) },
     )
     :move(from, count, to) => move_entries(edit pager, edit model, from, count, to)
+    :anchor(_) => {}  // The store keeps these, and no page changes.
   }
 }
 
@@ -146,6 +148,7 @@ pub spec fn Edit.bytes(self) -> List<u8> {
     :remove(at) => [6] + spot_bytes(at)
     :recount(at, difference) => [7] + spot_bytes(at) + leb128.encoding(leb128.zigzag(difference))
     :move(from, count, to) => [8] + spot_bytes(from) + leb128.encoding(count) + spot_bytes(to)
+    :anchor(roots) => [9] + leb128.encoding(roots.0) + leb128.encoding(roots.1)
   }
 }
 
@@ -206,6 +209,11 @@ pub inline fn Edit.encode(self, edit out: Draft) {
       out.put_varint(u64(count))
       put_spot(edit out, to)
     }
+    :anchor(roots) => {
+      out.put_byte(9)
+      out.put_varint(roots.0)
+      out.put_varint(roots.1)
+    }
   }
 }
 
@@ -259,6 +267,7 @@ fn read_edit(edit input: cursor.Cursor) -> Edit {
     6 => :remove(read_spot(edit input))
     7 => :recount(read_spot(edit input), input.zigzag_varint())
     8 => :move(read_spot(edit input), read_slot(edit input), read_spot(edit input))
+    9 => :anchor((read_page(edit input), read_page(edit input)))
     else => fail Damage.malformed_record
   }
 }

@@ -259,6 +259,7 @@ pub spec fn Forest.allows(self, change: Edit, fresh: PageId) -> Bool {
         and source.level == target.level
         and (source.root == target.root or (target.size() == 0 and @links_to(to.page) == 0))
     }
+    :anchor(_) => true
   }
 }
 
@@ -297,6 +298,7 @@ pub spec fn Forest.after_edit(self, change: Edit, fresh: PageId) -> Forest {
       @with_node(from.page, source.without_run(from.slot, count))
         .with_node(to.page, target.with_run(to.slot, source.run(from.slot, count)))
     }
+    :anchor(_) => self
   }
 }
 

@@ -13,6 +13,10 @@ pub type Slot = Int where 0 <= it <= max_slot
 
 pub const max_slot = 65_535
 
+// A store's first trees are found in its first blocks. It can also record the roots of two later
+// trees, which lead to any others.
+pub type Anchors = (PageId, PageId)
+
 // Every branch below a root has at least two children and there are at most 2^32 pages, which
 // limits the height.
 pub const max_level = 32

@@ -8,7 +8,7 @@ import ./draft { Draft }
 import ./edits { Edit, action_bytes, for_each_edit }
 import ./key { Ruler }
 import ./model { Model }
-import ./page { PageId, PageSize }
+import ./page { Anchors, PageId, PageSize }
 import ./records { is_record_of }
 import ./pager { CacheSize, Pager }
 
@@ -36,6 +36,7 @@ MustReopen is Shown {
 
 pub type Store {
   pub readonly pager: Pager,
+  pub readonly anchors: Anchors?,
   pub readonly recovery: Recovery,
   pub rulers: [Ruler; 2] = [Ruler {}; 2],  // Each tree has one.
   log: ActionLog,
@@ -60,18 +61,20 @@ pub fn Store.open(options: Options) -> Store {
   session = Drive.start_session()
   found = ActionLog.recover(options.page_size)
   var pager = Pager.new(found.table, options.cache_pages), model = Model.new()
-  actions_replayed = replay(found, edit pager, edit model)
+  var anchors = found.anchors
+  actions_replayed = replay(found, edit pager, edit anchors, edit model)
   recovery = Recovery { actions_replayed, torn_bytes_dropped: found.records.torn_size }
-  Store { pager, recovery, log: found.log, log_limit: options.log_limit, session, model }
+  Store { pager, anchors, recovery, log: found.log, log_limit: options.log_limit, session, model }
 }
 
 // Returns how many actions there were. Edits wait in a queue, so that their leaves are read
 // together.
-fn replay(found: Recovered, edit pager: Pager, edit model: Model) -> Size {
+fn replay(found: Recovered, edit pager: Pager, edit anchors: Anchors?, edit model: Model) -> Size {
   var actions = 0, queue = List<Edit>(), leaves = List<PageId>()
   found.for_each_action(action => {
     actions += 1
     for_each_edit(action, logged => {
+      if logged is :anchor(roots) { anchors = roots }
       if logged.likely_leaf() is some(id) and leaves.last() != id {
         if leaves.size == pager.read_ahead_limit() {
           drain(edit queue, edit leaves, edit pager, edit model)
@@ -171,17 +174,23 @@ pub inline fn Store.perform(edit self, change: Edit) {
   change.apply(edit @pager, edit @model)
 }
 
-// Saves the pages as they are, which leaves nothing to replay.
-pub fn Store.checkpoint(edit self) {
-  @act_unlogged((edit _) => {})
+// Records the anchors, as part of the action that's under way.
+pub fn Store.anchor(edit self, roots: Anchors) {
+  @perform(:anchor(roots))
+  @anchors = roots
 }
 
-// Lets `work` change pages directly, and saves them by a checkpoint. That's all or nothing too, and
-// is cheaper than logging if the work fills whole pages.
-pub fn Store.act_unlogged<E>(edit self, work: fn(edit Pager) fails E) {
+// Saves the pages as they are, which leaves nothing to replay.
+pub fn Store.checkpoint(edit self) {
+  @act_unlogged((edit _, edit _) => {})
+}
+
+// Lets `work` change pages and anchors directly, and saves them by a checkpoint. That's all or
+// nothing too, and is cheaper than logging if the work fills whole pages.
+pub fn Store.act_unlogged<E>(edit self, work: fn(edit Pager, edit Anchors?) fails E) {
   @check_usable()
   @is_unfinished = true
-  work(edit @pager)
+  work(edit @pager, edit @anchors)
   @save_pages()
   @is_unfinished = false
 }
@@ -189,13 +198,13 @@ pub fn Store.act_unlogged<E>(edit self, work: fn(edit Pager) fails E) {
 fn Store.save_pages(edit self) {
   // The pager only lets go of the old copies once the table that replaces them is durable.
   claim before Pager.mark_saved(_, table) {
-    last ActionLog.restart(_, logged) returned _ and logged == table
+    last ActionLog.restart(_, logged, _) returned _ and logged == table
   }
 
-  claim if succeeds { ActionLog.restart(_, @pager.saved) returned _ }
+  claim if succeeds { ActionLog.restart(_, @pager.saved, @anchors) returned _ }
 
   table = @pager.flush()
   spec durable = table
-  @log.restart(table)
+  @log.restart(table, @anchors)
   @pager.mark_saved(proof_only(durable))
 }

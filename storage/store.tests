@@ -64,6 +64,17 @@ test "a checkpoint leaves nothing to replay" with Drive = SimulatedDisk.new() {
   expect store.recovery.actions_replayed == 0 and store.counts() == (3, 3)
 }
 
+test "anchors are kept by the log, and then by each checkpoint" with Drive = SimulatedDisk.new() {
+  var store = Store.open(Options {})
+  expect store.anchors is none
+  store.act((edit pages) => pages.anchor((16, 300)))
+  for _ in 0..3 {
+    store = Store.open(Options {})
+    expect store.anchors is some((16, 300))
+    store.checkpoint()
+  }
+}
+
 test "the log stays near its limit" with Drive = SimulatedDisk.new() {
   var store = Store.open(Options { log_limit: 100 })
   for _ in 0..50 {
