@@ -13,7 +13,7 @@ import ./drive { Drive, DriveFailed }
 import ./known_counts { KnownCounts }
 import ./sorted_pairs { SortedPairs }
 import ./storage/action_log { ActionLog }
-import ./storage/audit { audit }
+import ./storage/audit { Audit }
 import ./storage/branch
 import ./storage/bulk { fill_tree }
 import ./storage/damage
@@ -48,8 +48,8 @@ pub data Ranked { rank: Int, number: ApplicationNumber, score: Score }
 // `admitted` is how many have this score or a higher one.
 pub data Cutoff { score: Score, admitted: Size }
 
-const by_score = Tree { block: 0 }
-const by_number = Tree { block: 1 }
+const by_score = Tree { home: :block(0), ruler: 0 }
+const by_number = Tree { home: :block(1), ruler: 1 }
 
 pub type Change =
   | add(ApplicationNumber, Score)
@@ -360,11 +360,10 @@ pub fn Rankings.checkpoint(edit self) fails DriveFailed | MustReopen uses Drive 
 // score. It holds every applicant in memory.
 pub fn Rankings.verify(edit self) fails DriveFailed | Damage | MustReopen uses Drive {
   @pages.check_drive()
-  var check = CrossCheck.new(@size())
-  audit(edit @pages, [by_number, by_score], (source, keys) => {
-    if source == by_number { check.add_number_keys(keys) } else { check.match_listing_keys(keys) }
-  })
-
+  var check = CrossCheck.new(@size()), walk = Audit.new(@pages.pager)
+  walk.check_tree(edit @pages, by_number, keys => check.add_number_keys(keys))
+  walk.check_tree(edit @pages, by_score, keys => check.match_listing_keys(keys))
+  walk.finish()
   if not check.agrees() { fail Damage.trees_disagree }
 }
 

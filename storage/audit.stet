@@ -11,30 +11,34 @@ import ./tree { Tree }
 
 // `root` is that of the latest tree, `keys` has the latest leaf's keys, and `count` is how many
 // there have been in all.
-type Walk { is_seen: List<Bool>, root: PageId = 0, keys: List<TreeKey> = [], count: Size = 0 }
+pub type Audit { is_seen: List<Bool>, root: PageId = 0, keys: List<TreeKey> = [], count: Size = 0 }
 
-// Calls visit with each leaf's keys, in order. Every page has to be free or else in exactly one
-// tree.
-pub fn audit<E>(edit store: Store, trees: [Tree], visit: fn(Tree, [TreeKey]) fails E) {
-  var walk = Walk { is_seen: List.filled(store.pager.page_count(), false) }
-  for id in store.pager.free_pages() { walk.mark(store.pager, id) }
-  for tree in trees {
-    root = tree.root(store.pager)
-    walk.root = root
-    level = level_of(store.page(root))
-    walk.enter(edit store, root, level, 0, 1 << 96, keys => visit(tree, keys))
-  }
-
-  if walk.is_seen.find(false) is some(id) { fail Damage.misplaced_page(u32(id)) }
+pub fn Audit.new(pager: Pager) -> Audit {
+  var audit = Audit { is_seen: List.filled(pager.page_count(), false) }
+  for id in pager.free_pages() { audit.mark(pager, id) }
+  audit
 }
 
-fn Walk.mark(edit self, pager: Pager, id: PageId) {
+// Calls visit with each leaf's keys, in order.
+pub fn Audit.check_tree<E>(edit self, edit store: Store, tree: Tree, visit: fn([TreeKey]) fails E) {
+  @root = tree.root(store.pager)
+  if not store.pager.is_large_page(@root) or @is_seen[@root] { fail Damage.misplaced_page(@root) }
+  level = level_of(store.page(@root))
+  @enter(edit store, @root, level, 0, 1 << 96, visit)
+}
+
+// Every page has to be free or else in exactly one of the trees that were checked.
+pub fn Audit.finish(self) {
+  if @is_seen.find(false) is some(id) { fail Damage.misplaced_page(u32(id)) }
+}
+
+fn Audit.mark(edit self, pager: Pager, id: PageId) {
   if id >= @is_seen.size or @is_seen[id] { fail Damage.misplaced_page(id) }
   @is_seen[id..].first_items(pager.cells_of(id)).fill(true)
 }
 
 // Collects the keys beneath a page, which have to be at least `low` and less than `high`.
-fn Walk.enter<E>(
+fn Audit.enter<E>(
   edit self,
   edit store: Store,
   id: PageId,

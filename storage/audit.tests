@@ -4,7 +4,7 @@ import ./edits { Edit, Spot }
 import ./branch { Child }
 import ./store { Options }
 
-const sample = Tree { block: 0 }
+const sample = Tree { home: :block(0), ruler: 0 }
 
 // Audits a root whose leaves are page 1, with the keys 1 to 5, and page 2, with 6 to 11.
 fn audit_after(mistakes: [Edit]) -> List<TreeKey> {
@@ -16,8 +16,9 @@ fn audit_after(mistakes: [Edit]) -> List<TreeKey> {
       for mistake in mistakes { pages.perform(mistake) }
     })
 
-    var found = List<TreeKey>()
-    audit(edit store, [sample], (_, keys) => found.extend(keys))
+    var found = List<TreeKey>(), walk = Audit.new(store.pager)
+    walk.check_tree(edit store, sample, keys => found.extend(keys))
+    walk.finish()
     found
   }
 }
@@ -79,4 +80,19 @@ test "any other branch with an only child is found" {
 
   expect audit_after(deepened) fails Damage.misplaced_page(0)
   expect audit_after(deepened + split) fails Damage.misplaced_page(3)
+}
+
+test "a root that's inside another page, small, free or past the end is found"
+    with Drive = SimulatedDisk.new() {
+  var store = Store.open(Options {})
+  store.act((edit pages) => {
+    for change in [Edit.allocate(1), :allocate(0), :allocate(1), :release(16)] {
+      pages.perform(change)
+    }
+  })
+
+  root = u32(each(1, 8, 16, 24))
+  var walk = Audit.new(store.pager)
+  stray = Tree { home: :page(root), ruler: 0 }
+  expect walk.check_tree(edit store, stray, _ => {}) fails Damage.misplaced_page(root)
 }

@@ -172,6 +172,8 @@ pub fn Pager.cells_of(self, id: PageId) -> Cells {
   if @is_small(id) { 1 } else { @geometry.cells_per_block() }
 }
 
+pub fn Pager.is_large_page(self, id: PageId) -> Bool { @is_page(id) and not @is_small(id) }
+
 // Only read the result. A change that's made through it would never be written.
 pub inline fn Pager.page(edit self, id: PageId) -> edit [u8] fails Damage | DriveFailed {
   start = @fetch(id)

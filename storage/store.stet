@@ -38,7 +38,7 @@ pub type Store {
   pub readonly pager: Pager,
   pub readonly anchors: Anchors?,
   pub readonly recovery: Recovery,
-  pub rulers: [Ruler; 2] = [Ruler {}; 2],  // Each tree has one.
+  pub rulers: [Ruler; 2] = [Ruler {}; 2],
   log: ActionLog,
   log_limit: Size,
   session: Int,

@@ -20,12 +20,39 @@ import ./page {
 import ./pager { Pager, max_read_ahead }
 import ./store { Store }
 
-// A store's first blocks are its trees' roots.
-pub data Tree { block: u8 }
+// A store's first blocks are its first trees' roots. A later tree's is wherever there was room.
+pub type Home = block(u8) | page(PageId)
 
-pub fn Tree.root(self, pager: Pager) -> PageId { u32(@block) << pager.geometry.halvings }
+// Trees whose keys are alike share one of the store's rulers.
+pub data Tree { home: Home, ruler: u8 }
 
-// Makes the tree's root, which starts as a leaf but needs a branch's room.
+pub inline fn Tree.root(self, pager: Pager) -> PageId {
+  match @home {
+    :block(block) => u32(block) << pager.geometry.halvings
+    :page(id) => id
+  }
+}
+
+// Makes an empty tree and returns its root, which starts as a leaf but needs a branch's room.
+pub fn create_root(edit store: Store) -> PageId {
+  spec before = (old store.model).forest
+  claim if succeeds { result == (old store.pager).upcoming_page(1) }
+  claim if succeeds and before.is_sound() and store.model.is_faithful {
+    store.model.forest.is_sound()
+      and store.model.forest.has_root(result)
+      and store.model.forest.has_keys_of(before, none, none, none)
+  }
+
+  root = allocate(edit store, 1)
+  prove if before.is_sound() and store.model.is_faithful {
+    store.model.forest.is_sound() and store.model.forest.has_root(root)
+  }
+
+  store.perform(:reset(root, 0))
+  root
+}
+
+// Makes one of a store's first trees.
 pub fn Tree.create(self, edit store: Store) {
   require store.pager.next_page(1) == @root(store.pager)
   spec before = (old store.model).forest
@@ -35,13 +62,15 @@ pub fn Tree.create(self, edit store: Store) {
       and store.model.forest.has_keys_of(before, none, none, none)
   }
 
-  root = allocate(edit store, 1)
-  prove root == @root(old store.pager)
-  prove if before.is_sound() and store.model.is_faithful {
-    store.model.forest.is_sound() and store.model.forest.has_root(root)
-  }
+  _ = create_root(edit store)
+}
 
-  store.perform(:reset(root, 0))
+// Frees the root if the tree has no keys, and returns whether it did.
+pub fn Tree.release_if_empty(self, edit store: Store) -> Bool {
+  root = @root(store.pager)
+  is_empty = size_of(store.page(root)) == 0
+  if is_empty { store.perform(:release(root)) }
+  is_empty
 }
 
 // The way from the root to a key, by level. In the leaf, the slot is just after that key, or after
@@ -383,8 +412,8 @@ inline fn Tree.descend(self, edit store: Store, key: TreeKey, visit: fn([u8], Sp
 }
 
 inline fn Tree.ruler_for(self, edit store: Store, key: TreeKey) -> Ruler {
-  store.rulers[@block].show(key)
-  store.rulers[@block]
+  store.rulers[@ruler].show(key)
+  store.rulers[@ruler]
 }
 
 // Returns the last key that could be beneath a child, given the last that could be in its parent.

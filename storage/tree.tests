@@ -1,12 +1,12 @@
 import random
 import ../drive { Drive }
 import ../simulated_disk { SimulatedDisk }
-import ./audit { audit }
+import ./audit { Audit }
 import ./store { Options }
 
 with Drive = SimulatedDisk.new()
 
-const tree = Tree { block: 0 }
+const tree = Tree { home: :block(0), ruler: 0 }
 
 // A leaf holds 10 keys and a branch 5 children, so a few hundred keys make four levels.
 fn empty_store(page_size: Int = 128) -> Store {
@@ -22,8 +22,9 @@ fn Tree.keys(self, edit store: Store, start: Size, end: Size) -> List<TreeKey> {
 }
 
 fn audited_keys(edit store: Store) -> List<TreeKey> {
-  var found = List<TreeKey>()
-  audit(edit store, [tree], (_, keys) => found.extend(keys))
+  var found = List<TreeKey>(), walk = Audit.new(store.pager)
+  walk.check_tree(edit store, tree, keys => found.extend(keys))
+  walk.finish()
   found
 }
 
@@ -205,4 +206,25 @@ test "a root's only leaf takes each kind of change, with any size of page" {
   }
 
   expect is_leaf(store.page(tree.root(store.pager)))
+}
+
+test "a later tree starts wherever there's room, and gives back every page once it's empty" {
+  var store = empty_store(), root: PageId = 0
+  keys = spaced_keys(100)
+  store.act((edit pages) => {
+    for key in keys { tree.insert(edit pages, key) }
+    root = create_root(edit pages)
+  })
+
+  later = Tree { home: :page(root), ruler: 0 }
+  for key in keys { store.act((edit pages) => later.insert(edit pages, key + 1)) }
+  expect later.keys(edit store, 0, 100) == keys.map(key => key + 1)
+  for key in keys {
+    store.act((edit pages) => {
+      later.remove(edit pages, key + 1)
+      expect later.release_if_empty(edit pages) == (key == keys[99])
+    })
+  }
+
+  expect_same(edit store, keys)
 }
