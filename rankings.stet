@@ -1,13 +1,16 @@
 // Applicants' rankings, kept on a drive while their scores are corrected.
 //
 // There are two trees. One holds the applicants in the order of a listing, and its counts give the
-// ranks. The other finds an applicant's score by their number. A change edits both in one action.
+// ranks. The other finds an applicant's score by their number. A change edits both in one action,
+// along with any of the courses' trees that it affects.
 
 pub module
 
-part batch, proofs/rankings
+part batch, course_questions, course_trees, proofs/rankings
 
 import ./applicant { last_listing_key, last_number_key, score_of_top }
+import ./course as courses { course_in, course_pair, directory_key, from_course_pair, member_key }
+import ./course_check { CourseCheck }
 import ./cross_check { CrossCheck }
 import ./drive { Drive, DriveFailed }
 import ./known_counts { KnownCounts }
@@ -19,16 +22,18 @@ import ./storage/bulk { fill_tree }
 import ./storage/damage
 import ./storage/edits { Spot }
 import ./storage/forest { Forest, a_key_in_a_leaf_is_counted }
-import ./storage/key { TreeKey, stem }
+import ./storage/key { TreeKey, payload, stem }
 import ./storage/leaf
-import ./storage/page { PageId }
-import ./storage/pager
+import ./storage/page { Anchors, PageId }
+import ./storage/pager { Pager }
 import ./storage/store { Store }
 import ./storage/tree { Found, Sweep, Tree, overwrite, read_next_leaves }
 
 pub type Applicant = applicant.Applicant
 pub type ApplicationNumber = applicant.ApplicationNumber
 pub type Score = applicant.Score
+pub type Course = courses.Course
+pub type Entrant = courses.Entrant
 pub type Options = store.Options
 pub type PageSize = page.PageSize
 pub type CacheSize = pager.CacheSize
@@ -231,16 +236,37 @@ pub fn Rankings.load(edit self, applicants: [Applicant])
   claim before Store.save_pages(_) { KnownCounts.forget_all called }
   claim if succeeds { ActionLog.restart returned _ }
 
-  if @size() > 0 { fail :not_empty }
-  size = applicants.size
-  var sorted = SortedPairs.of(size, index => applicants[index].number_pair())
+  @fill(applicants.size, index => applicants[index], _ => none)
+}
+
+// Does what `load` does, and puts each applicant in their course, if they have one.
+pub fn Rankings.load_with_courses(edit self, entrants: [Entrant])
+    fails Refusal | DriveFailed | Damage | MustReopen uses Drive {
+  claim before Store.save_pages(_) { KnownCounts.forget_all called }
+  claim if succeeds { ActionLog.restart returned _ }
+
+  @fill(
+    entrants.size,
+    index => Applicant { number: entrants[index].number, score: entrants[index].score },
+    index => entrants[index].course,
+  )
+}
+
+inline fn Rankings.fill(
+  edit self,
+  size: Size,
+  applicant_at: fn(Size) -> Applicant,
+  course_at: fn(Size) -> Course?,
+) {
+  if @size() > 0 { fail Refusal.not_empty }
+  var sorted = SortedPairs.of(size, index => applicant_at(index).number_pair())
   for index in 1..size {
     number = sorted.at(index).0
-    if number == sorted.at(index - 1).0 { fail :already_listed(Int(number)) }
+    if number == sorted.at(index - 1).0 { fail Refusal.already_listed(Int(number)) }
   }
 
   @known.forget_all()
-  @pages.act_unlogged((edit pages, edit _) => {
+  @pages.act_unlogged((edit pages, edit anchors) => {
     fill_tree(
       edit pages,
       by_number,
@@ -248,12 +274,19 @@ pub fn Rankings.load(edit self, applicants: [Applicant])
       index => Applicant.from_number_pair(sorted.at(index)).number_key(),
     )
     sorted = :wide([])  // This frees its memory for the next sort.
-    sorted = SortedPairs.of(size, index => applicants[index].listing_pair())
+    sorted = SortedPairs.of(size, index => applicant_at(index).listing_pair())
     fill_tree(
       edit pages,
       by_score,
       size,
       index => Applicant.from_listing_pair(sorted.at(index)).listing_key(),
+    )
+    sorted = :wide([])
+    fill_courses(
+      edit pages,
+      edit anchors,
+      size,
+      index => (try course_at(index), applicant_at(index)),
     )
   })
 }
@@ -357,12 +390,27 @@ pub fn Rankings.checkpoint(edit self) fails DriveFailed | MustReopen uses Drive 
 
 // Reads the log and every page from the drive, and fails unless they're undamaged, each stored
 // count equals the entries beneath it, and each applicant is in both trees exactly once, with one
-// score. It holds every applicant in memory.
+// score. Each course has to list just its members, with those scores. It holds every applicant in
+// memory.
 pub fn Rankings.verify(edit self) fails DriveFailed | Damage | MustReopen uses Drive {
   @pages.check_drive()
   var check = CrossCheck.new(@size()), walk = Audit.new(@pages.pager)
-  walk.check_tree(edit @pages, by_number, keys => check.add_number_keys(keys))
+  var course_check = CourseCheck.new()
+  trees = @pages.anchors.map(CourseTrees.at)
+  if trees?.members is some(members) {
+    walk.check_tree(edit @pages, members, keys => course_check.add_member_keys(keys))
+  }
+
+  walk.check_tree(edit @pages, by_number, keys => {
+    check.add_number_keys(keys)
+    course_check.add_number_keys(keys)
+  })
+
   walk.check_tree(edit @pages, by_score, keys => check.match_listing_keys(keys))
+  if trees?.directory is some(directory) {
+    audit_listings(edit @pages, edit walk, directory, course_check)
+  }
+
   walk.finish()
   if not check.agrees() { fail Damage.trees_disagree }
 }

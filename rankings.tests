@@ -62,6 +62,85 @@ test "verify finds an applicant who is missing from one tree, or has another sco
   expect office.verify() fails Damage.trees_disagree
 }
 
+type CourseFault =
+  | other_score
+  | missing_line
+  | extra_line
+  | line_in_other_course
+  | missing_member
+  | member_of_other_course
+  | member_of_two
+  | member_without_line
+  | member_not_listed
+  | impossible_course
+  | empty_course
+  | two_listings
+
+test "verify finds a course that disagrees with the rest of the drive" {
+  var office = Rankings.open()
+  office.load_with_courses([
+    Entrant { number: 1, score: 200, course: 7 },
+    Entrant { number: 2, score: 200, course: 7 },
+    Entrant { number: 3, score: 200, course: 12 },
+    Entrant { number: 4, score: 200 },
+  ])
+
+  CourseTrees { members, directory } =
+    CourseTrees.at(office.pages.anchors else panic("it has courses"))
+  seven = listing_at(payload(directory.key_at(edit office.pages, 0)))
+  twelve = listing_at(payload(directory.key_at(edit office.pages, 1)))
+  lines = List.filled_by(6, number => Applicant { number, score: 200 }.listing_key())
+  office.pages.act((edit pages) => match each(CourseFault.all) {
+    :other_score =>
+      seven.replace(edit pages, lines[2], Applicant { number: 2, score: 199 }.listing_key())
+    :missing_line => seven.remove(edit pages, lines[2])
+    :extra_line => twelve.insert(edit pages, lines[4])
+    :line_in_other_course => {
+      seven.remove(edit pages, lines[2])
+      twelve.insert(edit pages, lines[2])
+    }
+    :missing_member => members.remove(edit pages, member_key(3, 12))
+    :member_of_other_course => members.replace(edit pages, member_key(2, 7), member_key(2, 12))
+    :member_of_two => {
+      members.insert(edit pages, member_key(2, 12))
+      twelve.insert(edit pages, lines[2])
+    }
+    :member_without_line => members.insert(edit pages, member_key(4, 12))
+    :member_not_listed => {
+      members.insert(edit pages, member_key(5, 12))
+      twelve.insert(edit pages, lines[5])
+    }
+    :impossible_course => members.insert(edit pages, member_key(4, 9_999) + 1)
+    :empty_course => {
+      root = tree.create_root(edit pages)
+      directory.insert(edit pages, directory_key(8, root))
+    }
+    :two_listings => {
+      root = tree.create_root(edit pages)
+      directory.insert(edit pages, directory_key(7, root))
+      seven.remove(edit pages, lines[2])
+      listing_at(root).insert(edit pages, lines[2])
+    }
+  })
+
+  expect office.verify() fails Damage.trees_disagree
+}
+
+test "verify finds a course with a wrong count, or one that the directory has lost" {
+  var office = Rankings.open(Options { page_size: 128 })
+  office.load_with_courses(List.filled_by(20, number => Entrant { number, score: 1, course: 7 }))
+  directory = CourseTrees.at(office.pages.anchors else panic("it has a course")).directory
+  entry = directory.key_at(edit office.pages, 0)
+  root = payload(entry)
+  if each(false, true) {
+    office.pages.act((edit pages) => pages.perform(:recount(Spot { page: root, slot: 1 }, 1)))
+    expect office.verify() fails Damage.wrong_count(root)
+  } else {
+    office.pages.act((edit pages) => directory.remove(edit pages, entry))
+    expect office.verify() fails Damage.trees_disagree
+  }
+}
+
 fn five_applicants() -> Rankings {
   var office = Rankings.open()
   for (number, score) in [(104, 280), (101, 250), (105, 310), (102, 280), (103, 199)] {

@@ -7,8 +7,15 @@ import ./page { Level, PageId }
 import ./pager { Pager }
 import ./tree { Tree }
 
-// The tree has to be empty, and `key_at` has to give keys in rising order.
-pub inline fn fill_tree(edit pager: Pager, empty: Tree, size: Size, key_at: fn(Size) -> TreeKey) {
+// Fills an empty tree, or a new one if it's given none, and returns the root. `key_at` has to give
+// keys in rising order.
+pub inline fn fill_tree(
+  edit pager: Pager,
+  empty: Tree?,
+  size: Size,
+  key_at: fn(Size) -> TreeKey,
+) -> ignorable PageId {
+  root = if empty is some(given) { given.root(pager) } else { new_root(edit pager) }
   leaf_size = pager.geometry.cell_size()
   var leaves = List<Child>(), tried = List<TreeKey>(), start = 0
 
@@ -22,7 +29,8 @@ pub inline fn fill_tree(edit pager: Pager, empty: Tree, size: Size, key_at: fn(S
     load = load_of(leaf.capacity(leaf_size, packing))
     keys = tried.first_items(load)
     if keys.size == size {
-      return leaf.fill(edit pager.page_to_edit(empty.root(pager)), keys, packing)
+      leaf.fill(edit pager.page_to_edit(root), keys, packing)
+      return root
     }
 
     id = pager.allocate(0)
@@ -32,10 +40,18 @@ pub inline fn fill_tree(edit pager: Pager, empty: Tree, size: Size, key_at: fn(S
     start += keys.size
   }
 
-  if size > 0 { add_branches(edit pager, empty, leaves) }
+  if size > 0 { add_branches(edit pager, root, leaves) }
+  root
 }
 
-fn add_branches(edit pager: Pager, empty: Tree, take leaves: List<Child>) {
+// A root starts as a leaf, but needs a branch's room.
+fn new_root(edit pager: Pager) -> PageId {
+  root = pager.allocate(1)
+  pager.reset(root, 0)
+  root
+}
+
+fn add_branches(edit pager: Pager, root: PageId, take leaves: List<Child>) {
   block_size = pager.geometry.block_size()
   var children = leaves, level = 1
 
@@ -51,7 +67,7 @@ fn add_branches(edit pager: Pager, empty: Tree, take leaves: List<Child>) {
     level += 1
   }
 
-  fill_branch(edit pager, empty.root(pager), level, children)
+  fill_branch(edit pager, root, level, children)
 }
 
 // An eighth of each page is left free, or else the first corrections would all cause splits.

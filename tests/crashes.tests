@@ -155,10 +155,13 @@ test "rankings from before a power cut answer nothing" {
     expect office.cutoff(1) fails MustReopen {}
     expect office.count_between(1, 2) fails MustReopen {}
     expect office.listing(1, 1) fails MustReopen {}
+    expect office.courses() fails MustReopen {}
+    expect office.course_of(1) fails MustReopen {}
     expect office.verify() fails MustReopen {}
     expect office.add(1, 1) fails MustReopen {}
     expect office.apply([]) fails MustReopen {}
     expect office.load([]) fails MustReopen {}
+    expect office.load_with_courses([]) fails MustReopen {}
     expect office.checkpoint() fails MustReopen {}
   }
 }

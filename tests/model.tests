@@ -1,9 +1,32 @@
 // A plain version of the rankings, written from the spec. It keeps a Map and counts afresh for each
 // answer, and uses nothing of the package's but its types.
 
-import rankings { Change, Cutoff, Ranked, Rankings }
+import rankings { Change, CourseSize, Cutoff, Entrant, Ranked, Rankings }
 
-pub data Model { scores: Map<Int, Int> = Map() }
+// Both are by number, and `courses` has only those who are in one.
+pub data Model { scores: Map<Int, Int> = Map(), courses: Map<Int, Int> = Map() }
+
+pub fn Model.of(entrants: [Entrant]) -> Model {
+  var model = Model {}
+  for entrant in entrants {
+    model.scores[entrant.number] = entrant.score
+    if entrant.course is some(course) { model.courses[entrant.number] = course }
+  }
+
+  model
+}
+
+// Returns the rankings that there would be if this course's applicants were the only ones.
+pub fn Model.within(self, course: Int) -> Model {
+  var scores = @scores
+  scores.retain((number, _) => @courses.get(number) == course)
+  Model { scores }
+}
+
+pub fn Model.course_sizes(self) -> List<CourseSize> {
+  codes = Set.of(@courses.values()).keys().sorted()
+  codes.map(course => CourseSize { course, size: @courses.count((_, other) => other == course) })
+}
 
 // Returns the model after the changes, or none if one of them should be refused.
 pub fn Model.after(self, changes: [Change]) -> Model? {
@@ -47,6 +70,7 @@ pub fn expect_agreement(edit office: Rankings, model: Model) {
   for index, line in lines {
     other = lines[index * 7 % lines.size].score
     expect office.score_of(line.number) == line.score and office.rank_of(line.number) == line.rank
+    expect office.course_of(line.number) == model.courses.get(line.number)
     expect office.applicant_at(index + 1) == line
     expect office.listing(index + 1, 12) == lines[index..].first_items(12)
     expect office.count_between(line.score, other) == model.count_between(line.score, other)
@@ -55,4 +79,6 @@ pub fn expect_agreement(edit office: Rankings, model: Model) {
   for places in [0, 1, lines.size / 3, lines.size, lines.size + 1] {
     expect office.cutoff(places) == model.cutoff(places)
   }
+
+  expect office.courses() == model.course_sizes()
 }

@@ -1,0 +1,94 @@
+// The trees that hold the courses. A drive has none of them until someone is first in a course.
+//
+// A key has no room for a course beside a score and a number, so each course has a tree of its own,
+// with the same keys as the overall listing. That tree lasts only while the course has applicants.
+
+part of rankings
+
+// These are the store's anchors. `members` finds an applicant's course by their number, and
+// `directory` finds the root of a course's listing.
+type CourseTrees { members: Tree, directory: Tree }
+
+fn CourseTrees.at(roots: Anchors) -> CourseTrees {
+  CourseTrees {
+    members: Tree { ..by_number, home: :page(roots.0) },
+    directory: Tree { ..by_number, home: :page(roots.1) },
+  }
+}
+
+fn listing_at(root: PageId) -> Tree { Tree { ..by_score, home: :page(root) } }
+
+fn find_course(edit pages: Store, number: ApplicationNumber) -> Course? {
+  members = CourseTrees.at(try pages.anchors).members
+  found = try members.find_by_stem(edit pages, last_number_key(number))
+  Int(payload(found.key))
+}
+
+// Returns the course of one of some sorted course pairs, and where that course's pairs end.
+fn course_run(pairs: SortedPairs, start: Size) -> (Course, Size) {
+  course = course_in(pairs.at(start))
+  var end = start + 1
+  while end < pairs.size() and course_in(pairs.at(end)) == course { end += 1 }
+  (course, end)
+}
+
+// Fills the courses of empty rankings. `member_at` gives none for someone who has no course.
+inline fn fill_courses(
+  edit pages: Pager,
+  edit anchors: Anchors?,
+  size: Size,
+  member_at: fn(Size) -> (Course, Applicant)?,
+) {
+  var sorted = SortedPairs.of(size, index => {
+    (course, member) = try member_at(index)
+    (u64(member.number), u64(course))
+  })
+
+  if sorted.size() == 0 { return }
+  earlier = anchors.map(CourseTrees.at)
+  members = fill_tree(edit pages, earlier?.members, sorted.size(), index => {
+    (number, course) = sorted.at(index)
+    member_key(Int(number), Int(course))
+  })
+
+  sorted = :wide([])  // This frees its memory for the next sort.
+  sorted = SortedPairs.of(size, index => {
+    (course, member) = try member_at(index)
+    course_pair(course, member)
+  })
+
+  entries = fill_listings(edit pages, sorted)
+  directory = fill_tree(edit pages, earlier?.directory, entries.size, index => entries[index])
+  anchors = (members, directory)
+}
+
+// Makes a tree for each course among the pairs, and returns their keys for the directory.
+fn fill_listings(edit pages: Pager, pairs: SortedPairs) -> List<TreeKey> {
+  var entries = List<TreeKey>(), start: Size = 0
+  while start < pairs.size() {
+    (course, end) = course_run(pairs, start)
+    root = fill_tree(edit pages, none, end - start, index => {
+      from_course_pair(pairs.at(start + index)).1.listing_key()
+    })
+
+    entries.push(directory_key(course, root))
+    start = end
+  }
+
+  entries
+}
+
+// Audits the directory and each course's listing. The check has to have its members' scores.
+fn audit_listings(edit pages: Store, edit walk: Audit, directory: Tree, take check: CourseCheck) {
+  var entries = List<TreeKey>()
+  walk.check_tree(edit pages, directory, keys => entries.extend(keys))
+  check.sort_members()
+  for index, entry in entries {
+    listing = listing_at(payload(entry))
+    walk.check_tree(edit pages, listing, keys => check.match_listing_keys(stem(entry), keys))
+    is_repeated = index > 0 and stem(entries[index - 1]) == stem(entry)
+    if is_repeated or listing.size(edit pages) == 0 { fail Damage.trees_disagree }
+  }
+
+  if not check.has_seen_everyone() { fail Damage.trees_disagree }
+}

@@ -1,0 +1,67 @@
+// Worked examples of courses.
+
+import rankings { Applicant, Entrant, Options, Rankings, Refusal }
+import ../drive { Drive }
+import ../simulated_disk { SimulatedDisk }
+import ./model { Model, expect_agreement }
+
+with Drive = SimulatedDisk.new()
+
+pub const the_seven: List<Entrant> = [
+  Entrant { number: 101, score: 250, course: 7 },
+  Entrant { number: 102, score: 280, course: 7 },
+  Entrant { number: 103, score: 310, course: 12 },
+  Entrant { number: 104, score: 280, course: 7 },
+  Entrant { number: 105, score: 295 },
+  Entrant { number: 106, score: 280, course: 12 },
+  Entrant { number: 107, score: 240, course: 7 },
+]
+
+fn loaded() -> Rankings {
+  var office = Rankings.open()
+  office.load_with_courses(the_seven)
+  office
+}
+
+fn sizes(edit office: Rankings) -> List<(Int, Int)> {
+  office.courses().map(entry => (Int(entry.course), Int(entry.size)))
+}
+
+pub fn expect_the_seven(edit office: Rankings) {
+  expect sizes(edit office) == [(7, 4), (12, 2)]
+  expect office.rank_of(101) == 6 and office.course_of(101) == 7
+  expect office.rank_of(105) == 2 and office.course_of(105) is none
+  expect office.course_of(300) is none
+  office.verify()
+}
+
+test "a load gives each applicant their course" {
+  var office = loaded()
+  expect_the_seven(edit office)
+  office = Rankings.open()
+  expect_the_seven(edit office)
+}
+
+test "a load is refused if a number is in two courses, or anyone is listed already" {
+  var office = Rankings.open()
+  twice = the_seven + [Entrant { number: 104, score: 1, course: 12 }]
+  expect office.load_with_courses(twice) fails Refusal.already_listed(104)
+  office.load([Applicant { number: 1, score: 1 }])
+  expect office.load_with_courses(the_seven) fails Refusal.not_empty
+  expect office.courses() == []
+}
+
+// With these pages, 161 applicants make four levels, whether in one course or in the directory.
+test "a load of any size, in any number of courses, agrees with the model" {
+  var office = Rankings.open(Options { page_size: 128, cache_pages: 4 })
+  (size, course_count) = (each(0, 1, 2, 11, 50, 200), each(1, 3, 9_999))
+  entrants = List.filled_by(size, n => Entrant {
+    number: n * 37 % 211,
+    score: n * n % 23,
+    course: if n % 7 == 0 { none } else { 9_999 - n * 50 % course_count },
+  })
+
+  office.load_with_courses(entrants)
+  office = Rankings.open()
+  expect_agreement(edit office, Model.of(entrants))
+}
