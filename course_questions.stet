@@ -1,4 +1,5 @@
-// Questions about courses.
+// Questions about courses. Those that have an overall twin answer as it would if the course's
+// applicants were the only ones.
 
 part of rankings
 
@@ -23,4 +24,54 @@ pub fn Rankings.course_of(edit self, number: ApplicationNumber) -> Course?
     fails DriveFailed | Damage | MustReopen uses Drive {
   @pages.check_usable()
   find_course(edit @pages, number)
+}
+
+// Returns their rank within their course. It's none if they have no course, or aren't listed.
+pub fn Rankings.course_rank_of(edit self, number: ApplicationNumber) -> Int?
+    fails DriveFailed | Damage | MustReopen uses Drive {
+  course = try @course_of(number)
+  @course_rank_of_score(course, @score_of(number) else panic("a course's members are listed"))
+}
+
+pub fn Rankings.course_size(edit self, course: Course) -> Size
+    fails DriveFailed | Damage | MustReopen uses Drive {
+  listed = @tree_of(course) else return 0
+  listed.size(edit @pages)
+}
+
+pub fn Rankings.course_rank_of_score(edit self, course: Course, score: Score) -> Int
+    fails DriveFailed | Damage | MustReopen uses Drive {
+  listed = @tree_of(course) else return 1
+  @count_above(listed, score) + 1
+}
+
+pub fn Rankings.course_applicant_at(edit self, course: Course, position: Position) -> Ranked?
+    fails DriveFailed | Damage | MustReopen uses Drive {
+  @line_of(try @tree_of(course), position)
+}
+
+pub fn Rankings.course_cutoff(edit self, course: Course, places: Size) -> Cutoff?
+    fails DriveFailed | Damage | MustReopen uses Drive {
+  @cutoff_of(try @tree_of(course), places)
+}
+
+pub fn Rankings.course_count_between(edit self, course: Course, low: Score, high: Score) -> Size
+    fails DriveFailed | Damage | MustReopen uses Drive {
+  listed = @tree_of(course) else return 0
+  @count_range(listed, low, high)
+}
+
+pub fn Rankings.course_listing(
+  edit self,
+  course: Course,
+  first: Position,
+  count: Size,
+) -> List<Ranked> fails DriveFailed | Damage | MustReopen uses Drive {
+  listed = @tree_of(course) else return []
+  @lines_of(listed, first, count)
+}
+
+fn Rankings.tree_of(edit self, course: Course) -> Tree? {
+  @pages.check_usable()
+  find_listing(edit @pages, course)
 }

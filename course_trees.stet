@@ -24,6 +24,13 @@ fn find_course(edit pages: Store, number: ApplicationNumber) -> Course? {
   Int(payload(found.key))
 }
 
+// It's none if the course has nobody.
+fn find_listing(edit pages: Store, course: Course) -> Tree? {
+  directory = CourseTrees.at(try pages.anchors).directory
+  found = try directory.find_by_stem(edit pages, last_directory_key(course))
+  listing_at(payload(found.key))
+}
+
 // Returns the course of one of some sorted course pairs, and where that course's pairs end.
 fn course_run(pairs: SortedPairs, start: Size) -> (Course, Size) {
   course = course_in(pairs.at(start))

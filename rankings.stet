@@ -9,7 +9,9 @@ pub module
 part batch, course_questions, course_trees, proofs/rankings
 
 import ./applicant { last_listing_key, last_number_key, score_of_top }
-import ./course as courses { course_in, course_pair, directory_key, from_course_pair, member_key }
+import ./course as courses {
+  course_in, course_pair, directory_key, from_course_pair, last_directory_key, member_key,
+}
 import ./course_check { CourseCheck }
 import ./cross_check { CrossCheck }
 import ./drive { Drive, DriveFailed }
@@ -176,57 +178,36 @@ pub fn Rankings.rank_of(edit self, number: ApplicationNumber) -> Int?
 pub fn Rankings.rank_of_score(edit self, score: Score) -> Int
     fails DriveFailed | Damage | MustReopen uses Drive {
   @pages.check_usable()
-  @count_above(score) + 1
+  @count_above(by_score, score) + 1
 }
 
 // Returns whoever is on this line of the listing. In a tie, their rank may be an earlier number.
 pub fn Rankings.applicant_at(edit self, position: Position) -> Ranked?
     fails DriveFailed | Damage | MustReopen uses Drive {
-  if position > @size() { return none }
-  Applicant { number, score } =
-    Applicant.from_listing_key(by_score.key_at(edit @pages, position - 1))
-  Ranked { rank: @count_above(score) + 1, number, score }
+  @pages.check_usable()
+  @line_of(by_score, position)
 }
 
 // Returns the score that wins the last of this many places. All who tie with it are admitted, even
 // if they overfill the places. It's none if there are no places or no applicants.
 pub fn Rankings.cutoff(edit self, places: Size) -> Cutoff? fails DriveFailed | Damage | MustReopen
     uses Drive {
-  last_place = try Position.of(min(places, @size()))
-  score = score_of_top(by_score.top_at(edit @pages, last_place - 1))
-  Cutoff { score, admitted: @count_at_least(score) }
+  @pages.check_usable()
+  @cutoff_of(by_score, places)
 }
 
 // Both ends are included. If `low` is above `high`, nobody is between them.
 pub fn Rankings.count_between(edit self, low: Score, high: Score) -> Size
     fails DriveFailed | Damage | MustReopen uses Drive {
   @pages.check_usable()
-  if low > high { 0 } else { @count_at_least(low) - @count_above(high) }
+  @count_range(by_score, low, high)
 }
 
 // Returns `count` lines of the listing, or as many as there are, starting with line `first`.
 pub fn Rankings.listing(edit self, first: Position, count: Size) -> List<Ranked>
     fails DriveFailed | Damage | MustReopen uses Drive {
-  var lines = List<Ranked>()
-  wanted = min(count, @size() - first + 1)
-  if wanted <= 0 { return lines }
-
-  lines.reserve_exact(wanted)
-  var rank = first, tied_score = max_score + 1
-  by_score.for_each_key(edit @pages, first - 1, first - 1 + wanted, key => {
-    Applicant { number, score } = Applicant.from_listing_key(key)
-    if score != tied_score { (rank, tied_score) = (first + lines.size, score) }
-    lines.push(Ranked { rank, number, score })
-  })
-
-  // The first line may be partway through a tie.
-  first_rank = @count_above(lines[0].score) + 1
-  for edit line in lines {
-    if line.rank != first { break }
-    line.rank = first_rank
-  }
-
-  lines
+  @pages.check_usable()
+  @lines_of(by_score, first, count)
 }
 
 // Fills empty rankings from a list in any order, with all of it or none. It's much faster than
@@ -415,13 +396,57 @@ pub fn Rankings.verify(edit self) fails DriveFailed | Damage | MustReopen uses D
   if not check.agrees() { fail Damage.trees_disagree }
 }
 
-fn Rankings.count_at_least(edit self, score: Score) -> Size {
-  // Only the tree's own answer for this score is remembered.
+// From here to `count_above`, `listed` is either the overall listing or a course's.
+inline fn Rankings.line_of(edit self, listed: Tree, position: Position) -> Ranked? {
+  if position > listed.size(edit @pages) { return none }
+  Applicant { number, score } = Applicant.from_listing_key(listed.key_at(edit @pages, position - 1))
+  Ranked { rank: @count_above(listed, score) + 1, number, score }
+}
+
+inline fn Rankings.cutoff_of(edit self, listed: Tree, places: Size) -> Cutoff? {
+  last_place = try Position.of(min(places, listed.size(edit @pages)))
+  score = score_of_top(listed.top_at(edit @pages, last_place - 1))
+  Cutoff { score, admitted: @count_at_least(listed, score) }
+}
+
+inline fn Rankings.lines_of(edit self, listed: Tree, first: Position, count: Size) -> List<Ranked> {
+  var lines = List<Ranked>()
+  wanted = min(count, listed.size(edit @pages) - first + 1)
+  if wanted <= 0 { return lines }
+
+  lines.reserve_exact(wanted)
+  var rank = first, tied_score = max_score + 1
+  listed.for_each_key(edit @pages, first - 1, first - 1 + wanted, key => {
+    Applicant { number, score } = Applicant.from_listing_key(key)
+    if score != tied_score { (rank, tied_score) = (first + lines.size, score) }
+    lines.push(Ranked { rank, number, score })
+  })
+
+  // The first line may be partway through a tie.
+  first_rank = @count_above(listed, lines[0].score) + 1
+  for edit line in lines {
+    if line.rank != first { break }
+    line.rank = first_rank
+  }
+
+  lines
+}
+
+inline fn Rankings.count_range(edit self, listed: Tree, low: Score, high: Score) -> Size {
+  if low > high { 0 } else { @count_at_least(listed, low) - @count_above(listed, high) }
+}
+
+fn Rankings.count_at_least(edit self, listed: Tree, score: Score) -> Size {
+  // Only the overall tree's own answer for this score is remembered.
   claim before KnownCounts.remember(_, least, remembered) {
     last Tree.count_through(asked, _, probe) returned answer
       and asked == by_score
       and probe == last_listing_key(least)
       and answer == remembered
+  }
+
+  if listed != by_score {
+    return listed.count_through(edit @pages, last_listing_key(score))
   }
 
   if @known.at_least(score) is some(count) { return count }
@@ -430,8 +455,8 @@ fn Rankings.count_at_least(edit self, score: Score) -> Size {
   count
 }
 
-fn Rankings.count_above(edit self, score: Score) -> Size {
-  if score == max_score { 0 } else { @count_at_least(score + 1) }
+fn Rankings.count_above(edit self, listed: Tree, score: Score) -> Size {
+  if score == max_score { 0 } else { @count_at_least(listed, score + 1) }
 }
 
 // Returns the applicant's old score, if they had one.

@@ -1,4 +1,4 @@
-import rankings { Applicant, Change, Options, Rankings }
+import rankings { Applicant, Change, Entrant, Options, Rankings }
 import ../drive { Area, Drive, DriveFailed }
 import ../simulated_disk { SimulatedDisk }
 
@@ -88,6 +88,46 @@ test "a large batch reads each page about once" {
   before = Drive.usage.reads
   office.apply(List.filled_by(512, n => Change.correct(n * 101 % 512, 10_005 - n * 10)))
   expect Drive.usage.reads - before < 2 * 170
+}
+
+fn loaded_in_courses(course_count: Int) -> Rankings {
+  var office = Rankings.open(Options { page_size: 128 })
+  office.load_with_courses(List.filled_by(512, n => Entrant {
+    number: n,
+    score: 10_000 - n * 10,
+    course: 1 + n % course_count,
+  }))
+
+  office
+}
+
+// The two extra paths find the applicant's course, and that course's listing.
+test "a question about a course reads at most two more paths, however many courses there are" {
+  (course_count, directory, listing) = each((1, 1, path_size), (16, 2, 2), (512, path_size, 1))
+  var office = loaded_in_courses(course_count)
+  for n in 0..512 by 7 {
+    (course, line) = (1 + n % course_count, 1 + n / course_count)
+    expect reads_for(edit office, (edit asked) => asked.course_of(n)) == path_size
+    expect reads_for(edit office, (edit asked) => asked.course_size(course)) == directory + 1
+    expect reads_for(edit office, (edit asked) => asked.course_rank_of(n))
+      == 2 * path_size + directory + listing
+    expect reads_for(edit office, (edit asked) => asked.course_rank_of_score(course, n))
+      == directory + listing
+
+    // A listing of just one page stays in the cache for the second path.
+    both = directory + if listing == 1 { 1 } else { 2 * listing }
+    expect reads_for(edit office, (edit asked) => asked.course_applicant_at(course, line)) == both
+    expect reads_for(edit office, (edit asked) => asked.course_cutoff(course, line)) == both
+    expect reads_for(edit office, (edit asked) => asked.course_count_between(course, n, 9_000))
+      == both
+  }
+}
+
+test "opening a drive with courses reads its two logs, and no page" {
+  _ = loaded_in_courses(16)
+  before = Drive.usage.reads
+  _ = Rankings.open()
+  expect Drive.usage.reads == before + 2
 }
 
 // The rest use the default page size, whose leaves are small, packed and read ahead. This many

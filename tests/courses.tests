@@ -1,6 +1,6 @@
 // Worked examples of courses.
 
-import rankings { Applicant, Entrant, Options, Rankings, Refusal }
+import rankings { Applicant, Course, Cutoff, Entrant, Options, Ranked, Rankings, Refusal }
 import ../drive { Drive }
 import ../simulated_disk { SimulatedDisk }
 import ./model { Model, expect_agreement }
@@ -27,12 +27,30 @@ fn sizes(edit office: Rankings) -> List<(Int, Int)> {
   office.courses().map(entry => (Int(entry.course), Int(entry.size)))
 }
 
+fn lines(edit office: Rankings, course: Course) -> List<Text> {
+  office.course_listing(course, 1, 100).map(line => "{line.rank} {line.number} {line.score}")
+}
+
 pub fn expect_the_seven(edit office: Rankings) {
   expect sizes(edit office) == [(7, 4), (12, 2)]
-  expect office.rank_of(101) == 6 and office.course_of(101) == 7
-  expect office.rank_of(105) == 2 and office.course_of(105) is none
-  expect office.course_of(300) is none
+  expect lines(edit office, 7) == ["1 102 280", "1 104 280", "3 101 250", "4 107 240"]
+  expect office.course_applicant_at(7, 2) == Ranked { rank: 1, number: 104, score: 280 }
+  expect office.course_cutoff(7, 1) == Cutoff { score: 280, admitted: 2 }
+  expect office.course_cutoff(7, 9) == Cutoff { score: 240, admitted: 4 }
+  expect office.course_count_between(7, 250, 300) == 3 and office.course_rank_of_score(7, 260) == 3
+  expect office.course_of(101) == 7 and office.course_rank_of(101) == 3
+  expect office.rank_of(101) == 6 and office.rank_of(105) == 2
+  for number in [105, 300] {
+    expect office.course_of(number) is none and office.course_rank_of(number) is none
+  }
+
+  expect office.course_size(8) == 0 and lines(edit office, 8) == []
+  expect office.course_cutoff(8, 1) is none and office.course_rank_of_score(8, 260) == 1
   office.verify()
+}
+
+test "a course's code is from 1 to 9,999" {
+  expect [-1, 0, 1, 9_999, 10_000].filter_map(code => Course.of(code)) == [1, 9_999]
 }
 
 test "a load gives each applicant their course" {

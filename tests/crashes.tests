@@ -157,6 +157,13 @@ test "rankings from before a power cut answer nothing" {
     expect office.listing(1, 1) fails MustReopen {}
     expect office.courses() fails MustReopen {}
     expect office.course_of(1) fails MustReopen {}
+    expect office.course_rank_of(1) fails MustReopen {}
+    expect office.course_size(1) fails MustReopen {}
+    expect office.course_rank_of_score(1, 1) fails MustReopen {}
+    expect office.course_applicant_at(1, 1) fails MustReopen {}
+    expect office.course_cutoff(1, 1) fails MustReopen {}
+    expect office.course_count_between(1, 1, 2) fails MustReopen {}
+    expect office.course_listing(1, 1, 1) fails MustReopen {}
     expect office.verify() fails MustReopen {}
     expect office.add(1, 1) fails MustReopen {}
     expect office.apply([]) fails MustReopen {}

@@ -80,5 +80,30 @@ pub fn expect_agreement(edit office: Rankings, model: Model) {
     expect office.cutoff(places) == model.cutoff(places)
   }
 
-  expect office.courses() == model.course_sizes()
+  sizes = model.course_sizes()
+  expect office.courses() == sizes
+  for course in Set.of(sizes.map(entry => entry.course) + [1, 8, 9_999]) {
+    expect_course_agreement(edit office, course, model.within(course))
+  }
+}
+
+fn expect_course_agreement(edit office: Rankings, course: Int, model: Model) {
+  lines = model.listing()
+  expect office.course_size(course) == lines.size
+  expect office.course_listing(course, 1, lines.size + 1) == lines
+  expect office.course_applicant_at(course, lines.size + 1) is none
+  expect office.course_rank_of_score(course, 3) == model.rank_of_score(3)
+  expect office.course_count_between(course, 0, 3) == model.count_between(0, 3)
+  for index, line in lines {
+    other = lines[index * 7 % lines.size].score
+    expect office.course_rank_of(line.number) == line.rank
+    expect office.course_applicant_at(course, index + 1) == line
+    expect office.course_listing(course, index + 1, 12) == lines[index..].first_items(12)
+    expect office.course_count_between(course, line.score, other)
+      == model.count_between(line.score, other)
+  }
+
+  for places in [0, 1, lines.size / 3, lines.size, lines.size + 1] {
+    expect office.course_cutoff(course, places) == model.cutoff(places)
+  }
 }
