@@ -7,7 +7,11 @@ part of rankings
 type Correction { number: ApplicationNumber, before: i32, after: i32, page: PageId, slot: u16 }
 
 // A batch's net effect. The others are additions and withdrawals.
-type Plan { corrections: List<Correction> = [], others: List<Update> = [] }
+type Plan {
+  corrections: List<Correction> = [],
+  others: List<Update> = [],
+  in_courses: List<CourseUpdate> = [],
+}
 
 spec fn Plan.points_into(self, forest: Forest) -> Bool {
   every correction in @corrections { correction.slot < forest.node(correction.page).keys.size }
@@ -26,6 +30,7 @@ fn Plan.new(edit pages: Store, changes: [Change]) -> Plan {
   // The index breaks ties, so one applicant's changes stay in order.
   order = SortedPairs.of(changes.size, index => (u64(changes[index].number()), u64(index)))
   var plan = Plan {}, after: Score? = none, is_first = true
+  var from: Course? = none, to: Course? = none
   plan.corrections.reserve_exact(changes.size)
   var sweep = Sweep.new()
   for turn in 0..changes.size {
@@ -42,16 +47,36 @@ fn Plan.new(edit pages: Store, changes: [Change]) -> Plan {
     )
     changes.prefetch(Int(order.at(min(turn + 16, changes.size - 1)).1))
     (number, index) = order.at(turn)
-    after = changes[Int(index)].score_after(if is_first { score_in(found) } else { after })
+    if is_first {
+      from = find_course(edit pages, Int(number))
+      (after, to) = (score_in(found), from)
+    }
+
+    change = changes[Int(index)]
+    (after, to) = (change.score_after(after), change.course_after(to))
     is_first = turn + 1 == changes.size or order.at(turn + 1).0 != number
-    if is_first { plan.add(Int(number), found, after) }
+    if is_first { plan.add(Int(number), found, after, from, to) }
   }
 
   plan
 }
 
-inline fn Plan.add(edit self, number: ApplicationNumber, found: Found?, after: Score?) {
+inline fn Plan.add(
+  edit self,
+  number: ApplicationNumber,
+  found: Found?,
+  after: Score?,
+  old_course: Course?,
+  new_course: Course?,
+) {
   before = score_in(found)
+  update = CourseUpdate {
+    overall: Update { number, before, after },
+    from: old_course,
+    to: new_course,
+  }
+
+  if update.changes_a_course() { @in_courses.push(update) }
   if before == after { return }
   if (found, before, after) is (some(Found { at, .. }), some(from), some(to)) {
     @corrections.push(Correction {
@@ -62,7 +87,7 @@ inline fn Plan.add(edit self, number: ApplicationNumber, found: Found?, after: S
       slot: u16(at.slot),
     })
   } else {
-    @others.push(Update { number, before, after })
+    @others.push(update.overall)
   }
 }
 
@@ -119,5 +144,36 @@ fn edit_listing(edit pages: Store, moves: SortedPairs) {
   by_score.change_each(edit pages, moves.size(), index => {
     (first, second) = moves.at(index)
     (Applicant.from_listing_pair((first, second / 2)).listing_key(), second % 2 == 1)
+  })
+}
+
+// The updates have to be in the order of their numbers.
+fn edit_courses(edit pages: Store, updates: [CourseUpdate]) {
+  if updates.is_empty() { return }
+  trees = CourseTrees.of(pages)
+  for update in updates { trees.update_member(edit pages, update) }
+
+  pairs = changed_course_pairs(updates)
+  var start: Size = 0
+  while start < pairs.size() {
+    (course, end) = course_run(pairs, start)
+    listing = find_listing(edit pages, course) else panic("a member's course has a listing")
+    listing.change_each(edit pages, end - start, index => {
+      (first, second) = pairs.at(start + index)
+      (from_course_pair((first, second / 2)).1.listing_key(), second % 2 == 1)
+    })
+
+    trees.close_if_empty(edit pages, course, listing)
+    start = end
+  }
+}
+
+// Returns the course pairs that go and come. A bit below the number marks the new ones.
+fn changed_course_pairs(updates: [CourseUpdate]) -> SortedPairs {
+  SortedPairs.of(2 * updates.size, index => {
+    CourseUpdate { overall, from, to } = updates[index / 2]
+    (course, score) = if index % 2 == 0 { (from, overall.before) } else { (to, overall.after) }
+    pair = course_pair(try course, Applicant { number: overall.number, score: try score })
+    (pair.0, 2 * pair.1 + u64(index % 2))
   })
 }

@@ -16,6 +16,10 @@ fn CourseTrees.at(roots: Anchors) -> CourseTrees {
   }
 }
 
+fn CourseTrees.of(pages: Store) -> CourseTrees {
+  CourseTrees.at(pages.anchors else panic("someone is in a course"))
+}
+
 fn listing_at(root: PageId) -> Tree { Tree { ..by_score, home: :page(root) } }
 
 fn find_course(edit pages: Store, number: ApplicationNumber) -> Course? {
@@ -29,6 +33,33 @@ fn find_listing(edit pages: Store, course: Course) -> Tree? {
   directory = CourseTrees.at(try pages.anchors).directory
   found = try directory.find_by_stem(edit pages, last_directory_key(course))
   listing_at(payload(found.key))
+}
+
+// What an action does to an applicant, with the courses that they're in before it and after it.
+data CourseUpdate { overall: Update, from: Course?, to: Course? }
+
+fn CourseUpdate.changes_a_course(self) -> Bool {
+  @from != @to or (@from is not none and @overall.before != @overall.after)
+}
+
+fn CourseTrees.update(self, edit pages: Store, update: CourseUpdate) {
+  @update_member(edit pages, update)
+  course = update.from else return
+  listing = find_listing(edit pages, course) else panic("a member's course has a listing")
+  update_key(edit pages, listing, update.overall.keys(Applicant.listing_key))
+  @close_if_empty(edit pages, course, listing)
+}
+
+fn CourseTrees.update_member(self, edit pages: Store, update: CourseUpdate) {
+  if update.from == update.to { return }
+  old_key = update.from.map(course => member_key(update.overall.number, course))
+  new_key = update.to.map(course => member_key(update.overall.number, course))
+  update_key(edit pages, @members, (old_key, new_key))
+}
+
+fn CourseTrees.close_if_empty(self, edit pages: Store, course: Course, listing: Tree) {
+  entry = directory_key(course, listing.root(pages.pager))
+  if listing.release_if_empty(edit pages) { @directory.remove(edit pages, entry) }
 }
 
 // Returns the course of one of some sorted course pairs, and where that course's pairs end.

@@ -356,6 +356,7 @@ pub fn Rankings.apply(edit self, changes: [Change])
   @pages.act((edit pages) => {
     pages.reserve_action(plan.size() * usual_update_size)
     plan.edit_numbers(edit pages)
+    edit_courses(edit pages, plan.in_courses.take())
     moves = replace(edit plan, Plan {}).into_moves()
     edit_listing(edit pages, moves)
   })
@@ -493,6 +494,8 @@ fn Rankings.make(edit self, change: Change) -> ignorable Score? {
     a_found_key_is_the_applicants(entry.key, number)
   }
 
+  from = find_course(edit @pages, number)
+  in_course = CourseUpdate { overall: update, from, to: change.course_after(from) }
   if update.before == update.after {
     proof swapped_keys_relist(update, old @pages, @pages)
     return before
@@ -504,6 +507,7 @@ fn Rankings.make(edit self, change: Change) -> ignorable Score? {
     is_done = (found, keys.1) is (some(entry), some(key)) and overwrite(edit pages, entry.at, key)
     if not is_done { update_key(edit pages, by_number, keys) }
     update_key(edit pages, by_score, update.keys(Applicant.listing_key))
+    if in_course.changes_a_course() { CourseTrees.of(pages).update(edit pages, in_course) }
   })
 
   proof swapped_keys_relist(update, old @pages, @pages)
@@ -525,6 +529,13 @@ fn Change.score_after(self, before: Score?) -> Score? fails Refusal {
     :add(number, score) => if before is none { score } else { fail :already_listed(number) }
     :correct(number, score) => if before is none { fail :not_listed(number) } else { score }
     :withdraw(number) => if before is none { fail :not_listed(number) } else { none }
+  }
+}
+
+fn Change.course_after(self, before: Course?) -> Course? {
+  match self {
+    :correct(_, _) => before
+    :add(_, _) | :withdraw(_) => none
   }
 }
 

@@ -123,6 +123,23 @@ test "a question about a course reads at most two more paths, however many cours
   }
 }
 
+// With everyone in one course, its tree is like the overall one, but all its page numbers are from
+// 128 up.
+test "a correction within a course is one write and one sync, and logs only the counts that change" {
+  (score, bytes) = each(
+    (10_005, 16 + 15 + 15 + 16),
+    (9_975, 16 + 15 + 18 + 20),
+    (9_895, 16 + 15 + (18 + 2 * 5) + (20 + 2 * 5)),
+    (0, 16 + 15 + (19 + 4 * 5 + 2 * 4) + (20 + 6 * 5)),
+  )
+
+  var office = loaded_in_courses(1)
+  before = Drive.usage
+  office.correct(0, score)
+  expect Drive.usage.writes == before.writes + 1 and Drive.usage.syncs == before.syncs + 1
+  expect Drive.usage.bytes_written - before.bytes_written == bytes
+}
+
 test "opening a drive with courses reads its two logs, and no page" {
   _ = loaded_in_courses(16)
   before = Drive.usage.reads

@@ -1,6 +1,6 @@
 // Worked examples of courses.
 
-import rankings { Applicant, Course, Cutoff, Entrant, Options, Ranked, Rankings, Refusal }
+import rankings { Applicant, Change, Course, Cutoff, Entrant, Options, Ranked, Rankings, Refusal }
 import ../drive { Drive }
 import ../simulated_disk { SimulatedDisk }
 import ./model { Model, expect_agreement }
@@ -82,4 +82,42 @@ test "a load of any size, in any number of courses, agrees with the model" {
   office.load_with_courses(entrants)
   office = Rankings.open()
   expect_agreement(edit office, Model.of(entrants))
+}
+
+test "a correction keeps the course, and a withdrawal forgets it" {
+  var office = loaded()
+  if each(false, true) {
+    office.apply([
+      :correct(107, 300),
+      :withdraw(102),
+      :add(102, 280),
+      :withdraw(103),
+      :withdraw(106),
+    ])
+  } else {
+    expect office.correct(107, 300) == 240 and office.withdraw(102) == 280
+    office.add(102, 280)
+    for number in [103, 106] { office.withdraw(number) }
+  }
+
+  office = Rankings.open()
+  expect sizes(edit office) == [(7, 3)] and office.course_of(102) is none
+  expect lines(edit office, 7) == ["1 107 300", "2 104 280", "3 101 250"]
+  office.verify()
+}
+
+test "courses that have been emptied give back their pages, and can be loaded again" {
+  var office = Rankings.open(Options { page_size: each(128, 4096), cache_pages: 2 }), first_size = 0
+  for round in 0..4 {
+    entrants =
+      List.filled_by(90, n => Entrant { number: n, score: n % 9, course: 1 + 30 * round + n % 30 })
+    office.load_with_courses(entrants)
+    if round == 0 { first_size = Drive.contents(:pages).size }
+    expect_agreement(edit office, Model.of(entrants))
+    office.apply(entrants.map(entrant => Change.withdraw(entrant.number)))
+    expect_agreement(edit office, Model {})
+  }
+
+  // Only the last page's spare place can have been added.
+  expect Drive.contents(:pages).size <= first_size + 4096
 }

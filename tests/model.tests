@@ -30,16 +30,19 @@ pub fn Model.course_sizes(self) -> List<CourseSize> {
 
 // Returns the model after the changes, or none if one of them should be refused.
 pub fn Model.after(self, changes: [Change]) -> Model? {
-  var scores = @scores
+  var scores = @scores, courses = @courses
   for change in changes {
     match change {
       :add(number, score) => if scores.put(number, score) is not none { return none }
       :correct(number, score) => if scores.put(number, score) is none { return none }
-      :withdraw(number) => if scores.swap_remove(number) is none { return none }
+      :withdraw(number) => {
+        if scores.swap_remove(number) is none { return none }
+        _ = courses.swap_remove(number)
+      }
     }
   }
 
-  Model { scores }
+  Model { scores, courses }
 }
 
 pub fn Model.rank_of_score(self, score: Int) -> Int {
