@@ -91,6 +91,7 @@ inline fn Plan.add(
   }
 }
 
+// This is how many updates there are to the overall rankings.
 fn Plan.size(self) -> Size { @corrections.size + @others.size }
 
 inline fn Plan.update_at(self, index: Size) -> Update {
@@ -150,14 +151,14 @@ fn edit_listing(edit pages: Store, moves: SortedPairs) {
 // The updates have to be in the order of their numbers.
 fn edit_courses(edit pages: Store, updates: [CourseUpdate]) {
   if updates.is_empty() { return }
-  trees = CourseTrees.of(pages)
+  trees = CourseTrees.open(edit pages)
   for update in updates { trees.update_member(edit pages, update) }
 
   pairs = changed_course_pairs(updates)
   var start: Size = 0
   while start < pairs.size() {
     (course, end) = course_run(pairs, start)
-    listing = find_listing(edit pages, course) else panic("a member's course has a listing")
+    listing = trees.open_listing(edit pages, course)
     listing.change_each(edit pages, end - start, index => {
       (first, second) = pairs.at(start + index)
       (from_course_pair((first, second / 2)).1.listing_key(), second % 2 == 1)

@@ -16,8 +16,12 @@ fn CourseTrees.at(roots: Anchors) -> CourseTrees {
   }
 }
 
-fn CourseTrees.of(pages: Store) -> CourseTrees {
-  CourseTrees.at(pages.anchors else panic("someone is in a course"))
+// Makes the trees if the drive has none yet.
+fn CourseTrees.open(edit pages: Store) -> CourseTrees {
+  if pages.anchors is some(earlier) { return CourseTrees.at(earlier) }
+  roots = (create_root(edit pages), create_root(edit pages))
+  pages.anchor(roots)
+  CourseTrees.at(roots)
 }
 
 fn listing_at(root: PageId) -> Tree { Tree { ..by_score, home: :page(root) } }
@@ -42,12 +46,16 @@ fn CourseUpdate.changes_a_course(self) -> Bool {
   @from != @to or (@from is not none and @overall.before != @overall.after)
 }
 
-fn CourseTrees.update(self, edit pages: Store, update: CourseUpdate) {
-  @update_member(edit pages, update)
-  course = update.from else return
-  listing = find_listing(edit pages, course) else panic("a member's course has a listing")
-  update_key(edit pages, listing, update.overall.keys(Applicant.listing_key))
-  @close_if_empty(edit pages, course, listing)
+fn update_courses(edit pages: Store, update: CourseUpdate) {
+  trees = CourseTrees.open(edit pages)
+  trees.update_member(edit pages, update)
+  (old_key, new_key) = update.overall.keys(Applicant.listing_key)
+  if update.from is some(course) and update.to == course {
+    return trees.update_listing(edit pages, course, (old_key, new_key))
+  }
+
+  if update.from is some(course) { trees.update_listing(edit pages, course, (old_key, none)) }
+  if update.to is some(course) { trees.update_listing(edit pages, course, (none, new_key)) }
 }
 
 fn CourseTrees.update_member(self, edit pages: Store, update: CourseUpdate) {
@@ -55,6 +63,20 @@ fn CourseTrees.update_member(self, edit pages: Store, update: CourseUpdate) {
   old_key = update.from.map(course => member_key(update.overall.number, course))
   new_key = update.to.map(course => member_key(update.overall.number, course))
   update_key(edit pages, @members, (old_key, new_key))
+}
+
+fn CourseTrees.update_listing(self, edit pages: Store, course: Course, keys: (TreeKey?, TreeKey?)) {
+  listing = @open_listing(edit pages, course)
+  update_key(edit pages, listing, keys)
+  @close_if_empty(edit pages, course, listing)
+}
+
+// Makes the listing if the course has none.
+fn CourseTrees.open_listing(self, edit pages: Store, course: Course) -> Tree {
+  if find_listing(edit pages, course) is some(listing) { return listing }
+  root = create_root(edit pages)
+  @directory.insert(edit pages, directory_key(course, root))
+  listing_at(root)
 }
 
 fn CourseTrees.close_if_empty(self, edit pages: Store, course: Course, listing: Tree) {

@@ -29,7 +29,7 @@ import ./storage/leaf
 import ./storage/page { Anchors, PageId }
 import ./storage/pager { Pager }
 import ./storage/store { Store }
-import ./storage/tree { Found, Sweep, Tree, overwrite, read_next_leaves }
+import ./storage/tree { Found, Sweep, Tree, create_root, overwrite, read_next_leaves }
 
 pub type Applicant = applicant.Applicant
 pub type ApplicationNumber = applicant.ApplicationNumber
@@ -62,6 +62,8 @@ pub type Change =
   | add(ApplicationNumber, Score)
   | correct(ApplicationNumber, Score)
   | withdraw(ApplicationNumber)
+  | add_to_course(ApplicationNumber, Score, Course)
+  | move(ApplicationNumber, Course?)
 
 // A change that's refused has no effect, and the rankings can still be used.
 pub type Refusal = already_listed(ApplicationNumber) | not_listed(ApplicationNumber) | not_empty
@@ -272,7 +274,7 @@ inline fn Rankings.fill(
   })
 }
 
-pub fn Rankings.add(edit self, number: ApplicationNumber, score: Score)
+pub fn Rankings.add(edit self, number: ApplicationNumber, score: Score, course: Course? = none)
     fails Refusal | DriveFailed | Damage | MustReopen uses Drive {
   claim ActionLog.append.calls.size <= 1
   claim if succeeds { ActionLog.append returned _ }
@@ -285,10 +287,12 @@ pub fn Rankings.add(edit self, number: ApplicationNumber, score: Score)
       and if is_listed_as(old @pages, number, none) { is_listed_as(@pages, number, score) }
   }
 
-  @make(:add(number, score))
+  @make(
+    if course is some(code) { :add_to_course(number, score, code) } else { :add(number, score) }
+  )
 }
 
-// Returns the old score.
+// Returns the old score. Their course stays.
 pub fn Rankings.correct(edit self, number: ApplicationNumber, score: Score) -> ignorable Score
     fails Refusal | DriveFailed | Damage | MustReopen uses Drive {
   // A correction is one logged action, and a refused one writes none and edits no page.
@@ -312,10 +316,10 @@ pub fn Rankings.correct(edit self, number: ApplicationNumber, score: Score) -> i
       }
   }
 
-  @make(:correct(number, score)) else panic("only a listed applicant can be changed")
+  @make(:correct(number, score)).overall.before else panic("only a listed applicant can be changed")
 }
 
-// Returns the score that they had.
+// Returns the score that they had. They leave their course too.
 pub fn Rankings.withdraw(edit self, number: ApplicationNumber) -> ignorable Score
     fails Refusal | DriveFailed | Damage | MustReopen uses Drive {
   claim ActionLog.append.calls.size <= 1
@@ -333,7 +337,19 @@ pub fn Rankings.withdraw(edit self, number: ApplicationNumber) -> ignorable Scor
       }
   }
 
-  @make(:withdraw(number)) else panic("only a listed applicant can be changed")
+  @make(:withdraw(number)).overall.before else panic("only a listed applicant can be changed")
+}
+
+// Puts an applicant in a course, or in none, and returns the one that they were in.
+pub fn Rankings.move(edit self, number: ApplicationNumber, course: Course?) -> ignorable Course?
+    fails Refusal | DriveFailed | Damage | MustReopen uses Drive {
+  // A move is one logged action, unless it's refused or they're already there.
+  claim ActionLog.append.calls.size <= 1
+  claim if succeeds { (ActionLog.append returned _) == (result != course) }
+  claim if fails Refusal { ActionLog.append never called and Store.perform never called }
+  claim before Store.perform(_, _) { ActionLog.append never called }
+
+  @make(:move(number, course)).from
 }
 
 // Makes the changes in order, as one logged action with one sync. If any is refused, none is made.
@@ -351,7 +367,7 @@ pub fn Rankings.apply(edit self, changes: [Change])
 
   @pages.check_usable()
   var plan = Plan.new(edit @pages, changes)
-  if plan.size() == 0 { return }
+  if plan.size() == 0 and plan.in_courses.is_empty() { return }
 
   @pages.act((edit pages) => {
     pages.reserve_action(plan.size() * usual_update_size)
@@ -460,8 +476,8 @@ fn Rankings.count_above(edit self, listed: Tree, score: Score) -> Size {
   if score == max_score { 0 } else { @count_at_least(listed, score + 1) }
 }
 
-// Returns the applicant's old score, if they had one.
-fn Rankings.make(edit self, change: Change) -> ignorable Score? {
+// Returns what the change did.
+fn Rankings.make(edit self, change: Change) -> ignorable CourseUpdate {
   claim ActionLog.append.calls.size <= 1
 
   // The remembered counts are told of a saved change once, with its old score and its new.
@@ -469,7 +485,7 @@ fn Rankings.make(edit self, change: Change) -> ignorable Score? {
   claim KnownCounts.update.calls.size <= 1
   claim if succeeds {
     every KnownCounts.update(_, from, to) returned _ {
-      from == result and to == change.score_after(result)
+      from == result.overall.before and to == change.score_after(result.overall.before)
     }
   }
 
@@ -479,8 +495,8 @@ fn Rankings.make(edit self, change: Change) -> ignorable Score? {
       and stays_forked(@pages, old @pages)
       and Update {
         number: change.number(),
-        before: result,
-        after: change.score_after(result),
+        before: result.overall.before,
+        after: change.score_after(result.overall.before),
       }.relists(old @pages, @pages)
   }
 
@@ -496,24 +512,27 @@ fn Rankings.make(edit self, change: Change) -> ignorable Score? {
 
   from = find_course(edit @pages, number)
   in_course = CourseUpdate { overall: update, from, to: change.course_after(from) }
-  if update.before == update.after {
+  if update.before == update.after and not in_course.changes_a_course() {
     proof swapped_keys_relist(update, old @pages, @pages)
-    return before
+    return in_course
   }
 
-  // The leaf that was just read is edited first, while it's sure to be in the cache.
+  // The leaf that was just read is edited first, while it's likely to be in the cache.
   @pages.act((edit pages) => {
-    keys = update.keys(Applicant.number_key)
-    is_done = (found, keys.1) is (some(entry), some(key)) and overwrite(edit pages, entry.at, key)
-    if not is_done { update_key(edit pages, by_number, keys) }
-    update_key(edit pages, by_score, update.keys(Applicant.listing_key))
-    if in_course.changes_a_course() { CourseTrees.of(pages).update(edit pages, in_course) }
+    if update.before != update.after {
+      keys = update.keys(Applicant.number_key)
+      is_done = (found, keys.1) is (some(entry), some(key)) and overwrite(edit pages, entry.at, key)
+      if not is_done { update_key(edit pages, by_number, keys) }
+      update_key(edit pages, by_score, update.keys(Applicant.listing_key))
+    }
+
+    if in_course.changes_a_course() { update_courses(edit pages, in_course) }
   })
 
   proof swapped_keys_relist(update, old @pages, @pages)
   prove if applies and @pages.model.is_faithful { update.swaps_keys(old @pages, @pages) }
   @known.update(before, update.after)
-  before
+  in_course
 }
 
 inline fn score_in(found: Found?) -> Score? { Applicant.from_number_key(try found?.key).score }
@@ -521,14 +540,20 @@ inline fn score_in(found: Found?) -> Score? { Applicant.from_number_key(try foun
 fn Change.number(self) -> ApplicationNumber {
   match self {
     :add(number, _) | :correct(number, _) | :withdraw(number) => number
+    :add_to_course(number, _, _) | :move(number, _) => number
   }
 }
 
 fn Change.score_after(self, before: Score?) -> Score? fails Refusal {
   match self {
-    :add(number, score) => if before is none { score } else { fail :already_listed(number) }
+    :add(number, score) | :add_to_course(number, score, _) => if before is none {
+      score
+    } else {
+      fail :already_listed(number)
+    }
     :correct(number, score) => if before is none { fail :not_listed(number) } else { score }
     :withdraw(number) => if before is none { fail :not_listed(number) } else { none }
+    :move(number, _) => if before is none { fail :not_listed(number) } else { before }
   }
 }
 
@@ -536,6 +561,8 @@ fn Change.course_after(self, before: Course?) -> Course? {
   match self {
     :correct(_, _) => before
     :add(_, _) | :withdraw(_) => none
+    :add_to_course(_, _, course) => course
+    :move(_, course) => course
   }
 }
 

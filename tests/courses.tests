@@ -121,3 +121,67 @@ test "courses that have been emptied give back their pages, and can be loaded ag
   // Only the last page's spare place can have been added.
   expect Drive.contents(:pages).size <= first_size + 4096
 }
+
+test "a move gives back the old course, and leaves the overall listing alone" {
+  var office = loaded()
+  overall = office.listing(1, 100)
+  expect office.move(104, 12) == 7
+  expect lines(edit office, 7) == ["1 102 280", "2 101 250", "3 107 240"]
+  expect lines(edit office, 12) == ["1 103 310", "2 104 280", "2 106 280"]
+  expect office.listing(1, 100) == overall
+
+  writes = Drive.usage.writes
+  expect office.move(104, 12) == 12 and office.move(105, none) is none
+  expect office.move(300, 12) fails Refusal.not_listed(300)
+  expect office.move(300, none) fails Refusal.not_listed(300)
+  expect office.add(101, 250, 12) fails Refusal.already_listed(101)
+  office.apply([:move(104, 30), :move(104, 12)])
+  expect Drive.usage.writes == writes
+  office.verify()
+}
+
+test "a course that everyone has left answers as empty rankings do" {
+  var office = loaded()
+  office.correct(107, 300)
+  office.withdraw(103)
+  expect office.move(106, none) == 12
+  office.add(103, 310)
+  expect sizes(edit office) == [(7, 4)] and office.course_cutoff(12, 1) is none
+  expect lines(edit office, 7) == ["1 107 300", "2 102 280", "2 104 280", "4 101 250"]
+  expect office.size() == 7 and office.rank_of(103) == 1 and office.rank_of(107) == 2
+  office.verify()
+}
+
+test "applicants can be added to their courses one at a time, each in one write and one sync" {
+  var office = Rankings.open()
+  before = Drive.usage
+  for entrant in the_seven { office.add(entrant.number, entrant.score, entrant.course) }
+  expect Drive.usage.writes == before.writes + 7 and Drive.usage.syncs == before.syncs + 7
+  Drive.cut_power(0)
+  office = Rankings.open()
+  expect_the_seven(edit office)
+}
+
+const mixed_batch: List<Change> = [
+  :add_to_course(108, 200, 7),
+  :move(108, 9_999),
+  :correct(108, 320),
+  :withdraw(101),
+  :add_to_course(101, 250, 12),
+]
+
+test "a batch makes its moves in order with its other changes" {
+  var office = loaded()
+  office.apply(mixed_batch)
+  expect sizes(edit office) == [(7, 3), (12, 3), (9_999, 1)]
+  expect lines(edit office, 12) == ["1 103 310", "2 106 280", "3 101 250"]
+  expect lines(edit office, 9_999) == ["1 108 320"]
+  office.verify()
+}
+
+test "a batch with refused moves names the lowest number, and changes nothing" {
+  var office = loaded()
+  batch = mixed_batch + [:move(300, 7), :withdraw(102), :move(102, 12)]
+  expect office.apply(batch) fails Refusal.not_listed(102)
+  expect_the_seven(edit office)
+}

@@ -39,6 +39,18 @@ pub fn Model.after(self, changes: [Change]) -> Model? {
         if scores.swap_remove(number) is none { return none }
         _ = courses.swap_remove(number)
       }
+      :add_to_course(number, score, course) => {
+        if scores.put(number, score) is not none { return none }
+        courses[number] = course
+      }
+      :move(number, target) => {
+        if not scores.has(number) { return none }
+        if target is some(course) {
+          courses[number] = course
+        } else {
+          _ = courses.swap_remove(number)
+        }
+      }
     }
   }
 
