@@ -2,7 +2,7 @@ import random
 import rankings { Applicant, ApplicationNumber, Change, Options, Rankings, Refusal, Score }
 import ../drive { Drive }
 import ../simulated_disk { SimulatedDisk }
-import ./model { Model, expect_agreement }
+import ./model { Model, expect_agreement, make }
 
 with Drive = SimulatedDisk.new()
 
@@ -93,6 +93,38 @@ test "batches agree with the model" (batches: List<List<Change>>) {
       model = changed
     } else {
       expect office.apply(batch) fails Refusal(_)
+    }
+
+    expect_agreement(edit office, model)
+  }
+}
+
+// With so few applicants, a batch often changes one of them several times, or is refused.
+test "any mix of changes to a few extreme applicants agrees with the model" (seed: Int) {
+  var office = Rankings.open(Options { page_size: [128, 4096][seed & 1], cache_pages: 2 })
+  var model = Model {}, rng = random.new(seed)
+  for _ in 0..30 {
+    batch = List.filled_by(rng.between(1, 4), _ => {
+      number = [0, 1 << 32, Int.max_value()][rng.below(3)]
+      score = [rankings.min_score, 0, rankings.max_score][rng.below(3)]
+      course = [1, 2, 9_999][rng.below(3)]
+      choices: List<Change> = [
+        :add(number, score),
+        :add_to_course(number, score, course),
+        :correct(number, score),
+        :withdraw(number),
+        :move(number, course),
+        :move(number, none),
+      ]
+
+      choices[rng.below(choices.size)]
+    })
+
+    if model.after(batch) is some(changed) {
+      make(edit office, batch)
+      model = changed
+    } else {
+      expect make(edit office, batch) fails Refusal(_)
     }
 
     expect_agreement(edit office, model)

@@ -1,11 +1,11 @@
 // A drive decays while the office is using it.
 
 import random
-import rankings { Applicant, Damage, Ranked, Rankings }
+import rankings { Applicant, Damage, Rankings }
 import ../drive { Area, Drive, DriveFailed }
 import ../simulated_disk { SimulatedDisk }
 import ./healthy { Clerk, any_options }
-import ./model { Model }
+import ./model { Model, read_back }
 
 with Drive = SimulatedDisk.new()
 
@@ -70,12 +70,11 @@ fn decay_unnoticed(edit disk: SimulatedDisk, edit office: Rankings, edit rng: ra
   }
 }
 
-fn listing_after_a_cut(take disk: SimulatedDisk, seed: Int) -> List<Ranked> {
+fn found_after_a_cut(take disk: SimulatedDisk, seed: Int) -> Model {
   disk.cut_power(seed)
   with Drive = edit disk {
     var office = Rankings.open()
-    office.verify()
-    office.listing(1, office.size())
+    read_back(edit office)
   }
 }
 
@@ -86,10 +85,9 @@ test "damage that verify passes does no harm, before a checkpoint or after one" 
   for _ in 0..2 {
     size = rng.below(100)
     with Drive = edit disk { clerk.bring_to(edit office, size) }
-    lines = with Drive = edit disk { office.listing(1, size) }
     decay_unnoticed(edit disk, edit office, edit rng)
-    expect listing_after_a_cut(disk, seed) == lines
+    expect found_after_a_cut(disk, seed) == clerk.model
     with Drive = edit disk { office.checkpoint() }
-    expect listing_after_a_cut(disk, seed) == lines
+    expect found_after_a_cut(disk, seed) == clerk.model
   }
 }

@@ -2,19 +2,20 @@
 // A fault in a tree's shape can be hidden by the next split, so these verify after every change.
 
 import random
-import rankings { Applicant, Change, Options, Rankings, max_score, min_score }
+import rankings { Applicant, Change, Course, Entrant, Options, Rankings, max_score, min_score }
 import ../drive { Drive }
 import ../simulated_disk { SimulatedDisk }
-import ./model { Model, expect_agreement }
+import ./model { Model, expect_agreement, make }
 
 // Enters rising numbers with scores that are close together, so that leaves pack tightly. Now and
 // then a number or a score is mistyped, by any amount, and it's soon put right.
 pub type Clerk {
   rng: random.Rng,
-  model: Model,
+  pub readonly model: Model,
   last_number: Int,
   widest_gap: Int,
   score_count: Int,
+  course_count: Int,
   share_batched: F64,
   mends: List<Change> = [],
 }
@@ -25,7 +26,8 @@ pub fn Clerk.new(seed: Int, take model: Model) -> Clerk {
   widest_gap = [1, 1, 1000][rng.below(3)]
   score_count = [1, 5, 401][rng.below(3)]
   share_batched = [0.0, 0.02, 0.5][rng.below(3)]
-  Clerk { rng, model, last_number, widest_gap, score_count, share_batched }
+  course_count = [0, 0, 0, 1, 4, 9_999][rng.below(6)]
+  Clerk { rng, model, last_number, widest_gap, score_count, course_count, share_batched }
 }
 
 // Makes changes, singly and in batches, until this many applicants are listed.
@@ -39,13 +41,7 @@ pub fn Clerk.bring_to(edit self, edit office: Rankings, size: Size) {
       changes.push(change)
     }
 
-    match changes {
-      [:add(number, score)] => office.add(number, score)
-      [:correct(number, score)] => _ = office.correct(number, score)
-      [:withdraw(number)] => _ = office.withdraw(number)
-      else => office.apply(changes)
-    }
-
+    make(edit office, changes)
     office.verify()
   }
 
@@ -55,7 +51,15 @@ pub fn Clerk.bring_to(edit self, edit office: Rankings, size: Size) {
 // The rankings have to be empty.
 fn Clerk.load(edit self, edit office: Rankings, size: Size) {
   for _ in 0..size { @model.scores[@next_number()] = @rng.below(@score_count) }
-  office.load(@model.scores.map((number, score) => Applicant { number, score }))
+  if @course_count == 0 {
+    office.load(@model.scores.map((number, score) => Applicant { number, score }))
+  } else {
+    var entrants = @model.scores.map((number, score) => Entrant { number, score })
+    for edit entrant in entrants { entrant.course = @any_course() }
+    office.load_with_courses(entrants)
+    @model = Model.of(entrants)
+  }
+
   office.verify()
 }
 
@@ -64,12 +68,24 @@ fn Clerk.change_toward(edit self, size: Size) -> Change {
   if (not is_growing or @rng.chance(0.5)) and @mends.pop() is some(mend) { return mend }
 
   score = @rng.below(@score_count)
-  listed = @rng.choice(@model.scores.keys()) else return :add(@next_number(), score)
+  listed = @rng.choice(@model.scores.keys()) else return @addition(score)
   if @rng.chance(0.05) { return @mistype(listed, score) }
   if @rng.chance(0.15) { return :correct(listed, score) }
+  if @course_count > 0 and @rng.chance(0.2) { return :move(listed, @any_course()) }
   is_adding = @rng.chance(if is_growing { 0.9 } else { 0.1 }) or not @mends.is_empty()
-  if is_adding { :add(@next_number(), score) } else { :withdraw(listed) }
+  if is_adding { @addition(score) } else { :withdraw(listed) }
 }
+
+fn Clerk.addition(edit self, score: Int) -> Change {
+  number = @next_number()
+  if @any_course() is some(course) {
+    :add_to_course(number, score, course)
+  } else {
+    :add(number, score)
+  }
+}
+
+fn Clerk.any_course(edit self) -> Course? { Course.of(@rng.between(0, @course_count)) }
 
 fn Clerk.mistype(edit self, listed: Int, score: Int) -> Change {
   number = @last_number + (1 << @rng.below(63))

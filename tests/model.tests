@@ -76,6 +76,41 @@ pub fn Model.cutoff(self, places: Int) -> Cutoff? {
   Cutoff { score: try admitted.min(), admitted: admitted.size }
 }
 
+// Makes a lone change by its own call, and any others as a batch.
+pub fn make(edit office: Rankings, changes: [Change]) {
+  match changes {
+    [:add(number, score)] => office.add(number, score)
+    [:correct(number, score)] => _ = office.correct(number, score)
+    [:withdraw(number)] => _ = office.withdraw(number)
+    [:add_to_course(number, score, course)] => office.add(number, score, course)
+    [:move(number, course)] => _ = office.move(number, course)
+    else => office.apply(changes)
+  }
+}
+
+// Verifies the rankings, and returns who they list. The overall listing has to be in order with the
+// right ranks, and each course's has to be just the lines of it that are in that course.
+pub fn read_back(edit office: Rankings) -> Model {
+  office.verify()
+  lines = office.listing(1, 10_000)
+  expect lines.size == office.size()
+    and lines == lines.sorted_by(line => (-line.score, line.number))
+  for index, line in lines {
+    is_tied = index > 0 and lines[index - 1].score == line.score
+    expect line.rank == if is_tied { lines[index - 1].rank } else { index + 1 }
+  }
+
+  var model = Model { scores: Map.of(lines, line => (Int(line.number), Int(line.score))) }
+  for CourseSize { course, size } in office.courses() {
+    listed = office.course_listing(course, 1, 10_000).map(line => (line.number, line.score))
+    for (number, _) in listed { expect model.courses.put(number, course) is none }
+    members = lines.filter(line => model.courses.get(line.number) == course)
+    expect listed == members.map(line => (line.number, line.score)) and listed.size == size
+  }
+
+  model
+}
+
 // Asks every kind of question, about every applicant.
 pub fn expect_agreement(edit office: Rankings, model: Model) {
   office.verify()

@@ -5,7 +5,7 @@ import random
 import rankings { Applicant, Change, Damage, Options, Rankings, max_score, min_score }
 import ../drive { Drive, DriveFailed }
 import ../simulated_disk { SimulatedDisk }
-import ./model { Model, expect_agreement }
+import ./model { Model, expect_agreement, make }
 
 // Numbers and scores each stay in a range, apart from a few that won't pack with their neighbors.
 type Exam {
@@ -72,15 +72,6 @@ fn Exam.change(edit self, edit model: Model, share_withdrawn: F64) -> Change {
 
 fn applicants_of(model: Model) -> List<Applicant> {
   model.scores.map((number, score) => Applicant { number, score })
-}
-
-fn make(edit office: Rankings, changes: [Change]) {
-  match changes {
-    [:add(number, score)] => office.add(number, score)
-    [:correct(number, score)] => _ = office.correct(number, score)
-    [:withdraw(number)] => _ = office.withdraw(number)
-    else => office.apply(changes)
-  }
 }
 
 fn run_season(seed: Int) {
