@@ -1,7 +1,9 @@
 // Worked examples of courses.
 
-import rankings { Applicant, Change, Course, Cutoff, Entrant, Options, Ranked, Rankings, Refusal }
-import ../drive { Drive }
+import rankings {
+  Applicant, Change, Course, Cutoff, Damage, Entrant, Options, Ranked, Rankings, Refusal,
+}
+import ../drive { Drive, DriveFailed }
 import ../simulated_disk { SimulatedDisk }
 import ./model { Model, expect_agreement }
 
@@ -184,4 +186,68 @@ test "a batch with refused moves names the lowest number, and changes nothing" {
   batch = mixed_batch + [:move(300, 7), :withdraw(102), :move(102, 12)]
   expect office.apply(batch) fails Refusal.not_listed(102)
   expect_the_seven(edit office)
+}
+
+test "wherever the power fails, a batch that corrects and moves someone does both or neither" {
+  options = Options { cache_pages: each(1, 1024) }
+  var operations = 0, has_returned = false
+  while not has_returned {
+    for seed in 0..6 {
+      var disk = SimulatedDisk.new()
+      var office = with Drive = edit disk { Rankings.open(options) }
+      with Drive = edit disk { office.load_with_courses(the_seven) }
+      disk.stop_after(operations)
+      with Drive = edit disk {
+        has_returned = true
+        office.apply([:correct(101, 320), :move(101, 30)]) catch DriveFailed(_) {
+          has_returned = false
+        }
+      }
+
+      disk.cut_power(seed)
+      with Drive = edit disk {
+        office = Rankings.open(options)
+        if has_returned or office.course_size(30) > 0 {
+          expect office.rank_of(101) == 1 and lines(edit office, 30) == ["1 101 320"]
+          expect lines(edit office, 7) == ["1 102 280", "1 104 280", "3 107 240"]
+          office.verify()
+        } else {
+          expect_the_seven(edit office)
+        }
+      }
+    }
+
+    operations += 1
+  }
+}
+
+// Returns 1 if the question reports damage. Otherwise, it has to say that its answer was right.
+fn reports<E>(is_right: fn() -> Bool fails Damage | E) -> Int {
+  answer = is_right() catch Damage(_) { return 1 }
+  expect answer
+  0
+}
+
+test "a damaged page never gives a wrong answer about a course" {
+  entrants = List.filled_by(36, n => Entrant { number: n, score: n % 5, course: min(n + 1, 12) })
+  var office = Rankings.open(Options { page_size: 128 }), count = 0
+  office.load_with_courses(entrants)
+  model = Model.of(entrants)
+  for offset in 0..Drive.contents(:pages).size by 61 {
+    Drive.damage(:pages, offset, 4)
+    office = Rankings.open()
+    count += reports(() => office.courses() == model.course_sizes())
+    for course in [1, 12, 13] {
+      expected = model.within(course).listing()
+      count += reports(() => office.course_listing(course, 1, 100) == expected)
+      count += reports(() => office.course_cutoff(course, 3) == model.within(course).cutoff(3))
+      for line in expected {
+        count += reports(() => office.course_rank_of(line.number) == line.rank)
+      }
+    }
+
+    Drive.damage(:pages, offset, 4)
+  }
+
+  expect count > 100
 }

@@ -1,19 +1,18 @@
 // Stops a run at each of its disk operations in turn, with leaves that are small and packed.
 
-import rankings { Applicant, Change, Options, Rankings }
+import rankings { Applicant, Change, Entrant, Options, Rankings }
 import ../drive { Drive, DriveFailed }
 import ../simulated_disk { SimulatedDisk }
-import ./model { Model }
+import ./courses { the_seven }
+import ./model { Model, make, read_back }
 
-pub type Step = load(List<Applicant>) | change(List<Change>)
+pub type Step = load(List<Applicant>) | load_with_courses(List<Entrant>) | change(List<Change>)
 
 fn Step.take_in(self, edit office: Rankings) {
   match self {
     :load(applicants) => office.load(applicants)
-    :change([:add(number, score)]) => office.add(number, score)
-    :change([:correct(number, score)]) => _ = office.correct(number, score)
-    :change([:withdraw(number)]) => _ = office.withdraw(number)
-    :change(changes) => office.apply(changes)
+    :load_with_courses(entrants) => office.load_with_courses(entrants)
+    :change(changes) => make(edit office, changes)
   }
 }
 
@@ -23,6 +22,10 @@ fn models_of(first: Model, steps: [Step]) -> List<Model> {
   for index, step in steps {
     changes = match step {
       :load(applicants) => applicants.map(entry => Change.add(entry.number, entry.score))
+      :load_with_courses(entrants) => entrants.flat_map(entry => [
+        Change.add(entry.number, entry.score),
+        :move(entry.number, entry.course),
+      ])
       :change(listed) => listed
     }
 
@@ -30,13 +33,6 @@ fn models_of(first: Model, steps: [Step]) -> List<Model> {
   }
 
   models
-}
-
-fn verified_scores(edit office: Rankings) -> Map<Int, Int> {
-  office.verify()
-  lines = office.listing(1, 10_000)
-  expect lines.size == office.size()
-  Map.of(lines, line => (Int(line.number), Int(line.score)))
 }
 
 // Wherever the drive stops, the step under way is whole or undone, and no earlier one is lost. The
@@ -68,16 +64,16 @@ pub fn expect_every_cut_is_survived(
     if seed is some(offset) { disk.cut_power(100 * operations + offset) } else { disk.resume() }
     with Drive = edit disk {
       var office = Rankings.open(options)
-      found = verified_scores(edit office)
-      if found != models[done].scores { done += 1 }
-      expect found == models[done].scores
+      found = read_back(edit office)
+      if found != models[done] { done += 1 }
+      expect found == models[done]
       for step in steps[done..] { step.take_in(edit office) }
     }
 
     disk.cut_power(operations)
     with Drive = edit disk {
       var office = Rankings.open(options)
-      expect verified_scores(edit office) == models[steps.size].scores
+      expect read_back(edit office) == models[steps.size]
     }
 
     operations += 1
@@ -122,4 +118,33 @@ test "with small leaves and a small cache, the power can fail at any operation" 
   set_time_limit(120s)
   options = Options { page_size: each(512, 4096), cache_pages: 2, log_limit: 600 }
   expect expect_every_cut_is_survived(SimulatedDisk.new(), Model {}, options, season(), 0) > 300
+}
+
+// Course 12 is emptied and its root goes to course 30, which grows until it splits. Then most of
+// its applicants scatter among enough courses to split the directory, and at last they leave those.
+fn season_of_moves() -> List<Step> {
+  var steps: List<Step> = [:load_with_courses(the_seven), :change([:move(103, none)])]
+  for number in [106, 105, 101] { steps.push(:change([:move(number, 30)])) }
+  steps.push(:change(List.filled_by(6, n => Change.add_to_course(n, 280, 30))))
+  for n in 6..12 { steps.push(:change([:add_to_course(n, 270 + n, 30)])) }
+  steps.push(:change([:correct(101, 400)]))
+  steps.push(:change(List.filled_by(7, n => Change.move(n, 9_999 - n))))
+  for n in 7..12 { steps.push(:change([:move(n, 9_999 - n)])) }
+  steps.push(:change([:withdraw(11)]))
+  steps.push(:change(List.filled_by(11, n => Change.move(n, 7))))
+  steps
+}
+
+test "wherever the power fails in a move, I'm where I was or where I was going, and nobody else changes" {
+  set_time_limit(120s)
+  small = Options { page_size: 128, cache_pages: 2, log_limit: 600 }
+  options = each(Options {}, small, Options { ..small, page_size: 4096 })
+  seed = each<Int?>(some(0), none)
+  expect expect_every_cut_is_survived(
+    SimulatedDisk.new(),
+    Model {},
+    options,
+    season_of_moves(),
+    seed,
+  ) > 50
 }
