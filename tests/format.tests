@@ -1,6 +1,7 @@
-import rankings { Change, Options, Rankings }
-import ../drive { Drive, DriveFailed }
+import rankings { Change, Options, Rankings, Refusal }
+import ../drive { Area, Drive, DriveFailed }
 import ../simulated_disk { SimulatedDisk }
+import ./courses { expect_the_seven, the_seven }
 import ./every_cut { Step, expect_every_cut_is_survived }
 import ./model { Model, expect_agreement }
 
@@ -65,11 +66,11 @@ test "a drive in the first format can still be changed" with Drive = SimulatedDi
   expect_agreement(edit office, model)
 }
 
-fn disk_with(saved_pages: [u8], log: [u8]) -> SimulatedDisk {
+fn disk_with(saved_pages: [u8], log: [u8], log_area: Area = :odd_log) -> SimulatedDisk {
   var disk = SimulatedDisk.new()
   with Drive = edit disk {
     Drive.write(:pages, 0, saved_pages)
-    Drive.write(:odd_log, 0, log)
+    Drive.write(log_area, 0, log)
     Drive.sync()
   }
 
@@ -116,4 +117,70 @@ test "wherever that change stops, nothing has been added to the old log" {
       or old_log.is_empty() and disk.contents(:even_log).contains("RANK2")
     operations += 1
   }
+}
+
+// The last version without courses saved these two drives. It added the seven's numbers and scores
+// one at a time, and on the second drive it then made a checkpoint. Don't make them again.
+const logged_log: [u8] = embed "format_2/logged_even_log.bin"
+const checkpointed_pages: [u8] = embed "format_2/saved_pages.bin"
+const checkpointed_log: [u8] = embed "format_2/saved_odd_log.bin"
+
+fn disk_without_courses(has_checkpoint: Bool) -> SimulatedDisk {
+  if has_checkpoint { return disk_with(checkpointed_pages, checkpointed_log) }
+  disk_with([], logged_log, :even_log)
+}
+
+test "a drive from before courses opens with nobody in one, and its applicants can be moved"
+    with Drive = disk_without_courses(each(false, true)) {
+  var office = Rankings.open()
+  expect office.size() == 7 and office.courses() == [] and office.course_of(101) is none
+  for entrant in the_seven { expect office.move(entrant.number, entrant.course) is none }
+  expect_the_seven(edit office)
+  Drive.cut_power(0)
+  office = Rankings.open()
+  expect_the_seven(edit office)
+}
+
+test "until someone is in a course, a drive has the very bytes that it had before courses"
+    with Drive = SimulatedDisk.new() {
+  var office = Rankings.open()
+  for entrant in the_seven { office.add(entrant.number, entrant.score) }
+  office.move(101, none)
+  office.apply([:move(101, 7), :move(101, none)])
+  expect office.apply([:move(101, 7), :move(300, 7)]) fails Refusal.not_listed(300)
+  expect office.course_size(7) == 0
+  has_checkpoint = each(false, true)
+  if has_checkpoint { office.checkpoint() }
+  earlier = disk_without_courses(has_checkpoint)
+  for area in Area.all { expect Drive.contents(area) == earlier.contents(area) }
+}
+
+test "a drive that has held a course stays in the third format"
+    with Drive = disk_without_courses(true) {
+  var office = Rankings.open()
+  office.move(101, 7)
+  office.apply(the_seven.map(entrant => Change.withdraw(entrant.number)))
+  office.load([])
+  expect Drive.contents(:odd_log).is_empty() and Drive.contents(:even_log).contains("RANK3")
+  office = Rankings.open()
+  expect_agreement(edit office, Model {})
+}
+
+test "the drive can stop at any operation of the first moves on an earlier version's drive" {
+  set_time_limit(120s)
+  seven = Model { scores: Model.of(the_seven).scores }
+  (disk, model) = match each(0..3) {
+    0 => (disk_with(pages, odd_log), saved_model())
+    1 => (disk_without_courses(false), seven)
+    else => (disk_without_courses(true), seven)
+  }
+
+  listed = model.scores.keys()
+  steps: List<Step> = [
+    :change([:move(listed[0], 7)]),
+    :change(listed.map(number => Change.move(number, 1 + number % 2))),
+  ]
+
+  options = Options { cache_pages: each(8, 1024) }
+  expect expect_every_cut_is_survived(disk, model, options, steps, each(0..2)) > 10
 }
