@@ -13,8 +13,11 @@ type Plan {
   in_courses: List<CourseUpdate> = [],
 }
 
-spec fn Plan.points_into(self, forest: Forest) -> Bool {
-  every correction in @corrections { correction.slot < forest.node(correction.page).keys.size }
+spec fn Plan.points_into(self, trees: Trees) -> Bool {
+  every correction in @corrections {
+    correction.slot < trees.forest.node(correction.page).keys.size
+      and trees.forest.node(correction.page).root == trees.numbers
+  }
 }
 
 // About this much of the log goes to each update in a large batch.
@@ -24,7 +27,7 @@ const usual_update_size = 44
 fn Plan.new(edit pages: Store, changes: [Change]) -> Plan {
   claim if succeeds { pages.model.has_only_read_since(old pages.model) }
   claim if succeeds and has_sound_trees(old pages) and pages.model.is_faithful {
-    result.points_into(pages.model.forest)
+    result.points_into(trees_of(pages))
   }
 
   // The index breaks ties, so one applicant's changes stay in order.
@@ -35,7 +38,8 @@ fn Plan.new(edit pages: Store, changes: [Change]) -> Plan {
   var sweep = Sweep.new()
   for turn in 0..changes.size {
     invariant if has_sound_trees(old pages) and pages.model.is_faithful {
-      plan.points_into(pages.model.forest) and sweep.is_in(pages.model.forest)
+      plan.points_into(trees_of(pages))
+        and sweep.is_in(pages.model.forest, by_number.root(pages.pager))
     }
 
     found = by_number.find_next_by_stem(
@@ -101,7 +105,8 @@ inline fn Plan.update_at(self, index: Size) -> Update {
 }
 
 fn Plan.edit_numbers(self, edit pages: Store) {
-  spec applies = has_sound_trees(old pages) and @points_into((old pages.model).forest)
+  spec was = trees_of(old pages)
+  spec applies = was.is_sound() and @points_into(was)
   claim if succeeds { pages.model.comes_after(old pages.model) }
   claim if succeeds and applies and pages.model.is_faithful {
     has_sound_trees(pages) and stays_forked(pages, old pages)
@@ -113,9 +118,9 @@ fn Plan.edit_numbers(self, edit pages: Store) {
     end = read_next_leaves(edit pages, start, @corrections.size, index => @corrections[index].page)
     for index in start..end {
       invariant if applies and pages.model.is_faithful {
-        has_sound_trees(pages)
+        pages.model.forest.has_sound_trees_of(was.forest, was.numbers)
           and stays_forked(pages, old pages)
-          and @points_into(pages.model.forest)
+          and @points_into(trees_of(pages))
       }
 
       Correction { number, after, page: id, slot, .. } = @corrections[index]
@@ -127,7 +132,16 @@ fn Plan.edit_numbers(self, edit pages: Store) {
   }
 
   for update in (crowded + @others).sorted_by(each_update => each_update.number) {
+    invariant if applies and pages.model.is_faithful {
+      pages.model.forest.has_sound_trees_of(was.forest, was.numbers)
+        and stays_forked(pages, old pages)
+    }
+
     update_key(edit pages, by_number, update.keys(Applicant.number_key))
+  }
+
+  proof if applies and pages.model.is_faithful {
+    the_directory_stays_sound(trees_of(pages), was, was.numbers)
   }
 }
 
@@ -142,31 +156,73 @@ fn Plan.into_moves(take self) -> SortedPairs {
 }
 
 fn edit_listing(edit pages: Store, moves: SortedPairs) {
+  spec was = trees_of(old pages)
+  claim if succeeds { pages.model.comes_after(old pages.model) }
+  claim if succeeds and was.is_sound() and pages.model.is_faithful {
+    has_sound_trees(pages) and stays_forked(pages, old pages)
+  }
+
   by_score.change_each(edit pages, moves.size(), index => {
     (first, second) = moves.at(index)
     (Applicant.from_listing_pair((first, second / 2)).listing_key(), second % 2 == 1)
   })
+
+  proof if was.is_sound() and pages.model.is_faithful {
+    the_directory_stays_sound(trees_of(pages), was, was.listing)
+  }
 }
 
 // The updates have to be in the order of their numbers.
 fn edit_courses(edit pages: Store, updates: [CourseUpdate]) {
+  spec was = trees_of(old pages)
+  claim if succeeds { pages.model.comes_after(old pages.model) }
+  claim if succeeds and was.is_sound() and pages.model.is_faithful {
+    trees_of(pages).has_overall_of(was)
+  }
+
   if updates.is_empty() { return }
   trees = CourseTrees.open(edit pages)
-  for update in updates { trees.update_member(edit pages, update) }
+  for update in updates {
+    invariant if was.is_sound() and pages.model.is_faithful {
+      trees.are_in(trees_of(pages)) and trees_of(pages).has_overall_of(was)
+    }
+
+    trees.update_member(edit pages, update)
+  }
 
   pairs = changed_course_pairs(updates)
   var start: Size = 0
   while start < pairs.size() {
-    (course, end) = course_run(pairs, start)
-    listing = trees.open_listing(edit pages, course)
-    listing.change_each(edit pages, end - start, index => {
-      (first, second) = pairs.at(start + index)
-      (from_course_pair((first, second / 2)).1.listing_key(), second % 2 == 1)
-    })
+    invariant if was.is_sound() and pages.model.is_faithful {
+      trees.are_in(trees_of(pages)) and trees_of(pages).has_overall_of(was)
+    }
 
-    trees.close_if_empty(edit pages, course, listing)
-    start = end
+    start = trees.edit_next_course(edit pages, pairs, start)
   }
+}
+
+// Edits the course whose pairs start here, and returns where they end.
+fn CourseTrees.edit_next_course(self, edit pages: Store, pairs: SortedPairs, start: Size) -> Size {
+  spec was = trees_of(old pages)
+  claim if succeeds { pages.model.comes_after(old pages.model) }
+  claim if succeeds and @are_in(was) and pages.model.is_faithful {
+    trees_of(pages).has_overall_of(was)
+  }
+
+  (course, end) = course_run(pairs, start)
+  listing = @open_listing(edit pages, course)
+  spec opened = trees_of(pages)
+  listing.change_each(edit pages, end - start, index => {
+    (first, second) = pairs.at(start + index)
+    (from_course_pair((first, second / 2)).1.listing_key(), second % 2 == 1)
+  })
+
+  proof if @are_in(was) and pages.model.is_faithful {
+    the_directory_stays_sound(trees_of(pages), opened, listing.root(pages.pager))
+  }
+
+  @close_if_empty(edit pages, course, listing)
+  end
 }
 
 // Returns the course pairs that go and come. A bit below the number marks the new ones.

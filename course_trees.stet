@@ -18,24 +18,55 @@ fn CourseTrees.at(roots: Anchors) -> CourseTrees {
 
 // Makes the trees if the drive has none yet.
 fn CourseTrees.open(edit pages: Store) -> CourseTrees {
+  spec was = trees_of(old pages)
+  claim if succeeds { pages.model.comes_after(old pages.model) }
+  claim if succeeds and was.is_sound() and pages.model.is_faithful {
+    result.are_in(trees_of(pages)) and trees_of(pages).has_contents_of(was)
+  }
+
   if pages.anchors is some(earlier) { return CourseTrees.at(earlier) }
   roots = (create_root(edit pages), create_root(edit pages))
   pages.anchor(roots)
+  proof if was.is_sound() and pages.model.is_faithful {
+    only_a_root_has_keys(was.forest, roots.0)
+    only_a_root_has_keys(was.forest, roots.1)
+    prove every course: Course {
+      every root: PageId { trees_of(pages).entries(course, root) == 0 }
+    }
+
+    prove trees_of(pages).has_sound_directory()
+    lines_add_up(trees_of(pages), was, none, 0, none, none)
+  }
+
   CourseTrees.at(roots)
 }
 
 fn listing_at(root: PageId) -> Tree { Tree { ..by_score, home: :page(root) } }
 
 fn find_course(edit pages: Store, number: ApplicationNumber) -> Course? {
+  spec was = trees_of(old pages)
+  claim if succeeds { pages.model.has_only_read_since(old pages.model) }
+  claim if succeeds and was.is_sound() and pages.model.is_faithful {
+    if result is some(course) { was.member_copies(member_key(number, course)) > 0 }
+  }
+
   members = CourseTrees.at(try pages.anchors).members
   found = try members.find_by_stem(edit pages, last_number_key(number))
+  proof a_key_in_a_leaf_is_counted(was.forest, found.at)
   Int(payload(found.key))
 }
 
 // It's none if the course has nobody.
 fn find_listing(edit pages: Store, course: Course) -> Tree? {
+  spec was = trees_of(old pages)
+  claim if succeeds { pages.model.has_only_read_since(old pages.model) }
+  claim if succeeds and was.is_sound() and pages.model.is_faithful {
+    if result is some(listing) { was.entries(course, listing.root(pages.pager)) > 0 }
+  }
+
   directory = CourseTrees.at(try pages.anchors).directory
   found = try directory.find_by_stem(edit pages, last_directory_key(course))
+  proof a_key_in_a_leaf_is_counted(was.forest, found.at)
   listing_at(payload(found.key))
 }
 
@@ -47,6 +78,12 @@ fn CourseUpdate.changes_a_course(self) -> Bool {
 }
 
 fn update_courses(edit pages: Store, update: CourseUpdate) {
+  spec was = trees_of(old pages)
+  claim if succeeds { pages.model.comes_after(old pages.model) }
+  claim if succeeds and was.is_sound() and pages.model.is_faithful {
+    trees_of(pages).has_overall_of(was) and update.swaps_keys(was, trees_of(pages))
+  }
+
   trees = CourseTrees.open(edit pages)
   trees.update_member(edit pages, update)
   (old_key, new_key) = update.overall.keys(Applicant.listing_key)
@@ -59,29 +96,75 @@ fn update_courses(edit pages: Store, update: CourseUpdate) {
 }
 
 fn CourseTrees.update_member(self, edit pages: Store, update: CourseUpdate) {
+  spec was = trees_of(old pages)
+  claim if succeeds { pages.model.comes_after(old pages.model) }
+  claim if succeeds and @are_in(was) and pages.model.is_faithful {
+    trees_of(pages).has_overall_of(was)
+      and trees_of(pages)
+        .has_members_of(was, update.member_key_in(update.from), update.member_key_in(update.to))
+      and trees_of(pages).has_courses_of(was, none, none, none)
+  }
+
   if update.from == update.to { return }
   old_key = update.from.map(course => member_key(update.overall.number, course))
   new_key = update.to.map(course => member_key(update.overall.number, course))
   update_key(edit pages, @members, (old_key, new_key))
+  proof if @are_in(was) and pages.model.is_faithful {
+    the_listings_stay(trees_of(pages), was, @members.root(pages.pager))
+  }
 }
 
 fn CourseTrees.update_listing(self, edit pages: Store, course: Course, keys: (TreeKey?, TreeKey?)) {
+  spec was = trees_of(old pages)
+  claim if succeeds { pages.model.comes_after(old pages.model) }
+  claim if succeeds and @are_in(was) and pages.model.is_faithful {
+    trees_of(pages).has_overall_of(was)
+      and trees_of(pages).has_members_of(was, none, none)
+      and trees_of(pages).has_courses_of(was, course, keys.0, keys.1)
+  }
+
   listing = @open_listing(edit pages, course)
+  spec opened = trees_of(pages)
   update_key(edit pages, listing, keys)
+  proof if @are_in(was) and pages.model.is_faithful {
+    one_listing_changes(trees_of(pages), opened, course, listing.root(pages.pager), keys.0, keys.1)
+  }
+
   @close_if_empty(edit pages, course, listing)
 }
 
 // Makes the listing if the course has none.
 fn CourseTrees.open_listing(self, edit pages: Store, course: Course) -> Tree {
+  spec was = trees_of(old pages)
+  claim if succeeds { pages.model.comes_after(old pages.model) }
+  claim if succeeds and @are_in(was) and pages.model.is_faithful {
+    (now, root) = (trees_of(pages), result.root(pages.pager))
+    now.has_contents_of(was) and now.entries(course, root) > 0 and now.can_be_listing(root)
+  }
+
   if find_listing(edit pages, course) is some(listing) { return listing }
   root = create_root(edit pages)
   @directory.insert(edit pages, directory_key(course, root))
+  proof if @are_in(was) and pages.model.is_faithful {
+    an_empty_listing_changes_nothing(trees_of(pages), was, course, root)
+  }
+
   listing_at(root)
 }
 
 fn CourseTrees.close_if_empty(self, edit pages: Store, course: Course, listing: Tree) {
-  entry = directory_key(course, listing.root(pages.pager))
-  if listing.release_if_empty(edit pages) { @directory.remove(edit pages, entry) }
+  spec was = trees_of(old pages)
+  spec root = listing.root(old pages.pager)
+  spec applies = @are_in(was) and was.entries(course, root) > 0
+  claim if succeeds { pages.model.comes_after(old pages.model) }
+  claim if succeeds and applies and pages.model.is_faithful { trees_of(pages).has_contents_of(was) }
+
+  if not listing.release_if_empty(edit pages) { return }
+  @directory.remove(edit pages, directory_key(course, listing.root(pages.pager)))
+  proof if applies and pages.model.is_faithful {
+    prove was.can_be_listing(root)
+    an_empty_listing_changes_nothing(was, trees_of(pages), course, root)
+  }
 }
 
 // Returns the course of one of some sorted course pairs, and where that course's pairs end.

@@ -6,7 +6,7 @@
 
 pub module
 
-part batch, course_questions, course_trees, proofs/rankings
+part batch, course_questions, course_trees, proofs/courses, proofs/rankings
 
 import ./applicant { last_listing_key, last_number_key, score_of_top }
 import ./course as courses {
@@ -23,7 +23,7 @@ import ./storage/branch
 import ./storage/bulk { fill_tree }
 import ./storage/damage
 import ./storage/edits { Spot }
-import ./storage/forest { Forest, a_key_in_a_leaf_is_counted }
+import ./storage/forest { Forest, a_key_in_a_leaf_is_counted, only_a_root_has_keys }
 import ./storage/key { TreeKey, payload, stem }
 import ./storage/leaf
 import ./storage/page { Anchors, PageId }
@@ -112,13 +112,9 @@ claim never uses KnownCounts.remember except [Rankings.count_at_least]
 // once its call returns. Even a question edits it, by filling its cache.
 pub unique type Rankings { pages: Store, known: KnownCounts = KnownCounts.new() }
 
-// Says whether the pages make two whole trees, in which every count is right.
-spec fn has_sound_trees(pages: Store) -> Bool {
-  forest = pages.model.forest
-  forest.is_sound()
-    and forest.has_root(by_score.root(pages.pager))
-    and forest.has_root(by_number.root(pages.pager))
-}
+// Says whether the pages make whole trees, overall and for the courses, in which every count is
+// right.
+spec fn has_sound_trees(pages: Store) -> Bool { trees_of(pages).is_sound() }
 
 // If every branch had at least two children, says whether every branch still does.
 spec fn stays_forked(pages: Store, earlier: Store) -> Bool {
@@ -140,6 +136,36 @@ spec fn has_same_others(pages: Store, earlier: Store, number: ApplicationNumber)
     every listed: Score? {
       if other != number and is_listed_as(earlier, other, listed) {
         is_listed_as(pages, other, listed)
+      }
+    }
+  }
+}
+
+// Says whether the applicant is a member of just this course, which lists them exactly once, with
+// this score. No other course lists them at all.
+spec fn Trees.places(self, number: ApplicationNumber, listed: Score?, placed: Course?) -> Bool {
+  opaque
+
+  every course: Course {
+    @member_copies(member_key(number, course)) == Int(placed == course)
+  }
+    and every course: Course {
+      every score: Score {
+        @course_copies(course, Applicant { number, score }.listing_key())
+          == Int(placed == course and listed == score)
+      }
+    }
+}
+
+spec fn Trees.has_others_placed_as(self, earlier: Trees, number: ApplicationNumber) -> Bool {
+  opaque
+
+  every other: ApplicationNumber {
+    every listed: Score? {
+      every course: Course? {
+        if other != number and earlier.places(other, listed, course) {
+          @places(other, listed, course)
+        }
       }
     }
   }
@@ -287,6 +313,12 @@ pub fn Rankings.add(edit self, number: ApplicationNumber, score: Score, course: 
       and if is_listed_as(old @pages, number, none) { is_listed_as(@pages, number, score) }
   }
 
+  claim if succeeds and has_sound_trees(old @pages) and @pages.model.is_faithful {
+    (was, now) = (trees_of(old @pages), trees_of(@pages))
+    now.has_others_placed_as(was, number)
+      and if was.places(number, none, none) { now.places(number, score, course) }
+  }
+
   @make(
     if course is some(code) { :add_to_course(number, score, code) } else { :add(number, score) }
   )
@@ -316,6 +348,14 @@ pub fn Rankings.correct(edit self, number: ApplicationNumber, score: Score) -> i
       }
   }
 
+  // The course that's found for them has the new score too, and nobody else's course changes.
+  claim if succeeds and has_sound_trees(old @pages) and @pages.model.is_faithful {
+    (was, now) = (trees_of(old @pages), trees_of(@pages))
+    now.has_others_placed_as(was, number)
+      and last find_course(_, _) returned course
+      and if was.places(number, result, course) { now.places(number, score, course) }
+  }
+
   @make(:correct(number, score)).overall.before else panic("only a listed applicant can be changed")
 }
 
@@ -337,6 +377,13 @@ pub fn Rankings.withdraw(edit self, number: ApplicationNumber) -> ignorable Scor
       }
   }
 
+  claim if succeeds and has_sound_trees(old @pages) and @pages.model.is_faithful {
+    (was, now) = (trees_of(old @pages), trees_of(@pages))
+    now.has_others_placed_as(was, number)
+      and last find_course(_, _) returned course
+      and if was.places(number, result, course) { now.places(number, none, none) }
+  }
+
   @make(:withdraw(number)).overall.before else panic("only a listed applicant can be changed")
 }
 
@@ -348,6 +395,26 @@ pub fn Rankings.move(edit self, number: ApplicationNumber, course: Course?) -> i
   claim if succeeds { (ActionLog.append returned _) == (result != course) }
   claim if fails Refusal { ActionLog.append never called and Store.perform never called }
   claim before Store.perform(_, _) { ActionLog.append never called }
+
+  // Every count stays right, and nobody's overall listing changes, including theirs.
+  claim if succeeds and has_sound_trees(old @pages) and @pages.model.is_faithful {
+    has_sound_trees(@pages)
+      and stays_forked(@pages, old @pages)
+      and has_same_others(@pages, old @pages, number)
+      and every listed: Score? {
+        if is_listed_as(old @pages, number, listed) { is_listed_as(@pages, number, listed) }
+      }
+  }
+
+  // They end up in just the new course, once and with their score, and nobody else moves.
+  claim if succeeds and has_sound_trees(old @pages) and @pages.model.is_faithful {
+    (was, now) = (trees_of(old @pages), trees_of(@pages))
+    now.has_others_placed_as(was, number) and every listed: Score? {
+      if is_listed_as(old @pages, number, listed) and was.places(number, listed, result) {
+        now.places(number, listed, course)
+      }
+    }
+  }
 
   @make(:move(number, course)).from
 }
@@ -500,6 +567,22 @@ fn Rankings.make(edit self, change: Change) -> ignorable CourseUpdate {
       }.relists(old @pages, @pages)
   }
 
+  claim if succeeds {
+    result.overall.number == change.number()
+      and result.overall.after == change.score_after(result.overall.before)
+      and result.to == change.course_after(result.from)
+      and last find_course(_, _) returned course
+      and course == result.from
+  }
+
+  spec was = trees_of(old @pages)
+  claim if succeeds and applies and @pages.model.is_faithful {
+    result.relists(was, trees_of(@pages))
+      and if result.from is some(course) {
+        was.member_copies(member_key(change.number(), course)) > 0
+      }
+  }
+
   @pages.check_usable()
   number = change.number()
   found = by_number.find_by_stem(edit @pages, last_number_key(number))
@@ -514,25 +597,49 @@ fn Rankings.make(edit self, change: Change) -> ignorable CourseUpdate {
   in_course = CourseUpdate { overall: update, from, to: change.course_after(from) }
   if update.before == update.after and not in_course.changes_a_course() {
     proof swapped_keys_relist(update, old @pages, @pages)
+    proof swapped_course_keys_relist(in_course, was, trees_of(@pages))
     return in_course
   }
 
-  // The leaf that was just read is edited first, while it's likely to be in the cache.
   @pages.act((edit pages) => {
-    if update.before != update.after {
-      keys = update.keys(Applicant.number_key)
-      is_done = (found, keys.1) is (some(entry), some(key)) and overwrite(edit pages, entry.at, key)
-      if not is_done { update_key(edit pages, by_number, keys) }
-      update_key(edit pages, by_score, update.keys(Applicant.listing_key))
-    }
-
+    if update.before != update.after { update_overall(edit pages, update, found) }
     if in_course.changes_a_course() { update_courses(edit pages, in_course) }
   })
 
   proof swapped_keys_relist(update, old @pages, @pages)
   prove if applies and @pages.model.is_faithful { update.swaps_keys(old @pages, @pages) }
+  prove if applies and @pages.model.is_faithful { in_course.swaps_keys(was, trees_of(@pages)) }
+  proof swapped_course_keys_relist(in_course, was, trees_of(@pages))
   @known.update(before, update.after)
   in_course
+}
+
+// `found` is the applicant's key in the tree by number, if they have one.
+fn update_overall(edit pages: Store, update: Update, found: Found?) {
+  spec was = trees_of(old pages)
+  spec applies = was.is_sound()
+    and found?.key == number_key_of(update.number, update.before)
+    and if found is some(entry) { entry.is_in(was.forest, was.numbers) }
+  claim if succeeds { pages.model.comes_after(old pages.model) }
+  claim if succeeds and applies and pages.model.is_faithful {
+    has_sound_trees(pages)
+      and stays_forked(pages, old pages)
+      and update.swaps_keys(old pages, pages)
+      and trees_of(pages).has_members_of(was, none, none)
+      and trees_of(pages).has_courses_of(was, none, none, none)
+  }
+
+  // The leaf that was just read is edited first, while it's likely to be in the cache.
+  keys = update.keys(Applicant.number_key)
+  is_done = (found, keys.1) is (some(entry), some(key)) and overwrite(edit pages, entry.at, key)
+  if not is_done { update_key(edit pages, by_number, keys) }
+  spec halfway = trees_of(pages)
+  update_key(edit pages, by_score, update.keys(Applicant.listing_key))
+  proof if applies and pages.model.is_faithful {
+    if found is some(entry) { a_key_in_a_leaf_is_counted(was.forest, entry.at) }
+    the_listings_stay(halfway, was, was.numbers)
+    the_listings_stay(trees_of(pages), halfway, was.listing)
+  }
 }
 
 inline fn score_in(found: Found?) -> Score? { Applicant.from_number_key(try found?.key).score }

@@ -45,3 +45,29 @@ proof fn a_found_key_is_the_applicants(key: TreeKey, number: ApplicationNumber) 
   require stem(key) == stem(last_number_key(number))
   claim number_key_of(number, Applicant.from_number_key(key).score) == key
 }
+
+spec fn CourseUpdate.member_key_in(self, course: Course?) -> TreeKey? {
+  member_key(@overall.number, try course)
+}
+
+spec fn CourseUpdate.swaps_keys(self, was: Trees, now: Trees) -> Bool {
+  now.has_members_of(was, @member_key_in(@from), @member_key_in(@to)) and every course: Course {
+    every key: TreeKey {
+      now.course_copies(course, key)
+        == was.course_copies(course, key)
+          + Int(@to == course and listing_key_of(@overall.number, @overall.after) == key)
+          - Int(@from == course and listing_key_of(@overall.number, @overall.before) == key)
+    }
+  }
+}
+
+spec fn CourseUpdate.relists(self, was: Trees, now: Trees) -> Bool {
+  now.has_others_placed_as(was, @overall.number)
+    and if was.places(@overall.number, @overall.before, @from) {
+      now.places(@overall.number, @overall.after, @to)
+    }
+}
+
+proof fn swapped_course_keys_relist(update: CourseUpdate, was: Trees, now: Trees) {
+  claim if update.swaps_keys(was, now) { update.relists(was, now) }
+}

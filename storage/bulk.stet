@@ -15,6 +15,8 @@ pub inline fn fill_tree(
   size: Size,
   key_at: fn(Size) -> TreeKey,
 ) -> ignorable PageId {
+  claim if succeeds and empty is some(tree) { result == tree.root(old pager) }
+
   root = if empty is some(given) { given.root(pager) } else { new_root(edit pager) }
   leaf_size = pager.geometry.cell_size()
   var leaves = List<Child>(), tried = List<TreeKey>(), start = 0

@@ -6,7 +6,7 @@ import ./branch { Child, sum_of_counts }
 import ./edits { Edit, Spot }
 import ./key { TreeKey }
 import ./leaf
-import ./page { Level, PageId, Slot, max_page_size, min_page_size, size_of }
+import ./page { Level, PageId, Slot, max_level, max_page_size, min_page_size, size_of }
 
 // One page. `root` says which tree it's in, and is none if the page isn't in use.
 pub spec data Node {
@@ -180,12 +180,34 @@ pub spec fn Forest.has_keys_of(
   }
 }
 
-pub spec fn Forest.has_sound_trees_of(self, earlier: Forest) -> Bool {
-  @is_sound() and every id: PageId { @has_root(id) == earlier.has_root(id) }
+// Says whether this is a sound forest with the same trees, of which only one can have other keys.
+pub spec fn Forest.has_sound_trees_of(self, earlier: Forest, edited: PageId) -> Bool {
+  @is_sound()
+    and @has_other_keys_of(earlier, edited)
+    and every id: PageId { @has_root(id) == earlier.has_root(id) }
+}
+
+pub spec fn Forest.has_other_keys_of(self, earlier: Forest, edited: PageId?) -> Bool {
+  every tree: PageId {
+    every key: TreeKey {
+      edited == tree or @copies(tree, key) == earlier.copies(tree, key)
+    }
+  }
+}
+
+// Says whether both forests are sound, and an empty tree is all that this one has more.
+pub spec fn Forest.adds_root_to(self, fewer: Forest, root: PageId) -> Bool {
+  @is_sound()
+    and fewer.is_sound()
+    and @has_keys_of(fewer, none, none, none)
+    and not fewer.has_root(root)
+    and every id: PageId { @has_root(id) == (fewer.has_root(id) or id == root) }
 }
 
 pub spec fn Forest.has_leaf_sizes_of(self, earlier: Forest) -> Bool {
-  every id: PageId { @node(id).keys.size == earlier.node(id).keys.size }
+  every id: PageId {
+    @node(id).keys.size == earlier.node(id).keys.size and @node(id).root == earlier.node(id).root
+  }
 }
 
 pub spec fn Forest.is_regrouping_of(self, earlier: Forest) -> Bool {

@@ -176,12 +176,17 @@ pub inline fn Store.perform(edit self, change: Edit) {
 
 // Records the anchors, as part of the action that's under way.
 pub fn Store.anchor(edit self, roots: Anchors) {
+  claim if succeeds { @anchors == roots and @model.has_only_read_since(old @model) }
+  claim @performed == old @performed + [:anchor(roots)]
+
   @perform(:anchor(roots))
   @anchors = roots
 }
 
 // Saves the pages as they are, which leaves nothing to replay.
 pub fn Store.checkpoint(edit self) {
+  claim @anchors == old @anchors
+
   @act_unlogged((edit _, edit _) => {})
 }
 

@@ -10,8 +10,10 @@ pub type Sweep { stops: List<Stop> = [], passed: Size = 0 }
 
 pub fn Sweep.new() -> Sweep { Sweep {} }
 
-pub spec fn Sweep.is_in(self, forest: Forest) -> Bool {
-  every stop in @stops { forest.has_leaf(stop.page) }
+pub spec fn Sweep.is_in(self, forest: Forest, root: PageId) -> Bool {
+  every stop in @stops {
+    forest.has_leaf(stop.page) and forest.node(stop.page).root == root
+  }
 }
 
 // Does what find_by_stem does for the next of some keys, which have to be in rising order.
@@ -25,13 +27,10 @@ pub inline fn Tree.find_next_by_stem(
 ) -> Found? {
   spec before = (old store.model).forest
   spec root = @root(old store.pager)
-  spec applies = before.is_sound() and before.has_root(root) and (old sweep).is_in(before)
+  spec applies = before.is_sound() and before.has_root(root) and (old sweep).is_in(before, root)
   claim if succeeds { store.model.has_only_read_since(old store.model) }
   claim if succeeds and applies and store.model.is_faithful {
-    sweep.is_in(before)
-      and if result is some(found) {
-        before.node(found.at.page).keys.get(found.at.slot) == found.key
-      }
+    sweep.is_in(before, root) and if result is some(found) { found.is_in(before, root) }
   }
 
   last = last_at(index)
@@ -77,7 +76,7 @@ pub inline fn Tree.change_each(
   spec applies = before.is_sound() and before.has_root(root)
   claim if succeeds { store.model.comes_after(old store.model) }
   claim if succeeds and applies and store.model.is_faithful {
-    store.model.forest.has_sound_trees_of(before)
+    store.model.forest.has_sound_trees_of(before, root)
   }
 
   claim if succeeds and applies and store.model.is_faithful and before.is_forked() {
@@ -87,7 +86,7 @@ pub inline fn Tree.change_each(
   var index: Size = 0, stops = List<Stop>()
   while index < count {
     invariant if applies and store.model.is_faithful {
-      store.model.forest.has_sound_trees_of(before)
+      store.model.forest.has_sound_trees_of(before, root)
     }
 
     invariant if applies and store.model.is_faithful and before.is_forked() {
@@ -107,6 +106,7 @@ pub inline fn Tree.change_each(
       invariant store.model.comes_after(found)
       invariant if applies and store.model.is_faithful {
         is_leaf_edit_of(store.model.forest, found.forest, path.spots[0].page, difference)
+          and store.model.forest.has_other_keys_of(found.forest, root)
       }
 
       (key, is_new) = change_at(index)
@@ -123,7 +123,7 @@ pub inline fn Tree.change_each(
 
     if difference != 0 { path.recount(edit store, difference) }
     prove if applies and store.model.is_faithful {
-      store.model.forest.has_sound_trees_of(before)
+      store.model.forest.has_sound_trees_of(before, root)
         and path.has_pages_in(store.model.forest, root, 0)
     }
 
@@ -147,7 +147,7 @@ inline fn change_in_leaf(edit store: Store, id: PageId, key: TreeKey, is_new: Bo
       before,
       id,
       if not result { 0 } else if is_new { 1 } else { -1 },
-    )
+    ) and store.model.forest.has_other_keys_of(before, before.node(id).root)
   }
 
   edit page = store.page(id)
@@ -177,7 +177,9 @@ inline fn Tree.read_stops(
   spec applies = before.is_sound() and before.has_root(root)
   claim if succeeds { store.model.has_only_read_since(old store.model) }
   claim if succeeds and applies and store.model.is_faithful {
-    every stop in stops { before.has_leaf(stop.page) }
+    every stop in stops {
+      before.has_leaf(stop.page) and before.node(stop.page).root == root
+    }
   }
 
   stops.clear()

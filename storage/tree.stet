@@ -11,7 +11,7 @@ part sweeps, proofs/tree
 
 import ./branch { Child }
 import ./edits { Edit, Spot }
-import ./forest { Forest, Node, a_child_is_linked }
+import ./forest { Forest, Node, a_child_is_linked, an_empty_root_is_alone }
 import ./key { Ruler, TreeKey, max_key, separator, stem, top }
 import ./leaf
 import ./page {
@@ -37,10 +37,10 @@ pub inline fn Tree.root(self, pager: Pager) -> PageId {
 pub fn create_root(edit store: Store) -> PageId {
   spec before = (old store.model).forest
   claim if succeeds { result == (old store.pager).upcoming_page(1) }
+  claim if succeeds { store.model.comes_after(old store.model) }
   claim if succeeds and before.is_sound() and store.model.is_faithful {
-    store.model.forest.is_sound()
-      and store.model.forest.has_root(result)
-      and store.model.forest.has_keys_of(before, none, none, none)
+    store.model.forest.adds_root_to(before, result)
+      and if before.is_forked() { store.model.forest.is_forked() }
   }
 
   root = allocate(edit store, 1)
@@ -67,10 +67,20 @@ pub fn Tree.create(self, edit store: Store) {
 
 // Frees the root if the tree has no keys, and returns whether it did.
 pub fn Tree.release_if_empty(self, edit store: Store) -> Bool {
+  spec before = (old store.model).forest
+  spec applies = before.is_sound() and before.has_root(@root(old store.pager))
+  claim if succeeds { store.model.comes_after(old store.model) }
+  claim if succeeds and not result { store.model.has_only_read_since(old store.model) }
+  claim if succeeds and result and applies and store.model.is_faithful {
+    before.adds_root_to(store.model.forest, @root(old store.pager))
+      and if before.is_forked() { store.model.forest.is_forked() }
+  }
+
   root = @root(store.pager)
-  is_empty = size_of(store.page(root)) == 0
-  if is_empty { store.perform(:release(root)) }
-  is_empty
+  if size_of(store.page(root)) > 0 { return false }
+  store.perform(:release(root))
+  proof if applies and store.model.is_faithful { an_empty_tree_can_go(before, root) }
+  true
 }
 
 // The way from the root to a key, by level. In the leaf, the slot is just after that key, or after

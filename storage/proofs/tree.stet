@@ -318,3 +318,15 @@ proof fn a_leaf_edit_leaves_one_count(forest: Forest, before: Forest, path: Path
   claim gained != 0 or forest.is_sound()
   claim if before.is_forked() { forest.is_forked() }
 }
+
+proof fn an_empty_tree_can_go(before: Forest, root: PageId) {
+  require before.is_sound(), before.has_root(root), before.node(root).size() == 0
+
+  spec released = before.after_edit(:release(root), 0)
+  claim before.adds_root_to(released, root) and if before.is_forked() { released.is_forked() }
+
+  prove before.is_linked(root, 0) and before.allows(:release(root), 0)
+  prove every id: PageId { id == root or before.node(id).root != root } by {
+    an_empty_root_is_alone(before, root, id)
+  }
+}
