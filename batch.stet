@@ -182,13 +182,7 @@ fn edit_courses(edit pages: Store, updates: [CourseUpdate]) {
 
   if updates.is_empty() { return }
   trees = CourseTrees.open(edit pages)
-  for update in updates {
-    invariant if was.is_sound() and pages.model.is_faithful {
-      trees.are_in(trees_of(pages)) and trees_of(pages).has_overall_of(was)
-    }
-
-    trees.update_member(edit pages, update)
-  }
+  for update in updates { trees.update_member(edit pages, update) }
 
   pairs = changed_course_pairs(updates)
   var start: Size = 0

@@ -277,10 +277,6 @@ pub proof fn a_key_in_a_leaf_is_counted(forest: Forest, at: Spot) {
 pub proof fn only_a_root_has_keys(forest: Forest, id: PageId) {
   require forest.is_sound(), not forest.has_root(id)
   claim every key: TreeKey { forest.copies(id, key) == 0 }
-
-  prove every entry in forest.nodes.entry_list() { entry.value.root != id } by {
-    prove forest.node(entry.key) == entry.value and forest.is_linked(entry.key, 0)
-  }
 }
 
 // Any other page of its tree would have a parent, and so on up to the root.
@@ -290,11 +286,9 @@ pub proof fn an_empty_root_is_alone(forest: Forest, root: PageId, id: PageId) {
   decreases max_level - forest.node(id).level
 
   if id != root and forest.node(id).root == root {
-    prove forest.is_linked(id, 0) and forest.links_to(id) == 1
     entries = forest.nodes.entry_list()
     if entries.find_where(entry => entry.value.links_to(id) != 0) is some(index) {
       parent = entries[index].key
-      prove forest.node(parent) == entries[index].value
       if forest.node(parent).children.find_where(child => child.page == id) is some(slot) {
         a_child_is_linked(forest, parent, slot)
         an_empty_root_is_alone(forest, root, parent)

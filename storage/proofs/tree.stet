@@ -325,7 +325,6 @@ proof fn an_empty_tree_can_go(before: Forest, root: PageId) {
   spec released = before.after_edit(:release(root), 0)
   claim before.adds_root_to(released, root) and if before.is_forked() { released.is_forked() }
 
-  prove before.is_linked(root, 0) and before.allows(:release(root), 0)
   prove every id: PageId { id == root or before.node(id).root != root } by {
     an_empty_root_is_alone(before, root, id)
   }
