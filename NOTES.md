@@ -31,6 +31,7 @@
 - A correction to the same score succeeds, and logs nothing. So does a move to where the applicant already is.
 - An applicant is in one course or in none. A correction keeps their course, a move keeps their score, and a withdrawal forgets both.
 - A course's code is from 1 to 9,999, and any other panics, as a score that's out of range does. A course with nobody answers as empty rankings do.
+- `Change` has two cases for courses, so a caller's `match` that names every case has to name those too.
 - If several changes in a batch would be refused, the refusal names the lowest application number.
 - With more places than applicants, the cutoff is the lowest score. With no places or no applicants, there's none.
 - A count whose low end is above its high end is 0.

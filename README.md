@@ -1,6 +1,6 @@
 # rankings
 
-A Stet package that keeps exam rankings on a simulated disk while scores are still being corrected. It gives any applicant's rank, the applicant at any rank, a cutoff or a count by reading one or two paths of a counted page tree. A change is durable once its call returns, and a power cut leaves it whole or undone.
+A Stet package that keeps exam rankings on a simulated disk while scores are still being corrected. It gives any applicant's rank, the applicant at any rank, a cutoff or a count by reading one or two paths of a counted page tree. It gives the same within a course, with at most two more. A change is durable once its call returns, and a power cut leaves it whole or undone.
 
 Add it to your program with `stet add DIR admissions/rankings`, where DIR is this folder.
 
@@ -45,16 +45,32 @@ That prints `1 103 310`, `2 101 280` and `2 102 280`. For a longer tour, run `st
 | `listing(first, count)` | Lines of the listing: highest score first, then lowest number | 1, and 1 a leaf |
 | `size()` | How many applicants there are | The root |
 
+An applicant is in one course, or in none. A question about a course answers as if its applicants were the only ones.
+
+| Call | What it does | Paths read, at most |
+|-|-|-|
+| `course_of(number)` | The applicant's course. It's none if they have none, or aren't listed | 1 |
+| `course_rank_of(number)` | Their rank within it, or none in the same cases | 4 |
+| `course_rank_of_score(course, score)` | `rank_of_score`, within the course | 2 |
+| `course_applicant_at(course, position)` | `applicant_at`, within the course | 3 |
+| `course_cutoff(course, places)` | `cutoff`, within the course | 3 |
+| `course_count_between(course, low, high)` | `count_between`, within the course | 3 |
+| `course_listing(course, first, count)` | `listing`, within the course | 1 more than `listing` |
+| `course_size(course)` | How many applicants it has | 1, and a root |
+| `courses()` | The courses that have applicants, lowest code first, each with its size | The directory, and a root for each |
+
 | Call | What it does |
 |-|-|
 | `Rankings.open(options)` | Recovers what the drive holds, or starts on a blank one. `Options` has `page_size` (4096), `cache_pages` (1024) and `log_limit` (4 MiB), and `recovery()` says what was found |
 | `load(applicants)` | Fills empty rankings from a list, all or nothing |
-| `add(number, score)`, `correct(number, score)`, `withdraw(number)` | Each is one logged action |
-| `apply(changes)` | Makes many of those as one logged action, all or nothing |
+| `load_with_courses(entrants)` | Does the same from a list of `Entrant { number, score, course }`, where the course is optional |
+| `add(number, score)`, `add(number, score, course)`, `correct(number, score)`, `withdraw(number)` | Each is one logged action |
+| `move(number, course)` | Puts an applicant in a course, or in none, as one logged action. It returns their old course |
+| `apply(changes)` | Makes many of those as one logged action, all or nothing. A `Change` is `:add`, `:add_to_course`, `:correct`, `:withdraw` or `:move` |
 | `checkpoint()` | Leaves nothing to replay. It also happens by itself, at the log's limit |
-| `verify()` | Reads the log and every page from the drive, and checks every count and every applicant |
+| `verify()` | Reads the log and every page from the drive, and checks every count, applicant and course |
 
-A number is any Int from 0 up. A score is a whole number that fits in 32 signed bits, so store 72.45 as 7245. A position is from 1 up, and a number of places or lines is from 0 to 2^56. Passing anything else panics, so test outside input with `ApplicationNumber.of`, `Score.of`, `Position.of` and `Size.of`.
+A number is any Int from 0 up. A score is a whole number that fits in 32 signed bits, so store 72.45 as 7245. A course is from 1 to 9,999. A position is from 1 up, and a number of places or lines is from 0 to 2^56. Passing anything else panics, so test outside input with `ApplicationNumber.of`, `Score.of`, `Course.of`, `Position.of` and `Size.of`.
 
 A call can fail with `Refusal`, which changes nothing, `DriveFailed`, `Damage` or `MustReopen`. If the drive fails during a change, open the rankings again to see whether it was saved. Use a `Rankings` only with the drive that it was opened on.
 
@@ -63,10 +79,11 @@ A call can fail with `Refusal`, which changes nothing, `DriveFailed`, `Damage` o
 ## How it works
 
 - **Two trees** (storage/tree.stet). One is in listing order, and each branch records how many entries are beneath each child. The other finds a score by application number.
+- **A tree for each course** (course_trees.stet). It has the same keys as the overall listing, and lasts while the course has applicants. A directory finds its root, and one more tree finds a course by application number. A drive has none of these until someone is in a course.
 - **Small, packed leaves** (storage/geometry.stet, storage/packing.stet). A branch fills a page, but eight leaves share one, so a cache miss copies and checks 512 bytes. A leaf stores its keys as distances from a base, in about five bytes each for twelve-digit numbers, and never more than twelve.
 - **One record for a correction** (storage/edits.stet). It holds the removal, the insertion, any splits or merges, and a difference of four to six bytes or so for each count that changes. Above where the two paths meet, the differences cancel and aren't logged. The demo's correction takes 62 bytes.
 - **Two places for each page** (storage/pager.stet). A changed page goes to its spare place, so the last checkpoint stays intact, and recovery applies each difference to it exactly once. This doubles the disk space, to about 27 bytes an applicant in the season below.
-- **Remembered counts** (known_counts.stet). Once the tree has said how many reached a score, each single change keeps that answer up to date, for up to 1,024 scores. That usually saves a question's second path.
+- **Remembered counts** (known_counts.stet). Once the tree has said how many reached a score, each single change keeps that answer up to date, for up to 1,024 scores. That usually saves an overall question's second path.
 
 A drive from any earlier version still opens. NOTES.md says what then happens to it.
 
@@ -88,6 +105,8 @@ bench/season.stet runs an admissions season of two million applicants, with the 
 | `tied`: consecutive numbers, and two scores | 5.4 s | 1.6 s |
 | `tiny`: 2,000 applicants | 1.9 ms | 1.4 ms |
 
+That season has no courses. bench/courses.stet puts two million applicants in 200 of them, which about doubles the disk space. The load takes 0.15 s, a rank within a course 0.9 µs, a move 2 µs and a correction 3 µs. One batch that moves everyone takes 1.3 s. Each course with applicants takes at least a page, in both its places, so 9,999 small courses take 82 MB with the default page size.
+
 bench/main.stet times each kind of call by itself. package.counts is a profile that saves about 5%. After rewriting busy code, take it again:
 
 ```sh
@@ -99,11 +118,12 @@ stet build bench/season.stet -o tmp/season --profile --for-package -- sh -c 'for
 The proofs are about calls that don't panic. `stet prove --list-claims` lists them.
 
 **Changes** (rankings.stet, storage/tree.stet)
-- If every stored count equals the entries beneath it, then it still does after an `add`, a `correct`, a `withdraw` or an `apply` that succeeds, whatever pages that splits or merges.
-- An applicant who is in each tree once is still there exactly once after `correct` succeeds, with the new score, and the call returns the old one. `withdraw` leaves them in neither tree, and `add` puts someone who was in neither into each once. None of the three changes anybody else. What a batch does to each applicant is only tested.
-- If every branch has at least two children, then it still does after an `add`, a `correct`, a `withdraw` or an `apply` that succeeds. That `open` and `load` give such branches is only tested.
-- All of those start from whole trees, and assume that the pager lends each page just as the last edit left it, empties one when it's told to, and never allocates one that's in use (storage/model.stet). That's only tested, and so is that `open` and `load` give whole trees.
-- A single change or a batch appends at most one action to the log. If it's refused, it appends none and performs no edit. If an addition or a withdrawal succeeds, or a correction returns an old score that differs from the new one, its record was written and then synced, after all of its edits. A load that succeeds has saved a checkpoint. That a valid change isn't refused is only tested.
+- If every stored count equals the entries beneath it, then it still does after an `add`, a `correct`, a `withdraw`, a `move` or an `apply` that succeeds, whatever pages that splits or merges. That includes the courses' counts, as courses start and empty.
+- An applicant who is in each overall tree once is still there exactly once after `correct` succeeds, with the new score, and the call returns the old one. `withdraw` leaves them in neither tree, and `add` puts someone who was in neither into each once. None of the three changes anybody else, and a `move` changes nobody's overall entry. What a batch does to each applicant is only tested.
+- An applicant who is listed once, with their score, in just the course that `move` finds for them (or in none) is afterwards listed that way in just the course that was asked for. In the same way, `correct` leaves them in the course that it finds with the new score, `withdraw` leaves them in none, and `add` puts someone who was in none into the one that it's given. None of the four changes anybody else's course, or their score in it. A course that's found is one that they're in, but that the search never misses it is only tested.
+- If every branch has at least two children, then it still does after an `add`, a `correct`, a `withdraw`, a `move` or an `apply` that succeeds. That `open` and `load` give such branches is only tested.
+- All of those start from whole trees, each with a root of its own, and assume that the pager lends each page just as the last edit left it, empties one when it's told to, and never allocates one that's in use (storage/model.stet). That's only tested, and so is that `open` and `load` give whole trees.
+- A single change or a batch appends at most one action to the log. If it's refused, it appends none and performs no edit. If an addition or a withdrawal succeeds, or a correction or a move returns an old score or course that differs from the new one, its record was written and then synced, after all of its edits. A load that succeeds has saved a checkpoint. That a valid change isn't refused is only tested.
 - Only an edit, a load or the upgrade of a first-version branch calls the functions that change a page's entries. That no other code stores straight into a page's bytes is only tested.
 
 **The log** (storage/store.stet, storage/action_log.stet, storage/edits.stet)
@@ -122,19 +142,21 @@ The proofs are about calls that don't panic. `stet prove --list-claims` lists th
 - In a page whose keys are in order, a search finds the right key or child, whatever a branch guesses first. So does a branch's search by position. That the trees keep their keys in order is only tested.
 
 **Remembered counts** (known_counts.stet)
-- Only the tree's own answer for a score is remembered, and a count that's right stays right when it's told of a change.
+- Only the overall tree's own answer for a score is remembered, and a count that's right stays right when it's told of a change.
 - They're told of each single change that's saved exactly once, with its old score and its new. A batch or a load that's saved forgets them all.
 
 ## What's only tested
 
 - Ranks, cutoffs, counts, listings and refusals, against a plain model, on trees several levels deep (tests/agreement.tests) and with packed leaves (tests/packed.tests). test/full_size.sh checks ranks among two million applicants, and test/season.sh checks that whole seasons get the first version's answers.
+- Every answer about a course, and that its listing is just its lines of the overall one, against the same model (tests/courses.tests, tests/agreement.tests, tests/healthy.tests). test/courses.sh checks two million applicants in 200 courses, and then in 9,999.
+- That `verify` finds a course with a wrong count, member or score (rankings.tests).
 - That valid changes never panic, and that `verify` passes after each one, as rankings fill and empty with any options (tests/healthy.tests). The same goes for drives on which an earlier version left a root with just one leaf (tests/intake.tests).
-- That after a power cut every count is right, no saved change is lost, and an applicant being corrected appears once, with the old score or the new. The power is cut at every disk operation of a run with the smallest pages, and at random in longer ones and their recoveries (tests/crashes.tests). It's also cut at every operation of a run with the default options, and with a small cache (tests/every_cut.tests).
+- That after a power cut every count is right, no saved change is lost, and an applicant being corrected appears once, with the old score or the new. The power is cut at every disk operation of a run with the smallest pages, and at random in longer ones and their recoveries (tests/crashes.tests). It's also cut at every operation of a run with the default options, and with a small cache (tests/every_cut.tests). That file does the same to a run of moves, after which an applicant has to be just where they were or where they were going.
 - What the proofs assume of the pager (storage/pager.tests).
 - That a damaged byte is reported and gives no wrong answer. NOTES.md has the exception, which is at the log's end.
 - That damage to several records isn't taken for a torn write while a header shows otherwise (storage/records.tests), and that any damage which `verify` passes is harmless (tests/decay.tests).
-- The pages that a question reads, and the bytes that a correction logs, with the smallest pages and the default ones (tests/costs.tests).
-- That the first version's drives open, and survive a stop at any operation of their first change (tests/format.tests).
+- The pages that a question reads, and the bytes that a correction logs, with the smallest pages and the default ones (tests/costs.tests). For courses, that's with the smallest.
+- That the first version's drives open, and survive a stop at any operation of their first change (tests/format.tests). That file also moves applicants on both earlier formats, and checks that a drive without courses has the bytes that it had before. That the previous version refuses a drive that has held a course was tried by hand.
 - That the simulated disk acts as a plain one does (tests/plain_disk.tests).
 
 ## What's checked at run time

@@ -6,7 +6,8 @@ part of rankings
 // A new score for an applicant who stays listed, and where their key is in the tree by number.
 type Correction { number: ApplicationNumber, before: i32, after: i32, page: PageId, slot: u16 }
 
-// A batch's net effect. The others are additions and withdrawals.
+// A batch's net effect. The others are additions and withdrawals. `in_courses` has each update that
+// affects a course, whether or not it also changes a score.
 type Plan {
   corrections: List<Correction> = [],
   others: List<Update> = [],

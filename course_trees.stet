@@ -167,7 +167,7 @@ fn CourseTrees.close_if_empty(self, edit pages: Store, course: Course, listing: 
   }
 }
 
-// Returns the course of one of some sorted course pairs, and where that course's pairs end.
+// Returns the course whose pairs start here, and where they end.
 fn course_run(pairs: SortedPairs, start: Size) -> (Course, Size) {
   course = course_in(pairs.at(start))
   var end = start + 1

@@ -396,7 +396,7 @@ pub fn Rankings.move(edit self, number: ApplicationNumber, course: Course?) -> i
   claim if fails Refusal { ActionLog.append never called and Store.perform never called }
   claim before Store.perform(_, _) { ActionLog.append never called }
 
-  // Every count stays right, and nobody's overall listing changes, including theirs.
+  // Every count stays right, and everyone is listed overall just as they were.
   claim if succeeds and has_sound_trees(old @pages) and @pages.model.is_faithful {
     has_sound_trees(@pages)
       and stays_forked(@pages, old @pages)

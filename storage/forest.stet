@@ -204,6 +204,7 @@ pub spec fn Forest.adds_root_to(self, fewer: Forest, root: PageId) -> Bool {
     and every id: PageId { @has_root(id) == (fewer.has_root(id) or id == root) }
 }
 
+// Says too that every page is still in the same tree.
 pub spec fn Forest.has_leaf_sizes_of(self, earlier: Forest) -> Bool {
   every id: PageId {
     @node(id).keys.size == earlier.node(id).keys.size and @node(id).root == earlier.node(id).root
