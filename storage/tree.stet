@@ -586,8 +586,20 @@ fn Tree.find_with_room(self, edit store: Store, key: TreeKey) -> Path {
     if level > path.top {
       // The move packs a leaf afresh, which may make room, but the root still needs two children.
       @deepen(edit store)
+
+      // This step keeps the proof's search short.
+      prove if applies and store.model.is_faithful {
+        store.model.forest.is_regrouping_of(before) and store.model.forest.is_sound()
+      }
+
       split_child(edit store, start_of(@root(store.pager)))
     } else {
+      // So does this one.
+      prove if applies and store.model.is_faithful {
+        store.model.forest.is_sound()
+          and leads_to(store.model.forest, path.spots[level], path.spots[level - 1].page)
+      }
+
       split_child(edit store, path.spots[level])
     }
   }
