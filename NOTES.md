@@ -1,7 +1,7 @@
 # Notes
 
 ## Open questions about the spec
-- **Does "two more paths than the same overall question" count the paths that remembered counts save?** Taken as no: it's two more than the most that README.md gives for the overall question. Counts within a course aren't remembered.
+- **Does "a program that reads just those two figures" include one that names every field of a `Cutoff`?** Taken as no, since no new field could allow that. `.score`, `.admitted` and the pattern `Cutoff { score, admitted, .. }` work as before. A pattern without the `..` needs it added, and a `Cutoff` that a caller builds needs all five figures. The compiler points out both.
 
 ## Rules that must always hold
 1. My rank is one more than the number of applicants who scored higher, so equal scores share a rank. Listings break ties by application number, lowest first.
@@ -15,11 +15,14 @@
 9. On such a drive, a valid change never crashes my program. Alone or in a batch, it succeeds with any options.
 10. Each course's listing is exactly the overall listing's applicants who are in that course, with the same scores and in the same order, after recovery too.
 11. If the power fails while I'm being moved, I'm afterwards just where I was or just where I was going, exactly once, and nobody else changes.
+12. Those above a cutoff and those tied at it add up to the number admitted, and at least one place is left for the tied.
+13. If I scored exactly the cutoff, my rank is one more than the number above, overall and in my course, whatever changes came before.
 
 ## Other rules
 - A tie skips the ranks after it, so ranks run 1, 2, 2, 4.
 - The applicant at a rank is whoever is on that line of the listing. The answer carries their real rank, so asking for 3 above gives the second applicant of rank 2.
-- A cutoff admits a whole tie. The answer says how many that is, which can be more than the places.
+- A cutoff admits a whole tie. The answer says how many that is, which can be more than the places. It also says how many scored higher, how many scored exactly the cutoff (1 for an applicant alone), and the places left for those, which are the places asked for less those above.
+- The two more paths in rule 5 are over the most that README.md gives for the overall question, and not over what it reads when a count is remembered. Counts within a course aren't remembered.
 - Damage to the log's last record looks just like a write that a power cut tore, so that record is dropped, even if it had been reported as saved. `recovery()` gives the bytes that were dropped. After `checkpoint()`, no change depends on such a record.
 - Earlier records are dropped with it only if the damage also hides that there were several: the first broken record's header is damaged, no later record is whole, and the last is cut short or has a damaged header.
 - Other damage to the log makes `open` fail. A damaged page fails the calls that read it. Nothing is repaired.
@@ -33,7 +36,7 @@
 - A course's code is from 1 to 9,999, and any other panics, as a score that's out of range does. A course with nobody answers as empty rankings do.
 - `Change` has two cases for courses, so a caller's `match` that names every case has to name those too.
 - If several changes in a batch would be refused, the refusal names the lowest application number.
-- With more places than applicants, the cutoff is the lowest score. With no places or no applicants, there's none.
+- With more places than applicants, the cutoff is the lowest score, and the places left outnumber the tied. With no places or no applicants, there's none.
 - A count whose low end is above its high end is 0.
 - A drive from the first version opens as it is, and keeps one leaf to a page, so it gains less speed than a new one. Its first change starts with a checkpoint. After any checkpoint, the first version refuses it.
 - A drive from an earlier version opens with nobody in a course. Earlier versions refuse it from the first saved change that leaves someone in a course, even if every course is emptied later. Until then, it's written just as it was before there were courses.
