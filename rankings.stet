@@ -489,7 +489,7 @@ inline fn Rankings.line_of(edit self, listed: Tree, position: Position) -> Ranke
 
 inline fn Rankings.cutoff_of(edit self, listed: Tree, places: Size) -> Cutoff? {
   last_place = try Position.of(min(places, listed.size(edit @pages)))
-  score = score_of_top(listed.top_at(edit @pages, last_place - 1))
+  score = score_of_top(listed.top_at(edit @pages, last_place - 1).0)
   Cutoff { score, admitted: @count_at_least(listed, score) }
 }
 

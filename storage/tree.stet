@@ -94,10 +94,23 @@ spec fn Path.is_in(self, forest: Forest, root: PageId) -> Bool {
 
 pub fn Tree.size(self, edit store: Store) -> Size { total_of(store.page(@root(store.pager))) }
 
-// Returns how many of the tree's keys are no higher than this one.
-pub fn Tree.count_through(self, edit store: Store, key: TreeKey) -> Size {
-  var count = 0
-  id = @descend(edit store, key, (page, at) => count += branch.count_before(page, at.slot))
+// A page that a search has reached, from which a count can carry on until the tree next changes.
+// The keys from `low` through `high` belong beneath it, and `before` of the tree's keys are lower.
+pub type Subtree { tree: Tree, page: PageId, low: TreeKey, high: TreeKey, before: Size }
+
+pub fn Subtree.covers(self, key: TreeKey) -> Bool { @low <= key <= @high }
+
+// Returns how many of the tree's keys are no higher than this one. It starts from `near` if that
+// covers the key, and otherwise from the root.
+pub fn Tree.count_through(self, edit store: Store, key: TreeKey, near: Subtree? = none) -> Size {
+  require if near is some(reached) { reached.tree == self }
+
+  var count = 0, start: PageId? = none
+  if near is some(reached) and reached.covers(key) {
+    (count, start) = (reached.before, reached.page)
+  }
+
+  id = @descend(edit store, key, (page, at) => count += branch.count_before(page, at.slot), start)
   store.read_ahead(id)
   count + leaf.slots_through(store.page(id), key)
 }
@@ -139,18 +152,29 @@ inline fn find_in_leaf(page: [u8], id: PageId, last: TreeKey) -> Found? {
 
 // Positions count from 0.
 pub fn Tree.key_at(self, edit store: Store, position: Size) -> TreeKey {
-  key_in(edit store, @locate(edit store, position, (_, _) => {}))
+  at = @locate(edit store, position, (_, _) => {})
+  store.read_ahead(at.page)
+  leaf.key_at(store.page(at.page), at.slot)
 }
 
-// Returns the top of the key at a position. If all of a leaf's keys must share it, that isn't read.
-pub fn Tree.top_at(self, edit store: Store, position: Size) -> u32 {
-  var low: TreeKey = 0, high = max_key
-  at = @locate(edit store, position, (page, parent) => {
-    low = branch.key_at(page, parent.slot)
-    high = last_beneath(page, parent.slot, high)
-  })
+// Returns the top of the key at a position, and the last page that was read. It stops short of a
+// child whose keys must all share a top, so the run of keys with that top always starts or ends
+// within the page that's returned. Counting to that end just finishes this path.
+pub fn Tree.top_at(self, edit store: Store, position: Size) -> (u32, Subtree) {
+  var reached = Subtree { tree: self, page: @root(store.pager), low: 0, high: max_key, before: 0 }
+  loop {
+    store.read_ahead(reached.page)
+    edit page = store.page(reached.page)
+    to_skip = position - reached.before
+    if to_skip >= total_of(page) { panic("the position is past the tree's end") }
+    if is_leaf(page) { return (top(leaf.key_at(page, to_skip)), reached) }
 
-  top(if top(low) == top(high) { low } else { key_in(edit store, at) })
+    slot = branch.slot_of_position(page, to_skip)
+    (low, high) = (branch.key_at(page, slot), last_beneath(page, slot, reached.high))
+    if top(low) == top(high) { return (top(low), reached) }
+    before = reached.before + branch.count_before(page, slot)
+    reached = Subtree { tree: self, page: branch.child_at(page, slot), low, high, before }
+  }
 }
 
 // Calls visit with the keys from one position up to, but not including, another.
@@ -395,18 +419,27 @@ pub inline fn overwrite(edit store: Store, at: Spot, key: TreeKey) -> Bool {
   has_room
 }
 
-// Returns the leaf that a key belongs in, and calls visit with each branch on the way.
-inline fn Tree.descend(self, edit store: Store, key: TreeKey, visit: fn([u8], Spot)) -> PageId {
+// Returns the leaf that a key belongs in, and calls visit with each branch on the way. It starts
+// from the root, unless it's given a page that the key belongs beneath.
+inline fn Tree.descend(
+  self,
+  edit store: Store,
+  key: TreeKey,
+  visit: fn([u8], Spot),
+  start: PageId? = none,
+) -> PageId {
   spec before = (old store.model).forest
   spec root = @root(old store.pager)
-  spec applies = before.is_sound() and before.has_root(root)
+  spec applies = before.is_sound()
+    and before.has_root(root)
+    and if start is some(first) { before.node(first).root == root }
   claim if succeeds { store.model.has_only_read_since(old store.model) }
   claim if succeeds and applies and store.model.is_faithful {
     before.node(result).root == root and before.node(result).level == 0
   }
 
   ruler = @ruler_for(edit store, key)
-  var id = @root(store.pager)
+  var id = start else @root(store.pager)
   loop {
     invariant store.model.has_only_read_since(old store.model)
     invariant if applies and store.model.is_faithful { before.node(id).root == root }
@@ -542,11 +575,6 @@ inline fn Tree.locate(self, edit store: Store, position: Size, visit: fn([u8], S
   }
 
   Spot { page: id, slot: to_skip }
-}
-
-fn key_in(edit store: Store, at: Spot) -> TreeKey {
-  store.read_ahead(at.page)
-  leaf.key_at(store.page(at.page), at.slot)
 }
 
 // Splits pages until the key's leaf has room. Each split leaves a whole tree with the right counts,

@@ -34,7 +34,7 @@ fn expect_same(edit store: Store, sorted: [TreeKey]) {
   expect tree.keys(edit store, 0, sorted.size) == sorted
   for position, key in sorted {
     expect tree.key_at(edit store, position) == key
-    expect tree.top_at(edit store, position) == top(key)
+    expect tree.top_at(edit store, position).0 == top(key)
     expect tree.count_through(edit store, key) == position + 1
     if key > 0 { expect tree.count_through(edit store, key - 1) == position }
   }
@@ -61,6 +61,25 @@ fn in_order(sorted: [TreeKey], order: Order) -> List<TreeKey> {
 
 // Each has a stem of its own, and the odd stems aren't used.
 fn spaced_keys(count: Size) -> List<TreeKey> { List.filled_by(count, n => (i128(2 * n) << 32) + 7) }
+
+test "a search for a top stops by an end of its run, and any count can carry on from there" {
+  var store = empty_store()
+  run_size = each(1, 7, 60, 200)
+  keys = List.filled_by(200, n => TreeKey((i128(1 + n / run_size) << 64) + n % run_size))
+  for key in in_order(keys, each(Order.all)) {
+    store.act((edit pages) => tree.insert(edit pages, key))
+  }
+
+  for position, key in keys {
+    (found, near) = tree.top_at(edit store, position)
+    expect found == top(key)
+    (before_run, end_of_run) = ((i128(found) << 64) - 1, (i128(found + 1) << 64) - 1)
+    expect near.covers(before_run) or near.covers(end_of_run)
+    for probe in [before_run, end_of_run, near.low, near.high, keys[position * 7 % keys.size]] {
+      expect tree.count_through(edit store, probe, near) == keys.count(other => other <= probe)
+    }
+  }
+}
 
 test "a deep tree finds every key, by position and by stem" {
   var store = empty_store()

@@ -28,14 +28,19 @@ test "a question reads one path or two, however long the ties are" {
   tie_size = each(1, 100, 512)
   var office = loaded(1, tie_size)
   for n in 0..512 by 7 {
-    // A cutoff skips its leaf if the branches show that one tie covers it.
-    (first, next) = (n / 8 * 8, n / 8 * 8 + 8)
-    skipped = Int(first > 0 and next < 512 and first / tie_size == next / tie_size)
+    // A cutoff skips each page if the branches show that one tie covers it.
+    skipped = [8, 32, 128].count(span => {
+      (first, next) = (n / span * span, n / span * span + span)
+      first > 0 and next < 512 and first / tie_size == next / tie_size
+    })
+
+    // If it stops at the root, that's still in the cache for its second path.
+    cutoff_reads = if skipped == path_size - 1 { path_size } else { 2 * path_size - skipped }
     expect reads_for(edit office, (edit asked) => asked.score_of(n)) == path_size
     expect reads_for(edit office, (edit asked) => asked.rank_of_score(10_000 - n)) == path_size
     expect reads_for(edit office, (edit asked) => asked.rank_of(n)) == 2 * path_size
     expect reads_for(edit office, (edit asked) => asked.applicant_at(n + 1)) == 2 * path_size
-    expect reads_for(edit office, (edit asked) => asked.cutoff(n + 1)) == 2 * path_size - skipped
+    expect reads_for(edit office, (edit asked) => asked.cutoff(n + 1)) == cutoff_reads
     expect reads_for(edit office, (edit asked) => asked.count_between(n, 10_000 - n))
       == 2 * path_size
   }
