@@ -52,6 +52,8 @@ pub fn Rankings.course_applicant_at(edit self, course: Course, position: Positio
 
 pub fn Rankings.course_cutoff(edit self, course: Course, places: Size) -> Cutoff?
     fails DriveFailed | Damage | MustReopen uses Drive {
+  claim if succeeds and result is some(found) { found.accounts_for(places) }
+
   @cutoff_of(try @tree_of(course), places)
 }
 

@@ -29,7 +29,7 @@ import ./storage/leaf
 import ./storage/page { Anchors, PageId }
 import ./storage/pager { Pager }
 import ./storage/store { Store }
-import ./storage/tree { Found, Sweep, Tree, create_root, overwrite, read_next_leaves }
+import ./storage/tree { Found, Subtree, Sweep, Tree, create_root, overwrite, read_next_leaves }
 
 pub type Applicant = applicant.Applicant
 pub type ApplicationNumber = applicant.ApplicationNumber
@@ -52,8 +52,14 @@ pub type Position = Int where it >= 1
 // A rank is one more than the number of higher scores, so ranks run 1, 2, 2, 4.
 pub data Ranked { rank: Int, number: ApplicationNumber, score: Score }
 
-// `admitted` is how many have this score or a higher one.
-pub data Cutoff { score: Score, admitted: Size }
+// `admitted` is how many have this score or a higher one. Of those, `above` scored higher and
+// `tied` scored exactly this. `places_left` remain for the tied, once those above have theirs.
+pub data Cutoff { score: Score, admitted: Size, above: Size, tied: Size, places_left: Size }
+
+// Says whether everyone who is admitted, and every place, is counted exactly once.
+pub spec fn Cutoff.accounts_for(self, places: Size) -> Bool {
+  @above + @tied == @admitted and @above + @places_left == places
+}
 
 const by_score = Tree { home: :block(0), ruler: 0 }
 const by_number = Tree { home: :block(1), ruler: 1 }
@@ -220,6 +226,8 @@ pub fn Rankings.applicant_at(edit self, position: Position) -> Ranked?
 // if they overfill the places. It's none if there are no places or no applicants.
 pub fn Rankings.cutoff(edit self, places: Size) -> Cutoff? fails DriveFailed | Damage | MustReopen
     uses Drive {
+  claim if succeeds and result is some(found) { found.accounts_for(places) }
+
   @pages.check_usable()
   @cutoff_of(by_score, places)
 }
@@ -489,8 +497,22 @@ inline fn Rankings.line_of(edit self, listed: Tree, position: Position) -> Ranke
 
 inline fn Rankings.cutoff_of(edit self, listed: Tree, places: Size) -> Cutoff? {
   last_place = try Position.of(min(places, listed.size(edit @pages)))
-  score = score_of_top(listed.top_at(edit @pages, last_place - 1).0)
-  Cutoff { score, admitted: @count_at_least(listed, score) }
+  (top, near) = listed.top_at(edit @pages, last_place - 1)
+  score = score_of_top(top)
+
+  // One end of the tie is beneath `near`, so only the other takes a second path. The near end goes
+  // first, while that page is sure to be in the cache.
+  var above: Size = 0, admitted: Size = 0
+  if near.covers(last_listing_key(score)) {
+    admitted = @count_at_least(listed, score, near)
+    above = @count_above(listed, score, near)
+  } else {
+    above = @count_above(listed, score, near)
+    admitted = @count_at_least(listed, score)
+  }
+
+  if not above < last_place <= admitted { panic("the last place goes to one of the tied") }
+  Cutoff { score, admitted, above, tied: admitted - above, places_left: places - above }
 }
 
 inline fn Rankings.lines_of(edit self, listed: Tree, first: Position, count: Size) -> List<Ranked> {
@@ -520,27 +542,27 @@ inline fn Rankings.count_range(edit self, listed: Tree, low: Score, high: Score)
   if low > high { 0 } else { @count_at_least(listed, low) - @count_above(listed, high) }
 }
 
-fn Rankings.count_at_least(edit self, listed: Tree, score: Score) -> Size {
+fn Rankings.count_at_least(edit self, listed: Tree, score: Score, near: Subtree? = none) -> Size {
   // Only the overall tree's own answer for this score is remembered.
   claim before KnownCounts.remember(_, least, remembered) {
-    last Tree.count_through(asked, _, probe) returned answer
+    last Tree.count_through(asked, _, probe, _) returned answer
       and asked == by_score
       and probe == last_listing_key(least)
       and answer == remembered
   }
 
   if listed != by_score {
-    return listed.count_through(edit @pages, last_listing_key(score))
+    return listed.count_through(edit @pages, last_listing_key(score), near)
   }
 
   if @known.at_least(score) is some(count) { return count }
-  count = by_score.count_through(edit @pages, last_listing_key(score))
+  count = by_score.count_through(edit @pages, last_listing_key(score), near)
   @known.remember(score, count)
   count
 }
 
-fn Rankings.count_above(edit self, listed: Tree, score: Score) -> Size {
-  if score == max_score { 0 } else { @count_at_least(listed, score + 1) }
+fn Rankings.count_above(edit self, listed: Tree, score: Score, near: Subtree? = none) -> Size {
+  if score == max_score { 0 } else { @count_at_least(listed, score + 1, near) }
 }
 
 // Returns what the change did.

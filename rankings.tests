@@ -162,9 +162,9 @@ test "equal scores share a rank, and are listed by number" {
 
 test "a cutoff admits a whole tie" {
   var office = five_applicants()
-  expect office.cutoff(1) == Cutoff { score: 310, admitted: 1 }
-  expect office.cutoff(2) == Cutoff { score: 280, admitted: 3 }
-  expect office.cutoff(9) == Cutoff { score: 199, admitted: 5 }
+  expect office.cutoff(1) == Cutoff { score: 310, admitted: 1, above: 0, tied: 1, places_left: 1 }
+  expect office.cutoff(2) == Cutoff { score: 280, admitted: 3, above: 1, tied: 2, places_left: 1 }
+  expect office.cutoff(9) == Cutoff { score: 199, admitted: 5, above: 4, tied: 1, places_left: 5 }
   expect office.cutoff(0) is none
 }
 

@@ -27,7 +27,11 @@ fn check_course_7(edit office: Rankings) {
   number = first_number + 206
   check("size", office.course_size(7) == 10_000)
   check("count", office.course_count_between(7, 200, 250) == 1_262)
-  check("cutoff", office.course_cutoff(7, 160) == Cutoff { score: 394, admitted: 175 })
+  check(
+    "cutoff",
+    office.course_cutoff(7, 160)
+      == Cutoff { score: 394, admitted: 175, above: 150, tied: 25, places_left: 10 },
+  )
   check("ranks", office.course_rank_of(number) == 4_838 and office.rank_of(number) == 967_485)
 
   check("move", office.move(number, 200) == 7)

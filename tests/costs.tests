@@ -24,23 +24,28 @@ fn reads_for<R, E>(edit office: Rankings, ask: fn(edit Rankings) -> R fails E) -
   Drive.usage.reads - before
 }
 
+// A cutoff follows line n + 1's path down to the lowest page that has an end of its tie, and goes
+// on to that end. It finds the other from the same page if it can, and otherwise from the root. An
+// end that falls between two pages is in the first.
+fn cutoff_reads(n: Int, tie_size: Int, size: Int) -> Int {
+  start = n / tie_size * tie_size
+  ends = [max(start - 1, 0), min(start + tie_size, size) - 1]
+  spans = [8, 32, 128, 512].filter(span => span <= size)
+  level = spans.count(span => ends.all(end => end / span != n / span))
+  has_both = ends.all(end => end / spans[level] == n / spans[level])
+  spans.size + if not has_both { spans.size } else if level == 0 { 0 } else { level + 1 }
+}
+
 test "a question reads one path or two, however long the ties are" {
   tie_size = each(1, 100, 512)
   var office = loaded(1, tie_size)
   for n in 0..512 by 7 {
-    // A cutoff skips each page if the branches show that one tie covers it.
-    skipped = [8, 32, 128].count(span => {
-      (first, next) = (n / span * span, n / span * span + span)
-      first > 0 and next < 512 and first / tie_size == next / tie_size
-    })
-
-    // If it stops at the root, that's still in the cache for its second path.
-    cutoff_reads = if skipped == path_size - 1 { path_size } else { 2 * path_size - skipped }
     expect reads_for(edit office, (edit asked) => asked.score_of(n)) == path_size
     expect reads_for(edit office, (edit asked) => asked.rank_of_score(10_000 - n)) == path_size
     expect reads_for(edit office, (edit asked) => asked.rank_of(n)) == 2 * path_size
     expect reads_for(edit office, (edit asked) => asked.applicant_at(n + 1)) == 2 * path_size
-    expect reads_for(edit office, (edit asked) => asked.cutoff(n + 1)) == cutoff_reads
+    expect reads_for(edit office, (edit asked) => asked.cutoff(n + 1))
+      == cutoff_reads(n, tie_size, 512)
     expect reads_for(edit office, (edit asked) => asked.count_between(n, 10_000 - n))
       == 2 * path_size
   }
@@ -122,7 +127,8 @@ test "a question about a course reads at most two more paths, however many cours
     // A listing of just one page stays in the cache for the second path.
     both = directory + if listing == 1 { 1 } else { 2 * listing }
     expect reads_for(edit office, (edit asked) => asked.course_applicant_at(course, line)) == both
-    expect reads_for(edit office, (edit asked) => asked.course_cutoff(course, line)) == both
+    expect reads_for(edit office, (edit asked) => asked.course_cutoff(course, line))
+      == directory + if listing == 1 { 1 } else { cutoff_reads(line - 1, 1, 512 / course_count) }
     expect reads_for(edit office, (edit asked) => asked.course_count_between(course, n, 9_000))
       == both
   }
@@ -209,14 +215,14 @@ test "with small leaves, a question reads one path or two, and nothing ahead of 
   tie_size = each(1, 1000, crowd)
   _ = crowded(tie_size)
   for line in [1, 77, 1000, 1001, 12_500, crowd - 1, crowd] {
-    // A cutoff skips its leaf if the branches show that one tie covers it.
-    is_inside_tie =
-      tie_size > 1 and line is 77 | 12_500 or tie_size == crowd and 1000 <= line <= 1001
+    // A cutoff doesn't go back to the root if it stops at a page that has both ends of its tie.
+    stops_above_both_ends = tie_size == 1000 and line is 77 | 12_500
     for question in Question.all {
       expect cold_reads(Options { cache_pages: 1 }, question, line, tie_size) == match question {
         :size => [4096]
         :score_of | :rank_of_score => path
-        :cutoff if is_inside_tie => branches + path
+        :cutoff if tie_size == 1 => path
+        :cutoff if stops_above_both_ends => path + path[1..]
         else => path + path
       }
     }

@@ -37,8 +37,10 @@ pub fn expect_the_seven(edit office: Rankings) {
   expect sizes(edit office) == [(7, 4), (12, 2)]
   expect lines(edit office, 7) == ["1 102 280", "1 104 280", "3 101 250", "4 107 240"]
   expect office.course_applicant_at(7, 2) == Ranked { rank: 1, number: 104, score: 280 }
-  expect office.course_cutoff(7, 1) == Cutoff { score: 280, admitted: 2 }
-  expect office.course_cutoff(7, 9) == Cutoff { score: 240, admitted: 4 }
+  expect office.course_cutoff(7, 1)
+    == Cutoff { score: 280, admitted: 2, above: 0, tied: 2, places_left: 1 }
+  expect office.course_cutoff(7, 9)
+    == Cutoff { score: 240, admitted: 4, above: 3, tied: 1, places_left: 6 }
   expect office.course_count_between(7, 250, 300) == 3 and office.course_rank_of_score(7, 260) == 3
   expect office.course_of(101) == 7 and office.course_rank_of(101) == 3
   expect office.rank_of(101) == 6 and office.rank_of(105) == 2

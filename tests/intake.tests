@@ -26,7 +26,7 @@ fn whole_intake() -> Rankings {
 
 fn expect_whole_intake(edit office: Rankings) {
   expect office.size() == 164 and office.rank_of(164) == 1 and office.rank_of(1) == 164
-  expect office.cutoff(10) == Cutoff { score: 255, admitted: 10 }
+  expect office.cutoff(10) == Cutoff { score: 255, admitted: 10, above: 9, tied: 1, places_left: 1 }
   office.verify()
 }
 
@@ -64,7 +64,8 @@ test "a tied intake verifies, after a mistyped score was put right" {
   office.correct(1, 10_000_000)
   office.correct(1, 200)
   for number in 31..=123 { office.add(number, 200) }
-  expect office.cutoff(10) == Cutoff { score: 200, admitted: 123 }
+  expect office.cutoff(10)
+    == Cutoff { score: 200, admitted: 123, above: 0, tied: 123, places_left: 10 }
   office.verify()
 }
 

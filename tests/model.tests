@@ -73,7 +73,10 @@ pub fn Model.listing(self) -> List<Ranked> {
 // Admits everyone who was beaten by fewer applicants than there are places.
 pub fn Model.cutoff(self, places: Int) -> Cutoff? {
   admitted = @scores.values().filter(score => @rank_of_score(score) <= places)
-  Cutoff { score: try admitted.min(), admitted: admitted.size }
+  score = try admitted.min()
+  above = @scores.count((_, other) => other > score)
+  tied = @scores.count((_, other) => other == score)
+  Cutoff { score, admitted: admitted.size, above, tied, places_left: places - above }
 }
 
 // Makes a lone change by its own call, and any others as a batch.
