@@ -1,8 +1,8 @@
 // Times the package and counts its disk traffic, with about as many applicants as sit Nigeria's
-// national entrance exam. Then it cuts the power, and checks the ranks against a tally of scores.
+// national entrance exam. Then it cuts the power, and checks ranks and cutoffs against the scores.
 
 import random
-import rankings { Applicant, Change, Rankings }
+import rankings { Applicant, Change, Cutoff, Rankings }
 import ../drive { Drive }
 import ../simulated_disk { SimulatedDisk }
 
@@ -11,6 +11,7 @@ const calls = 200_000
 const top_score = 400
 
 data WrongRank { number: Int }
+data WrongCutoff { places: Int }
 
 // Application numbers are scattered, so that they don't arrive in order.
 fn number_of(index: Int) -> Int { 2027_0000_0000 + index * 7919 % size }
@@ -56,13 +57,32 @@ fn measure_questions(edit disk: SimulatedDisk, edit office: Rankings, edit rng: 
   })
 }
 
-fn check_ranks(edit office: Rankings, scores: [Int]) {
+fn tally_of(scores: [Int]) -> [Int; top_score + 1] {
   var tally = [0; top_score + 1]
   for score in scores { tally[score] += 1 }
+  tally
+}
+
+fn check_ranks(edit office: Rankings, scores: [Int]) {
+  tally = tally_of(scores)
   ranks = List.filled_by(top_score + 1, score => 1 + tally[score + 1..].sum())
   for index in 0..size by 7 {
     number = number_of(index)
     if office.rank_of(number) != ranks[scores[index]] { fail WrongRank { number } }
+  }
+}
+
+// Asks for every number of places, up to one for each applicant.
+fn check_cutoffs(edit office: Rankings, scores: [Int]) {
+  var above = 0
+  for score, tied in reverse tally_of(scores) {
+    admitted = above + tied
+    for places in above + 1..=admitted {
+      expected = Cutoff { score, admitted, above, tied, places_left: places - above }
+      if office.cutoff(places) != expected { fail WrongCutoff { places } }
+    }
+
+    above = admitted
   }
 }
 
@@ -97,8 +117,12 @@ fn main() {
   })
 
   measure(edit disk, "verify", 1, (edit drive) => with Drive = edit drive { office.verify() })
-  with Drive = edit disk { check_ranks(edit office, scores) }
+  with Drive = edit disk {
+    check_cutoffs(edit office, scores)
+    check_ranks(edit office, scores)
+  }
+
   Console.print(
-    "The ranks are right, after replaying {office.recovery().actions_replayed} actions."
+    "The answers are right, after replaying {office.recovery().actions_replayed} actions."
   )
 }

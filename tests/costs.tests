@@ -1,4 +1,5 @@
-import rankings { Applicant, Change, Entrant, Options, Rankings }
+import random
+import rankings { Applicant, Change, Entrant, Options, Rankings, max_score, min_score }
 import ../drive { Area, Drive, DriveFailed }
 import ../simulated_disk { SimulatedDisk }
 
@@ -57,6 +58,34 @@ test "a count isn't read twice, even after a correction" {
   office.correct(0, 5)
   before = Drive.usage.reads
   expect office.rank_of_score(9_990) == 100 and Drive.usage.reads == before
+}
+
+test "a cutoff whose counts are remembered reads only as far as its score" {
+  var office = loaded(1, 100)
+  expect office.cutoff(150)?.above == 100
+  office.correct(0, 5)
+  _ = office.score_of(0)
+  before = Drive.usage.reads
+  expect office.cutoff(150)?.above == 99 and Drive.usage.reads == before + 2
+}
+
+// Corrections leave keys in the branches that no applicant has any more. The extreme numbers and
+// neighboring scores put such keys right at the ends of a tie.
+test "a cutoff reads at most two paths, whatever changes came before" (seed: Int) {
+  set_time_limit(120s)
+  var office = Rankings.open(Options { page_size: 128 }), rng = random.new(seed)
+  scores = [max_score, max_score - 1, 1, 0, min_score + 1, min_score][rng.below(6)..]
+  numbers = List.filled_by(90, n => [n, n << 40, Int.max_value() - n][rng.below(3)])
+  for number in numbers { office.add(number, scores[rng.below(scores.size)]) }
+  kept = rng.between(1, scores.size)
+  for _ in 0..rng.below(200) {
+    office.correct(numbers[rng.below(90)], scores[rng.below(kept)])
+  }
+
+  one_path = reads_for(edit office, (edit asked) => asked.rank_of_score(0))
+  for places in 1..=91 by 3 {
+    expect reads_for(edit office, (edit asked) => asked.cutoff(places)) <= 2 * one_path
+  }
 }
 
 // Each record has a header of 16 bytes, and 15 more change the score that's kept by number.
