@@ -40,10 +40,12 @@ That prints `1 103 310`, `2 101 280` and `2 102 280`. For a longer tour, run `st
 | `rank_of(number)` | One more than the number of higher scores, so ranks run 1, 2, 2, 4 | 2 |
 | `rank_of_score(score)` | The rank that a score has, or would have | 1 |
 | `applicant_at(position)` | Who is on that line of the listing, counting from 1, and their rank | 2 |
-| `cutoff(places)` | The score that wins the last place, and how many it admits with ties | 2 |
+| `cutoff(places)` | The `score` that wins the last place, and how many are `admitted` with ties. Of those, it says how many are `above` that score and how many `tied` at it, and the `places_left` for the tied | 2 |
 | `count_between(low, high)` | How many scored in that range, with both ends included | 2 |
 | `listing(first, count)` | Lines of the listing: highest score first, then lowest number | 1, and 1 a leaf |
 | `size()` | How many applicants there are | The root |
+
+With scores of 310, 295, 280, 280 and 280, `cutoff(3)` is `Cutoff { score: 280, admitted: 5, above: 2, tied: 3, places_left: 1 }`. To take just some of those in a pattern, end it with `..`, as in `Cutoff { score, admitted, .. }`.
 
 An applicant is in one course, or in none. A question about a course answers as if its applicants were the only ones.
 
@@ -83,6 +85,7 @@ A call can fail with `Refusal`, which changes nothing, `DriveFailed`, `Damage` o
 - **Small, packed leaves** (storage/geometry.stet, storage/packing.stet). A branch fills a page, but eight leaves share one, so a cache miss copies and checks 512 bytes. A leaf stores its keys as distances from a base, in about five bytes each for twelve-digit numbers, and never more than twelve.
 - **One record for a correction** (storage/edits.stet). It holds the removal, the insertion, any splits or merges, and a difference of four to six bytes or so for each count that changes. Above where the two paths meet, the differences cancel and aren't logged. The demo's correction takes 62 bytes.
 - **Two places for each page** (storage/pager.stet). A changed page goes to its spare place, so the last checkpoint stays intact, and recovery applies each difference to it exactly once. This doubles the disk space, to about 27 bytes an applicant in the season below.
+- **Two paths for a cutoff** (`top_at` in storage/tree.stet). It needs its score and both ends of the tie. The search for the score stops at a page that has one of those ends beneath it, and the count to that end carries on from there.
 - **Remembered counts** (known_counts.stet). Once the tree has said how many reached a score, each single change keeps that answer up to date, for up to 1,024 scores. That usually saves an overall question's second path.
 
 A drive from any earlier version still opens. NOTES.md says what then happens to it.
@@ -141,14 +144,18 @@ The proofs are about calls that don't panic. `stet prove --list-claims` lists th
 - An edit to a leaf or a branch does just what it would to a plain list of its entries.
 - In a page whose keys are in order, a search finds the right key or child, whatever a branch guesses first. So does a branch's search by position. That the trees keep their keys in order is only tested.
 
+**Cutoffs** (rankings.stet, course_questions.stet)
+- Overall and within a course, `above` and `tied` add up to `admitted`, and `above` and `places_left` add up to the places that were asked for. That they count the right applicants is only tested.
+
 **Remembered counts** (known_counts.stet)
 - Only the overall tree's own answer for a score is remembered, and a count that's right stays right when it's told of a change.
 - They're told of each single change that's saved exactly once, with its old score and its new. A batch or a load that's saved forgets them all.
 
 ## What's only tested
 
-- Ranks, cutoffs, counts, listings and refusals, against a plain model, on trees several levels deep (tests/agreement.tests) and with packed leaves (tests/packed.tests). test/full_size.sh checks ranks among two million applicants, and test/season.sh checks that whole seasons get the first version's answers.
+- Ranks, cutoffs, counts, listings and refusals, against a plain model, on trees several levels deep (tests/agreement.tests) and with packed leaves (tests/packed.tests). test/full_size.sh checks ranks and every cutoff among two million applicants, and test/season.sh checks that whole seasons get the first version's answers.
 - Every answer about a course, and that its listing is just its lines of the overall one, against the same model (tests/courses.tests, tests/agreement.tests, tests/healthy.tests). test/courses.sh checks two million applicants in 200 courses, and then in 9,999.
+- That whoever scored exactly the cutoff has a rank of one more than the number above, overall and in their course, after drawn changes (tests/cutoffs.tests).
 - That `verify` finds a course with a wrong count, member or score (rankings.tests).
 - That valid changes never panic, and that `verify` passes after each one, as rankings fill and empty with any options (tests/healthy.tests). The same goes for drives on which an earlier version left a root with just one leaf (tests/intake.tests).
 - That after a power cut every count is right, no saved change is lost, and an applicant being corrected appears once, with the old score or the new. The power is cut at every disk operation of a run with the smallest pages, and at random in longer ones and their recoveries (tests/crashes.tests). It's also cut at every operation of a run with the default options, and with a small cache (tests/every_cut.tests). That file does the same to a run of moves, after which an applicant has to be just where they were or where they were going.
@@ -162,3 +169,5 @@ The proofs are about calls that don't panic. `stet prove --list-claims` lists th
 ## What's checked at run time
 
 Checksums, indexes and sums are checked as the program runs, and every function that reads or edits a page's bytes requires that there are 128 to 65,536 of them. The checksums are for accidents, so a drive that someone has forged can cause a panic or a wrong answer.
+
+That a cutoff has at least one tied applicant, and leaves at least one place for the tied, is checked on every call.
