@@ -118,38 +118,54 @@ stet build bench/season.stet -o tmp/season --profile --for-package -- sh -c 'for
 
 ## What's proved
 
-The proofs are about calls that don't panic. `stet prove --list-claims` lists them.
+The proofs are about calls that don't panic, and `stet prove --list-claims` lists them. They cover the steps below. That a question gets the right answer, and that the rankings come back right after a power cut, are only tested.
 
 **Changes** (rankings.stet, storage/tree.stet)
-- If every stored count equals the entries beneath it, then it still does after an `add`, a `correct`, a `withdraw`, a `move` or an `apply` that succeeds, whatever pages that splits or merges. That includes the courses' counts, as courses start and empty.
-- An applicant who is in each overall tree once is still there exactly once after `correct` succeeds, with the new score, and the call returns the old one. `withdraw` leaves them in neither tree, and `add` puts someone who was in neither into each once. None of the three changes anybody else, and a `move` changes nobody's overall entry. What a batch does to each applicant is only tested.
-- An applicant who is listed once, with their score, in just the course that `move` finds for them (or in none) is afterwards listed that way in just the course that was asked for. In the same way, `correct` leaves them in the course that it finds with the new score, `withdraw` leaves them in none, and `add` puts someone who was in none into the one that it's given. None of the four changes anybody else's course, or their score in it. A course that's found is one that they're in, but that the search never misses it is only tested.
-- If every branch has at least two children, then it still does after an `add`, a `correct`, a `withdraw`, a `move` or an `apply` that succeeds. That `open` and `load` give such branches is only tested.
-- All of those start from whole trees, each with a root of its own, and assume that the pager lends each page just as the last edit left it, empties one when it's told to, and never allocates one that's in use (storage/model.stet). That's only tested, and so is that `open` and `load` give whole trees.
-- A single change or a batch appends at most one action to the log. If it's refused, it appends none and performs no edit. If an addition or a withdrawal succeeds, or a correction or a move returns an old score or course that differs from the new one, its record was written and then synced, after all of its edits. A load that succeeds has saved a checkpoint. That a valid change isn't refused is only tested.
-- Only an edit, a load or the upgrade of a first-version branch calls the functions that change a page's entries. That no other code stores straight into a page's bytes is only tested.
+
+When an `add`, a `correct`, a `withdraw`, a `move` or an `apply` succeeds:
+- Every stored count still equals the entries beneath it, overall and in each course.
+- If every branch had at least two children, it still does.
+
+When a single change succeeds:
+- `add` lists a new applicant exactly once overall, and once in the course that it's given, if any.
+- `correct` leaves them listed exactly once with the new score, overall and in their course, and returns the old score.
+- `withdraw` leaves them listed nowhere.
+- `move` leaves them in just the course that was asked for, once and with their score, or else in none. Their overall entry stays as it was.
+- Nobody else's score or course changes.
+
+Those proofs assume three things, which are only tested:
+- The rankings were right before the call: the trees were whole, the counts were right, and each applicant was listed once. That isn't proved of what `open` or a load gives, and nor is what a batch does to each applicant.
+- The cache gives each page back just as it was left, empties one when it's told to, and never reuses one that's still in use (storage/model.stet).
+- If an applicant has a course, the search for it finds it.
+
+**Saving** (rankings.stet)
+- A single change or a batch writes at most one record to the log. If it's refused, it writes none and edits no page. That the right changes are refused is only tested.
+- A single change that succeeds has written and synced its record, after all of its edits, unless it left the score or the course as it was. A load that succeeds has saved a checkpoint.
+- A batch that succeeds is saved too, but that's only tested.
 
 **The log** (storage/store.stet, storage/action_log.stet, storage/edits.stet)
-- An action's record is written at the log's end, and holds exactly the edits that were performed, in order.
+- A change's record is written at the log's end, and holds exactly the edits that were made, in order.
+- Only such an edit, a load or the upgrade of a first-version page calls the functions that change a page's entries. That no other code writes straight into a page's bytes is only tested.
 - A whole record passes recovery's check, and its edits read back as they were written. Dropping a torn record, and replaying the rest on the right checkpoint, are only tested.
-- A checkpoint syncs the drive before it writes its record, which goes at the start of the log that isn't in use. It empties only the old log, and only after that record has been written and synced. What recovery truncates is only tested.
+- A checkpoint syncs the drive, and then starts a new log with its own record. It empties the old log only after that record has been written and synced. What recovery truncates is only tested.
 
 **The cache** (storage/pager.stet)
-- When it writes a page back, no byte lands on any page's saved copy.
-- Its marks of where those copies are agree with the table that recovery found, or that the last checkpoint to finish has saved. That table leaves no changed page unwritten. That it reads back from its record is only tested.
+- Writing a changed page never overwrites any page that the last finished checkpoint saved.
+- Every changed page is written before it leaves the cache or a checkpoint is saved, but that's only tested. So is reading back a checkpoint's table of where the pages are.
 
 **Pages** (applicant.stet, storage/packing.stet, storage/leaf.stet, storage/branch.stet)
-- The keys of the listing's tree sort by falling score and then rising number, and both trees' keys give back the applicant that they were made from.
-- A packed key reads back, and codes sort as their keys do.
+- A listing's keys sort by highest score and then lowest number, and a key gives back the applicant that it was made from.
+- Packing a leaf's keys changes neither the keys nor their order.
 - An edit to a leaf or a branch does just what it would to a plain list of its entries.
-- In a page whose keys are in order, a search finds the right key or child, whatever a branch guesses first. So does a branch's search by position. That the trees keep their keys in order is only tested.
+- In a page whose keys are in order, a search finds the right key or child. So does a branch's search by position. That the trees keep their keys in order is only tested.
 
 **Cutoffs** (rankings.stet, course_questions.stet)
-- Overall and within a course, `above` and `tied` add up to `admitted`, and `above` and `places_left` add up to the places that were asked for. That they count the right applicants is only tested.
+- In any cutoff that's returned, overall or within a course, `above` and `tied` add up to `admitted`, and `above` and `places_left` add up to the places that were asked for.
+- Just those sums are proved. That there's a cutoff when there should be, that its score is right and that it counts the right applicants are only tested.
 
 **Remembered counts** (known_counts.stet)
-- Only the overall tree's own answer for a score is remembered, and a count that's right stays right when it's told of a change.
-- They're told of each single change that's saved exactly once, with its old score and its new. A batch or a load that's saved forgets them all.
+- A count is only remembered if the overall tree gave it for that score.
+- Each single change that's saved updates the remembered counts exactly once, with its old score and its new, and a count that was right stays right. A batch or a load that's saved forgets them all.
 
 ## What's only tested
 
