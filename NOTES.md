@@ -1,7 +1,7 @@
 # Notes
 
 ## Open questions about the spec
-- **Does "a program that reads just those two figures" include one that names every field of a `Cutoff`?** Taken as no, since no new field could allow that. `.score`, `.admitted` and the pattern `Cutoff { score, admitted, .. }` work as before. A pattern without the `..` needs it added, and a `Cutoff` that a caller builds needs all five figures. The compiler points out both.
+None.
 
 ## Rules that must always hold
 1. My rank is one more than the number of applicants who scored higher, so equal scores share a rank. Listings break ties by application number, lowest first.
@@ -22,6 +22,7 @@
 - A tie skips the ranks after it, so ranks run 1, 2, 2, 4.
 - The applicant at a rank is whoever is on that line of the listing. The answer carries their real rank, so asking for 3 above gives the second applicant of rank 2.
 - A cutoff admits a whole tie. The answer says how many that is, which can be more than the places. It also says how many scored higher, how many scored exactly the cutoff (1 for an applicant alone), and the places left for those, which are the places asked for less those above.
+- A caller's pattern or value that names every field of a `Cutoff` has to name all five.
 - The two more paths in rule 5 are over the most that README.md gives for the overall question, and not over what it reads when a count is remembered. Counts within a course aren't remembered.
 - Damage to the log's last record looks just like a write that a power cut tore, so that record is dropped, even if it had been reported as saved. `recovery()` gives the bytes that were dropped. After `checkpoint()`, no change depends on such a record.
 - Earlier records are dropped with it only if the damage also hides that there were several: the first broken record's header is damaged, no later record is whole, and the last is cut short or has a damaged header.
