@@ -1,6 +1,7 @@
 // A drive that keeps each area as a region and a length, as one on a raw partition might.
 // Truncating only lowers the length, so a torn write can show what was there before.
 
+import random
 import ../drive { Area, Drive, DriveFailed }
 
 data Write { offset: Size, bytes: List<u8> }
@@ -20,12 +21,28 @@ pub type RegionDisk {
 
 pub fn RegionDisk.new() -> RegionDisk { RegionDisk {} }
 
+pub fn RegionDisk.contents(self, area: Area) -> [u8] { @regions[Int(area)].contents }
+
 // Lets this many more syncs succeed. The rest fail, until the power is cut.
 pub fn RegionDisk.stop_after_syncs(edit self, syncs: Size) { @syncs_left = syncs }
 
 // Keeps each area's new length, but leaves each unsynced write's range as it was before.
 pub fn RegionDisk.cut_stale(edit self) {
   for edit region in @regions { region.restart(region.contents.size) }
+  (@session, @syncs_left) = (@session + 1, none)
+}
+
+// Leaves any length between the old one and the new, and any mix of bytes in each unsynced write's
+// range. Those can land even where the length then hides them.
+pub fn RegionDisk.cut_power(edit self, edit rng: random.Rng) {
+  for edit region in @regions {
+    rng.shuffle(edit region.unsynced)
+    for write in region.unsynced { region.history.push(write.torn(region.history, edit rng)) }
+
+    (was, now) = (region.synced_size, region.contents.size)
+    region.restart([was, now, now, rng.between(min(was, now), max(was, now))][rng.below(4)])
+  }
+
   (@session, @syncs_left) = (@session + 1, none)
 }
 
@@ -69,6 +86,29 @@ fn Region.restart(edit self, size: Size) {
   @contents = bytes_after(@history, 0, size)
   @synced_size = size
   @unsynced.clear()
+}
+
+// Starts from one kind of bytes, and lays up to three runs of any kind over them.
+fn Write.torn(self, history: [Write], edit rng: random.Rng) -> Write {
+  var bytes = @any_kind_of_bytes(history, edit rng)
+  for _ in 0..rng.below(2) * rng.between(1, 3) {
+    start = rng.below(bytes.size + 1) * rng.below(2)
+    end = rng.between(start, bytes.size)
+    overlay(edit bytes, start, @any_kind_of_bytes(history, edit rng)[start..end])
+  }
+
+  Write { offset: @offset, bytes }
+}
+
+// Returns the write's own bytes, what its range held just before or at any time, zeros or noise.
+fn Write.any_kind_of_bytes(self, history: [Write], edit rng: random.Rng) -> List<u8> {
+  match rng.below(7) {
+    0 | 1 => @bytes
+    2 | 3 => bytes_after(history, @offset, @bytes.size)
+    4 => bytes_after(history[..rng.between(0, history.size)], @offset, @bytes.size)
+    5 => List.filled(@bytes.size, u8(0))
+    else => rng.bytes(@bytes.size)
+  }
 }
 
 // Returns what a range of a region held after these writes.

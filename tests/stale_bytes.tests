@@ -1,8 +1,10 @@
 // Power cuts on a drive whose torn writes can show what was there before.
 
-import rankings { Applicant, Change, Rankings }
-import ../drive { Drive, DriveFailed }
-import ./model { make }
+import random
+import rankings { Applicant, Change, Course, Entrant, Rankings }
+import ../drive { Area, Drive, DriveFailed }
+import ./healthy { any_options }
+import ./model { Model, make, read_back }
 import ./region_disk { RegionDisk }
 
 pub const the_three = [
@@ -25,9 +27,8 @@ fn after_checkpoints(edit disk: RegionDisk, changes: [Change]) -> Rankings {
   }
 }
 
-// The cut comes once this many of the change's syncs have succeeded.
-fn cut_and_reopen(edit disk: RegionDisk, edit office: Rankings, change: Change, syncs: Size = 0) {
-  disk.stop_after_syncs(syncs)
+fn cut_and_reopen(edit disk: RegionDisk, edit office: Rankings, change: Change) {
+  disk.stop_after_syncs(0)
   with Drive = edit disk { expect make(edit office, [change]) fails DriveFailed {} }
   disk.cut_stale()
   office = with Drive = edit disk { Rankings.open() }
@@ -97,4 +98,91 @@ test "an earlier version's drive survives a stale cut after its first change" {
   with Drive = edit disk { office.correct(102, 290) }
   cut_and_reopen(edit disk, edit office, :correct(103, 320))
   expect_listing(edit disk, edit office, [(1, 103, 310), (2, 102, 290), (3, 101, 270)])
+}
+
+// There are few applicants, so that records often have the same size and place as earlier ones.
+fn any_change(model: Model, edit rng: random.Rng) -> Change {
+  (number, score) = (rng.between(101, 106), rng.below(400))
+  if not model.scores.has(number) { return :add(number, score) }
+  match rng.below(12) {
+    0 => :withdraw(number)
+    1 => :move(number, Course.of(rng.below(3)))
+    else => :correct(number, score)
+  }
+}
+
+// Changes the model first, and then makes the call that should do the same to the rankings.
+fn take_any_step(edit office: Rankings, edit model: Model, edit rng: random.Rng) {
+  if rng.chance(0.25) { return office.checkpoint() }
+  if model.scores.is_empty() and rng.chance(0.7) {
+    entrants = List.filled_by(6, n => Entrant { number: 101 + n, score: rng.below(400) })
+    model = Model.of(entrants)
+    return office.load_with_courses(entrants)
+  }
+
+  if rng.chance(0.05) {
+    everyone = replace(edit model, Model {}).scores.keys()
+    return office.apply(everyone.map(number => Change.withdraw(number)))
+  }
+
+  var changes = List<Change>()
+  for _ in 0..[1, 1, 1, 5][rng.below(4)] {
+    change = any_change(model, edit rng)
+    model = model.after([change]) else panic("the change is valid")
+    changes.push(change)
+  }
+
+  make(edit office, changes)
+}
+
+// Opens the drive, which has to hold one of the possible states, and works until the power is cut.
+fn work_until_cut(edit disk: RegionDisk, edit possible: List<Model>, edit rng: random.Rng) {
+  disk.stop_after_syncs(rng.below([6, 12, 30][rng.below(3)]))
+  with Drive = edit disk {
+    {
+      var office = Rankings.open(any_options(edit rng))
+      var saved = read_back(edit office)
+      expect possible.has(saved)
+      loop {
+        possible = [saved, saved]
+        take_any_step(edit office, edit possible[1], edit rng)
+        saved = possible[1]
+      }
+    } catch DriveFailed(_) {}
+  }
+
+  if rng.chance(0.2) { disk.cut_stale() } else { disk.cut_power(edit rng) }
+}
+
+test "whatever torn writes hold, cut after cut, the drive opens with what was saved" (seed: Int) {
+  set_time_limit(120s)
+  var disk = RegionDisk.new(), possible: List<Model> = [Model {}], rng = random.new(seed)
+  if rng.chance(0.3) {
+    disk = earlier_versions_disk()
+    possible = [Model { scores: Map.of_pairs([(101, 270), (102, 280), (103, 310)]) }]
+  }
+
+  for _ in 0..30 { work_until_cut(edit disk, edit possible, edit rng) }
+}
+
+test "that's still so once a copy has been restored over later changes" (seed: Int) {
+  set_time_limit(120s)
+  var disk = RegionDisk.new(), rng = random.new(seed)
+  _ = after_checkpoints(edit disk, [])
+  copied = Area.all.map(area => copy disk.contents(area))
+  for _ in 0..8 {
+    with Drive = edit disk {
+      for area in Area.all {
+        Drive.truncate(area, 0)
+        Drive.write(area, 0, copied[Int(area)])
+      }
+
+      Drive.sync()
+    }
+
+    var possible: List<Model> = [
+      Model { scores: Map.of_pairs([(101, 250), (102, 280), (103, 310)]) },
+    ]
+    for _ in 0..3 { work_until_cut(edit disk, edit possible, edit rng) }
+  }
 }
