@@ -10,7 +10,7 @@ import ./draft { Draft, record_header_size }
 import ./geometry { Geometry }
 import ./page { Anchors, PageSize }
 import ./pager { PageTable }
-import ./records { Records, append_record, is_record_of, read_records }
+import ./records { Records, append_record, is_record_of, read_records, write_first_record }
 
 pub type ActionLog { generation: Size, checkpoint_end: Size, end: Size, format: Format }
 
@@ -77,18 +77,16 @@ pub fn ActionLog.restart(edit self, take table: PageTable, anchors: Anchors?) {
   claim before Drive.write(_, _, _) { Drive.sync returned _ }
 
   // The checkpoint starts the other log, which is where later actions go.
-  claim before Drive.write(area, offset, _) {
-    area != :pages and area != area_of(old @generation) and offset == 0
-  }
-
+  claim before Drive.write(area, _, _) { area != :pages and area != area_of(old @generation) }
+  claim never uses Drive.write except [write_first_record]
   claim if succeeds {
-    @generation == old @generation + 1 and append_record(area_of(@generation), 0, _) returned _
+    @generation == old @generation + 1 and write_first_record(area_of(@generation), _) returned _
   }
 
   // The log that's emptied is the old one, and only once the new one is durable.
   claim before Drive.truncate(emptied, size) { emptied == area_of(old @generation) and size == 0 }
   claim before Drive.truncate(emptied, _) {
-    last append_record(started, _, _) returned _ and started != emptied
+    last write_first_record(started, _) returned _ and started != emptied
   }
 
   Drive.sync()
@@ -101,8 +99,7 @@ pub fn ActionLog.restart(edit self, take table: PageTable, anchors: Anchors?) {
 }
 
 fn begin_log(checkpoint: Checkpoint) -> ActionLog {
-  var draft = Draft.of(checkpoint.encode())
-  end = append_record(area_of(checkpoint.generation), 0, edit draft)
+  end = write_first_record(area_of(checkpoint.generation), checkpoint.encode())
   ActionLog {
     generation: checkpoint.generation,
     checkpoint_end: end,
@@ -127,6 +124,8 @@ fn format_drive(page_size: PageSize) -> Recovered {
     and Drive.size(:odd_log) == 0
     and Drive.size(:even_log) <= record_header_size + first.encode().size
   if not is_blank { fail Damage.no_checkpoint }
+  Drive.truncate(:even_log, 0)
+  Drive.sync()
   Recovered { log: begin_log(first), table: first.table, anchors: none, records: Records {} }
 }
 

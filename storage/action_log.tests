@@ -47,19 +47,19 @@ fn run_steps(edit disk: SimulatedDisk, edit done: Int) {
 }
 
 test "wherever the power fails, a step happened whole or not at all" {
-  operations = each(0..=20)
+  operations = each(0..=26)
   for seed in 0..30 {
     var disk = SimulatedDisk.new(), done = 0
     disk.stop_after(operations)
     run_steps(edit disk, edit done) catch _ {}
     disk.cut_power(seed)
     expect states[done..].first_items(2).has(recover(edit disk))
-    if operations == 20 { expect done == 3 }
+    if operations == 26 { expect done == 3 }
   }
 }
 
 test "what one recovery saw, a later power cut can't take back" {
-  operations = each(0..=20)
+  operations = each(0..=26)
   for seed in 0..10 {
     var disk = SimulatedDisk.new(), done = 0
     disk.stop_after(operations)
@@ -72,7 +72,7 @@ test "what one recovery saw, a later power cut can't take back" {
 }
 
 test "a recovery that's cut short does no harm, even if it found unsynced writes" {
-  (operations, recovery_operations) = (each(0..=20), each(0..=8))
+  (operations, recovery_operations) = (each(0..=26), each(0..=14))
   for seed in 0..20 {
     var disk = SimulatedDisk.new(), done = 0
     disk.stop_after(operations)

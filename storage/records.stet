@@ -37,6 +37,27 @@ pub spec fn is_record_of(record: [u8], offset: Size, body: [u8]) -> Bool {
     and record.load_le32(12) == header_checksum(offset, record[..12])
 }
 
+// Saves the first record of an empty log, and returns its end.
+//
+// A torn write may show an earlier log that was in the same place. So the header is made durable by
+// itself. Until then there's no room for any body, and afterwards only this one will pass.
+pub fn write_first_record(area: Area, body: [u8]) -> Size {
+  claim before Drive.write(written_area, _, _) { written_area == area }
+  claim if succeeds { Drive.write(area, record_header_size, body) returned _ }
+  claim if succeeds {
+    after Drive.write(_, _, _) returned _ { Drive.sync returned _ }
+  }
+
+  var draft = Draft.of(body)
+  edit record = draft.record()
+  fill_header(edit record, 0)
+  Drive.write(area, 0, record[..record_header_size])
+  Drive.sync()
+  Drive.write(area, record_header_size, body)
+  Drive.sync()
+  record.size
+}
+
 // Saves a record at the end of a log, and returns the new end.
 pub fn append_record(area: Area, end: Size, edit draft: Draft) -> Size {
   claim before Drive.write(written_area, offset, bytes) {
@@ -88,35 +109,33 @@ fn parse_records(take log: List<u8>) -> Records {
 
 // Says whether the log shows that a broken record wasn't its last. Later ones may be broken too.
 fn has_record_after(log: [u8], broken: Size) -> Bool {
-  if record_end(log, broken) is some(end) { return end < log.size }
+  if header_at(log, broken) is some(header) { return header.end < log.size }
 
   // A long torn record has many offsets, so a header that passes by chance mustn't be enough.
   for offset in broken + 1..log.size {
-    end = record_end(log, offset) else continue
-    if end == log.size or checked_body_at(log, offset) is not none { return true }
+    header = header_at(log, offset) else continue
+    if header.end == log.size or header.body_in(log) is not none { return true }
   }
 
   false
 }
 
-fn record_end(log: [u8], offset: Size) -> Int? {
-  body = try unchecked_body_at(log, offset)
-  offset + record_header_size + body.size
+fn checked_body_at(log: [u8], offset: Size) -> [u8]? { (try header_at(log, offset)).body_in(log) }
+
+// What an intact header says of its body, which may run past the log's end.
+data Header { start: Size, end: Int, checksum: u32 }
+
+fn Header.body_in(self, log: [u8]) -> [u8]? {
+  body = try log.slice(@start, @end)
+  if crc.crc32c(0, body) == @checksum { body } else { none }
 }
 
-fn checked_body_at(log: [u8], offset: Size) -> [u8]? {
-  body = try unchecked_body_at(log, offset)
-  if log.load_le32(offset + 8) == crc.crc32c(0, body) { body } else { none }
-}
-
-// Returns the bytes that a header gives as its body, if the header is intact and they're all there.
-fn unchecked_body_at(log: [u8], offset: Size) -> [u8]? {
-  header = try log.slice(offset, offset + record_header_size)
-  rest = log[offset + record_header_size..]
-  size = header.load_le64(0)
-  if size > u64(rest.size) { return none }
+fn header_at(log: [u8], offset: Size) -> Header? {
+  start = offset + record_header_size
+  header = try log.slice(offset, start)
+  size = try Size.of(header.load_le64(0))
   if header.load_le32(12) != header_checksum(offset, header[..12]) { return none }
-  rest[..Int(size)]
+  Header { start, end: start + size, checksum: header.load_le32(8) }
 }
 
 fn header_checksum(offset: Size, fields: [u8]) -> u32 {

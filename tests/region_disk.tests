@@ -121,5 +121,7 @@ fn bytes_after(writes: [Write], offset: Size, size: Size) -> List<u8> {
 // Copies the bytes that fall inside the target, if the first goes at this offset.
 fn overlay(edit target: [u8], offset: Int, bytes: [u8]) {
   (start, end) = (max(offset, 0), min(offset + bytes.size, target.size))
-  if start < end { target[start..end].copy_from(bytes[start - offset..end - offset]) }
+  if start < end {
+    target[start..end].copy_from(bytes[start - offset..end - offset])
+  }
 }

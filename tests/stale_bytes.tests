@@ -70,6 +70,27 @@ test "after one stale cut and then another, a correction is still saved" {
   expect_listing(edit disk, edit office, [(1, 102, 280), (2, 101, 270), (3, 103, 265)])
 }
 
+test "a stale cut in a checkpoint doesn't bring back one that an earlier cut undid" {
+  var disk = RegionDisk.new()
+  var office = after_checkpoints(edit disk, [])
+
+  // That checkpoint's bytes reached the even log, but its length didn't.
+  var twin = RegionDisk.new()
+  var twin_office = after_checkpoints(edit twin, [])
+  with Drive = edit twin { twin_office.checkpoint() }
+  with Drive = edit disk {
+    Drive.write(:even_log, 0, twin.contents(:even_log))
+    Drive.truncate(:even_log, 0)
+    office.correct(101, 270)
+  }
+
+  disk.stop_after_syncs(each(0..3))
+  with Drive = edit disk { expect office.checkpoint() fails DriveFailed {} }
+  disk.cut_stale()
+  office = with Drive = edit disk { Rankings.open() }
+  expect_listing(edit disk, edit office, [(1, 103, 310), (2, 102, 280), (3, 101, 270)])
+}
+
 // The last version whose records had no salt saved this drive, as the first test above does before
 // its cut. The last two files are what each log held before it was emptied. Don't make them again.
 const pages: [u8] = embed "format_2/reused_pages.bin"
