@@ -9,6 +9,7 @@ import crc
 import ../drive { Area, Drive }
 import ./damage { Damage }
 import ./draft { Draft, record_header_size }
+import ./edits { Edit, action_bytes }
 
 // A log's whole records, and how many torn bytes followed them.
 pub data Records { whole: List<u8> = [], torn_size: Size = 0 }
@@ -154,4 +155,15 @@ pub proof fn a_checked_record_is_replayed(records: Records, offset: Size) {
   claim if checked_body_at(records.whole, offset) is some(body) {
     records.body_at(offset) is some(found) and found == body
   }
+}
+
+// No numbers or scores can make a torn action look as if a record came after it. Each byte of its
+// body may have been kept or zeroed, and its header may hold anything.
+pub proof fn a_torn_action_holds_no_header(log: [u8], torn: Size, edits: [Edit], later: Size) {
+  require torn < later
+  require every at in torn + record_header_size..log.size {
+    log[at] == 0 or action_bytes(edits).get(at - torn - record_header_size) == log[at]
+  }
+
+  claim header_at(log, later) is none
 }
