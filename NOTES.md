@@ -17,6 +17,7 @@ None.
 11. If the power fails while I'm being moved, I'm afterwards just where I was or just where I was going, exactly once, and nobody else changes.
 12. Those above a cutoff and those tied at it add up to the number admitted, and at least one place is left for the tied.
 13. If I scored exactly the cutoff, my rank is one more than the number above, overall and in my course, whatever changes came before.
+14. On any drive that keeps its promises, a power cut never loses a saved change or brings back an older one, and the drive opens afterwards.
 
 ## Other rules
 - A tie skips the ranks after it, so ranks run 1, 2, 2, 4.
@@ -28,6 +29,7 @@ None.
 - Earlier records are dropped with it only if the damage also hides that there were several: the first broken record's header is damaged, no later record is whole, and the last is cut short or has a damaged header.
 - Other damage to the log makes `open` fail. A damaged page fails the calls that read it. Nothing is repaired.
 - `verify()` checks what the drive holds, even for a page that's cached. It reports damage to any record of the log, including the last. If only the log is damaged, a `checkpoint()` of the rankings that are still open saves everything.
+- A torn write's range may hold any mix of its new bytes, bytes that were there at any earlier time, zeros and noise.
 - A torn truncation may remove too few bytes, but never spoils those that it leaves. A `Drive` of your own has to keep to that.
 - Using rankings only with their own drive is the caller's duty. The wrong drive isn't refused, and its saved changes can be overwritten.
 - Only the latest `open` of a drive may use it. Earlier rankings fail with `MustReopen`, as do any after a power cut or a change that failed partway. A question that fails can simply be asked again.
@@ -39,8 +41,9 @@ None.
 - If several changes in a batch would be refused, the refusal names the lowest application number.
 - With more places than applicants, the cutoff is the lowest score, and the places left outnumber the tied. With no places or no applicants, there's none.
 - A count whose low end is above its high end is 0.
-- A drive from the first version opens as it is, and keeps one leaf to a page, so it gains less speed than a new one. Its first change starts with a checkpoint. After any checkpoint, the first version refuses it.
-- A drive from an earlier version opens with nobody in a course. Earlier versions refuse it from the first saved change that leaves someone in a course, even if every course is emptied later. Until then, it's written just as it was before there were courses.
+- A drive from the first version opens as it is, and keeps one leaf to a page, so it gains less speed than a new one.
+- A drive from any earlier version opens with all that it saved, and with nobody in a course if it's from before courses. Earlier versions refuse it, unharmed, once this one has made a checkpoint on it. They also refuse a drive that this one began.
+- The first change after a drive is reopened starts with a checkpoint, so the next `recovery()` doesn't count the actions from before that.
 - Each course that has applicants takes at least one whole page, which is freed when the last of them leaves.
 - A drive on which an earlier version left a root with just one leaf isn't damaged. It opens, verifies and takes changes like any other. Any other branch with an only child is damage, and so is such a root if its leaf is empty.
 - A leaf is read, written and checked by itself, and is an eighth of a page. It's a larger share where that would be under 256 bytes. The page numbers in a `Damage` count in those units.

@@ -2,17 +2,24 @@
 //
 // The drive's two logs take turns. A checkpoint starts the empty one, and the other is emptied only
 // once that's durable, so there's always a checkpoint to recover from.
+//
+// A torn write may show bytes that were in its place before, and those must never pass for a
+// record. So each log has its own salt, and only the session that began a log adds to it. A later
+// session can't tell what a power cut has left just past that log's end.
 
+import crc
 import ../drive { Area, Drive }
-import ./checkpoint { Checkpoint, Format, usual_format }
+import ./checkpoint { Checkpoint }
 import ./damage { Damage }
-import ./draft { Draft, record_header_size }
+import ./draft { Draft }
 import ./geometry { Geometry }
+import ./header { Salt, plain_header_size, salted_header_size }
 import ./page { Anchors, PageSize }
 import ./pager { PageTable }
 import ./records { Records, append_record, is_record_of, read_records, write_first_record }
 
-pub type ActionLog { generation: Size, checkpoint_end: Size, end: Size, format: Format }
+// A log that was recovered is given no salt, since nothing may be added to it.
+pub type ActionLog { generation: Size, checkpoint_end: Size, end: Size, pub readonly salt: Salt? }
 
 // The state to start from, and the actions to replay on it. Torn bytes have been removed.
 pub data Recovered { log: ActionLog, table: PageTable, anchors: Anchors?, records: Records }
@@ -22,13 +29,14 @@ pub inline fn Recovered.for_each_action<E>(self, visit: fn([u8]) fails E) {
 }
 
 // Finds the latest checkpoint. On a blank drive, it writes a first one with this page size.
-pub fn ActionLog.recover(page_size: PageSize) -> Recovered {
+pub fn ActionLog.recover(page_size: PageSize, session: Int) -> Recovered {
   // An earlier session may have stopped between a write and its sync. Nothing can be built on such
   // a write while a power cut could still undo it.
   Drive.sync()
 
-  var logs = [Area.even_log, :odd_log].filter_map(area => parse_log(read_records(area)))
-  newest = logs.find_max_by(found => found.log.generation) else return format_drive(page_size)
+  var logs = [Area.even_log, :odd_log].filter_map(read_log)
+  newest =
+    logs.find_max_by(found => found.log.generation) else return format_drive(page_size, session)
   found = logs.remove(newest)
   Drive.truncate(area_of(found.log.generation), found.log.end)
   Drive.truncate(area_of(found.log.generation + 1), 0)
@@ -39,40 +47,41 @@ pub fn ActionLog.recover(page_size: PageSize) -> Recovered {
 // Reads the log again, and returns its checkpoint's table. Every record has been synced, so even
 // the last has to be whole.
 pub fn ActionLog.reread(self) -> PageTable {
-  found = parse_log(read_records(area_of(@generation))) else fail Damage.broken_log(0)
-  if found.log != self { fail Damage.broken_log(found.log.end) }
+  found = read_log(area_of(@generation)) else fail Damage.broken_log(0)
+  if found.log != (ActionLog { ..self, salt: none }) { fail Damage.broken_log(found.log.end) }
   found.table
 }
 
 // This is how many bytes a recovery would have to replay.
 pub fn ActionLog.size(self) -> Int { @end - @checkpoint_end }
 
-// An earlier version would open such a log, and so mustn't find this version's actions in it.
-pub fn ActionLog.is_outdated(self) -> Bool { @format < usual_format }
+pub fn ActionLog.takes_actions(self) -> Bool { @salt is not none }
 
 pub fn ActionLog.append(edit self, edit action: Draft) {
   // The very action that it was given is written at the log's end, and then synced.
   claim before Drive.write(area, offset, bytes) {
     area == area_of(old @generation)
       and offset == old @end
-      and is_record_of(bytes, old @end, (old action).body())
+      and (old @salt) is some(salt)
+      and is_record_of(bytes, old @end, salt, (old action).body())
   }
 
   claim if succeeds {
-    append_record(area_of(old @generation), old @end, _) returned _
+    append_record(area_of(old @generation), old @end, _, _) returned _
   }
 
   // The next record goes just after it.
   claim if succeeds {
     self == ActionLog { ..old self, end: @end }
-      and @end == old @end + record_header_size + (old action).body().size
+      and @end == old @end + salted_header_size + (old action).body().size
   }
 
-  @end = append_record(area_of(@generation), @end, edit action)
+  own_salt = @salt else panic("a recovered log takes no actions")
+  @end = append_record(area_of(@generation), @end, own_salt, edit action)
 }
 
 // Saves a checkpoint, whose pages have been written, and drops the actions that led to it.
-pub fn ActionLog.restart(edit self, take table: PageTable, anchors: Anchors?) {
+pub fn ActionLog.restart(edit self, take table: PageTable, anchors: Anchors?, session: Int) {
   // The pages are durable before the checkpoint that names them.
   claim before Drive.write(_, _, _) { Drive.sync returned _ }
 
@@ -91,38 +100,44 @@ pub fn ActionLog.restart(edit self, take table: PageTable, anchors: Anchors?) {
 
   Drive.sync()
   old_area = area_of(@generation)
-  self = begin_log(Checkpoint.new(@generation + 1, table, anchors))
+  self = begin_log(new_checkpoint(@generation + 1, table, anchors, session))
 
   // If the old log stayed, then damage to the new checkpoint would silently bring it back.
   Drive.truncate(old_area, 0)
   Drive.sync()
 }
 
-fn begin_log(checkpoint: Checkpoint) -> ActionLog {
-  end = write_first_record(area_of(checkpoint.generation), checkpoint.encode())
-  ActionLog {
-    generation: checkpoint.generation,
-    checkpoint_end: end,
-    end,
-    format: checkpoint.format,
-  }
+// The session goes into the salt because a generation comes again if an older copy is restored.
+fn new_checkpoint(
+  generation: Size,
+  take table: PageTable,
+  anchors: Anchors?,
+  session: Int,
+) -> Checkpoint {
+  salt = crc.crc32c(crc.crc32c(0, u64(generation).le_bytes()), u64.wrap(session).le_bytes())
+  Checkpoint { generation, table, anchors, salt }
 }
 
-fn parse_log(take records: Records) -> Recovered? {
-  first = try records.body_at(0)
-  end = records.whole.size
-  Checkpoint { generation, table, format, anchors } = Checkpoint.decode(first)
-  log = ActionLog { generation, checkpoint_end: record_header_size + first.size, end, format }
+fn begin_log(checkpoint: Checkpoint) -> ActionLog {
+  end = write_first_record(area_of(checkpoint.generation), checkpoint.encode())
+  ActionLog { generation: checkpoint.generation, checkpoint_end: end, end, salt: checkpoint.salt }
+}
+
+fn read_log(area: Area) -> Recovered? {
+  records = read_records(area, body => Checkpoint.decode(body).salt)
+  (first, checkpoint_end) = try records.record_at(0)
+  Checkpoint { generation, table, anchors, .. } = Checkpoint.decode(first)
+  log = ActionLog { generation, checkpoint_end, end: records.whole.size, salt: none }
   Recovered { log, table, anchors, records }
 }
 
 // A drive counts as blank if it holds no more than a torn try at its first checkpoint.
-fn format_drive(page_size: PageSize) -> Recovered {
+fn format_drive(page_size: PageSize, session: Int) -> Recovered {
   geometry = Geometry.for_blank_drive(page_size)
-  first = Checkpoint { generation: 0, table: PageTable { geometry } }
+  first = new_checkpoint(0, PageTable { geometry }, none, session)
   is_blank = Drive.size(:pages) == 0
     and Drive.size(:odd_log) == 0
-    and Drive.size(:even_log) <= record_header_size + first.encode().size
+    and Drive.size(:even_log) <= plain_header_size + first.encode().size
   if not is_blank { fail Damage.no_checkpoint }
   Drive.truncate(:even_log, 0)
   Drive.sync()

@@ -29,17 +29,17 @@ fn ActionLog.append_bytes(edit self, action: [u8]) {
 }
 
 fn recover(edit disk: SimulatedDisk) -> (PageTable, List<List<u8>>) {
-  found = with Drive = edit disk { ActionLog.recover(128) }
+  found = with Drive = edit disk { ActionLog.recover(128, 1) }
   (found.table, found.actions())
 }
 
 // Counts in `done` the steps that returned.
 fn run_steps(edit disk: SimulatedDisk, edit done: Int) {
   with Drive = edit disk {
-    var log = ActionLog.recover(128).log
+    var log = ActionLog.recover(128, 1).log
     log.append_bytes([1])
     done += 1
-    log.restart(second_table, none)
+    log.restart(second_table, none, 1)
     done += 1
     log.append_bytes([2])
     done += 1
@@ -85,27 +85,30 @@ test "a recovery that's cut short does no harm, even if it found unsynced writes
   }
 }
 
-test "a torn tail is removed, and the log carries on from there" with Drive = SimulatedDisk.new() {
-  before = ActionLog.recover(128)
+test "a torn tail is removed, and a new log carries on from there"
+    with Drive = SimulatedDisk.new() {
+  before = ActionLog.recover(128, 1)
   Drive.write(:even_log, before.log.end, [u8(9); 40])
-  var found = ActionLog.recover(128)
+  var found = ActionLog.recover(128, 1)
   expect found.records.torn_size == 40
   Drive.cut_power(each(0..10))
   expect Drive.size(:even_log) == before.log.end
+  expect not found.log.takes_actions()
+  found.log.restart(first_table, none, 1)
   found.log.append_bytes([5])
-  again = ActionLog.recover(128)
+  again = ActionLog.recover(128, 1)
   expect again.actions() == [[5]] and again.records.torn_size == 0
 }
 
 test "a checkpoint survives a torn truncation, however much of the old log that leaves"
     with Drive = SimulatedDisk.new() {
-  var log = ActionLog.recover(128).log
+  var log = ActionLog.recover(128, 1).log
   for action in 1..=3 { log.append_bytes([u8(action)]) }
   old_log = copy Drive.contents(:even_log)
-  log.restart(second_table, none)
+  log.restart(second_table, none, 1)
   for left in 0..=old_log.size {
     Drive.write(:even_log, 0, old_log[..left])
-    found = ActionLog.recover(128)
+    found = ActionLog.recover(128, 1)
     expect found.table == second_table and found.actions() == [] and Drive.size(:even_log) == 0
   }
 }
@@ -113,8 +116,8 @@ test "a checkpoint survives a torn truncation, however much of the old log that 
 test "a drive whose only checkpoint is damaged isn't taken for a blank one" {
   var disk = SimulatedDisk.new()
   with Drive = edit disk {
-    var log = ActionLog.recover(128).log
-    log.restart(second_table, none)
+    var log = ActionLog.recover(128, 1).log
+    log.restart(second_table, none, 1)
   }
 
   disk.cut_power(each(0..10))

@@ -1,7 +1,7 @@
 // The first record of a log, which says where every page was when that log began.
 //
 //   "RANK", format (1 digit), generation (8 bytes), page size (3), halvings (1)
-//   in the third format: the two anchors (4 each)
+//   if the format has them: the two anchors (4 each), the salt (4)
 //   number of cells (8)
 //   for each cell: side, plus 2 for a small page (1), checksum (4)
 //   for each free page, to the end: its number (4)
@@ -9,34 +9,29 @@
 import cursor
 import ./damage { Damage }
 import ./geometry { Geometry, Halvings }
+import ./header { Salt }
 import ./page { Anchors, PageId, PageSize, min_page_size }
 import ./pager { PageTable, Place }
 
 const format_tag = "RANK"
 
 // The second format added small pages and new layouts. It can still hold pages in the first one's
-// layout. The third added anchors, and a store that has none stays in the second.
-pub type Format = Int where 1 <= it <= anchored_format
+// layout. The third added anchors. The fourth and fifth are the second and third with a salt.
+type Format = Int where 1 <= it <= 5
 
-pub const usual_format = 2
-const anchored_format = 3
-
-// The generation counts the checkpoints before this one.
-pub data Checkpoint {
-  generation: Size,
-  table: PageTable,
-  format: Format = usual_format,
-  anchors: Anchors? = none,
-} where (format == anchored_format) == (anchors is not none)
-
-pub fn Checkpoint.new(generation: Size, take table: PageTable, anchors: Anchors?) -> Checkpoint {
-  format = if anchors is none { usual_format } else { anchored_format }
-  Checkpoint { generation, table, format, anchors }
+table format_with(has_anchors: Bool, has_salt: Bool) -> Format {
+  false | false => 2
+  true  | false => 3
+  false | true  => 4
+  true  | true  => 5
 }
+
+// The generation counts the checkpoints before this one. The salt is for the rest of its log.
+pub data Checkpoint { generation: Size, table: PageTable, anchors: Anchors?, salt: Salt? }
 
 pub fn Checkpoint.encode(self) -> List<u8> {
   var out = copy format_tag.bytes
-  out.push(u8('0') + u8(@format))
+  out.push(u8('0') + u8(format_with(@anchors is not none, @salt is not none)))
   out.put_le64(u64(@generation))
   out.put_le32(u32(@table.geometry.halvings << 24 | @table.geometry.page_size))
   if @anchors is some((first, second)) {
@@ -44,6 +39,7 @@ pub fn Checkpoint.encode(self) -> List<u8> {
     out.put_le32(second)
   }
 
+  if @salt is some(salt) { out.put_le32(salt) }
   out.put_le64(u64(@table.places.size))
   for place in @table.places {
     out.push(place.side + 2 * u8(Int(place.is_small)))
@@ -67,7 +63,8 @@ fn read_checkpoint(edit input: cursor.Cursor) -> Checkpoint {
   halvings = Halvings.of(sizes >> 24) else fail Damage.malformed_record
   if page_size >> halvings < min_page_size { fail Damage.malformed_record }
   geometry = Geometry { page_size, halvings }
-  anchors = if format == anchored_format { some((input.le32(), input.le32())) } else { none }
+  anchors = if format is 3 | 5 { some((input.le32(), input.le32())) } else { none }
+  salt = if format is 4 | 5 { some(input.le32()) } else { none }
   page_count = Size.of(input.le64()) else fail Damage.malformed_record
   var places = List<Place>(), free = List<PageId>()
   for _ in 0..page_count {
@@ -82,5 +79,5 @@ fn read_checkpoint(edit input: cursor.Cursor) -> Checkpoint {
     free.push(input.le32())
   }
 
-  Checkpoint { generation, table: PageTable { geometry, places, free }, format, anchors }
+  Checkpoint { generation, table: PageTable { geometry, places, free }, anchors, salt }
 }

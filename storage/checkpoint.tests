@@ -8,21 +8,28 @@ test "a checkpoint that's cut short, or in another format, is refused" {
     places: [Place { side: 1, checksum: 7 }],
   }
 
-  (anchors, tag, other) =
-    each<(Anchors?, Text, Text)>((none, "RANK2", "RANK3"), (some((16, 24)), "RANK3", "RANK2"))
-  body = Checkpoint.new(3, table, anchors).encode()
+  (anchors, salt, tag) = each<(Anchors?, Salt?, Text)>(
+    (none, none, "RANK2"),
+    (some((16, 24)), none, "RANK3"),
+    (none, some(99), "RANK4"),
+    (some((16, 24)), some(99), "RANK5"),
+  )
+  body = Checkpoint { generation: 3, table, anchors, salt }.encode()
   expect body.starts_with(tag)
   for size in 0..body.size {
     expect Checkpoint.decode(body[..size]) fails :malformed_record
   }
 
-  expect Checkpoint.decode(body.replace(tag, other)) fails :malformed_record
-  expect Checkpoint.decode(body.replace(tag, "RANK4")) fails :malformed_record
+  for other in ["RANK2", "RANK3", "RANK4", "RANK5", "RANK6"] {
+    if other != tag {
+      expect Checkpoint.decode(body.replace(tag, other)) fails :malformed_record
+    }
+  }
 }
 
 test "a checkpoint whose cells are too small to be pages is refused" {
   table = PageTable { geometry: Geometry { page_size: 255 } }
-  var body = Checkpoint { generation: 0, table }.encode()
+  var body = Checkpoint { generation: 0, table, anchors: none, salt: none }.encode()
   body[16] = 1  // This is the number of halvings.
   expect Checkpoint.decode(body) fails :malformed_record
 }

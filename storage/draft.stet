@@ -2,21 +2,20 @@
 // the drive without being copied.
 
 import leb128
+import ./header { salted_header_size }
 import ./key { TreeKey, key_bytes, key_bytes_are_loaded, key_size, store_key }
-
-pub const record_header_size = 16
 
 // A draft keeps this much memory from one record to the next.
 const kept_size = 4096
 
 // The bytes past `size` are scratch, so a field can be stored as a whole word.
-pub type Draft { bytes: List<u8>, size: Size = record_header_size }
-  claim record_header_size <= @size <= @bytes.size
+pub type Draft { bytes: List<u8>, size: Size = salted_header_size }
+  claim salted_header_size <= @size <= @bytes.size
 
 pub fn Draft.of(body: [u8]) -> Draft {
   claim result.body() == body
 
-  var draft = Draft { bytes: List.filled(record_header_size, u8(0)) }
+  var draft = Draft { bytes: List.filled(salted_header_size, u8(0)) }
   draft.put_bytes(body)
   draft
 }
@@ -24,7 +23,7 @@ pub fn Draft.of(body: [u8]) -> Draft {
 // This includes the header.
 pub fn Draft.record(self) -> edit [u8] { @bytes[..@size] }
 
-pub fn Draft.body(self) -> [u8] { @bytes[record_header_size..@size] }
+pub fn Draft.body(self) -> [u8] { @bytes[salted_header_size..@size] }
 
 pub fn Draft.reserve(edit self, more: Size) {
   claim @body() == (old self).body()
@@ -35,7 +34,7 @@ pub fn Draft.reserve(edit self, more: Size) {
 pub fn Draft.clear(edit self) {
   claim @body() == []
 
-  if @bytes.size > kept_size { self = Draft.of([]) } else { @size = record_header_size }
+  if @bytes.size > kept_size { self = Draft.of([]) } else { @size = salted_header_size }
 }
 
 pub inline fn Draft.put_byte(edit self, byte: u8) {

@@ -59,7 +59,7 @@ pub fn Store.open(options: Options) -> Store {
   }
 
   session = Drive.start_session()
-  found = ActionLog.recover(options.page_size)
+  found = ActionLog.recover(options.page_size, session)
   var pager = Pager.new(found.table, options.cache_pages), model = Model.new()
   var anchors = found.anchors
   actions_replayed = replay(found, edit pager, edit anchors, edit model)
@@ -130,7 +130,7 @@ pub fn Store.act<E>(edit self, work: fn(edit Store) fails E) {
   @check_usable()
 
   // This comes first, so that a failed checkpoint can't make a saved action look like a failure.
-  if @log.size() >= max(@log_limit, 1) or @log.is_outdated() { @checkpoint() }
+  if @log.size() >= max(@log_limit, 1) or not @log.takes_actions() { @checkpoint() }
 
   @is_unfinished = true
   work(edit self)
@@ -139,7 +139,8 @@ pub fn Store.act<E>(edit self, work: fn(edit Store) fails E) {
 
 fn Store.commit(edit self) {
   claim before Drive.write(_, offset, bytes) {
-    is_record_of(bytes, offset, action_bytes(old @performed))
+    (old @log.salt) is some(salt)
+      and is_record_of(bytes, offset, salt, action_bytes(old @performed))
   }
 
   claim if succeeds {
@@ -203,13 +204,13 @@ pub fn Store.act_unlogged<E>(edit self, work: fn(edit Pager, edit Anchors?) fail
 fn Store.save_pages(edit self) {
   // The pager only lets go of the old copies once the table that replaces them is durable.
   claim before Pager.mark_saved(_, table) {
-    last ActionLog.restart(_, logged, _) returned _ and logged == table
+    last ActionLog.restart(_, logged, _, _) returned _ and logged == table
   }
 
-  claim if succeeds { ActionLog.restart(_, @pager.saved, @anchors) returned _ }
+  claim if succeeds { ActionLog.restart(_, @pager.saved, @anchors, _) returned _ }
 
   table = @pager.flush()
   spec durable = table
-  @log.restart(table, @anchors)
+  @log.restart(table, @anchors, @session)
   @pager.mark_saved(proof_only(durable))
 }

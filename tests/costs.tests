@@ -88,15 +88,15 @@ test "a cutoff reads at most two paths, whatever changes came before" (seed: Int
   }
 }
 
-// Each record has a header of 16 bytes, and 15 more change the score that's kept by number.
+// Each record has a header of 17 bytes, and 15 more change the score that's kept by number.
 // Removing and reinserting take 18, and each count's difference takes 4. A page number from 128
 // up takes one byte more, which here means the last leaf and each branch below the root.
 test "a correction is one write and one sync, and logs only the counts that change" {
   (score, bytes) = each(
-    (10_005, 16 + 15 + 15),             // It keeps its line, so its key is just overwritten.
-    (9_975, 16 + 15 + 18),              // It stays in its leaf.
-    (9_895, 16 + 15 + 18 + 2 * 5),      // It goes to the next leaf.
-    (0, 16 + 15 + 19 + 4 * 5 + 2 * 4),  // It goes to the far end, and the paths part at the root.
+    (10_005, 17 + 15 + 15),             // It keeps its line, so its key is just overwritten.
+    (9_975, 17 + 15 + 18),              // It stays in its leaf.
+    (9_895, 17 + 15 + 18 + 2 * 5),      // It goes to the next leaf.
+    (0, 17 + 15 + 19 + 4 * 5 + 2 * 4),  // It goes to the far end, and the paths part at the root.
   )
 
   var office = loaded(1024, 1)
@@ -167,10 +167,10 @@ test "a question about a course reads at most two more paths, however many cours
 // 128 up.
 test "a correction within a course is one write and one sync, and logs only the counts that change" {
   (score, bytes) = each(
-    (10_005, 16 + 15 + 15 + 16),
-    (9_975, 16 + 15 + 18 + 20),
-    (9_895, 16 + 15 + (18 + 2 * 5) + (20 + 2 * 5)),
-    (0, 16 + 15 + (19 + 4 * 5 + 2 * 4) + (20 + 6 * 5)),
+    (10_005, 17 + 15 + 15 + 16),
+    (9_975, 17 + 15 + 18 + 20),
+    (9_895, 17 + 15 + (18 + 2 * 5) + (20 + 2 * 5)),
+    (0, 17 + 15 + (19 + 4 * 5 + 2 * 4) + (20 + 6 * 5)),
   )
 
   var office = loaded_in_courses(1)
@@ -269,10 +269,10 @@ test "with the default cache, a page that's on both paths is read once" {
 // The sizes are as above, but in the listing's tree only the root has a page number under 128.
 test "with small leaves, a correction is one write and one sync, and a count costs a few bytes" {
   (line, bytes) = each(
-    (1, 16 + 15 + 16),                      // It keeps its line.
-    (3, 16 + 15 + 20),                      // It stays in its leaf.
-    (120, 16 + 15 + 20 + 2 * 5),            // It goes to the next leaf.
-    (crowd, 16 + 15 + 20 + 2 * 5 + 2 * 4),  // The paths part at the root.
+    (1, 17 + 15 + 16),                      // It keeps its line.
+    (3, 17 + 15 + 20),                      // It stays in its leaf.
+    (120, 17 + 15 + 20 + 2 * 5),            // It goes to the next leaf.
+    (crowd, 17 + 15 + 20 + 2 * 5 + 2 * 4),  // The paths part at the root.
   )
 
   var office = crowded(1)

@@ -60,7 +60,7 @@ test "a drive in the first format can still be changed" with Drive = SimulatedDi
   }
 
   // The first version would misread what has been written since, so it has to refuse the drive.
-  expect Drive.contents(:odd_log).is_empty() and Drive.contents(:even_log).contains("RANK2")
+  expect Drive.contents(:odd_log).is_empty() and Drive.contents(:even_log).contains("RANK4")
   Drive.cut_power(0)
   office = Rankings.open(options)
   expect_agreement(edit office, model)
@@ -114,7 +114,7 @@ test "wherever that change stops, nothing has been added to the old log" {
     disk.cut_power(operations)
     old_log = disk.contents(:odd_log)
     expect old_log == larger_log
-      or old_log.is_empty() and disk.contents(:even_log).contains("RANK2")
+      or old_log.is_empty() and disk.contents(:even_log).contains("RANK4")
     operations += 1
   }
 }
@@ -141,7 +141,7 @@ test "a drive from before courses opens with nobody in one, and its applicants c
   expect_the_seven(edit office)
 }
 
-test "until someone is in a course, a drive has the very bytes that it had before courses"
+test "until someone is in a course, a drive has no anchors, and the pages that it had before courses"
     with Drive = SimulatedDisk.new() {
   var office = Rankings.open()
   for entrant in the_seven { office.add(entrant.number, entrant.score) }
@@ -151,17 +151,33 @@ test "until someone is in a course, a drive has the very bytes that it had befor
   expect office.course_size(7) == 0
   has_checkpoint = each(false, true)
   if has_checkpoint { office.checkpoint() }
-  earlier = disk_without_courses(has_checkpoint)
-  for area in Area.all { expect Drive.contents(area) == earlier.contents(area) }
+  expect Drive.contents(:pages) == disk_without_courses(has_checkpoint).contents(:pages)
+  expect Drive.contents(if has_checkpoint { :odd_log } else { :even_log }).contains("RANK4")
 }
 
-test "a drive that has held a course stays in the third format"
+// The last version whose records had no salt saved this drive. Its checkpoint has anchors, and its
+// log then moves 103 and corrects 101. Don't make it again.
+const course_pages: [u8] = embed "format_3/pages.bin"
+const course_log: [u8] = embed "format_3/odd_log.bin"
+
+test "a drive in the third format opens, and can stop at any operation of its first changes" {
+  model = Model {
+    scores: Map.of_pairs([(101, 290), (102, 280), (103, 310)]),
+    courses: Map.of_pairs([(101, 7), (102, 7), (103, 12)]),
+  }
+
+  disk = disk_with(course_pages, course_log)
+  steps: List<Step> = [:change([:correct(102, 300)]), :change([:move(101, 12)])]
+  expect expect_every_cut_is_survived(disk, model, Options {}, steps, each(0..2)) > 10
+}
+
+test "a drive that has held a course stays in a format with anchors"
     with Drive = disk_without_courses(true) {
   var office = Rankings.open()
   office.move(101, 7)
   office.apply(the_seven.map(entrant => Change.withdraw(entrant.number)))
   office.load([])
-  expect Drive.contents(:odd_log).is_empty() and Drive.contents(:even_log).contains("RANK3")
+  expect Drive.contents(:even_log).is_empty() and Drive.contents(:odd_log).contains("RANK5")
   office = Rankings.open()
   expect_agreement(edit office, Model {})
 }
