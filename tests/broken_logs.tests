@@ -1,8 +1,9 @@
 // Logs that have been torn, mixed up or cut short.
 
-import rankings { Applicant, Rankings }
-import ../drive { Drive, DriveFailed }
+import rankings { Applicant, Damage, Rankings }
+import ../drive { Area, Drive, DriveFailed }
 import ../simulated_disk { SimulatedDisk }
+import ./stale_bytes { the_three }
 
 with Drive = SimulatedDisk.new()
 
@@ -23,4 +24,39 @@ test "a torn correction isn't taken for damage, even if its score looks like par
   office.verify()
   expect office.count_between(300, 300) == 14
   expect office.score_of(4) is some(200 | -81_632_032)
+}
+
+fn areas() -> List<List<u8>> { Area.all[..].map(area => copy Drive.contents(area)) }
+
+fn restore(area: Area, bytes: [u8]) {
+  Drive.truncate(area, 0)
+  Drive.write(area, 0, bytes)
+  Drive.sync()
+}
+
+fn swap_logs() {
+  before = areas()
+  restore(:even_log, before[Int(Area.odd_log)])
+  restore(:odd_log, before[Int(Area.even_log)])
+}
+
+test "a drive whose logs were swapped is refused unchanged, and swapping them back mends it" {
+  var office = Rankings.open()
+  was_loaded = each(true, false)
+  if was_loaded {
+    office.load(the_three)
+    office.correct(101, 260)
+  } else {
+    office.add(101, 250)
+  }
+
+  swap_logs()
+  before = areas()
+  expect Rankings.open() fails Damage(_)
+  expect areas() == before
+
+  swap_logs()
+  office = Rankings.open()
+  office.verify()
+  expect office.score_of(101) == if was_loaded { 260 } else { 250 }
 }
