@@ -1,8 +1,11 @@
 // Logs that have been torn, mixed up or cut short.
 
+import random
 import rankings { Applicant, Damage, Rankings }
 import ../drive { Area, Drive, DriveFailed }
 import ../simulated_disk { SimulatedDisk }
+import ./healthy { Clerk, any_options }
+import ./model { Model, read_back }
 import ./stale_bytes { the_three }
 
 with Drive = SimulatedDisk.new()
@@ -59,4 +62,37 @@ test "a drive whose logs were swapped is refused unchanged, and swapping them ba
   office = Rankings.open()
   office.verify()
   expect office.score_of(101) == if was_loaded { 260 } else { 250 }
+}
+
+// Returns none if the rankings report damage.
+fn verified(edit office: Rankings) -> Model? {
+  read_back(edit office) catch Damage(_) { return none }
+}
+
+test "however a restore mixes up a drive's copies, opening destroys no saved rankings" (seed: Int) {
+  set_time_limit(120s)
+  var rng = random.new(seed), clerk = Clerk.new(seed, Model {})
+  var office = Rankings.open(any_options(edit rng))
+  var saved = List<Model>(), pages = List<List<u8>>(), logs = List<List<u8>>()
+  for _ in 0..rng.between(1, 4) {
+    if rng.chance(0.7) { office.checkpoint() }
+    clerk.bring_to(edit office, rng.below(12))
+    saved.push(clerk.model)
+    pages.push(Drive.contents(:pages))
+    for area in [Area.even_log, :odd_log] { logs.push(Drive.contents(area)) }
+  }
+
+  restore(:pages, pages[rng.below(pages.size)])
+  for area in [Area.even_log, :odd_log] { restore(area, logs[rng.below(logs.size)]) }
+  before = areas()
+  office = Rankings.open() catch Damage(_) {
+    expect areas() == before
+    return
+  }
+
+  // Nothing is thrown away unless whole rankings are left, and the next opening finds the same.
+  found = verified(edit office)
+  if found is some(model) { expect saved.has(model) } else { expect areas() == before }
+  office = Rankings.open()
+  expect verified(edit office) == found
 }
