@@ -18,6 +18,7 @@ None.
 12. Those above a cutoff and those tied at it add up to the number admitted, and at least one place is left for the tied.
 13. If I scored exactly the cutoff, my rank is one more than the number above, overall and in my course, whatever changes came before.
 14. On any drive that keeps its promises, a power cut never loses a saved change or brings back an older one, and the drive opens afterwards.
+15. Opening a drive never destroys saved rankings that it has just read.
 
 ## Other rules
 - A tie skips the ranks after it, so ranks run 1, 2, 2, 4.
@@ -28,6 +29,8 @@ None.
 - Damage to the log's last record looks just like a write that a power cut tore, so that record is dropped, even if it had been reported as saved. `recovery()` gives the bytes that were dropped. After `checkpoint()`, no change depends on such a record.
 - Earlier records are dropped with it only if the damage also hides that there were several: the first broken record's header is damaged, no later record is whole, and the last is cut short or has a damaged header.
 - Other damage to the log makes `open` fail. A damaged page fails the calls that read it. Nothing is repaired.
+- If either log is in the other's area, even as a second copy, `open` fails with `Damage.misplaced_log` and changes no byte. A caller's `match` that names every case of `Damage` has to name that one.
+- If both logs have a checkpoint, `open` only empties the older once it has checked the newer one's pages. If one of those is damaged, it fails and changes no byte.
 - `verify()` checks what the drive holds, even for a page that's cached. It reports damage to any record of the log, including the last. If only the log is damaged, a `checkpoint()` of the rankings that are still open saves everything.
 - A torn write's range may hold any mix of its new bytes, bytes that were there at any earlier time, zeros and noise.
 - A torn truncation may remove too few bytes, but never spoils those that it leaves. A `Drive` of your own has to keep to that.

@@ -38,6 +38,9 @@ pub fn ActionLog.recover(page_size: PageSize, session: Int) -> Recovered {
   newest =
     logs.find_max_by(found => found.log.generation) else return format_drive(page_size, session)
   found = logs.remove(newest)
+
+  // After a restore that left a newer log behind, it's the older one that matches the pages.
+  if not logs.is_empty() { found.table.check_drive() }
   Drive.truncate(area_of(found.log.generation), found.log.end)
   Drive.truncate(area_of(found.log.generation + 1), 0)
   Drive.sync()
@@ -127,6 +130,7 @@ fn read_log(area: Area) -> Recovered? {
   records = read_records(area, body => Checkpoint.decode(body).salt)
   (first, checkpoint_end) = try records.record_at(0)
   Checkpoint { generation, table, anchors, .. } = Checkpoint.decode(first)
+  if area_of(generation) != area { fail Damage.misplaced_log }
   log = ActionLog { generation, checkpoint_end, end: records.whole.size, salt: none }
   Recovered { log, table, anchors, records }
 }

@@ -7,6 +7,7 @@ const first_table = PageTable { geometry: Geometry { page_size: 128 } }
 const second_table = PageTable {
   geometry: Geometry { page_size: 128 },
   places: [Place { side: 0, checksum: 7 }],
+  free: [0],
 }
 
 // What the drive should hold after each number of steps.

@@ -85,6 +85,7 @@ test "however a restore mixes up a drive's copies, opening destroys no saved ran
   restore(:pages, pages[rng.below(pages.size)])
   for area in [Area.even_log, :odd_log] { restore(area, logs[rng.below(logs.size)]) }
   before = areas()
+  if before.all(bytes => bytes.is_empty()) { saved = [Model {}] }  // That's a blank drive.
   office = Rankings.open() catch Damage(_) {
     expect areas() == before
     return
