@@ -28,6 +28,7 @@ None.
 - The two more paths in rule 5 are over the most that README.md gives for the overall question, and not over what it reads when a count is remembered. Counts within a course aren't remembered.
 - Damage to the log's last record looks just like a write that a power cut tore, so that record is dropped, even if it had been reported as saved. `recovery()` gives the bytes that were dropped. After `checkpoint()`, no change depends on such a record.
 - Earlier records are dropped with it only if the damage also hides that there were several: the first broken record's header is damaged, no later record is whole, and the last is cut short or has a damaged header.
+- A log that's cut short after its checkpoint opens as far as its last whole change, and `recovery()` may report no dropped bytes. One that's cut inside its checkpoint is refused, unless what's left is a blank drive.
 - Other damage to the log makes `open` fail. A damaged page fails the calls that read it. Nothing is repaired.
 - If either log is in the other's area, even as a second copy, `open` fails with `Damage.misplaced_log` and changes no byte. A caller's `match` that names every case of `Damage` has to name that one.
 - If both logs have a checkpoint, `open` only empties the older once it has checked the newer one's pages. If one of those is damaged, it fails and changes no byte.

@@ -78,6 +78,20 @@ A call can fail with `Refusal`, which changes nothing, `DriveFailed`, `Damage` o
 
 `SimulatedDisk` has `stop_after(operations)`, `resume()`, `cut_power(seed)`, `damage(area, offset, mask)` and `usage`. To use a disk of your own, provide the `Drive` port in drive.stet.
 
+## Power cuts, damage and copies
+
+A torn write may hold any mix of its new bytes, earlier bytes from that place, zeros and noise.
+
+**A torn write or damage?** One rule decides. The log's first broken record is taken as torn, and dropped with whatever follows it, unless one of that log's headers shows that another record came after it. Then `open` fails with `Damage`. The rule has a limit on each side:
+- Damage to the last record looks just like a torn write, so that change is dropped even if it was saved. Earlier ones go with it if the damage also hides that there were several. `recovery()` gives the bytes that were dropped.
+- A torn write would look like damage if noise, or pieces of different writes, happened to make up a header with the right checksum. No choice of numbers and scores can put one in a change's own bytes. An earlier version's drive gains that protection by its first change.
+
+**A log that's cut short** opens as far as its last whole change, and then verifies, since an earlier power cut could have left the same bytes. Any number of saved changes can be lost that way, and `recovery()` may report no dropped bytes.
+
+**To take a copy that's refused if it's cut short,** call `checkpoint()`, and make no change until the copy is done. Copy the pages first and then both logs, each to the same area of a blank drive. If that stops partway, `open` fails with `Damage`. If it stops before its first byte, the drive is still blank.
+
+**If a restore swaps the two logs,** `open` fails with `Damage` and changes nothing, so swap them back.
+
 ## How it works
 
 - **Two trees** (storage/tree.stet). One is in listing order, and each branch records how many entries are beneath each child. The other finds a score by application number.

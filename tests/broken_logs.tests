@@ -97,3 +97,44 @@ test "however a restore mixes up a drive's copies, opening destroys no saved ran
   office = Rankings.open()
   expect verified(edit office) == found
 }
+
+// Corrects 100 applicants to 300 in turn, and returns where the log ended before and after each.
+fn correct_everyone(edit office: Rankings) -> List<Size> {
+  var ends: List<Size> = [Drive.contents(:odd_log).size]
+  for number in 1..=100 {
+    office.correct(number, 300)
+    ends.push(Drive.contents(:odd_log).size)
+  }
+
+  ends
+}
+
+test "a log that's cut short opens as far as its last whole change" {
+  var office = loaded(100)
+  ends = correct_everyone(edit office)
+  (whole, more) = (each(0, 39, 99), each(0, 1, 17, 40))
+  end = ends[whole]
+  Drive.truncate(:odd_log, end + more)
+  expect office.verify() fails Damage.broken_log(end)
+
+  office = Rankings.open()
+  office.verify()
+  expect office.count_between(300, 300) == whole and office.size() == 100
+  expect office.recovery().torn_bytes_dropped == more
+}
+
+test "a copy that's taken after a checkpoint is refused, wherever its log is cut short" {
+  var office = loaded(100)
+  _ = correct_everyone(edit office)
+  office.checkpoint()
+  log = copy Drive.contents(:even_log)
+  for size in 0..log.size {
+    restore(:even_log, log[..size])
+    expect Rankings.open() fails Damage.no_checkpoint
+  }
+
+  // A copy that stopped among the pages has no log yet.
+  restore(:even_log, [])
+  Drive.truncate(:pages, each(1, 5000))
+  expect Rankings.open() fails Damage.no_checkpoint
+}
