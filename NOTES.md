@@ -52,4 +52,5 @@ None.
 - A drive on which an earlier version left a root with just one leaf isn't damaged. It opens, verifies and takes changes like any other. Any other branch with an only child is damage, and so is such a root if its leaf is empty.
 - A leaf is read, written and checked by itself, and is an eighth of a page. It's a larger share where that would be under 256 bytes. The page numbers in a `Damage` count in those units.
 - `cache_pages` doesn't cover the table of where pages are, which takes about 13 bytes for each leaf.
+- `cut_power` adds memory in proportion to the simulated disk, however often its bytes were rewritten.
 - Freed pages are reused, but the drive's page area never shrinks.

@@ -57,16 +57,17 @@ pub fn SimulatedDisk.cut_power(edit self, seed: Int) {
   // If each sector always had a fate of its own, a long write would hardly ever survive whole.
   shared_fate = if rng.chance(0.5) { some(choose_fate(edit rng)) } else { none }
   changes = @unsynced.take()
-  latest = changes.map(change => copy @stored(change.area, change.start, change.end))
+  latest = @sectors_written_by(changes)
   for edit image in @images { image.roll_back() }
-  for index, change in changes {
+  for change in changes {
     edit contents = @images[Int(change.area)].bytes
     match change.effect {
       :written => {
         var at = change.start
         while at < change.end {
           sector_end = min(change.end, (at + 1).round_up(sector_size))
-          bytes = latest[index][min(at - change.start, latest[index].size)..]
+          sector = latest[Int(change.area)][at / sector_size]
+          bytes = sector[min(at % sector_size, sector.size)..]
           match shared_fate else { choose_fate(edit rng) } {
             :kept => redo(edit contents, at, sector_end, bytes)
             :lost => {}
@@ -162,6 +163,23 @@ fn SimulatedDisk.finish_operation(edit self) fails DriveFailed {
 fn SimulatedDisk.stored(self, area: Area, start: Size, end: Int) -> [u8] {
   contents = @contents(area)
   contents[min(start, contents.size)..min(end, contents.size)]
+}
+
+// Returns each area's sectors, with a copy of just those that these changes wrote to.
+fn SimulatedDisk.sectors_written_by(self, changes: [Unsynced]) -> [List<List<u8>>; 3] {
+  var copies: [List<List<u8>>; 3] = [[], [], []]
+  for Unsynced { effect, area, start, end } in changes {
+    if effect != :written or start == end { continue }
+    edit sectors = copies[Int(area)]
+    sectors.grow_to(end.ceil_div(sector_size), [])
+    for sector in start / sector_size..end.ceil_div(sector_size) {
+      if sectors[sector].is_empty() {
+        sectors[sector] = copy @stored(area, sector * sector_size, (sector + 1) * sector_size)
+      }
+    }
+  }
+
+  copies
 }
 
 // Keeps what it would take to undo a change that's about to be made.
