@@ -160,6 +160,48 @@ spec fn child_bytes(child: Child) -> List<u8> {
   key_bytes(child.key) + leb128.encoding(child.page) + leb128.encoding(child.count)
 }
 
+// A tag and a varint's last byte are under 128, and at most a key and four more bytes come between
+// two of those. So an action never has 17 higher bytes in a row.
+pub proof fn an_action_has_a_low_byte(edits: [Edit], start: Size) {
+  require start + 17 <= action_bytes(edits).size
+  claim any at in start..start + 17 { action_bytes(edits)[at] < 128 }
+
+  (first, rest) = (edits[0].bytes(), edits[1..])
+  prove action_bytes(edits) == first + action_bytes(rest)
+  if start >= first.size {
+    an_action_has_a_low_byte(rest, start - first.size)
+  } else if start + 17 > first.size {
+    an_action_starts_low(rest)
+    prove action_bytes(edits)[first.size] < 128
+  } else {
+    an_edit_has_a_low_byte(edits[0], start)
+  }
+}
+
+pub proof fn an_action_starts_low(edits: [Edit]) {
+  claim if action_bytes(edits).first() is some(tag) { tag < 128 }
+
+  if edits.size > 0 {
+    prove action_bytes(edits) == edits[0].bytes() + action_bytes(edits[1..])
+  }
+}
+
+proof fn an_edit_has_a_low_byte(change: Edit, start: Size) {
+  require start + 17 <= change.bytes().size
+  claim any at in start..start + 17 { change.bytes()[at] < 128 }
+
+  match change {
+    :insert_key(at, _) | :set_key(at, _) | :recount(at, _) | :move(at, _, _) => {
+      prove change.bytes()[spot_bytes(at).size] < 128
+    }
+    :insert_child(at, child) => {
+      prove change.bytes()[spot_bytes(at).size] < 128
+      prove change.bytes()[spot_bytes(at).size + key_size + leb128.encoding(child.page).size] < 128
+    }
+    else => {}
+  }
+}
+
 pub inline fn Edit.encode(self, edit out: Draft) {
   claim out.body() == (old out).body() + @bytes()
 

@@ -6,7 +6,7 @@
 import ../drive { Area, Drive }
 import ./damage { Damage }
 import ./draft { Draft }
-import ./edits { Edit, action_bytes }
+import ./edits { Edit, action_bytes, an_action_has_a_low_byte, an_action_starts_low }
 import ./header {
   Header, Salt, header_at, is_salted_header_of, plain_header, plain_header_size, salted_header,
   salted_header_size,
@@ -177,4 +177,17 @@ pub proof fn a_torn_action_holds_no_header(
   }
 
   claim own_header_at(log, later, salt) is none
+
+  start = torn + salted_header_size
+  if later + salted_header_size > log.size { return }
+  if later < start {
+    an_action_starts_low(edits)
+    prove log[start] < 128
+  } else if later - torn <= action_bytes(edits).size {
+    an_action_has_a_low_byte(edits, later - start)
+  } else {
+    prove log[later + salted_header_size - 1] == 0
+  }
+
+  prove any at in later..later + salted_header_size { log[at] < 128 }
 }
