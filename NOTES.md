@@ -1,7 +1,8 @@
 # Notes
 
 ## Open questions about the spec
-None.
+- **Should a drive open if an earlier version was the one that tore a correction whose score looks like a header?** Taken as no, since drives gain the fixes by their first change. In an earlier version's log, those bytes are the same as damage that has to be reported, so it's refused as it was.
+- **May `recovery().actions_replayed` be lower than it was?** Taken as yes, since it describes the log and not the rankings. The first change after reopening starts with a checkpoint, so actions from before that aren't replayed again.
 
 ## Rules that must always hold
 1. My rank is one more than the number of applicants who scored higher, so equal scores share a rank. Listings break ties by application number, lowest first.
@@ -35,6 +36,7 @@ None.
 - `verify()` checks what the drive holds, even for a page that's cached. It reports damage to any record of the log, including the last. If only the log is damaged, a `checkpoint()` of the rankings that are still open saves everything.
 - A torn write's range may hold any mix of its new bytes, bytes that were there at any earlier time, zeros and noise.
 - A torn truncation may remove too few bytes, but never spoils those that it leaves. A `Drive` of your own has to keep to that.
+- If an older copy is restored over a drive's later changes, a torn write can't bring those back as long as the drive doesn't repeat a session's number. Without a restore, it may repeat them.
 - Using rankings only with their own drive is the caller's duty. The wrong drive isn't refused, and its saved changes can be overwritten.
 - Only the latest `open` of a drive may use it. Earlier rankings fail with `MustReopen`, as do any after a power cut or a change that failed partway. A question that fails can simply be asked again.
 - A question may write to the drive, when it evicts a changed page from the cache.
@@ -47,7 +49,7 @@ None.
 - A count whose low end is above its high end is 0.
 - A drive from the first version opens as it is, and keeps one leaf to a page, so it gains less speed than a new one.
 - A drive from any earlier version opens with all that it saved, and with nobody in a course if it's from before courses. Earlier versions refuse it, unharmed, once this one has made a checkpoint on it. They also refuse a drive that this one began.
-- The first change after a drive is reopened starts with a checkpoint, so the next `recovery()` doesn't count the actions from before that.
+- The first change after a drive is reopened starts with a checkpoint, so it takes a few more writes and syncs than later ones.
 - Each course that has applicants takes at least one whole page, which is freed when the last of them leaves.
 - A drive on which an earlier version left a root with just one leaf isn't damaged. It opens, verifies and takes changes like any other. Any other branch with an only child is damage, and so is such a root if its leaf is empty.
 - A leaf is read, written and checked by itself, and is an eighth of a page. It's a larger share where that would be under 256 bytes. The page numbers in a `Damage` count in those units.

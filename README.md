@@ -69,7 +69,7 @@ An applicant is in one course, or in none. A question about a course answers as 
 | `add(number, score)`, `add(number, score, course)`, `correct(number, score)`, `withdraw(number)` | Each is one logged action |
 | `move(number, course)` | Puts an applicant in a course, or in none, as one logged action. It returns their old course |
 | `apply(changes)` | Makes many of those as one logged action, all or nothing. A `Change` is `:add`, `:add_to_course`, `:correct`, `:withdraw` or `:move` |
-| `checkpoint()` | Leaves nothing to replay. It also happens by itself, at the log's limit |
+| `checkpoint()` | Leaves nothing to replay. It also happens by itself, at the log's limit and before the first change after reopening |
 | `verify()` | Reads the log and every page from the drive, and checks every count, applicant and course |
 
 A number is any Int from 0 up. A score is a whole number that fits in 32 signed bits, so store 72.45 as 7245. A course is from 1 to 9,999. A position is from 1 up, and a number of places or lines is from 0 to 2^56. Passing anything else panics, so test outside input with `ApplicationNumber.of`, `Score.of`, `Course.of`, `Position.of` and `Size.of`.
@@ -97,8 +97,9 @@ A torn write may hold any mix of its new bytes, earlier bytes from that place, z
 - **Two trees** (storage/tree.stet). One is in listing order, and each branch records how many entries are beneath each child. The other finds a score by application number.
 - **A tree for each course** (course_trees.stet). It has the same keys as the overall listing, and lasts while the course has applicants. A directory finds its root, and one more tree finds a course by application number. A drive has none of these until someone is in a course.
 - **Small, packed leaves** (storage/geometry.stet, storage/packing.stet). A branch fills a page, but eight leaves share one, so a cache miss copies and checks 512 bytes. A leaf stores its keys as distances from a base, in about five bytes each for twelve-digit numbers, and never more than twelve.
-- **One record for a correction** (storage/edits.stet). It holds the removal, the insertion, any splits or merges, and a difference of four to six bytes or so for each count that changes. Above where the two paths meet, the differences cancel and aren't logged. The demo's correction takes 62 bytes.
+- **One record for a correction** (storage/edits.stet). It holds the removal, the insertion, any splits or merges, and a difference of four to six bytes or so for each count that changes. Above where the two paths meet, the differences cancel and aren't logged. The demo's correction takes 63 bytes.
 - **Two places for each page** (storage/pager.stet). A changed page goes to its spare place, so the last checkpoint stays intact, and recovery applies each difference to it exactly once. This doubles the disk space, to about 27 bytes an applicant in the season below.
+- **A salt for each log** (storage/action_log.stet, storage/header.stet). A record is only valid in its own log, and only the session that began a log adds to it, so a torn write can't bring back an old change. A checkpoint's header is synced before its body, so it can't bring back an old checkpoint either.
 - **Two paths for a cutoff** (`top_at` in storage/tree.stet). It needs its score and both ends of the tie. The search for the score stops at a page that has one of those ends beneath it, and the count to that end carries on from there.
 - **Remembered counts** (known_counts.stet). Once the tree has said how many reached a score, each single change keeps that answer up to date, for up to 1,024 scores. That usually saves an overall question's second path.
 
@@ -111,10 +112,10 @@ bench/season.stet runs an admissions season of two million applicants, with the 
 | | First version | Now |
 |-|-|-|
 | `load` | 0.19 s | 0.06 s |
-| 440,000 single changes and two million questions | 6.0 s | 2.0 s |
+| 440,000 single changes and two million questions | 6.0 s | 1.9 s |
 | Twenty batches of 5,000 | 0.40 s | 0.18 s |
 | A batch of 400,000 | 0.52 s | 0.12 s |
-| Five power cuts and recoveries | 0.72 s | 0.13 s |
+| Five power cuts and recoveries | 0.72 s | 0.26 s |
 | `verify`, and listing everyone | 0.19 s | 0.06 s |
 | **The season** | **8.1 s** | **2.5 s** |
 | Peak memory, including the simulated disk | 447 MB | 142 MB |
@@ -160,7 +161,9 @@ Those proofs assume three things, which are only tested:
 **The log** (storage/store.stet, storage/action_log.stet, storage/edits.stet)
 - A change's record is written at the log's end, and holds exactly the edits that were made, in order.
 - Only such an edit, a load or the upgrade of a first-version page calls the functions that change a page's entries. That no other code writes straight into a page's bytes is only tested.
-- A whole record passes recovery's check, and its edits read back as they were written. Dropping a torn record, and replaying the rest on the right checkpoint, are only tested.
+- A change's whole record passes recovery's check with the salt that it was written with, and with no other, and its edits read back as they were written. That a log's salt reads back, and differs from earlier logs', is only tested.
+- Whatever its numbers and scores, a change's record holds nothing that passes for a later header of its log, even if any of its bytes are zeroed. Earlier bytes and noise are only tested.
+- Reading back a checkpoint's record or an earlier version's, dropping a torn record, and replaying the rest on the right checkpoint, are only tested.
 - A checkpoint syncs the drive, and then starts a new log with its own record. It empties the old log only after that record has been written and synced. What recovery truncates is only tested.
 
 **The cache** (storage/pager.stet)
@@ -189,15 +192,17 @@ Those proofs assume three things, which are only tested:
 - That `verify` finds a course with a wrong count, member or score (rankings.tests).
 - That valid changes never panic, and that `verify` passes after each one, as rankings fill and empty with any options (tests/healthy.tests). The same goes for drives on which an earlier version left a root with just one leaf (tests/intake.tests).
 - That after a power cut every count is right, no saved change is lost, and an applicant being corrected appears once, with the old score or the new. The power is cut at every disk operation of a run with the smallest pages, and at random in longer ones and their recoveries (tests/crashes.tests). It's also cut at every operation of a run with the default options, and with a small cache (tests/every_cut.tests). That file does the same to a run of moves, after which an applicant has to be just where they were or where they were going.
+- The same when torn writes hold any mix of new bytes, earlier ones, zeros and noise, for cut after cut during changes, checkpoints and recoveries (tests/stale_bytes.tests).
+- That opening destroys no saved rankings, however a restore mixes up a drive's copies, and what becomes of a log that's cut short (tests/broken_logs.tests).
 - What the proofs assume of the pager (storage/pager.tests).
-- That a damaged byte is reported and gives no wrong answer. NOTES.md has the exception, which is at the log's end.
+- That a damaged byte is reported and gives no wrong answer. The exceptions are at the log's end, and are given above.
 - That damage to several records isn't taken for a torn write while a header shows otherwise (storage/records.tests), and that any damage which `verify` passes is harmless (tests/decay.tests).
 - The pages that a question reads, and the bytes that a correction logs, with the smallest pages and the default ones (tests/costs.tests). For courses, that's with the smallest.
-- That the first version's drives open, and survive a stop at any operation of their first change (tests/format.tests). That file also moves applicants on both earlier formats, and checks that a drive without courses has the bytes that it had before. That the previous version refuses a drive that has held a course was tried by hand.
-- That the simulated disk acts as a plain one does (tests/plain_disk.tests).
+- That the first version's drives open, and survive a stop at any operation of their first change (tests/format.tests). That file also moves applicants on all three earlier formats. That three earlier versions answer rightly or refuse a drive unharmed, wherever its first change by this one stops, was tried by hand.
+- That the simulated disk acts as a plain one does (tests/plain_disk.tests), and that cutting its power adds memory in proportion to its size (test/power_cut.sh, test/rewrites.stet).
 
 ## What's checked at run time
 
-Checksums, indexes and sums are checked as the program runs, and every function that reads or edits a page's bytes requires that there are 128 to 65,536 of them. The checksums are for accidents, so a drive that someone has forged can cause a panic or a wrong answer.
+Checksums, indexes and sums are checked as the program runs, and every function that reads or edits a page's bytes requires that there are 128 to 65,536 of them. The checksums are for accidents, so a drive that someone has forged can cause a panic or a wrong answer. They and the salts have 32 bits, so two can match by chance, about once in four billion.
 
-That a cutoff has at least one tied applicant, and leaves at least one place for the tied, is checked on every call.
+That a cutoff has at least one tied applicant, and leaves at least one place for the tied, is checked on every call. So is that no change is added to a log that an earlier session began.

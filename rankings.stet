@@ -456,7 +456,7 @@ pub fn Rankings.apply(edit self, changes: [Change])
 }
 
 // Saves the changed pages, so that the next `open` has nothing to replay. This also happens by
-// itself whenever the log reaches its limit.
+// itself whenever the log reaches its limit, and before the first change after reopening.
 pub fn Rankings.checkpoint(edit self) fails DriveFailed | MustReopen uses Drive {
   @pages.checkpoint()
 }
