@@ -172,7 +172,6 @@ pub proof fn an_action_has_a_low_byte(edits: [Edit], start: Size) {
     an_action_has_a_low_byte(rest, start - first.size)
   } else if start + 17 > first.size {
     an_action_starts_low(rest)
-    prove action_bytes(edits)[first.size] < 128
   } else {
     an_edit_has_a_low_byte(edits[0], start)
   }
@@ -180,10 +179,6 @@ pub proof fn an_action_has_a_low_byte(edits: [Edit], start: Size) {
 
 pub proof fn an_action_starts_low(edits: [Edit]) {
   claim if action_bytes(edits).first() is some(tag) { tag < 128 }
-
-  if edits.size > 0 {
-    prove action_bytes(edits) == edits[0].bytes() + action_bytes(edits[1..])
-  }
 }
 
 proof fn an_edit_has_a_low_byte(change: Edit, start: Size) {

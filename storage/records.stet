@@ -181,13 +181,10 @@ pub proof fn a_torn_action_holds_no_header(
   start = torn + salted_header_size
   if later + salted_header_size > log.size { return }
   if later < start {
+    // A header that began inside the real one would take in the action's first tag.
     an_action_starts_low(edits)
     prove log[start] < 128
   } else if later - torn <= action_bytes(edits).size {
     an_action_has_a_low_byte(edits, later - start)
-  } else {
-    prove log[later + salted_header_size - 1] == 0
   }
-
-  prove any at in later..later + salted_header_size { log[at] < 128 }
 }
