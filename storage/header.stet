@@ -35,7 +35,16 @@ pub fn header_at(log: [u8], offset: Size) -> Header? {
   salted_header_at(log, offset) else plain_header_at(log, offset)
 }
 
+pub spec fn is_plain_header_of(header: [u8], offset: Size, body: [u8]) -> Bool {
+  header.size == plain_header_size
+    and header.load_le64(0) == body.size
+    and header.load_le32(8) == crc.crc32c(0, body)
+    and header.load_le32(12) == header_checksum(offset, header[..12])
+}
+
 pub fn plain_header(offset: Size, body: [u8]) -> [u8; plain_header_size] {
+  claim is_plain_header_of(result, offset, body)
+
   var header = [u8(0); plain_header_size]
   header.store_le64(0, u64(body.size))
   header.store_le32(8, crc.crc32c(0, body))

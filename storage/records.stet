@@ -8,8 +8,8 @@ import ./damage { Damage }
 import ./draft { Draft }
 import ./edits { Edit, action_bytes, an_action_has_a_low_byte, an_action_starts_low }
 import ./header {
-  Header, Salt, header_at, is_salted_header_of, plain_header, plain_header_size, salted_header,
-  salted_header_size,
+  Header, Salt, header_at, is_plain_header_of, is_salted_header_of, plain_header, plain_header_size,
+  salted_header, salted_header_size,
 }
 
 // A log's whole records, and how many torn bytes followed them.
@@ -48,7 +48,7 @@ pub spec fn is_record_of(record: [u8], offset: Size, salt: Salt, body: [u8]) -> 
 pub fn write_first_record(area: Area, body: [u8]) -> Size {
   claim before Drive.write(written_area, offset, bytes) {
     written_area == area
-      and (offset == 0 and bytes.size == plain_header_size
+      and (offset == 0 and is_plain_header_of(bytes, 0, body)
         or offset == plain_header_size and bytes == body and Drive.sync returned _)
   }
 
@@ -153,6 +153,20 @@ pub proof fn a_record_reads_back(log: [u8], offset: Size, salt: Salt, body: [u8]
     and found == body
     and end == offset + salted_header_size + body.size
   claim other == salt or own_header_at(log, offset, other) is none
+}
+
+// A log's first record reads back too, and so does any of an earlier version's.
+pub proof fn a_plain_record_reads_back(log: [u8], offset: Size, end: Size, salt: Salt?) {
+  require offset == 0 or salt is none
+  require offset + plain_header_size <= end <= log.size
+  require is_plain_header_of(
+    log[offset..offset + plain_header_size],
+    offset,
+    log[offset + plain_header_size..end],
+  )
+  claim whole_record_at(log, offset, salt) is some((body, next))
+    and body == log[offset + plain_header_size..end]
+    and next == end
 }
 
 // Replay finds the same body in a record that recovery has accepted.
