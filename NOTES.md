@@ -1,32 +1,24 @@
 # Notes
 
-## Open questions about the spec
-- **Should a drive open if an earlier version was the one that tore a correction whose score looks like a header?** Taken as no, since drives gain the fixes by their first change. In an earlier version's log, those bytes are the same as damage that has to be reported, so it's refused as it was.
-- **May `recovery().actions_replayed` be lower than it was?** Taken as yes, since it describes the log and not the rankings. The first change after reopening starts with a checkpoint, so actions from before that aren't replayed again.
-
 ## Rules that must always hold
 1. My rank is one more than the number of applicants who scored higher, so equal scores share a rank. Listings break ties by application number, lowest first.
-2. If the power fails while my score is being corrected, I appear exactly once afterwards, with the old score or the new, and nobody else changes.
-3. A change that was reported as saved is never lost to a power cut, and one that was refused changes nothing.
-4. Every stored count equals the entries beneath it, after recovery too.
-5. A rank, a cutoff or a count reads at most two paths from a root. Within a course, it reads at most two more than the same overall question, however many applicants and courses there are.
-6. A correction is one record in the log, for my course and overall, and an upper page whose count changes costs it a few bytes.
-7. A damaged page is reported, and never turned into a wrong answer, overall or about a course.
-8. If nothing has damaged my drive, verifying never says that it's damaged, whatever changes came before.
-9. On such a drive, a valid change never crashes my program. Alone or in a batch, it succeeds with any options.
-10. Each course's listing is exactly the overall listing's applicants who are in that course, with the same scores and in the same order, after recovery too.
-11. If the power fails while I'm being moved, I'm afterwards just where I was or just where I was going, exactly once, and nobody else changes.
-12. Those above a cutoff and those tied at it add up to the number admitted, and at least one place is left for the tied.
-13. If I scored exactly the cutoff, my rank is one more than the number above, overall and in my course, whatever changes came before.
-14. On any drive that keeps its promises, a power cut never loses a saved change or brings back an older one, and the drive opens afterwards.
-15. Opening a drive never destroys saved rankings that it has just read.
+2. Each course's listing is exactly the overall listing's applicants who are in that course, with the same scores and in the same order, after recovery too.
+3. Those above a cutoff and those tied at it add up to the number admitted, and at least one place is left for the tied. If I'm one of the tied, my rank is one more than the number above, overall and in my course.
+4. On any drive that keeps its promises, a power cut never loses a saved change or brings back an older one, and the drive opens afterwards. If I was being corrected or moved, I appear exactly once, just as I was or just as I was going to be, and nobody else changes.
+5. A change that's refused changes nothing.
+6. Every stored count equals the entries beneath it, after recovery too.
+7. If nothing has damaged my drive, verifying passes, and a valid change succeeds, alone or in a batch. That's so with any options, whatever changes came before.
+8. A damaged page is reported, and never turned into a wrong answer, overall or about a course.
+9. Opening a drive never destroys saved rankings that it has just read.
+10. A rank, a cutoff or a count reads at most two paths from a root. Within a course, it reads at most two more than the most that the same overall question can, however many applicants and courses there are.
+11. A correction is one record in the log, for my course and overall, and an upper page whose count changes costs it a few bytes.
 
 ## Other rules
 - A tie skips the ranks after it, so ranks run 1, 2, 2, 4.
 - The applicant at a rank is whoever is on that line of the listing. The answer carries their real rank, so asking for 3 above gives the second applicant of rank 2.
 - A cutoff admits a whole tie. The answer says how many that is, which can be more than the places. It also says how many scored higher, how many scored exactly the cutoff (1 for an applicant alone), and the places left for those, which are the places asked for less those above.
 - A caller's pattern or value that names every field of a `Cutoff` has to name all five.
-- The two more paths in rule 5 are over the most that README.md gives for the overall question, and not over what it reads when a count is remembered. Counts within a course aren't remembered.
+- Counts within a course aren't remembered.
 - Damage to the log's last record looks just like a write that a power cut tore, so that record is dropped, even if it had been reported as saved. `recovery()` gives the bytes that were dropped. After `checkpoint()`, no change depends on such a record.
 - Earlier records are dropped with it only if the damage also hides that there were several: the first broken record's header is damaged, no later record is whole, and the last is cut short or has a damaged header.
 - A log that's cut short after its checkpoint opens as far as its last whole change, and `recovery()` may report no dropped bytes. One that's cut inside its checkpoint is refused, unless what's left is a blank drive.
@@ -49,7 +41,8 @@
 - A count whose low end is above its high end is 0.
 - A drive from the first version opens as it is, and keeps one leaf to a page, so it gains less speed than a new one.
 - A drive from any earlier version opens with all that it saved, and with nobody in a course if it's from before courses. Earlier versions refuse it, unharmed, once this one has made a checkpoint on it. They also refuse a drive that this one began.
-- The first change after a drive is reopened starts with a checkpoint, so it takes a few more writes and syncs than later ones.
+- The first change after a drive is reopened starts with a checkpoint, so it takes a few more writes and syncs than later ones. `recovery().actions_replayed` counts only the actions since the last checkpoint, including that one.
+- If an earlier version tore a correction whose score looks like a record's header, the drive is refused, since in its log those bytes are the same as damage.
 - Each course that has applicants takes at least one whole page, which is freed when the last of them leaves.
 - A drive on which an earlier version left a root with just one leaf isn't damaged. It opens, verifies and takes changes like any other. Any other branch with an only child is damage, and so is such a root if its leaf is empty.
 - A leaf is read, written and checked by itself, and is an eighth of a page. It's a larger share where that would be under 256 bytes. The page numbers in a `Damage` count in those units.
