@@ -2,7 +2,7 @@ import random
 import rankings { Applicant, ApplicationNumber, Change, Options, Rankings, Refusal, Score }
 import ../drive { Drive }
 import ../simulated_disk { SimulatedDisk }
-import ./model { Model, expect_agreement, make }
+import ./helpers/model { Model, expect_agreement, make }
 
 with Drive = SimulatedDisk.new()
 

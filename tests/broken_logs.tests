@@ -4,21 +4,18 @@ import random
 import rankings { Applicant, Damage, Rankings }
 import ../drive { Area, Drive, DriveFailed }
 import ../simulated_disk { SimulatedDisk }
-import ./healthy { Clerk, any_options }
-import ./model { Model, read_back }
-import ./stale_bytes { the_three }
+import ./helpers/clerk { Clerk, any_options }
+import ./helpers/model { Model, read_back }
+import ./helpers/samples { office_with, the_three }
 
 with Drive = SimulatedDisk.new()
 
-// Loads applicants from 1 up, each with 200. That starts the odd log.
-fn loaded(size: Size) -> Rankings {
-  var office = Rankings.open()
-  office.load(List.filled_by(size, index => Applicant { number: index + 1, score: 200 }))
-  office
+fn tied_at_200(size: Size) -> List<Applicant> {
+  List.filled_by(size, index => Applicant { number: index + 1, score: 200 })
 }
 
 test "a torn correction isn't taken for damage, even if its score looks like part of a header" {
-  var office = loaded(1000)
+  var office = office_with(tied_at_200(1000))
   for number in 101..=114 { office.correct(number, 300) }
   Drive.stop_after(0)
   expect office.correct(4, -81_632_032) fails DriveFailed {}
@@ -110,7 +107,7 @@ fn correct_everyone(edit office: Rankings) -> List<Size> {
 }
 
 test "a log that's cut short opens as far as its last whole change" {
-  var office = loaded(100)
+  var office = office_with(tied_at_200(100))
   ends = correct_everyone(edit office)
   (whole, more) = (each(0, 39, 99), each(0, 1, 17, 40))
   end = ends[whole]
@@ -124,7 +121,7 @@ test "a log that's cut short opens as far as its last whole change" {
 }
 
 test "a copy that's taken after a checkpoint is refused, wherever its log is cut short" {
-  var office = loaded(100)
+  var office = office_with(tied_at_200(100))
   _ = correct_everyone(edit office)
   office.checkpoint()
   log = copy Drive.contents(:even_log)

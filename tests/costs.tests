@@ -2,6 +2,7 @@ import random
 import rankings { Applicant, Change, Entrant, Options, Rankings, max_score, min_score }
 import ../drive { Area, Drive, DriveFailed }
 import ../simulated_disk { SimulatedDisk }
+import ./helpers/samples { office_with, office_with_courses }
 
 with Drive = SimulatedDisk.new()
 
@@ -9,10 +10,9 @@ with Drive = SimulatedDisk.new()
 // Applicant n is on line n + 1, and ties with the others in their group of `tie_size`.
 const path_size = 4
 
-fn loaded(cache_pages: Int, tie_size: Int) -> Rankings {
-  var office = Rankings.open(Options { page_size: 128, cache_pages })
-  office.load(List.filled_by(512, n => Applicant { number: n, score: 10_000 - n / tie_size * 10 }))
-  office
+fn deep_office(cache_pages: Int, tie_size: Int) -> Rankings {
+  applicants = List.filled_by(512, n => Applicant { number: n, score: 10_000 - n / tie_size * 10 })
+  office_with(applicants, Options { page_size: 128, cache_pages })
 }
 
 // With one page of cache, and a leaf in it, each page that a question visits is a read. Opening
@@ -39,7 +39,7 @@ fn cutoff_reads(n: Int, tie_size: Int, size: Int) -> Int {
 
 test "a question reads one path or two, however long the ties are" {
   tie_size = each(1, 100, 512)
-  var office = loaded(1, tie_size)
+  var office = deep_office(1, tie_size)
   for n in 0..512 by 7 {
     expect reads_for(edit office, (edit asked) => asked.score_of(n)) == path_size
     expect reads_for(edit office, (edit asked) => asked.rank_of_score(10_000 - n)) == path_size
@@ -53,7 +53,7 @@ test "a question reads one path or two, however long the ties are" {
 }
 
 test "a count isn't read twice, even after a correction" {
-  var office = loaded(1, 100)
+  var office = deep_office(1, 100)
   expect office.rank_of_score(9_990) == 101
   office.correct(0, 5)
   before = Drive.usage.reads
@@ -61,7 +61,7 @@ test "a count isn't read twice, even after a correction" {
 }
 
 test "a cutoff whose counts are remembered reads only as far as its score" {
-  var office = loaded(1, 100)
+  var office = deep_office(1, 100)
   expect office.cutoff(150)?.above == 100
   office.correct(0, 5)
   _ = office.score_of(0)
@@ -99,7 +99,7 @@ test "a correction is one write and one sync, and logs only the counts that chan
     (0, 17 + 15 + 19 + 4 * 5 + 2 * 4),  // It goes to the far end, and the paths part at the root.
   )
 
-  var office = loaded(1024, 1)
+  var office = deep_office(1024, 1)
   before = Drive.usage
   office.correct(0, score)
   expect Drive.usage.writes == before.writes + 1 and Drive.usage.syncs == before.syncs + 1
@@ -107,7 +107,7 @@ test "a correction is one write and one sync, and logs only the counts that chan
 }
 
 test "a correction that splits or merges pages is still one record" {
-  var office = loaded(1024, 1)
+  var office = deep_office(1024, 1)
   before = Drive.usage
   for number in 0..200 { office.correct(number, 0) }
   expect Drive.usage.writes == before.writes + 200 and Drive.usage.syncs == before.syncs + 200
@@ -123,27 +123,26 @@ test "a correction that splits or merges pages is still one record" {
 // The two trees have 170 pages. Making the changes in the order given would take thousands of
 // reads.
 test "a large batch reads each page about once" {
-  var office = loaded(16, 1)
+  var office = deep_office(16, 1)
   before = Drive.usage.reads
   office.apply(List.filled_by(512, n => Change.correct(n * 101 % 512, 10_005 - n * 10)))
   expect Drive.usage.reads - before < 2 * 170
 }
 
-fn loaded_in_courses(course_count: Int) -> Rankings {
-  var office = Rankings.open(Options { page_size: 128 })
-  office.load_with_courses(List.filled_by(512, n => Entrant {
+fn deep_office_with_courses(course_count: Int) -> Rankings {
+  entrants = List.filled_by(512, n => Entrant {
     number: n,
     score: 10_000 - n * 10,
     course: 1 + n % course_count,
-  }))
+  })
 
-  office
+  office_with_courses(entrants, Options { page_size: 128 })
 }
 
 // The two extra paths find the applicant's course, and that course's listing.
 test "a question about a course reads at most two more paths, however many courses there are" {
   (course_count, directory, listing) = each((1, 1, path_size), (16, 2, 2), (512, path_size, 1))
-  var office = loaded_in_courses(course_count)
+  var office = deep_office_with_courses(course_count)
   for n in 0..512 by 7 {
     (course, line) = (1 + n % course_count, 1 + n / course_count)
     expect reads_for(edit office, (edit asked) => asked.course_of(n)) == path_size
@@ -173,7 +172,7 @@ test "a correction within a course is one write and one sync, and logs only the 
     (0, 17 + 15 + (19 + 4 * 5 + 2 * 4) + (20 + 6 * 5)),
   )
 
-  var office = loaded_in_courses(1)
+  var office = deep_office_with_courses(1)
   before = Drive.usage
   office.correct(0, score)
   expect Drive.usage.writes == before.writes + 1 and Drive.usage.syncs == before.syncs + 1
@@ -181,7 +180,7 @@ test "a correction within a course is one write and one sync, and logs only the 
 }
 
 test "opening a drive with courses reads its two logs, and no page" {
-  _ = loaded_in_courses(16)
+  _ = deep_office_with_courses(16)
   before = Drive.usage.reads
   _ = Rankings.open()
   expect Drive.usage.reads == before + 2
@@ -195,14 +194,11 @@ fn number_on_line(line: Int) -> Int { 2027_0000_0000 + line * 30_000_001 }
 
 fn score_on_line(line: Int, tie_size: Int) -> Int { 1_000_000 - (line - 1) / tie_size * 10 }
 
-fn crowded(tie_size: Int) -> Rankings {
-  var office = Rankings.open()
-  office.load(List.filled_by(crowd, n => Applicant {
+fn crowded_office(tie_size: Int) -> Rankings {
+  office_with(List.filled_by(crowd, n => Applicant {
     number: number_on_line(n + 1),
     score: score_on_line(n + 1, tie_size),
   }))
-
-  office
 }
 
 type ReadMeter { sizes: List<Int> = [] }
@@ -242,7 +238,7 @@ const path: List<Int> = [4096, 4096, 512]
 
 test "with small leaves, a question reads one path or two, and nothing ahead of them" {
   tie_size = each(1, 1000, crowd)
-  _ = crowded(tie_size)
+  _ = crowded_office(tie_size)
   for line in [1, 77, 1000, 1001, 12_500, crowd - 1, crowd] {
     // A cutoff doesn't go back to the root if it stops at a page that has both ends of its tie.
     stops_above_both_ends = tie_size == 1000 and line is 77 | 12_500
@@ -259,7 +255,7 @@ test "with small leaves, a question reads one path or two, and nothing ahead of 
 }
 
 test "with the default cache, a page that's on both paths is read once" {
-  _ = crowded(1)
+  _ = crowded_office(1)
   expect cold_reads(Options {}, :rank_of, 5, 1) == path + path
   expect cold_reads(Options {}, :applicant_at, 5, 1) == path
   expect cold_reads(Options {}, :cutoff, 5, 1) == path
@@ -275,7 +271,7 @@ test "with small leaves, a correction is one write and one sync, and a count cos
     (crowd, 17 + 15 + 20 + 2 * 5 + 2 * 4),  // The paths part at the root.
   )
 
-  var office = crowded(1)
+  var office = crowded_office(1)
   before = Drive.usage
   office.correct(number_on_line(1), score_on_line(line, 1) - 5)
   expect Drive.usage.writes == before.writes + 1 and Drive.usage.syncs == before.syncs + 1
@@ -283,7 +279,7 @@ test "with small leaves, a correction is one write and one sync, and a count cos
 }
 
 test "a correction that splits, repacks or merges small leaves is still one record" {
-  var office = crowded(1)
+  var office = crowded_office(1)
   before = Drive.usage
   for line in 1..=500 { office.correct(number_on_line(line), -line * 1_000_000) }
   expect Drive.usage.writes == before.writes + 500 and Drive.usage.syncs == before.syncs + 500

@@ -5,60 +5,19 @@ import rankings {
 }
 import ../drive { Drive, DriveFailed }
 import ../simulated_disk { SimulatedDisk }
-import ./model { Model, expect_agreement }
+import ./helpers/model { Model, expect_agreement }
+import ./helpers/samples {
+  course_lines, course_sizes, expect_the_seven, office_with_courses, the_seven,
+}
 
 with Drive = SimulatedDisk.new()
-
-pub const the_seven: List<Entrant> = [
-  Entrant { number: 101, score: 250, course: 7 },
-  Entrant { number: 102, score: 280, course: 7 },
-  Entrant { number: 103, score: 310, course: 12 },
-  Entrant { number: 104, score: 280, course: 7 },
-  Entrant { number: 105, score: 295 },
-  Entrant { number: 106, score: 280, course: 12 },
-  Entrant { number: 107, score: 240, course: 7 },
-]
-
-fn loaded() -> Rankings {
-  var office = Rankings.open()
-  office.load_with_courses(the_seven)
-  office
-}
-
-fn sizes(edit office: Rankings) -> List<(Int, Int)> {
-  office.courses().map(entry => (Int(entry.course), Int(entry.size)))
-}
-
-fn lines(edit office: Rankings, course: Course) -> List<Text> {
-  office.course_listing(course, 1, 100).map(line => "{line.rank} {line.number} {line.score}")
-}
-
-pub fn expect_the_seven(edit office: Rankings) {
-  expect sizes(edit office) == [(7, 4), (12, 2)]
-  expect lines(edit office, 7) == ["1 102 280", "1 104 280", "3 101 250", "4 107 240"]
-  expect office.course_applicant_at(7, 2) == Ranked { rank: 1, number: 104, score: 280 }
-  expect office.course_cutoff(7, 1)
-    == Cutoff { score: 280, admitted: 2, above: 0, tied: 2, places_left: 1 }
-  expect office.course_cutoff(7, 9)
-    == Cutoff { score: 240, admitted: 4, above: 3, tied: 1, places_left: 6 }
-  expect office.course_count_between(7, 250, 300) == 3 and office.course_rank_of_score(7, 260) == 3
-  expect office.course_of(101) == 7 and office.course_rank_of(101) == 3
-  expect office.rank_of(101) == 6 and office.rank_of(105) == 2
-  for number in [105, 300] {
-    expect office.course_of(number) is none and office.course_rank_of(number) is none
-  }
-
-  expect office.course_size(8) == 0 and lines(edit office, 8) == []
-  expect office.course_cutoff(8, 1) is none and office.course_rank_of_score(8, 260) == 1
-  office.verify()
-}
 
 test "a course's code is from 1 to 9,999" {
   expect [-1, 0, 1, 9_999, 10_000].filter_map(code => Course.of(code)) == [1, 9_999]
 }
 
 test "a load gives each applicant their course" {
-  var office = loaded()
+  var office = office_with_courses(the_seven)
   expect_the_seven(edit office)
   office = Rankings.open()
   expect_the_seven(edit office)
@@ -89,7 +48,7 @@ test "a load of any size, in any number of courses, agrees with the model" {
 }
 
 test "a correction keeps the course, and a withdrawal forgets it" {
-  var office = loaded()
+  var office = office_with_courses(the_seven)
   if each(false, true) {
     office.apply([
       :correct(107, 300),
@@ -105,8 +64,8 @@ test "a correction keeps the course, and a withdrawal forgets it" {
   }
 
   office = Rankings.open()
-  expect sizes(edit office) == [(7, 3)] and office.course_of(102) is none
-  expect lines(edit office, 7) == ["1 107 300", "2 104 280", "3 101 250"]
+  expect course_sizes(edit office) == [(7, 3)] and office.course_of(102) is none
+  expect course_lines(edit office, 7) == ["1 107 300", "2 104 280", "3 101 250"]
   office.verify()
 }
 
@@ -127,11 +86,11 @@ test "courses that have been emptied give back their pages, and can be loaded ag
 }
 
 test "a move gives back the old course, and leaves the overall listing alone" {
-  var office = loaded()
+  var office = office_with_courses(the_seven)
   overall = office.listing(1, 100)
   expect office.move(104, 12) == 7
-  expect lines(edit office, 7) == ["1 102 280", "2 101 250", "3 107 240"]
-  expect lines(edit office, 12) == ["1 103 310", "2 104 280", "2 106 280"]
+  expect course_lines(edit office, 7) == ["1 102 280", "2 101 250", "3 107 240"]
+  expect course_lines(edit office, 12) == ["1 103 310", "2 104 280", "2 106 280"]
   expect office.listing(1, 100) == overall
 
   writes = Drive.usage.writes
@@ -145,13 +104,13 @@ test "a move gives back the old course, and leaves the overall listing alone" {
 }
 
 test "a course that everyone has left answers as empty rankings do" {
-  var office = loaded()
+  var office = office_with_courses(the_seven)
   office.correct(107, 300)
   office.withdraw(103)
   expect office.move(106, none) == 12
   office.add(103, 310)
-  expect sizes(edit office) == [(7, 4)] and office.course_cutoff(12, 1) is none
-  expect lines(edit office, 7) == ["1 107 300", "2 102 280", "2 104 280", "4 101 250"]
+  expect course_sizes(edit office) == [(7, 4)] and office.course_cutoff(12, 1) is none
+  expect course_lines(edit office, 7) == ["1 107 300", "2 102 280", "2 104 280", "4 101 250"]
   expect office.size() == 7 and office.rank_of(103) == 1 and office.rank_of(107) == 2
   office.verify()
 }
@@ -175,16 +134,16 @@ const mixed_batch: List<Change> = [
 ]
 
 test "a batch makes its moves in order with its other changes" {
-  var office = loaded()
+  var office = office_with_courses(the_seven)
   office.apply(mixed_batch)
-  expect sizes(edit office) == [(7, 3), (12, 3), (9_999, 1)]
-  expect lines(edit office, 12) == ["1 103 310", "2 106 280", "3 101 250"]
-  expect lines(edit office, 9_999) == ["1 108 320"]
+  expect course_sizes(edit office) == [(7, 3), (12, 3), (9_999, 1)]
+  expect course_lines(edit office, 12) == ["1 103 310", "2 106 280", "3 101 250"]
+  expect course_lines(edit office, 9_999) == ["1 108 320"]
   office.verify()
 }
 
 test "a batch with refused moves names the lowest number, and changes nothing" {
-  var office = loaded()
+  var office = office_with_courses(the_seven)
   batch = mixed_batch + [:move(300, 7), :withdraw(102), :move(102, 12)]
   expect office.apply(batch) fails Refusal.not_listed(102)
   expect_the_seven(edit office)
@@ -210,8 +169,8 @@ test "wherever the power fails, a batch that corrects and moves someone does bot
       with Drive = edit disk {
         office = Rankings.open(options)
         if has_returned or office.course_size(30) > 0 {
-          expect office.rank_of(101) == 1 and lines(edit office, 30) == ["1 101 320"]
-          expect lines(edit office, 7) == ["1 102 280", "1 104 280", "3 107 240"]
+          expect office.rank_of(101) == 1 and course_lines(edit office, 30) == ["1 101 320"]
+          expect course_lines(edit office, 7) == ["1 102 280", "1 104 280", "3 107 240"]
           office.verify()
         } else {
           expect_the_seven(edit office)

@@ -2,7 +2,7 @@ import random
 import rankings { Applicant, Change, Damage, MustReopen, Options, Rankings }
 import ../drive { Area, Drive, DriveFailed }
 import ../simulated_disk { SimulatedDisk }
-import ./model { Model, expect_agreement }
+import ./helpers/model { Model, expect_agreement }
 
 // Pages are evicted in the middle of actions, and every few actions start with a checkpoint.
 const tiny = Options { page_size: 128, cache_pages: 3, log_limit: 400 }

@@ -4,17 +4,11 @@ import random
 import rankings { Applicant, Cutoff, Ranked, Rankings, max_score, min_score }
 import ../drive { Drive }
 import ../simulated_disk { SimulatedDisk }
-import ./courses { the_seven }
-import ./healthy { Clerk, any_options }
-import ./model { Model }
+import ./helpers/clerk { Clerk, any_options }
+import ./helpers/model { Model }
+import ./helpers/samples { office_with_courses, the_seven }
 
 with Drive = SimulatedDisk.new()
-
-fn loaded() -> Rankings {
-  var office = Rankings.open()
-  office.load_with_courses(the_seven)
-  office
-}
 
 fn figures(cutoff: Cutoff?) -> (Int, Int, Int, Int, Int)? {
   Cutoff { score, admitted, above, tied, places_left } = try cutoff
@@ -28,12 +22,12 @@ fn expect_the_tie_at_280(edit office: Rankings) {
 }
 
 test "within a tie, each further place is left for the tied" {
-  var office = loaded()
+  var office = office_with_courses(the_seven)
   expect_the_tie_at_280(edit office)
 }
 
 test "an applicant alone is a tie of one, and spare places are all left for the lowest" {
-  var office = loaded()
+  var office = office_with_courses(the_seven)
   expect figures(office.cutoff(1)) == (310, 1, 0, 1, 1)
   expect figures(office.cutoff(6)) == (250, 6, 5, 1, 1)
   expect figures(office.cutoff(9)) == (240, 7, 6, 1, 3)
@@ -42,7 +36,7 @@ test "an applicant alone is a tie of one, and spare places are all left for the 
 }
 
 test "a course's cutoff counts only its own applicants" {
-  var office = loaded()
+  var office = office_with_courses(the_seven)
   expect figures(office.course_cutoff(7, 1)) == (280, 2, 0, 2, 1)
   expect figures(office.course_cutoff(7, 3)) == (250, 3, 2, 1, 1)
   expect figures(office.course_cutoff(12, 2)) == (280, 2, 1, 1, 1)
@@ -50,7 +44,7 @@ test "a course's cutoff counts only its own applicants" {
 }
 
 test "the figures follow single changes, and survive a power cut" {
-  var office = loaded()
+  var office = office_with_courses(the_seven)
   expect_the_tie_at_280(edit office)
   office.correct(101, 280)
   office.move(106, 7)
@@ -65,7 +59,7 @@ test "the figures follow single changes, and survive a power cut" {
 }
 
 test "the figures follow a batch, whether or not they were asked for before it" {
-  var office = loaded()
+  var office = office_with_courses(the_seven)
   if each(false, true) { expect_the_tie_at_280(edit office) }
   office.apply([:correct(102, 300), :add_to_course(108, 280, 12)])
   expect figures(office.cutoff(4)) == (280, 6, 3, 3, 1)

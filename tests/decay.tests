@@ -4,22 +4,19 @@ import random
 import rankings { Applicant, Damage, Rankings }
 import ../drive { Area, Drive, DriveFailed }
 import ../simulated_disk { SimulatedDisk }
-import ./healthy { Clerk, any_options }
-import ./model { Model, read_back }
+import ./helpers/clerk { Clerk, any_options }
+import ./helpers/model { Model, read_back }
+import ./helpers/samples { office_with }
 
 with Drive = SimulatedDisk.new()
 
-// The load's checkpoint starts the odd log, and leaves every page in the cache.
-fn loaded() -> Rankings {
-  var office = Rankings.open()
-  office.load(List.filled_by(1000, number => Applicant { number, score: number % 400 }))
-  office
-}
+// Loading these leaves every page in the cache.
+const the_thousand = List.filled_by(1000, number => Applicant { number, score: number % 400 })
 
 fn log_end() -> Size { Drive.contents(:odd_log).size }
 
 test "damage that runs over several saved corrections isn't taken for a torn write" {
-  var office = loaded()
+  var office = office_with(the_thousand)
   start = log_end()
   for number in 0..7 { office.correct(number, 400) }
   for offset in start + 24..log_end() { Drive.damage(:odd_log, offset, 0xff) }
@@ -27,7 +24,7 @@ test "damage that runs over several saved corrections isn't taken for a torn wri
 }
 
 test "a damaged correction isn't dropped along with a torn one after it" {
-  var office = loaded()
+  var office = office_with(the_thousand)
   start = log_end()
   office.correct(1, 400)
   Drive.damage(:odd_log, log_end() - 1, 1)
@@ -38,13 +35,13 @@ test "a damaged correction isn't dropped along with a torn one after it" {
 }
 
 test "verify finds damage to a page that's also in the cache" {
-  var office = loaded()
+  var office = office_with(the_thousand)
   Drive.damage(:pages, 9, 1)
   expect office.verify() fails Damage.bad_checksum(0)
 }
 
 test "verify finds damage to the log, even to its last record" {
-  var office = loaded()
+  var office = office_with(the_thousand)
   last_start = log_end()
   office.correct(1, 400)
   start = each(0, last_start)

@@ -3,8 +3,8 @@
 import rankings { Applicant, Change, Entrant, Options, Rankings }
 import ../drive { Drive, DriveFailed }
 import ../simulated_disk { SimulatedDisk }
-import ./courses { the_seven }
-import ./model { Model, make, read_back }
+import ./helpers/model { Model, make, read_back }
+import ./helpers/samples { the_seven }
 
 pub type Step = load(List<Applicant>) | load_with_courses(List<Entrant>) | change(List<Change>)
 

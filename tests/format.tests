@@ -1,9 +1,9 @@
 import rankings { Change, Options, Rankings, Refusal }
 import ../drive { Area, Drive, DriveFailed }
 import ../simulated_disk { SimulatedDisk }
-import ./courses { expect_the_seven, the_seven }
 import ./every_cut { Step, expect_every_cut_is_survived }
-import ./model { Model, expect_agreement }
+import ./helpers/model { Model, expect_agreement }
+import ./helpers/samples { expect_the_seven, the_seven }
 
 // This drive was saved by the first version, with pages of 128 bytes. It was loaded with applicants
 // 0 to 31, and its log then corrects the first 20, adds 32 to 44 and withdraws 31. Don't make it

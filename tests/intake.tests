@@ -5,8 +5,8 @@ import random
 import rankings { Applicant, Change, Cutoff, Ranked, Rankings }
 import ../drive { Area, Drive }
 import ../simulated_disk { SimulatedDisk }
-import ./healthy { Clerk, any_options }
-import ./model { Model }
+import ./helpers/clerk { Clerk, any_options }
+import ./helpers/model { Model }
 
 with Drive = SimulatedDisk.new()
 

@@ -5,7 +5,7 @@ import random
 import rankings { Applicant, Change, Damage, Options, Rankings, max_score, min_score }
 import ../drive { Drive, DriveFailed }
 import ../simulated_disk { SimulatedDisk }
-import ./model { Model, expect_agreement, make }
+import ./helpers/model { Model, expect_agreement, make }
 
 // Numbers and scores each stay in a range, apart from a few that won't pack with their neighbors.
 type Exam {

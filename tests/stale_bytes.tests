@@ -3,21 +3,15 @@
 import random
 import rankings { Applicant, Change, Course, Entrant, Rankings }
 import ../drive { Area, Drive, DriveFailed }
-import ./healthy { any_options }
-import ./model { Model, make, read_back }
-import ./region_disk { RegionDisk }
-
-pub const the_three = [
-  Applicant { number: 101, score: 250 },
-  Applicant { number: 102, score: 280 },
-  Applicant { number: 103, score: 310 },
-]
+import ./helpers/clerk { any_options }
+import ./helpers/model { Model, make, read_back }
+import ./helpers/region_disk { RegionDisk }
+import ./helpers/samples { office_with, the_three }
 
 // Loads the three, and makes a checkpoint after each change, so that both logs have been used.
 fn after_checkpoints(edit disk: RegionDisk, changes: [Change]) -> Rankings {
   with Drive = edit disk {
-    var office = Rankings.open()
-    office.load(the_three)
+    var office = office_with(the_three)
     for change in changes {
       make(edit office, [change])
       office.checkpoint()

@@ -2,7 +2,7 @@
 // Truncating only lowers the length, so a torn write can show what was there before.
 
 import random
-import ../drive { Area, Drive, DriveFailed }
+import ../../drive { Area, Drive, DriveFailed }
 
 data Write { offset: Size, bytes: List<u8> }
 
