@@ -5,6 +5,7 @@ import rankings { Applicant, Damage, Rankings }
 import ../drive { Area, Drive, DriveFailed }
 import ../simulated_disk { SimulatedDisk }
 import ./helpers/clerk { Clerk, any_options }
+import ./helpers/drives { read_area, restore_area, snapshot }
 import ./helpers/model { Model, read_back }
 import ./helpers/samples { office_with, the_three }
 
@@ -26,18 +27,10 @@ test "a torn correction isn't taken for damage, even if its score looks like par
   expect office.score_of(4) is some(200 | -81_632_032)
 }
 
-fn areas() -> List<List<u8>> { Area.all[..].map(area => copy Drive.contents(area)) }
-
-fn restore(area: Area, bytes: [u8]) {
-  Drive.truncate(area, 0)
-  Drive.write(area, 0, bytes)
-  Drive.sync()
-}
-
 fn swap_logs() {
-  before = areas()
-  restore(:even_log, before[Int(Area.odd_log)])
-  restore(:odd_log, before[Int(Area.even_log)])
+  (even, odd) = (read_area(:even_log), read_area(:odd_log))
+  restore_area(:even_log, odd)
+  restore_area(:odd_log, even)
 }
 
 test "a drive whose logs were swapped is refused unchanged, and swapping them back mends it" {
@@ -51,9 +44,9 @@ test "a drive whose logs were swapped is refused unchanged, and swapping them ba
   }
 
   swap_logs()
-  before = areas()
+  before = snapshot()
   expect Rankings.open() fails Damage(_)
-  expect areas() == before
+  expect snapshot() == before
 
   swap_logs()
   office = Rankings.open()
@@ -79,18 +72,18 @@ test "however a restore mixes up a drive's copies, opening destroys no saved ran
     for area in [Area.even_log, :odd_log] { logs.push(Drive.contents(area)) }
   }
 
-  restore(:pages, pages[rng.below(pages.size)])
-  for area in [Area.even_log, :odd_log] { restore(area, logs[rng.below(logs.size)]) }
-  before = areas()
-  if before.all(bytes => bytes.is_empty()) { saved = [Model {}] }  // That's a blank drive.
+  restore_area(:pages, pages[rng.below(pages.size)])
+  for area in [Area.even_log, :odd_log] { restore_area(area, logs[rng.below(logs.size)]) }
+  before = snapshot()
+  if before.areas.all(bytes => bytes.is_empty()) { saved = [Model {}] }  // That's a blank drive.
   office = Rankings.open() catch Damage(_) {
-    expect areas() == before
+    expect snapshot() == before
     return
   }
 
   // Nothing is thrown away unless whole rankings are left, and the next opening finds the same.
   found = verified(edit office)
-  if found is some(model) { expect saved.has(model) } else { expect areas() == before }
+  if found is some(model) { expect saved.has(model) } else { expect snapshot() == before }
   office = Rankings.open()
   expect verified(edit office) == found
 }
@@ -126,12 +119,12 @@ test "a copy that's taken after a checkpoint is refused, wherever its log is cut
   office.checkpoint()
   log = copy Drive.contents(:even_log)
   for size in 0..log.size {
-    restore(:even_log, log[..size])
+    restore_area(:even_log, log[..size])
     expect Rankings.open() fails Damage.no_checkpoint
   }
 
   // A copy that stopped among the pages has no log yet.
-  restore(:even_log, [])
+  restore_area(:even_log, [])
   Drive.truncate(:pages, each(1, 5000))
   expect Rankings.open() fails Damage.no_checkpoint
 }

@@ -3,10 +3,10 @@
 
 import random
 import rankings { Applicant, Change, Cutoff, Ranked, Rankings }
-import ../drive { Area, Drive }
+import ../drive { Drive }
 import ../simulated_disk { SimulatedDisk }
 import ./helpers/clerk { Clerk, any_options }
-import ./helpers/model { Model }
+import ./helpers/drives { OldDrive }
 
 with Drive = SimulatedDisk.new()
 
@@ -69,23 +69,10 @@ test "a tied intake verifies, after a mistyped score was put right" {
   office.verify()
 }
 
-// An earlier version saved these drives, and left a root with an only child on each. `logged` has
-// the whole intake, `saved` has that and a checkpoint, and `tied` has the tied intake. Don't make
-// them again, since they stand for drives that are already in use.
-type OldDrive = logged | saved | tied
-
-const old_areas = embed "only_child/"
-
-fn OldDrive.restore(self) {
-  for (name, bytes) in old_areas {
-    for area in Area.all {
-      if name == "{@name}_{area.name}.bin" { Drive.write(area, 0, bytes) }
-    }
-  }
-}
+const only_child_drives = [OldDrive.only_child_logged, :only_child_saved, :only_child_tied]
 
 test "an intake that was left with an only child verifies, and most of it can withdraw" {
-  each(OldDrive.logged, OldDrive.saved).restore()
+  each(OldDrive.only_child_logged, OldDrive.only_child_saved).restore()
   var office = Rankings.open()
   expect_whole_intake(edit office)
   Drive.cut_power(0)
@@ -96,7 +83,7 @@ test "an intake that was left with an only child verifies, and most of it can wi
 }
 
 test "a drive that was left with an only child can be emptied by a batch, and loaded again" {
-  each(OldDrive.all).restore()
+  each(only_child_drives).restore()
   var office = Rankings.open()
   expect office.size() is 123 | 164
   office.apply(office.listing(1, 164).map(line => Change.withdraw(line.number)))
@@ -104,16 +91,9 @@ test "a drive that was left with an only child can be emptied by a batch, and lo
   expect_last_ten(edit office)
 }
 
-fn OldDrive.model(self) -> Model {
-  if self == :tied {
-    return Model { scores: Map.of_pairs(List.filled_by(123, n => (n + 1, 200))) }
-  }
-
-  Model { scores: Map.of_pairs(List.filled_by(164, n => (n + 1, 101 + n))) }
-}
-
-test "a drive that was left with an only child takes any changes" (drive: OldDrive, seed: Int) {
+test "a drive that was left with an only child takes any changes" (seed: Int) {
   set_time_limit(120s)
+  drive = only_child_drives[seed.floor_mod(only_child_drives.size)]
   drive.restore()
   var rng = random.new(seed)
   var clerk = Clerk.new(rng.below(1 << 32), drive.model())

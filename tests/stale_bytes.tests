@@ -2,8 +2,9 @@
 
 import random
 import rankings { Applicant, Change, Course, Entrant, Rankings }
-import ../drive { Area, Drive, DriveFailed }
+import ../drive { Drive, DriveFailed }
 import ./helpers/clerk { any_options }
+import ./helpers/drives { OldDrive, snapshot }
 import ./helpers/model { Model, make, read_back }
 import ./helpers/region_disk { RegionDisk }
 import ./helpers/samples { office_with, the_three }
@@ -85,30 +86,9 @@ test "a stale cut in a checkpoint doesn't bring back one that an earlier cut und
   expect_listing(edit disk, edit office, [(1, 103, 310), (2, 102, 280), (3, 101, 270)])
 }
 
-// The last version whose records had no salt saved this drive, as the first test above does before
-// its cut. The last two files are what each log held before it was emptied. Don't make them again.
-const pages: [u8] = embed "format_2/reused_pages.bin"
-const odd_log: [u8] = embed "format_2/reused_odd_log.bin"
-const odd_before: [u8] = embed "format_2/reused_odd_before.bin"
-const even_before: [u8] = embed "format_2/reused_even_before.bin"
-
-fn earlier_versions_disk() -> RegionDisk {
-  var disk = RegionDisk.new()
-  with Drive = edit disk {
-    Drive.write(:odd_log, 0, odd_before)
-    Drive.write(:even_log, 0, even_before)
-    Drive.truncate(:odd_log, 0)
-    Drive.truncate(:even_log, 0)
-    Drive.write(:pages, 0, pages)
-    Drive.write(:odd_log, 0, odd_log)
-    Drive.sync()
-  }
-
-  disk
-}
-
 test "an earlier version's drive survives a stale cut after its first change" {
-  var disk = earlier_versions_disk()
+  var disk = RegionDisk.new()
+  with Drive = edit disk { OldDrive.format_2_reused.restore() }
   var office = with Drive = edit disk { Rankings.open() }
   with Drive = edit disk { office.correct(102, 290) }
   cut_and_reopen(edit disk, edit office, :correct(103, 320))
@@ -173,8 +153,8 @@ test "whatever torn writes hold, cut after cut, the drive opens with what was sa
   set_time_limit(120s)
   var disk = RegionDisk.new(), possible: List<Model> = [Model {}], rng = random.new(seed)
   if rng.chance(0.3) {
-    disk = earlier_versions_disk()
-    possible = [Model { scores: Map.of_pairs([(101, 270), (102, 280), (103, 310)]) }]
+    with Drive = edit disk { OldDrive.format_2_reused.restore() }
+    possible = [OldDrive.format_2_reused.model()]
   }
 
   for _ in 0..30 { work_until_cut(edit disk, edit possible, edit rng) }
@@ -184,17 +164,9 @@ test "that's still so once a copy has been restored over later changes" (seed: I
   set_time_limit(120s)
   var disk = RegionDisk.new(), rng = random.new(seed)
   _ = after_checkpoints(edit disk, [])
-  copied = Area.all.map(area => copy disk.contents(area))
+  copied = with Drive = edit disk { snapshot() }
   for _ in 0..8 {
-    with Drive = edit disk {
-      for area in Area.all {
-        Drive.truncate(area, 0)
-        Drive.write(area, 0, copied[Int(area)])
-      }
-
-      Drive.sync()
-    }
-
+    with Drive = edit disk { copied.restore() }
     var possible: List<Model> = [
       Model { scores: Map.of_pairs([(101, 250), (102, 280), (103, 310)]) },
     ]
