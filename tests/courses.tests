@@ -3,8 +3,9 @@
 import rankings {
   Applicant, Change, Course, Cutoff, Damage, Entrant, Options, Ranked, Rankings, Refusal,
 }
-import ../drive { Drive, DriveFailed }
+import ../drive { Drive }
 import ../simulated_disk { SimulatedDisk }
+import ./helpers/cuts { Run, Step }
 import ./helpers/model { Model, expect_agreement }
 import ./helpers/samples {
   course_lines, course_sizes, expect_the_seven, office_with_courses, the_seven,
@@ -151,24 +152,13 @@ test "a batch with refused moves names the lowest number, and changes nothing" {
 
 test "wherever the power fails, a batch that corrects and moves someone does both or neither" {
   options = Options { cache_pages: each(1, 1024) }
-  var operations = 0, has_returned = false
-  while not has_returned {
+  steps: List<Step> = [:load_with_courses(the_seven), :batch([:correct(101, 320), :move(101, 30)])]
+  Run { options, steps }.for_each_stop(stop => {
+    if stop.steps_done == 0 { return }  // The batch hadn't begun.
     for seed in 0..6 {
-      var disk = SimulatedDisk.new()
-      var office = with Drive = edit disk { Rankings.open(options) }
-      with Drive = edit disk { office.load_with_courses(the_seven) }
-      disk.stop_after(operations)
-      with Drive = edit disk {
-        has_returned = true
-        office.apply([:correct(101, 320), :move(101, 30)]) catch DriveFailed(_) {
-          has_returned = false
-        }
-      }
-
-      disk.cut_power(seed)
-      with Drive = edit disk {
-        office = Rankings.open(options)
-        if has_returned or office.course_size(30) > 0 {
+      with Drive = stop.disk_after_cut(seed) {
+        var office = Rankings.open(options)
+        if stop.steps_done == steps.size or office.course_size(30) > 0 {
           expect office.rank_of(101) == 1 and course_lines(edit office, 30) == ["1 101 320"]
           expect course_lines(edit office, 7) == ["1 102 280", "1 104 280", "3 107 240"]
           office.verify()
@@ -177,9 +167,7 @@ test "wherever the power fails, a batch that corrects and moves someone does bot
         }
       }
     }
-
-    operations += 1
-  }
+  })
 }
 
 // Returns 1 if the question reports damage. Otherwise, it has to say that its answer was right.

@@ -2,6 +2,7 @@ import random
 import rankings { Applicant, Change, Damage, MustReopen, Options, Rankings }
 import ../drive { Area, Drive, DriveFailed }
 import ../simulated_disk { SimulatedDisk }
+import ./helpers/cuts { Progress, Run, Step }
 import ./helpers/model { Model, expect_agreement }
 
 // Pages are evicted in the middle of actions, and every few actions start with a checkpoint.
@@ -9,60 +10,41 @@ const tiny = Options { page_size: 128, cache_pages: 3, log_limit: 400 }
 
 const applicants = List.filled_by(40, n => Applicant { number: 2 * n, score: 200 + n * 7 % 20 })
 
-fn loaded_model() -> Model {
-  Model { scores: Map.of(applicants, entry => (Int(entry.number), Int(entry.score))) }
+// The corrected scores all move to the top, which splits pages there and merges them elsewhere.
+fn load_and_corrections() -> List<Step> {
+  var steps: List<Step> = [:load(applicants)]
+  for entry in applicants {
+    if entry.score < 212 {
+      steps.push(:single(:correct(entry.number, entry.score + 100)))
+    }
+  }
+
+  steps
 }
 
-// `saved` is the state after the last call that returned, and `attempted` is the state that the
-// latest call was making.
-data Progress { saved: Model = Model {}, attempted: Model = Model {} }
-
-fn Progress.correct(edit self, edit office: Rankings, number: Int, score: Int) {
-  @attempted.scores[number] = score
-  office.correct(number, score)
-  @saved = @attempted
-}
-
-// Recovers, and returns which of the two states the drive turned out to have.
-fn Progress.expect_recovery(self, edit disk: SimulatedDisk) -> Model {
+// Takes all of those steps, and returns who should then be listed.
+fn load_and_correct(edit disk: SimulatedDisk) -> Model {
   with Drive = edit disk {
-    var office = Rankings.open(tiny)
-    office.verify()
-    lines = office.listing(1, 1000)
-    found = if lines == @saved.listing() { @saved } else { @attempted }
-    expect lines == found.listing()
-    found
+    var office = Rankings.open(tiny), progress = Progress.at(Model {})
+    for step in load_and_corrections() { progress.attempt(edit office, step) }
+    progress.saved
   }
 }
 
-// The corrected scores all move to the top, which splits pages there and merges them elsewhere.
-fn load_and_correct(edit disk: SimulatedDisk, edit progress: Progress) {
+fn expect_recovery(edit disk: SimulatedDisk, edit progress: Progress) {
   with Drive = edit disk {
     var office = Rankings.open(tiny)
-    progress.attempted = loaded_model()
-    office.load(applicants)
-    progress.saved = progress.attempted
-    for entry in applicants {
-      if entry.score < 212 {
-        progress.correct(edit office, entry.number, entry.score + 100)
-      }
-    }
+    progress.expect_recovered(edit office)
   }
 }
 
 test "wherever the power fails, everyone appears once, with the old score or the new" {
   set_time_limit(120s)
   seed = each(0..3)
-  var operations = 0, is_finished = false
-  while not is_finished {
-    var disk = SimulatedDisk.new(), progress = Progress {}
-    disk.stop_after(operations)
-    is_finished = true
-    load_and_correct(edit disk, edit progress) catch DriveFailed(_) { is_finished = false }
-    disk.cut_power(3 * operations + seed)
-    _ = progress.expect_recovery(edit disk)
-    operations += 1
-  }
+  operations = Run { options: tiny, steps: load_and_corrections() }.for_each_stop(stop => {
+    var disk = stop.disk_after_cut(3 * stop.operations + seed), progress = copy stop.progress
+    expect_recovery(edit disk, edit progress)
+  })
 
   expect operations > 300
 }
@@ -86,30 +68,28 @@ test "a correction that's cut short can end either way" {
   expect scores == Set.of([200, 300])
 }
 
-// Makes batches of one to three changes until the drive fails.
-fn work_until_failure(edit disk: SimulatedDisk, edit progress: Progress, edit rng: random.Rng) {
+// Returns a batch of one to three changes.
+fn any_batch(saved: Model, edit rng: random.Rng) -> Step {
+  var changed = saved
+  :batch(List.filled_by(rng.between(1, 3), _ => {
+    (number, score) = (rng.below(80), rng.below(30))
+    change: Change = if not changed.scores.has(number) {
+      :add(number, score)
+    } else if rng.chance(0.7) {
+      :correct(number, score)
+    } else {
+      :withdraw(number)
+    }
+
+    changed = changed.after([change]) else panic("the change was chosen to be allowed")
+    change
+  }))
+}
+
+fn open_and_work(edit disk: SimulatedDisk, edit progress: Progress, edit rng: random.Rng) {
   with Drive = edit disk {
     var office = Rankings.open(tiny)
-    loop {
-      var batch = List<Change>(), changed = progress.saved
-      for _ in 0..rng.between(1, 3) {
-        (number, score) = (rng.below(80), rng.below(30))
-        change: Change = if not changed.scores.has(number) {
-          :add(number, score)
-        } else if rng.chance(0.7) {
-          :correct(number, score)
-        } else {
-          :withdraw(number)
-        }
-
-        batch.push(change)
-        changed = changed.after([change]) else panic("the change was chosen to be allowed")
-      }
-
-      progress.attempted = changed
-      office.apply(batch)
-      progress.saved = changed
-    }
+    progress.work_until_failure(edit office, saved => any_batch(saved, edit rng))
   }
 }
 
@@ -118,11 +98,10 @@ fn interrupt(edit disk: SimulatedDisk, edit rng: random.Rng) {
 }
 
 test "one disk survives failure after failure, even during its recoveries" (seed: Int) {
-  var disk = SimulatedDisk.new(), model = Model {}, rng = random.new(seed)
+  var disk = SimulatedDisk.new(), progress = Progress.at(Model {}), rng = random.new(seed)
   for _ in 0..15 {
-    var progress = Progress { saved: model, attempted: model }
     disk.stop_after(rng.below(250))
-    expect work_until_failure(edit disk, edit progress, edit rng) fails DriveFailed {}
+    expect open_and_work(edit disk, edit progress, edit rng) fails DriveFailed {}
     interrupt(edit disk, edit rng)
     while rng.chance(0.5) {
       disk.stop_after(rng.below(30))
@@ -133,12 +112,12 @@ test "one disk survives failure after failure, even during its recoveries" (seed
       interrupt(edit disk, edit rng)
     }
 
-    model = progress.expect_recovery(edit disk)
+    expect_recovery(edit disk, edit progress)
   }
 
   with Drive = edit disk {
     var office = Rankings.open(tiny)
-    expect_agreement(edit office, model)
+    expect_agreement(edit office, progress.saved)
   }
 }
 
@@ -183,26 +162,26 @@ test "a load that fails partway leaves rankings that answer nothing" {
 }
 
 test "a question that the drive fails can be asked again" {
-  var disk = SimulatedDisk.new(), progress = Progress {}
-  load_and_correct(edit disk, edit progress)
+  var disk = SimulatedDisk.new()
+  model = load_and_correct(edit disk)
   var office = with Drive = edit disk { Rankings.open(tiny) }
   disk.stop_after(each(0..10))
   with Drive = edit disk { expect office.verify() fails DriveFailed {} }
   disk.resume()
-  with Drive = edit disk { expect_agreement(edit office, progress.saved) }
+  with Drive = edit disk { expect_agreement(edit office, model) }
 }
 
 // Damage to a spare or free page does no harm, and any other has to be reported.
 test "after a checkpoint, a damaged byte never gives a wrong answer" {
   set_time_limit(120s)
-  var sound = SimulatedDisk.new(), progress = Progress {}, reports = 0
-  load_and_correct(edit sound, edit progress)
+  var sound = SimulatedDisk.new(), reports = 0
+  model = load_and_correct(edit sound)
   with Drive = edit sound {
     var office = Rankings.open(tiny)
     office.checkpoint()
   }
 
-  lines = progress.saved.listing()
+  lines = model.listing()
   for area in Area.all {
     for offset in 0..sound.contents(area).size by 5 {
       var disk = copy sound

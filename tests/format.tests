@@ -1,7 +1,7 @@
 import rankings { Change, Options, Rankings, Refusal }
-import ../drive { Drive, DriveFailed }
+import ../drive { Drive }
 import ../simulated_disk { SimulatedDisk }
-import ./every_cut { Step, expect_every_cut_is_survived }
+import ./helpers/cuts { Run, Step }
 import ./helpers/drives { OldDrive, larger_numbers }
 import ./helpers/model { Model, expect_agreement }
 import ./helpers/samples { expect_the_seven, the_seven }
@@ -33,43 +33,34 @@ test "a drive in the first format can still be changed"
   expect_agreement(edit office, model)
 }
 
+fn run_on(drive: OldDrive, take steps: List<Step>, options: Options = Options {}) -> Run {
+  Run { start: drive.disk(), first: drive.model(), options, steps }
+}
+
 // The first change replays the old log, writes branches in the new layout, and saves a checkpoint
 // in the new format before its own record.
 test "the drive can stop at any operation of the first change to a drive in the first format" {
   set_time_limit(120s)
   drive = each(OldDrive.format_1, OldDrive.format_1_larger)
-  (disk, model) = (drive.disk(), drive.model())
-  listed = model.scores.keys()
-  single: List<Change> = [:correct(listed[25], 301)]
-  batch: List<Change> = [:add(99, 175), :withdraw(listed[3]), :correct(listed[25], -6)]
-  (changes, seed) = each<(List<Change>, Int?)>((single, some(0)), (batch, some(1)), (single, none))
-  steps: List<Step> = [:change(changes), :change([:correct(listed[0], 0)])]
+  listed = drive.model().scores.keys()
+  single = Step.single(:correct(listed[25], 301))
+  batch = Step.batch([:add(99, 175), :withdraw(listed[3]), :correct(listed[25], -6)])
+  (step, seed) = each<(Step, Int?)>((single, some(0)), (batch, some(1)), (single, none))
+  steps: List<Step> = [step, :single(:correct(listed[0], 0))]
   options = Options { cache_pages: each(8, 1024) }
-  expect expect_every_cut_is_survived(disk, model, options, steps, seed) > 30
+  expect run_on(drive, steps, options).expect_every_cut_is_survived(seed) > 30
 }
 
 // The first version would misread this version's actions, and only refuses a drive that has a
 // checkpoint in the new format.
 test "wherever that change stops, nothing has been added to the old log" {
-  start = OldDrive.format_1_larger.disk()
-  var operations = 0, is_finished = false
-  while not is_finished {
-    var disk = copy start
-    disk.stop_after(operations)
-    with Drive = edit disk {
-      {
-        var office = Rankings.open()
-        office.correct(larger_numbers[70], 301)
-        is_finished = true
-      } catch DriveFailed(_) {}
-    }
-
-    disk.cut_power(operations)
+  run = run_on(:format_1_larger, [:single(:correct(larger_numbers[70], 301))])
+  run.for_each_stop(stop => {
+    disk = stop.disk_after_cut(stop.operations)
     old_log = disk.contents(:odd_log)
-    expect old_log == start.contents(:odd_log)
+    expect old_log == run.start.contents(:odd_log)
       or old_log.is_empty() and disk.contents(:even_log).contains("RANK4")
-    operations += 1
-  }
+  })
 }
 
 test "a drive from before courses opens with nobody in one, and its applicants can be moved"
@@ -99,9 +90,8 @@ test "until someone is in a course, a drive has no anchors, and the pages that i
 }
 
 test "a drive in the third format opens, and can stop at any operation of its first changes" {
-  (disk, model) = (OldDrive.format_3.disk(), OldDrive.format_3.model())
-  steps: List<Step> = [:change([:correct(102, 300)]), :change([:move(101, 12)])]
-  expect expect_every_cut_is_survived(disk, model, Options {}, steps, each(0..2)) > 10
+  steps: List<Step> = [:single(:correct(102, 300)), :single(:move(101, 12))]
+  expect run_on(:format_3, steps).expect_every_cut_is_survived(each(0..2)) > 10
 }
 
 test "a drive that has held a course stays in a format with anchors"
@@ -118,13 +108,12 @@ test "a drive that has held a course stays in a format with anchors"
 test "the drive can stop at any operation of the first moves on an earlier version's drive" {
   set_time_limit(120s)
   drive = each(OldDrive.format_1, OldDrive.format_2_logged, OldDrive.format_2_saved)
-  (disk, model) = (drive.disk(), drive.model())
-  listed = model.scores.keys()
+  listed = drive.model().scores.keys()
   steps: List<Step> = [
-    :change([:move(listed[0], 7)]),
-    :change(listed.map(number => Change.move(number, 1 + number % 2))),
+    :single(:move(listed[0], 7)),
+    :batch(listed.map(number => Change.move(number, 1 + number % 2))),
   ]
 
   options = Options { cache_pages: each(8, 1024) }
-  expect expect_every_cut_is_survived(disk, model, options, steps, each(0..2)) > 10
+  expect run_on(drive, steps, options).expect_every_cut_is_survived(each(0..2)) > 10
 }

@@ -5,6 +5,7 @@ import random
 import rankings { Applicant, Change, Damage, Options, Rankings, max_score, min_score }
 import ../drive { Drive, DriveFailed }
 import ../simulated_disk { SimulatedDisk }
+import ./helpers/cuts { Progress, Step }
 import ./helpers/model { Model, expect_agreement, make }
 
 // Numbers and scores each stay in a range, apart from a few that won't pack with their neighbors.
@@ -102,36 +103,29 @@ test "any season agrees with the model" (seed: Int) {
   run_season(seed)
 }
 
+fn Exam.next_step(edit self, saved: Model) -> Step {
+  if saved.scores.is_empty() { return :load(applicants_of(@results(500))) }
+  var changed = copy saved
+  size = if @rng.chance(0.2) { 50 } else { 1 }
+  Step.for_changes(List.filled_by(size, _ => @change(edit changed, 0.2)))
+}
+
 test "a change that's cut short is whole or undone, and no earlier one is lost" (seed: Int) {
   set_time_limit(120s)
-  var exam = Exam.new(seed), disk = SimulatedDisk.new(), saved = Model {}
+  var exam = Exam.new(seed), disk = SimulatedDisk.new(), progress = Progress.at(Model {})
   for _ in 0..8 {
-    var attempted = saved
     disk.stop_after(exam.rng.below(200))
     with Drive = edit disk {
       {
         var office = Rankings.open(exam.options)
-        loop {
-          if saved.scores.size == 0 {
-            attempted = exam.results(500)
-            office.load(applicants_of(attempted))
-          } else {
-            size = if exam.rng.chance(0.2) { 50 } else { 1 }
-            make(edit office, List.filled_by(size, _ => exam.change(edit attempted, 0.2)))
-          }
-
-          saved = attempted
-        }
+        progress.work_until_failure(edit office, saved => exam.next_step(saved))
       } catch DriveFailed(_) {}
     }
 
     disk.cut_power(exam.rng.below(1 << 32))
     with Drive = edit disk {
       var office = Rankings.open(exam.options)
-      office.verify()
-      found = Map.of(office.listing(1, 10_000), line => (Int(line.number), Int(line.score)))
-      expect found == saved.scores or found == attempted.scores
-      saved.scores = found
+      progress.expect_recovered(edit office)
     }
   }
 }

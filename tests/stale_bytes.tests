@@ -4,8 +4,9 @@ import random
 import rankings { Applicant, Change, Course, Entrant, Rankings }
 import ../drive { Drive, DriveFailed }
 import ./helpers/clerk { any_options }
+import ./helpers/cuts { Progress, Step }
 import ./helpers/drives { OldDrive, snapshot }
-import ./helpers/model { Model, make, read_back }
+import ./helpers/model { Model, make }
 import ./helpers/region_disk { RegionDisk }
 import ./helpers/samples { office_with, the_three }
 
@@ -106,43 +107,37 @@ fn any_change(model: Model, edit rng: random.Rng) -> Change {
   }
 }
 
-// Changes the model first, and then makes the call that should do the same to the rankings.
-fn take_any_step(edit office: Rankings, edit model: Model, edit rng: random.Rng) {
-  if rng.chance(0.25) { return office.checkpoint() }
-  if model.scores.is_empty() and rng.chance(0.7) {
+fn any_step(saved: Model, edit rng: random.Rng) -> Step {
+  if rng.chance(0.25) { return :checkpoint }
+  if saved.scores.is_empty() and rng.chance(0.7) {
     entrants = List.filled_by(6, n => Entrant { number: 101 + n, score: rng.below(400) })
-    model = Model.of(entrants)
-    return office.load_with_courses(entrants)
+    return :load_with_courses(entrants)
   }
 
   if rng.chance(0.05) {
-    everyone = replace(edit model, Model {}).scores.keys()
-    return office.apply(everyone.map(number => Change.withdraw(number)))
+    return :batch(saved.scores.keys().map(number => Change.withdraw(number)))
   }
 
-  var changes = List<Change>()
-  for _ in 0..[1, 1, 1, 5][rng.below(4)] {
-    change = any_change(model, edit rng)
-    model = model.after([change]) else panic("the change is valid")
-    changes.push(change)
-  }
-
-  make(edit office, changes)
+  var changed = saved
+  Step.for_changes(List.filled_by([1, 1, 1, 5][rng.below(4)], _ => {
+    change = any_change(changed, edit rng)
+    changed = changed.after([change]) else panic("the change is valid")
+    change
+  }))
 }
 
-// Opens the drive, which has to hold one of the possible states, and works until the power is cut.
-fn work_until_cut(edit disk: RegionDisk, edit possible: List<Model>, edit rng: random.Rng) {
+// The power can also be cut while the drive is being opened and checked.
+fn recover_and_work_until_cut(
+  edit disk: RegionDisk,
+  edit progress: Progress,
+  edit rng: random.Rng,
+) {
   disk.stop_after_syncs(rng.below([6, 12, 30][rng.below(3)]))
   with Drive = edit disk {
     {
       var office = Rankings.open(any_options(edit rng))
-      var saved = read_back(edit office)
-      expect possible.has(saved)
-      loop {
-        possible = [saved, saved]
-        take_any_step(edit office, edit possible[1], edit rng)
-        saved = possible[1]
-      }
+      progress.expect_recovered(edit office)
+      progress.work_until_failure(edit office, saved => any_step(saved, edit rng))
     } catch DriveFailed(_) {}
   }
 
@@ -151,13 +146,15 @@ fn work_until_cut(edit disk: RegionDisk, edit possible: List<Model>, edit rng: r
 
 test "whatever torn writes hold, cut after cut, the drive opens with what was saved" (seed: Int) {
   set_time_limit(120s)
-  var disk = RegionDisk.new(), possible: List<Model> = [Model {}], rng = random.new(seed)
+  var disk = RegionDisk.new(), progress = Progress.at(Model {}), rng = random.new(seed)
   if rng.chance(0.3) {
     with Drive = edit disk { OldDrive.format_2_reused.restore() }
-    possible = [OldDrive.format_2_reused.model()]
+    progress = Progress.at(OldDrive.format_2_reused.model())
   }
 
-  for _ in 0..30 { work_until_cut(edit disk, edit possible, edit rng) }
+  for _ in 0..30 {
+    recover_and_work_until_cut(edit disk, edit progress, edit rng)
+  }
 }
 
 test "that's still so once a copy has been restored over later changes" (seed: Int) {
@@ -167,9 +164,9 @@ test "that's still so once a copy has been restored over later changes" (seed: I
   copied = with Drive = edit disk { snapshot() }
   for _ in 0..8 {
     with Drive = edit disk { copied.restore() }
-    var possible: List<Model> = [
-      Model { scores: Map.of_pairs([(101, 250), (102, 280), (103, 310)]) },
-    ]
-    for _ in 0..3 { work_until_cut(edit disk, edit possible, edit rng) }
+    var progress = Progress.at(Model { scores: Map.of_pairs([(101, 250), (102, 280), (103, 310)]) })
+    for _ in 0..3 {
+      recover_and_work_until_cut(edit disk, edit progress, edit rng)
+    }
   }
 }

@@ -91,8 +91,8 @@ pub fn make(edit office: Rankings, changes: [Change]) {
   }
 }
 
-// Verifies the rankings, and returns who they list. The overall listing has to be in order with the
-// right ranks, and each course's has to be just the lines of it that are in that course.
+// Verifies the rankings, and returns who they list. The overall listing has to have each of them
+// once, in order and with the right rank. Each course's has to be just its own lines of that.
 pub fn read_back(edit office: Rankings) -> Model {
   office.verify()
   lines = office.listing(1, 10_000)
@@ -104,6 +104,7 @@ pub fn read_back(edit office: Rankings) -> Model {
   }
 
   var model = Model { scores: Map.of(lines, line => (Int(line.number), Int(line.score))) }
+  expect model.scores.size == lines.size
   for CourseSize { course, size } in office.courses() {
     listed = office.course_listing(course, 1, 10_000).map(line => (line.number, line.score))
     for (number, _) in listed { expect model.courses.put(number, course) is none }
