@@ -160,6 +160,15 @@ test "equal scores share a rank, and are listed by number" {
   expect office.rank_of_score(279) == 4
 }
 
+test "ranks stay right when scores share a slot among the remembered counts" {
+  var office = Rankings.open()
+  office.load(List.filled_by(3, n => Applicant { number: n + 1, score: [-824, 200, 1_224][n] }))
+  expect office.rank_of(1) == 3 and office.rank_of(2) == 2 and office.rank_of(3) == 1
+  office.correct(1, 2_248)
+  expect office.rank_of(3) == 2 and office.rank_of(2) == 3 and office.rank_of(1) == 1
+  expect office.count_between(200, 1_223) == 1
+}
+
 test "a cutoff admits a whole tie" {
   var office = five_applicants()
   expect office.cutoff(1) == Cutoff { score: 310, admitted: 1, above: 0, tied: 1, places_left: 1 }

@@ -54,6 +54,21 @@ test "a drive whose logs were swapped is refused unchanged, and swapping them ba
   expect office.score_of(101) == if was_loaded { 260 } else { 250 }
 }
 
+test "a second copy of a log in the other's area is refused unchanged, and emptying that mends it" {
+  var office = office_with(the_three)
+  office.correct(101, 260)
+  restore_area(:even_log, read_area(:odd_log))
+  before = snapshot()
+  expect Rankings.open() fails Damage.misplaced_log
+  expect "{Damage.misplaced_log}" == "a log is in the other log's area"
+  expect snapshot() == before
+
+  restore_area(:even_log, [])
+  office = Rankings.open()
+  office.verify()
+  expect office.score_of(101) == 260
+}
+
 // Returns none if the rankings report damage.
 fn verified(edit office: Rankings) -> Model? {
   read_back(edit office) catch Damage(_) { return none }

@@ -8,6 +8,13 @@ pub const the_three = [
   Applicant { number: 103, score: 310 },
 ]
 
+pub const the_four: List<Entrant> = [
+  Entrant { number: 101, score: 250, course: 7 },
+  Entrant { number: 102, score: 280, course: 7 },
+  Entrant { number: 103, score: 310, course: 12 },
+  Entrant { number: 104, score: 280 },
+]
+
 pub const the_seven: List<Entrant> = [
   Entrant { number: 101, score: 250, course: 7 },
   Entrant { number: 102, score: 280, course: 7 },
@@ -35,9 +42,13 @@ pub fn course_sizes(edit office: Rankings) -> List<(Int, Int)> {
   office.courses().map(entry => (Int(entry.course), Int(entry.size)))
 }
 
+pub fn overall_lines(edit office: Rankings) -> List<Text> { office.listing(1, 100).map(line_text) }
+
 pub fn course_lines(edit office: Rankings, course: Course) -> List<Text> {
-  office.course_listing(course, 1, 100).map(line => "{line.rank} {line.number} {line.score}")
+  office.course_listing(course, 1, 100).map(line_text)
 }
+
+fn line_text(line: Ranked) -> Text { "{line.rank} {line.number} {line.score}" }
 
 pub fn expect_the_seven(edit office: Rankings) {
   expect course_sizes(edit office) == [(7, 4), (12, 2)]
