@@ -1,6 +1,7 @@
-// An applicant, and the keys that stand for one in the two trees.
+// An applicant, and the keys that stand for one. The overall listing and each course's have listing
+// keys, and the tree that finds a score by number has number keys. course.stet has the other kinds.
 
-import ./storage/key { TreeKey, bottom, payload, stem, top }
+import ./storage/key { TreeKey, bottom, payload, payload_span, stem, top }
 
 pub type ApplicationNumber = Int where it >= 0
 
@@ -12,7 +13,6 @@ pub const max_score = 0x7fff_ffff
 
 pub data Applicant { number: ApplicationNumber, score: Score }
 
-const score_span: i128 = 1 << 32
 const number_span: i128 = 1 << 64
 
 // These keys sort as a listing does: highest score first, and then lowest number.
@@ -29,7 +29,7 @@ internal fn score_of_top(bits: u32) -> Score { max_score - Int(bits) }
 
 // These keys sort by number. The score is in the low 32 bits, which is a key's payload.
 internal fn Applicant.number_key(self) -> TreeKey {
-  i128(@number) * score_span + (@score - min_score)
+  i128(@number) * payload_span + (@score - min_score)
 }
 
 internal fn Applicant.from_number_key(key: TreeKey) -> Applicant {

@@ -1,15 +1,13 @@
 // A course, and the keys that say who is in it and where its listing is.
 
 import ./applicant { Applicant, ApplicationNumber, Score }
-import ./storage/key { TreeKey, payload, stem }
+import ./storage/key { TreeKey, payload, payload_span, stem }
 import ./storage/page { PageId }
 
 pub type Course = Int where 1 <= it <= 9_999
 
 // An applicant, with the course that they're in, if any.
 pub data Entrant { number: ApplicationNumber, score: Score, course: Course? = none }
-
-const payload_span: i128 = 1 << 32
 
 // These keys have the stem of the applicant's number key, and their course as its payload.
 internal fn member_key(number: ApplicationNumber, course: Course) -> TreeKey {

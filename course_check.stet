@@ -12,7 +12,7 @@ import ./storage/key { TreeKey, payload, stem }
 pub type CourseCheck {
   members: List<(Course, Applicant)> = [],
   scored: Size = 0,
-  listings: SortedPairs = :wide([]),
+  listings: SortedPairs = SortedPairs.empty(),
   lines_seen: Size = 0,
 }
 

@@ -194,7 +194,7 @@ inline fn fill_courses(
     member_key(Int(number), Int(course))
   })
 
-  sorted = :wide([])  // This frees its memory for the next sort.
+  sorted = SortedPairs.empty()  // This frees its memory for the next sort.
   sorted = SortedPairs.of(size, index => {
     (course, member) = try member_at(index)
     course_pair(course, member)

@@ -1,6 +1,6 @@
-// Checks that the two trees hold the same applicants, each once. It takes all the keys of the tree
-// by number, sorts those applicants into a listing, and then compares the other tree's keys with
-// that.
+// Checks that the overall listing and the tree by number hold the same applicants, each once. It
+// takes all the keys of the tree by number, sorts those applicants into a listing, and then
+// compares the overall listing's keys with that.
 
 import ./applicant { Applicant }
 import ./sorted_pairs { SortedPairs }
@@ -9,7 +9,7 @@ import ./storage/key { TreeKey }
 pub type CrossCheck {
   numbers: List<Int> = [],
   scores: List<i32> = [],
-  listing: SortedPairs = :wide([]),
+  listing: SortedPairs = SortedPairs.empty(),
   lines_seen: Size = 0,
   has_mismatch: Bool = false,
 }

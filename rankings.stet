@@ -290,7 +290,7 @@ inline fn Rankings.fill(
       size,
       index => Applicant.from_number_pair(sorted.at(index)).number_key(),
     )
-    sorted = :wide([])  // This frees its memory for the next sort.
+    sorted = SortedPairs.empty()  // This frees its memory for the next sort.
     sorted = SortedPairs.of(size, index => applicant_at(index).listing_pair())
     fill_tree(
       edit pages,
@@ -298,7 +298,7 @@ inline fn Rankings.fill(
       size,
       index => Applicant.from_listing_pair(sorted.at(index)).listing_key(),
     )
-    sorted = :wide([])
+    sorted = SortedPairs.empty()
     fill_courses(
       edit pages,
       edit anchors,

@@ -8,6 +8,8 @@ pub type SortedPairs = narrow(List<u64>, Layout) | wide(List<(u64, u64)>)
 // A word has each number's distance from the least, with the second's in the low bits.
 pub type Layout { least: (u64, u64), second_bits: Int where 0 <= it < 64 }
 
+internal fn SortedPairs.empty() -> SortedPairs { :wide([]) }
+
 // Sorts what `pair_at` gives for each index up to `count`. It's called twice for each.
 internal inline fn SortedPairs.of(count: Size, pair_at: fn(Size) -> (u64, u64)?) -> SortedPairs {
   var least = (u64.max_value(), u64.max_value()), most = (u64(0), u64(0)), size = 0
@@ -18,7 +20,7 @@ internal inline fn SortedPairs.of(count: Size, pair_at: fn(Size) -> (u64, u64)?)
     size += 1
   }
 
-  if size == 0 { return :wide([]) }
+  if size == 0 { return SortedPairs.empty() }
   second_bits = (most.1 - least.1).bit_width()
   if (most.0 - least.0).bit_width() + second_bits >= 64 {
     var pairs = List<(u64, u64)>()

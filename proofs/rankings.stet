@@ -1,4 +1,4 @@
-// Why swapping an applicant's keys in both trees changes their score, and nobody else's.
+// Why swapping an applicant's keys in both overall trees changes their score, and nobody else's.
 
 part of rankings
 

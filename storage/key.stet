@@ -12,7 +12,7 @@ pub spec fn is_rising(keys: [TreeKey]) -> Bool {
 }
 
 // A key's low 32 bits are its payload, and the rest is its stem.
-const payload_span: i128 = 1 << 32
+pub const payload_span: i128 = 1 << 32
 
 pub fn stem(key: TreeKey) -> u64 { u64(key >> 32) }
 

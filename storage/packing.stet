@@ -1,7 +1,7 @@
 // Turns the keys of one leaf into short codes, which sort as the keys do.
 //
-// A key is two numbers side by side, which meet at bit 32 in one tree and at bit 64 in the other.
-// Among neighbors each of them varies little, so a code has just its distance from a base.
+// A key is two numbers side by side, which meet at bit 64 in a listing, and at bit 32 in any other
+// tree. Among neighbors each of them varies little, so a code has just its distance from a base.
 
 part proofs/packing
 
