@@ -25,10 +25,10 @@ spec fn Plan.points_into(self, trees: Trees) -> Bool {
 const usual_update_size = 44
 
 // Fails with the refusal for the lowest number, if there is one.
-fn Plan.new(edit pages: Store, changes: [Change]) -> Plan {
-  claim if succeeds { pages.model.has_only_read_since(old pages.model) }
-  claim if succeeds and has_sound_trees(old pages) and pages.model.is_faithful {
-    result.points_into(trees_of(pages))
+fn Plan.new(edit store: Store, changes: [Change]) -> Plan {
+  claim if succeeds { store.model.has_only_read_since(old store.model) }
+  claim if succeeds and has_sound_trees(old store) and store.model.is_faithful {
+    result.points_into(trees_of(store))
   }
 
   // The index breaks ties, so one applicant's changes stay in order.
@@ -38,13 +38,13 @@ fn Plan.new(edit pages: Store, changes: [Change]) -> Plan {
   plan.corrections.reserve_exact(changes.size)
   var sweep = Sweep.new()
   for turn in 0..changes.size {
-    invariant if has_sound_trees(old pages) and pages.model.is_faithful {
-      plan.points_into(trees_of(pages))
-        and sweep.is_in(pages.model.forest, by_number.root(pages.pager))
+    invariant if has_sound_trees(old store) and store.model.is_faithful {
+      plan.points_into(trees_of(store))
+        and sweep.is_in(store.model.forest, by_number.root(store.pager))
     }
 
     found = by_number.find_next_by_stem(
-      edit pages,
+      edit store,
       edit sweep,
       turn,
       changes.size,
@@ -53,7 +53,7 @@ fn Plan.new(edit pages: Store, changes: [Change]) -> Plan {
     changes.prefetch(Int(order.at(min(turn + 16, changes.size - 1)).1))
     (number, index) = order.at(turn)
     if is_first {
-      from = find_course(edit pages, Int(number))
+      from = find_course(edit store, Int(number))
       (after, to) = (score_in(found), from)
     }
 
@@ -105,44 +105,44 @@ inline fn Plan.update_at(self, index: Size) -> Update {
   Update { number, before: Int(before), after: Int(after) }
 }
 
-fn Plan.edit_numbers(self, edit pages: Store) {
-  spec was = trees_of(old pages)
+fn Plan.edit_numbers(self, edit store: Store) {
+  spec was = trees_of(old store)
   spec applies = was.is_sound() and @points_into(was)
-  claim if succeeds { pages.model.comes_after(old pages.model) }
-  claim if succeeds and applies and pages.model.is_faithful {
-    has_sound_trees(pages) and stays_forked(pages, old pages)
+  claim if succeeds { store.model.comes_after(old store.model) }
+  claim if succeeds and applies and store.model.is_faithful {
+    has_sound_trees(store) and stays_forked(store, old store)
   }
 
   // Whatever moves keys comes last, so that each correction's is still where it was found.
   var crowded = List<Update>(), start: Size = 0
   while start < @corrections.size {
-    end = read_next_leaves(edit pages, start, @corrections.size, index => @corrections[index].page)
+    end = read_next_leaves(edit store, start, @corrections.size, index => @corrections[index].page)
     for index in start..end {
-      invariant if applies and pages.model.is_faithful {
-        pages.model.forest.has_sound_trees_of(was.forest, was.numbers)
-          and stays_forked(pages, old pages)
-          and @points_into(trees_of(pages))
+      invariant if applies and store.model.is_faithful {
+        store.model.forest.has_sound_trees_of(was.forest, was.numbers)
+          and stays_forked(store, old store)
+          and @points_into(trees_of(store))
       }
 
       Correction { number, after, page: id, slot, .. } = @corrections[index]
       key = Applicant { number, score: after }.number_key()
-      if not overwrite(edit pages, Spot { page: id, slot }, key) { crowded.push(@update_at(index)) }
+      if not overwrite(edit store, Spot { page: id, slot }, key) { crowded.push(@update_at(index)) }
     }
 
     start = end
   }
 
   for update in (crowded + @others).sorted_by(each_update => each_update.number) {
-    invariant if applies and pages.model.is_faithful {
-      pages.model.forest.has_sound_trees_of(was.forest, was.numbers)
-        and stays_forked(pages, old pages)
+    invariant if applies and store.model.is_faithful {
+      store.model.forest.has_sound_trees_of(was.forest, was.numbers)
+        and stays_forked(store, old store)
     }
 
-    update_key(edit pages, by_number, update.keys(Applicant.number_key))
+    update_key(edit store, by_number, update.keys(Applicant.number_key))
   }
 
-  proof if applies and pages.model.is_faithful {
-    the_directory_stays_sound(trees_of(pages), was, was.numbers)
+  proof if applies and store.model.is_faithful {
+    the_directory_stays_sound(trees_of(store), was, was.numbers)
   }
 }
 
@@ -156,67 +156,67 @@ fn Plan.into_moves(take self) -> SortedPairs {
   })
 }
 
-fn edit_listing(edit pages: Store, moves: SortedPairs) {
-  spec was = trees_of(old pages)
-  claim if succeeds { pages.model.comes_after(old pages.model) }
-  claim if succeeds and was.is_sound() and pages.model.is_faithful {
-    has_sound_trees(pages) and stays_forked(pages, old pages)
+fn edit_listing(edit store: Store, moves: SortedPairs) {
+  spec was = trees_of(old store)
+  claim if succeeds { store.model.comes_after(old store.model) }
+  claim if succeeds and was.is_sound() and store.model.is_faithful {
+    has_sound_trees(store) and stays_forked(store, old store)
   }
 
-  by_score.change_each(edit pages, moves.size(), index => {
+  by_score.change_each(edit store, moves.size(), index => {
     (first, second) = moves.at(index)
     (Applicant.from_listing_pair((first, second / 2)).listing_key(), second % 2 == 1)
   })
 
-  proof if was.is_sound() and pages.model.is_faithful {
-    the_directory_stays_sound(trees_of(pages), was, was.listing)
+  proof if was.is_sound() and store.model.is_faithful {
+    the_directory_stays_sound(trees_of(store), was, was.listing)
   }
 }
 
 // The updates have to be in the order of their numbers.
-fn edit_courses(edit pages: Store, updates: [CourseUpdate]) {
-  spec was = trees_of(old pages)
-  claim if succeeds { pages.model.comes_after(old pages.model) }
-  claim if succeeds and was.is_sound() and pages.model.is_faithful {
-    trees_of(pages).has_overall_of(was)
+fn edit_courses(edit store: Store, updates: [CourseUpdate]) {
+  spec was = trees_of(old store)
+  claim if succeeds { store.model.comes_after(old store.model) }
+  claim if succeeds and was.is_sound() and store.model.is_faithful {
+    trees_of(store).has_overall_of(was)
   }
 
   if updates.is_empty() { return }
-  trees = CourseTrees.open(edit pages)
-  for update in updates { trees.update_member(edit pages, update) }
+  trees = CourseTrees.open(edit store)
+  for update in updates { trees.update_member(edit store, update) }
 
   pairs = changed_course_pairs(updates)
   var start: Size = 0
   while start < pairs.size() {
-    invariant if was.is_sound() and pages.model.is_faithful {
-      trees.are_in(trees_of(pages)) and trees_of(pages).has_overall_of(was)
+    invariant if was.is_sound() and store.model.is_faithful {
+      trees.are_in(trees_of(store)) and trees_of(store).has_overall_of(was)
     }
 
-    start = trees.edit_next_course(edit pages, pairs, start)
+    start = trees.edit_next_course(edit store, pairs, start)
   }
 }
 
 // Edits the course whose pairs start here, and returns where they end.
-fn CourseTrees.edit_next_course(self, edit pages: Store, pairs: SortedPairs, start: Size) -> Size {
-  spec was = trees_of(old pages)
-  claim if succeeds { pages.model.comes_after(old pages.model) }
-  claim if succeeds and @are_in(was) and pages.model.is_faithful {
-    trees_of(pages).has_overall_of(was)
+fn CourseTrees.edit_next_course(self, edit store: Store, pairs: SortedPairs, start: Size) -> Size {
+  spec was = trees_of(old store)
+  claim if succeeds { store.model.comes_after(old store.model) }
+  claim if succeeds and @are_in(was) and store.model.is_faithful {
+    trees_of(store).has_overall_of(was)
   }
 
   (course, end) = course_run(pairs, start)
-  listing = @open_listing(edit pages, course)
-  spec opened = trees_of(pages)
-  listing.change_each(edit pages, end - start, index => {
+  listing = @open_listing(edit store, course)
+  spec opened = trees_of(store)
+  listing.change_each(edit store, end - start, index => {
     (first, second) = pairs.at(start + index)
     (from_course_pair((first, second / 2)).1.listing_key(), second % 2 == 1)
   })
 
-  proof if @are_in(was) and pages.model.is_faithful {
-    the_directory_stays_sound(trees_of(pages), opened, listing.root(pages.pager))
+  proof if @are_in(was) and store.model.is_faithful {
+    the_directory_stays_sound(trees_of(store), opened, listing.root(store.pager))
   }
 
-  @close_if_empty(edit pages, course, listing)
+  @close_if_empty(edit store, course, listing)
   end
 }
 

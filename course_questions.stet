@@ -8,22 +8,22 @@ pub data CourseSize { course: Course, size: Size }
 // Returns the courses that have applicants, lowest code first.
 pub fn Rankings.courses(edit self) -> List<CourseSize> fails DriveFailed | Damage | MustReopen
     uses Drive {
-  @pages.check_usable()
-  directory = CourseTrees.at(@pages.anchors else return []).directory
+  @store.check_usable()
+  directory = CourseTrees.at(@store.anchors else return []).directory
   var entries = List<TreeKey>()
-  count = directory.size(edit @pages)
-  directory.for_each_key(edit @pages, 0, count, entry => entries.push(entry))
+  count = directory.size(edit @store)
+  directory.for_each_key(edit @store, 0, count, entry => entries.push(entry))
   entries.map(entry => CourseSize {
     course: Int(stem(entry)),
-    size: listing_at(payload(entry)).size(edit @pages),
+    size: listing_at(payload(entry)).size(edit @store),
   })
 }
 
 // It's none if they have no course, or aren't listed.
 pub fn Rankings.course_of(edit self, number: ApplicationNumber) -> Course?
     fails DriveFailed | Damage | MustReopen uses Drive {
-  @pages.check_usable()
-  find_course(edit @pages, number)
+  @store.check_usable()
+  find_course(edit @store, number)
 }
 
 // Returns their rank within their course. It's none if they have no course, or aren't listed.
@@ -36,7 +36,7 @@ pub fn Rankings.course_rank_of(edit self, number: ApplicationNumber) -> Int?
 pub fn Rankings.course_size(edit self, course: Course) -> Size
     fails DriveFailed | Damage | MustReopen uses Drive {
   listed = @tree_of(course) else return 0
-  listed.size(edit @pages)
+  listed.size(edit @store)
 }
 
 pub fn Rankings.course_rank_of_score(edit self, course: Course, score: Score) -> Int
@@ -74,6 +74,6 @@ pub fn Rankings.course_listing(
 }
 
 fn Rankings.tree_of(edit self, course: Course) -> Tree? {
-  @pages.check_usable()
-  find_listing(edit @pages, course)
+  @store.check_usable()
+  find_listing(edit @store, course)
 }

@@ -17,25 +17,25 @@ fn CourseTrees.at(roots: Anchors) -> CourseTrees {
 }
 
 // Makes the trees if the drive has none yet.
-fn CourseTrees.open(edit pages: Store) -> CourseTrees {
-  spec was = trees_of(old pages)
-  claim if succeeds { pages.model.comes_after(old pages.model) }
-  claim if succeeds and was.is_sound() and pages.model.is_faithful {
-    result.are_in(trees_of(pages)) and trees_of(pages).has_contents_of(was)
+fn CourseTrees.open(edit store: Store) -> CourseTrees {
+  spec was = trees_of(old store)
+  claim if succeeds { store.model.comes_after(old store.model) }
+  claim if succeeds and was.is_sound() and store.model.is_faithful {
+    result.are_in(trees_of(store)) and trees_of(store).has_contents_of(was)
   }
 
-  if pages.anchors is some(earlier) { return CourseTrees.at(earlier) }
-  roots = (create_root(edit pages), create_root(edit pages))
-  pages.anchor(roots)
-  proof if was.is_sound() and pages.model.is_faithful {
+  if store.anchors is some(earlier) { return CourseTrees.at(earlier) }
+  roots = (create_root(edit store), create_root(edit store))
+  store.anchor(roots)
+  proof if was.is_sound() and store.model.is_faithful {
     only_a_root_has_keys(was.forest, roots.0)
     only_a_root_has_keys(was.forest, roots.1)
     prove every course: Course {
-      every root: PageId { trees_of(pages).entries(course, root) == 0 }
+      every root: PageId { trees_of(store).entries(course, root) == 0 }
     }
 
-    prove trees_of(pages).has_sound_directory()
-    lines_add_up(trees_of(pages), was, none, 0, none, none)
+    prove trees_of(store).has_sound_directory()
+    lines_add_up(trees_of(store), was, none, 0, none, none)
   }
 
   CourseTrees.at(roots)
@@ -43,29 +43,29 @@ fn CourseTrees.open(edit pages: Store) -> CourseTrees {
 
 fn listing_at(root: PageId) -> Tree { Tree { ..by_score, home: :page(root) } }
 
-fn find_course(edit pages: Store, number: ApplicationNumber) -> Course? {
-  spec was = trees_of(old pages)
-  claim if succeeds { pages.model.has_only_read_since(old pages.model) }
-  claim if succeeds and was.is_sound() and pages.model.is_faithful {
+fn find_course(edit store: Store, number: ApplicationNumber) -> Course? {
+  spec was = trees_of(old store)
+  claim if succeeds { store.model.has_only_read_since(old store.model) }
+  claim if succeeds and was.is_sound() and store.model.is_faithful {
     if result is some(course) { was.member_copies(member_key(number, course)) > 0 }
   }
 
-  members = CourseTrees.at(try pages.anchors).members
-  found = try members.find_by_stem(edit pages, last_number_key(number))
+  members = CourseTrees.at(try store.anchors).members
+  found = try members.find_by_stem(edit store, last_number_key(number))
   proof a_key_in_a_leaf_is_counted(was.forest, found.at)
   Int(payload(found.key))
 }
 
 // It's none if the course has nobody.
-fn find_listing(edit pages: Store, course: Course) -> Tree? {
-  spec was = trees_of(old pages)
-  claim if succeeds { pages.model.has_only_read_since(old pages.model) }
-  claim if succeeds and was.is_sound() and pages.model.is_faithful {
-    if result is some(listing) { was.entries(course, listing.root(pages.pager)) > 0 }
+fn find_listing(edit store: Store, course: Course) -> Tree? {
+  spec was = trees_of(old store)
+  claim if succeeds { store.model.has_only_read_since(old store.model) }
+  claim if succeeds and was.is_sound() and store.model.is_faithful {
+    if result is some(listing) { was.entries(course, listing.root(store.pager)) > 0 }
   }
 
-  directory = CourseTrees.at(try pages.anchors).directory
-  found = try directory.find_by_stem(edit pages, last_directory_key(course))
+  directory = CourseTrees.at(try store.anchors).directory
+  found = try directory.find_by_stem(edit store, last_directory_key(course))
   proof a_key_in_a_leaf_is_counted(was.forest, found.at)
   listing_at(payload(found.key))
 }
@@ -77,93 +77,93 @@ fn CourseUpdate.changes_a_course(self) -> Bool {
   @from != @to or (@from is not none and @overall.before != @overall.after)
 }
 
-fn update_courses(edit pages: Store, update: CourseUpdate) {
-  spec was = trees_of(old pages)
-  claim if succeeds { pages.model.comes_after(old pages.model) }
-  claim if succeeds and was.is_sound() and pages.model.is_faithful {
-    trees_of(pages).has_overall_of(was) and update.swaps_keys(was, trees_of(pages))
+fn update_courses(edit store: Store, update: CourseUpdate) {
+  spec was = trees_of(old store)
+  claim if succeeds { store.model.comes_after(old store.model) }
+  claim if succeeds and was.is_sound() and store.model.is_faithful {
+    trees_of(store).has_overall_of(was) and update.swaps_keys(was, trees_of(store))
   }
 
-  trees = CourseTrees.open(edit pages)
-  trees.update_member(edit pages, update)
+  trees = CourseTrees.open(edit store)
+  trees.update_member(edit store, update)
   (old_key, new_key) = update.overall.keys(Applicant.listing_key)
   if update.from is some(course) and update.to == course {
-    return trees.update_listing(edit pages, course, (old_key, new_key))
+    return trees.update_listing(edit store, course, (old_key, new_key))
   }
 
-  if update.from is some(course) { trees.update_listing(edit pages, course, (old_key, none)) }
-  if update.to is some(course) { trees.update_listing(edit pages, course, (none, new_key)) }
+  if update.from is some(course) { trees.update_listing(edit store, course, (old_key, none)) }
+  if update.to is some(course) { trees.update_listing(edit store, course, (none, new_key)) }
 }
 
-fn CourseTrees.update_member(self, edit pages: Store, update: CourseUpdate) {
-  spec was = trees_of(old pages)
-  claim if succeeds { pages.model.comes_after(old pages.model) }
-  claim if succeeds and @are_in(was) and pages.model.is_faithful {
-    trees_of(pages).has_overall_of(was)
-      and trees_of(pages)
+fn CourseTrees.update_member(self, edit store: Store, update: CourseUpdate) {
+  spec was = trees_of(old store)
+  claim if succeeds { store.model.comes_after(old store.model) }
+  claim if succeeds and @are_in(was) and store.model.is_faithful {
+    trees_of(store).has_overall_of(was)
+      and trees_of(store)
         .has_members_of(was, update.member_key_in(update.from), update.member_key_in(update.to))
-      and trees_of(pages).has_courses_of(was, none, none, none)
+      and trees_of(store).has_courses_of(was, none, none, none)
   }
 
   if update.from == update.to { return }
   old_key = update.from.map(course => member_key(update.overall.number, course))
   new_key = update.to.map(course => member_key(update.overall.number, course))
-  update_key(edit pages, @members, (old_key, new_key))
-  proof if @are_in(was) and pages.model.is_faithful {
-    the_listings_stay(trees_of(pages), was, @members.root(pages.pager))
+  update_key(edit store, @members, (old_key, new_key))
+  proof if @are_in(was) and store.model.is_faithful {
+    the_listings_stay(trees_of(store), was, @members.root(store.pager))
   }
 }
 
-fn CourseTrees.update_listing(self, edit pages: Store, course: Course, keys: (TreeKey?, TreeKey?)) {
-  spec was = trees_of(old pages)
-  claim if succeeds { pages.model.comes_after(old pages.model) }
-  claim if succeeds and @are_in(was) and pages.model.is_faithful {
-    trees_of(pages).has_overall_of(was)
-      and trees_of(pages).has_members_of(was, none, none)
-      and trees_of(pages).has_courses_of(was, course, keys.0, keys.1)
+fn CourseTrees.update_listing(self, edit store: Store, course: Course, keys: (TreeKey?, TreeKey?)) {
+  spec was = trees_of(old store)
+  claim if succeeds { store.model.comes_after(old store.model) }
+  claim if succeeds and @are_in(was) and store.model.is_faithful {
+    trees_of(store).has_overall_of(was)
+      and trees_of(store).has_members_of(was, none, none)
+      and trees_of(store).has_courses_of(was, course, keys.0, keys.1)
   }
 
-  listing = @open_listing(edit pages, course)
-  spec opened = trees_of(pages)
-  update_key(edit pages, listing, keys)
-  proof if @are_in(was) and pages.model.is_faithful {
-    one_listing_changes(trees_of(pages), opened, course, listing.root(pages.pager), keys.0, keys.1)
+  listing = @open_listing(edit store, course)
+  spec opened = trees_of(store)
+  update_key(edit store, listing, keys)
+  proof if @are_in(was) and store.model.is_faithful {
+    one_listing_changes(trees_of(store), opened, course, listing.root(store.pager), keys.0, keys.1)
   }
 
-  @close_if_empty(edit pages, course, listing)
+  @close_if_empty(edit store, course, listing)
 }
 
 // Makes the listing if the course has none.
-fn CourseTrees.open_listing(self, edit pages: Store, course: Course) -> Tree {
-  spec was = trees_of(old pages)
-  claim if succeeds { pages.model.comes_after(old pages.model) }
-  claim if succeeds and @are_in(was) and pages.model.is_faithful {
-    (now, root) = (trees_of(pages), result.root(pages.pager))
+fn CourseTrees.open_listing(self, edit store: Store, course: Course) -> Tree {
+  spec was = trees_of(old store)
+  claim if succeeds { store.model.comes_after(old store.model) }
+  claim if succeeds and @are_in(was) and store.model.is_faithful {
+    (now, root) = (trees_of(store), result.root(store.pager))
     now.has_contents_of(was) and now.entries(course, root) > 0 and now.can_be_listing(root)
   }
 
-  if find_listing(edit pages, course) is some(listing) { return listing }
-  root = create_root(edit pages)
-  @directory.insert(edit pages, directory_key(course, root))
-  proof if @are_in(was) and pages.model.is_faithful {
-    an_empty_listing_changes_nothing(trees_of(pages), was, course, root)
+  if find_listing(edit store, course) is some(listing) { return listing }
+  root = create_root(edit store)
+  @directory.insert(edit store, directory_key(course, root))
+  proof if @are_in(was) and store.model.is_faithful {
+    an_empty_listing_changes_nothing(trees_of(store), was, course, root)
   }
 
   listing_at(root)
 }
 
-fn CourseTrees.close_if_empty(self, edit pages: Store, course: Course, listing: Tree) {
-  spec was = trees_of(old pages)
-  spec root = listing.root(old pages.pager)
+fn CourseTrees.close_if_empty(self, edit store: Store, course: Course, listing: Tree) {
+  spec was = trees_of(old store)
+  spec root = listing.root(old store.pager)
   spec applies = @are_in(was) and was.entries(course, root) > 0
-  claim if succeeds { pages.model.comes_after(old pages.model) }
-  claim if succeeds and applies and pages.model.is_faithful { trees_of(pages).has_contents_of(was) }
+  claim if succeeds { store.model.comes_after(old store.model) }
+  claim if succeeds and applies and store.model.is_faithful { trees_of(store).has_contents_of(was) }
 
-  if not listing.release_if_empty(edit pages) { return }
-  @directory.remove(edit pages, directory_key(course, listing.root(pages.pager)))
-  proof if applies and pages.model.is_faithful {
+  if not listing.release_if_empty(edit store) { return }
+  @directory.remove(edit store, directory_key(course, listing.root(store.pager)))
+  proof if applies and store.model.is_faithful {
     prove was.can_be_listing(root)
-    an_empty_listing_changes_nothing(was, trees_of(pages), course, root)
+    an_empty_listing_changes_nothing(was, trees_of(store), course, root)
   }
 }
 
@@ -177,7 +177,7 @@ fn course_run(pairs: SortedPairs, start: Size) -> (Course, Size) {
 
 // Fills the courses of empty rankings. `member_at` gives none for someone who has no course.
 inline fn fill_courses(
-  edit pages: Pager,
+  edit pager: Pager,
   edit anchors: Anchors?,
   size: Size,
   member_at: fn(Size) -> (Course, Applicant)?,
@@ -189,7 +189,7 @@ inline fn fill_courses(
 
   if sorted.size() == 0 { return }
   earlier = anchors.map(CourseTrees.at)
-  members = fill_tree(edit pages, earlier?.members, sorted.size(), index => {
+  members = fill_tree(edit pager, earlier?.members, sorted.size(), index => {
     (number, course) = sorted.at(index)
     member_key(Int(number), Int(course))
   })
@@ -200,17 +200,17 @@ inline fn fill_courses(
     course_pair(course, member)
   })
 
-  entries = fill_listings(edit pages, sorted)
-  directory = fill_tree(edit pages, earlier?.directory, entries.size, index => entries[index])
+  entries = fill_listings(edit pager, sorted)
+  directory = fill_tree(edit pager, earlier?.directory, entries.size, index => entries[index])
   anchors = (members, directory)
 }
 
 // Makes a tree for each course among the pairs, and returns their keys for the directory.
-fn fill_listings(edit pages: Pager, pairs: SortedPairs) -> List<TreeKey> {
+fn fill_listings(edit pager: Pager, pairs: SortedPairs) -> List<TreeKey> {
   var entries = List<TreeKey>(), start: Size = 0
   while start < pairs.size() {
     (course, end) = course_run(pairs, start)
-    root = fill_tree(edit pages, none, end - start, index => {
+    root = fill_tree(edit pager, none, end - start, index => {
       from_course_pair(pairs.at(start + index)).1.listing_key()
     })
 
@@ -222,15 +222,15 @@ fn fill_listings(edit pages: Pager, pairs: SortedPairs) -> List<TreeKey> {
 }
 
 // Audits the directory and each course's listing. The check has to have its members' scores.
-fn audit_listings(edit pages: Store, edit walk: Audit, directory: Tree, take check: CourseCheck) {
+fn audit_listings(edit store: Store, edit walk: Audit, directory: Tree, take check: CourseCheck) {
   var entries = List<TreeKey>()
-  walk.check_tree(edit pages, directory, keys => entries.extend(keys))
+  walk.check_tree(edit store, directory, keys => entries.extend(keys))
   check.sort_members()
   for index, entry in entries {
     listing = listing_at(payload(entry))
-    walk.check_tree(edit pages, listing, keys => check.match_listing_keys(stem(entry), keys))
+    walk.check_tree(edit store, listing, keys => check.match_listing_keys(stem(entry), keys))
     is_repeated = index > 0 and stem(entries[index - 1]) == stem(entry)
-    if is_repeated or listing.size(edit pages) == 0 { fail Damage.trees_disagree }
+    if is_repeated or listing.size(edit store) == 0 { fail Damage.trees_disagree }
   }
 
   if not check.has_seen_everyone() { fail Damage.trees_disagree }

@@ -116,32 +116,32 @@ claim never uses KnownCounts.remember except [Rankings.count_at_least]
 
 // Use it only with the drive that it was opened on. It needs no closing, since a change is durable
 // once its call returns. Even a question edits it, by filling its cache.
-pub unique type Rankings { pages: Store, known: KnownCounts = KnownCounts.new() }
+pub unique type Rankings { store: Store, known: KnownCounts = KnownCounts.new() }
 
 // Says whether the pages make whole trees, overall and for the courses, in which every count is
 // right.
-spec fn has_sound_trees(pages: Store) -> Bool { trees_of(pages).is_sound() }
+spec fn has_sound_trees(store: Store) -> Bool { trees_of(store).is_sound() }
 
 // If every branch had at least two children, says whether every branch still does.
-spec fn stays_forked(pages: Store, earlier: Store) -> Bool {
-  pages.model.forest.is_forked() or not earlier.model.forest.is_forked()
+spec fn stays_forked(store: Store, earlier: Store) -> Bool {
+  store.model.forest.is_forked() or not earlier.model.forest.is_forked()
 }
 
 // Says whether each tree has this applicant exactly once, with this score. If that's none, it says
 // that neither has them at all.
-spec fn is_listed_as(pages: Store, number: ApplicationNumber, listed: Score?) -> Bool {
+spec fn is_listed_as(store: Store, number: ApplicationNumber, listed: Score?) -> Bool {
   every score: Score {
     (entry, copies) = (Applicant { number, score }, Int(listed == score))
-    pages.model.forest.copies(by_score.root(pages.pager), entry.listing_key()) == copies
-      and pages.model.forest.copies(by_number.root(pages.pager), entry.number_key()) == copies
+    store.model.forest.copies(by_score.root(store.pager), entry.listing_key()) == copies
+      and store.model.forest.copies(by_number.root(store.pager), entry.number_key()) == copies
   }
 }
 
-spec fn has_same_others(pages: Store, earlier: Store, number: ApplicationNumber) -> Bool {
+spec fn has_same_others(store: Store, earlier: Store, number: ApplicationNumber) -> Bool {
   every other: ApplicationNumber {
     every listed: Score? {
       if other != number and is_listed_as(earlier, other, listed) {
-        is_listed_as(pages, other, listed)
+        is_listed_as(store, other, listed)
       }
     }
   }
@@ -180,27 +180,27 @@ spec fn Trees.has_others_placed_as(self, earlier: Trees, number: ApplicationNumb
 // Recovers the rankings that the drive holds, or starts empty ones on a blank drive.
 pub fn Rankings.open(options: Options = Options {}) -> Rankings
     fails DriveFailed | Damage | MustReopen uses Drive {
-  var pages = Store.open(options)
-  if pages.pager.page_count() == 0 {
-    pages.act((edit blank) => {
+  var store = Store.open(options)
+  if store.pager.page_count() == 0 {
+    store.act((edit blank) => {
       for each_tree in [by_score, by_number] { each_tree.create(edit blank) }
     })
   }
 
-  Rankings { pages }
+  Rankings { store }
 }
 
-pub fn Rankings.recovery(self) -> Recovery { @pages.recovery }
+pub fn Rankings.recovery(self) -> Recovery { @store.recovery }
 
 pub fn Rankings.size(edit self) -> Size fails DriveFailed | Damage | MustReopen uses Drive {
-  @pages.check_usable()
-  by_score.size(edit @pages)
+  @store.check_usable()
+  by_score.size(edit @store)
 }
 
 pub fn Rankings.score_of(edit self, number: ApplicationNumber) -> Score?
     fails DriveFailed | Damage | MustReopen uses Drive {
-  @pages.check_usable()
-  score_in(by_number.find_by_stem(edit @pages, last_number_key(number)))
+  @store.check_usable()
+  score_in(by_number.find_by_stem(edit @store, last_number_key(number)))
 }
 
 pub fn Rankings.rank_of(edit self, number: ApplicationNumber) -> Int?
@@ -211,14 +211,14 @@ pub fn Rankings.rank_of(edit self, number: ApplicationNumber) -> Int?
 // Returns the rank that this score has, or would have if someone scored it.
 pub fn Rankings.rank_of_score(edit self, score: Score) -> Int
     fails DriveFailed | Damage | MustReopen uses Drive {
-  @pages.check_usable()
+  @store.check_usable()
   @count_above(by_score, score) + 1
 }
 
 // Returns whoever is on this line of the listing. In a tie, their rank may be an earlier number.
 pub fn Rankings.applicant_at(edit self, position: Position) -> Ranked?
     fails DriveFailed | Damage | MustReopen uses Drive {
-  @pages.check_usable()
+  @store.check_usable()
   @line_of(by_score, position)
 }
 
@@ -228,21 +228,21 @@ pub fn Rankings.cutoff(edit self, places: Size) -> Cutoff? fails DriveFailed | D
     uses Drive {
   claim if succeeds and result is some(found) { found.accounts_for(places) }
 
-  @pages.check_usable()
+  @store.check_usable()
   @cutoff_of(by_score, places)
 }
 
 // Both ends are included. If `low` is above `high`, nobody is between them.
 pub fn Rankings.count_between(edit self, low: Score, high: Score) -> Size
     fails DriveFailed | Damage | MustReopen uses Drive {
-  @pages.check_usable()
+  @store.check_usable()
   @count_range(by_score, low, high)
 }
 
 // Returns `count` lines of the listing, or as many as there are, starting with line `first`.
 pub fn Rankings.listing(edit self, first: Position, count: Size) -> List<Ranked>
     fails DriveFailed | Damage | MustReopen uses Drive {
-  @pages.check_usable()
+  @store.check_usable()
   @lines_of(by_score, first, count)
 }
 
@@ -283,9 +283,9 @@ inline fn Rankings.fill(
   }
 
   @known.forget_all()
-  @pages.act_unlogged((edit pages, edit anchors) => {
+  @store.act_unlogged((edit pager, edit anchors) => {
     fill_tree(
-      edit pages,
+      edit pager,
       by_number,
       size,
       index => Applicant.from_number_pair(sorted.at(index)).number_key(),
@@ -293,14 +293,14 @@ inline fn Rankings.fill(
     sorted = SortedPairs.empty()  // This frees its memory for the next sort.
     sorted = SortedPairs.of(size, index => applicant_at(index).listing_pair())
     fill_tree(
-      edit pages,
+      edit pager,
       by_score,
       size,
       index => Applicant.from_listing_pair(sorted.at(index)).listing_key(),
     )
     sorted = SortedPairs.empty()
     fill_courses(
-      edit pages,
+      edit pager,
       edit anchors,
       size,
       index => (try course_at(index), applicant_at(index)),
@@ -314,15 +314,15 @@ pub fn Rankings.add(edit self, number: ApplicationNumber, score: Score, course: 
   claim if succeeds { ActionLog.append returned _ }
   claim if fails Refusal { ActionLog.append never called and Store.perform never called }
   claim before Store.perform(_, _) { ActionLog.append never called }
-  claim if succeeds and has_sound_trees(old @pages) and @pages.model.is_faithful {
-    has_sound_trees(@pages)
-      and stays_forked(@pages, old @pages)
-      and has_same_others(@pages, old @pages, number)
-      and if is_listed_as(old @pages, number, none) { is_listed_as(@pages, number, score) }
+  claim if succeeds and has_sound_trees(old @store) and @store.model.is_faithful {
+    has_sound_trees(@store)
+      and stays_forked(@store, old @store)
+      and has_same_others(@store, old @store, number)
+      and if is_listed_as(old @store, number, none) { is_listed_as(@store, number, score) }
   }
 
-  claim if succeeds and has_sound_trees(old @pages) and @pages.model.is_faithful {
-    (was, now) = (trees_of(old @pages), trees_of(@pages))
+  claim if succeeds and has_sound_trees(old @store) and @store.model.is_faithful {
+    (was, now) = (trees_of(old @store), trees_of(@store))
     now.has_others_placed_as(was, number)
       and if was.places(number, none, none) { now.places(number, score, course) }
   }
@@ -345,20 +345,20 @@ pub fn Rankings.correct(edit self, number: ApplicationNumber, score: Score) -> i
 
   // Every count stays right, and nobody else changes. An applicant who appeared once still does,
   // with the new score.
-  claim if succeeds and has_sound_trees(old @pages) and @pages.model.is_faithful {
-    has_sound_trees(@pages)
-      and stays_forked(@pages, old @pages)
-      and has_same_others(@pages, old @pages, number)
+  claim if succeeds and has_sound_trees(old @store) and @store.model.is_faithful {
+    has_sound_trees(@store)
+      and stays_forked(@store, old @store)
+      and has_same_others(@store, old @store, number)
       and every listed: Score? {
-        if is_listed_as(old @pages, number, listed) {
-          listed == result and is_listed_as(@pages, number, score)
+        if is_listed_as(old @store, number, listed) {
+          listed == result and is_listed_as(@store, number, score)
         }
       }
   }
 
   // The course that's found for them has the new score too, and nobody else's course changes.
-  claim if succeeds and has_sound_trees(old @pages) and @pages.model.is_faithful {
-    (was, now) = (trees_of(old @pages), trees_of(@pages))
+  claim if succeeds and has_sound_trees(old @store) and @store.model.is_faithful {
+    (was, now) = (trees_of(old @store), trees_of(@store))
     now.has_others_placed_as(was, number)
       and last find_course(_, _) returned course
       and if was.places(number, result, course) { now.places(number, score, course) }
@@ -374,19 +374,19 @@ pub fn Rankings.withdraw(edit self, number: ApplicationNumber) -> ignorable Scor
   claim if succeeds { ActionLog.append returned _ }
   claim if fails Refusal { ActionLog.append never called and Store.perform never called }
   claim before Store.perform(_, _) { ActionLog.append never called }
-  claim if succeeds and has_sound_trees(old @pages) and @pages.model.is_faithful {
-    has_sound_trees(@pages)
-      and stays_forked(@pages, old @pages)
-      and has_same_others(@pages, old @pages, number)
+  claim if succeeds and has_sound_trees(old @store) and @store.model.is_faithful {
+    has_sound_trees(@store)
+      and stays_forked(@store, old @store)
+      and has_same_others(@store, old @store, number)
       and every listed: Score? {
-        if is_listed_as(old @pages, number, listed) {
-          listed == result and is_listed_as(@pages, number, none)
+        if is_listed_as(old @store, number, listed) {
+          listed == result and is_listed_as(@store, number, none)
         }
       }
   }
 
-  claim if succeeds and has_sound_trees(old @pages) and @pages.model.is_faithful {
-    (was, now) = (trees_of(old @pages), trees_of(@pages))
+  claim if succeeds and has_sound_trees(old @store) and @store.model.is_faithful {
+    (was, now) = (trees_of(old @store), trees_of(@store))
     now.has_others_placed_as(was, number)
       and last find_course(_, _) returned course
       and if was.places(number, result, course) { now.places(number, none, none) }
@@ -405,20 +405,20 @@ pub fn Rankings.move(edit self, number: ApplicationNumber, course: Course?) -> i
   claim before Store.perform(_, _) { ActionLog.append never called }
 
   // Every count stays right, and everyone is listed overall just as they were.
-  claim if succeeds and has_sound_trees(old @pages) and @pages.model.is_faithful {
-    has_sound_trees(@pages)
-      and stays_forked(@pages, old @pages)
-      and has_same_others(@pages, old @pages, number)
+  claim if succeeds and has_sound_trees(old @store) and @store.model.is_faithful {
+    has_sound_trees(@store)
+      and stays_forked(@store, old @store)
+      and has_same_others(@store, old @store, number)
       and every listed: Score? {
-        if is_listed_as(old @pages, number, listed) { is_listed_as(@pages, number, listed) }
+        if is_listed_as(old @store, number, listed) { is_listed_as(@store, number, listed) }
       }
   }
 
   // They end up in just the new course, once and with their score, and nobody else moves.
-  claim if succeeds and has_sound_trees(old @pages) and @pages.model.is_faithful {
-    (was, now) = (trees_of(old @pages), trees_of(@pages))
+  claim if succeeds and has_sound_trees(old @store) and @store.model.is_faithful {
+    (was, now) = (trees_of(old @store), trees_of(@store))
     now.has_others_placed_as(was, number) and every listed: Score? {
-      if is_listed_as(old @pages, number, listed) and was.places(number, listed, result) {
+      if is_listed_as(old @store, number, listed) and was.places(number, listed, result) {
         now.places(number, listed, course)
       }
     }
@@ -436,20 +436,20 @@ pub fn Rankings.apply(edit self, changes: [Change])
   claim after ActionLog.append(_, _) returned _ { KnownCounts.forget_all called }
 
   // Every count stays right, and no branch is left with an only child.
-  claim if succeeds and has_sound_trees(old @pages) and @pages.model.is_faithful {
-    has_sound_trees(@pages) and stays_forked(@pages, old @pages)
+  claim if succeeds and has_sound_trees(old @store) and @store.model.is_faithful {
+    has_sound_trees(@store) and stays_forked(@store, old @store)
   }
 
-  @pages.check_usable()
-  var plan = Plan.new(edit @pages, changes)
+  @store.check_usable()
+  var plan = Plan.new(edit @store, changes)
   if plan.size() == 0 and plan.in_courses.is_empty() { return }
 
-  @pages.act((edit pages) => {
-    pages.reserve_action(plan.size() * usual_update_size)
-    plan.edit_numbers(edit pages)
-    edit_courses(edit pages, plan.in_courses.take())
+  @store.act((edit store) => {
+    store.reserve_action(plan.size() * usual_update_size)
+    plan.edit_numbers(edit store)
+    edit_courses(edit store, plan.in_courses.take())
     moves = replace(edit plan, Plan {}).into_moves()
-    edit_listing(edit pages, moves)
+    edit_listing(edit store, moves)
   })
 
   @known.forget_all()
@@ -458,7 +458,7 @@ pub fn Rankings.apply(edit self, changes: [Change])
 // Saves the changed pages, so that the next `open` has nothing to replay. This also happens by
 // itself whenever the log reaches its limit, and before the first change after reopening.
 pub fn Rankings.checkpoint(edit self) fails DriveFailed | MustReopen uses Drive {
-  @pages.checkpoint()
+  @store.checkpoint()
 }
 
 // Reads the log and every page from the drive, and fails unless they're undamaged, each stored
@@ -466,22 +466,22 @@ pub fn Rankings.checkpoint(edit self) fails DriveFailed | MustReopen uses Drive 
 // score. Each course has to list just its members, with those scores. It holds every applicant in
 // memory.
 pub fn Rankings.verify(edit self) fails DriveFailed | Damage | MustReopen uses Drive {
-  @pages.check_drive()
-  var check = CrossCheck.new(@size()), walk = Audit.new(@pages.pager)
+  @store.check_drive()
+  var check = CrossCheck.new(@size()), walk = Audit.new(@store.pager)
   var course_check = CourseCheck.new()
-  trees = @pages.anchors.map(CourseTrees.at)
+  trees = @store.anchors.map(CourseTrees.at)
   if trees?.members is some(members) {
-    walk.check_tree(edit @pages, members, keys => course_check.add_member_keys(keys))
+    walk.check_tree(edit @store, members, keys => course_check.add_member_keys(keys))
   }
 
-  walk.check_tree(edit @pages, by_number, keys => {
+  walk.check_tree(edit @store, by_number, keys => {
     check.add_number_keys(keys)
     course_check.add_number_keys(keys)
   })
 
-  walk.check_tree(edit @pages, by_score, keys => check.match_listing_keys(keys))
+  walk.check_tree(edit @store, by_score, keys => check.match_listing_keys(keys))
   if trees?.directory is some(directory) {
-    audit_listings(edit @pages, edit walk, directory, course_check)
+    audit_listings(edit @store, edit walk, directory, course_check)
   }
 
   walk.finish()
@@ -490,14 +490,14 @@ pub fn Rankings.verify(edit self) fails DriveFailed | Damage | MustReopen uses D
 
 // From here to `count_above`, `listed` is either the overall listing or a course's.
 inline fn Rankings.line_of(edit self, listed: Tree, position: Position) -> Ranked? {
-  if position > listed.size(edit @pages) { return none }
-  Applicant { number, score } = Applicant.from_listing_key(listed.key_at(edit @pages, position - 1))
+  if position > listed.size(edit @store) { return none }
+  Applicant { number, score } = Applicant.from_listing_key(listed.key_at(edit @store, position - 1))
   Ranked { rank: @count_above(listed, score) + 1, number, score }
 }
 
 inline fn Rankings.cutoff_of(edit self, listed: Tree, places: Size) -> Cutoff? {
-  last_place = try Position.of(min(places, listed.size(edit @pages)))
-  (top, near) = listed.top_at(edit @pages, last_place - 1)
+  last_place = try Position.of(min(places, listed.size(edit @store)))
+  (top, near) = listed.top_at(edit @store, last_place - 1)
   score = score_of_top(top)
 
   // One end of the tie is beneath `near`, so only the other takes a second path. The near end goes
@@ -517,12 +517,12 @@ inline fn Rankings.cutoff_of(edit self, listed: Tree, places: Size) -> Cutoff? {
 
 inline fn Rankings.lines_of(edit self, listed: Tree, first: Position, count: Size) -> List<Ranked> {
   var lines = List<Ranked>()
-  wanted = min(count, listed.size(edit @pages) - first + 1)
+  wanted = min(count, listed.size(edit @store) - first + 1)
   if wanted <= 0 { return lines }
 
   lines.reserve_exact(wanted)
   var rank = first, tied_score = max_score + 1
-  listed.for_each_key(edit @pages, first - 1, first - 1 + wanted, key => {
+  listed.for_each_key(edit @store, first - 1, first - 1 + wanted, key => {
     Applicant { number, score } = Applicant.from_listing_key(key)
     if score != tied_score { (rank, tied_score) = (first + lines.size, score) }
     lines.push(Ranked { rank, number, score })
@@ -552,11 +552,11 @@ fn Rankings.count_at_least(edit self, listed: Tree, score: Score, near: Subtree?
   }
 
   if listed != by_score {
-    return listed.count_through(edit @pages, last_listing_key(score), near)
+    return listed.count_through(edit @store, last_listing_key(score), near)
   }
 
   if @known.at_least(score) is some(count) { return count }
-  count = by_score.count_through(edit @pages, last_listing_key(score), near)
+  count = by_score.count_through(edit @store, last_listing_key(score), near)
   @known.remember(score, count)
   count
 }
@@ -578,15 +578,15 @@ fn Rankings.make(edit self, change: Change) -> ignorable CourseUpdate {
     }
   }
 
-  spec applies = has_sound_trees(old @pages)
-  claim if succeeds and applies and @pages.model.is_faithful {
-    has_sound_trees(@pages)
-      and stays_forked(@pages, old @pages)
+  spec applies = has_sound_trees(old @store)
+  claim if succeeds and applies and @store.model.is_faithful {
+    has_sound_trees(@store)
+      and stays_forked(@store, old @store)
       and Update {
         number: change.number(),
         before: result.overall.before,
         after: change.score_after(result.overall.before),
-      }.relists(old @pages, @pages)
+      }.relists(old @store, @store)
   }
 
   claim if succeeds {
@@ -597,70 +597,70 @@ fn Rankings.make(edit self, change: Change) -> ignorable CourseUpdate {
       and course == result.from
   }
 
-  spec was = trees_of(old @pages)
-  claim if succeeds and applies and @pages.model.is_faithful {
-    result.relists(was, trees_of(@pages))
+  spec was = trees_of(old @store)
+  claim if succeeds and applies and @store.model.is_faithful {
+    result.relists(was, trees_of(@store))
       and if result.from is some(course) {
         was.member_copies(member_key(change.number(), course)) > 0
       }
   }
 
-  @pages.check_usable()
+  @store.check_usable()
   number = change.number()
-  found = by_number.find_by_stem(edit @pages, last_number_key(number))
+  found = by_number.find_by_stem(edit @store, last_number_key(number))
   before = score_in(found)
   update = Update { number, before, after: change.score_after(before) }
-  proof if found is some(entry) and applies and @pages.model.is_faithful {
-    a_key_in_a_leaf_is_counted(@pages.model.forest, entry.at)
+  proof if found is some(entry) and applies and @store.model.is_faithful {
+    a_key_in_a_leaf_is_counted(@store.model.forest, entry.at)
     a_found_key_is_the_applicants(entry.key, number)
   }
 
-  from = find_course(edit @pages, number)
+  from = find_course(edit @store, number)
   in_course = CourseUpdate { overall: update, from, to: change.course_after(from) }
   if update.before == update.after and not in_course.changes_a_course() {
-    proof swapped_keys_relist(update, old @pages, @pages)
-    proof swapped_course_keys_relist(in_course, was, trees_of(@pages))
+    proof swapped_keys_relist(update, old @store, @store)
+    proof swapped_course_keys_relist(in_course, was, trees_of(@store))
     return in_course
   }
 
-  @pages.act((edit pages) => {
-    if update.before != update.after { update_overall(edit pages, update, found) }
-    if in_course.changes_a_course() { update_courses(edit pages, in_course) }
+  @store.act((edit store) => {
+    if update.before != update.after { update_overall(edit store, update, found) }
+    if in_course.changes_a_course() { update_courses(edit store, in_course) }
   })
 
-  proof swapped_keys_relist(update, old @pages, @pages)
-  prove if applies and @pages.model.is_faithful { update.swaps_keys(old @pages, @pages) }
-  prove if applies and @pages.model.is_faithful { in_course.swaps_keys(was, trees_of(@pages)) }
-  proof swapped_course_keys_relist(in_course, was, trees_of(@pages))
+  proof swapped_keys_relist(update, old @store, @store)
+  prove if applies and @store.model.is_faithful { update.swaps_keys(old @store, @store) }
+  prove if applies and @store.model.is_faithful { in_course.swaps_keys(was, trees_of(@store)) }
+  proof swapped_course_keys_relist(in_course, was, trees_of(@store))
   @known.update(before, update.after)
   in_course
 }
 
 // `found` is the applicant's key in the tree by number, if they have one.
-fn update_overall(edit pages: Store, update: Update, found: Found?) {
-  spec was = trees_of(old pages)
+fn update_overall(edit store: Store, update: Update, found: Found?) {
+  spec was = trees_of(old store)
   spec applies = was.is_sound()
     and found?.key == number_key_of(update.number, update.before)
     and if found is some(entry) { entry.is_in(was.forest, was.numbers) }
-  claim if succeeds { pages.model.comes_after(old pages.model) }
-  claim if succeeds and applies and pages.model.is_faithful {
-    has_sound_trees(pages)
-      and stays_forked(pages, old pages)
-      and update.swaps_keys(old pages, pages)
-      and trees_of(pages).has_members_of(was, none, none)
-      and trees_of(pages).has_courses_of(was, none, none, none)
+  claim if succeeds { store.model.comes_after(old store.model) }
+  claim if succeeds and applies and store.model.is_faithful {
+    has_sound_trees(store)
+      and stays_forked(store, old store)
+      and update.swaps_keys(old store, store)
+      and trees_of(store).has_members_of(was, none, none)
+      and trees_of(store).has_courses_of(was, none, none, none)
   }
 
   // The leaf that was just read is edited first, while it's likely to be in the cache.
   keys = update.keys(Applicant.number_key)
-  is_done = (found, keys.1) is (some(entry), some(key)) and overwrite(edit pages, entry.at, key)
-  if not is_done { update_key(edit pages, by_number, keys) }
-  spec halfway = trees_of(pages)
-  update_key(edit pages, by_score, update.keys(Applicant.listing_key))
-  proof if applies and pages.model.is_faithful {
+  is_done = (found, keys.1) is (some(entry), some(key)) and overwrite(edit store, entry.at, key)
+  if not is_done { update_key(edit store, by_number, keys) }
+  spec halfway = trees_of(store)
+  update_key(edit store, by_score, update.keys(Applicant.listing_key))
+  proof if applies and store.model.is_faithful {
     if found is some(entry) { a_key_in_a_leaf_is_counted(was.forest, entry.at) }
     the_listings_stay(halfway, was, was.numbers)
-    the_listings_stay(trees_of(pages), halfway, was.listing)
+    the_listings_stay(trees_of(store), halfway, was.listing)
   }
 }
 
@@ -705,18 +705,18 @@ fn Update.keys(self, key_of: fn(Applicant) -> TreeKey) -> (TreeKey?, TreeKey?) {
   (old_key, new_key)
 }
 
-fn update_key(edit pages: Store, target: Tree, keys: (TreeKey?, TreeKey?)) {
-  spec before = (old pages.model).forest
-  spec root = target.root(old pages.pager)
-  claim if succeeds { pages.model.comes_after(old pages.model) }
-  claim if succeeds and before.is_sound() and before.has_root(root) and pages.model.is_faithful {
-    pages.model.forest.is_update_of(before, root, keys.0, keys.1) and stays_forked(pages, old pages)
+fn update_key(edit store: Store, target: Tree, keys: (TreeKey?, TreeKey?)) {
+  spec before = (old store.model).forest
+  spec root = target.root(old store.pager)
+  claim if succeeds { store.model.comes_after(old store.model) }
+  claim if succeeds and before.is_sound() and before.has_root(root) and store.model.is_faithful {
+    store.model.forest.is_update_of(before, root, keys.0, keys.1) and stays_forked(store, old store)
   }
 
   match keys {
-    (some(old_key), some(new_key)) => target.replace(edit pages, old_key, new_key)
-    (some(old_key), none) => target.remove(edit pages, old_key)
-    (none, some(new_key)) => target.insert(edit pages, new_key)
+    (some(old_key), some(new_key)) => target.replace(edit store, old_key, new_key)
+    (some(old_key), none) => target.remove(edit store, old_key)
+    (none, some(new_key)) => target.insert(edit store, new_key)
     (none, none) => {}
   }
 }

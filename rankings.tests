@@ -31,7 +31,7 @@ test "a drive keeps the page size that it began with" {
   for number in 0..50 { office.add(number, number % 7) }
   office.checkpoint()
   office = Rankings.open(Options { page_size: 65_536 })
-  expect office.size() == 50 and office.pages.pager.geometry.page_size == 128
+  expect office.size() == 50 and office.store.pager.geometry.page_size == 128
   office.verify()
 }
 
@@ -40,9 +40,9 @@ test "verify finds an applicant with two scores" {
   office.add(101, 250)
   twin = Applicant { number: 101, score: 300 }
   is_in_both_trees = each(false, true)
-  office.pages.act((edit pages) => {
-    by_score.insert(edit pages, twin.listing_key())
-    if is_in_both_trees { by_number.insert(edit pages, twin.number_key()) }
+  office.store.act((edit store) => {
+    by_score.insert(edit store, twin.listing_key())
+    if is_in_both_trees { by_number.insert(edit store, twin.number_key()) }
   })
 
   expect office.verify() fails Damage.trees_disagree
@@ -53,10 +53,10 @@ test "verify finds an applicant who is missing from one tree, or has another sco
   office.add(101, 250)
   listed = Applicant { number: 101, score: 250 }
   other = Applicant { number: 101, score: 300 }
-  office.pages.act((edit pages) => match each(0..3) {
-    0 => by_score.remove(edit pages, listed.listing_key())
-    1 => by_number.remove(edit pages, listed.number_key())
-    else => by_score.replace(edit pages, listed.listing_key(), other.listing_key())
+  office.store.act((edit store) => match each(0..3) {
+    0 => by_score.remove(edit store, listed.listing_key())
+    1 => by_number.remove(edit store, listed.number_key())
+    else => by_score.replace(edit store, listed.listing_key(), other.listing_key())
   })
 
   expect office.verify() fails Damage.trees_disagree
@@ -86,40 +86,40 @@ test "verify finds a course that disagrees with the rest of the drive" {
   ])
 
   CourseTrees { members, directory } =
-    CourseTrees.at(office.pages.anchors else panic("it has courses"))
-  seven = listing_at(payload(directory.key_at(edit office.pages, 0)))
-  twelve = listing_at(payload(directory.key_at(edit office.pages, 1)))
+    CourseTrees.at(office.store.anchors else panic("it has courses"))
+  seven = listing_at(payload(directory.key_at(edit office.store, 0)))
+  twelve = listing_at(payload(directory.key_at(edit office.store, 1)))
   lines = List.filled_by(6, number => Applicant { number, score: 200 }.listing_key())
-  office.pages.act((edit pages) => match each(CourseFault.all) {
+  office.store.act((edit store) => match each(CourseFault.all) {
     :other_score =>
-      seven.replace(edit pages, lines[2], Applicant { number: 2, score: 199 }.listing_key())
-    :missing_line => seven.remove(edit pages, lines[2])
-    :extra_line => twelve.insert(edit pages, lines[4])
+      seven.replace(edit store, lines[2], Applicant { number: 2, score: 199 }.listing_key())
+    :missing_line => seven.remove(edit store, lines[2])
+    :extra_line => twelve.insert(edit store, lines[4])
     :line_in_other_course => {
-      seven.remove(edit pages, lines[2])
-      twelve.insert(edit pages, lines[2])
+      seven.remove(edit store, lines[2])
+      twelve.insert(edit store, lines[2])
     }
-    :missing_member => members.remove(edit pages, member_key(3, 12))
-    :member_of_other_course => members.replace(edit pages, member_key(2, 7), member_key(2, 12))
+    :missing_member => members.remove(edit store, member_key(3, 12))
+    :member_of_other_course => members.replace(edit store, member_key(2, 7), member_key(2, 12))
     :member_of_two => {
-      members.insert(edit pages, member_key(2, 12))
-      twelve.insert(edit pages, lines[2])
+      members.insert(edit store, member_key(2, 12))
+      twelve.insert(edit store, lines[2])
     }
-    :member_without_line => members.insert(edit pages, member_key(4, 12))
+    :member_without_line => members.insert(edit store, member_key(4, 12))
     :member_not_listed => {
-      members.insert(edit pages, member_key(5, 12))
-      twelve.insert(edit pages, lines[5])
+      members.insert(edit store, member_key(5, 12))
+      twelve.insert(edit store, lines[5])
     }
-    :impossible_course => members.insert(edit pages, member_key(4, 9_999) + 1)
+    :impossible_course => members.insert(edit store, member_key(4, 9_999) + 1)
     :empty_course => {
-      root = tree.create_root(edit pages)
-      directory.insert(edit pages, directory_key(8, root))
+      root = tree.create_root(edit store)
+      directory.insert(edit store, directory_key(8, root))
     }
     :two_listings => {
-      root = tree.create_root(edit pages)
-      directory.insert(edit pages, directory_key(7, root))
-      seven.remove(edit pages, lines[2])
-      listing_at(root).insert(edit pages, lines[2])
+      root = tree.create_root(edit store)
+      directory.insert(edit store, directory_key(7, root))
+      seven.remove(edit store, lines[2])
+      listing_at(root).insert(edit store, lines[2])
     }
   })
 
@@ -129,14 +129,14 @@ test "verify finds a course that disagrees with the rest of the drive" {
 test "verify finds a course with a wrong count, or one that the directory has lost" {
   var office = Rankings.open(Options { page_size: 128 })
   office.load_with_courses(List.filled_by(20, number => Entrant { number, score: 1, course: 7 }))
-  directory = CourseTrees.at(office.pages.anchors else panic("it has a course")).directory
-  entry = directory.key_at(edit office.pages, 0)
+  directory = CourseTrees.at(office.store.anchors else panic("it has a course")).directory
+  entry = directory.key_at(edit office.store, 0)
   root = payload(entry)
   if each(false, true) {
-    office.pages.act((edit pages) => pages.perform(:recount(Spot { page: root, slot: 1 }, 1)))
+    office.store.act((edit store) => store.perform(:recount(Spot { page: root, slot: 1 }, 1)))
     expect office.verify() fails Damage.wrong_count(root)
   } else {
-    office.pages.act((edit pages) => directory.remove(edit pages, entry))
+    office.store.act((edit store) => directory.remove(edit store, entry))
     expect office.verify() fails Damage.trees_disagree
   }
 }

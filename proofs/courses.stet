@@ -5,12 +5,12 @@ part of rankings
 // All of a store's trees. `listing` and `numbers` are the roots of the two overall ones.
 spec data Trees { forest: Forest, listing: PageId, numbers: PageId, anchors: Anchors? }
 
-spec fn trees_of(pages: Store) -> Trees {
+spec fn trees_of(store: Store) -> Trees {
   Trees {
-    forest: pages.model.forest,
-    listing: by_score.root(pages.pager),
-    numbers: by_number.root(pages.pager),
-    anchors: pages.anchors,
+    forest: store.model.forest,
+    listing: by_score.root(store.pager),
+    numbers: by_number.root(store.pager),
+    anchors: store.anchors,
   }
 }
 

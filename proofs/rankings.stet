@@ -2,18 +2,18 @@
 
 part of rankings
 
-spec fn Update.relists(self, earlier: Store, pages: Store) -> Bool {
-  has_same_others(pages, earlier, @number)
-    and (if is_listed_as(earlier, @number, @before) { is_listed_as(pages, @number, @after) })
+spec fn Update.relists(self, earlier: Store, store: Store) -> Bool {
+  has_same_others(store, earlier, @number)
+    and (if is_listed_as(earlier, @number, @before) { is_listed_as(store, @number, @after) })
     and every listed: Score? {
       if @before is not none and is_listed_as(earlier, @number, listed) { listed == @before }
     }
 }
 
-spec fn Update.swaps_keys(self, earlier: Store, pages: Store) -> Bool {
-  (was, now) = (earlier.model.forest, pages.model.forest)
+spec fn Update.swaps_keys(self, earlier: Store, store: Store) -> Bool {
+  (was, now) = (earlier.model.forest, store.model.forest)
   (listing, numbers) = (by_score.root(earlier.pager), by_number.root(earlier.pager))
-  pages.pager.geometry == earlier.pager.geometry
+  store.pager.geometry == earlier.pager.geometry
     and (if number_key_of(@number, @before) is some(key) { was.copies(numbers, key) >= 1 })
     and every key: TreeKey {
       now.copies(listing, key)
@@ -37,8 +37,8 @@ spec fn number_key_of(number: ApplicationNumber, listed: Score?) -> TreeKey? {
   Applicant { number, score: try listed }.number_key()
 }
 
-proof fn swapped_keys_relist(update: Update, earlier: Store, pages: Store) {
-  claim if update.swaps_keys(earlier, pages) { update.relists(earlier, pages) }
+proof fn swapped_keys_relist(update: Update, earlier: Store, store: Store) {
+  claim if update.swaps_keys(earlier, store) { update.relists(earlier, store) }
 }
 
 proof fn a_found_key_is_the_applicants(key: TreeKey, number: ApplicationNumber) {

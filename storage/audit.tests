@@ -10,10 +10,10 @@ const sample = Tree { home: :block(0), ruler: 0 }
 fn audit_after(mistakes: [Edit]) -> List<TreeKey> {
   with Drive = SimulatedDisk.new() {
     var store = Store.open(Options { page_size: 128 })
-    store.act((edit pages) => {
-      pages.perform(:allocate(0))
-      for key in 1..=11 { sample.insert(edit pages, key) }
-      for mistake in mistakes { pages.perform(mistake) }
+    store.act((edit acting) => {
+      acting.perform(:allocate(0))
+      for key in 1..=11 { sample.insert(edit acting, key) }
+      for mistake in mistakes { acting.perform(mistake) }
     })
 
     var found = List<TreeKey>(), walk = Audit.new(store.pager)
@@ -85,9 +85,9 @@ test "any other branch with an only child is found" {
 test "a root that's inside another page, small, free or past the end is found"
     with Drive = SimulatedDisk.new() {
   var store = Store.open(Options {})
-  store.act((edit pages) => {
+  store.act((edit acting) => {
     for change in [Edit.allocate(1), :allocate(0), :allocate(1), :release(16)] {
-      pages.perform(change)
+      acting.perform(change)
     }
   })
 

@@ -67,7 +67,7 @@ test "a checkpoint leaves nothing to replay" with Drive = SimulatedDisk.new() {
 test "anchors are kept by the log, and then by each checkpoint" with Drive = SimulatedDisk.new() {
   var store = Store.open(Options {})
   expect store.anchors is none
-  store.act((edit pages) => pages.anchor((16, 300)))
+  store.act((edit acting) => acting.anchor((16, 300)))
   for _ in 0..3 {
     store = Store.open(Options {})
     expect store.anchors is some((16, 300))

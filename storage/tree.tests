@@ -11,7 +11,7 @@ const tree = Tree { home: :block(0), ruler: 0 }
 // A leaf holds 10 keys and a branch 5 children, so a few hundred keys make four levels.
 fn empty_store(page_size: Int = 128) -> Store {
   var store = Store.open(Options { page_size, cache_pages: 3, log_limit: 2000 })
-  store.act((edit pages) => pages.perform(:allocate(0)))
+  store.act((edit acting) => acting.perform(:allocate(0)))
   store
 }
 
@@ -42,7 +42,7 @@ fn expect_same(edit store: Store, sorted: [TreeKey]) {
 
 test "a small tree agrees with a sorted list" (keys: Set<TreeKey>) {
   var store = empty_store()
-  for key in keys { store.act((edit pages) => tree.insert(edit pages, key)) }
+  for key in keys { store.act((edit acting) => tree.insert(edit acting, key)) }
   expect_same(edit store, keys.keys().sorted())
 }
 
@@ -67,7 +67,7 @@ test "a search for a top stops by an end of its run, and any count can carry on 
   run_size = each(1, 7, 60, 200)
   keys = List.filled_by(200, n => TreeKey((i128(1 + n / run_size) << 64) + n % run_size))
   for key in in_order(keys, each(Order.all)) {
-    store.act((edit pages) => tree.insert(edit pages, key))
+    store.act((edit acting) => tree.insert(edit acting, key))
   }
 
   for position, key in keys {
@@ -85,7 +85,7 @@ test "a deep tree finds every key, by position and by stem" {
   var store = empty_store()
   keys = spaced_keys(400)
   for key in in_order(keys, each(Order.all)) {
-    store.act((edit pages) => tree.insert(edit pages, key))
+    store.act((edit acting) => tree.insert(edit acting, key))
   }
 
   expect level_of(store.page(tree.root(store.pager))) >= 3
@@ -100,20 +100,20 @@ test "a deep tree finds every key, by position and by stem" {
 test "a tree that's emptied gives back all its pages, and then reuses them" {
   var store = empty_store(), left = spaced_keys(200)
   keys = in_order(left, each(Order.all))
-  store.act((edit pages) => {
-    for key in keys { tree.insert(edit pages, key) }
+  store.act((edit acting) => {
+    for key in keys { tree.insert(edit acting, key) }
   })
 
   page_count = store.pager.page_count()
   for key in keys {
-    store.act((edit pages) => tree.remove(edit pages, key))
+    store.act((edit acting) => tree.remove(edit acting, key))
     left.retain(other => other != key)
     expect audited_keys(edit store) == left
   }
 
   expect store.pager.free_pages().size == page_count - 1
-  store.act((edit pages) => {
-    for key in keys { tree.insert(edit pages, key) }
+  store.act((edit acting) => {
+    for key in keys { tree.insert(edit acting, key) }
   })
 
   expect store.pager.page_count() == page_count
@@ -123,8 +123,8 @@ test "a tree that's emptied gives back all its pages, and then reuses them" {
 // another.
 test "replacing keys agrees with a sorted list" (seed: Int) {
   var store = empty_store(), rng = random.new(seed), model = spaced_keys(120)
-  store.act((edit pages) => {
-    for key in model { tree.insert(edit pages, key) }
+  store.act((edit acting) => {
+    for key in model { tree.insert(edit acting, key) }
   })
 
   for step in 0..300 {
@@ -132,7 +132,7 @@ test "replacing keys agrees with a sorted list" (seed: Int) {
     if model.has(new_key) { continue }
     old_key = model.remove(rng.below(model.size))
     model.insert(model.count(key => key < new_key), new_key)
-    store.act((edit pages) => tree.replace(edit pages, old_key, new_key))
+    store.act((edit acting) => tree.replace(edit acting, old_key, new_key))
     if step % 10 == 0 { expect audited_keys(edit store) == model }
   }
 
@@ -143,12 +143,12 @@ test "a key is found by its stem after its payload changes" {
   var store = empty_store()
   keys = in_order(spaced_keys(100), :shuffled)
   payload = each(0, 0xffff_ffff)
-  store.act((edit pages) => {
-    for key in keys { tree.insert(edit pages, key) }
+  store.act((edit acting) => {
+    for key in keys { tree.insert(edit acting, key) }
   })
 
   for key in keys {
-    store.act((edit pages) => tree.replace(edit pages, key, key - 7 + payload))
+    store.act((edit acting) => tree.replace(edit acting, key, key - 7 + payload))
     expect tree.find_by_stem(edit store, key | 0xffff_ffff)?.key == key - 7 + payload
   }
 }
@@ -166,13 +166,13 @@ test "a distant key splits a tightly packed leaf until it fits" {
   close = List.filled_by(100, n => TreeKey((i128(1) << 70) + n))
   distant: TreeKey = each((i128(1) << 64) - 1, (i128(1) << 96) - 1)
   is_replacing = each(false, true)
-  store.act((edit pages) => {
-    for key in close { tree.insert(edit pages, key) }
-    expect pages.pager.page_count() == 1
+  store.act((edit acting) => {
+    for key in close { tree.insert(edit acting, key) }
+    expect acting.pager.page_count() == 1
     if is_replacing {
-      tree.replace(edit pages, close[99], distant)
+      tree.replace(edit acting, close[99], distant)
     } else {
-      tree.insert(edit pages, distant)
+      tree.insert(edit acting, distant)
     }
   })
 
@@ -183,12 +183,12 @@ test "a sparse leaf takes only what it has room for from a tightly packed neighb
   var store = empty_store(136)
   close = List.filled_by(200, n => TreeKey((i128(1) << 95) + n))
   distant = List.filled_by(60, n => TreeKey(i128(n) * (((i128(1) << 96) - 1) / 59)))
-  store.act((edit pages) => {
-    for key in distant + in_order(close, :shuffled) { tree.insert(edit pages, key) }
+  store.act((edit acting) => {
+    for key in distant + in_order(close, :shuffled) { tree.insert(edit acting, key) }
     for key in close[..20].list()
         + close[180..].list()
         + in_order(distant[1..59], each(Order.all)) {
-      tree.remove(edit pages, key)
+      tree.remove(edit acting, key)
     }
   })
 
@@ -201,23 +201,23 @@ type Change = removal | replacement | sweep
 test "a root's only leaf takes each kind of change, with any size of page" {
   var store = Store.open(Options { page_size: each(136, 300, 1027, 4096, 65_536), cache_pages: 3 })
   var left = spaced_keys(leaf.sure_capacity(store.pager.geometry.cell_size()))
-  store.act((edit pages) => {
-    tree.create(edit pages)
-    for key in left { tree.insert(edit pages, key) }
-    tree.deepen(edit pages)
+  store.act((edit acting) => {
+    tree.create(edit acting)
+    for key in left { tree.insert(edit acting, key) }
+    tree.deepen(edit acting)
   })
 
   change = each(Change.all)
   while left.pop() is some(key) {
-    store.act((edit pages) => match change {
-      :removal => tree.remove(edit pages, key)
+    store.act((edit acting) => match change {
+      :removal => tree.remove(edit acting, key)
       :replacement => {
-        tree.replace(edit pages, key, 0)
-        tree.remove(edit pages, 0)
+        tree.replace(edit acting, key, 0)
+        tree.remove(edit acting, 0)
       }
       :sweep => {
         gone = left.split_off(left.size / 3) + [key]
-        tree.change_each(edit pages, gone.size, index => (gone[index], false))
+        tree.change_each(edit acting, gone.size, index => (gone[index], false))
       }
     })
 
@@ -230,18 +230,21 @@ test "a root's only leaf takes each kind of change, with any size of page" {
 test "a later tree starts wherever there's room, and gives back every page once it's empty" {
   var store = empty_store(), root: PageId = 0
   keys = spaced_keys(100)
-  store.act((edit pages) => {
-    for key in keys { tree.insert(edit pages, key) }
-    root = create_root(edit pages)
+  store.act((edit acting) => {
+    for key in keys { tree.insert(edit acting, key) }
+    root = create_root(edit acting)
   })
 
   later = Tree { home: :page(root), ruler: 0 }
-  for key in keys { store.act((edit pages) => later.insert(edit pages, key + 1)) }
+  for key in keys {
+    store.act((edit acting) => later.insert(edit acting, key + 1))
+  }
+
   expect later.keys(edit store, 0, 100) == keys.map(key => key + 1)
   for key in keys {
-    store.act((edit pages) => {
-      later.remove(edit pages, key + 1)
-      expect later.release_if_empty(edit pages) == (key == keys[99])
+    store.act((edit acting) => {
+      later.remove(edit acting, key + 1)
+      expect later.release_if_empty(edit acting) == (key == keys[99])
     })
   }
 
