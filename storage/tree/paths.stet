@@ -1,14 +1,17 @@
-// The walks from the root to the leaf that a key belongs in.
+// The walk from the root to the leaf that a key belongs in. A question just takes it, and a change
+// also records it as a path, so that it can mend the pages above the leaf.
 
 part of tree
 
-// Returns the leaf that a key belongs in, and calls visit with each branch on the way. It starts
-// from the root, unless it's given a page that the key belongs beneath.
+// Returns the leaf that a key belongs in. It starts from the root, unless it's given a page that
+// the key belongs beneath. It calls visit with each branch on the way, that branch's id and the
+// slot that's taken. The id is an Int, since that's the only parameter a closure's invariant can
+// name.
 inline fn Tree.descend(
   self,
   edit store: Store,
   key: TreeKey,
-  visit: fn([u8], Spot),
+  visit: fn([u8], Int, Slot),
   start: PageId? = none,
 ) -> PageId {
   spec before = (old store.model).forest
@@ -30,7 +33,7 @@ inline fn Tree.descend(
     edit page = store.page(id)
     if is_leaf(page) { return id }
     slot = branch.slot_of_key(page, key, ruler)
-    visit(page, Spot { page: id, slot })
+    visit(page, id, slot)
     proof a_child_is_linked(before, id, slot)
     id = branch.child_at(page, slot)
     if level_of(page) == 1 { return id }
@@ -54,24 +57,17 @@ inline fn Tree.find_leaf(self, edit store: Store, key: TreeKey) -> Path {
   claim if succeeds { store.model.has_only_read_since(old store.model) }
   claim if succeeds and applies and store.model.is_faithful { result.is_in(before, root) }
 
-  ruler = @ruler_for(edit store, key)
-  var path = Path { spots: [Spot { page: 0, slot: 0 }; max_level + 1] }, id = @root(store.pager)
-  loop {
-    invariant store.model.has_only_read_since(old store.model) and path.spots[0].slot == 0
-    invariant if applies and store.model.is_faithful { path.has_reached(id, before, root) }
+  var path = Path { spots: [Spot { page: 0, slot: 0 }; max_level + 1] }
+  reached = @descend(edit store, key, (page, id, slot) => {
+    invariant path.spots[0].slot == 0
+    invariant if applies and store.model.is_faithful { path.has_reached(u32(id), before, root) }
 
-    edit page = store.page(id)
-    if is_leaf(page) { break }
-    slot = branch.slot_of_key(page, key, ruler)
-    path.spots[level_of(page)] = Spot { page: id, slot }
+    path.spots[level_of(page)] = Spot { page: u32(id), slot }
     path.top += 1
     path.last = last_beneath(page, slot, path.last)
-    proof a_child_is_linked(before, id, slot)
-    id = branch.child_at(page, slot)
-    if level_of(page) == 1 { break }
-  }
+  })
 
-  path.spots[0].page = id
+  path.spots[0].page = reached
   path
 }
 
