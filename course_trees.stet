@@ -174,64 +174,3 @@ fn course_run(pairs: SortedPairs, start: Size) -> (Course, Size) {
   while end < pairs.size() and course_in(pairs.at(end)) == course { end += 1 }
   (course, end)
 }
-
-// Fills the courses of empty rankings. `member_at` gives none for someone who has no course.
-inline fn fill_courses(
-  edit pager: Pager,
-  edit anchors: Anchors?,
-  size: Size,
-  member_at: fn(Size) -> (Course, Applicant)?,
-) {
-  var sorted = SortedPairs.of(size, index => {
-    (course, member) = try member_at(index)
-    (u64(member.number), u64(course))
-  })
-
-  if sorted.size() == 0 { return }
-  earlier = anchors.map(CourseTrees.at)
-  members = fill_tree(edit pager, earlier?.members, sorted.size(), index => {
-    (number, course) = sorted.at(index)
-    member_key(Int(number), Int(course))
-  })
-
-  sorted = SortedPairs.empty()  // This frees its memory for the next sort.
-  sorted = SortedPairs.of(size, index => {
-    (course, member) = try member_at(index)
-    course_pair(course, member)
-  })
-
-  entries = fill_listings(edit pager, sorted)
-  directory = fill_tree(edit pager, earlier?.directory, entries.size, index => entries[index])
-  anchors = (members, directory)
-}
-
-// Makes a tree for each course among the pairs, and returns their keys for the directory.
-fn fill_listings(edit pager: Pager, pairs: SortedPairs) -> List<TreeKey> {
-  var entries = List<TreeKey>(), start: Size = 0
-  while start < pairs.size() {
-    (course, end) = course_run(pairs, start)
-    root = fill_tree(edit pager, none, end - start, index => {
-      from_course_pair(pairs.at(start + index)).1.listing_key()
-    })
-
-    entries.push(directory_key(course, root))
-    start = end
-  }
-
-  entries
-}
-
-// Audits the directory and each course's listing. The check has to have its members' scores.
-fn audit_listings(edit store: Store, edit walk: Audit, directory: Tree, take check: CourseCheck) {
-  var entries = List<TreeKey>()
-  walk.check_tree(edit store, directory, keys => entries.extend(keys))
-  check.sort_members()
-  for index, entry in entries {
-    listing = listing_at(payload(entry))
-    walk.check_tree(edit store, listing, keys => check.match_listing_keys(stem(entry), keys))
-    is_repeated = index > 0 and stem(entries[index - 1]) == stem(entry)
-    if is_repeated or listing.size(edit store) == 0 { fail Damage.trees_disagree }
-  }
-
-  if not check.has_seen_everyone() { fail Damage.trees_disagree }
-}

@@ -6,7 +6,8 @@
 
 pub module
 
-part batch, course_questions, course_trees, proofs/courses, proofs/rankings
+part questions, course_questions, loading, batch, course_trees, verifying
+part proofs/terms, proofs/courses, proofs/rankings
 
 import ./applicant { last_listing_key, last_number_key, score_of_top }
 import ./course as courses {
@@ -45,21 +46,6 @@ pub type MustReopen = store.MustReopen
 
 pub const min_score = applicant.min_score
 pub const max_score = applicant.max_score
-
-// A line of the listing, which has the highest score first and breaks ties by the lowest number.
-pub type Position = Int where it >= 1
-
-// A rank is one more than the number of higher scores, so ranks run 1, 2, 2, 4.
-pub data Ranked { rank: Int, number: ApplicationNumber, score: Score }
-
-// `admitted` is how many have this score or a higher one. Of those, `above` scored higher and
-// `tied` scored exactly this. `places_left` remain for the tied, once those above have theirs.
-pub data Cutoff { score: Score, admitted: Size, above: Size, tied: Size, places_left: Size }
-
-// Says whether everyone who is admitted, and every place, is counted exactly once.
-pub spec fn Cutoff.accounts_for(self, places: Size) -> Bool {
-  @above + @tied == @admitted and @above + @places_left == places
-}
 
 const by_score = Tree { home: :block(0), ruler: 0 }
 const by_number = Tree { home: :block(1), ruler: 1 }
@@ -118,65 +104,6 @@ claim never uses KnownCounts.remember except [Rankings.count_at_least]
 // once its call returns. Even a question edits it, by filling its cache.
 pub unique type Rankings { store: Store, known: KnownCounts = KnownCounts.new() }
 
-// Says whether the pages make whole trees, overall and for the courses, in which every count is
-// right.
-spec fn has_sound_trees(store: Store) -> Bool { trees_of(store).is_sound() }
-
-// If every branch had at least two children, says whether every branch still does.
-spec fn stays_forked(store: Store, earlier: Store) -> Bool {
-  store.model.forest.is_forked() or not earlier.model.forest.is_forked()
-}
-
-// Says whether each tree has this applicant exactly once, with this score. If that's none, it says
-// that neither has them at all.
-spec fn is_listed_as(store: Store, number: ApplicationNumber, listed: Score?) -> Bool {
-  every score: Score {
-    (entry, copies) = (Applicant { number, score }, Int(listed == score))
-    store.model.forest.copies(by_score.root(store.pager), entry.listing_key()) == copies
-      and store.model.forest.copies(by_number.root(store.pager), entry.number_key()) == copies
-  }
-}
-
-spec fn has_same_others(store: Store, earlier: Store, number: ApplicationNumber) -> Bool {
-  every other: ApplicationNumber {
-    every listed: Score? {
-      if other != number and is_listed_as(earlier, other, listed) {
-        is_listed_as(store, other, listed)
-      }
-    }
-  }
-}
-
-// Says whether the applicant is a member of just this course, which lists them exactly once, with
-// this score. No other course lists them at all.
-spec fn Trees.places(self, number: ApplicationNumber, listed: Score?, placed: Course?) -> Bool {
-  opaque
-
-  every course: Course {
-    @member_copies(member_key(number, course)) == Int(placed == course)
-  }
-    and every course: Course {
-      every score: Score {
-        @course_copies(course, Applicant { number, score }.listing_key())
-          == Int(placed == course and listed == score)
-      }
-    }
-}
-
-spec fn Trees.has_others_placed_as(self, earlier: Trees, number: ApplicationNumber) -> Bool {
-  opaque
-
-  every other: ApplicationNumber {
-    every listed: Score? {
-      every course: Course? {
-        if other != number and earlier.places(other, listed, course) {
-          @places(other, listed, course)
-        }
-      }
-    }
-  }
-}
-
 // Recovers the rankings that the drive holds, or starts empty ones on a blank drive.
 pub fn Rankings.open(options: Options = Options {}) -> Rankings
     fails DriveFailed | Damage | MustReopen uses Drive {
@@ -191,122 +118,6 @@ pub fn Rankings.open(options: Options = Options {}) -> Rankings
 }
 
 pub fn Rankings.recovery(self) -> Recovery { @store.recovery }
-
-pub fn Rankings.size(edit self) -> Size fails DriveFailed | Damage | MustReopen uses Drive {
-  @store.check_usable()
-  by_score.size(edit @store)
-}
-
-pub fn Rankings.score_of(edit self, number: ApplicationNumber) -> Score?
-    fails DriveFailed | Damage | MustReopen uses Drive {
-  @store.check_usable()
-  score_in(by_number.find_by_stem(edit @store, last_number_key(number)))
-}
-
-pub fn Rankings.rank_of(edit self, number: ApplicationNumber) -> Int?
-    fails DriveFailed | Damage | MustReopen uses Drive {
-  @rank_of_score(try @score_of(number))
-}
-
-// Returns the rank that this score has, or would have if someone scored it.
-pub fn Rankings.rank_of_score(edit self, score: Score) -> Int
-    fails DriveFailed | Damage | MustReopen uses Drive {
-  @store.check_usable()
-  @count_above(by_score, score) + 1
-}
-
-// Returns whoever is on this line of the listing. In a tie, their rank may be an earlier number.
-pub fn Rankings.applicant_at(edit self, position: Position) -> Ranked?
-    fails DriveFailed | Damage | MustReopen uses Drive {
-  @store.check_usable()
-  @line_of(by_score, position)
-}
-
-// Returns the score that wins the last of this many places. All who tie with it are admitted, even
-// if they overfill the places. It's none if there are no places or no applicants.
-pub fn Rankings.cutoff(edit self, places: Size) -> Cutoff? fails DriveFailed | Damage | MustReopen
-    uses Drive {
-  claim if succeeds and result is some(found) { found.accounts_for(places) }
-
-  @store.check_usable()
-  @cutoff_of(by_score, places)
-}
-
-// Both ends are included. If `low` is above `high`, nobody is between them.
-pub fn Rankings.count_between(edit self, low: Score, high: Score) -> Size
-    fails DriveFailed | Damage | MustReopen uses Drive {
-  @store.check_usable()
-  @count_range(by_score, low, high)
-}
-
-// Returns `count` lines of the listing, or as many as there are, starting with line `first`.
-pub fn Rankings.listing(edit self, first: Position, count: Size) -> List<Ranked>
-    fails DriveFailed | Damage | MustReopen uses Drive {
-  @store.check_usable()
-  @lines_of(by_score, first, count)
-}
-
-// Fills empty rankings from a list in any order, with all of it or none. It's much faster than
-// adding the applicants.
-pub fn Rankings.load(edit self, applicants: [Applicant])
-    fails Refusal | DriveFailed | Damage | MustReopen uses Drive {
-  claim before Store.save_pages(_) { KnownCounts.forget_all called }
-  claim if succeeds { ActionLog.restart returned _ }
-
-  @fill(applicants.size, index => applicants[index], _ => none)
-}
-
-// Does what `load` does, and puts each applicant in their course, if they have one.
-pub fn Rankings.load_with_courses(edit self, entrants: [Entrant])
-    fails Refusal | DriveFailed | Damage | MustReopen uses Drive {
-  claim before Store.save_pages(_) { KnownCounts.forget_all called }
-  claim if succeeds { ActionLog.restart returned _ }
-
-  @fill(
-    entrants.size,
-    index => Applicant { number: entrants[index].number, score: entrants[index].score },
-    index => entrants[index].course,
-  )
-}
-
-inline fn Rankings.fill(
-  edit self,
-  size: Size,
-  applicant_at: fn(Size) -> Applicant,
-  course_at: fn(Size) -> Course?,
-) {
-  if @size() > 0 { fail Refusal.not_empty }
-  var sorted = SortedPairs.of(size, index => applicant_at(index).number_pair())
-  for index in 1..size {
-    number = sorted.at(index).0
-    if number == sorted.at(index - 1).0 { fail Refusal.already_listed(Int(number)) }
-  }
-
-  @known.forget_all()
-  @store.act_unlogged((edit pager, edit anchors) => {
-    fill_tree(
-      edit pager,
-      by_number,
-      size,
-      index => Applicant.from_number_pair(sorted.at(index)).number_key(),
-    )
-    sorted = SortedPairs.empty()  // This frees its memory for the next sort.
-    sorted = SortedPairs.of(size, index => applicant_at(index).listing_pair())
-    fill_tree(
-      edit pager,
-      by_score,
-      size,
-      index => Applicant.from_listing_pair(sorted.at(index)).listing_key(),
-    )
-    sorted = SortedPairs.empty()
-    fill_courses(
-      edit pager,
-      edit anchors,
-      size,
-      index => (try course_at(index), applicant_at(index)),
-    )
-  })
-}
 
 pub fn Rankings.add(edit self, number: ApplicationNumber, score: Score, course: Course? = none)
     fails Refusal | DriveFailed | Damage | MustReopen uses Drive {
@@ -459,110 +270,6 @@ pub fn Rankings.apply(edit self, changes: [Change])
 // itself whenever the log reaches its limit, and before the first change after reopening.
 pub fn Rankings.checkpoint(edit self) fails DriveFailed | MustReopen uses Drive {
   @store.checkpoint()
-}
-
-// Reads the log and every page from the drive, and fails unless they're undamaged, each stored
-// count equals the entries beneath it, and each applicant is in both trees exactly once, with one
-// score. Each course has to list just its members, with those scores. It holds every applicant in
-// memory.
-pub fn Rankings.verify(edit self) fails DriveFailed | Damage | MustReopen uses Drive {
-  @store.check_drive()
-  var check = CrossCheck.new(@size()), walk = Audit.new(@store.pager)
-  var course_check = CourseCheck.new()
-  trees = @store.anchors.map(CourseTrees.at)
-  if trees?.members is some(members) {
-    walk.check_tree(edit @store, members, keys => course_check.add_member_keys(keys))
-  }
-
-  walk.check_tree(edit @store, by_number, keys => {
-    check.add_number_keys(keys)
-    course_check.add_number_keys(keys)
-  })
-
-  walk.check_tree(edit @store, by_score, keys => check.match_listing_keys(keys))
-  if trees?.directory is some(directory) {
-    audit_listings(edit @store, edit walk, directory, course_check)
-  }
-
-  walk.finish()
-  if not check.agrees() { fail Damage.trees_disagree }
-}
-
-// From here to `count_above`, `listed` is either the overall listing or a course's.
-inline fn Rankings.line_of(edit self, listed: Tree, position: Position) -> Ranked? {
-  if position > listed.size(edit @store) { return none }
-  Applicant { number, score } = Applicant.from_listing_key(listed.key_at(edit @store, position - 1))
-  Ranked { rank: @count_above(listed, score) + 1, number, score }
-}
-
-inline fn Rankings.cutoff_of(edit self, listed: Tree, places: Size) -> Cutoff? {
-  last_place = try Position.of(min(places, listed.size(edit @store)))
-  (top, near) = listed.top_at(edit @store, last_place - 1)
-  score = score_of_top(top)
-
-  // One end of the tie is beneath `near`, so only the other takes a second path. The near end goes
-  // first, while that page is sure to be in the cache.
-  var above: Size = 0, admitted: Size = 0
-  if near.covers(last_listing_key(score)) {
-    admitted = @count_at_least(listed, score, near)
-    above = @count_above(listed, score, near)
-  } else {
-    above = @count_above(listed, score, near)
-    admitted = @count_at_least(listed, score)
-  }
-
-  if not above < last_place <= admitted { panic("the last place goes to one of the tied") }
-  Cutoff { score, admitted, above, tied: admitted - above, places_left: places - above }
-}
-
-inline fn Rankings.lines_of(edit self, listed: Tree, first: Position, count: Size) -> List<Ranked> {
-  var lines = List<Ranked>()
-  wanted = min(count, listed.size(edit @store) - first + 1)
-  if wanted <= 0 { return lines }
-
-  lines.reserve_exact(wanted)
-  var rank = first, tied_score = max_score + 1
-  listed.for_each_key(edit @store, first - 1, first - 1 + wanted, key => {
-    Applicant { number, score } = Applicant.from_listing_key(key)
-    if score != tied_score { (rank, tied_score) = (first + lines.size, score) }
-    lines.push(Ranked { rank, number, score })
-  })
-
-  // The first line may be partway through a tie.
-  first_rank = @count_above(listed, lines[0].score) + 1
-  for edit line in lines {
-    if line.rank != first { break }
-    line.rank = first_rank
-  }
-
-  lines
-}
-
-inline fn Rankings.count_range(edit self, listed: Tree, low: Score, high: Score) -> Size {
-  if low > high { 0 } else { @count_at_least(listed, low) - @count_above(listed, high) }
-}
-
-fn Rankings.count_at_least(edit self, listed: Tree, score: Score, near: Subtree? = none) -> Size {
-  // Only the overall tree's own answer for this score is remembered.
-  claim before KnownCounts.remember(_, least, remembered) {
-    last Tree.count_through(asked, _, probe, _) returned answer
-      and asked == by_score
-      and probe == last_listing_key(least)
-      and answer == remembered
-  }
-
-  if listed != by_score {
-    return listed.count_through(edit @store, last_listing_key(score), near)
-  }
-
-  if @known.at_least(score) is some(count) { return count }
-  count = by_score.count_through(edit @store, last_listing_key(score), near)
-  @known.remember(score, count)
-  count
-}
-
-fn Rankings.count_above(edit self, listed: Tree, score: Score, near: Subtree? = none) -> Size {
-  if score == max_score { 0 } else { @count_at_least(listed, score + 1, near) }
 }
 
 // Returns what the change did.
