@@ -3,6 +3,37 @@
 
 part of rankings
 
+// About this much of the log goes to each update in a large batch.
+const usual_update_size = 44
+
+// Makes the changes in order, as one logged action with one sync. If any is refused, none is made.
+pub fn Rankings.apply(edit self, changes: [Change])
+    fails Refusal | DriveFailed | Damage | MustReopen uses Drive {
+  // A batch is one logged action too, and no count is remembered from before it.
+  claim ActionLog.append.calls.size <= 1
+  claim if fails Refusal { ActionLog.append never called and Store.perform never called }
+  claim after ActionLog.append(_, _) returned _ { KnownCounts.forget_all called }
+
+  // Every count stays right, and no branch is left with an only child.
+  claim if succeeds and has_sound_trees(old @store) and @store.model.is_faithful {
+    has_sound_trees(@store) and stays_forked(@store, old @store)
+  }
+
+  @store.check_usable()
+  var plan = Plan.new(edit @store, changes)
+  if plan.size() == 0 and plan.in_courses.is_empty() { return }
+
+  @store.act((edit store) => {
+    store.reserve_action(plan.size() * usual_update_size)
+    plan.edit_numbers(edit store)
+    edit_courses(edit store, plan.in_courses.take())
+    moves = replace(edit plan, Plan {}).into_moves()
+    edit_listing(edit store, moves)
+  })
+
+  @known.forget_all()
+}
+
 // A new score for an applicant who stays listed, and where their key is in the tree by number.
 type Correction { number: ApplicationNumber, before: i32, after: i32, page: PageId, slot: u16 }
 
@@ -20,9 +51,6 @@ spec fn Plan.points_into(self, trees: Trees) -> Bool {
       and trees.forest.node(correction.page).root == trees.numbers
   }
 }
-
-// About this much of the log goes to each update in a large batch.
-const usual_update_size = 44
 
 // Fails with the refusal for the lowest number, if there is one.
 fn Plan.new(edit store: Store, changes: [Change]) -> Plan {

@@ -70,13 +70,6 @@ fn find_listing(edit store: Store, course: Course) -> Tree? {
   listing_at(payload(found.key))
 }
 
-// What an action does to an applicant, with the courses that they're in before it and after it.
-data CourseUpdate { overall: Update, from: Course?, to: Course? }
-
-fn CourseUpdate.changes_a_course(self) -> Bool {
-  @from != @to or (@from is not none and @overall.before != @overall.after)
-}
-
 fn update_courses(edit store: Store, update: CourseUpdate) {
   spec was = trees_of(old store)
   claim if succeeds { store.model.comes_after(old store.model) }
