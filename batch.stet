@@ -41,8 +41,8 @@ type Correction { number: ApplicationNumber, before: i32, after: i32, page: Page
 // affects a course, whether or not it also changes a score.
 type Plan {
   corrections: List<Correction> = [],
-  others: List<Update> = [],
-  in_courses: List<CourseUpdate> = [],
+  others: List<ScoreUpdate> = [],
+  in_courses: List<Update> = [],
 }
 
 spec fn Plan.points_into(self, trees: Trees) -> Bool {
@@ -61,8 +61,7 @@ fn Plan.new(edit store: Store, changes: [Change]) -> Plan {
 
   // The index breaks ties, so one applicant's changes stay in order.
   order = SortedPairs.of(changes.size, index => (u64(changes[index].number()), u64(index)))
-  var plan = Plan {}, after: Score? = none, is_first = true
-  var from: Course? = none, to: Course? = none
+  var plan = Plan {}, before = unlisted, after = unlisted
   plan.corrections.reserve_exact(changes.size)
   var sweep = Sweep.new()
   for turn in 0..changes.size {
@@ -80,57 +79,50 @@ fn Plan.new(edit store: Store, changes: [Change]) -> Plan {
     )
     changes.prefetch(Int(order.at(min(turn + 16, changes.size - 1)).1))
     (number, index) = order.at(turn)
-    if is_first {
-      from = find_course(edit store, Int(number))
-      (after, to) = (score_in(found), from)
+    is_their_first = turn == 0 or order.at(turn - 1).0 != number
+    if is_their_first {
+      before = Standing { score: score_in(found), course: find_course(edit store, Int(number)) }
+      after = before
     }
 
     change = changes[Int(index)]
-    (after, to) = (change.score_after(after), change.course_after(to))
-    is_first = turn + 1 == changes.size or order.at(turn + 1).0 != number
-    if is_first { plan.add(Int(number), found, after, from, to) }
+    if change.refusal(after.score is not none) is some(reason) { fail reason }
+    after = change.standing_after(after)
+
+    is_their_last = turn + 1 == changes.size or order.at(turn + 1).0 != number
+    if is_their_last {
+      plan.add(Update { number: Int(number), before, after }, found)
+    }
   }
 
   plan
 }
 
-inline fn Plan.add(
-  edit self,
-  number: ApplicationNumber,
-  found: Found?,
-  after: Score?,
-  old_course: Course?,
-  new_course: Course?,
-) {
-  before = score_in(found)
-  update = CourseUpdate {
-    overall: Update { number, before, after },
-    from: old_course,
-    to: new_course,
-  }
-
+// `found` is the applicant's key in the tree by number, if they have one.
+inline fn Plan.add(edit self, update: Update, found: Found?) {
   if update.changes_a_course() { @in_courses.push(update) }
-  if before == after { return }
-  if (found, before, after) is (some(Found { at, .. }), some(from), some(to)) {
+  if not update.changes_overall() { return }
+  scores = update.scores()
+  if (found, scores.before, scores.after) is (some(entry), some(old_score), some(new_score)) {
     @corrections.push(Correction {
-      number,
-      before: i32(from),
-      after: i32(to),
-      page: at.page,
-      slot: u16(at.slot),
+      number: update.number,
+      before: i32(old_score),
+      after: i32(new_score),
+      page: entry.at.page,
+      slot: u16(entry.at.slot),
     })
   } else {
-    @others.push(update.overall)
+    @others.push(scores)
   }
 }
 
 // This is how many updates there are to the overall rankings.
 fn Plan.size(self) -> Size { @corrections.size + @others.size }
 
-inline fn Plan.update_at(self, index: Size) -> Update {
+inline fn Plan.update_at(self, index: Size) -> ScoreUpdate {
   Correction { number, before, after, .. } =
     @corrections.get(index) else return @others[index - @corrections.size]
-  Update { number, before: Int(before), after: Int(after) }
+  ScoreUpdate { number, before: Int(before), after: Int(after) }
 }
 
 fn Plan.edit_numbers(self, edit store: Store) {
@@ -142,7 +134,7 @@ fn Plan.edit_numbers(self, edit store: Store) {
   }
 
   // Whatever moves keys comes last, so that each correction's is still where it was found.
-  var crowded = List<Update>(), start: Size = 0
+  var crowded = List<ScoreUpdate>(), start: Size = 0
   while start < @corrections.size {
     end = read_next_leaves(edit store, start, @corrections.size, index => @corrections[index].page)
     for index in start..end {
@@ -177,7 +169,7 @@ fn Plan.edit_numbers(self, edit store: Store) {
 // Returns the listing pairs that go and come. A bit below the number marks the new ones.
 fn Plan.into_moves(take self) -> SortedPairs {
   SortedPairs.of(2 * @size(), index => {
-    Update { number, before, after } = @update_at(index / 2)
+    ScoreUpdate { number, before, after } = @update_at(index / 2)
     pair =
       Applicant { number, score: try if index % 2 == 0 { before } else { after } }.listing_pair()
     (pair.0, 2 * pair.1 + u64(index % 2))
@@ -202,7 +194,7 @@ fn edit_listing(edit store: Store, moves: SortedPairs) {
 }
 
 // The updates have to be in the order of their numbers.
-fn edit_courses(edit store: Store, updates: [CourseUpdate]) {
+fn edit_courses(edit store: Store, updates: [Update]) {
   spec was = trees_of(old store)
   claim if succeeds { store.model.comes_after(old store.model) }
   claim if succeeds and was.is_sound() and store.model.is_faithful {
@@ -249,11 +241,11 @@ fn CourseTrees.edit_next_course(self, edit store: Store, pairs: SortedPairs, sta
 }
 
 // Returns the course pairs that go and come. A bit below the number marks the new ones.
-fn changed_course_pairs(updates: [CourseUpdate]) -> SortedPairs {
+fn changed_course_pairs(updates: [Update]) -> SortedPairs {
   SortedPairs.of(2 * updates.size, index => {
-    CourseUpdate { overall, from, to } = updates[index / 2]
-    (course, score) = if index % 2 == 0 { (from, overall.before) } else { (to, overall.after) }
-    pair = course_pair(try course, Applicant { number: overall.number, score: try score })
+    Update { number, before, after } = updates[index / 2]
+    Standing { score, course } = if index % 2 == 0 { before } else { after }
+    pair = course_pair(try course, Applicant { number, score: try score })
     (pair.0, 2 * pair.1 + u64(index % 2))
   })
 }

@@ -59,7 +59,7 @@ pub fn Rankings.correct(edit self, number: ApplicationNumber, score: Score) -> i
       and if was.places(number, result, course) { now.places(number, score, course) }
   }
 
-  @make(:correct(number, score)).overall.before else panic("only a listed applicant can be changed")
+  @make(:correct(number, score)).before.score else panic("only a listed applicant can be changed")
 }
 
 // Returns the score that they had. They leave their course too.
@@ -87,7 +87,7 @@ pub fn Rankings.withdraw(edit self, number: ApplicationNumber) -> ignorable Scor
       and if was.places(number, result, course) { now.places(number, none, none) }
   }
 
-  @make(:withdraw(number)).overall.before else panic("only a listed applicant can be changed")
+  @make(:withdraw(number)).before.score else panic("only a listed applicant can be changed")
 }
 
 // Puts an applicant in a course, or in none, and returns the one that they were in.
@@ -119,45 +119,41 @@ pub fn Rankings.move(edit self, number: ApplicationNumber, course: Course?) -> i
     }
   }
 
-  @make(:move(number, course)).from
+  @make(:move(number, course)).before.course
 }
 
 // Returns what the change did.
-fn Rankings.make(edit self, change: Change) -> ignorable CourseUpdate {
+fn Rankings.make(edit self, change: Change) -> ignorable Update {
   claim ActionLog.append.calls.size <= 1
 
   // The remembered counts are told of a saved change once, with its old score and its new.
   claim (ActionLog.append returned _) == (KnownCounts.update called)
   claim KnownCounts.update.calls.size <= 1
   claim if succeeds {
-    every KnownCounts.update(_, from, to) returned _ {
-      from == result.overall.before and to == change.score_after(result.overall.before)
+    every KnownCounts.update(_, old_score, new_score) returned _ {
+      old_score == result.before.score and new_score == result.after.score
     }
+  }
+
+  claim if succeeds {
+    result.number == change.number()
+      and change.refusal(result.before.score is not none) is none
+      and result.after == change.standing_after(result.before)
+      and last find_course(_, _) returned course
+      and course == result.before.course
   }
 
   spec applies = has_sound_trees(old @store)
   claim if succeeds and applies and @store.model.is_faithful {
     has_sound_trees(@store)
       and stays_forked(@store, old @store)
-      and Update {
-        number: change.number(),
-        before: result.overall.before,
-        after: change.score_after(result.overall.before),
-      }.relists(old @store, @store)
-  }
-
-  claim if succeeds {
-    result.overall.number == change.number()
-      and result.overall.after == change.score_after(result.overall.before)
-      and result.to == change.course_after(result.from)
-      and last find_course(_, _) returned course
-      and course == result.from
+      and result.scores().relists(old @store, @store)
   }
 
   spec was = trees_of(old @store)
   claim if succeeds and applies and @store.model.is_faithful {
-    result.relists(was, trees_of(@store))
-      and if result.from is some(course) {
+    result.relists_in_courses(was, trees_of(@store))
+      and if result.before.course is some(course) {
         was.member_copies(member_key(change.number(), course)) > 0
       }
   }
@@ -165,36 +161,35 @@ fn Rankings.make(edit self, change: Change) -> ignorable CourseUpdate {
   @store.check_usable()
   number = change.number()
   found = by_number.find_by_stem(edit @store, last_number_key(number))
-  before = score_in(found)
-  update = Update { number, before, after: change.score_after(before) }
   proof if found is some(entry) and applies and @store.model.is_faithful {
     a_key_in_a_leaf_is_counted(@store.model.forest, entry.at)
     a_found_key_is_the_applicants(entry.key, number)
   }
 
-  from = find_course(edit @store, number)
-  in_course = CourseUpdate { overall: update, from, to: change.course_after(from) }
-  if update.before == update.after and not in_course.changes_a_course() {
-    proof swapped_keys_relist(update, old @store, @store)
-    proof swapped_course_keys_relist(in_course, was, trees_of(@store))
-    return in_course
+  if change.refusal(found is not none) is some(reason) { fail reason }
+  before = Standing { score: score_in(found), course: find_course(edit @store, number) }
+  update = Update { number, before, after: change.standing_after(before) }
+  if not update.changes_overall() and not update.changes_a_course() {
+    proof swapped_keys_relist(update.scores(), old @store, @store)
+    proof swapped_course_keys_relist(update, was, trees_of(@store))
+    return update
   }
 
   @store.act((edit store) => {
-    if update.before != update.after { update_overall(edit store, update, found) }
-    if in_course.changes_a_course() { update_courses(edit store, in_course) }
+    if update.changes_overall() { update_overall(edit store, update.scores(), found) }
+    if update.changes_a_course() { update_courses(edit store, update) }
   })
 
-  proof swapped_keys_relist(update, old @store, @store)
-  prove if applies and @store.model.is_faithful { update.swaps_keys(old @store, @store) }
-  prove if applies and @store.model.is_faithful { in_course.swaps_keys(was, trees_of(@store)) }
-  proof swapped_course_keys_relist(in_course, was, trees_of(@store))
-  @known.update(before, update.after)
-  in_course
+  proof swapped_keys_relist(update.scores(), old @store, @store)
+  prove if applies and @store.model.is_faithful { update.scores().swaps_keys(old @store, @store) }
+  prove if applies and @store.model.is_faithful { update.swaps_course_keys(was, trees_of(@store)) }
+  proof swapped_course_keys_relist(update, was, trees_of(@store))
+  @known.update(before.score, update.after.score)
+  update
 }
 
 // `found` is the applicant's key in the tree by number, if they have one.
-fn update_overall(edit store: Store, update: Update, found: Found?) {
+fn update_overall(edit store: Store, update: ScoreUpdate, found: Found?) {
   spec was = trees_of(old store)
   spec applies = was.is_sound()
     and found?.key == number_key_of(update.number, update.before)

@@ -70,37 +70,45 @@ fn find_listing(edit store: Store, course: Course) -> Tree? {
   listing_at(payload(found.key))
 }
 
-fn update_courses(edit store: Store, update: CourseUpdate) {
+fn update_courses(edit store: Store, update: Update) {
   spec was = trees_of(old store)
   claim if succeeds { store.model.comes_after(old store.model) }
   claim if succeeds and was.is_sound() and store.model.is_faithful {
-    trees_of(store).has_overall_of(was) and update.swaps_keys(was, trees_of(store))
+    trees_of(store).has_overall_of(was) and update.swaps_course_keys(was, trees_of(store))
   }
 
   trees = CourseTrees.open(edit store)
   trees.update_member(edit store, update)
-  (old_key, new_key) = update.overall.keys(Applicant.listing_key)
-  if update.from is some(course) and update.to == course {
+  (old_key, new_key) = update.scores().keys(Applicant.listing_key)
+  if update.before.course is some(course) and update.after.course == course {
     return trees.update_listing(edit store, course, (old_key, new_key))
   }
 
-  if update.from is some(course) { trees.update_listing(edit store, course, (old_key, none)) }
-  if update.to is some(course) { trees.update_listing(edit store, course, (none, new_key)) }
+  if update.before.course is some(course) {
+    trees.update_listing(edit store, course, (old_key, none))
+  }
+
+  if update.after.course is some(course) {
+    trees.update_listing(edit store, course, (none, new_key))
+  }
 }
 
-fn CourseTrees.update_member(self, edit store: Store, update: CourseUpdate) {
+fn CourseTrees.update_member(self, edit store: Store, update: Update) {
   spec was = trees_of(old store)
   claim if succeeds { store.model.comes_after(old store.model) }
   claim if succeeds and @are_in(was) and store.model.is_faithful {
     trees_of(store).has_overall_of(was)
-      and trees_of(store)
-        .has_members_of(was, update.member_key_in(update.from), update.member_key_in(update.to))
+      and trees_of(store).has_members_of(
+        was,
+        update.member_key_in(update.before.course),
+        update.member_key_in(update.after.course),
+      )
       and trees_of(store).has_courses_of(was, none, none, none)
   }
 
-  if update.from == update.to { return }
-  old_key = update.from.map(course => member_key(update.overall.number, course))
-  new_key = update.to.map(course => member_key(update.overall.number, course))
+  if update.before.course == update.after.course { return }
+  old_key = update.before.course.map(course => member_key(update.number, course))
+  new_key = update.after.course.map(course => member_key(update.number, course))
   update_key(edit store, @members, (old_key, new_key))
   proof if @are_in(was) and store.model.is_faithful {
     the_listings_stay(trees_of(store), was, @members.root(store.pager))

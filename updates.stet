@@ -30,41 +30,57 @@ fn Change.number(self) -> ApplicationNumber {
   }
 }
 
-fn Change.score_after(self, before: Score?) -> Score? fails Refusal {
+fn Change.refusal(self, is_listed: Bool) -> Refusal? {
   match self {
-    :add(number, score) | :add_to_course(number, score, _) => if before is none {
-      score
+    :add(number, _) | :add_to_course(number, _, _) => if is_listed {
+      :already_listed(number)
     } else {
-      fail :already_listed(number)
+      none
     }
-    :correct(number, score) => if before is none { fail :not_listed(number) } else { score }
-    :withdraw(number) => if before is none { fail :not_listed(number) } else { none }
-    :move(number, _) => if before is none { fail :not_listed(number) } else { before }
+    :correct(number, _) | :withdraw(number) | :move(number, _) => if is_listed {
+      none
+    } else {
+      :not_listed(number)
+    }
   }
 }
 
-fn Change.course_after(self, before: Course?) -> Course? {
+// An applicant's score and course. A score of none means that they aren't listed.
+data Standing { score: Score?, course: Course? }
+
+const unlisted = Standing { score: none, course: none }
+
+// The change has to be one that isn't refused.
+fn Change.standing_after(self, before: Standing) -> Standing {
   match self {
-    :correct(_, _) => before
-    :add(_, _) | :withdraw(_) => none
-    :add_to_course(_, _, course) => course
-    :move(_, course) => course
+    :add(_, score) => Standing { score, course: none }
+    :add_to_course(_, score, course) => Standing { score, course }
+    :correct(_, score) => Standing { ..before, score }
+    :move(_, course) => Standing { ..before, course }
+    :withdraw(_) => unlisted
   }
 }
 
-// What an action does to one applicant. A score of none means that they aren't listed.
-data Update { number: ApplicationNumber, before: Score?, after: Score? }
+// All that an action does to one applicant.
+data Update { number: ApplicationNumber, before: Standing, after: Standing }
+
+fn Update.changes_overall(self) -> Bool { @before.score != @after.score }
+
+fn Update.changes_a_course(self) -> Bool {
+  @before.course != @after.course or (@before.course is not none and @changes_overall())
+}
+
+fn Update.scores(self) -> ScoreUpdate {
+  ScoreUpdate { number: @number, before: @before.score, after: @after.score }
+}
+
+// The part of an update that an applicant's keys are made from. A batch keeps just this much for
+// the overall trees, which saves memory.
+data ScoreUpdate { number: ApplicationNumber, before: Score?, after: Score? }
 
 // Returns the applicant's old and new keys in one of the trees.
-fn Update.keys(self, key_of: fn(Applicant) -> TreeKey) -> (TreeKey?, TreeKey?) {
+fn ScoreUpdate.keys(self, key_of: fn(Applicant) -> TreeKey) -> (TreeKey?, TreeKey?) {
   old_key = @before.map(score => key_of(Applicant { number: @number, score }))
   new_key = @after.map(score => key_of(Applicant { number: @number, score }))
   (old_key, new_key)
-}
-
-// What an action does to an applicant, with the courses that they're in before it and after it.
-data CourseUpdate { overall: Update, from: Course?, to: Course? }
-
-fn CourseUpdate.changes_a_course(self) -> Bool {
-  @from != @to or (@from is not none and @overall.before != @overall.after)
 }

@@ -2,7 +2,7 @@
 
 part of rankings
 
-spec fn Update.relists(self, earlier: Store, store: Store) -> Bool {
+spec fn ScoreUpdate.relists(self, earlier: Store, store: Store) -> Bool {
   has_same_others(store, earlier, @number)
     and (if is_listed_as(earlier, @number, @before) { is_listed_as(store, @number, @after) })
     and every listed: Score? {
@@ -10,7 +10,7 @@ spec fn Update.relists(self, earlier: Store, store: Store) -> Bool {
     }
 }
 
-spec fn Update.swaps_keys(self, earlier: Store, store: Store) -> Bool {
+spec fn ScoreUpdate.swaps_keys(self, earlier: Store, store: Store) -> Bool {
   (was, now) = (earlier.model.forest, store.model.forest)
   (listing, numbers) = (by_score.root(earlier.pager), by_number.root(earlier.pager))
   store.pager.geometry == earlier.pager.geometry
@@ -37,7 +37,7 @@ spec fn number_key_of(number: ApplicationNumber, listed: Score?) -> TreeKey? {
   Applicant { number, score: try listed }.number_key()
 }
 
-proof fn swapped_keys_relist(update: Update, earlier: Store, store: Store) {
+proof fn swapped_keys_relist(update: ScoreUpdate, earlier: Store, store: Store) {
   claim if update.swaps_keys(earlier, store) { update.relists(earlier, store) }
 }
 
@@ -46,28 +46,27 @@ proof fn a_found_key_is_the_applicants(key: TreeKey, number: ApplicationNumber) 
   claim number_key_of(number, Applicant.from_number_key(key).score) == key
 }
 
-spec fn CourseUpdate.member_key_in(self, course: Course?) -> TreeKey? {
-  member_key(@overall.number, try course)
-}
+spec fn Update.member_key_in(self, course: Course?) -> TreeKey? { member_key(@number, try course) }
 
-spec fn CourseUpdate.swaps_keys(self, was: Trees, now: Trees) -> Bool {
-  now.has_members_of(was, @member_key_in(@from), @member_key_in(@to)) and every course: Course {
-    every key: TreeKey {
-      now.course_copies(course, key)
-        == was.course_copies(course, key)
-          + Int(@to == course and listing_key_of(@overall.number, @overall.after) == key)
-          - Int(@from == course and listing_key_of(@overall.number, @overall.before) == key)
-    }
-  }
-}
-
-spec fn CourseUpdate.relists(self, was: Trees, now: Trees) -> Bool {
-  now.has_others_placed_as(was, @overall.number)
-    and if was.places(@overall.number, @overall.before, @from) {
-      now.places(@overall.number, @overall.after, @to)
+spec fn Update.swaps_course_keys(self, was: Trees, now: Trees) -> Bool {
+  now.has_members_of(was, @member_key_in(@before.course), @member_key_in(@after.course))
+    and every course: Course {
+      every key: TreeKey {
+        now.course_copies(course, key)
+          == was.course_copies(course, key)
+            + Int(@after.course == course and listing_key_of(@number, @after.score) == key)
+            - Int(@before.course == course and listing_key_of(@number, @before.score) == key)
+      }
     }
 }
 
-proof fn swapped_course_keys_relist(update: CourseUpdate, was: Trees, now: Trees) {
-  claim if update.swaps_keys(was, now) { update.relists(was, now) }
+spec fn Update.relists_in_courses(self, was: Trees, now: Trees) -> Bool {
+  now.has_others_placed_as(was, @number)
+    and if was.places(@number, @before.score, @before.course) {
+      now.places(@number, @after.score, @after.course)
+    }
+}
+
+proof fn swapped_course_keys_relist(update: Update, was: Trees, now: Trees) {
+  claim if update.swaps_course_keys(was, now) { update.relists_in_courses(was, now) }
 }
