@@ -27,8 +27,8 @@ pub fn Rankings.apply(edit self, changes: [Change])
     store.reserve_action(plan.size() * usual_update_size)
     plan.edit_numbers(edit store)
     edit_courses(edit store, plan.in_courses.take())
-    moves = replace(edit plan, Plan {}).into_moves()
-    edit_listing(edit store, moves)
+    listing_edits = replace(edit plan, Plan {}).into_listing_edits()
+    edit_listing(edit store, listing_edits)
   })
 
   @known.forget_all()
@@ -166,26 +166,24 @@ fn Plan.edit_numbers(self, edit store: Store) {
   }
 }
 
-// Returns the listing pairs that go and come. A bit below the number marks the new ones.
-fn Plan.into_moves(take self) -> SortedPairs {
-  SortedPairs.of(2 * @size(), index => {
-    ScoreUpdate { number, before, after } = @update_at(index / 2)
-    pair =
-      Applicant { number, score: try if index % 2 == 0 { before } else { after } }.listing_pair()
-    (pair.0, 2 * pair.1 + u64(index % 2))
+// This takes the plan, so that its memory is free while the listing is edited.
+fn Plan.into_listing_edits(take self) -> PairEdits {
+  PairEdits.of(@size(), (index, is_new) => {
+    ScoreUpdate { number, before, after } = @update_at(index)
+    Applicant { number, score: try if is_new { after } else { before } }.listing_pair()
   })
 }
 
-fn edit_listing(edit store: Store, moves: SortedPairs) {
+fn edit_listing(edit store: Store, pairs: PairEdits) {
   spec was = trees_of(old store)
   claim if succeeds { store.model.comes_after(old store.model) }
   claim if succeeds and was.is_sound() and store.model.is_faithful {
     has_sound_trees(store) and stays_forked(store, old store)
   }
 
-  by_score.change_each(edit store, moves.size(), index => {
-    (first, second) = moves.at(index)
-    (Applicant.from_listing_pair((first, second / 2)).listing_key(), second % 2 == 1)
+  by_score.change_each(edit store, pairs.size(), index => {
+    (pair, is_new) = pairs.at(index)
+    (Applicant.from_listing_pair(pair).listing_key(), is_new)
   })
 
   proof if was.is_sound() and store.model.is_faithful {
@@ -205,7 +203,7 @@ fn edit_courses(edit store: Store, updates: [Update]) {
   trees = CourseTrees.open(edit store)
   for update in updates { trees.update_member(edit store, update) }
 
-  pairs = changed_course_pairs(updates)
+  pairs = course_edits(updates)
   var start: Size = 0
   while start < pairs.size() {
     invariant if was.is_sound() and store.model.is_faithful {
@@ -217,19 +215,19 @@ fn edit_courses(edit store: Store, updates: [Update]) {
 }
 
 // Edits the course whose pairs start here, and returns where they end.
-fn CourseTrees.edit_next_course(self, edit store: Store, pairs: SortedPairs, start: Size) -> Size {
+fn CourseTrees.edit_next_course(self, edit store: Store, pairs: PairEdits, start: Size) -> Size {
   spec was = trees_of(old store)
   claim if succeeds { store.model.comes_after(old store.model) }
   claim if succeeds and @are_in(was) and store.model.is_faithful {
     trees_of(store).has_overall_of(was)
   }
 
-  (course, end) = course_run(pairs, start)
+  (course, end) = course_run(start, pairs.size(), index => pairs.at(index).0)
   listing = @open_listing(edit store, course)
   spec opened = trees_of(store)
   listing.change_each(edit store, end - start, index => {
-    (first, second) = pairs.at(start + index)
-    (from_course_pair((first, second / 2)).1.listing_key(), second % 2 == 1)
+    (pair, is_new) = pairs.at(start + index)
+    (from_course_pair(pair).1.listing_key(), is_new)
   })
 
   proof if @are_in(was) and store.model.is_faithful {
@@ -240,12 +238,10 @@ fn CourseTrees.edit_next_course(self, edit store: Store, pairs: SortedPairs, sta
   end
 }
 
-// Returns the course pairs that go and come. A bit below the number marks the new ones.
-fn changed_course_pairs(updates: [Update]) -> SortedPairs {
-  SortedPairs.of(2 * updates.size, index => {
-    Update { number, before, after } = updates[index / 2]
-    Standing { score, course } = if index % 2 == 0 { before } else { after }
-    pair = course_pair(try course, Applicant { number, score: try score })
-    (pair.0, 2 * pair.1 + u64(index % 2))
+fn course_edits(updates: [Update]) -> PairEdits {
+  PairEdits.of(updates.size, (index, is_new) => {
+    Update { number, before, after } = updates[index]
+    Standing { score, course } = if is_new { after } else { before }
+    course_pair(try course, Applicant { number, score: try score })
   })
 }

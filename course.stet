@@ -28,10 +28,22 @@ internal fn course_pair(course: Course, member: Applicant) -> (u64, u64) {
   ((u64(course) << 32) + pair.0, pair.1)
 }
 
-internal fn course_in(pair: (u64, u64)) -> Course { Int(pair.0 >> 32) }
+fn course_in(pair: (u64, u64)) -> Course { Int(pair.0 >> 32) }
 
 internal fn from_course_pair(pair: (u64, u64)) -> (Course, Applicant) {
   (course_in(pair), Applicant.from_listing_pair((pair.0 & 0xffff_ffff, pair.1)))
+}
+
+// Given `size` sorted pairs, returns the course whose pairs start here, and where they end.
+internal inline fn course_run(
+  start: Size,
+  size: Size,
+  pair_at: fn(Size) -> (u64, u64),
+) -> (Course, Size) {
+  course = course_in(pair_at(start))
+  var end = start + 1
+  while end < size and course_in(pair_at(end)) == course { end += 1 }
+  (course, end)
 }
 
 pub proof fn course_keys_read_back(course: Course, member: Applicant, root: PageId) {

@@ -167,11 +167,3 @@ fn CourseTrees.close_if_empty(self, edit store: Store, course: Course, listing: 
     an_empty_listing_changes_nothing(was, trees_of(store), course, root)
   }
 }
-
-// Returns the course whose pairs start here, and where they end.
-fn course_run(pairs: SortedPairs, start: Size) -> (Course, Size) {
-  course = course_in(pairs.at(start))
-  var end = start + 1
-  while end < pairs.size() and course_in(pairs.at(end)) == course { end += 1 }
-  (course, end)
-}

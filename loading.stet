@@ -99,7 +99,7 @@ inline fn fill_courses(
 fn fill_listings(edit pager: Pager, pairs: SortedPairs) -> List<TreeKey> {
   var entries = List<TreeKey>(), start: Size = 0
   while start < pairs.size() {
-    (course, end) = course_run(pairs, start)
+    (course, end) = course_run(start, pairs.size(), index => pairs.at(index))
     root = fill_tree(edit pager, none, end - start, index => {
       from_course_pair(pairs.at(start + index)).1.listing_key()
     })

@@ -13,12 +13,13 @@ part proofs/terms, proofs/courses, proofs/rankings
 
 import ./applicant { last_listing_key, last_number_key, score_of_top }
 import ./course as courses {
-  course_in, course_pair, directory_key, from_course_pair, last_directory_key, member_key,
+  course_pair, course_run, directory_key, from_course_pair, last_directory_key, member_key,
 }
 import ./course_check { CourseCheck }
 import ./cross_check { CrossCheck }
 import ./drive { Drive, DriveFailed }
 import ./known_counts { KnownCounts }
+import ./pair_edits { PairEdits }
 import ./sorted_pairs { SortedPairs }
 import ./storage/action_log { ActionLog }
 import ./storage/audit { Audit }
