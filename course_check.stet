@@ -1,6 +1,5 @@
 // Checks that the courses' listings have just their members, each once and with the score that they
-// have overall. It takes the members' keys, then the keys of the tree by number, and then each
-// course's listing, lowest code first.
+// have overall. verifying.stet takes it through its steps.
 
 import ./applicant { Applicant }
 import ./course { Course, course_pair, from_course_pair }
@@ -12,16 +11,17 @@ import ./storage/key { TreeKey, payload, stem }
 pub type CourseCheck {
   members: List<(Course, Applicant)> = [],
   scored: Size = 0,
-  listings: SortedPairs = SortedPairs.empty(),
+  expected: SortedPairs = SortedPairs.empty(),
   lines_seen: Size = 0,
+  has_mismatch: Bool = false,
 }
 
 internal fn CourseCheck.new() -> CourseCheck { CourseCheck {} }
 
-internal fn CourseCheck.add_member_keys(edit self, keys: [TreeKey]) fails Damage {
+internal fn CourseCheck.add_member_keys(edit self, keys: [TreeKey]) {
   for key in keys {
-    course = Course.of(payload(key)) else fail :trees_disagree
-    number = Int.of(stem(key)) else fail :trees_disagree
+    course = Course.of(payload(key)) else return @note_mismatch()
+    number = Int.of(stem(key)) else return @note_mismatch()
     @members.push((course, Applicant { number, score: 0 }))
   }
 }
@@ -38,19 +38,29 @@ internal fn CourseCheck.add_number_keys(edit self, keys: [TreeKey]) {
   }
 }
 
-internal fn CourseCheck.sort_members(edit self) fails Damage {
+internal fn CourseCheck.sort(edit self) {
   members = @members.take()
-  if @scored != members.size { fail :trees_disagree }
-  @listings = SortedPairs.of(members.size, index => course_pair(members[index].0, members[index].1))
+  if @scored != members.size { return @note_mismatch() }
+  @expected = SortedPairs.of(members.size, index => course_pair(members[index].0, members[index].1))
 }
 
-internal fn CourseCheck.match_listing_keys(edit self, code: u64, keys: [TreeKey]) fails Damage {
-  if @lines_seen + keys.size > @listings.size() { fail :trees_disagree }
-  for key in keys {
-    (course, expected) = from_course_pair(@listings.at(@lines_seen))
-    if code != u64(course) or key != expected.listing_key() { fail :trees_disagree }
-    @lines_seen += 1
+// The courses have to come lowest code first.
+internal fn CourseCheck.match_listing_keys(edit self, code: u64, keys: [TreeKey]) {
+  first = @lines_seen
+  @lines_seen += keys.size
+  if @lines_seen > @expected.size() { return @note_mismatch() }
+  for index, key in keys {
+    (course, line) = from_course_pair(@expected.at(first + index))
+    if code != u64(course) or key != line.listing_key() { @note_mismatch() }
   }
 }
 
-internal fn CourseCheck.has_seen_everyone(self) -> Bool { @lines_seen == @scored }
+internal fn CourseCheck.match_end(edit self) {
+  if @lines_seen != @expected.size() { @note_mismatch() }
+}
+
+internal fn CourseCheck.report(self) fails Damage {
+  if @has_mismatch { fail :trees_disagree }
+}
+
+fn CourseCheck.note_mismatch(edit self) { @has_mismatch = true }

@@ -1,15 +1,15 @@
-// Checks that the overall listing and the tree by number hold the same applicants, each once. It
-// takes all the keys of the tree by number, sorts those applicants into a listing, and then
-// compares the overall listing's keys with that.
+// Checks that the overall listing and the tree by number hold the same applicants, each once.
+// verifying.stet takes it through its steps.
 
 import ./applicant { Applicant }
 import ./sorted_pairs { SortedPairs }
+import ./storage/damage { Damage }
 import ./storage/key { TreeKey }
 
 pub type CrossCheck {
   numbers: List<Int> = [],
   scores: List<i32> = [],
-  listing: SortedPairs = SortedPairs.empty(),
+  expected: SortedPairs = SortedPairs.empty(),
   lines_seen: Size = 0,
   has_mismatch: Bool = false,
 }
@@ -25,30 +25,36 @@ internal fn CrossCheck.new(expected_size: Size) -> CrossCheck {
 internal fn CrossCheck.add_number_keys(edit self, keys: [TreeKey]) {
   for key in keys {
     Applicant { number, score } = Applicant.from_number_key(key)
-    if @numbers.last() == number { @has_mismatch = true }
+    if @numbers.last() == number { @note_mismatch() }
     @numbers.push(number)
     @scores.push(i32(score))
   }
 }
 
-internal fn CrossCheck.match_listing_keys(edit self, keys: [TreeKey]) {
-  if not @numbers.is_empty() {
-    (numbers, scores) = (@numbers.take(), @scores.take())
-    @listing = SortedPairs.of(
-      numbers.size,
-      index => Applicant { number: numbers[index], score: scores[index] }.listing_pair(),
-    )
-  }
+internal fn CrossCheck.sort(edit self) {
+  (numbers, scores) = (@numbers.take(), @scores.take())
+  @expected = SortedPairs.of(
+    numbers.size,
+    index => Applicant { number: numbers[index], score: scores[index] }.listing_pair(),
+  )
+}
 
+internal fn CrossCheck.match_listing_keys(edit self, keys: [TreeKey]) {
   first = @lines_seen
   @lines_seen += keys.size
-  if @lines_seen > @listing.size() { return }
+  if @lines_seen > @expected.size() { return @note_mismatch() }
   for index, key in keys {
-    expected = Applicant.from_listing_pair(@listing.at(first + index))
-    if key != expected.listing_key() { @has_mismatch = true }
+    line = Applicant.from_listing_pair(@expected.at(first + index))
+    if key != line.listing_key() { @note_mismatch() }
   }
 }
 
-internal fn CrossCheck.agrees(self) -> Bool {
-  not @has_mismatch and @numbers.is_empty() and @lines_seen == @listing.size()
+internal fn CrossCheck.match_end(edit self) {
+  if @lines_seen != @expected.size() { @note_mismatch() }
 }
+
+internal fn CrossCheck.report(self) fails Damage {
+  if @has_mismatch { fail :trees_disagree }
+}
+
+fn CrossCheck.note_mismatch(edit self) { @has_mismatch = true }

@@ -141,6 +141,20 @@ test "verify finds a course with a wrong count, or one that the directory has lo
   }
 }
 
+test "a line that's lost from a leaf is a wrong count overall, and a disagreement in a course" {
+  var office = Rankings.open(Options { page_size: 128 })
+  office.load_with_courses(List.filled_by(20, number => Entrant { number, score: 1, course: 7 }))
+  seven = office.tree_of(7) else panic("it has applicants")
+  listed = each(by_score, seven)
+  first_leaf = branch.child_at(office.store.page(listed.root(office.store.pager)), 0)
+  office.store.act((edit store) => store.perform(:remove(Spot { page: first_leaf, slot: 0 })))
+  if listed == by_score {
+    expect office.verify() fails Damage.wrong_count(0)
+  } else {
+    expect office.verify() fails Damage.trees_disagree
+  }
+}
+
 fn five_applicants() -> Rankings {
   var office = Rankings.open()
   for (number, score) in [(104, 280), (101, 250), (105, 310), (102, 280), (103, 199)] {
