@@ -18,14 +18,19 @@ import ./page { Anchors, PageSize }
 import ./pager { PageTable }
 import ./records { Records, append_record, is_record_of, read_records, write_first_record }
 
-// A log that was recovered is given no salt, since nothing may be added to it.
-pub type ActionLog { generation: Size, checkpoint_end: Size, end: Size, pub readonly salt: Salt? }
+// Which log this is, and where its checkpoint and its last record end.
+pub data Extent { generation: Size, checkpoint_end: Size, end: Size }
+
+// Only a log that this session began takes actions, so only that one needs its salt.
+pub type Origin = begun_here(Salt) | recovered
+
+pub type ActionLog { extent: Extent, pub readonly origin: Origin }
 
 // The state to start from, and the actions to replay on it. Torn bytes have been removed.
 pub data Recovered { log: ActionLog, table: PageTable, anchors: Anchors?, records: Records }
 
 pub inline fn Recovered.for_each_action<E>(self, visit: fn([u8]) fails E) {
-  @records.for_each_body(@log.checkpoint_end, visit)
+  @records.for_each_body(@log.extent.checkpoint_end, visit)
 }
 
 // Finds the latest checkpoint. On a blank drive, it writes a first one with this page size.
@@ -35,14 +40,14 @@ pub fn ActionLog.recover(page_size: PageSize, session: Int) -> Recovered {
   Drive.sync()
 
   var logs = [Area.even_log, :odd_log].filter_map(read_log)
-  newest =
-    logs.find_max_by(found => found.log.generation) else return format_drive(page_size, session)
+  newest = logs.find_max_by(found => found.log.extent.generation)
+    else return format_drive(page_size, session)
   found = logs.remove(newest)
 
   // After a restore that left a newer log behind, it's the older one that matches the pages.
   if not logs.is_empty() { found.table.check_drive() }
-  Drive.truncate(area_of(found.log.generation), found.log.end)
-  Drive.truncate(area_of(found.log.generation + 1), 0)
+  Drive.truncate(area_of(found.log.extent.generation), found.log.extent.end)
+  Drive.truncate(area_of(found.log.extent.generation + 1), 0)
   Drive.sync()
   found
 }
@@ -50,37 +55,37 @@ pub fn ActionLog.recover(page_size: PageSize, session: Int) -> Recovered {
 // Reads the log again, and returns its checkpoint's table. Every record has been synced, so even
 // the last has to be whole.
 pub fn ActionLog.reread(self) -> PageTable {
-  found = read_log(area_of(@generation)) else fail Damage.broken_log(0)
-  if found.log != (ActionLog { ..self, salt: none }) { fail Damage.broken_log(found.log.end) }
+  found = read_log(area_of(@extent.generation)) else fail Damage.broken_log(0)
+  if found.log.extent != @extent { fail Damage.broken_log(found.log.extent.end) }
   found.table
 }
 
 // This is how many bytes a recovery would have to replay.
-pub fn ActionLog.size(self) -> Int { @end - @checkpoint_end }
+pub fn ActionLog.size(self) -> Int { @extent.end - @extent.checkpoint_end }
 
-pub fn ActionLog.takes_actions(self) -> Bool { @salt is not none }
+pub fn ActionLog.takes_actions(self) -> Bool { @origin is :begun_here(_) }
 
 pub fn ActionLog.append(edit self, edit action: Draft) {
   // The very action that it was given is written at the log's end, and then synced.
   claim before Drive.write(area, offset, bytes) {
-    area == area_of(old @generation)
-      and offset == old @end
-      and (old @salt) is some(salt)
-      and is_record_of(bytes, old @end, salt, (old action).body())
+    area == area_of(old @extent.generation)
+      and offset == old @extent.end
+      and (old @origin) is :begun_here(salt)
+      and is_record_of(bytes, old @extent.end, salt, (old action).body())
   }
 
   claim if succeeds {
-    append_record(area_of(old @generation), old @end, _, _) returned _
+    append_record(area_of(old @extent.generation), old @extent.end, _, _) returned _
   }
 
   // The next record goes just after it.
   claim if succeeds {
-    self == ActionLog { ..old self, end: @end }
-      and @end == old @end + salted_header_size + (old action).body().size
+    self == ActionLog { ..old self, extent: Extent { ..old @extent, end: @extent.end } }
+      and @extent.end == old @extent.end + salted_header_size + (old action).body().size
   }
 
-  own_salt = @salt else panic("a recovered log takes no actions")
-  @end = append_record(area_of(@generation), @end, own_salt, edit action)
+  :begun_here(salt) = @origin else panic("a recovered log takes no actions")
+  @extent.end = append_record(area_of(@extent.generation), @extent.end, salt, edit action)
 }
 
 // Saves a checkpoint, whose pages have been written, and drops the actions that led to it.
@@ -89,21 +94,28 @@ pub fn ActionLog.restart(edit self, take table: PageTable, anchors: Anchors?, se
   claim before Drive.write(_, _, _) { Drive.sync returned _ }
 
   // The checkpoint starts the other log, which is where later actions go.
-  claim before Drive.write(area, _, _) { area != :pages and area != area_of(old @generation) }
+  claim before Drive.write(area, _, _) {
+    area != :pages and area != area_of(old @extent.generation)
+  }
+
   claim never uses Drive.write except [write_first_record]
   claim if succeeds {
-    @generation == old @generation + 1 and write_first_record(area_of(@generation), _) returned _
+    @extent.generation == old @extent.generation + 1
+      and write_first_record(area_of(@extent.generation), _) returned _
   }
 
   // The log that's emptied is the old one, and only once the new one is durable.
-  claim before Drive.truncate(emptied, size) { emptied == area_of(old @generation) and size == 0 }
+  claim before Drive.truncate(emptied, size) {
+    emptied == area_of(old @extent.generation) and size == 0
+  }
+
   claim before Drive.truncate(emptied, _) {
     last write_first_record(started, _) returned _ and started != emptied
   }
 
   Drive.sync()
-  old_area = area_of(@generation)
-  self = begin_log(new_checkpoint(@generation + 1, table, anchors, session))
+  old_area = area_of(@extent.generation)
+  self = begin_log(new_checkpoint(@extent.generation + 1, table, anchors, session))
 
   // If the old log stayed, then damage to the new checkpoint would silently bring it back.
   Drive.truncate(old_area, 0)
@@ -122,8 +134,10 @@ fn new_checkpoint(
 }
 
 fn begin_log(checkpoint: Checkpoint) -> ActionLog {
+  salt = checkpoint.salt else panic("a new log has a salt")
   end = write_first_record(area_of(checkpoint.generation), checkpoint.encode())
-  ActionLog { generation: checkpoint.generation, checkpoint_end: end, end, salt: checkpoint.salt }
+  extent = Extent { generation: checkpoint.generation, checkpoint_end: end, end }
+  ActionLog { extent, origin: :begun_here(salt) }
 }
 
 fn read_log(area: Area) -> Recovered? {
@@ -131,8 +145,8 @@ fn read_log(area: Area) -> Recovered? {
   (first, checkpoint_end) = try records.record_at(0)
   Checkpoint { generation, table, anchors, .. } = Checkpoint.decode(first)
   if area_of(generation) != area { fail Damage.misplaced_log }
-  log = ActionLog { generation, checkpoint_end, end: records.whole.size, salt: none }
-  Recovered { log, table, anchors, records }
+  extent = Extent { generation, checkpoint_end, end: records.whole.size }
+  Recovered { log: ActionLog { extent, origin: :recovered }, table, anchors, records }
 }
 
 // A drive counts as blank if it holds no more than a torn try at its first checkpoint.

@@ -89,11 +89,11 @@ test "a recovery that's cut short does no harm, even if it found unsynced writes
 test "a torn tail is removed, and a new log carries on from there"
     with Drive = SimulatedDisk.new() {
   before = ActionLog.recover(128, 1)
-  Drive.write(:even_log, before.log.end, [u8(9); 40])
+  Drive.write(:even_log, before.log.extent.end, [u8(9); 40])
   var found = ActionLog.recover(128, 1)
   expect found.records.torn_size == 40
   Drive.cut_power(each(0..10))
-  expect Drive.size(:even_log) == before.log.end
+  expect Drive.size(:even_log) == before.log.extent.end
   expect not found.log.takes_actions()
   found.log.restart(first_table, none, 1)
   found.log.append_bytes([5])

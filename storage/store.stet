@@ -139,7 +139,7 @@ pub fn Store.act<E>(edit self, work: fn(edit Store) fails E) {
 
 fn Store.commit(edit self) {
   claim before Drive.write(_, offset, bytes) {
-    (old @log.salt) is some(salt)
+    (old @log.origin) is :begun_here(salt)
       and is_record_of(bytes, offset, salt, action_bytes(old @performed))
   }
 
