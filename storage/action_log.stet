@@ -115,33 +115,28 @@ pub fn ActionLog.restart(edit self, take table: PageTable, anchors: Anchors?, se
 
   Drive.sync()
   old_area = area_of(@extent.generation)
-  self = begin_log(new_checkpoint(@extent.generation + 1, table, anchors, session))
+  self = begin_log(@extent.generation + 1, table, anchors, session)
 
   // If the old log stayed, then damage to the new checkpoint would silently bring it back.
   Drive.truncate(old_area, 0)
   Drive.sync()
 }
 
-// The session goes into the salt because a generation comes again if an older copy is restored.
-fn new_checkpoint(
+fn begin_log(
   generation: Size,
   take table: PageTable,
   anchors: Anchors?,
   session: Int,
-) -> Checkpoint {
+) -> ActionLog {
+  // The session goes into the salt because a generation comes again if an older copy is restored.
   salt = crc.crc32c(crc.crc32c(0, u64(generation).le_bytes()), u64.wrap(session).le_bytes())
-  Checkpoint { generation, table, anchors, salt }
-}
-
-fn begin_log(checkpoint: Checkpoint) -> ActionLog {
-  salt = checkpoint.salt else panic("a new log has a salt")
-  end = write_first_record(area_of(checkpoint.generation), checkpoint.encode())
-  extent = Extent { generation: checkpoint.generation, checkpoint_end: end, end }
-  ActionLog { extent, origin: :begun_here(salt) }
+  checkpoint = Checkpoint { generation, table, anchors, action_headers: :salted(salt) }
+  end = write_first_record(area_of(generation), checkpoint.encode())
+  ActionLog { extent: Extent { generation, checkpoint_end: end, end }, origin: :begun_here(salt) }
 }
 
 fn read_log(area: Area) -> Recovered? {
-  records = read_records(area, body => Checkpoint.decode(body).salt)
+  records = read_records(area, body => Checkpoint.decode(body).action_headers)
   (first, checkpoint_end) = try records.record_at(0)
   Checkpoint { generation, table, anchors, .. } = Checkpoint.decode(first)
   if area_of(generation) != area { fail Damage.misplaced_log }
@@ -151,15 +146,17 @@ fn read_log(area: Area) -> Recovered? {
 
 // A drive counts as blank if it holds no more than a torn try at its first checkpoint.
 fn format_drive(page_size: PageSize, session: Int) -> Recovered {
-  geometry = Geometry.for_blank_drive(page_size)
-  first = new_checkpoint(0, PageTable { geometry }, none, session)
+  table = PageTable { geometry: Geometry.for_blank_drive(page_size) }
+
+  // An earlier try may have had any salt, which makes no difference to its size.
+  first = Checkpoint { generation: 0, table, anchors: none, action_headers: :salted(0) }
   is_blank = Drive.size(:pages) == 0
     and Drive.size(:odd_log) == 0
     and Drive.size(:even_log) <= plain_header_size + first.encode().size
   if not is_blank { fail Damage.no_checkpoint }
   Drive.truncate(:even_log, 0)
   Drive.sync()
-  Recovered { log: begin_log(first), table: first.table, anchors: none, records: Records {} }
+  Recovered { log: begin_log(0, table, none, session), table, anchors: none, records: Records {} }
 }
 
 fn area_of(generation: Size) -> Area {

@@ -9,7 +9,7 @@
 import cursor
 import ./damage { Damage }
 import ./geometry { Geometry, Halvings }
-import ./header { Salt }
+import ./header { HeaderKind }
 import ./page { Anchors, PageId, PageSize, min_page_size }
 import ./pager { PageTable, Place }
 
@@ -26,12 +26,18 @@ table format_with(has_anchors: Bool, has_salt: Bool) -> Format {
   true  | true  => 5
 }
 
-// The generation counts the checkpoints before this one. The salt is for the rest of its log.
-pub data Checkpoint { generation: Size, table: PageTable, anchors: Anchors?, salt: Salt? }
+// The generation counts the checkpoints before this one. `action_headers` is the kind that the rest
+// of its log has, which is plain only if an earlier version began that log.
+pub data Checkpoint {
+  generation: Size,
+  table: PageTable,
+  anchors: Anchors?,
+  action_headers: HeaderKind,
+}
 
 pub fn Checkpoint.encode(self) -> List<u8> {
   var out = copy format_tag.bytes
-  out.push(u8('0') + u8(format_with(@anchors is not none, @salt is not none)))
+  out.push(u8('0') + u8(format_with(@anchors is not none, @action_headers is :salted(_))))
   out.put_le64(u64(@generation))
   out.put_le32(u32(@table.geometry.halvings << 24 | @table.geometry.page_size))
   if @anchors is some((first, second)) {
@@ -39,7 +45,7 @@ pub fn Checkpoint.encode(self) -> List<u8> {
     out.put_le32(second)
   }
 
-  if @salt is some(salt) { out.put_le32(salt) }
+  if @action_headers is :salted(salt) { out.put_le32(salt) }
   out.put_le64(u64(@table.places.size))
   for place in @table.places {
     out.push(place.side + 2 * u8(Int(place.is_small)))
@@ -64,7 +70,7 @@ fn read_checkpoint(edit input: cursor.Cursor) -> Checkpoint {
   if page_size >> halvings < min_page_size { fail Damage.malformed_record }
   geometry = Geometry { page_size, halvings }
   anchors = if format is 3 | 5 { some((input.le32(), input.le32())) } else { none }
-  salt = if format is 4 | 5 { some(input.le32()) } else { none }
+  action_headers: HeaderKind = if format is 4 | 5 { :salted(input.le32()) } else { :plain }
   page_count = Size.of(input.le64()) else fail Damage.malformed_record
   var places = List<Place>(), free = List<PageId>()
   for _ in 0..page_count {
@@ -79,5 +85,5 @@ fn read_checkpoint(edit input: cursor.Cursor) -> Checkpoint {
     free.push(input.le32())
   }
 
-  Checkpoint { generation, table: PageTable { geometry, places, free }, anchors, salt }
+  Checkpoint { generation, table: PageTable { geometry, places, free }, anchors, action_headers }
 }

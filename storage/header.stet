@@ -9,7 +9,7 @@
 //
 // An action's header is salted. The log's salt is mixed into its checksum, so a record that's left
 // from an earlier log isn't valid in this one. A digit is a byte with its top bit set. An action
-// never has 17 of those in a row, so no score can be chosen to look like such a header.
+// never has a whole header's worth of those in a row, so no score can be chosen to look like one.
 //
 // A checkpoint's header is plain, so that earlier versions read its format and refuse the drive.
 // Their own actions have plain headers too.
@@ -17,13 +17,14 @@
 import crc
 
 pub type Salt = u32
+pub type HeaderKind = plain | salted(Salt)
 
 pub const plain_header_size = 16
 pub const salted_header_size = 17
 
 // What an intact header says. Its body may run past the log's end. A salted header passes with
 // exactly one salt, so it can only be trusted if that's the log's.
-pub data Header { start: Size, end: Int, checksum: u32, salt: Salt? }
+pub data Header { start: Size, end: Int, checksum: u32, kind: HeaderKind }
 
 // Returns the record's body, if that's all there and intact.
 pub fn Header.body_in(self, log: [u8]) -> [u8]? {
@@ -75,7 +76,7 @@ fn plain_header_at(log: [u8], offset: Size) -> Header? {
   header = try log.slice(offset, start)
   size = try Size.of(header.load_le64(0))
   if header.load_le32(12) != header_checksum(offset, header[..12]) { return none }
-  Header { start, end: start + size, checksum: header.load_le32(8), salt: none }
+  Header { start, end: start + size, checksum: header.load_le32(8), kind: :plain }
 }
 
 fn salted_header_at(log: [u8], offset: Size) -> Header? {
@@ -84,7 +85,7 @@ fn salted_header_at(log: [u8], offset: Size) -> Header? {
   if not header.all(is_digit) { return none }
   checksum = try u32.of(load_digits(header, 7, 5))
   salt = (try u32.of(load_digits(header, 12, 5))) ^ header_checksum(offset, header[..12])
-  Header { start, end: start + load_digits(header, 0, 7), checksum, salt }
+  Header { start, end: start + load_digits(header, 0, 7), checksum, kind: :salted(salt) }
 }
 
 fn header_checksum(offset: Size, fields: [u8]) -> u32 {

@@ -1,15 +1,15 @@
 // The records in a log. After a power cut, each is either whole or recognizably torn.
 //
-// A record is a header and then a body. The first has a plain header, and the rest have the log's
-// salt. An earlier version's log has no salt.
+// A record is a header and then a body. The first has a plain header, and its body says which kind
+// the rest have. That's salted, unless an earlier version began the log.
 
 import ../drive { Area, Drive }
 import ./damage { Damage }
 import ./draft { Draft }
 import ./edits { Edit, action_bytes, an_action_has_a_low_byte, an_action_starts_low }
 import ./header {
-  Header, Salt, header_at, is_plain_header_of, is_salted_header_of, plain_header, plain_header_size,
-  salted_header, salted_header_size,
+  Header, HeaderKind, Salt, header_at, is_plain_header_of, is_salted_header_of, plain_header,
+  plain_header_size, salted_header, salted_header_size,
 }
 
 // A log's whole records, and how many torn bytes followed them.
@@ -94,84 +94,95 @@ fn fill_header(edit record: [u8], offset: Size, salt: Salt) {
   record[..salted_header_size].copy_from(bytes)
 }
 
-// `salt_in` finds the log's salt in the body of its first record.
-pub fn read_records(area: Area, salt_in: fn([u8]) -> Salt? fails Damage) -> Records {
+// `later_kind_in` finds the kind of the later headers in the body of the first record.
+pub fn read_records(area: Area, later_kind_in: fn([u8]) -> HeaderKind fails Damage) -> Records {
   var log = List.filled(Drive.size(area), u8(0))
   Drive.read(area, 0, edit log)
-  salt = if whole_record_at(log, 0, none) is some((first, _)) { salt_in(first) } else { none }
-  parse_records(log, salt)
+  parse_records(log, later_kind_in)
 }
 
-fn parse_records(take log: List<u8>, salt: Salt?) -> Records {
-  var end: Size = 0
-  while whole_record_at(log, end, salt) is some((_, next)) { end = next }
+fn parse_records(
+  take log: List<u8>,
+  later_kind_in: fn([u8]) -> HeaderKind fails Damage,
+) -> Records {
+  (first, first_end) = whole_record_at(log, 0, :plain) else {
+    // Without the first record, the later headers' kind isn't known, so any header counts.
+    check_is_last(log, 0, :plain, offset => header_at(log, offset))
+    return Records { torn_size: log.size }
+  }
 
-  // Each record is synced before the next is written, so a power cut can only tear the last. If
-  // another comes later, then this one was saved and has decayed since.
-  if has_record_after(log, end, salt) { fail Damage.broken_log(end) }
+  kind = later_kind_in(first)
+  var end = first_end
+  while whole_record_at(log, end, kind) is some((_, next)) { end = next }
+  check_is_last(log, end, kind, offset => own_header_at(log, offset, kind))
 
   torn_size = log.size - end
   log.truncate(end)
   Records { whole: log, torn_size }
 }
 
-// Says whether a header shows that a broken record wasn't the last. Later ones may be broken too.
-fn has_record_after(log: [u8], broken: Size, salt: Salt?) -> Bool {
-  if own_header_at(log, broken, salt) is some(found) { return found.end < log.size }
-
-  for offset in broken + 1..log.size {
-    // Without the first record the salt isn't known, so any header counts.
-    later = if broken == 0 { header_at(log, offset) } else { own_header_at(log, offset, salt) }
-
-    // A long torn record has many offsets, so a header that passes by chance mustn't be enough.
-    if later is some(found) and (found.end == log.size or found.body_in(log) is not none) {
-      return true
-    }
+// Each record is synced before the next is written, so a power cut can only tear the last. If a
+// header shows that another came after the broken one, then that was saved and has decayed since.
+// `kind` is the kind that its own header should have. Later records may be broken too.
+fn check_is_last(log: [u8], broken: Size, kind: HeaderKind, later_header_at: fn(Size) -> Header?)
+    fails Damage {
+  if own_header_at(log, broken, kind) is some(found) {
+    if found.end < log.size { fail :broken_log(broken) }
+    return
   }
 
-  false
+  for offset in broken + 1..log.size {
+    // A long torn record has many offsets, so a header that passes by chance mustn't be enough.
+    found = later_header_at(offset) else continue
+    if found.end == log.size or found.body_in(log) is not none { fail :broken_log(broken) }
+  }
 }
 
 // Returns the record's body and its end.
-fn whole_record_at(log: [u8], offset: Size, salt: Salt?) -> ([u8], Size)? {
-  found = try own_header_at(log, offset, salt)
+fn whole_record_at(log: [u8], offset: Size, kind: HeaderKind) -> ([u8], Size)? {
+  found = try own_header_at(log, offset, kind)
   (try found.body_in(log), found.end)
 }
 
 // Returns none for a header that's left from another log.
-fn own_header_at(log: [u8], offset: Size, salt: Salt?) -> Header? {
+fn own_header_at(log: [u8], offset: Size, kind: HeaderKind) -> Header? {
   found = try header_at(log, offset)
-  if found.salt == (if offset == 0 { none } else { salt }) { found } else { none }
+  if found.kind == kind { found } else { none }
 }
 
 // Wherever a log has a whole action, recovery accepts it and finds the body that was written. In a
 // log with any other salt, it isn't even a header.
-pub proof fn a_record_reads_back(log: [u8], offset: Size, salt: Salt, body: [u8], other: Salt?) {
-  require 0 < offset and offset + salted_header_size + body.size <= log.size
+pub proof fn a_record_reads_back(
+  log: [u8],
+  offset: Size,
+  salt: Salt,
+  body: [u8],
+  other: HeaderKind,
+) {
+  require offset + salted_header_size + body.size <= log.size
   require is_record_of(log[offset..offset + salted_header_size + body.size], offset, salt, body)
-  claim whole_record_at(log, offset, salt) is some((found, end))
+  claim whole_record_at(log, offset, :salted(salt)) is some((found, end))
     and found == body
     and end == offset + salted_header_size + body.size
-  claim other == salt or own_header_at(log, offset, other) is none
+  claim other == :salted(salt) or own_header_at(log, offset, other) is none
 }
 
 // A log's first record reads back too, and so does any of an earlier version's.
-pub proof fn a_plain_record_reads_back(log: [u8], offset: Size, end: Size, salt: Salt?) {
-  require offset == 0 or salt is none
+pub proof fn a_plain_record_reads_back(log: [u8], offset: Size, end: Size) {
   require offset + plain_header_size <= end <= log.size
   require is_plain_header_of(
     log[offset..offset + plain_header_size],
     offset,
     log[offset + plain_header_size..end],
   )
-  claim whole_record_at(log, offset, salt) is some((body, next))
+  claim whole_record_at(log, offset, :plain) is some((body, next))
     and body == log[offset + plain_header_size..end]
     and next == end
 }
 
 // Replay finds the same body in a record that recovery has accepted.
-pub proof fn a_checked_record_is_replayed(records: Records, offset: Size, salt: Salt?) {
-  claim if whole_record_at(records.whole, offset, salt) is some(checked) {
+pub proof fn a_checked_record_is_replayed(records: Records, offset: Size, kind: HeaderKind) {
+  claim if whole_record_at(records.whole, offset, kind) is some(checked) {
     records.record_at(offset) is some(found) and found == checked
   }
 }
@@ -190,7 +201,7 @@ pub proof fn a_torn_action_holds_no_header(
     log[at] == 0 or action_bytes(edits).get(at - torn - salted_header_size) == log[at]
   }
 
-  claim own_header_at(log, later, salt) is none
+  claim own_header_at(log, later, :salted(salt)) is none
 
   start = torn + salted_header_size
   if later + salted_header_size > log.size { return }
