@@ -16,14 +16,13 @@ import ./pager { PageTable, Place }
 const format_tag = "RANK"
 
 // The second format added small pages and new layouts. It can still hold pages in the first one's
-// layout. The third added anchors. The fourth and fifth are the second and third with a salt.
-type Format = Int where 1 <= it <= 5
-
-table format_with(has_anchors: Bool, has_salt: Bool) -> Format {
-  false | false => 2
-  true  | false => 3
-  false | true  => 4
-  true  | true  => 5
+// layout.
+table Format | digit: u8 | has_anchors: Bool | has_salt: Bool {
+  first      | '1'       | false             | false
+  second     | '2'       | false             | false
+  third      | '3'       | true              | false
+  fourth     | '4'       | false             | true
+  fifth      | '5'       | true              | true
 }
 
 // The generation counts the checkpoints before this one. `action_headers` is the kind that the rest
@@ -35,9 +34,16 @@ pub data Checkpoint {
   action_headers: HeaderKind,
 }
 
+// Returns the latest format that has just this checkpoint's fields.
+fn Checkpoint.format(self) -> Format {
+  needs = (@anchors is not none, @action_headers is :salted(_))
+  Format.all.last_where(format => (format.has_anchors, format.has_salt) == needs)
+    else panic("there's a format for each choice of fields")
+}
+
 pub fn Checkpoint.encode(self) -> List<u8> {
   var out = copy format_tag.bytes
-  out.push(u8('0') + u8(format_with(@anchors is not none, @action_headers is :salted(_))))
+  out.push(@format().digit)
   out.put_le64(u64(@generation))
   out.put_le32(u32(@table.geometry.halvings << 24 | @table.geometry.page_size))
   if @anchors is some((first, second)) {
@@ -62,15 +68,16 @@ pub fn Checkpoint.decode(body: [u8]) -> Checkpoint fails Damage {
 }
 
 fn read_checkpoint(edit input: cursor.Cursor) -> Checkpoint {
-  format = Format.of(Int(input.u8()) - Int('0')) else fail Damage.malformed_record
+  digit = input.u8()
+  format = Format.all.first_where(known => known.digit == digit) else fail Damage.malformed_record
   generation = Size.of(input.le64()) else fail Damage.malformed_record
   sizes = input.le32()
   page_size = PageSize.of(sizes & 0xff_ffff) else fail Damage.malformed_record
   halvings = Halvings.of(sizes >> 24) else fail Damage.malformed_record
   if page_size >> halvings < min_page_size { fail Damage.malformed_record }
   geometry = Geometry { page_size, halvings }
-  anchors = if format is 3 | 5 { some((input.le32(), input.le32())) } else { none }
-  action_headers: HeaderKind = if format is 4 | 5 { :salted(input.le32()) } else { :plain }
+  anchors = if format.has_anchors { some((input.le32(), input.le32())) } else { none }
+  action_headers: HeaderKind = if format.has_salt { :salted(input.le32()) } else { :plain }
   page_count = Size.of(input.le64()) else fail Damage.malformed_record
   var places = List<Place>(), free = List<PageId>()
   for _ in 0..page_count {

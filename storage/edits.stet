@@ -10,6 +10,7 @@ import ./branch { Child }
 import ./damage { Damage }
 import ./draft { Draft }
 import ./forest { Forest }
+import ./header { salted_header_size }
 import ./key { TreeKey, key_bytes, key_bytes_are_loaded, key_size, load_key }
 import ./leaf
 import ./model { Model }
@@ -161,16 +162,16 @@ spec fn child_bytes(child: Child) -> List<u8> {
 }
 
 // A tag and a varint's last byte are under 128, and at most a key and four more bytes come between
-// two of those. So an action never has 17 higher bytes in a row.
+// two of those. So an action never has enough higher bytes in a row for a salted header.
 pub proof fn an_action_has_a_low_byte(edits: [Edit], start: Size) {
-  require start + 17 <= action_bytes(edits).size
-  claim any at in start..start + 17 { action_bytes(edits)[at] < 128 }
+  require start + salted_header_size <= action_bytes(edits).size
+  claim any at in start..start + salted_header_size { action_bytes(edits)[at] < 128 }
 
   (first, rest) = (edits[0].bytes(), edits[1..])
   prove action_bytes(edits) == first + action_bytes(rest)
   if start >= first.size {
     an_action_has_a_low_byte(rest, start - first.size)
-  } else if start + 17 > first.size {
+  } else if start + salted_header_size > first.size {
     an_action_starts_low(rest)
   } else {
     an_edit_has_a_low_byte(edits[0], start)
@@ -182,8 +183,8 @@ pub proof fn an_action_starts_low(edits: [Edit]) {
 }
 
 proof fn an_edit_has_a_low_byte(change: Edit, start: Size) {
-  require start + 17 <= change.bytes().size
-  claim any at in start..start + 17 { change.bytes()[at] < 128 }
+  require start + salted_header_size <= change.bytes().size
+  claim any at in start..start + salted_header_size { change.bytes()[at] < 128 }
 
   match change {
     :insert_key(at, _) | :set_key(at, _) | :recount(at, _) | :move(at, _, _) => {
