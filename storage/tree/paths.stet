@@ -1,17 +1,18 @@
-// The walk from the root to the leaf that a key belongs in. A question just takes it, and a change
-// also records it as a path, so that it can mend the pages above the leaf.
+// The two walks from the root to the leaf that a key belongs in. They have to take the same route.
+//
+// A question uses `descend`, which keeps nothing, so it doesn't pay for a path. A change uses
+// `find_leaf`, which records the path, since the pages above the leaf will need mending. That could
+// be written as a call of `descend`, but its proof that the path is linked then takes minutes.
 
 part of tree
 
-// Returns the leaf that a key belongs in. It starts from the root, unless it's given a page that
-// the key belongs beneath. It calls visit with each branch on the way, that branch's id and the
-// slot that's taken. The id is an Int, since that's the only parameter a closure's invariant can
-// name.
+// Returns the leaf that a key belongs in, and calls visit with each branch on the way. It starts
+// from the root, unless it's given a page that the key belongs beneath.
 inline fn Tree.descend(
   self,
   edit store: Store,
   key: TreeKey,
-  visit: fn([u8], Int, Slot),
+  visit: fn([u8], Spot),
   start: PageId? = none,
 ) -> PageId {
   spec before = (old store.model).forest
@@ -33,7 +34,7 @@ inline fn Tree.descend(
     edit page = store.page(id)
     if is_leaf(page) { return id }
     slot = branch.slot_of_key(page, key, ruler)
-    visit(page, id, slot)
+    visit(page, Spot { page: id, slot })
     proof a_child_is_linked(before, id, slot)
     id = branch.child_at(page, slot)
     if level_of(page) == 1 { return id }
@@ -49,7 +50,7 @@ spec fn Path.is_in(self, forest: Forest, root: PageId) -> Bool {
   @runs_down(forest, root) and forest.has_run(@spots[0], 0)
 }
 
-// This doesn't read the leaf, so its slot isn't set.
+// Does what `descend` does, and keeps the path. This doesn't read the leaf, so its slot isn't set.
 inline fn Tree.find_leaf(self, edit store: Store, key: TreeKey) -> Path {
   spec before = (old store.model).forest
   spec root = @root(old store.pager)
@@ -57,17 +58,24 @@ inline fn Tree.find_leaf(self, edit store: Store, key: TreeKey) -> Path {
   claim if succeeds { store.model.has_only_read_since(old store.model) }
   claim if succeeds and applies and store.model.is_faithful { result.is_in(before, root) }
 
-  var path = Path { spots: [Spot { page: 0, slot: 0 }; max_level + 1] }
-  reached = @descend(edit store, key, (page, id, slot) => {
-    invariant path.spots[0].slot == 0
-    invariant if applies and store.model.is_faithful { path.has_reached(u32(id), before, root) }
+  ruler = @ruler_for(edit store, key)
+  var path = Path { spots: [Spot { page: 0, slot: 0 }; max_level + 1] }, id = @root(store.pager)
+  loop {
+    invariant store.model.has_only_read_since(old store.model) and path.spots[0].slot == 0
+    invariant if applies and store.model.is_faithful { path.has_reached(id, before, root) }
 
-    path.spots[level_of(page)] = Spot { page: u32(id), slot }
+    edit page = store.page(id)
+    if is_leaf(page) { break }
+    slot = branch.slot_of_key(page, key, ruler)
+    path.spots[level_of(page)] = Spot { page: id, slot }
     path.top += 1
     path.last = last_beneath(page, slot, path.last)
-  })
+    proof a_child_is_linked(before, id, slot)
+    id = branch.child_at(page, slot)
+    if level_of(page) == 1 { break }
+  }
 
-  path.spots[0].page = reached
+  path.spots[0].page = id
   path
 }
 

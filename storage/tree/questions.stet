@@ -20,7 +20,7 @@ pub fn Tree.count_through(self, edit store: Store, key: TreeKey, near: Subtree? 
     (count, start) = (reached.before, reached.page)
   }
 
-  id = @descend(edit store, key, (page, _, slot) => count += branch.count_before(page, slot), start)
+  id = @descend(edit store, key, (page, at) => count += branch.count_before(page, at.slot), start)
   store.read_ahead(id)
   count + leaf.slots_through(store.page(id), key)
 }
@@ -42,7 +42,7 @@ pub inline fn Tree.find_by_stem(self, edit store: Store, last: TreeKey) -> Found
     if result is some(found) { found.is_in(before, root) and stem(found.key) == stem(last) }
   }
 
-  id = @descend(edit store, last, (_, _, _) => {})
+  id = @descend(edit store, last, (_, _) => {})
   store.read_ahead(id)
   find_in_leaf(store.page(id), id, last)
 }

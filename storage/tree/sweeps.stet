@@ -189,7 +189,7 @@ inline fn Tree.read_stops(
     page = @descend(
       edit store,
       key_at(index),
-      (parent, _, slot) => last = last_beneath(parent, slot, last),
+      (parent, at) => last = last_beneath(parent, at.slot, last),
     )
     stops.push(Stop { page, last })
     while index < count and key_at(index) <= last { index += 1 }
