@@ -188,7 +188,7 @@ Each log mixes a number of its own, called its salt, into the checksums of its c
 - Only such an edit, a load or the upgrade of a first-version page calls the functions that change a page's entries. That no other code writes straight into a page's bytes is only tested.
 - A change's whole record passes recovery's check with the salt that it was written with, and with no other, and its edits read back as they were written. That a log's salt reads back, and differs from earlier logs', is only tested.
 - Whatever its numbers and scores, a change's record holds nothing that passes for a later header of its log, even if any of its bytes are zeroed. Earlier bytes and noise are only tested.
-- A checkpoint's whole record passes recovery's check too. Dropping a torn record, and replaying the rest on the right checkpoint, are only tested.
+- A checkpoint's whole record passes recovery's check too. Choosing the check for each record, dropping a torn one, and replaying the rest on the right checkpoint, are only tested.
 - A checkpoint syncs the drive, and then starts a new log with its own record. It empties the old log only after that record has been written and synced. What recovery truncates is only tested.
 
 **The cache** (storage/pager.stet)
