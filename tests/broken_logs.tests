@@ -103,6 +103,18 @@ test "however a restore mixes up a drive's copies, opening destroys no saved ran
   expect verified(edit office) == found
 }
 
+// Only about one seed in 400 makes a drive like this in the test above.
+test "older pages under a newer log open unchanged, but don't verify" {
+  var office = office_with(the_three)
+  older_pages = read_area(:pages)
+  office.correct(101, 260)
+  office.checkpoint()
+  restore_area(:pages, older_pages)
+  before = snapshot()
+  office = Rankings.open()
+  expect verified(edit office) is none and snapshot() == before
+}
+
 // Corrects 100 applicants to 300 in turn, and returns where the log ended before and after each.
 fn correct_everyone(edit office: Rankings) -> List<Size> {
   var ends: List<Size> = [Drive.contents(:odd_log).size]
